@@ -1,0 +1,39 @@
+# Notes
+
+## Open questions
+The brief leaves these open. Each has the answer that the app gives today.
+
+- **Which late reports refuse a sign-off?** Any report of harm for that area and method, even one on a longer application, and even one that has been withdrawn since. The head conservator reads it, and can then sign if the treatment is still allowed.
+- **Who are "most inspectors"?** More than half of the conservators who have rated that duration, so a tie isn't enough. There's no quorum: one of one is most, and the screen warns that it's a single opinion.
+- **What if a duration was tried on several patches?** Each inspector counts once, and calls it clean enough only if they said so of every such patch that they rated.
+- **May the head conservator sign off a longer application than the shortest?** No. They choose the method, and the evidence gives the minutes.
+- **What if harm is reported after a sign-off?** If it rules out the signed duration, the treatment is halted at once. Withdrawing the report doesn't bring it back: it has to be signed again.
+- **What if a report's author has left the lab?** The report stands, since nobody else may withdraw it. Their ratings go on counting too.
+
+## Rules that always hold
+
+### Who may do what
+- Nobody sees anything until the head conservator has invited them. Everyone in the lab sees all of its work, but only a head conservator sees email addresses.
+- A **restorer** adds areas and methods, records patches and adds photographs.
+- A **conservator** can also rate patches and report harm.
+- A **head conservator** can also sign off and revoke treatments, invite people and give roles.
+- Nobody records, rates, reports or signs in someone else's name.
+
+### Harm
+- One report of harm rules out that duration and every longer one, for the same method and area, however many inspectors call it clean.
+- Only its author can withdraw a report. Not even the head conservator can.
+- A report is never reworded or deleted. A withdrawn one stays on record, with the reason.
+
+### The finding
+- For each area and method, the app finds the shortest application that most inspectors call clean enough and that isn't ruled out.
+- An inspector has one rating for each patch, and only they can change it.
+
+### Signing off
+- Only the duration that the app finds can be signed off, so never one that's ruled out.
+- A sign-off is refused if a report of harm for that area and method arrived after the screen was opened.
+- A treatment that's ruled out is never shown as approved.
+- A sign-off is never reworded or deleted.
+
+### The record
+- A patch's area, method and minutes never change, and a patch is never deleted.
+- Once a patch has been recorded, its method can't be changed or removed, and its area can't be renamed or removed.
