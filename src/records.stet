@@ -1,0 +1,26 @@
+// The rows that the lab saves. A form shows the message that follows each `where`.
+import unicode
+import server/store
+import ../share/pigments { Pigment }
+
+pub type Name = Text
+  where not it.is_blank() and it.char_count() <= 100, "Enter a name of up to 100 characters."
+
+pub type Note = Text where it.char_count() <= 2_000, "Keep this to 2,000 characters."
+
+// ## Areas
+
+// A part of a painting whose paint is alike, so that one treatment suits all of it.
+pub data Area { details: AreaDetails, added_by: Text }
+pub data AreaDetails { painting: Name, name: Name, pigment: Pigment, notes: Note }
+
+// Two areas with one name would split the evidence, and a report on one would miss the other.
+pub fn AreaDetails.name_key(self) -> (Text, Text) {
+  (unicode.name_key(@painting), unicode.name_key(@name))
+}
+
+pub data AreaIndexes { name: store.Index<(Text, Text)> }
+
+pub AreaIndexes is store.Indexes<Text, Area> {
+  fn add_keys(edit self, _id: Text, area: Area) { @name.add_unique(area.details.name_key()) }
+}
