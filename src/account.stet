@@ -1,7 +1,8 @@
 // Joining, signing in, and a user's own account.
-import calls
-import server/backend { Password, Session, User }
+import calls { Edit }
+import server/backend { Password, Session, Tx, User }
 import ../share/joining { anyone_may_join }
+import ./access
 import ./account_mail
 import ./records
 import ./roles { Role }
@@ -11,10 +12,23 @@ pub type UserName = records.Name
 
 pub fn name_of(db: State, user_id: Str) -> Text { db.names.get(user_id) else "" }
 
-export query my_name(user: User, db: State) -> Text { name_of(db, user.id) }
+pub data Me { name: UserName, role: Role, may_inspect: Bool, is_head: Bool }
 
-export query is_staff(user: User) -> Bool { user.role >= Role.staff.rank() }
-export query is_admin(user: User) -> Bool { user.role >= Role.admin.rank() }
+export query me(user: User, db: State) -> Me {
+  caller = access.reader(user)
+  Me {
+    name: db.names.get(user.id) else panic("each account is saved with a name"),
+    role: roles.with_rank(user.role),
+    may_inspect: caller.may_inspect(),
+    is_head: caller.is_head(),
+  }
+}
+
+export mutation rename(edit db: State, edit tx: Tx, name: Edit<UserName>) -> UserName {
+  new_name = name.over(db.names.get(tx.user_id) else panic("each account is saved with a name"))
+  db.names.put(tx.user_id, new_name)
+  new_name
+}
 
 // The page calls this twice: the first call mails a code, and the second brings it. Without that, a
 // stranger could take someone's address, and be given their records by staff who go by it. The

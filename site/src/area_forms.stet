@@ -1,16 +1,14 @@
 // The dialog that adds an area.
 import editing { Draft }
-import widgets/dialog
 import ../../share/pigments { Pigment }
 import ../../src/areas
 import ../../src/records { AreaDetails }
-import ./layout { Field }
+import ./layout { Field, FormButtons, FormDialog }
 
 pub view NewAreaDialog(on.close) {
   var draft = Draft<AreaDetails>.blank()
 
-  <dialog.Dialog aria-label="New area" on.close={on.close()}>
-    <h2>"New area"</h2>
+  <FormDialog heading="New area" on.close={on.close()}>
     <form
       edits={edit @draft}
       key={1}
@@ -20,12 +18,9 @@ pub view NewAreaDialog(on.close) {
       }
     >
       <AreaFields area={edit @draft}/>
-      <footer>
-        <button type="button" on.click={on.close()}>"Cancel"</button>
-        <button class="primary">"Save area"</button>
-      </footer>
+      <FormButtons label="Save area" on.cancel={on.close()}/>
     </form>
-  </dialog.Dialog>
+  </FormDialog>
 }
 
 view AreaFields(edit area: Draft<AreaDetails>) {

@@ -2,9 +2,9 @@
 import icons { Icon }
 import ../../src/areas { ListedArea }
 import ./area_forms { NewAreaDialog }
-import ./layout { Layout }
+import ./layout { Shell }
 
-view AreasScreen() at "/" in Layout {
+view AreasScreen() at "/" in Shell {
   live listed = await Server.areas.list()
   var is_adding = false
 
@@ -15,7 +15,6 @@ view AreasScreen() at "/" in Layout {
       <Icon name={icons.plus}/>
       "Add an area"
     </button>
-    <button on.click={Server.sign_out("/")}>"Sign out"</button>
   </header>
   if @listed.is_empty() {
     <div class="empty"><h2>"No areas yet"</h2></div>

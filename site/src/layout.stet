@@ -1,20 +1,108 @@
-// What the screens share.
+// The frames around the screens.
+import avatar { Avatar }
+import icons { Icon }
+import router
+import widgets/dialog
+import widgets/menus
+import widgets/toasts
+import ../../src/account { Me }
 import ./sign_in { SignInAgain }
+import ./words
 
 // Goes around every screen.
 pub view Layout(children: view()) {
   <title>"Tassello"</title>
   if Server.session_ended { <SignInAgain/> }
 
-  // Put any header in here too. An invisible screen keeps its typing and its scroll position.
-  <div class.signed-out={Server.session_ended}>
-    <main class="flow narrow">children()</main>
-  </div>
+  // An invisible screen keeps its typing and its scroll position.
+  <div class.signed-out={Server.session_ended}>children()</div>
 
   // The last title wins, and the screen's may be private.
   if Server.session_ended { <title>"Sign in again"</title> }
 }
 
+// Goes around the screens that need no account.
+pub view Entrance(children: view()) in Layout {
+  <div class="entrance">
+    <aside>
+      <Brand/>
+      <p class="motto">"The gentlest cleaning that works."</p>
+      <div class="cleaning-strip" aria-hidden="true">
+        for step in 0..5 { <span></span> }
+      </div>
+      <p>"Try it on a patch, inspect it together, and go no further than the paint allows."</p>
+    </aside>
+    <main class="stack">children()</main>
+  </div>
+}
+
+// Goes around the screens for the lab's own people.
+pub view Shell(children: view()) in Layout {
+  live me = await Server.account.me()
+  live section = router.segments().first() else "areas"
+
+  task live { await Server.follow_changes() }
+
+  <div class="shell">
+    <header>
+      <Brand/>
+      <nav>
+        <a href="/" aria-current={if @section == "areas" { "page" }}>
+          <Icon name={icons.frame}/>
+          "Areas"
+        </a>
+        if @me.is_head {
+          <a href="/people" aria-current={if @section == "people" { "page" }}>
+            <Icon name={icons.users}/>
+            "People"
+          </a>
+        }
+      </nav>
+      <AccountMenu me={@me}/>
+    </header>
+    <main class="flow">children()</main>
+  </div>
+  <dialog.ConfirmDialog/>
+  <toasts.ToastList/>
+}
+
+view Brand() {
+  <a class="brand" href="/"><span class="logo"></span>"Tassello"</a>
+}
+
+view AccountMenu(me: Me) {
+  <div class="row">
+    <menus.Menu class="ghost who" aria-label="Your account">
+      view label() {
+        <Avatar name={me.name}/>
+        <span class="wide-only">
+          <strong>{me.name}</strong>
+          <small>{words.role_title(me.role)}</small>
+        </span>
+      }
+      <menus.MenuLink href="/account">"Name and password"</menus.MenuLink>
+      <menus.MenuItem on.click={Server.sign_out("/")}>"Sign out"</menus.MenuItem>
+    </menus.Menu>
+  </div>
+}
+
 // An input and its label. If what's typed is refused, Stet puts the reason after the label, inside
 // the div.
 pub view Field(label: Str, ...input) {<div><label>{label} <input .../></label></div>}
+
+// A dialog with a heading, which holds a form.
+pub view FormDialog(heading: Str, on.close, children: view()) {
+  <dialog.Dialog class="form-dialog" aria-label={heading} on.close={on.close()}>
+    <h2>{heading}</h2>
+    children()
+  </dialog.Dialog>
+}
+
+pub view FormButtons(label: Str, is_destructive: Bool = false, on.cancel) {
+  <footer>
+    <button type="button" on.click={on.cancel()}>"Cancel"</button>
+    <button class={if is_destructive { "danger" } else { "primary" }}>
+      {label}
+    </button>
+  </footer>
+}

@@ -1,0 +1,14 @@
+// Who may do what. Everyone who has an account belongs to the lab, and may read all of its work, so
+// these are all about changing it. The queries ask too, so the page offers only what's allowed.
+import server/backend { Tx, User }
+import ./roles { Role }
+
+pub type Caller { pub readonly id: Text, rank: Int }
+
+pub fn reader(user: User) -> Caller { Caller { id: user.id, rank: user.role } }
+
+// A mutation goes by its `tx`, since that's what `State.rules` and their proofs go by.
+pub fn writer(tx: Tx) -> Caller { Caller { id: tx.user_id, rank: tx.role } }
+
+pub fn Caller.may_inspect(self) -> Bool { @rank >= Role.conservator.rank() }
+pub fn Caller.is_head(self) -> Bool { @rank >= Role.head.rank() }
