@@ -75,6 +75,7 @@ test "the first head conservator puts in their own name, and signs out" with sce
     expect tab.texts(css(".who strong")) == ["Elena Ferri"]
     tab.click("Your account")
     tab.click("Sign out")
+    expect tab.is_visible("The gentlest cleaning that works.")
     expect tab.is_visible("Sign in") and not tab.is_visible("Elena Ferri")
   })
 }

@@ -2,7 +2,7 @@
 // import that file here.
 import calls { CallError }
 import site
-import ./layout { Entrance }
+import ./layout { Entrance, Layout }
 import ./account_screen
 import ./areas_screen
 import ./people_screen
@@ -13,13 +13,13 @@ import ./sign_in { SignInForm }
 const config = site.Config {}
 
 // This takes a screen's place if there's no such address, or if a query that the screen awaits is
-// refused.
-view ErrorPage(error: CallError) at else in Entrance {
+// refused. It's drawn in that screen's layouts, so it has to bring the entrance itself.
+view ErrorPage(error: CallError) at else in Layout {
   // If a session has just ended, the layout is already offering a sign-in.
   if error.kind is :signed_out and not Server.session_ended {
-    <SignInForm/>
+    <Entrance><SignInForm/></Entrance>
   } else {
-    <div class="card stack">
+    <div class="empty">
       <h1>{error.message}</h1>
       <a href="/">"Go to the painted areas"</a>
     </div>

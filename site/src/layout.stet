@@ -22,7 +22,9 @@ pub view Layout(children: view()) {
 }
 
 // Goes around the screens that need no account.
-pub view Entrance(children: view()) in Layout {
+pub view Outside(children: view()) in Layout { <Entrance>children()</Entrance> }
+
+pub view Entrance(children: view()) {
   <div class="entrance">
     <aside>
       <Brand/>
