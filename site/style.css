@@ -30,6 +30,15 @@ h1, h2, h3, p { overflow-wrap: anywhere }
 .who small { color: var(--muted-foreground); font-weight: 400 }
 .form-dialog { width: 32rem }
 
+/* ## Parts of several screens */
+
+.cards { display: grid; gap: 1rem; grid-template-columns: repeat(auto-fill, minmax(min(21rem, 100%), 1fr)) }
+.cards > .card { display: flex; flex-direction: column; gap: 0.6rem }
+.cards > .card > footer { margin-top: auto }
+
+/* Text that someone has typed keeps its line breaks. */
+.typed { white-space: pre-line; max-width: 46rem }
+
 /* ## Signing in */
 
 .entrance { display: grid; min-height: 100dvh; grid-template-columns: 1fr 1fr }

@@ -24,3 +24,17 @@ pub data AreaIndexes { name: store.Index<(Text, Text)> }
 pub AreaIndexes is store.Indexes<Text, Area> {
   fn add_keys(edit self, _id: Text, area: Area) { @name.add_unique(area.details.name_key()) }
 }
+
+// ## Methods
+
+// A way of cleaning, with everything settled but how long it's left on.
+pub data Method { details: MethodDetails, added_by: Text }
+pub data MethodDetails { name: Name, recipe: Note }
+
+pub data MethodIndexes { name: store.Index<Text> }
+
+pub MethodIndexes is store.Indexes<Text, Method> {
+  fn add_keys(edit self, _id: Text, method: Method) {
+    @name.add_unique(unicode.name_key(method.details.name))
+  }
+}

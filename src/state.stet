@@ -3,14 +3,15 @@
 import server/members
 import server/saved_state
 import server/store
-import ./records { Area, AreaIndexes, Name }
+import ./records { Area, AreaIndexes, Method, MethodIndexes, Name }
 import ./roles { Role }
 
 // Everyone in the lab may read all of these rows.
 pub type State {
   // By user id. Show these to others, and not email addresses.
   pub names: store.Table<Text, Name> = store.Table(),
-  pub areas: store.Table<Text, Area, store.InMemory, AreaIndexes> = store.Table(),  // by id
+  pub areas: store.Table<Text, Area, store.InMemory, AreaIndexes> = store.Table(),        // by id
+  pub methods: store.Table<Text, Method, store.InMemory, MethodIndexes> = store.Table(),  // by id
 }
 
 pub State is store.Tables
@@ -36,7 +37,7 @@ pub State is saved_state.Stored {
   // nothing is saved. To add a rule, copy one of these, and test it in state.tests.
   fn rules(before: State, after: State, edit tx: saved_state.Tx) {
     // A new table won't compile until it's listed here. Give it a rule, or write `name: _`.
-    State { names, areas: _ } = after
+    State { names, areas: _, methods: _ } = after
 
     only_own_name = names.all_changes(before.names, (member_id, _, _) => member_id == tx.user_id)
     tx.guard_rule(

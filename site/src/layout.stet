@@ -49,15 +49,14 @@ pub view Shell(children: view()) in Layout {
     <header>
       <Brand/>
       <nav>
-        <a href="/" aria-current={if @section == "areas" { "page" }}>
-          <Icon name={icons.frame}/>
-          "Areas"
-        </a>
+        <NavLink to="/" icon={icons.frame} is_current={@section == "areas"}>"Areas"</NavLink>
+        <NavLink to="/methods" icon={icons.flask_conical} is_current={@section == "methods"}>
+          "Methods"
+        </NavLink>
         if @me.is_head {
-          <a href="/people" aria-current={if @section == "people" { "page" }}>
-            <Icon name={icons.users}/>
+          <NavLink to="/people" icon={icons.users} is_current={@section == "people"}>
             "People"
-          </a>
+          </NavLink>
         }
       </nav>
       <AccountMenu me={@me}/>
@@ -70,6 +69,12 @@ pub view Shell(children: view()) in Layout {
 
 view Brand() {
   <a class="brand" href="/"><span class="logo"></span>"Tassello"</a>
+}
+
+view NavLink(to: Href, icon: icons.Drawing, is_current: Bool, children: view()) {
+  <a href={to} aria-current={if is_current { "page" }}>
+    <Icon name={icon}/> children()
+  </a>
 }
 
 view AccountMenu(me: Me) {

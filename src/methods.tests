@@ -1,0 +1,49 @@
+import test_tabs { css }
+import server/scenarios
+import ./account { joined }
+import ./main { play }
+
+pub fn method_named(name: records.Name) -> MethodDetails { MethodDetails { name, recipe: "" } }
+
+test "a method's name is used once, however it's typed" with scenarios {
+  play(() => {
+    rosa = joined("Rosa")
+    _ = rosa.send(Server.methods.add(method_named("Agar")))
+    resin = rosa.send(Server.methods.add(method_named("Resin")))
+    taken = "There's already a method with this name."
+    expect rosa.send(Server.methods.add(method_named("AGAR "))) fails e and e.message == taken
+
+    renaming = Edit.of(method_named("Resin"), method_named("agar"))
+    expect rosa.send(Server.methods.update(resin, renaming)) fails e and e.message == taken
+  })
+}
+
+test "a method isn't removed if it has changed since it was seen" with scenarios {
+  play(() => {
+    rosa = joined("Rosa")
+    id = rosa.send(Server.methods.add(method_named("Agar")))
+    _ = rosa.send(Server.methods.update(id, Edit.of(method_named("Agar"), method_named("Gel"))))
+    seen = Seen.of(NamedMethod { id, details: method_named("Agar") })
+    expect rosa.send(Server.methods.remove(seen)) fails e and e.message.contains("changed")
+  })
+}
+
+test "a restorer adds methods, corrects one and removes another" with scenarios, test_tabs {
+  play(() => {
+    tab = joined("Rosa").open_tab("/methods")
+    expect tab.is_visible("No methods yet")
+    for name in ["Water", "agar", "Resin"] {
+      tab.click("Add a method")
+      tab.type("Name of the method", name)
+      tab.click("Save method")
+    }
+
+    tab.click("Edit Water")
+    tab.type("Recipe", "Through Japanese tissue")
+    tab.click("Save method")
+    tab.click("Remove Resin")
+    tab.click("Remove")
+    expect tab.texts(css(".method-card h2")) == ["agar", "Water"]
+    expect tab.is_visible("Through Japanese tissue")
+  })
+}
