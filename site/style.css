@@ -36,6 +36,10 @@ h1, h2, h3, p { overflow-wrap: anywhere }
 .cards > .card { display: flex; flex-direction: column; gap: 0.6rem }
 .cards > .card > footer { margin-top: auto }
 
+.pair { display: grid; gap: 1rem; grid-template-columns: 1fr 1fr }
+.trail { display: flex; flex-wrap: wrap; gap: 0.4rem; color: var(--muted-foreground) }
+.trail a { color: inherit }
+
 /* Text that someone has typed keeps its line breaks. */
 .typed { white-space: pre-line; max-width: 46rem }
 

@@ -1,24 +1,58 @@
-// The painted areas. Anyone in the lab may add one.
-import calls
+// The painted areas. Anyone in the lab may add one, or correct it.
+import calls { Edit, Seen }
 import server/backend { Tx, User }
 import ./records { Area, AreaDetails }
 import ./state { State }
 
-pub data ListedArea { key id: Text, details: AreaDetails }
+pub data NamedArea { key id: Text, details: AreaDetails }
+
+pub fn find(db: State, id: Str) -> NamedArea {
+  area = db.areas.get(id) else fail removed()
+  NamedArea { id, details: area.details }
+}
+
+export query one(_user: User, db: State, id: Text) -> NamedArea { find(db, id) }
 
 // Gives the areas in order of painting, and then of name.
-export query list(_user: User, db: State) -> List<ListedArea> {
-  var listed = db.areas.all().map(row => ListedArea { id: row.key(), details: row.value().details })
+export query list(_user: User, db: State) -> List<NamedArea> {
+  var listed = db.areas.all().map(row => NamedArea { id: row.key(), details: row.value().details })
   listed.sort_by(it => it.details.name_key())
   listed
 }
 
-export mutation add(_user: User, edit db: State, edit tx: Tx, details: AreaDetails) -> Text {
+export mutation add(edit db: State, edit tx: Tx, details: AreaDetails) -> Text {
   id = tx.new_id()
   check_name_is_free(db, id, details)
   db.areas.insert(id, Area { details, added_by: tx.user_id })
   id
 }
+
+// What's known about an area grows, so its pigment and its notes can always be changed.
+export mutation update(edit db: State, id: Text, change: Edit<AreaDetails>) -> AreaDetails {
+  saved = db.areas.get(id) else fail removed()
+  details = change.over(saved.details)
+  is_renamed = details.painting != saved.details.painting or details.name != saved.details.name
+  if is_renamed and db.patches.count_under(id) > 0 {
+    fail calls.invalid("This area has patches, so it has to keep its name and its painting.")
+  }
+
+  check_name_is_free(db, id, details)
+  db.areas.put(id, Area { ..saved, details })
+  details
+}
+
+export mutation remove(edit db: State, seen: Seen<NamedArea>) {
+  id = seen.value.id
+  saved = db.areas.get(id) else return
+  if db.patches.count_under(id) > 0 {
+    fail calls.invalid("This area has patches, so it has to stay on record.")
+  }
+
+  seen.check_unchanged(NamedArea { id, details: saved.details })
+  db.areas.remove(id)
+}
+
+fn removed() -> calls.CallError { calls.not_found("That area has been removed.") }
 
 fn check_name_is_free(db: State, id: Str, details: AreaDetails) {
   if db.areas.find(it => it.name, details.name_key()) is some((other_id, _)) and other_id != id {

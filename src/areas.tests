@@ -1,6 +1,7 @@
 import test_tabs { css }
 import server/scenarios { anonymous }
 import ./account { joined }
+import ./lab { open_lab }
 import ./main { play }
 
 pub fn area_named(name: records.Name, painting: records.Name = "Annunciation") -> AreaDetails {
@@ -31,5 +32,48 @@ test "a restorer adds areas, and they're listed by name" with scenarios, test_ta
     }
 
     expect tab.texts(css(".area-card h3")) == ["Mantle", "Sky"]
+  })
+}
+
+test "an area that has patches keeps its name, but its notes can change" with scenarios, test_tabs {
+  play(() => {
+    lab = open_lab()
+    _ = lab.patch(5)
+    mantle = area_named("Mantle")
+    for renamed in [area_named("Robe"), area_named("Mantle", "Nativity")] {
+      expect lab.head.send(Server.areas.update(lab.mantle, calls.Edit.of(mantle, renamed))) fails e
+        and e.message.contains("has to keep its name")
+    }
+
+    seen = calls.Seen.of(NamedArea { id: lab.mantle, details: mantle })
+    expect lab.head.send(Server.areas.remove(seen)) fails e and e.message.contains("has patches")
+
+    tab = lab.rosa.open_tab("/areas/{lab.mantle}")
+    tab.click("Change this area")
+    expect not tab.is_visible("Remove area")
+    tab.click("Edit area")
+    tab.type("Technique and condition", "A secco")
+    tab.click("Save area")
+    expect tab.is_visible("Azurite · A secco")
+  })
+}
+
+test "an untested area can be renamed and removed" with scenarios, test_tabs {
+  play(() => {
+    lab = open_lab()
+    tab = lab.rosa.open_tab("/areas/{lab.sky}")
+    tab.click("Change this area")
+    tab.click("Edit area")
+    tab.type("Name of the area", "mantle")
+    tab.click("Save area")
+    expect tab.is_visible("That painting already has an area with this name.")
+    tab.type("Name of the area", "Clouds")
+    tab.click("Save area")
+    expect tab.texts(css("h1")) == ["Clouds"]
+
+    tab.click("Change this area")
+    tab.click("Remove area")
+    tab.click("Remove")
+    expect tab.texts(css(".area-card h3")) == ["Mantle"]
   })
 }

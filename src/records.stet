@@ -1,4 +1,5 @@
 // The rows that the lab saves. A form shows the message that follows each `where`.
+import time
 import unicode
 import server/store
 import ../share/pigments { Pigment }
@@ -37,4 +38,25 @@ pub MethodIndexes is store.Indexes<Text, Method> {
   fn add_keys(edit self, _id: Text, method: Method) {
     @name.add_unique(unicode.name_key(method.details.name))
   }
+}
+
+// ## Patches
+
+pub type Minutes = Int where 1 <= it <= 10_080, "Enter whole minutes, from 1 to 10,080 (a week)."
+
+// An area's id and a number. Each area's patches are numbered from 1, as on their labels.
+pub type PatchKey = (Text, Int)
+
+pub data Patch {
+  method_id: Text,
+  minutes: Minutes,
+  applied_on: time.Date,
+  note: Note,
+  recorded_by: Text,
+}
+
+pub data PatchIndexes { method: store.Index<Text> }
+
+pub PatchIndexes is store.Indexes<PatchKey, Patch> {
+  fn add_keys(edit self, _key: PatchKey, patch: Patch) { @method.add(patch.method_id) }
 }

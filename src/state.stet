@@ -3,8 +3,9 @@
 import server/members
 import server/saved_state
 import server/store
-import ./records { Area, AreaIndexes, Method, MethodIndexes, Name }
+import ./records { Area, AreaIndexes, Method, MethodIndexes, Name, Patch, PatchIndexes, PatchKey }
 import ./roles { Role }
+import ./rules
 
 // Everyone in the lab may read all of these rows.
 pub type State {
@@ -12,6 +13,7 @@ pub type State {
   pub names: store.Table<Text, Name> = store.Table(),
   pub areas: store.Table<Text, Area, store.InMemory, AreaIndexes> = store.Table(),        // by id
   pub methods: store.Table<Text, Method, store.InMemory, MethodIndexes> = store.Table(),  // by id
+  pub patches: store.Table<PatchKey, Patch, store.InMemory, PatchIndexes> = store.Table(),
 }
 
 pub State is store.Tables
@@ -37,12 +39,40 @@ pub State is saved_state.Stored {
   // nothing is saved. To add a rule, copy one of these, and test it in state.tests.
   fn rules(before: State, after: State, edit tx: saved_state.Tx) {
     // A new table won't compile until it's listed here. Give it a rule, or write `name: _`.
-    State { names, areas: _, methods: _ } = after
+    State { names, areas: _, methods: _, patches: _ } = after
 
     only_own_name = names.all_changes(before.names, (member_id, _, _) => member_id == tx.user_id)
     tx.guard_rule(
       "only the head can set someone else's name",
       only_own_name or tx.role >= Role.head.rank(),
     )
+
+    own_patches = tx.keeps_rule(
+      "a patch is recorded in one's own name",
+      rules.patches_are_own(before, after, tx.user_id),
+    )
+    proved require own_patches
+
+    kept_patches =
+      tx.keeps_rule("a patch is never changed or deleted", rules.patches_are_kept(before, after))
+    proved require kept_patches
+
+    placed_patches = tx.keeps_rule(
+      "a patch's area and method exist",
+      rules.patches_have_an_area_and_a_method(before, after),
+    )
+    proved require placed_patches
+
+    kept_methods = tx.keeps_rule(
+      "a method that has been tried never changes",
+      rules.tried_methods_are_kept(before, after),
+    )
+    proved require kept_methods
+
+    kept_areas = tx.keeps_rule(
+      "an area that has patches keeps its name",
+      rules.tested_areas_keep_their_names(before, after),
+    )
+    proved require kept_areas
   }
 }

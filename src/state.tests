@@ -1,17 +1,84 @@
 // These tests break each rule in `State.rules` on purpose. The mutations never do, so nothing else
-// would notice if a rule were weakened or removed. The same works for a rule that you add.
+// would notice if a rule were weakened or removed.
+import time
+import ./areas { area_named }
+import ./methods { method_named }
 
-// Returns whether the rules let `user_id` make this edit.
-fn is_allowed(user_id: Str, role: Int = 0, make_edit: fn(edit State)) -> Bool {
-  before = State {}
-  var after = copy before, tx = saved_state.fake_tx(user_id, Moment.epoch(), role)
+fn patch_by(recorded_by: Str, minutes: records.Minutes = 10) -> Patch {
+  Patch { method_id: "agar", minutes, applied_on: time.date(Moment.epoch()), note: "", recorded_by }
+}
+
+// Rosa has tried agar on the mantle for 10 minutes. The sky and the resin are untouched.
+fn starting_state() -> State {
+  var db = State {}
+  for name in ["mantle", "sky"] {
+    db.areas.insert(name, Area { details: area_named(name), added_by: "rosa" })
+  }
+
+  for name in ["agar", "resin"] {
+    db.methods.insert(name, Method { details: method_named(name), added_by: "rosa" })
+  }
+
+  db.patches.insert(("mantle", 1), patch_by("rosa"))
+  db
+}
+
+table role_of(user_id: Str) -> Role {
+  "head" => :head
+  "rosa" => :restorer
+  else   => :conservator
+}
+
+// Returns the name of the rule that this edit breaks, or "" if it's allowed.
+fn broken_by(user_id: Str, make_edit: fn(edit State)) -> Text {
+  before = starting_state()
+  var after = copy before
+  var tx = saved_state.fake_tx(user_id, Moment.epoch(), role_of(user_id).rank())
   make_edit(edit after)
   saved_state.run_rules(before, after, edit tx)
-  tx.broken_rule is none  // It's an Error, whose text() is the rule's message, or else its name.
+  if tx.broken_rule is some(rule) { "{rule.text()}" } else { "" }
 }
 
 test "only the head can set someone else's name" {
-  expect is_allowed("ann", current => current.names.put("ann", "Ann"))
-  expect not is_allowed("bo", current => current.names.put("ann", "Ann"))
-  expect is_allowed("bo", Role.head.rank(), current => current.names.put("ann", "Ann"))
+  expect broken_by(each("anna", "head"), db => db.names.put("anna", "Anna")) == ""
+  expect broken_by("bruno", db => db.names.put("anna", "Anna")).contains("someone else's name")
+}
+
+test "a patch is recorded in one's own name, with an area and a method that exist" {
+  expect broken_by("rosa", db => db.patches.put(("sky", 1), patch_by("rosa"))) == ""
+  expect broken_by("head", db => db.patches.put(("sky", 1), patch_by("rosa"))).contains("own name")
+  expect broken_by("rosa", db => db.patches.put(("sea", 1), patch_by("rosa"))).contains("exist")
+
+  unknown = Patch { ..patch_by("rosa"), method_id: "laser" }
+  expect broken_by("rosa", db => db.patches.put(("sky", 1), unknown)).contains("exist")
+}
+
+test "a patch is never changed or deleted" {
+  rule = "a patch is never"
+  expect broken_by("rosa", db => db.patches.put(("mantle", 1), patch_by("rosa", 5))).contains(rule)
+  expect broken_by("head", db => db.patches.remove(("mantle", 1))).contains(rule)
+}
+
+test "what has been tested keeps its meaning" {
+  expect broken_by("rosa", db => {
+    db.areas.remove("sky")
+    db.methods.remove("resin")
+  }) == ""
+
+  expect broken_by("head", db => db.methods.remove("agar")).contains("a method")
+  expect broken_by("head", db => db.areas.remove("mantle")).contains("an area")
+
+  stronger = Method {
+    details: records.MethodDetails { name: "agar", recipe: "9%" },
+    added_by: "rosa",
+  }
+
+  expect broken_by("head", db => db.methods.put("agar", stronger)).contains("a method")
+
+  renamed = Area {
+    details: each(area_named("robe"), area_named("mantle", "Pietà")),
+    added_by: "rosa",
+  }
+
+  expect broken_by("head", db => db.areas.put("mantle", renamed)).contains("an area")
 }

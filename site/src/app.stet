@@ -4,6 +4,7 @@ import calls { CallError }
 import site
 import ./layout { Entrance, Layout }
 import ./account_screen
+import ./area_screen
 import ./areas_screen
 import ./methods_screen
 import ./people_screen

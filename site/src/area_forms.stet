@@ -1,7 +1,7 @@
-// The dialog that adds an area.
+// The dialogs that add an area and correct one.
 import editing { Draft }
 import ../../share/pigments { Pigment }
-import ../../src/areas
+import ../../src/areas { NamedArea }
 import ../../src/records { AreaDetails }
 import ./layout { Field, FormButtons, FormDialog }
 
@@ -23,9 +23,30 @@ pub view NewAreaDialog(on.close) {
   </FormDialog>
 }
 
-view AreaFields(edit area: Draft<AreaDetails>) {
-  <Field label="Painting" value={edit @area.painting} required/>
-  <Field label="Name of the area" value={edit @area.name} required/>
+pub view EditAreaDialog(area: NamedArea, has_patches: Bool, on.close) {
+  var draft = Draft.of(area.details)
+
+  <FormDialog heading="Edit area" on.close={on.close()}>
+    <form
+      edits={edit @draft}
+      key={area.id}
+      on.submit={
+        await Server.areas.update(area.id, form)
+        await on.close()
+      }
+    >
+      <AreaFields area={edit @draft} is_name_fixed={has_patches}/>
+      <FormButtons label="Save area" on.cancel={on.close()}/>
+    </form>
+  </FormDialog>
+}
+
+view AreaFields(edit area: Draft<AreaDetails>, is_name_fixed: Bool = false) {
+  <Field label="Painting" value={edit @area.painting} required readonly={is_name_fixed}/>
+  <Field label="Name of the area" value={edit @area.name} required readonly={is_name_fixed}/>
+  if is_name_fixed {
+    <p class="muted">"This area has patches, so it keeps its name."</p>
+  }
   <label>
     "Main pigment"
     <select value={edit @area.pigment} required>

@@ -1,6 +1,6 @@
 // The first screen, which has every painted area.
 import icons { Icon }
-import ../../src/areas { ListedArea }
+import ../../src/areas { NamedArea }
 import ./area_forms { NewAreaDialog }
 import ./layout { Shell }
 
@@ -23,6 +23,8 @@ view AreasScreen() at "/" in Shell {
   if @is_adding { <NewAreaDialog on.close={@is_adding = false}/> }
 }
 
-view AreaCard(listed: ListedArea) {
-  <article class="card area-card"><h3>{listed.details.name}</h3></article>
+view AreaCard(listed: NamedArea) {
+  <article class="card area-card">
+    <h3><a href="/areas/{listed.id}">{listed.details.name}</a></h3>
+  </article>
 }

@@ -51,12 +51,19 @@ view MethodCard(listed: ListedMethod) {
     <p class="typed">{listed.method.details.recipe}</p>
     <footer class="row">
       <small class="muted">"Added by {listed.added_by}"</small>
-      <button class="ghost small end" aria-label="Edit {@name}" on.click={@is_editing = true}>
-        "Edit"
-      </button>
-      <button class="ghost small" aria-label="Remove {@name}" on.click={await remove()}>
-        "Remove"
-      </button>
+      if listed.patch_count > 0 {
+        <span class="badge end">
+          <Icon name={icons.lock}/>
+          "Tried on {listed.patch_count.with_noun("patch", "patches")}"
+        </span>
+      } else {
+        <button class="ghost small end" aria-label="Edit {@name}" on.click={@is_editing = true}>
+          "Edit"
+        </button>
+        <button class="ghost small" aria-label="Remove {@name}" on.click={await remove()}>
+          "Remove"
+        </button>
+      }
     </footer>
     if @is_editing {
       <EditMethodDialog method={listed.method} on.close={@is_editing = false}/>

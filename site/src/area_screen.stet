@@ -1,0 +1,75 @@
+// One painted area, with all that has been tried on it.
+import calls
+import icons { Icon }
+import router
+import widgets/dialog
+import widgets/menus
+import ../../src/areas { NamedArea }
+import ../../src/methods
+import ../../src/patches
+import ./area_forms { EditAreaDialog }
+import ./layout { Shell }
+import ./patch_form { NewPatchDialog }
+import ./patch_table { PatchTable }
+
+view AreaScreen(area_id: Text) at "/areas/{area_id}" in Shell {
+  live area = await Server.areas.one(area_id)
+  live area_patches = await Server.patches.in_area(area_id)
+  live all_methods = await Server.methods.list()
+  live details = @area.details
+  var is_recording = false
+
+  <title>"{@details.name} · Tassello"</title>
+  <header>
+    <hgroup>
+      <nav class="trail" aria-label="You are in"><a href="/">{@details.painting}</a></nav>
+      <h1>{@details.name}</h1>
+      <p class="typed">
+        {@details.pigment.label}
+        if not @details.notes.is_blank() { " · {@details.notes}" }
+      </p>
+    </hgroup>
+    <AreaMenu area={@area} has_patches={not @area_patches.is_empty()}/>
+    <button class="primary" on.click={@is_recording = true}>
+      <Icon name={icons.plus}/>
+      "Record a patch"
+    </button>
+  </header>
+  if @area_patches.is_empty() {
+    <div class="empty">
+      <h2>"Nothing has been tried here yet"</h2>
+      <p>"Start with a short application, and record the patch for the conservators to inspect."</p>
+    </div>
+  } else {
+    <section>
+      <h2>"Patches"</h2>
+      <PatchTable rows={@area_patches}/>
+    </section>
+  }
+  if @is_recording {
+    <NewPatchDialog area_id={area_id} choices={@all_methods} on.close={@is_recording = false}/>
+  }
+}
+
+view AreaMenu(area: NamedArea, has_patches: Bool) {
+  live decision = calls.deciding_on(area)
+  var is_editing = false
+
+  fn remove() {
+    if await dialog.confirm("Remove {area.details.name}?", accept: "Remove", is_destructive: true) {
+      await Server.areas.remove(@decision.seen)
+      router.replace("/")
+    }
+  }
+
+  <menus.Menu class="ghost icon" aria-label="Change this area">
+    view label() { <Icon name={icons.ellipsis}/> }
+    <menus.MenuItem on.click={@is_editing = true}>"Edit area"</menus.MenuItem>
+    if not has_patches {
+      <menus.MenuItem on.click={await remove()}>"Remove area"</menus.MenuItem>
+    }
+  </menus.Menu>
+  if @is_editing {
+    <EditAreaDialog area={area} has_patches={has_patches} on.close={@is_editing = false}/>
+  }
+}

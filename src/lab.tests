@@ -1,0 +1,46 @@
+// A small lab for the scenes to work in.
+import time
+import server/scenarios { TestClient }
+import ./account { signed_in }
+import ./areas { area_named }
+import ./methods { method_named }
+import ./patches { NewPatch }
+import ./people { invited }
+import ./records { Minutes }
+
+// Rosa is a restorer, and Anna, Bruno and Carla are conservators. The rest are ids.
+pub data Lab {
+  head: TestClient,
+  rosa: TestClient,
+  anna: TestClient,
+  bruno: TestClient,
+  carla: TestClient,
+  mantle: Text,
+  sky: Text,
+  agar: Text,
+  resin: Text,
+}
+
+pub fn open_lab() -> Lab {
+  rosa = invited("Rosa").0
+  Lab {
+    head: signed_in("head"),
+    anna: invited("Anna", :conservator).0,
+    bruno: invited("Bruno", :conservator).0,
+    carla: invited("Carla", :conservator).0,
+    mantle: rosa.send(Server.areas.add(area_named("Mantle"))),
+    sky: rosa.send(Server.areas.add(area_named("Sky"))),
+    agar: rosa.send(Server.methods.add(method_named("Agar"))),
+    resin: rosa.send(Server.methods.add(method_named("Resin"))),
+    rosa,
+  }
+}
+
+pub fn new_patch(method_id: Str, minutes: Minutes, day: Str = "2027-02-26") -> NewPatch {
+  NewPatch { method_id, minutes, applied_on: time.Date.parse(day) else panic("a date"), note: "" }
+}
+
+// Rosa records a patch, which is of agar on the mantle unless it says otherwise.
+pub fn Lab.patch(self, minutes: Minutes, area: Str? = none, method: Str? = none) -> Int {
+  @rosa.send(Server.patches.record(area else @mantle, new_patch(method else @agar, minutes)))
+}

@@ -1,0 +1,69 @@
+// Test patches, each of which is one method tried on one area for a number of minutes.
+import calls
+import fields
+import time
+import tzdata
+import server/backend { Tx, User }
+import ../share/italy
+import ./account
+import ./areas
+import ./methods
+import ./records { Minutes, Note, Patch, PatchKey }
+import ./state { State }
+
+pub data NewPatch { method_id: Text, minutes: Minutes, applied_on: time.Date, note: Note }
+
+pub data ShownPatch {
+  area_id: Text,
+  key number: Int,
+  method_id: Text,
+  method: Text,
+  minutes: Int,
+  applied_on: time.Date,
+  note: Text,
+  recorded_by: Text,
+}
+
+pub ShownPatch is fields.Fields
+
+pub fn shown(db: State, key: PatchKey, patch: Patch) -> ShownPatch {
+  ShownPatch {
+    area_id: key.0,
+    number: key.1,
+    method_id: patch.method_id,
+    method: methods.tried(db, patch.method_id).name,
+    minutes: patch.minutes,
+    applied_on: patch.applied_on,
+    note: patch.note,
+    recorded_by: account.name_of(db, patch.recorded_by),
+  }
+}
+
+export query in_area(_user: User, db: State, area_id: Text) -> List<ShownPatch> {
+  db.patches.all().under(area_id).map(row => shown(db, row.key(), row.value()))
+}
+
+// Returns the patch's number.
+export mutation record(edit db: State, edit tx: Tx, area_id: Text, patch: NewPatch) -> Int {
+  _ = areas.find(db, area_id)
+  _ = methods.find(db, patch.method_id)
+  if patch.applied_on > day_in_the_lab(tx.now) {
+    fail calls.invalid("That day hasn't come yet.", field: "applied_on")
+  }
+
+  NewPatch { method_id, minutes, applied_on, note } = patch
+  number = db.patches.count_under(area_id) + 1
+  db.patches.insert((area_id, number), Patch {
+    method_id,
+    minutes,
+    applied_on,
+    note,
+    recorded_by: tx.user_id,
+  })
+
+  number
+}
+
+fn day_in_the_lab(now: Moment) -> time.Date {
+  tzdata.load(italy.time_zone)?.to_local(now).date else panic("the lab's time zone exists")
+}

@@ -1,0 +1,84 @@
+import tasks
+import test_tabs { css }
+import server/scenarios { kill, move_clock, start }
+import ./lab { new_patch, open_lab }
+import ./main { play }
+import ./methods { NamedMethod, method_named }
+
+test "each area numbers its own patches, even when they come at once" with scenarios {
+  play(() => {
+    lab = open_lab()
+    expect tasks.map_index(4, _ => lab.patch(5)).sorted() == [1, 2, 3, 4]
+    expect lab.patch(5, area: lab.sky) == 1
+  })
+}
+
+test "a patch is recorded once, even if it's sent again after a restart" with scenarios {
+  play(() => {
+    lab = open_lab()
+    same_call = lab.rosa.with_header("idempotency-key", "k1")
+    expect same_call.send(Server.patches.record(lab.mantle, new_patch(lab.agar, 5))) == 1
+    kill()
+    start([])
+    expect same_call.send(Server.patches.record(lab.mantle, new_patch(lab.agar, 5))) == 1
+    expect lab.rosa.send(Server.patches.in_area(lab.mantle)).size == 1
+  })
+}
+
+test "a patch can't be dated after today, by the calendar in Italy" with scenarios {
+  play(() => {
+    lab = open_lab()
+    recording = Server.patches.record(lab.mantle, new_patch(lab.agar, 5, "2027-03-02"))
+    move_clock(13h + 30m)  // 23:30 in Rome
+    expect lab.rosa.send(recording) fails e and e.message == "That day hasn't come yet."
+    move_clock(1h)  // It's still March 1 in UTC.
+    expect lab.rosa.send(recording) == 1
+  })
+}
+
+test "a patch needs an area and a method that exist" with scenarios {
+  play(() => {
+    lab = open_lab()
+    expect lab.patch(5, area: "gone") fails e and e.message == "That area has been removed."
+    expect lab.patch(5, method: "gone") fails e and e.message == "That method has been removed."
+  })
+}
+
+test "a method that has been tried can't be changed or removed" with scenarios, test_tabs {
+  play(() => {
+    lab = open_lab()
+    _ = lab.patch(5)
+    (agar, refusal) = (method_named("Agar"), "has been tried")
+    expect lab.head.send(
+      Server.methods.update(lab.agar, calls.Edit.of(agar, method_named("Gel")))
+    ) fails e and e.message.contains(refusal)
+
+    seen = calls.Seen.of(NamedMethod { id: lab.agar, details: agar })
+    expect lab.head.send(Server.methods.remove(seen)) fails e and e.message.contains(refusal)
+
+    tab = lab.head.open_tab("/methods")
+    expect tab.is_visible("Tried on 1 patch")
+    expect tab.is_visible("Edit Resin") and not tab.is_visible("Edit Agar")
+  })
+}
+
+test "a restorer records a patch, after a slip with the minutes" with scenarios, test_tabs {
+  play(() => {
+    lab = open_lab()
+    _ = lab.patch(5)
+    tab = lab.rosa.open_tab("/")
+    tab.click("Mantle")
+    tab.click("Record a patch")
+    expect tab.value("Applied on") == "2027-03-01"
+    tab.type("Method", "Resin")
+    tab.type("Minutes", "0")
+    tab.click("Save patch")
+    expect tab.is_visible("Enter whole minutes, from 1 to 10,080 (a week).")
+    tab.type("Minutes", "12")
+    tab.click("Save patch")
+    expect tab.texts(css(".patches tbody td")) == [
+      "Patch 2", "Resin", "12", "Mar 1, 2027", "Rosa",
+      "Patch 1", "Agar", "5", "Feb 26, 2027", "Rosa",
+    ]
+  })
+}
