@@ -40,8 +40,33 @@ h1, h2, h3, p { overflow-wrap: anywhere }
 .trail { display: flex; flex-wrap: wrap; gap: 0.4rem; color: var(--muted-foreground) }
 .trail a { color: inherit }
 
+.with-aside { display: grid; gap: 1.5rem; grid-template-columns: minmax(0, 1fr) 22rem; align-items: start }
+@media (width < 60rem) { .with-aside { grid-template-columns: minmax(0, 1fr) } }
+
+.facts { display: grid; gap: 0.5rem 1rem; grid-template-columns: auto 1fr; margin: 0 }
+.facts dt { color: var(--muted-foreground); font-weight: 400 }
+.facts dd { margin: 0; overflow-wrap: anywhere }
+
 /* Text that someone has typed keeps its line breaks. */
 .typed { white-space: pre-line; max-width: 46rem }
+
+/* ## Swatches and ratings */
+
+.swatch { display: block; flex: none; width: 2rem; height: 2rem; border-radius: 3px; overflow: hidden; box-shadow: 0 0 0 1px var(--border) }
+.swatch > span { display: block; height: 100%; background: var(--grime) }
+.swatch.unrated { border: 1px dashed var(--input); box-shadow: none }
+.swatch.unrated > span { background: var(--muted) }
+
+.scale { display: grid; gap: 0.75rem; grid-template-columns: repeat(4, 1fr) }
+.scale button {
+  display: flex; flex-direction: column; align-items: start; justify-content: start; gap: 0.15rem;
+  padding: 0.6rem; border: 1px solid var(--border); border-radius: var(--radius); text-align: start;
+}
+.scale button:hover { border-color: var(--input) }
+.scale button[aria-pressed=true] { border-color: var(--ring); box-shadow: 0 0 0 1px var(--ring); background: var(--selected) }
+.scale .swatch { width: 100%; height: 4rem; margin-bottom: 0.4rem }
+.scale small { color: var(--muted-foreground) }
+@media (width < 40rem) { .scale { grid-template-columns: 1fr 1fr } }
 
 /* ## Signing in */
 

@@ -1,5 +1,6 @@
 // Who may do what. Everyone who has an account belongs to the lab, and may read all of its work, so
 // these are all about changing it. The queries ask too, so the page offers only what's allowed.
+import calls
 import server/backend { Tx, User }
 import ./roles { Role }
 
@@ -12,3 +13,9 @@ pub fn writer(tx: Tx) -> Caller { Caller { id: tx.user_id, rank: tx.role } }
 
 pub fn Caller.may_inspect(self) -> Bool { @rank >= Role.conservator.rank() }
 pub fn Caller.is_head(self) -> Bool { @rank >= Role.head.rank() }
+
+pub fn Caller.check_may_inspect(self) {
+  if not @may_inspect() {
+    fail calls.forbidden("Only a conservator can inspect a patch.")
+  }
+}

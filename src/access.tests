@@ -2,8 +2,13 @@ import server/access_test { Customer }
 import server/scenarios { anonymous }
 import server/two_worlds
 import ./account { joined, signed_in }
+import ./areas { area_named }
+import ./lab { new_patch }
 import ./main { play }
+import ./methods { method_named }
 import ./people { invited }
+import ./patches
+import ./ratings
 
 // This fails if a user can see or change what's another's, or use what's only for staff. It finds
 // each export by itself, so keep it when you replace the example. If the app is meant to share
@@ -14,6 +19,7 @@ test "each route keeps users apart" with scenarios {
     :shared("/_calls/account/join"),
     :shared("/_calls/reset/*"),
     :shared("/_calls/areas/* /_calls/methods/* /_calls/patches/*"),
+    :shared("/_calls/ratings/*"),
   ])
 }
 
@@ -33,6 +39,9 @@ test "only the head can tell what a member's email address is" with scenarios {
   })
 }
 
+// List what a restorer may use after `except`, so that a route that's added later is refused too.
+const only_for_conservators = "/_calls/ratings/* except /_calls/ratings/of_patch"
+
 // This is called for each of two users, on one server. If the test can't make an export work, it
 // prints a line to add here, and a release waits for that.
 fn set_up_users(name: Str) -> Customer {
@@ -40,11 +49,15 @@ fn set_up_users(name: Str) -> Customer {
   (head, signed_out) = (signed_in("head"), joined("old-{name}"))
   expect signed_out.post("/_calls/sign_out", "").status() == 204
   (leaver, leaver_id) = invited("left-{name}", :conservator)
+  area = restorer.send(Server.areas.add(area_named("{name}")))
+  method = restorer.send(Server.methods.add(method_named("{name}")))
+  number = restorer.send(Server.patches.record(area, new_patch(method, 10)))
+  conservator.send(Server.ratings.rate(area, number, :clean_enough))
   Customer {
-    people: [conservator, restorer],
+    people: [conservator, copy restorer],
     staff: [copy head],
     staff_only: ["/_calls/people/*"],
-    refused: [(signed_out, "/_calls/account/me")],
+    refused: [(signed_out, "/_calls/account/me"), (restorer, only_for_conservators)],
     leavers: [(leaver, head.new_call(Server.people.set_disabled(leaver_id, true)))],
   }
 }

@@ -22,11 +22,14 @@ pub data ShownPatch {
   applied_on: time.Date,
   note: Text,
   recorded_by: Text,
+  ratings: Int,
+  clean_ratings: Int,
 }
 
 pub ShownPatch is fields.Fields
 
 pub fn shown(db: State, key: PatchKey, patch: Patch) -> ShownPatch {
+  given = db.ratings.all().under(key).values()
   ShownPatch {
     area_id: key.0,
     number: key.1,
@@ -36,7 +39,17 @@ pub fn shown(db: State, key: PatchKey, patch: Patch) -> ShownPatch {
     applied_on: patch.applied_on,
     note: patch.note,
     recorded_by: account.name_of(db, patch.recorded_by),
+    ratings: given.size,
+    clean_ratings: given.count(rating => rating.cleanliness.is_clean_enough),
   }
+}
+
+pub fn find(db: State, key: PatchKey) -> Patch {
+  db.patches.get(key) else fail calls.not_found("There's no such patch.")
+}
+
+export query one(_user: User, db: State, area_id: Text, number: Int) -> ShownPatch {
+  shown(db, (area_id, number), find(db, (area_id, number)))
 }
 
 export query in_area(_user: User, db: State, area_id: Text) -> List<ShownPatch> {

@@ -2,6 +2,7 @@
 import time
 import unicode
 import server/store
+import ../share/cleanliness { Cleanliness }
 import ../share/pigments { Pigment }
 
 pub type Name = Text
@@ -60,3 +61,10 @@ pub data PatchIndexes { method: store.Index<Text> }
 pub PatchIndexes is store.Indexes<PatchKey, Patch> {
   fn add_keys(edit self, _key: PatchKey, patch: Patch) { @method.add(patch.method_id) }
 }
+
+// ## Ratings
+
+// A patch's key and an inspector's id, so each inspector has one rating for each patch.
+pub type RatingKey = (Text, Int, Text)
+
+pub data Rating { cleanliness: Cleanliness, at: Moment }

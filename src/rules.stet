@@ -1,5 +1,6 @@
 // The tests behind `State.rules`. Each says whether one change, from `before` to `after`, keeps a
 // rule. They look at the rows themselves, and share no code with the mutations that they check.
+import ./roles { Role }
 import ./state { State }
 
 // ## The record
@@ -34,5 +35,13 @@ pub fn tested_areas_keep_their_names(before: State, after: State) -> Bool {
       or (new_area is some(area)
         and area.details.painting == was.details.painting
         and area.details.name == was.details.name)
+  })
+}
+
+// ## Ratings
+
+pub fn ratings_are_own(before: State, after: State, user_id: Str, rank: Int) -> Bool {
+  after.ratings.all_changes(before.ratings, (key, _, _) => {
+    key.2 == user_id and rank >= Role.conservator.rank()
   })
 }

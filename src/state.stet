@@ -3,7 +3,9 @@
 import server/members
 import server/saved_state
 import server/store
-import ./records { Area, AreaIndexes, Method, MethodIndexes, Name, Patch, PatchIndexes, PatchKey }
+import ./records {
+  Area, AreaIndexes, Method, MethodIndexes, Name, Patch, PatchIndexes, PatchKey, Rating, RatingKey,
+}
 import ./roles { Role }
 import ./rules
 
@@ -14,6 +16,7 @@ pub type State {
   pub areas: store.Table<Text, Area, store.InMemory, AreaIndexes> = store.Table(),        // by id
   pub methods: store.Table<Text, Method, store.InMemory, MethodIndexes> = store.Table(),  // by id
   pub patches: store.Table<PatchKey, Patch, store.InMemory, PatchIndexes> = store.Table(),
+  pub ratings: store.Table<RatingKey, Rating> = store.Table(),
 }
 
 pub State is store.Tables
@@ -39,7 +42,7 @@ pub State is saved_state.Stored {
   // nothing is saved. To add a rule, copy one of these, and test it in state.tests.
   fn rules(before: State, after: State, edit tx: saved_state.Tx) {
     // A new table won't compile until it's listed here. Give it a rule, or write `name: _`.
-    State { names, areas: _, methods: _, patches: _ } = after
+    State { names, areas: _, methods: _, patches: _, ratings: _ } = after
 
     only_own_name = names.all_changes(before.names, (member_id, _, _) => member_id == tx.user_id)
     tx.guard_rule(
@@ -74,5 +77,11 @@ pub State is saved_state.Stored {
       rules.tested_areas_keep_their_names(before, after),
     )
     proved require kept_areas
+
+    own_ratings = tx.keeps_rule(
+      "only a conservator rates a patch, and only for themselves",
+      rules.ratings_are_own(before, after, tx.user_id, tx.role),
+    )
+    proved require own_ratings
   }
 }

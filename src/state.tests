@@ -8,7 +8,10 @@ fn patch_by(recorded_by: Str, minutes: records.Minutes = 10) -> Patch {
   Patch { method_id: "agar", minutes, applied_on: time.date(Moment.epoch()), note: "", recorded_by }
 }
 
-// Rosa has tried agar on the mantle for 10 minutes. The sky and the resin are untouched.
+const clean = Rating { cleanliness: :clean_enough, at: Moment.epoch() }
+
+// Rosa has tried agar on the mantle for 10 minutes, and Anna calls that clean enough. The sky and
+// the resin are untouched.
 fn starting_state() -> State {
   var db = State {}
   for name in ["mantle", "sky"] {
@@ -20,6 +23,7 @@ fn starting_state() -> State {
   }
 
   db.patches.insert(("mantle", 1), patch_by("rosa"))
+  db.ratings.insert(("mantle", 1, "anna"), clean)
   db
 }
 
@@ -81,4 +85,12 @@ test "what has been tested keeps its meaning" {
   }
 
   expect broken_by("head", db => db.areas.put("mantle", renamed)).contains("an area")
+}
+
+test "only a conservator rates a patch, and only for themselves" {
+  rule = "only a conservator rates"
+  expect broken_by("bruno", db => db.ratings.put(("mantle", 1, "bruno"), clean)) == ""
+  expect broken_by("rosa", db => db.ratings.put(("mantle", 1, "rosa"), clean)).contains(rule)
+  expect broken_by("head", db => db.ratings.put(("mantle", 1, "bruno"), clean)).contains(rule)
+  expect broken_by("head", db => db.ratings.remove(("mantle", 1, "anna"))).contains(rule)
 }

@@ -7,6 +7,7 @@ import ./account_screen
 import ./area_screen
 import ./areas_screen
 import ./methods_screen
+import ./patch_screen
 import ./people_screen
 import ./reset_screens
 import ./sign_in { SignInForm }

@@ -6,6 +6,7 @@ import widgets/dialog
 import widgets/menus
 import widgets/toasts
 import ../../src/account { Me }
+import ../../src/areas { NamedArea }
 import ./sign_in { SignInAgain }
 import ./words
 
@@ -91,6 +92,15 @@ view AccountMenu(me: Me) {
       <menus.MenuItem on.click={Server.sign_out("/")}>"Sign out"</menus.MenuItem>
     </menus.Menu>
   </div>
+}
+
+// Links back up from a screen that's inside an area.
+pub view Trail(area: NamedArea) {
+  <nav class="trail" aria-label="You are in">
+    <a href="/">{area.details.painting}</a>
+    <span aria-hidden="true">"›"</span>
+    <a href="/areas/{area.id}">{area.details.name}</a>
+  </nav>
 }
 
 // An input and its label. If what's typed is refused, Stet puts the reason after the label, inside

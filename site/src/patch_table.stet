@@ -8,6 +8,7 @@ pub view PatchTable(rows: List<ShownPatch>) {
     data_table.column("number", "Patch", width: 90),
     data_table.column("method", "Method", cell_class: "wrap"),
     data_table.column("minutes", "Minutes"),
+    data_table.column("clean_ratings", "Clean enough"),
     data_table.column("applied_on", "Applied"),
     data_table.column("recorded_by", "Recorded by"),
   ]
@@ -16,11 +17,20 @@ pub view PatchTable(rows: List<ShownPatch>) {
   <data_table.Table table={@table} label="Patches" class="patches">
     view cell(patch, field) {
       match field {
-        "number" => "Patch {patch.number}"
+        "number" => <a class="row-link" href="/areas/{patch.area_id}/patches/{patch.number}">
+          "Patch {patch.number}"
+        </a>
+        "clean_ratings" => <RatingCount patch={patch}/>
         "applied_on" => "{locale.date(patch.applied_on)}"
         else => "{@table.cell_text(patch, field)}"
       }
     }
   </data_table.Table>
   if rows.size > 25 { <data_table.Footer table={@table}/> }
+}
+
+view RatingCount(patch: ShownPatch) {
+  <span class="tally" class.muted={patch.ratings == 0}>
+    if patch.ratings == 0 { "Not rated" } else { "{patch.clean_ratings} of {patch.ratings}" }
+  </span>
 }

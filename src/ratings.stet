@@ -1,0 +1,57 @@
+// How clean each conservator finds a patch.
+import server/backend { Tx, User }
+import ../share/cleanliness { Cleanliness }
+import ./access
+import ./account
+import ./patches
+import ./records { PatchKey, Rating }
+import ./state { State }
+
+pub data ShownRating {
+  key inspector_id: Text,
+  inspector: Text,
+  cleanliness: Cleanliness,
+  at: Moment,
+}
+
+// `all` includes the caller's own.
+pub data PatchRatings { mine: Cleanliness?, all: List<ShownRating> }
+
+// Gives a patch's ratings in order of the inspectors' names.
+pub fn shown(db: State, patch: PatchKey) -> List<ShownRating> {
+  var found = db.ratings.all().under(patch).map(row => ShownRating {
+    inspector_id: row.key().2,
+    inspector: account.name_of(db, row.key().2),
+    cleanliness: row.value().cleanliness,
+    at: row.value().at,
+  })
+
+  found.sort_by(rating => rating.inspector[..])
+  found
+}
+
+export query of_patch(user: User, db: State, area_id: Text, number: Int) -> PatchRatings {
+  PatchRatings {
+    mine: db.ratings.get((area_id, number, user.id))?.cleanliness,
+    all: shown(db, (area_id, number)),
+  }
+}
+
+// This replaces any rating that the caller gave before.
+export mutation rate(
+  edit db: State,
+  edit tx: Tx,
+  area_id: Text,
+  number: Int,
+  cleanliness: Cleanliness,
+) {
+  access.writer(tx).check_may_inspect()
+  _ = patches.find(db, (area_id, number))
+  db.ratings.put((area_id, number, tx.user_id), Rating { cleanliness, at: tx.now })
+}
+
+// For someone who has rated the wrong patch.
+export mutation take_back(edit db: State, edit tx: Tx, area_id: Text, number: Int) {
+  access.writer(tx).check_may_inspect()
+  db.ratings.remove((area_id, number, tx.user_id))
+}
