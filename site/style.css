@@ -68,6 +68,18 @@ h1, h2, h3, p { overflow-wrap: anywhere }
 .scale small { color: var(--muted-foreground) }
 @media (width < 40rem) { .scale { grid-template-columns: 1fr 1fr } }
 
+/* ## Reports of harm */
+
+.reports { display: grid; gap: 0.75rem; margin: 0; padding: 0; list-style: none }
+.reports > li {
+  display: grid; gap: 0.3rem; margin: 0; padding: 0.75rem 1rem;
+  border-inline-start: 3px solid var(--destructive); border-radius: 3px; background: var(--destructive-soft);
+}
+.reports h3 { font: 600 1rem var(--font-sans); letter-spacing: 0; color: var(--destructive) }
+.reports > .withdrawn { border-color: var(--input); background: var(--muted) }
+.reports > .withdrawn h3 { color: var(--muted-foreground); text-decoration: line-through }
+.retraction strong { font-weight: 600 }
+
 /* ## Signing in */
 
 .entrance { display: grid; min-height: 100dvh; grid-template-columns: 1fr 1fr }

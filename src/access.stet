@@ -2,6 +2,7 @@
 // these are all about changing it. The queries ask too, so the page offers only what's allowed.
 import calls
 import server/backend { Tx, User }
+import ./records { Report }
 import ./roles { Role }
 
 pub type Caller { pub readonly id: Text, rank: Int }
@@ -19,3 +20,6 @@ pub fn Caller.check_may_inspect(self) {
     fail calls.forbidden("Only a conservator can inspect a patch.")
   }
 }
+
+// Rank makes no difference. The head conservator may not, and an author who was demoted still may.
+pub fn Caller.may_withdraw(self, report: Report) -> Bool { report.author_id == @id }

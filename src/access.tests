@@ -9,6 +9,7 @@ import ./methods { method_named }
 import ./people { invited }
 import ./patches
 import ./ratings
+import ./reports
 
 // This fails if a user can see or change what's another's, or use what's only for staff. It finds
 // each export by itself, so keep it when you replace the example. If the app is meant to share
@@ -19,7 +20,7 @@ test "each route keeps users apart" with scenarios {
     :shared("/_calls/account/join"),
     :shared("/_calls/reset/*"),
     :shared("/_calls/areas/* /_calls/methods/* /_calls/patches/*"),
-    :shared("/_calls/ratings/*"),
+    :shared("/_calls/ratings/* /_calls/reports/*"),
   ])
 }
 
@@ -40,7 +41,9 @@ test "only the head can tell what a member's email address is" with scenarios {
 }
 
 // List what a restorer may use after `except`, so that a route that's added later is refused too.
-const only_for_conservators = "/_calls/ratings/* except /_calls/ratings/of_patch"
+const only_for_conservators = """
+  /_calls/ratings/* /_calls/reports/* except /_calls/ratings/of_patch /_calls/reports/of_patch
+  """
 
 // This is called for each of two users, on one server. If the test can't make an export work, it
 // prints a line to add here, and a release waits for that.
@@ -53,6 +56,12 @@ fn set_up_users(name: Str) -> Customer {
   method = restorer.send(Server.methods.add(method_named("{name}")))
   number = restorer.send(Server.patches.record(area, new_patch(method, 10)))
   conservator.send(Server.ratings.rate(area, number, :clean_enough))
+  harmed = restorer.send(Server.patches.record(area, new_patch(method, 20)))
+  for _ in 0..2 {
+    conservator.send(Server.reports.add(area, harmed, :salts, ""))
+  }
+
+  conservator.send(Server.reports.withdraw(area, method, 1, "Mistaken"))
   Customer {
     people: [conservator, copy restorer],
     staff: [copy head],

@@ -6,6 +6,7 @@ import ./areas { area_named }
 import ./methods { method_named }
 import ./patches { NewPatch }
 import ./people { invited }
+import ./reports
 import ./records { Minutes }
 
 // Rosa is a restorer, and Anna, Bruno and Carla are conservators. The rest are ids.
@@ -43,4 +44,13 @@ pub fn new_patch(method_id: Str, minutes: Minutes, day: Str = "2027-02-26") -> N
 // Rosa records a patch, which is of agar on the mantle unless it says otherwise.
 pub fn Lab.patch(self, minutes: Minutes, area: Str? = none, method: Str? = none) -> Int {
   @rosa.send(Server.patches.record(area else @mantle, new_patch(method else @agar, minutes)))
+}
+
+pub fn Lab.report(self, author: TestClient, patch: Int, area: Str? = none) {
+  author.send(Server.reports.add(area else @mantle, patch, :blanching, ""))
+}
+
+// Withdraws a report about agar on the mantle.
+pub fn Lab.withdraw(self, author: TestClient, report: Int) {
+  author.send(Server.reports.withdraw(@mantle, @agar, report, "It dried out"))
 }

@@ -24,12 +24,14 @@ pub data ShownPatch {
   recorded_by: Text,
   ratings: Int,
   clean_ratings: Int,
+  standing_reports: Int,
 }
 
 pub ShownPatch is fields.Fields
 
 pub fn shown(db: State, key: PatchKey, patch: Patch) -> ShownPatch {
   given = db.ratings.all().under(key).values()
+  filed = db.reports.all().under((key.0, patch.method_id)).values()
   ShownPatch {
     area_id: key.0,
     number: key.1,
@@ -41,6 +43,7 @@ pub fn shown(db: State, key: PatchKey, patch: Patch) -> ShownPatch {
     recorded_by: account.name_of(db, patch.recorded_by),
     ratings: given.size,
     clean_ratings: given.count(rating => rating.cleanliness.is_clean_enough),
+    standing_reports: filed.count(report => report.patch == key.1 and report.stands()),
   }
 }
 

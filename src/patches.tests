@@ -77,8 +77,8 @@ test "a restorer records a patch, after a slip with the minutes" with scenarios,
     tab.type("Minutes", "12")
     tab.click("Save patch")
     expect tab.texts(css(".patches tbody td")) == [
-      "Patch 2", "Resin", "12", "Not rated", "Mar 1, 2027", "Rosa",
-      "Patch 1", "Agar", "5", "Not rated", "Feb 26, 2027", "Rosa",
+      "Patch 2", "Resin", "12", "Not rated", "None", "Mar 1, 2027", "Rosa",
+      "Patch 1", "Agar", "5", "Not rated", "None", "Feb 26, 2027", "Rosa",
     ]
   })
 }

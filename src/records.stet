@@ -3,12 +3,19 @@ import time
 import unicode
 import server/store
 import ../share/cleanliness { Cleanliness }
+import ../share/harms { Harm }
 import ../share/pigments { Pigment }
 
 pub type Name = Text
   where not it.is_blank() and it.char_count() <= 100, "Enter a name of up to 100 characters."
 
 pub type Note = Text where it.char_count() <= 2_000, "Keep this to 2,000 characters."
+
+pub type Reason = Text
+  where not it.is_blank() and it.char_count() <= 2_000, "Give a reason, in up to 2,000 characters."
+
+// Who took something back, when and why.
+pub data Retraction { by: Text, at: Moment, reason: Reason }
 
 // ## Areas
 
@@ -68,3 +75,21 @@ pub PatchIndexes is store.Indexes<PatchKey, Patch> {
 pub type RatingKey = (Text, Int, Text)
 
 pub data Rating { cleanliness: Cleanliness, at: Moment }
+
+// ## Reports of harm
+
+// An area's id, a method's id and a number, which counts their reports in order of arrival.
+pub type ReportKey = (Text, Text, Int)
+
+// `patch` is the patch's number, and `minutes` is how long that was treated.
+pub data Report {
+  patch: Int,
+  minutes: Minutes,
+  harm: Harm,
+  description: Note,
+  author_id: Text,
+  at: Moment,
+  withdrawal: Retraction? = none,
+}
+
+pub fn Report.stands(self) -> Bool { @withdrawal is none }

@@ -8,6 +8,7 @@ import ./methods
 import ./patches
 import ./people
 import ./ratings
+import ./reports
 import ./reset
 import ./state { database }
 
@@ -26,6 +27,7 @@ pub fn add(edit router: backend.Router) {
   patches.add_routes(edit router)
   people.add_routes(edit router)
   ratings.add_routes(edit router)
+  reports.add_routes(edit router)
   reset.add_routes(edit router)
   backend.add_sign_out(edit router, database)
   router.background(() => account_mail.send_codes(database))

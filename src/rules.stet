@@ -1,5 +1,6 @@
 // The tests behind `State.rules`. Each says whether one change, from `before` to `after`, keeps a
 // rule. They look at the rows themselves, and share no code with the mutations that they check.
+import ./records { Report }
 import ./roles { Role }
 import ./state { State }
 
@@ -43,5 +44,32 @@ pub fn tested_areas_keep_their_names(before: State, after: State) -> Bool {
 pub fn ratings_are_own(before: State, after: State, user_id: Str, rank: Int) -> Bool {
   after.ratings.all_changes(before.ratings, (key, _, _) => {
     key.2 == user_id and rank >= Role.conservator.rank()
+  })
+}
+
+// ## Reports of harm
+
+// The report has to be filed under its patch's own method and minutes, or it would rule out the
+// wrong treatment.
+pub fn new_reports_are_genuine(before: State, after: State, user_id: Str, rank: Int) -> Bool {
+  after.reports.all_changes(before.reports, (key, old_report, new_report) => {
+    if old_report is not none { return true }
+    report = new_report else return true
+    patch = after.patches.get((key.0, report.patch)) else return false
+    rank >= Role.conservator.rank()
+      and report.author_id == user_id
+      and report.withdrawal is none
+      and patch.method_id == key.1
+      and patch.minutes == report.minutes
+  })
+}
+
+pub fn reports_are_only_withdrawn(before: State, after: State, user_id: Str) -> Bool {
+  after.reports.all_changes(before.reports, (_, old_report, new_report) => {
+    was = old_report else return true
+    report = new_report else return false
+    was.author_id == user_id
+      and report.withdrawal?.by == user_id
+      and Report { ..report, withdrawal: none } == was
   })
 }

@@ -5,6 +5,7 @@ import server/saved_state
 import server/store
 import ./records {
   Area, AreaIndexes, Method, MethodIndexes, Name, Patch, PatchIndexes, PatchKey, Rating, RatingKey,
+  Report, ReportKey,
 }
 import ./roles { Role }
 import ./rules
@@ -17,6 +18,7 @@ pub type State {
   pub methods: store.Table<Text, Method, store.InMemory, MethodIndexes> = store.Table(),  // by id
   pub patches: store.Table<PatchKey, Patch, store.InMemory, PatchIndexes> = store.Table(),
   pub ratings: store.Table<RatingKey, Rating> = store.Table(),
+  pub reports: store.Table<ReportKey, Report> = store.Table(),
 }
 
 pub State is store.Tables
@@ -42,7 +44,7 @@ pub State is saved_state.Stored {
   // nothing is saved. To add a rule, copy one of these, and test it in state.tests.
   fn rules(before: State, after: State, edit tx: saved_state.Tx) {
     // A new table won't compile until it's listed here. Give it a rule, or write `name: _`.
-    State { names, areas: _, methods: _, patches: _, ratings: _ } = after
+    State { names, areas: _, methods: _, patches: _, ratings: _, reports: _ } = after
 
     only_own_name = names.all_changes(before.names, (member_id, _, _) => member_id == tx.user_id)
     tx.guard_rule(
@@ -83,5 +85,17 @@ pub State is saved_state.Stored {
       rules.ratings_are_own(before, after, tx.user_id, tx.role),
     )
     proved require own_ratings
+
+    true_reports = tx.keeps_rule(
+      "a conservator reports harm in their own name, on a recorded patch",
+      rules.new_reports_are_genuine(before, after, tx.user_id, tx.role),
+    )
+    proved require true_reports
+
+    kept_reports = tx.keeps_rule(
+      "a report never changes, except that its author may withdraw it",
+      rules.reports_are_only_withdrawn(before, after, tx.user_id),
+    )
+    proved require kept_reports
   }
 }

@@ -8,10 +8,18 @@ fn patch_by(recorded_by: Str, minutes: records.Minutes = 10) -> Patch {
   Patch { method_id: "agar", minutes, applied_on: time.date(Moment.epoch()), note: "", recorded_by }
 }
 
+fn report_by(author_id: Str, patch: Int = 2, minutes: records.Minutes = 20) -> Report {
+  Report { patch, minutes, harm: :salts, description: "", author_id, at: Moment.epoch() }
+}
+
+fn retraction_by(by: Str) -> records.Retraction {
+  records.Retraction { by, at: Moment.epoch(), reason: "Mistaken" }
+}
+
 const clean = Rating { cleanliness: :clean_enough, at: Moment.epoch() }
 
-// Rosa has tried agar on the mantle for 10 minutes, and Anna calls that clean enough. The sky and
-// the resin are untouched.
+// Rosa has tried agar on the mantle for 10 minutes, and Anna calls that clean enough. Anna has
+// reported harm at 20 minutes. The sky and the resin are untouched.
 fn starting_state() -> State {
   var db = State {}
   for name in ["mantle", "sky"] {
@@ -24,6 +32,8 @@ fn starting_state() -> State {
 
   db.patches.insert(("mantle", 1), patch_by("rosa"))
   db.ratings.insert(("mantle", 1, "anna"), clean)
+  db.patches.insert(("mantle", 2), patch_by("rosa", 20))
+  db.reports.insert(("mantle", "agar", 1), report_by("anna"))
   db
 }
 
@@ -93,4 +103,32 @@ test "only a conservator rates a patch, and only for themselves" {
   expect broken_by("rosa", db => db.ratings.put(("mantle", 1, "rosa"), clean)).contains(rule)
   expect broken_by("head", db => db.ratings.put(("mantle", 1, "bruno"), clean)).contains(rule)
   expect broken_by("head", db => db.ratings.remove(("mantle", 1, "anna"))).contains(rule)
+}
+
+test "a conservator reports harm in their own name, on a recorded patch" {
+  key: ReportKey = ("mantle", "agar", 2)
+  rule = "a conservator reports harm"
+  expect broken_by("bruno", db => db.reports.put(key, report_by("bruno"))) == ""
+  expect broken_by("rosa", db => db.reports.put(key, report_by("rosa"))).contains(rule)
+  expect broken_by("head", db => db.reports.put(key, report_by("bruno"))).contains(rule)
+
+  misfiled = each(report_by("bruno", minutes: 30), report_by("bruno", patch: 9))
+  expect broken_by("bruno", db => db.reports.put(key, misfiled)).contains(rule)
+  expect broken_by("bruno", db => db.reports.put(("mantle", "resin", 1), report_by("bruno")))
+    .contains(rule)
+}
+
+test "a report never changes, except that its author may withdraw it" {
+  key: ReportKey = ("mantle", "agar", 1)
+  rule = "a report never changes"
+  withdrawn = Report { ..report_by("anna"), withdrawal: retraction_by("anna") }
+  expect broken_by("anna", db => db.reports.put(key, withdrawn)) == ""
+  expect broken_by("head", db => db.reports.put(key, withdrawn)).contains(rule)
+  expect broken_by(each("anna", "head"), db => db.reports.remove(key)).contains(rule)
+
+  overruled = Report { ..withdrawn, withdrawal: retraction_by("head") }
+  expect broken_by("head", db => db.reports.put(key, overruled)).contains(rule)
+
+  reworded = Report { ..withdrawn, description: "Nothing much" }
+  expect broken_by("anna", db => db.reports.put(key, reworded)).contains(rule)
 }

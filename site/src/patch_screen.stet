@@ -4,14 +4,17 @@ import ../../src/account
 import ../../src/areas
 import ../../src/patches { ShownPatch }
 import ../../src/ratings
+import ../../src/reports
 import ./layout { Shell, Trail }
 import ./rating_views { RatingList, RatingPicker }
+import ./report_views { ReportButton, ReportList }
 
 view PatchScreen(area_id: Text, number: Int) at "/areas/{area_id}/patches/{number}" in Shell {
   live me = await Server.account.me()
   live area = await Server.areas.one(area_id)
   live patch = await Server.patches.one(area_id, number)
   live rated = await Server.ratings.of_patch(area_id, number)
+  live filed = await Server.reports.of_patch(area_id, number)
   live pigment = @area.details.pigment
 
   <title>"Patch {number} · {@area.details.name} · Tassello"</title>
@@ -34,6 +37,13 @@ view PatchScreen(area_id: Text, number: Int) at "/areas/{area_id}/patches/{numbe
           pigment={@pigment}
           is_folded={@me.may_inspect and @rated.mine is none}
         />
+      </section>
+      <section class="card stack">
+        <div class="row">
+          <h2>"Harm to the paint"</h2>
+          if @me.may_inspect { <ReportButton patch={@patch}/> }
+        </div>
+        <ReportList filed={@filed}/>
       </section>
     </div>
     <aside class="stack"><Facts patch={@patch}/></aside>

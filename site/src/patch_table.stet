@@ -9,6 +9,7 @@ pub view PatchTable(rows: List<ShownPatch>) {
     data_table.column("method", "Method", cell_class: "wrap"),
     data_table.column("minutes", "Minutes"),
     data_table.column("clean_ratings", "Clean enough"),
+    data_table.column("standing_reports", "Harm"),
     data_table.column("applied_on", "Applied"),
     data_table.column("recorded_by", "Recorded by"),
   ]
@@ -21,6 +22,7 @@ pub view PatchTable(rows: List<ShownPatch>) {
           "Patch {patch.number}"
         </a>
         "clean_ratings" => <RatingCount patch={patch}/>
+        "standing_reports" => <HarmCount patch={patch}/>
         "applied_on" => "{locale.date(patch.applied_on)}"
         else => "{@table.cell_text(patch, field)}"
       }
@@ -33,4 +35,12 @@ view RatingCount(patch: ShownPatch) {
   <span class="tally" class.muted={patch.ratings == 0}>
     if patch.ratings == 0 { "Not rated" } else { "{patch.clean_ratings} of {patch.ratings}" }
   </span>
+}
+
+view HarmCount(patch: ShownPatch) {
+  if patch.standing_reports > 0 {
+    <span class="badge danger">{patch.standing_reports.with_noun("report", "reports")}</span>
+  } else {
+    <span class="muted">"None"</span>
+  }
 }

@@ -1,0 +1,98 @@
+// Reporting harm, reading the reports, and withdrawing one's own.
+import icons { Icon }
+import locale
+import ../../share/harms { Harm }
+import ../../src/patches { ShownPatch }
+import ../../src/reports { ShownReport }
+import ./layout { FormButtons, FormDialog }
+import ./retraction_views { ReasonDialog, RetractionNote }
+
+pub view ReportButton(patch: ShownPatch) {
+  var is_open = false
+
+  <button class="end" on.click={@is_open = true}>
+    <Icon name={icons.triangle_alert} class="danger"/>
+    "Report harm"
+  </button>
+  if @is_open {
+    <ReportDialog patch={patch} on.close={@is_open = false}/>
+  }
+}
+
+view ReportDialog(patch: ShownPatch, on.close) {
+  <FormDialog heading="Report harm on patch {patch.number}" on.close={on.close()}>
+    <form
+      on.submit={
+        await Server.reports.add(patch.area_id, patch.number, form)
+        await on.close()
+      }
+    >
+      <p>
+        "This rules out {patch.method} on this area for {patch.minutes} min or longer. Only you will be able to withdraw it."
+      </p>
+      <label>
+        "What do you see?"
+        <select name="harm" required>
+          <option value="">"Choose one"</option>
+          for harm in Harm.all {
+            <option value={harm}>{harm.label}</option>
+          }
+        </select>
+      </label>
+      <label>
+        "Details"
+        <textarea name="description" placeholder="Where, how much, and in what light"></textarea>
+      </label>
+      <FormButtons label="Send report" is_destructive={true} on.cancel={on.close()}/>
+    </form>
+  </FormDialog>
+}
+
+pub view ReportList(filed: List<ShownReport>) {
+  if filed.is_empty() {
+    <p class="muted">"No harm has been reported."</p>
+  } else {
+    <ul class="reports">
+      for report in filed { <ReportItem report={report}/> }
+    </ul>
+  }
+}
+
+view ReportItem(report: ShownReport) {
+  var is_withdrawing = false
+
+  <li class.withdrawn={report.withdrawal is not none} tabindex="-1">
+    <div class="row">
+      <h3>"{report.harm.label} at {report.minutes} min"</h3>
+      if report.may_withdraw {
+        <button
+          class="small end"
+          aria-label="Withdraw {report.harm.label} at {report.minutes} min"
+          on.click={@is_withdrawing = true}
+        >
+          "Withdraw"
+        </button>
+      }
+    </div>
+    if not report.description.is_blank() { <p class="typed">{report.description}</p> }
+    <small class="muted">
+      "{report.author} · {locale.date_time(report.at)} · "
+      <a href="/areas/{report.area_id}/patches/{report.patch}">"patch {report.patch}"</a>
+    </small>
+    if report.withdrawal is some(withdrawal) {
+      <RetractionNote done="Withdrawn" retraction={withdrawal}/>
+    }
+    if @is_withdrawing {
+      <ReasonDialog
+        heading="Withdraw your report?"
+        verb="Withdraw report"
+        on.confirm={
+          await Server.reports.withdraw(report.area_id, report.method_id, report.number, value)
+        }
+        on.close={@is_withdrawing = false}
+      >
+        "It will stay on record, but will no longer rule out {report.minutes} min or longer."
+      </ReasonDialog>
+    }
+  </li>
+}

@@ -1,0 +1,94 @@
+// Reports of harm to the paint.
+import calls
+import server/backend { Tx, User }
+import ../share/harms { Harm }
+import ./access { Caller }
+import ./account
+import ./patches
+import ./records { Note, Reason, Report, Retraction }
+import ./retractions { ShownRetraction }
+import ./state { State }
+
+pub data ShownReport {
+  area_id: Text,
+  method_id: Text,
+  key number: Int,
+  patch: Int,
+  minutes: Int,
+  harm: Harm,
+  description: Text,
+  author: Text,
+  at: Moment,
+  withdrawal: ShownRetraction?,
+  may_withdraw: Bool,
+}
+
+// Gives every report for an area and a method, the newest first.
+pub fn shown(db: State, caller: Caller, area_id: Str, method_id: Str) -> List<ShownReport> {
+  db.reports.all().under((area_id, method_id)).reversed().map(row => {
+    report = row.value()
+    ShownReport {
+      area_id,
+      method_id,
+      number: row.key().2,
+      patch: report.patch,
+      minutes: report.minutes,
+      harm: report.harm,
+      description: report.description,
+      author: account.name_of(db, report.author_id),
+      at: report.at,
+      withdrawal: retractions.shown(db, report.withdrawal),
+      may_withdraw: report.stands() and caller.may_withdraw(report),
+    }
+  })
+}
+
+export query of_patch(user: User, db: State, area_id: Text, number: Int) -> List<ShownReport> {
+  patch = patches.find(db, (area_id, number))
+  shown(db, access.reader(user), area_id, patch.method_id).filter(report => report.patch == number)
+}
+
+// Nothing about the patch or its area ever stops a conservator from reporting harm.
+export mutation add(
+  edit db: State,
+  edit tx: Tx,
+  area_id: Text,
+  number: Int,
+  harm: Harm,
+  description: Note,
+) {
+  access.writer(tx).check_may_inspect()
+  patch = patches.find(db, (area_id, number))
+  report = Report {
+    patch: number,
+    minutes: patch.minutes,
+    harm,
+    description,
+    author_id: tx.user_id,
+    at: tx.now,
+  }
+
+  earlier = db.reports.count_under((area_id, patch.method_id))
+  db.reports.insert((area_id, patch.method_id, earlier + 1), report)
+}
+
+export mutation withdraw(
+  edit db: State,
+  edit tx: Tx,
+  area_id: Text,
+  method_id: Text,
+  number: Int,
+  reason: Reason,
+) {
+  key = (area_id, method_id, number)
+  report = db.reports.get(key) else fail calls.not_found("There's no such report.")
+  if not access.writer(tx).may_withdraw(report) {
+    fail calls.forbidden("Only its author can withdraw a report of harm.")
+  }
+
+  if not report.stands() { fail calls.invalid("You've already withdrawn this report.") }
+  db.reports.put(key, Report {
+    ..report,
+    withdrawal: Retraction { by: tx.user_id, at: tx.now, reason },
+  })
+}

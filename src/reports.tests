@@ -1,0 +1,82 @@
+import test_tabs { css }
+import server/scenarios { power_loss, start, wait }
+import ./lab { open_lab }
+import ./main { play }
+import ./people { id_of }
+
+test "a restorer can't report harm" with scenarios, test_tabs {
+  play(() => {
+    lab = open_lab()
+    number = lab.patch(10)
+    expect not lab.rosa.open_tab("/areas/{lab.mantle}/patches/1").is_visible("Report harm")
+    expect lab.rosa.send(Server.reports.add(lab.mantle, number, :salts, "")) fails e
+      and e.message == "Only a conservator can inspect a patch."
+  })
+}
+
+test "nobody but its author can withdraw a report, not even the head" with scenarios, test_tabs {
+  play(() => {
+    lab = open_lab()
+    lab.report(lab.anna, lab.patch(10))
+    for other in [copy lab.head, copy lab.bruno, copy lab.rosa] {
+      expect other.send(Server.reports.withdraw(lab.mantle, lab.agar, 1, "I disagree")) fails e
+        and e.message == "Only its author can withdraw a report of harm."
+
+      tab = other.open_tab("/areas/{lab.mantle}/patches/1")
+      expect tab.texts(css(".reports h3")) == ["Blanching at 10 min"]
+      expect tab.count(css(".reports button")) == 0
+    }
+  })
+}
+
+test "its author can withdraw a report once, even after a demotion" with scenarios {
+  play(() => {
+    lab = open_lab()
+    lab.report(lab.anna, lab.patch(10))
+    lab.head.send(Server.people.set_role(id_of(lab.head, "Anna"), :restorer))
+    lab.withdraw(lab.anna, 1)
+    expect lab.withdraw(lab.anna, 1) fails e
+      and e.message == "You've already withdrawn this report."
+  })
+}
+
+test "a report outlasts a power cut, and its author's leaving" with scenarios {
+  play(() => {
+    lab = open_lab()
+    lab.report(lab.anna, lab.patch(10))
+    power_loss()
+    start([])
+    lab.head.send(Server.people.set_disabled(id_of(lab.head, "Anna"), true))
+    kept = lab.rosa.send(Server.reports.of_patch(lab.mantle, 1))
+    expect kept.size == 1 and kept[0].author == "Anna" and kept[0].withdrawal is none
+  })
+}
+
+test "a report whose reply is lost is filed once, and stays on record when it's withdrawn"
+    with scenarios, test_tabs {
+  play(() => {
+    lab = open_lab()
+    (_, number) = (lab.patch(5), lab.patch(10))
+    tab = lab.anna.open_tab("/areas/{lab.mantle}/patches/{number}")
+    tab.click("Report harm")
+    tab.type("What do you see?", "pigment_loss")
+    tab.type("Details", "Blue on the swab")
+    tab.set_network(:lost_reply(1))
+    tab.click("Send report")
+    wait(10s)
+    expect tab.texts(css(".reports h3")) == ["Pigment lifted at 10 min"]
+    expect lab.rosa.send(Server.patches.in_area(lab.mantle)).map(it => it.standing_reports)
+      == [0, 1]
+    expect lab.rosa.send(Server.reports.of_patch(lab.mantle, 1)).is_empty()
+
+    tab.click("Withdraw Pigment lifted at 10 min")
+    tab.type("Your reason", " ")
+    tab.click("Withdraw report")
+    expect tab.is_visible("Give a reason, in up to 2,000 characters.")
+    tab.type("Your reason", "It was overpaint")
+    tab.click("Withdraw report")
+    expect tab.is_visible("Blue on the swab")
+    expect tab.texts(css(".retraction")) == ["Withdrawn by Anna on Mar 1, 2027: It was overpaint"]
+    expect lab.rosa.send(Server.patches.one(lab.mantle, number)).standing_reports == 0
+  })
+}
