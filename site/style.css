@@ -68,6 +68,35 @@ h1, h2, h3, p { overflow-wrap: anywhere }
 .scale small { color: var(--muted-foreground) }
 @media (width < 40rem) { .scale { grid-template-columns: 1fr 1fr } }
 
+/* ## The ladder of durations */
+
+.ladder { display: grid; gap: 0.5rem; grid-template-columns: repeat(auto-fill, minmax(9rem, 1fr)); margin: 0; padding: 0; list-style: none }
+.rung { display: flex; flex-direction: column; gap: 0.1rem; margin: 0; padding: 0.5rem; border-radius: var(--radius) }
+.rung strong { font: 600 1.35rem var(--font-heading) }
+.rung small, .rung .verdict, .rung a { color: var(--muted-foreground) }
+.sample { position: relative; margin-bottom: 0.35rem }
+.sample .swatch { width: 100%; height: 4.5rem }
+.sample > svg {
+  position: absolute; z-index: 1; inset: 0.35rem 0.35rem auto auto; width: 1.5rem; height: 1.5rem;
+  padding: 0.25rem; border-radius: 50%; background: var(--card);
+}
+
+.rung.finding { background: var(--success-soft); box-shadow: inset 0 0 0 2px var(--success-mark) }
+.rung.finding :is(.verdict, svg) { color: var(--success); font-weight: 600 }
+.rung:is(.harmed, .ruled_out) { background: var(--destructive-soft) }
+.rung:is(.harmed, .ruled_out) :is(.verdict, svg) { color: var(--destructive); font-weight: 600 }
+.rung:is(.harmed, .ruled_out) .sample::after {
+  content: ""; position: absolute; inset: 0; border-radius: 3px;
+  background: repeating-linear-gradient(135deg, #c8321f 0 3px, #ffffffb0 3px 5px, transparent 5px 14px);
+}
+
+.votes, .dots, .patch-links { display: flex; flex-wrap: wrap; align-items: center; gap: 0 0.4rem }
+.dots { gap: 3px }
+.dots:empty { display: none }
+.dots i { width: 0.6rem; height: 0.6rem; border: 1.5px solid var(--input); border-radius: 50% }
+.dots .yes { border-color: var(--success-mark); background: var(--success-mark) }
+@media (width < 40rem) { .ladder { grid-template-columns: 1fr 1fr } }
+
 /* ## Reports of harm */
 
 .reports { display: grid; gap: 0.75rem; margin: 0; padding: 0; list-style: none }

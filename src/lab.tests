@@ -1,6 +1,7 @@
 // A small lab for the scenes to work in.
 import time
 import server/scenarios { TestClient }
+import ../share/cleanliness { Cleanliness }
 import ./account { signed_in }
 import ./areas { area_named }
 import ./methods { method_named }
@@ -8,6 +9,7 @@ import ./patches { NewPatch }
 import ./people { invited }
 import ./reports
 import ./records { Minutes }
+import ./ratings
 
 // Rosa is a restorer, and Anna, Bruno and Carla are conservators. The rest are ids.
 pub data Lab {
@@ -44,6 +46,14 @@ pub fn new_patch(method_id: Str, minutes: Minutes, day: Str = "2027-02-26") -> N
 // Rosa records a patch, which is of agar on the mantle unless it says otherwise.
 pub fn Lab.patch(self, minutes: Minutes, area: Str? = none, method: Str? = none) -> Int {
   @rosa.send(Server.patches.record(area else @mantle, new_patch(method else @agar, minutes)))
+}
+
+// Anna gives the first of these ratings, Bruno the second and Carla the third.
+pub fn Lab.rate(self, patch: Int, given: [Cleanliness], area: Str? = none) {
+  inspectors = [copy @anna, copy @bruno, copy @carla]
+  for i, cleanliness in given {
+    inspectors[i].send(Server.ratings.rate(area else @mantle, patch, cleanliness))
+  }
 }
 
 pub fn Lab.report(self, author: TestClient, patch: Int, area: Str? = none) {

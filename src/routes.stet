@@ -9,6 +9,7 @@ import ./patches
 import ./people
 import ./ratings
 import ./reports
+import ./trials
 import ./reset
 import ./state { database }
 
@@ -28,6 +29,7 @@ pub fn add(edit router: backend.Router) {
   people.add_routes(edit router)
   ratings.add_routes(edit router)
   reports.add_routes(edit router)
+  trials.add_routes(edit router)
   reset.add_routes(edit router)
   backend.add_sign_out(edit router, database)
   router.background(() => account_mail.send_codes(database))

@@ -7,7 +7,9 @@ import widgets/menus
 import ../../src/areas { NamedArea }
 import ../../src/methods
 import ../../src/patches
+import ../../src/trials { Trial }
 import ./area_forms { EditAreaDialog }
+import ./ladder { Ladder }
 import ./layout { Shell }
 import ./patch_form { NewPatchDialog }
 import ./patch_table { PatchTable }
@@ -15,6 +17,7 @@ import ./patch_table { PatchTable }
 view AreaScreen(area_id: Text) at "/areas/{area_id}" in Shell {
   live area = await Server.areas.one(area_id)
   live area_patches = await Server.patches.in_area(area_id)
+  live area_trials = await Server.trials.in_area(area_id)
   live all_methods = await Server.methods.list()
   live details = @area.details
   var is_recording = false
@@ -41,14 +44,30 @@ view AreaScreen(area_id: Text) at "/areas/{area_id}" in Shell {
       <p>"Start with a short application, and record the patch for the conservators to inspect."</p>
     </div>
   } else {
+    for trial in @area_trials { <TrialCard area={@area} trial={trial}/> }
     <section>
       <h2>"Patches"</h2>
       <PatchTable rows={@area_patches}/>
     </section>
   }
   if @is_recording {
-    <NewPatchDialog area_id={area_id} choices={@all_methods} on.close={@is_recording = false}/>
+    <NewPatchDialog
+      area_id={area_id}
+      choices={@all_methods}
+      begun={@area_trials}
+      on.close={@is_recording = false}
+    />
   }
+}
+
+view TrialCard(area: NamedArea, trial: Trial) {
+  <article class="card stack trial">
+    <hgroup>
+      <h2>{trial.method}</h2>
+      <p class="summary">{ladder.summary(trial)}</p>
+    </hgroup>
+    <Ladder area_id={area.id} trial={trial} pigment={area.details.pigment}/>
+  </article>
 }
 
 view AreaMenu(area: NamedArea, has_patches: Bool) {
