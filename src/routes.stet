@@ -10,6 +10,7 @@ import ./people
 import ./ratings
 import ./reports
 import ./trials
+import ./review
 import ./reset
 import ./state { database }
 
@@ -30,6 +31,7 @@ pub fn add(edit router: backend.Router) {
   ratings.add_routes(edit router)
   reports.add_routes(edit router)
   trials.add_routes(edit router)
+  review.add_routes(edit router)
   reset.add_routes(edit router)
   backend.add_sign_out(edit router, database)
   router.background(() => account_mail.send_codes(database))

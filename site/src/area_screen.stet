@@ -62,10 +62,19 @@ view AreaScreen(area_id: Text) at "/areas/{area_id}" in Shell {
 
 view TrialCard(area: NamedArea, trial: Trial) {
   <article class="card stack trial">
-    <hgroup>
-      <h2>{trial.method}</h2>
-      <p class="summary">{ladder.summary(trial)}</p>
-    </hgroup>
+    <div class="row">
+      <hgroup>
+        <h2>{trial.method}</h2>
+        <p class="summary">{ladder.summary(trial)}</p>
+      </hgroup>
+      <a
+        class="button end"
+        href="/areas/{area.id}/methods/{trial.method_id}"
+        aria-label="See the evidence for {trial.method}"
+      >
+        "See the evidence"
+      </a>
+    </div>
     <Ladder area_id={area.id} trial={trial} pigment={area.details.pigment}/>
   </article>
 }

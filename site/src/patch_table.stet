@@ -18,9 +18,7 @@ pub view PatchTable(rows: List<ShownPatch>) {
   <data_table.Table table={@table} label="Patches" class="patches">
     view cell(patch, field) {
       match field {
-        "number" => <a class="row-link" href="/areas/{patch.area_id}/patches/{patch.number}">
-          "Patch {patch.number}"
-        </a>
+        "number" => <PatchLink patch={patch}/>
         "clean_ratings" => <RatingCount patch={patch}/>
         "standing_reports" => <HarmCount patch={patch}/>
         "applied_on" => "{locale.date(patch.applied_on)}"
@@ -31,13 +29,19 @@ pub view PatchTable(rows: List<ShownPatch>) {
   if rows.size > 25 { <data_table.Footer table={@table}/> }
 }
 
+pub view PatchLink(patch: ShownPatch) {
+  <a class="row-link" href="/areas/{patch.area_id}/patches/{patch.number}">
+    "Patch {patch.number}"
+  </a>
+}
+
 view RatingCount(patch: ShownPatch) {
   <span class="tally" class.muted={patch.ratings == 0}>
     if patch.ratings == 0 { "Not rated" } else { "{patch.clean_ratings} of {patch.ratings}" }
   </span>
 }
 
-view HarmCount(patch: ShownPatch) {
+pub view HarmCount(patch: ShownPatch) {
   if patch.standing_reports > 0 {
     <span class="badge danger">{patch.standing_reports.with_noun("report", "reports")}</span>
   } else {

@@ -1,0 +1,80 @@
+// All the evidence for one method on one area.
+import extra/data_table
+import ../../src/review { RatedPatch }
+import ./ladder { Ladder }
+import ./layout { Shell, Trail }
+import ./patch_table { HarmCount, PatchLink }
+import ./rating_views { RatingBadge }
+import ./report_views { ReportList }
+
+view EvidenceScreen(
+  area_id: Text,
+  method_id: Text,
+) at "/areas/{area_id}/methods/{method_id}" in Shell {
+  live dossier = await Server.review.dossier(area_id, method_id)
+  live area = @dossier.area
+  live trial = @dossier.trial
+
+  <title>"{@trial.method} · {@area.details.name} · Tassello"</title>
+  <header>
+    <hgroup>
+      <Trail area={@area}/>
+      <h1>{@trial.method}</h1>
+      <p class="typed">{@dossier.recipe}</p>
+    </hgroup>
+  </header>
+  <div class="with-aside">
+    <div class="stack">
+      <section class="card stack">
+        <hgroup>
+          <h2>"What the patches show"</h2><p class="summary">{ladder.summary(@trial)}</p>
+        </hgroup>
+        <Ladder area_id={area_id} trial={@trial} pigment={@area.details.pigment}/>
+      </section>
+      <section class="card stack">
+        <h2>"Reports of harm"</h2>
+        <ReportList filed={@dossier.filed}/>
+      </section>
+      <section class="card stack">
+        <h2>"Every rating"</h2>
+        <RatingGrid rated={@dossier.rated}/>
+      </section>
+    </div>
+  </div>
+}
+
+// It has a row for each patch, and a column for each inspector, whose field is their id.
+view RatingGrid(rated: List<RatedPatch>) {
+  live table = data_table.table(
+    rated,
+    row => "{row.patch.number}",
+    grid_columns(rated),
+    default_sort: "patch.minutes",
+    is_paged: false,
+  )
+
+  <data_table.Table table={@table} label="Every rating" class="rating-grid">
+    view cell(row, field) {
+      match field {
+        "patch.number" => <PatchLink patch={row.patch}/>
+        "patch.minutes" => "{row.patch.minutes}"
+        "patch.standing_reports" => <HarmCount patch={row.patch}/>
+        else => if row.given.first_where(it => it.inspector_id == field) is some(rating) {
+          <RatingBadge level={rating.cleanliness}/>
+        } else {
+          <span class="muted">"Not rated"</span>
+        }
+      }
+    }
+  </data_table.Table>
+}
+
+fn grid_columns(rated: [RatedPatch]) -> List<data_table.Column> {
+  given = rated.flat_map(row => row.given).sorted_by(rating => rating.inspector[..])
+  inspectors = Map.of(given, rating => (rating.inspector_id, rating.inspector))
+  [
+    data_table.column("patch.number", "Patch"),
+    data_table.column("patch.minutes", "Minutes"),
+    data_table.column("patch.standing_reports", "Harm"),
+  ] + inspectors.map((id, name) => data_table.column(id, name, has_data: false))
+}

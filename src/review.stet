@@ -1,0 +1,44 @@
+// The evidence for one method on one area, which is what a treatment is signed off on.
+import calls
+import fields
+import server/backend { User }
+import ./access
+import ./areas { NamedArea }
+import ./evidence
+import ./methods
+import ./patches { ShownPatch }
+import ./ratings { ShownRating }
+import ./reports { ShownReport }
+import ./state { State }
+import ./trials { Trial }
+
+pub data RatedPatch { patch: ShownPatch, given: List<ShownRating> }
+
+pub RatedPatch is fields.Fields
+
+// One query gives all of this, so that no part of the screen is newer than another.
+pub data Dossier {
+  area: NamedArea,
+  recipe: Text,
+  trial: Trial,
+  rated: List<RatedPatch>,
+  filed: List<ShownReport>,
+}
+
+export query dossier(user: User, db: State, area_id: Text, method_id: Text) -> Dossier {
+  tried = evidence.patches(db, area_id, method_id)
+  if tried.is_empty() {
+    fail calls.not_found("That method hasn't been tried on that area.")
+  }
+
+  Dossier {
+    area: areas.find(db, area_id),
+    recipe: methods.tried(db, method_id).recipe,
+    trial: trials.assess(db, area_id, method_id),
+    rated: tried.map(((number, patch)) => RatedPatch {
+      patch: patches.shown(db, (area_id, number), patch),
+      given: ratings.shown(db, (area_id, number)),
+    }),
+    filed: reports.shown(db, access.reader(user), area_id, method_id),
+  }
+}
