@@ -23,3 +23,7 @@ pub fn Caller.check_may_inspect(self) {
 
 // Rank makes no difference. The head conservator may not, and an author who was demoted still may.
 pub fn Caller.may_withdraw(self, report: Report) -> Bool { report.author_id == @id }
+
+pub fn Caller.check_is_head(self) {
+  if not @is_head() { fail calls.forbidden("Only a head conservator can do that.") }
+}

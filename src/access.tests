@@ -10,6 +10,8 @@ import ./people { invited }
 import ./patches
 import ./ratings
 import ./reports
+import ./review
+import ./sign_offs
 
 // This fails if a user can see or change what's another's, or use what's only for staff. It finds
 // each export by itself, so keep it when you replace the example. If the app is meant to share
@@ -62,10 +64,12 @@ fn set_up_users(name: Str) -> Customer {
   }
 
   conservator.send(Server.reports.withdraw(area, method, 1, "Mistaken"))
+  opened = copy head.send(Server.review.dossier(area, method)).basis
+  head.send(Server.sign_offs.sign(area, method, opened, ""))
   Customer {
     people: [conservator, copy restorer],
     staff: [copy head],
-    staff_only: ["/_calls/people/*"],
+    staff_only: ["/_calls/people/* /_calls/sign_offs/*"],
     refused: [(signed_out, "/_calls/account/me"), (restorer, only_for_conservators)],
     leavers: [(leaver, head.new_call(Server.people.set_disabled(leaver_id, true)))],
   }

@@ -5,6 +5,7 @@ import server/store
 import ../share/cleanliness { Cleanliness }
 import ../share/harms { Harm }
 import ../share/pigments { Pigment }
+import ./assessment { Tally }
 
 pub type Name = Text
   where not it.is_blank() and it.char_count() <= 100, "Enter a name of up to 100 characters."
@@ -93,3 +94,20 @@ pub data Report {
 }
 
 pub fn Report.stands(self) -> Bool { @withdrawal is none }
+
+// ## Sign-offs
+
+// An area's id and a number. Each sign-off for an area replaces the one before it.
+pub type SignOffKey = (Text, Int)
+
+// `reports_seen` is how many reports of harm there had been for this area and method when the head
+// conservator opened the evidence. `tally` is how the inspectors stood when it was signed.
+pub data SignOff {
+  method_id: Text,
+  minutes: Int,
+  reports_seen: Int,
+  tally: Tally,
+  instructions: Note,
+  signed_by: Text,
+  at: Moment,
+}

@@ -9,6 +9,7 @@ import ./methods
 import ./patches { ShownPatch }
 import ./ratings { ShownRating }
 import ./reports { ShownReport }
+import ./sign_offs { Basis }
 import ./state { State }
 import ./trials { Trial }
 
@@ -23,6 +24,7 @@ pub data Dossier {
   trial: Trial,
   rated: List<RatedPatch>,
   filed: List<ShownReport>,
+  basis: Basis,
 }
 
 export query dossier(user: User, db: State, area_id: Text, method_id: Text) -> Dossier {
@@ -40,5 +42,6 @@ export query dossier(user: User, db: State, area_id: Text, method_id: Text) -> D
       given: ratings.shown(db, (area_id, number)),
     }),
     filed: reports.shown(db, access.reader(user), area_id, method_id),
+    basis: sign_offs.basis(db, area_id, method_id),
   }
 }

@@ -11,6 +11,7 @@ import ./ratings
 import ./reports
 import ./trials
 import ./review
+import ./sign_offs
 import ./reset
 import ./state { database }
 
@@ -32,6 +33,7 @@ pub fn add(edit router: backend.Router) {
   reports.add_routes(edit router)
   trials.add_routes(edit router)
   review.add_routes(edit router)
+  sign_offs.add_routes(edit router)
   reset.add_routes(edit router)
   backend.add_sign_out(edit router, database)
   router.background(() => account_mail.send_codes(database))

@@ -1,6 +1,7 @@
 // The tests behind `State.rules`. Each says whether one change, from `before` to `after`, keeps a
-// rule. They look at the rows themselves, and share no code with the mutations that they check.
-import ./records { Report }
+// rule. They look at the rows themselves, and not at what a mutation was asked to do.
+import ./evidence
+import ./records { Report, SignOff }
 import ./roles { Role }
 import ./state { State }
 
@@ -72,4 +73,43 @@ pub fn reports_are_only_withdrawn(before: State, after: State, user_id: Str) -> 
       and report.withdrawal?.by == user_id
       and Report { ..report, withdrawal: none } == was
   })
+}
+
+// ## Sign-offs
+
+// `holds` is given each new sign-off, and its area's id.
+inline fn all_new_sign_offs(before: State, after: State, holds: fn(Text, SignOff) -> Bool) -> Bool {
+  after.sign_offs.all_changes(before.sign_offs, (key, old_sign_off, new_sign_off) => {
+    if old_sign_off is none and new_sign_off is some(signed) { holds(key.0, signed) } else { true }
+  })
+}
+
+pub fn sign_offs_are_by_a_head(before: State, after: State, user_id: Str, rank: Int) -> Bool {
+  all_new_sign_offs(before, after, (_, signed) => {
+    signed.signed_by == user_id and rank >= Role.head.rank()
+  })
+}
+
+// This reads the reports for itself, so that a mistake in working out the finding can't fool it.
+pub fn sign_offs_are_harmless(before: State, after: State) -> Bool {
+  all_new_sign_offs(before, after, (area_id, signed) => {
+    filed = after.reports.all().under((area_id, signed.method_id)).values()
+    filed.all(report => report.withdrawal is not none or report.minutes > signed.minutes)
+  })
+}
+
+pub fn sign_offs_are_up_to_date(before: State, after: State) -> Bool {
+  all_new_sign_offs(before, after, (area_id, signed) => {
+    signed.reports_seen == after.reports.count_under((area_id, signed.method_id))
+  })
+}
+
+pub fn sign_offs_are_the_finding(before: State, after: State) -> Bool {
+  all_new_sign_offs(before, after, (area_id, signed) => {
+    evidence.gather(before, area_id, signed.method_id).finding() == signed.minutes
+  })
+}
+
+pub fn sign_offs_are_kept(before: State, after: State) -> Bool {
+  after.sign_offs.all_old_rows(before.sign_offs, _ => false)
 }

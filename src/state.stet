@@ -5,7 +5,7 @@ import server/saved_state
 import server/store
 import ./records {
   Area, AreaIndexes, Method, MethodIndexes, Name, Patch, PatchIndexes, PatchKey, Rating, RatingKey,
-  Report, ReportKey,
+  Report, ReportKey, SignOff, SignOffKey,
 }
 import ./roles { Role }
 import ./rules
@@ -19,6 +19,7 @@ pub type State {
   pub patches: store.Table<PatchKey, Patch, store.InMemory, PatchIndexes> = store.Table(),
   pub ratings: store.Table<RatingKey, Rating> = store.Table(),
   pub reports: store.Table<ReportKey, Report> = store.Table(),
+  pub sign_offs: store.Table<SignOffKey, SignOff> = store.Table(),
 }
 
 pub State is store.Tables
@@ -44,7 +45,7 @@ pub State is saved_state.Stored {
   // nothing is saved. To add a rule, copy one of these, and test it in state.tests.
   fn rules(before: State, after: State, edit tx: saved_state.Tx) {
     // A new table won't compile until it's listed here. Give it a rule, or write `name: _`.
-    State { names, areas: _, methods: _, patches: _, ratings: _, reports: _ } = after
+    State { names, areas: _, methods: _, patches: _, ratings: _, reports: _, sign_offs: _ } = after
 
     only_own_name = names.all_changes(before.names, (member_id, _, _) => member_id == tx.user_id)
     tx.guard_rule(
@@ -97,5 +98,35 @@ pub State is saved_state.Stored {
       rules.reports_are_only_withdrawn(before, after, tx.user_id),
     )
     proved require kept_reports
+
+    by_head = tx.keeps_rule(
+      "only a head signs off, and in their own name",
+      rules.sign_offs_are_by_a_head(before, after, tx.user_id, tx.role),
+    )
+    proved require by_head
+
+    harmless = tx.keeps_rule(
+      "nothing that's ruled out is signed off",
+      rules.sign_offs_are_harmless(before, after),
+    )
+    proved require harmless
+
+    up_to_date = tx.keeps_rule(
+      "nothing is signed off past a report that arrived after the screen was opened",
+      rules.sign_offs_are_up_to_date(before, after),
+    )
+    proved require up_to_date
+
+    shortest = tx.keeps_rule(
+      "only the finding is signed off",
+      rules.sign_offs_are_the_finding(before, after),
+    )
+    proved require shortest
+
+    kept_sign_offs = tx.keeps_rule(
+      "a sign-off is never changed or deleted",
+      rules.sign_offs_are_kept(before, after),
+    )
+    proved require kept_sign_offs
   }
 }

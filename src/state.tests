@@ -2,6 +2,7 @@
 // would notice if a rule were weakened or removed.
 import time
 import ./areas { area_named }
+import ./assessment
 import ./methods { method_named }
 
 fn patch_by(recorded_by: Str, minutes: records.Minutes = 10) -> Patch {
@@ -16,10 +17,17 @@ fn retraction_by(by: Str) -> records.Retraction {
   records.Retraction { by, at: Moment.epoch(), reason: "Mistaken" }
 }
 
+fn sign_off_by(signed_by: Str, minutes: Int = 10, reports_seen: Int = 1) -> SignOff {
+  tally = assessment.Tally { clean_enough: 1, inspectors: 1 }
+  at = Moment.epoch()
+  SignOff { method_id: "agar", minutes, reports_seen, tally, instructions: "", signed_by, at }
+}
+
 const clean = Rating { cleanliness: :clean_enough, at: Moment.epoch() }
 
 // Rosa has tried agar on the mantle for 10 minutes, and Anna calls that clean enough. Anna has
-// reported harm at 20 minutes. The sky and the resin are untouched.
+// reported harm at 20 minutes. The head has signed off 10 minutes. The sky and the resin are
+// untouched.
 fn starting_state() -> State {
   var db = State {}
   for name in ["mantle", "sky"] {
@@ -34,6 +42,7 @@ fn starting_state() -> State {
   db.ratings.insert(("mantle", 1, "anna"), clean)
   db.patches.insert(("mantle", 2), patch_by("rosa", 20))
   db.reports.insert(("mantle", "agar", 1), report_by("anna"))
+  db.sign_offs.insert(("mantle", 1), sign_off_by("head"))
   db
 }
 
@@ -131,4 +140,24 @@ test "a report never changes, except that its author may withdraw it" {
 
   reworded = Report { ..withdrawn, description: "Nothing much" }
   expect broken_by("anna", db => db.reports.put(key, reworded)).contains(rule)
+}
+
+fn broken_by_signing(user_id: Str, sign_off: SignOff) -> Text {
+  broken_by(user_id, db => db.sign_offs.put(("mantle", 2), sign_off))
+}
+
+test "only a head signs off, and only a finding that's safe and up to date" {
+  expect broken_by_signing("head", sign_off_by("head")) == ""
+  expect broken_by_signing(each("anna", "head"), sign_off_by("anna")).contains("only a head")
+  expect broken_by_signing("head", sign_off_by("head", minutes: each(20, 21))).contains("ruled out")
+  expect broken_by_signing("head", sign_off_by("head", minutes: each(9, 19)))
+    .contains("the finding")
+  expect broken_by_signing("head", sign_off_by("head", reports_seen: 0)).contains("past a report")
+}
+
+test "a sign-off is never changed or deleted" {
+  rule = "a sign-off is never"
+  longer = sign_off_by("head", minutes: 15)
+  expect broken_by("head", db => db.sign_offs.put(("mantle", 1), longer)).contains(rule)
+  expect broken_by("head", db => db.sign_offs.remove(("mantle", 1))).contains(rule)
 }

@@ -1,0 +1,77 @@
+// The head conservator's decision on how an area is to be cleaned.
+import calls
+import server/backend { Tx }
+import ./access
+import ./evidence
+import ./records { Note, SignOff }
+import ./state { State }
+
+// What the screen of evidence had when it was opened. Reports and sign-offs are never deleted, so
+// if their counts are the same, none has arrived since.
+pub data Basis { finding: Int?, reports: Int, sign_offs: Int }
+
+pub fn basis(db: State, area_id: Str, method_id: Str) -> Basis {
+  // The finding is shorter than every duration at which a report of harm stands.
+  claim if result.finding is some(found) {
+    every report in db.reports.all().under((area_id, method_id)).values() {
+      report.withdrawal is not none or report.minutes > found
+    }
+  }
+
+  Basis {
+    finding: evidence.gather(db, area_id, method_id).finding(),
+    reports: db.reports.count_under((area_id, method_id)),
+    sign_offs: db.sign_offs.count_under(area_id),
+  }
+}
+
+export mutation sign(
+  edit db: State,
+  edit tx: Tx,
+  area_id: Text,
+  method_id: Text,
+  opened: Basis,
+  instructions: Note,
+) {
+  access.writer(tx).check_is_head()
+  current = basis(db, area_id, method_id)
+  minutes = minutes_to_sign(opened, current)
+  sign_off = SignOff {
+    method_id,
+    minutes,
+    reports_seen: opened.reports,
+    tally: evidence.gather(db, area_id, method_id).tally(minutes),
+    instructions,
+    signed_by: tx.user_id,
+    at: tx.now,
+  }
+
+  db.sign_offs.insert((area_id, current.sign_offs + 1), sign_off)
+}
+
+fn minutes_to_sign(opened: Basis, current: Basis) -> Int {
+  // `State.rules` would hold if everything were refused, so this says exactly when it's accepted.
+  claim succeeds == (opened == current and opened.finding is not none)
+  claim if succeeds { opened.finding == result }
+
+  if opened.reports != current.reports {
+    fail calls.invalid(
+      "Not signed: harm was reported after you opened this screen. Read the report first."
+    )
+  }
+
+  if opened.sign_offs != current.sign_offs {
+    fail calls.invalid(
+      "Not signed: a treatment was signed off for this area after you opened this screen."
+    )
+  }
+
+  minutes = opened.finding else fail calls.invalid("Not signed: there was no finding to sign off.")
+  if current.finding != minutes {
+    fail calls.invalid(
+      "Not signed: {minutes} min isn't the shortest safe application that most inspectors now call clean enough."
+    )
+  }
+
+  minutes
+}
