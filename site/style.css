@@ -109,6 +109,16 @@ h1, h2, h3, p { overflow-wrap: anywhere }
 .reports > .withdrawn h3 { color: var(--muted-foreground); text-decoration: line-through }
 .retraction strong { font-weight: 600 }
 
+/* ## Treatments */
+
+.treatment { --tone: var(--muted-foreground); display: grid; gap: 0.4rem; border-color: var(--tone); background: var(--muted) }
+.treatment.approved { --tone: var(--success); background: var(--success-soft) }
+.treatment.halted { --tone: var(--destructive); background: var(--destructive-soft) }
+.treatment.lapsed { --tone: var(--warning); background: var(--warning-soft) }
+.treatment:not(.approved) h2 { text-decoration: line-through; text-decoration-thickness: 1px }
+.standing { display: flex; align-items: center; gap: 0.4rem; color: var(--tone); font-weight: 700 }
+.caution { font-weight: 600 }
+
 /* ## Signing in */
 
 .entrance { display: grid; min-height: 100dvh; grid-template-columns: 1fr 1fr }

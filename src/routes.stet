@@ -12,6 +12,7 @@ import ./reports
 import ./trials
 import ./review
 import ./sign_offs
+import ./treatments
 import ./reset
 import ./state { database }
 
@@ -34,6 +35,7 @@ pub fn add(edit router: backend.Router) {
   trials.add_routes(edit router)
   review.add_routes(edit router)
   sign_offs.add_routes(edit router)
+  treatments.add_routes(edit router)
   reset.add_routes(edit router)
   backend.add_sign_out(edit router, database)
   router.background(() => account_mail.send_codes(database))

@@ -7,17 +7,20 @@ import widgets/menus
 import ../../src/areas { NamedArea }
 import ../../src/methods
 import ../../src/patches
+import ../../src/treatments
 import ../../src/trials { Trial }
 import ./area_forms { EditAreaDialog }
 import ./ladder { Ladder }
 import ./layout { Shell }
 import ./patch_form { NewPatchDialog }
 import ./patch_table { PatchTable }
+import ./treatment_views { EarlierTreatments, TreatmentCard }
 
 view AreaScreen(area_id: Text) at "/areas/{area_id}" in Shell {
   live area = await Server.areas.one(area_id)
   live area_patches = await Server.patches.in_area(area_id)
   live area_trials = await Server.trials.in_area(area_id)
+  live signed = await Server.treatments.in_area(area_id)
   live all_methods = await Server.methods.list()
   live details = @area.details
   var is_recording = false
@@ -38,6 +41,7 @@ view AreaScreen(area_id: Text) at "/areas/{area_id}" in Shell {
       "Record a patch"
     </button>
   </header>
+  if @signed.first() is some(latest) { <TreatmentCard treatment={latest}/> }
   if @area_patches.is_empty() {
     <div class="empty">
       <h2>"Nothing has been tried here yet"</h2>
@@ -50,6 +54,7 @@ view AreaScreen(area_id: Text) at "/areas/{area_id}" in Shell {
       <PatchTable rows={@area_patches}/>
     </section>
   }
+  if @signed.size > 1 { <EarlierTreatments earlier={@signed[1..]}/> }
   if @is_recording {
     <NewPatchDialog
       area_id={area_id}

@@ -1,0 +1,79 @@
+// What has become of each sign-off. It's worked out from the reports whenever it's asked for, so
+// there's no saved status to fall behind them.
+import server/backend { User }
+import ./account
+import ./assessment { Tally }
+import ./evidence
+import ./methods
+import ./records { Report, SignOff, SignOffKey }
+import ./state { State }
+
+// A treatment is `halted` while a report rules it out, and has `lapsed` once that's withdrawn.
+pub type Standing = approved | halted | lapsed | replaced
+
+// `finding` is the duration that the evidence points to now, which may no longer be `minutes`.
+pub data Treatment {
+  area_id: Text,
+  key number: Int,
+  method_id: Text,
+  method: Text,
+  recipe: Text,
+  minutes: Int,
+  tally: Tally,
+  instructions: Text,
+  signed_by: Text,
+  at: Moment,
+  standing: Standing,
+  finding: Int?,
+}
+
+// `reports` are those for its area and method, in order of arrival.
+fn standing(signed: SignOff, reports: [Report], is_latest: Bool) -> Standing {
+  // Nothing stays approved once harm has been reported at its duration or a shorter one.
+  claim (result is :approved)
+    == (is_latest and every i in 0..reports.size {
+      reports[i].minutes > signed.minutes or (i < signed.reports_seen and not reports[i].stands())
+    })
+
+  if not is_latest { return :replaced }
+  if reports.any(report => report.stands() and report.minutes <= signed.minutes) { return :halted }
+  last_against = reports.find_last_where(report => report.minutes <= signed.minutes)
+  if last_against is some(i) and i >= signed.reports_seen { :lapsed } else { :approved }
+}
+
+fn shown(db: State, key: SignOffKey, signed: SignOff) -> Treatment {
+  // A treatment that any report rules out is never sent to a screen as approved.
+  claim if result.standing is :approved {
+    every report in db.reports.all().under((result.area_id, result.method_id)).values() {
+      report.withdrawal is not none or report.minutes > result.minutes
+    }
+  }
+
+  (area_id, number) = key
+  method = methods.tried(db, signed.method_id)
+  is_latest = number == db.sign_offs.count_under(area_id)
+  Treatment {
+    area_id,
+    number,
+    method_id: signed.method_id,
+    method: method.name,
+    recipe: method.recipe,
+    minutes: signed.minutes,
+    tally: signed.tally,
+    instructions: signed.instructions,
+    signed_by: account.name_of(db, signed.signed_by),
+    at: signed.at,
+    standing: standing(signed, evidence.reports(db, area_id, signed.method_id), is_latest),
+    finding: evidence.gather(db, area_id, signed.method_id).finding(),
+  }
+}
+
+pub fn latest(db: State, area_id: Str) -> Treatment? {
+  key: SignOffKey = (area_id, db.sign_offs.count_under(area_id))
+  shown(db, key, try db.sign_offs.get(key))
+}
+
+// Gives the latest first.
+export query in_area(_user: User, db: State, area_id: Text) -> List<Treatment> {
+  db.sign_offs.all().under(area_id).reversed().map(row => shown(db, row.key(), row.value()))
+}

@@ -1,0 +1,90 @@
+import tasks
+import test_tabs { css }
+import server/scenarios { becomes_true }
+import ./lab { Lab }
+import ./main { play }
+import ./sign_offs { lab_with_finding, open_evidence }
+
+pub fn sign(lab: Lab, method: Str? = none, instructions: records.Note = "") {
+  opened = open_evidence(lab, method)
+  lab.head.send(Server.sign_offs.sign(lab.mantle, method else lab.agar, opened, instructions))
+}
+
+fn standings(lab: Lab) -> List<Standing> {
+  lab.rosa.send(Server.treatments.in_area(lab.mantle)).map(it => it.standing)
+}
+
+test "a report halts a treatment on a restorer's open screen, until it's signed again"
+    with scenarios, test_tabs {
+  play(() => {
+    lab = lab_with_finding()
+    sign(lab, instructions: "Rinse twice")
+    tab = lab.rosa.open_tab("/areas/{lab.mantle}")
+    expect tab.texts(css(".treatment > *")) == [
+      "Approved",
+      "Agar, for 10 min",
+      "Rinse twice",
+      "Signed by Head conservator on Mar 1, 2027, when 2 of 3 called it clean enough.",
+    ]
+
+    lab.report(lab.carla, each(1, 2))
+    expect becomes_true(2s, () => tab.texts(css(".standing")) == ["Halted: do not use"])
+    expect not tab.is_visible("Rinse twice")
+    lab.withdraw(lab.carla, 1)
+    expect becomes_true(2s, () => tab.texts(css(".standing")) == ["Needs signing again"])
+    sign(lab)
+    expect standings(lab) == [:approved, :replaced]
+  })
+}
+
+test "harm from a longer application, another method or another area halts nothing" with scenarios {
+  play(() => {
+    lab = lab_with_finding()
+    sign(lab)
+    lab.report(lab.anna, lab.patch(11))
+    lab.report(lab.anna, lab.patch(5, method: lab.resin))
+    lab.report(lab.anna, lab.patch(5, area: lab.sky), area: lab.sky)
+    expect standings(lab) == [:approved]
+  })
+}
+
+test "a new sign-off replaces the last, which doesn't come back" with scenarios, test_tabs {
+  play(() => {
+    lab = lab_with_finding()
+    sign(lab)
+    number = lab.patch(3, method: lab.resin)
+    lab.rate(number, [:clean_enough])
+    sign(lab, lab.resin)
+    lab.report(lab.anna, number)
+    expect standings(lab) == [:halted, :replaced]
+
+    tab = lab.rosa.open_tab("/areas/{lab.mantle}")
+    expect tab.texts(css(".treatment h2")) == ["Resin, for 3 min"]
+    expect tab.texts(css(".earlier div > span")) == ["Agar, for 10 min"]
+  })
+}
+
+test "a treatment stays approved when the ratings change, with a caution"
+    with scenarios, test_tabs {
+  play(() => {
+    lab = lab_with_finding()
+    sign(lab)
+    lab.rate(1, [:clean_enough])
+    tab = lab.rosa.open_tab("/areas/{lab.mantle}")
+    expect tab.texts(css(".standing")) == ["Approved"]
+    expect tab.texts(css(".caution")) == ["The ratings have changed, and now point to 5 min."]
+  })
+}
+
+test "a sign-off that races a report is either refused or halted" with scenarios {
+  play(() => {
+    lab = lab_with_finding()
+    opened = open_evidence(lab)
+    simulate(only: [], () => {
+      signing = Server.sign_offs.sign(lab.mantle, lab.agar, opened, "")
+      (is_refused, _) =
+        tasks.all(() => lab.head.send(signing) fails _, () => lab.report(lab.anna, 2))
+      expect standings(lab) == if is_refused { [] } else { [:halted] }
+    })
+  })
+}
