@@ -117,6 +117,8 @@ h1, h2, h3, p { overflow-wrap: anywhere }
 .treatment.lapsed { --tone: var(--warning); background: var(--warning-soft) }
 .treatment:not(.approved) h2 { text-decoration: line-through; text-decoration-thickness: 1px }
 .standing { display: flex; align-items: center; gap: 0.4rem; color: var(--tone); font-weight: 700 }
+.proposal { font: 600 1.15rem var(--font-heading) }
+.news { display: grid; gap: 0.6rem; justify-items: start }
 .caution { font-weight: 600 }
 
 /* ## Signing in */

@@ -11,6 +11,7 @@ import ./ratings { ShownRating }
 import ./reports { ShownReport }
 import ./sign_offs { Basis }
 import ./state { State }
+import ./treatments { Treatment }
 import ./trials { Trial }
 
 pub data RatedPatch { patch: ShownPatch, given: List<ShownRating> }
@@ -24,6 +25,7 @@ pub data Dossier {
   trial: Trial,
   rated: List<RatedPatch>,
   filed: List<ShownReport>,
+  treatment: Treatment?,  // The area's latest, which may be by another method.
   basis: Basis,
 }
 
@@ -42,6 +44,7 @@ export query dossier(user: User, db: State, area_id: Text, method_id: Text) -> D
       given: ratings.shown(db, (area_id, number)),
     }),
     filed: reports.shown(db, access.reader(user), area_id, method_id),
+    treatment: treatments.latest(db, area_id),
     basis: sign_offs.basis(db, area_id, method_id),
   }
 }

@@ -1,7 +1,9 @@
-import test_tabs { css }
-import server/scenarios
-import ./lab { open_lab }
+import test_tabs { BrowserTab, css }
+import server/scenarios { TestClient, becomes_true, wait }
+import ./lab { Lab, open_lab }
 import ./main { play }
+import ./sign_offs { lab_with_finding, open_evidence }
+import ./treatments { sign }
 
 test "the evidence has each inspector's rating of each patch, and every report"
     with scenarios, test_tabs {
@@ -27,5 +29,91 @@ test "the evidence has each inspector's rating of each patch, and every report"
 
     tab.visit("/areas/{lab.sky}/methods/{lab.agar}")
     expect tab.is_visible("That method hasn't been tried on that area.")
+  })
+}
+
+fn evidence_tab(lab: Lab, client: TestClient) -> BrowserTab {
+  client.open_tab("/areas/{lab.mantle}/methods/{lab.agar}")
+}
+
+test "the head signs off the finding once, even if the reply is lost" with scenarios, test_tabs {
+  play(() => {
+    lab = lab_with_finding()
+    expect evidence_tab(lab, lab.anna).count(css(".sign-off")) == 0
+
+    tab = evidence_tab(lab, lab.head)
+    expect tab.texts(css(".sign-off p"))
+      == ["Agar, for 10 min", "2 of 3 inspectors called it clean enough."]
+    tab.type("Instructions for the restorers", "Rinse twice")
+    tab.set_network(:lost_reply(1))
+    tab.click("Sign off 10 min")
+    wait(10s)
+    expect tab.texts(css(".standing")) == ["Approved"] and tab.is_visible("Rinse twice")
+    expect tab.count(css(".sign-off")) == 0 and open_evidence(lab).sign_offs == 1
+  })
+}
+
+test "a report that appears on the head's screen has to be read before they can sign"
+    with scenarios, test_tabs {
+  play(() => {
+    lab = lab_with_finding()
+    lab.report(lab.bruno, lab.patch(30))
+    tab = evidence_tab(lab, lab.head)
+    tab.type("Instructions for the restorers", "Rinse twice")
+    lab.report(lab.anna, 3)
+    expect becomes_true(
+      2s,
+      () => tab.is_visible("1 report of harm arrived after you opened this screen."),
+    )
+    expect tab.is_disabled("Sign off 10 min")
+    expect tab.texts(css(".reports li:has(.badge) h3")) == ["Blanching at 20 min"]
+
+    wait(1s)
+    tab.click("I've read what's new")
+    wait(1s)
+    tab.click("Sign off 10 min")
+    expect tab.texts(css(".standing")) == ["Approved"] and tab.is_visible("Rinse twice")
+  })
+}
+
+test "the server refuses a sign-off from a screen that the report never reached"
+    with scenarios, test_tabs {
+  play(() => {
+    lab = lab_with_finding()
+    tab = evidence_tab(lab, lab.head)
+    tab.set_network(:offline)
+    lab.report(lab.anna, 2)
+    tab.click("Sign off 10 min")
+    tab.set_network(:ok)
+    refusal = "Not signed: harm was reported after you opened this screen."
+    expect becomes_true(20s, () => tab.has_text(css(".sign-off"), refusal))
+    expect open_evidence(lab).sign_offs == 0
+
+    wait(1s)
+    tab.click("I've read what's new")
+    expect tab.is_visible("There's nothing to sign until a safe duration is found clean enough.")
+  })
+}
+
+test "the button never changes to another duration by itself" with scenarios, test_tabs {
+  play(() => {
+    lab = lab_with_finding()
+    tab = evidence_tab(lab, lab.head)
+    lab.rate(2, [:unchanged])
+    expect becomes_true(2s, () => tab.is_disabled("Sign off 10 min"))
+    wait(1s)
+    tab.click("I've read what's new")
+    expect tab.is_enabled("Sign off 20 min")
+  })
+}
+
+test "the head is told of a single opinion, and of what they'd replace" with scenarios, test_tabs {
+  play(() => {
+    lab = lab_with_finding()
+    sign(lab)
+    lab.rate(lab.patch(3, method: lab.resin), [:clean_enough])
+    tab = lab.head.open_tab("/areas/{lab.mantle}/methods/{lab.resin}")
+    expect tab.texts(css(".sign-off .alert"))
+      == ["This rests on a single opinion.", "This will replace Agar, for 10 min."]
   })
 }

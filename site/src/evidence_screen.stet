@@ -1,19 +1,24 @@
 // All the evidence for one method on one area.
 import extra/data_table
+import ../../src/account
 import ../../src/review { RatedPatch }
 import ./ladder { Ladder }
 import ./layout { Shell, Trail }
 import ./patch_table { HarmCount, PatchLink }
 import ./rating_views { RatingBadge }
 import ./report_views { ReportList }
+import ./sign_off_panel { SignOffPanel }
+import ./treatment_views { TreatmentCard }
 
 view EvidenceScreen(
   area_id: Text,
   method_id: Text,
 ) at "/areas/{area_id}/methods/{method_id}" in Shell {
+  live me = await Server.account.me()
   live dossier = await Server.review.dossier(area_id, method_id)
   live area = @dossier.area
   live trial = @dossier.trial
+  var opened = @dossier.basis
 
   <title>"{@trial.method} · {@area.details.name} · Tassello"</title>
   <header>
@@ -33,13 +38,26 @@ view EvidenceScreen(
       </section>
       <section class="card stack">
         <h2>"Reports of harm"</h2>
-        <ReportList filed={@dossier.filed}/>
+        <ReportList
+          filed={@dossier.filed}
+          new_after={if @me.is_head { @opened.reports } else { none }}
+        />
       </section>
       <section class="card stack">
         <h2>"Every rating"</h2>
         <RatingGrid rated={@dossier.rated}/>
       </section>
     </div>
+    <aside class="stack">
+      if @dossier.treatment is some(latest) { <TreatmentCard treatment={latest}/> }
+      if @me.is_head {
+        <SignOffPanel dossier={@dossier} opened={edit @opened}/>
+      } else if @dossier.treatment is none {
+        <p class="card muted">
+          "The head conservator hasn't signed off a treatment for this area yet."
+        </p>
+      }
+    </aside>
   </div>
 }
 

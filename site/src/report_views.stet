@@ -48,22 +48,26 @@ view ReportDialog(patch: ShownPatch, on.close) {
   </FormDialog>
 }
 
-pub view ReportList(filed: List<ShownReport>) {
+// The reports whose numbers are above `new_after` are marked as new.
+pub view ReportList(filed: List<ShownReport>, new_after: Int? = none) {
   if filed.is_empty() {
     <p class="muted">"No harm has been reported."</p>
   } else {
     <ul class="reports">
-      for report in filed { <ReportItem report={report}/> }
+      for report in filed {
+        <ReportItem report={report} is_new={new_after is some(seen) and report.number > seen}/>
+      }
     </ul>
   }
 }
 
-view ReportItem(report: ShownReport) {
+view ReportItem(report: ShownReport, is_new: Bool) {
   var is_withdrawing = false
 
   <li class.withdrawn={report.withdrawal is not none} tabindex="-1">
     <div class="row">
       <h3>"{report.harm.label} at {report.minutes} min"</h3>
+      if is_new { <span class="badge primary">"New"</span> }
       if report.may_withdraw {
         <button
           class="small end"

@@ -1,0 +1,93 @@
+// Where the head conservator signs off a treatment.
+import icons { Icon }
+import widgets/toasts
+import ../../src/records { Note }
+import ../../src/review { Dossier }
+import ../../src/sign_offs { Basis }
+import ../../src/treatments { Treatment }
+
+// `opened` is the evidence as it was when the screen was opened, and is what the server is sent.
+// The screen follows other people's changes, but a report that has appeared hasn't always been
+// read, so `opened` only moves on when the head says that they've looked.
+pub view SignOffPanel(dossier: Dossier, edit opened: Basis) {
+  live is_signed = dossier.treatment is some(latest)
+    and latest.standing is :approved
+    and latest.method_id == dossier.trial.method_id
+    and latest.minutes == dossier.basis.finding
+
+  if not @is_signed {
+    <section class="card stack sign-off">
+      <h2>"Sign off"</h2>
+      if @opened != dossier.basis {
+        <News
+          late_reports={dossier.basis.reports - @opened.reports}
+          on.review={@opened = dossier.basis}
+        />
+      }
+      if @opened.finding is some(minutes) {
+        <SignOffForm dossier={dossier} minutes={minutes} opened={edit @opened}/>
+      } else if @opened == dossier.basis {
+        <p class="muted">"There's nothing to sign until a safe duration is found clean enough."</p>
+      }
+    </section>
+  }
+}
+
+view News(late_reports: Int, on.review) {
+  <div
+    class="alert news"
+    class.danger={late_reports > 0}
+    class.warning={late_reports <= 0}
+    role="alert"
+  >
+    if late_reports > 0 {
+      <p>
+        "{late_reports.with_noun("report", "reports")} of harm arrived after you opened this screen."
+      </p>
+    } else {
+      <p>"The finding or the area's treatment has changed since you opened this screen."</p>
+    }
+    <button on.click={on.review()}>"I've read what's new"</button>
+  </div>
+}
+
+view SignOffForm(dossier: Dossier, minutes: Int, edit opened: Basis) {
+  live trial = dossier.trial
+  live tally = @trial.steps.first_where(step => step.minutes == minutes)?.tally
+  live is_stale = @opened != dossier.basis
+
+  fn sign(instructions: Note) {
+    await Server.sign_offs.sign(dossier.area.id, @trial.method_id, @opened, instructions)
+    @opened.sign_offs += 1
+    toasts.show("The treatment is signed off.", kind: :success)
+  }
+
+  <form on.submit={await sign(form)}>
+    if not @is_stale {
+      <p class="proposal">"{@trial.method}, for {minutes} min"</p>
+      if @tally is some(tally) {
+        <p>
+          "{tally.clean_enough} of {tally.inspectors.with_noun("inspector", "inspectors")} called it clean enough."
+        </p>
+        if tally.inspectors == 1 {
+          <p class="alert warning">"This rests on a single opinion."</p>
+        }
+      }
+      if dossier.treatment is some(latest) { <Replaces latest={latest}/> }
+    }
+    <label>
+      "Instructions for the restorers"
+      <textarea name="instructions" placeholder="Optional"></textarea>
+    </label>
+    <button class="primary" disabled={@is_stale}>
+      <Icon name={icons.signature}/>
+      "Sign off {minutes} min"
+    </button>
+  </form>
+}
+
+view Replaces(latest: Treatment) {
+  if latest.standing is :approved {
+    <p class="alert">"This will replace {latest.method}, for {latest.minutes} min."</p>
+  }
+}
