@@ -32,7 +32,7 @@ The brief leaves these open. Each has the answer that the app gives today.
 - Only the duration that the app finds can be signed off, so never one that's ruled out.
 - A sign-off is refused if a report of harm for that area and method arrived after the screen was opened.
 - A treatment that's ruled out is never shown as approved.
-- A sign-off is never reworded or deleted.
+- A sign-off is never reworded or deleted. A head conservator can revoke it, with a reason.
 
 ### The record
 - A patch's area, method and minutes never change, and a patch is never deleted.

@@ -110,4 +110,5 @@ pub data SignOff {
   instructions: Note,
   signed_by: Text,
   at: Moment,
+  revocation: Retraction? = none,
 }

@@ -110,6 +110,12 @@ pub fn sign_offs_are_the_finding(before: State, after: State) -> Bool {
   })
 }
 
-pub fn sign_offs_are_kept(before: State, after: State) -> Bool {
-  after.sign_offs.all_old_rows(before.sign_offs, _ => false)
+pub fn sign_offs_are_only_revoked(before: State, after: State, user_id: Str, rank: Int) -> Bool {
+  after.sign_offs.all_changes(before.sign_offs, (_, old_sign_off, new_sign_off) => {
+    was = old_sign_off else return true
+    signed = new_sign_off else return false
+    rank >= Role.head.rank()
+      and signed.revocation?.by == user_id
+      and SignOff { ..signed, revocation: none } == was
+  })
 }

@@ -3,7 +3,7 @@ import calls
 import server/backend { Tx }
 import ./access
 import ./evidence
-import ./records { Note, SignOff }
+import ./records { Note, Reason, Retraction, SignOff }
 import ./state { State }
 
 // What the screen of evidence had when it was opened. Reports and sign-offs are never deleted, so
@@ -74,4 +74,21 @@ fn minutes_to_sign(opened: Basis, current: Basis) -> Int {
   }
 
   minutes
+}
+
+// This leaves the area with no treatment. The one that it replaced doesn't come back.
+export mutation revoke(edit db: State, edit tx: Tx, area_id: Text, number: Int, reason: Reason) {
+  access.writer(tx).check_is_head()
+  signed =
+    db.sign_offs.get((area_id, number)) else fail calls.not_found("There's no such sign-off.")
+  if signed.revocation is not none {
+    fail calls.invalid("That sign-off has already been revoked.")
+  }
+
+  if number != db.sign_offs.count_under(area_id) {
+    fail calls.invalid("That sign-off has been replaced by a newer one.")
+  }
+
+  revocation = Retraction { by: tx.user_id, at: tx.now, reason }
+  db.sign_offs.put((area_id, number), SignOff { ..signed, revocation })
 }

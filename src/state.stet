@@ -124,8 +124,8 @@ pub State is saved_state.Stored {
     proved require shortest
 
     kept_sign_offs = tx.keeps_rule(
-      "a sign-off is never changed or deleted",
-      rules.sign_offs_are_kept(before, after),
+      "a sign-off never changes, except that a head may revoke it",
+      rules.sign_offs_are_only_revoked(before, after, tx.user_id, tx.role),
     )
     proved require kept_sign_offs
   }

@@ -155,9 +155,16 @@ test "only a head signs off, and only a finding that's safe and up to date" {
   expect broken_by_signing("head", sign_off_by("head", reports_seen: 0)).contains("past a report")
 }
 
-test "a sign-off is never changed or deleted" {
-  rule = "a sign-off is never"
-  longer = sign_off_by("head", minutes: 15)
+test "a sign-off never changes, except that a head may revoke it" {
+  rule = "a sign-off never changes"
+  revoked = SignOff { ..sign_off_by("head"), revocation: retraction_by("head") }
+  expect broken_by("head", db => db.sign_offs.put(("mantle", 1), revoked)) == ""
+
+  by_anna = SignOff { ..revoked, revocation: retraction_by("anna") }
+  expect broken_by(each("anna", "head"), db => db.sign_offs.put(("mantle", 1), by_anna))
+    .contains(rule)
+
+  longer = each(sign_off_by("head", minutes: 15), SignOff { ..revoked, minutes: 15 })
   expect broken_by("head", db => db.sign_offs.put(("mantle", 1), longer)).contains(rule)
   expect broken_by("head", db => db.sign_offs.remove(("mantle", 1))).contains(rule)
 }

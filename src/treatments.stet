@@ -6,10 +6,11 @@ import ./assessment { Tally }
 import ./evidence
 import ./methods
 import ./records { Report, SignOff, SignOffKey }
+import ./retractions { ShownRetraction }
 import ./state { State }
 
 // A treatment is `halted` while a report rules it out, and has `lapsed` once that's withdrawn.
-pub type Standing = approved | halted | lapsed | replaced
+pub type Standing = approved | halted | lapsed | revoked | replaced
 
 // `finding` is the duration that the evidence points to now, which may no longer be `minutes`.
 pub data Treatment {
@@ -25,16 +26,18 @@ pub data Treatment {
   at: Moment,
   standing: Standing,
   finding: Int?,
+  revocation: ShownRetraction?,
 }
 
 // `reports` are those for its area and method, in order of arrival.
 fn standing(signed: SignOff, reports: [Report], is_latest: Bool) -> Standing {
   // Nothing stays approved once harm has been reported at its duration or a shorter one.
   claim (result is :approved)
-    == (is_latest and every i in 0..reports.size {
+    == (is_latest and signed.revocation is none and every i in 0..reports.size {
       reports[i].minutes > signed.minutes or (i < signed.reports_seen and not reports[i].stands())
     })
 
+  if signed.revocation is not none { return :revoked }
   if not is_latest { return :replaced }
   if reports.any(report => report.stands() and report.minutes <= signed.minutes) { return :halted }
   last_against = reports.find_last_where(report => report.minutes <= signed.minutes)
@@ -65,6 +68,7 @@ fn shown(db: State, key: SignOffKey, signed: SignOff) -> Treatment {
     at: signed.at,
     standing: standing(signed, evidence.reports(db, area_id, signed.method_id), is_latest),
     finding: evidence.gather(db, area_id, signed.method_id).finding(),
+    revocation: retractions.shown(db, signed.revocation),
   }
 }
 

@@ -20,7 +20,7 @@ test "a report halts a treatment on a restorer's open screen, until it's signed 
     lab = lab_with_finding()
     sign(lab, instructions: "Rinse twice")
     tab = lab.rosa.open_tab("/areas/{lab.mantle}")
-    expect tab.texts(css(".treatment > *")) == [
+    expect tab.texts(css(".treatment :is(p, h2, small)")) == [
       "Approved",
       "Agar, for 10 min",
       "Rinse twice",
@@ -86,5 +86,36 @@ test "a sign-off that races a report is either refused or halted" with scenarios
         tasks.all(() => lab.head.send(signing) fails _, () => lab.report(lab.anna, 2))
       expect standings(lab) == if is_refused { [] } else { [:halted] }
     })
+  })
+}
+
+test "the head revokes a sign-off, and nobody else can" with scenarios, test_tabs {
+  play(() => {
+    lab = lab_with_finding()
+    sign(lab)
+    revoking = Server.sign_offs.revoke(lab.mantle, 1, "Again")
+    expect not lab.anna.open_tab("/areas/{lab.mantle}").is_visible("Revoke")
+    expect lab.anna.send(revoking) fails e and e.kind is :forbidden
+
+    tab = lab.head.open_tab("/areas/{lab.mantle}")
+    tab.click("Revoke")
+    tab.type("Your reason", "The wall is damp")
+    tab.click("Revoke sign-off")
+    expect tab.texts(css(".standing")) == ["Revoked"]
+    expect tab.texts(css(".retraction"))
+      == ["Revoked by Head conservator on Mar 1, 2027: The wall is damp"]
+    expect lab.head.send(revoking) fails e
+      and e.message == "That sign-off has already been revoked."
+  })
+}
+
+test "revoking from an old screen doesn't touch a newer sign-off" with scenarios {
+  play(() => {
+    lab = lab_with_finding()
+    sign(lab)
+    sign(lab)
+    expect lab.head.send(Server.sign_offs.revoke(lab.mantle, 1, "Too long")) fails e
+      and e.message == "That sign-off has been replaced by a newer one."
+    expect standings(lab) == [:approved, :replaced]
   })
 }

@@ -4,6 +4,7 @@ import icons { Icon }
 import router
 import widgets/dialog
 import widgets/menus
+import ../../src/account
 import ../../src/areas { NamedArea }
 import ../../src/methods
 import ../../src/patches
@@ -17,6 +18,7 @@ import ./patch_table { PatchTable }
 import ./treatment_views { EarlierTreatments, TreatmentCard }
 
 view AreaScreen(area_id: Text) at "/areas/{area_id}" in Shell {
+  live me = await Server.account.me()
   live area = await Server.areas.one(area_id)
   live area_patches = await Server.patches.in_area(area_id)
   live area_trials = await Server.trials.in_area(area_id)
@@ -41,7 +43,9 @@ view AreaScreen(area_id: Text) at "/areas/{area_id}" in Shell {
       "Record a patch"
     </button>
   </header>
-  if @signed.first() is some(latest) { <TreatmentCard treatment={latest}/> }
+  if @signed.first() is some(latest) {
+    <TreatmentCard treatment={latest} may_revoke={@me.is_head}/>
+  }
   if @area_patches.is_empty() {
     <div class="empty">
       <h2>"Nothing has been tried here yet"</h2>

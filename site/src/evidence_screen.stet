@@ -49,7 +49,9 @@ view EvidenceScreen(
       </section>
     </div>
     <aside class="stack">
-      if @dossier.treatment is some(latest) { <TreatmentCard treatment={latest}/> }
+      if @dossier.treatment is some(latest) {
+        <TreatmentCard treatment={latest} may_revoke={@me.is_head}/>
+      }
       if @me.is_head {
         <SignOffPanel dossier={@dossier} opened={edit @opened}/>
       } else if @dossier.treatment is none {

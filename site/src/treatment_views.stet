@@ -1,16 +1,19 @@
 // A treatment that was signed off, and whether it may still be used.
 import icons { Icon }
 import locale
+import ../../src/sign_offs
 import ../../src/treatments { Standing, Treatment }
+import ./retraction_views { ReasonDialog, RetractionNote }
 
 pub table standing_label(standing: Standing) -> Str {
   :approved => "Approved"
   :halted   => "Halted: do not use"
   :lapsed   => "Needs signing again"
+  :revoked  => "Revoked"
   :replaced => "Replaced"
 }
 
-pub view TreatmentCard(treatment: Treatment) {
+pub view TreatmentCard(treatment: Treatment, may_revoke: Bool) {
   live is_approved = treatment.standing is :approved
 
   <article class="card treatment {treatment.standing.name}">
@@ -23,11 +26,35 @@ pub view TreatmentCard(treatment: Treatment) {
     if @is_approved and not treatment.instructions.is_blank() {
       <p class="typed">{treatment.instructions}</p>
     }
-    <small class="muted">{signature(treatment)}</small>
+    <footer class="row">
+      <small class="muted">{signature(treatment)}</small>
+      if may_revoke and treatment.revocation is none {
+        <RevokeButton key={treatment.number} treatment={treatment}/>
+      }
+    </footer>
   </article>
 }
 
+view RevokeButton(treatment: Treatment) {
+  var is_asking = false
+
+  <button class="ghost small end" on.click={@is_asking = true}>"Revoke"</button>
+  if @is_asking {
+    <ReasonDialog
+      heading="Revoke this sign-off?"
+      verb="Revoke sign-off"
+      on.confirm={await Server.sign_offs.revoke(treatment.area_id, treatment.number, value)}
+      on.close={@is_asking = false}
+    >
+      "{treatment.method}, for {treatment.minutes} min, will be withdrawn from use, and this area will have no treatment."
+    </ReasonDialog>
+  }
+}
+
 view Caution(treatment: Treatment) {
+  if treatment.revocation is some(revocation) {
+    <RetractionNote done="Revoked" retraction={revocation}/>
+  }
   match treatment.standing {
     :halted => <p class="caution">"Harm has been reported at this duration or a shorter one."</p>
     :lapsed => <p class="caution">
@@ -58,6 +85,7 @@ pub view EarlierTreatments(earlier: List<Treatment>) {
           <div>
             <span>"{treatment.method}, for {treatment.minutes} min"</span>
             <small>{signature(treatment)}</small>
+            <Caution treatment={treatment}/>
           </div>
           <span class="badge">{standing_label(treatment.standing)}</span>
         </li>
