@@ -107,6 +107,9 @@ h1, h2, h3, p { overflow-wrap: anywhere }
 .reports h3 { font: 600 1rem var(--font-sans); letter-spacing: 0; color: var(--destructive) }
 .reports > .withdrawn { border-color: var(--input); background: var(--muted) }
 .reports > .withdrawn h3 { color: var(--muted-foreground); text-decoration: line-through }
+.alert.struck-out { display: grid; gap: 0.2rem }
+.badge.struck { margin-inline-start: 0.5rem }
+tr:has(.struck) .badge.success { color: var(--muted-foreground); background: var(--secondary) }
 .retraction strong { font-weight: 600 }
 
 /* ## Treatments */

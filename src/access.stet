@@ -2,7 +2,7 @@
 // these are all about changing it. The queries ask too, so the page offers only what's allowed.
 import calls
 import server/backend { Tx, User }
-import ./records { Report }
+import ./records { Patch, Report }
 import ./roles { Role }
 
 pub type Caller { pub readonly id: Text, rank: Int }
@@ -26,4 +26,9 @@ pub fn Caller.may_withdraw(self, report: Report) -> Bool { report.author_id == @
 
 pub fn Caller.check_is_head(self) {
   if not @is_head() { fail calls.forbidden("Only a head conservator can do that.") }
+}
+
+// Once a patch has been rated, striking it out could change the finding, so that's for the head.
+pub fn Caller.may_strike_out(self, patch: Patch, is_rated: Bool) -> Bool {
+  @is_head() or (patch.recorded_by == @id and not is_rated)
 }

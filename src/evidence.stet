@@ -30,7 +30,8 @@ pub fn patches(db: State, area_id: Str, method_id: Str) -> List<(Int, Patch)> {
 }
 
 fn votes(db: State, area_id: Str, method_id: Str) -> List<Vote> {
-  patches(db, area_id, method_id).flat_map(((number, patch)) => {
+  counted = patches(db, area_id, method_id).filter(((_, patch)) => patch.struck_out is none)
+  counted.flat_map(((number, patch)) => {
     db.ratings.all().under((area_id, number)).map(row => Vote {
       inspector: row.key().2,
       minutes: patch.minutes,

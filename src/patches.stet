@@ -5,10 +5,12 @@ import time
 import tzdata
 import server/backend { Tx, User }
 import ../share/italy
+import ./access
 import ./account
 import ./areas
 import ./methods
-import ./records { Minutes, Note, Patch, PatchKey }
+import ./records { Minutes, Note, Patch, PatchKey, Reason, Retraction }
+import ./retractions { ShownRetraction }
 import ./state { State }
 
 pub data NewPatch { method_id: Text, minutes: Minutes, applied_on: time.Date, note: Note }
@@ -25,6 +27,7 @@ pub data ShownPatch {
   ratings: Int,
   clean_ratings: Int,
   standing_reports: Int,
+  struck_out: ShownRetraction?,
 }
 
 pub ShownPatch is fields.Fields
@@ -44,6 +47,7 @@ pub fn shown(db: State, key: PatchKey, patch: Patch) -> ShownPatch {
     ratings: given.size,
     clean_ratings: given.count(rating => rating.cleanliness.is_clean_enough),
     standing_reports: filed.count(report => report.patch == key.1 and report.stands()),
+    struck_out: retractions.shown(db, patch.struck_out),
   }
 }
 
@@ -54,6 +58,14 @@ pub fn find(db: State, key: PatchKey) -> Patch {
 export query one(_user: User, db: State, area_id: Text, number: Int) -> ShownPatch {
   shown(db, (area_id, number), find(db, (area_id, number)))
 }
+
+export query may_strike_out(user: User, db: State, area_id: Text, number: Int) -> Bool {
+  key: PatchKey = (area_id, number)
+  patch = find(db, key)
+  patch.struck_out is none and access.reader(user).may_strike_out(patch, is_rated(db, key))
+}
+
+fn is_rated(db: State, key: PatchKey) -> Bool { db.ratings.count_under(key) > 0 }
 
 export query in_area(_user: User, db: State, area_id: Text) -> List<ShownPatch> {
   db.patches.all().under(area_id).map(row => shown(db, row.key(), row.value()))
@@ -78,6 +90,32 @@ export mutation record(edit db: State, edit tx: Tx, area_id: Text, patch: NewPat
   })
 
   number
+}
+
+// For a patch that was recorded wrongly, or spoiled.
+export mutation strike_out(
+  edit db: State,
+  edit tx: Tx,
+  area_id: Text,
+  number: Int,
+  reason: Reason,
+) {
+  key: PatchKey = (area_id, number)
+  patch = find(db, key)
+  if not access.writer(tx).may_strike_out(patch, is_rated(db, key)) {
+    fail calls.forbidden(
+      "Only a head conservator can strike out a patch that has been rated, or that someone else recorded."
+    )
+  }
+
+  if patch.struck_out is not none {
+    fail calls.invalid("That patch has already been struck out.")
+  }
+
+  db.patches.put(key, Patch {
+    ..patch,
+    struck_out: Retraction { by: tx.user_id, at: tx.now, reason },
+  })
 }
 
 fn day_in_the_lab(now: Moment) -> time.Date {

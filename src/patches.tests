@@ -4,6 +4,7 @@ import server/scenarios { kill, move_clock, start }
 import ./lab { new_patch, open_lab }
 import ./main { play }
 import ./methods { NamedMethod, method_named }
+import ./trials
 
 test "each area numbers its own patches, even when they come at once" with scenarios {
   play(() => {
@@ -80,5 +81,46 @@ test "a restorer records a patch, after a slip with the minutes" with scenarios,
       "Patch 2", "Resin", "12", "Not rated", "None", "Mar 1, 2027", "Rosa",
       "Patch 1", "Agar", "5", "Not rated", "None", "Feb 26, 2027", "Rosa",
     ]
+  })
+}
+
+test "a restorer can strike out their own patch, until it has been rated"
+    with scenarios, test_tabs {
+  play(() => {
+    lab = open_lab()
+    (slip, rated) = (lab.patch(50), lab.patch(5))
+    lab.rate(rated, [:unchanged])
+    for (client, number) in [(copy lab.rosa, rated), (copy lab.anna, slip)] {
+      expect not client.open_tab("/areas/{lab.mantle}/patches/{number}").is_visible("Strike out")
+      expect client.send(Server.patches.strike_out(lab.mantle, number, "Oops")) fails e
+        and e.kind is :forbidden
+    }
+
+    tab = lab.rosa.open_tab("/areas/{lab.mantle}/patches/{slip}")
+    tab.click("Strike out")
+    tab.type("Your reason", "It was 5, not 50")
+    tab.click("Strike out patch")
+    expect tab.texts(css(".retraction")) == ["Struck out by Rosa on Mar 1, 2027: It was 5, not 50"]
+    expect lab.rate(slip, [:fully_clean]) fails e and e.message.contains("struck out")
+    tab.click("Mantle")
+    expect tab.texts(css(".rung strong")) == ["5 min"]
+    expect tab.texts(css("tr:has(.struck) a")) == ["Patch 1"]
+  })
+}
+
+test "striking out a patch drops its ratings, but never its harm" with scenarios {
+  play(() => {
+    lab = open_lab()
+    for minutes in [5, 10, 20] { lab.rate(lab.patch(minutes), [:clean_enough]) }
+    lab.head.send(Server.patches.strike_out(lab.mantle, 1, "Spoiled"))
+    expect lab.rosa.send(Server.trials.in_area(lab.mantle))[0].finding == 10
+
+    lab.report(lab.bruno, 2)
+    lab.head.send(Server.patches.strike_out(lab.mantle, 2, "Spoiled"))
+    trial = copy lab.rosa.send(Server.trials.in_area(lab.mantle))[0]
+    expect trial.finding is none and trial.steps.map(it => it.verdict) == [:harmed, :ruled_out]
+
+    lab.report(lab.carla, 1)
+    expect lab.rosa.send(Server.trials.in_area(lab.mantle))[0].ruled_out_from == 5
   })
 }

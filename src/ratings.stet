@@ -1,4 +1,5 @@
 // How clean each conservator finds a patch.
+import calls
 import server/backend { Tx, User }
 import ../share/cleanliness { Cleanliness }
 import ./access
@@ -46,7 +47,10 @@ export mutation rate(
   cleanliness: Cleanliness,
 ) {
   access.writer(tx).check_may_inspect()
-  _ = patches.find(db, (area_id, number))
+  if patches.find(db, (area_id, number)).struck_out is not none {
+    fail calls.invalid("That patch has been struck out, so its ratings don't count.")
+  }
+
   db.ratings.put((area_id, number, tx.user_id), Rating { cleanliness, at: tx.now })
 }
 

@@ -56,12 +56,14 @@ pub type Minutes = Int where 1 <= it <= 10_080, "Enter whole minutes, from 1 to 
 // An area's id and a number. Each area's patches are numbered from 1, as on their labels.
 pub type PatchKey = (Text, Int)
 
+// The ratings of a patch that's struck out don't count, but any report of harm on it still does.
 pub data Patch {
   method_id: Text,
   minutes: Minutes,
   applied_on: time.Date,
   note: Note,
   recorded_by: Text,
+  struck_out: Retraction? = none,
 }
 
 pub data PatchIndexes { method: store.Index<Text> }

@@ -1,7 +1,7 @@
 // The tests behind `State.rules`. Each says whether one change, from `before` to `after`, keeps a
 // rule. They look at the rows themselves, and not at what a mutation was asked to do.
 import ./evidence
-import ./records { Report, SignOff }
+import ./records { Patch, Report, SignOff }
 import ./roles { Role }
 import ./state { State }
 
@@ -11,8 +11,15 @@ pub fn patches_are_own(before: State, after: State, user_id: Str) -> Bool {
   after.patches.all_new_values(before.patches, patch => patch.recorded_by, id => id == user_id)
 }
 
-pub fn patches_are_kept(before: State, after: State) -> Bool {
-  after.patches.all_old_rows(before.patches, _ => false)
+pub fn patches_are_only_struck_out(before: State, after: State, user_id: Str, rank: Int) -> Bool {
+  after.patches.all_changes(before.patches, (key, old_patch, new_patch) => {
+    was = old_patch else return true
+    patch = new_patch else return false
+    is_own_slip = was.recorded_by == user_id and after.ratings.count_under(key) == 0
+    (is_own_slip or rank >= Role.head.rank())
+      and patch.struck_out?.by == user_id
+      and Patch { ..patch, struck_out: none } == was
+  })
 }
 
 pub fn patches_have_an_area_and_a_method(before: State, after: State) -> Bool {

@@ -59,8 +59,10 @@ pub State is saved_state.Stored {
     )
     proved require own_patches
 
-    kept_patches =
-      tx.keeps_rule("a patch is never changed or deleted", rules.patches_are_kept(before, after))
+    kept_patches = tx.keeps_rule(
+      "a patch never changes, except that it may be struck out",
+      rules.patches_are_only_struck_out(before, after, tx.user_id, tx.role),
+    )
     proved require kept_patches
 
     placed_patches = tx.keeps_rule(

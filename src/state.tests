@@ -76,10 +76,21 @@ test "a patch is recorded in one's own name, with an area and a method that exis
   expect broken_by("rosa", db => db.patches.put(("sky", 1), unknown)).contains("exist")
 }
 
-test "a patch is never changed or deleted" {
-  rule = "a patch is never"
+fn strike_out(edit db: State, number: Int, by: Str) {
+  _ = db.patches.update(("mantle", number), patch => { patch.struck_out = retraction_by(by) })
+}
+
+test "a patch never changes, except that it may be struck out" {
+  rule = "a patch never changes"
   expect broken_by("rosa", db => db.patches.put(("mantle", 1), patch_by("rosa", 5))).contains(rule)
   expect broken_by("head", db => db.patches.remove(("mantle", 1))).contains(rule)
+
+  // Patch 1 has been rated, and patch 2 hasn't.
+  expect broken_by("head", db => strike_out(edit db, 1, "head")) == ""
+  expect broken_by("rosa", db => strike_out(edit db, 2, "rosa")) == ""
+  expect broken_by("rosa", db => strike_out(edit db, 1, "rosa")).contains(rule)
+  expect broken_by("anna", db => strike_out(edit db, 2, "anna")).contains(rule)
+  expect broken_by("head", db => strike_out(edit db, 2, "rosa")).contains(rule)
 }
 
 test "what has been tested keeps its meaning" {

@@ -41,8 +41,13 @@ pub fn assess(db: State, area_id: Str, method_id: Str) -> Trial {
   finding = gathered.finding()
   var numbers_by_minutes = Map<Int, List<Int>>()
   for (number, patch) in evidence.patches(db, area_id, method_id) {
-    numbers_by_minutes.get_or_insert(patch.minutes, []).push(number)
+    if patch.struck_out is none {
+      numbers_by_minutes.get_or_insert(patch.minutes, []).push(number)
+    }
   }
+
+  // Harm keeps its step, even if its patch was struck out.
+  for minutes in gathered.harmful { _ = numbers_by_minutes.get_or_insert(minutes, []) }
 
   steps = numbers_by_minutes.map((minutes, numbers) => Step {
     minutes,

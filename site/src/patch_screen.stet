@@ -8,6 +8,7 @@ import ../../src/reports
 import ./layout { Shell, Trail }
 import ./rating_views { RatingList, RatingPicker }
 import ./report_views { ReportButton, ReportList }
+import ./retraction_views { ReasonDialog, RetractionNote }
 
 view PatchScreen(area_id: Text, number: Int) at "/areas/{area_id}/patches/{number}" in Shell {
   live me = await Server.account.me()
@@ -15,6 +16,8 @@ view PatchScreen(area_id: Text, number: Int) at "/areas/{area_id}/patches/{numbe
   live patch = await Server.patches.one(area_id, number)
   live rated = await Server.ratings.of_patch(area_id, number)
   live filed = await Server.reports.of_patch(area_id, number)
+  live may_strike_out = await Server.patches.may_strike_out(area_id, number)
+  live may_rate = @me.may_inspect and @patch.struck_out is none
   live pigment = @area.details.pigment
 
   <title>"Patch {number} · {@area.details.name} · Tassello"</title>
@@ -24,18 +27,25 @@ view PatchScreen(area_id: Text, number: Int) at "/areas/{area_id}/patches/{numbe
       <h1>"Patch {number}"</h1>
       <p>"{@patch.method}, for {@patch.minutes} min"</p>
     </hgroup>
+    if @may_strike_out { <StrikeOutButton patch={@patch}/> }
   </header>
+  if @patch.struck_out is some(struck_out) {
+    <div class="alert warning struck-out">
+      <RetractionNote done="Struck out" retraction={struck_out}/>
+      <p>"Its ratings don't count. Any report of harm still does."</p>
+    </div>
+  }
   <div class="with-aside">
     <div class="stack">
       <section class="card stack">
         <h2>"Cleanliness"</h2>
-        if @me.may_inspect {
+        if @may_rate {
           <RatingPicker patch={@patch} pigment={@pigment} mine={@rated.mine}/>
         }
         <RatingList
           given={@rated.all}
           pigment={@pigment}
-          is_folded={@me.may_inspect and @rated.mine is none}
+          is_folded={@may_rate and @rated.mine is none}
         />
       </section>
       <section class="card stack">
@@ -48,6 +58,22 @@ view PatchScreen(area_id: Text, number: Int) at "/areas/{area_id}/patches/{numbe
     </div>
     <aside class="stack"><Facts patch={@patch}/></aside>
   </div>
+}
+
+view StrikeOutButton(patch: ShownPatch) {
+  var is_asking = false
+
+  <button class="ghost" on.click={@is_asking = true}>"Strike out"</button>
+  if @is_asking {
+    <ReasonDialog
+      heading="Strike out patch {patch.number}?"
+      verb="Strike out patch"
+      on.confirm={await Server.patches.strike_out(patch.area_id, patch.number, value)}
+      on.close={@is_asking = false}
+    >
+      "Do this if it was recorded wrongly, or spoiled. Its ratings will stop counting for good, but any report of harm will stand."
+    </ReasonDialog>
+  }
 }
 
 view Facts(patch: ShownPatch) {

@@ -5,7 +5,7 @@ import ../../src/patches { ShownPatch }
 
 pub view PatchTable(rows: List<ShownPatch>) {
   live columns = [
-    data_table.column("number", "Patch", width: 90),
+    data_table.column("number", "Patch"),
     data_table.column("method", "Method", cell_class: "wrap"),
     data_table.column("minutes", "Minutes"),
     data_table.column("clean_ratings", "Clean enough"),
@@ -33,6 +33,7 @@ pub view PatchLink(patch: ShownPatch) {
   <a class="row-link" href="/areas/{patch.area_id}/patches/{patch.number}">
     "Patch {patch.number}"
   </a>
+  if patch.struck_out is not none { <span class="badge struck">"Struck out"</span> }
 }
 
 view RatingCount(patch: ShownPatch) {
