@@ -85,7 +85,7 @@ h1, h2, h3, p { overflow-wrap: anywhere }
 .rung.finding :is(.verdict, svg) { color: var(--success); font-weight: 600 }
 .rung:is(.harmed, .ruled_out) { background: var(--destructive-soft) }
 .rung:is(.harmed, .ruled_out) :is(.verdict, svg) { color: var(--destructive); font-weight: 600 }
-.rung:is(.harmed, .ruled_out) .sample::after {
+.sample:is(.harmed, .ruled_out)::after {
   content: ""; position: absolute; inset: 0; border-radius: 3px;
   background: repeating-linear-gradient(135deg, #c8321f 0 3px, #ffffffb0 3px 5px, transparent 5px 14px);
 }
@@ -123,6 +123,22 @@ tr:has(.struck) .badge.success { color: var(--muted-foreground); background: var
 .proposal { font: 600 1.15rem var(--font-heading) }
 .news { display: grid; gap: 0.6rem; justify-items: start }
 .caution { font-weight: 600 }
+
+/* ## The first screen */
+
+.area-card { position: relative; border-top-width: 0.5rem }
+.area-card:hover { box-shadow: 0 2px 12px #0002 }
+.area-card > header { display: flex; align-items: start; justify-content: space-between; gap: 0.75rem }
+.area-card h3 { font: 600 1.2rem var(--font-heading) }
+.area-card h3 a { color: inherit; text-decoration: none }
+.area-card h3 a::after { content: ""; position: absolute; inset: 0 }
+.area-card .badge { flex: none }
+.area-card > .treatment { gap: 0; padding: 0.5rem 0.75rem; border-radius: var(--radius) }
+
+.trial-line { display: grid; gap: 0.35rem 0.75rem; grid-template-columns: 1fr auto; padding-top: 0.6rem; border-top: 1px solid var(--border) }
+.chips { display: flex; flex-wrap: wrap; gap: 0.4rem; grid-column: 1 / -1 }
+.chips .swatch { width: 2.25rem; height: 1.5rem }
+.chips .finding { border-radius: 3px; outline: 2px solid var(--success-mark); outline-offset: 1px }
 
 /* ## Signing in */
 

@@ -14,7 +14,7 @@ pub fn find(db: State, id: Str) -> NamedArea {
 export query one(_user: User, db: State, id: Text) -> NamedArea { find(db, id) }
 
 // Gives the areas in order of painting, and then of name.
-export query list(_user: User, db: State) -> List<NamedArea> {
+pub fn in_order(db: State) -> List<NamedArea> {
   var listed = db.areas.all().map(row => NamedArea { id: row.key(), details: row.value().details })
   listed.sort_by(it => it.details.name_key())
   listed

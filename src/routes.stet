@@ -13,6 +13,7 @@ import ./trials
 import ./review
 import ./sign_offs
 import ./treatments
+import ./overview
 import ./reset
 import ./state { database }
 
@@ -36,6 +37,7 @@ pub fn add(edit router: backend.Router) {
   review.add_routes(edit router)
   sign_offs.add_routes(edit router)
   treatments.add_routes(edit router)
+  overview.add_routes(edit router)
   reset.add_routes(edit router)
   backend.add_sign_out(edit router, database)
   router.background(() => account_mail.send_codes(database))

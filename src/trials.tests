@@ -33,7 +33,7 @@ test "the ladder gives each duration its verdict, from the shortest up" with sce
     ]
 
     lab.report(lab.bruno, 2)
-    expect becomes_true(2s, () => tab.count(css(".finding")) == 0)
+    expect becomes_true(2s, () => tab.count(css(".rung.finding")) == 0)
     expect tab.texts(css(".trial .summary"))
       == ["No safe duration has been found clean enough. Harm rules out 5 min or longer."]
   })

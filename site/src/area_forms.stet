@@ -2,11 +2,12 @@
 import editing { Draft }
 import ../../share/pigments { Pigment }
 import ../../src/areas { NamedArea }
-import ../../src/records { AreaDetails }
+import ../../src/records { AreaDetails, Name }
 import ./layout { Field, FormButtons, FormDialog }
 
-pub view NewAreaDialog(on.close) {
+pub view NewAreaDialog(painting: Name?, on.close) {
   var draft = Draft<AreaDetails>.blank()
+    .preset((edit new) => if painting is some(name) { new.painting.set(name) })
 
   <FormDialog heading="New area" on.close={on.close()}>
     <form

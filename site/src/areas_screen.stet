@@ -1,30 +1,126 @@
-// The first screen, which has every painted area.
+// The first screen, which has every painted area and how far it has come.
 import icons { Icon }
-import ../../src/areas { NamedArea }
+import ../../src/overview { Painting, Progress, Stage }
+import ../../src/trials { Trial }
+import ../../share/pigments { Pigment }
 import ./area_forms { NewAreaDialog }
+import ./ladder
 import ./layout { Shell }
+import ./swatch { Swatch }
+import ./treatment_views
+
+table stage_label(stage: Stage) -> Str {
+  :untested => "Not tested"
+  :testing  => "Being tested"
+  :ready    => "Ready to sign"
+  :approved => "Approved"
+  :halted   => "Halted"
+}
+
+table stage_tone(stage: Stage) -> Literal {
+  :untested or :testing => "neutral"
+  :ready                => "primary"
+  :approved             => "success"
+  :halted               => "danger"
+}
 
 view AreasScreen() at "/" in Shell {
-  live listed = await Server.areas.list()
+  live paintings = await Server.overview.paintings()
+  live everything = @paintings.flat_map(painting => painting.areas)
+
+  // A new area is most likely in the same painting as the last. Later ids sort after earlier ones.
+  live latest_painting = @everything.max_by(it => it.area.id[..])?.area.details.painting
   var is_adding = false
 
   <title>"Areas · Tassello"</title>
   <header>
-    <h1>"Painted areas"</h1>
+    <hgroup>
+      <h1>"Painted areas"</h1>
+      <p>"For each one, the shortest cleaning that works and does no harm."</p>
+    </hgroup>
     <button class="primary" on.click={@is_adding = true}>
       <Icon name={icons.plus}/>
       "Add an area"
     </button>
   </header>
-  if @listed.is_empty() {
-    <div class="empty"><h2>"No areas yet"</h2></div>
+  if @paintings.is_empty() {
+    <div class="empty">
+      <Icon name={icons.frame}/>
+      <h2>"No areas yet"</h2>
+      <p>"Add each part of the painting that needs its own tests, such as a blue robe or a sky."</p>
+    </div>
+  } else {
+    <Totals everything={@everything}/>
   }
-  for area in @listed { <AreaCard listed={area}/> }
-  if @is_adding { <NewAreaDialog on.close={@is_adding = false}/> }
+  for painting in @paintings { <PaintingSection painting={painting}/> }
+  if @is_adding {
+    <NewAreaDialog painting={@latest_painting} on.close={@is_adding = false}/>
+  }
 }
 
-view AreaCard(listed: NamedArea) {
-  <article class="card area-card">
-    <h3><a href="/areas/{listed.id}">{listed.details.name}</a></h3>
+view Totals(everything: List<Progress>) {
+  <dl class="stats totals">
+    for stage in Stage.all {
+      count = everything.count(progress => progress.stage == stage)
+      <div>
+        <dt>{stage_label(stage)}</dt>
+        <dd class.danger={stage is :halted and count > 0}>"{count}"</dd>
+      </div>
+    }
+  </dl>
+}
+
+view PaintingSection(painting: Painting) {
+  <section>
+    <h2>{painting.name}</h2>
+    <div class="cards">
+      for progress in painting.areas key progress.area.id { <AreaCard progress={progress}/> }
+    </div>
+  </section>
+}
+
+view AreaCard(progress: Progress) {
+  live details = progress.area.details
+
+  <article class="card area-card" style.border-top-color={@details.pigment.color}>
+    <header>
+      <hgroup>
+        <h3><a href="/areas/{progress.area.id}">{@details.name}</a></h3>
+        <p>{@details.pigment.label}</p>
+      </hgroup>
+      <span class="badge {stage_tone(progress.stage)}">{stage_label(progress.stage)}</span>
+    </header>
+    if progress.tried.is_empty() { <p class="muted">"No patches yet."</p> }
+    for trial in progress.tried { <TrialLine trial={trial} pigment={@details.pigment}/> }
+    if progress.treatment is some(latest) {
+      <footer class="treatment {latest.standing.name}">
+        <span class="standing">{treatment_views.standing_label(latest.standing)}</span>
+        <span>"{latest.method}, for {latest.minutes} min"</span>
+      </footer>
+    }
   </article>
+}
+
+// The ladder in small.
+view TrialLine(trial: Trial, pigment: Pigment) {
+  <div class="trial-line">
+    <span>{trial.method}</span>
+    if trial.finding is some(minutes) {
+      <strong>"{minutes} min"</strong>
+    } else if trial.ruled_out_from is some(minutes) {
+      <span class="danger">"Harm from {minutes} min"</span>
+    } else {
+      <span class="muted">"No finding yet"</span>
+    }
+    <div class="chips">
+      for step in trial.steps {
+        <span
+          class="sample {step.verdict.name}"
+          data-tip="{step.minutes} min: {ladder.verdict_label(step.verdict)}"
+        >
+          <Swatch pigment={pigment} dirt_left={step.dirt_left}/>
+        </span>
+      }
+    </div>
+  </div>
 }

@@ -5,7 +5,7 @@ import ../../src/assessment { Tally }
 import ../../src/trials { Step, Trial, Verdict }
 import ./swatch { Swatch }
 
-table verdict_label(verdict: Verdict) -> Str {
+pub table verdict_label(verdict: Verdict) -> Str {
   :harmed             => "Harm reported"
   :ruled_out          => "Ruled out"
   :finding            => "Gentlest that works"
@@ -24,7 +24,7 @@ pub view Ladder(area_id: Text, trial: Trial, pigment: Pigment) {
 
 view Rung(area_id: Text, step: Step, pigment: Pigment) {
   <li class="rung {step.verdict.name}">
-    <div class="sample">
+    <div class="sample {step.verdict.name}">
       <Swatch pigment={pigment} dirt_left={step.dirt_left}/>
       if step.verdict is :finding { <Icon name={icons.check}/> }
       if step.verdict is :harmed { <Icon name={icons.triangle_alert}/> }

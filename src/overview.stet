@@ -1,0 +1,37 @@
+// How far each area has come, for the first screen.
+import server/backend { User }
+import ./areas { NamedArea }
+import ./state { State }
+import ./treatments { Treatment }
+import ./trials { Trial }
+
+pub type Stage = untested | testing | ready | approved | halted
+
+pub data Progress { area: NamedArea, stage: Stage, tried: List<Trial>, treatment: Treatment? }
+pub data Painting { key name: Text, areas: List<Progress> }
+
+export query paintings(_user: User, db: State) -> List<Painting> {
+  // A painting's name may have been typed in several ways, and the first is the one that's shown.
+  var by_name = Map<Text, Painting>()
+  for area in areas.in_order(db) {
+    first_seen = Painting { name: area.details.painting, areas: [] }
+    by_name.get_or_insert(area.details.name_key().0, first_seen).areas.push(progress(db, area))
+  }
+
+  by_name.values()
+}
+
+fn progress(db: State, area: NamedArea) -> Progress {
+  (tried, treatment) = (trials.all_in(db, area.id), treatments.latest(db, area.id))
+  Progress { area, stage: stage(tried, treatment), tried, treatment }
+}
+
+fn stage(tried: [Trial], treatment: Treatment?) -> Stage {
+  match treatment?.standing {
+    some(:approved) => :approved
+    some(:halted) => :halted
+    _ if tried.any(trial => trial.finding is not none) => :ready
+    _ if tried.is_empty() => :untested
+    else => :testing
+  }
+}
