@@ -140,6 +140,10 @@ tr:has(.struck) .badge.success { color: var(--muted-foreground); background: var
 .chips .swatch { width: 2.25rem; height: 1.5rem }
 .chips .finding { border-radius: 3px; outline: 2px solid var(--success-mark); outline-offset: 1px }
 
+/* ## A conservator's round */
+
+.stop { --gap: 0.5rem; border-inline-start-width: 0.5rem }
+
 /* ## Signing in */
 
 .entrance { display: grid; min-height: 100dvh; grid-template-columns: 1fr 1fr }

@@ -23,7 +23,7 @@ test "each route keeps users apart" with scenarios {
     :shared("/_calls/reset/*"),
     :shared("/_calls/areas/* /_calls/methods/* /_calls/patches/*"),
     :shared("/_calls/ratings/* /_calls/reports/* /_calls/trials/* /_calls/review/*"),
-    :shared("/_calls/treatments/* /_calls/overview/*"),
+    :shared("/_calls/treatments/* /_calls/overview/* /_calls/queue/*"),
   ])
 }
 

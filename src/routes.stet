@@ -14,6 +14,7 @@ import ./review
 import ./sign_offs
 import ./treatments
 import ./overview
+import ./queue
 import ./reset
 import ./state { database }
 
@@ -38,6 +39,7 @@ pub fn add(edit router: backend.Router) {
   sign_offs.add_routes(edit router)
   treatments.add_routes(edit router)
   overview.add_routes(edit router)
+  queue.add_routes(edit router)
   reset.add_routes(edit router)
   backend.add_sign_out(edit router, database)
   router.background(() => account_mail.send_codes(database))

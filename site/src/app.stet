@@ -10,6 +10,7 @@ import ./evidence_screen
 import ./methods_screen
 import ./patch_screen
 import ./people_screen
+import ./queue_screen
 import ./reset_screens
 import ./sign_in { SignInForm }
 

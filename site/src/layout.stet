@@ -8,6 +8,7 @@ import widgets/toasts
 import widgets/tooltips
 import ../../src/account { Me }
 import ../../src/areas { NamedArea }
+import ../../src/queue
 import ./sign_in { SignInAgain }
 import ./words
 
@@ -43,6 +44,7 @@ pub view Entrance(children: view()) {
 // Goes around the screens for the lab's own people.
 pub view Shell(children: view()) in Layout {
   live me = await Server.account.me()
+  live waiting = await Server.queue.count()
   live section = router.segments().first() else "areas"
 
   task live { await Server.follow_changes() }
@@ -52,6 +54,12 @@ pub view Shell(children: view()) in Layout {
       <Brand/>
       <nav>
         <NavLink to="/" icon={icons.frame} is_current={@section == "areas"}>"Areas"</NavLink>
+        if @me.may_inspect {
+          <NavLink to="/inspect" icon={icons.scan_eye} is_current={@section == "inspect"}>
+            "Inspect"
+            if @waiting > 0 { <span class="badge primary">"{@waiting}"</span> }
+          </NavLink>
+        }
         <NavLink to="/methods" icon={icons.flask_conical} is_current={@section == "methods"}>
           "Methods"
         </NavLink>

@@ -1,8 +1,10 @@
 // One patch, where conservators inspect it.
+import icons { Icon }
 import locale
 import ../../src/account
 import ../../src/areas
 import ../../src/patches { ShownPatch }
+import ../../src/queue
 import ../../src/ratings
 import ../../src/reports
 import ./layout { Shell, Trail }
@@ -17,6 +19,7 @@ view PatchScreen(area_id: Text, number: Int) at "/areas/{area_id}/patches/{numbe
   live rated = await Server.ratings.of_patch(area_id, number)
   live filed = await Server.reports.of_patch(area_id, number)
   live may_strike_out = await Server.patches.may_strike_out(area_id, number)
+  live next = await Server.queue.next(area_id, number)
   live may_rate = @me.may_inspect and @patch.struck_out is none
   live pigment = @area.details.pigment
 
@@ -55,8 +58,21 @@ view PatchScreen(area_id: Text, number: Int) at "/areas/{area_id}/patches/{numbe
         </div>
         <ReportList filed={@filed}/>
       </section>
+      if @me.may_inspect { <Onward area_id={area_id} next={@next}/> }
     </div>
     <aside class="stack"><Facts patch={@patch}/></aside>
+  </div>
+}
+
+view Onward(area_id: Text, next: Int?) {
+  <div class="row">
+    if next is some(number) {
+      <a class="button end" href="/areas/{area_id}/patches/{number}">
+        "On to patch {number}" <Icon name={icons.arrow_right}/>
+      </a>
+    } else {
+      <a class="button end" href="/inspect">"Back to my round"</a>
+    }
   </div>
 }
 
