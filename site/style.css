@@ -12,8 +12,12 @@
 }
 
 h1 { font-size: 2rem; font-weight: 600 }
-h2 { font-size: 1.3rem; font-weight: 600 }
+h2 { font: 600 1.35rem/1.25 var(--font-heading); letter-spacing: 0 }
 h1, h2, h3, p { overflow-wrap: anywhere }
+main > section { border-top: 1px solid var(--border) }
+
+/* These are spaced by their gaps. */
+:is(.card, .card > form, .form-dialog form, .reports > li, .entrance > aside, .alert) > * { margin-block: 0 }
 
 /* ## The frame */
 
@@ -37,13 +41,16 @@ h1, h2, h3, p { overflow-wrap: anywhere }
 .cards > .card > footer { margin-top: auto }
 
 .pair { display: grid; gap: 1rem; grid-template-columns: 1fr 1fr }
-.trail { display: flex; flex-wrap: wrap; gap: 0.4rem; color: var(--muted-foreground) }
+.trail { display: flex; margin-bottom: 0.4rem; flex-wrap: wrap; gap: 0.4rem; color: var(--muted-foreground) }
 .trail a { color: inherit }
+
+/* A patch's number is its name, so it isn't aligned as a quantity. */
+:is(.patches, .rating-grid) tr > :first-child { text-align: start }
 
 .with-aside { display: grid; gap: 1.5rem; grid-template-columns: minmax(0, 1fr) 22rem; align-items: start }
 @media (width < 60rem) { .with-aside { grid-template-columns: minmax(0, 1fr) } }
 
-.facts { display: grid; gap: 0.5rem 1rem; grid-template-columns: auto 1fr; margin: 0 }
+.facts { display: grid; align-items: baseline; gap: 0.5rem 1rem; grid-template-columns: auto 1fr; margin: 0 }
 .facts dt { color: var(--muted-foreground); font-weight: 400 }
 .facts dd { margin: 0; overflow-wrap: anywhere }
 
@@ -53,9 +60,9 @@ h1, h2, h3, p { overflow-wrap: anywhere }
 /* ## Swatches and ratings */
 
 .swatch { display: block; flex: none; width: 2rem; height: 2rem; border-radius: 3px; overflow: hidden; box-shadow: 0 0 0 1px var(--border) }
-.swatch > span { display: block; height: 100%; background: var(--grime) }
+.swatch > span { display: block; height: 100%; background: var(--grime); mask: url(./plaster.svg) }
 .swatch.unrated { border: 1px dashed var(--input); box-shadow: none }
-.swatch.unrated > span { background: var(--muted) }
+.swatch.unrated > span { background: var(--muted); mask: none }
 
 .scale { display: grid; gap: 0.75rem; grid-template-columns: repeat(4, 1fr) }
 .scale button {
@@ -70,7 +77,7 @@ h1, h2, h3, p { overflow-wrap: anywhere }
 
 /* ## The ladder of durations */
 
-.ladder { display: grid; gap: 0.5rem; grid-template-columns: repeat(auto-fill, minmax(9rem, 1fr)); margin: 0; padding: 0; list-style: none }
+.ladder { display: grid; gap: 0.5rem; grid-template-columns: repeat(auto-fill, minmax(min(9rem, max(7rem, 15%)), 1fr)); margin: 0; padding: 0; list-style: none }
 .rung { display: flex; flex-direction: column; gap: 0.1rem; margin: 0; padding: 0.5rem; border-radius: var(--radius) }
 .rung strong { font: 600 1.35rem var(--font-heading) }
 .rung small, .rung .verdict, .rung a { color: var(--muted-foreground) }
@@ -87,7 +94,7 @@ h1, h2, h3, p { overflow-wrap: anywhere }
 .rung:is(.harmed, .ruled_out) :is(.verdict, svg) { color: var(--destructive); font-weight: 600 }
 .sample:is(.harmed, .ruled_out)::after {
   content: ""; position: absolute; inset: 0; border-radius: 3px;
-  background: repeating-linear-gradient(135deg, #c8321f 0 3px, #ffffffb0 3px 5px, transparent 5px 14px);
+  background: repeating-linear-gradient(135deg, #c8321f 0 2px, #ffffff80 2px 13px);
 }
 
 .votes, .dots, .patch-links { display: flex; flex-wrap: wrap; align-items: center; gap: 0 0.4rem }
@@ -108,19 +115,21 @@ h1, h2, h3, p { overflow-wrap: anywhere }
 .reports > .withdrawn { border-color: var(--input); background: var(--muted) }
 .reports > .withdrawn h3 { color: var(--muted-foreground); text-decoration: line-through }
 .alert.struck-out { display: grid; gap: 0.2rem }
-.badge.struck { margin-inline-start: 0.5rem }
+.struck { display: block; color: var(--warning) }
 tr:has(.struck) .badge.success { color: var(--muted-foreground); background: var(--secondary) }
 .retraction strong { font-weight: 600 }
 
 /* ## Treatments */
 
 .treatment { --tone: var(--muted-foreground); display: grid; gap: 0.4rem; border-color: var(--tone); background: var(--muted) }
+.treatment > footer { justify-content: start }
 .treatment.approved { --tone: var(--success); background: var(--success-soft) }
 .treatment.halted { --tone: var(--destructive); background: var(--destructive-soft) }
 .treatment.lapsed { --tone: var(--warning); background: var(--warning-soft) }
 .treatment:not(.approved) h2 { text-decoration: line-through; text-decoration-thickness: 1px }
 .standing { display: flex; align-items: center; gap: 0.4rem; color: var(--tone); font-weight: 700 }
 .proposal { font: 600 1.15rem var(--font-heading) }
+.sign-off form { gap: 0.75rem }
 .news { display: grid; gap: 0.6rem; justify-items: start }
 .caution { font-weight: 600 }
 
@@ -133,7 +142,7 @@ tr:has(.struck) .badge.success { color: var(--muted-foreground); background: var
 .area-card h3 a { color: inherit; text-decoration: none }
 .area-card h3 a::after { content: ""; position: absolute; inset: 0 }
 .area-card .badge { flex: none }
-.area-card > .treatment { gap: 0; padding: 0.5rem 0.75rem; border-radius: var(--radius) }
+.area-card > .treatment { gap: 0; justify-content: start; margin-top: auto; padding: 0.5rem 0.75rem; border-radius: var(--radius) }
 
 .trial-line { display: grid; gap: 0.35rem 0.75rem; grid-template-columns: 1fr auto; padding-top: 0.6rem; border-top: 1px solid var(--border) }
 .chips { display: flex; flex-wrap: wrap; gap: 0.4rem; grid-column: 1 / -1 }

@@ -66,6 +66,7 @@ test "a report that appears on the head's screen has to be read before they can 
       () => tab.is_visible("1 report of harm arrived after you opened this screen."),
     )
     expect tab.is_disabled("Sign off 10 min")
+    expect tab.texts(css(".news p")) == ["Anna: Blanching at 20 min"]
     expect tab.texts(css(".reports li:has(.badge) h3")) == ["Blanching at 20 min"]
 
     wait(1s)
@@ -107,13 +108,17 @@ test "the button never changes to another duration by itself" with scenarios, te
   })
 }
 
-test "the head is told of a single opinion, and of what they'd replace" with scenarios, test_tabs {
+test "the head is told of thin evidence, and of what they'd replace" with scenarios, test_tabs {
   play(() => {
     lab = lab_with_finding()
     sign(lab)
     lab.rate(lab.patch(3, method: lab.resin), [:clean_enough])
+    for minutes in [2, 8] { _ = lab.patch(minutes, method: lab.resin) }
     tab = lab.head.open_tab("/areas/{lab.mantle}/methods/{lab.resin}")
-    expect tab.texts(css(".sign-off .alert"))
-      == ["This rests on a single opinion.", "This will replace Agar, for 10 min."]
+    expect tab.texts(css(".sign-off .alert")) == [
+      "This rests on a single opinion.",
+      "A shorter application, of 2 min, awaits inspection.",
+      "This will replace Agar, for 10 min.",
+    ]
   })
 }

@@ -95,7 +95,7 @@ view StrikeOutButton(patch: ShownPatch) {
 view Facts(patch: ShownPatch) {
   <dl class="card facts">
     <dt>"Method"</dt>
-    <dd>{patch.method}</dd>
+    <dd><a href="/areas/{patch.area_id}/methods/{patch.method_id}">{patch.method}</a></dd>
     <dt>"Left on for"</dt>
     <dd>"{patch.minutes} min"</dd>
     <dt>"Applied"</dt>

@@ -33,7 +33,7 @@ pub view PatchLink(patch: ShownPatch) {
   <a class="row-link" href="/areas/{patch.area_id}/patches/{patch.number}">
     "Patch {patch.number}"
   </a>
-  if patch.struck_out is not none { <span class="badge struck">"Struck out"</span> }
+  if patch.struck_out is not none { <small class="struck">"Struck out"</small> }
 }
 
 view RatingCount(patch: ShownPatch) {

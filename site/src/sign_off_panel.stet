@@ -2,9 +2,11 @@
 import icons { Icon }
 import widgets/toasts
 import ../../src/records { Note }
+import ../../src/reports { ShownReport }
 import ../../src/review { Dossier }
 import ../../src/sign_offs { Basis }
 import ../../src/treatments { Treatment }
+import ../../src/trials { Step }
 
 // `opened` is the evidence as it was when the screen was opened, and is what the server is sent.
 // The screen follows other people's changes, but a report that has appeared hasn't always been
@@ -20,7 +22,7 @@ pub view SignOffPanel(dossier: Dossier, edit opened: Basis) {
       <h2>"Sign off"</h2>
       if @opened != dossier.basis {
         <News
-          late_reports={dossier.basis.reports - @opened.reports}
+          late={dossier.filed.filter(report => report.number > @opened.reports)}
           on.review={@opened = dossier.basis}
         />
       }
@@ -33,19 +35,21 @@ pub view SignOffPanel(dossier: Dossier, edit opened: Basis) {
   }
 }
 
-view News(late_reports: Int, on.review) {
-  <div
-    class="alert news"
-    class.danger={late_reports > 0}
-    class.warning={late_reports <= 0}
-    role="alert"
-  >
-    if late_reports > 0 {
-      <p>
-        "{late_reports.with_noun("report", "reports")} of harm arrived after you opened this screen."
-      </p>
-    } else {
+view News(late: List<ShownReport>, on.review) {
+  <div class="alert news {if late.is_empty() { "warning" } else { "danger" }}" role="alert">
+    if late.is_empty() {
       <p>"The finding or the area's treatment has changed since you opened this screen."</p>
+    } else {
+      <strong>
+        "{late.size.with_noun("report", "reports")} of harm arrived after you opened this screen."
+      </strong>
+    }
+    for report in late {
+      <p class="typed">
+        "{report.author}: {report.harm.label} at {report.minutes} min"
+        if report.withdrawal is not none { " (since withdrawn)" }
+        if not report.description.is_blank() { ". {report.description}" }
+      </p>
     }
     <button on.click={on.review()}>"I've read what's new"</button>
   </div>
@@ -73,6 +77,7 @@ view SignOffForm(dossier: Dossier, minutes: Int, edit opened: Basis) {
           <p class="alert warning">"This rests on a single opinion."</p>
         }
       }
+      <ShorterUnrated steps={@trial.steps.filter(step => step.minutes < minutes)}/>
       if dossier.treatment is some(latest) { <Replaces latest={latest}/> }
     }
     <label>
@@ -84,6 +89,13 @@ view SignOffForm(dossier: Dossier, minutes: Int, edit opened: Basis) {
       "Sign off {minutes} min"
     </button>
   </form>
+}
+
+// Something gentler may yet turn out to work.
+view ShorterUnrated(steps: List<Step>) {
+  if steps.first_where(step => step.verdict is :unrated) is some(step) {
+    <p class="alert warning">"A shorter application, of {step.minutes} min, awaits inspection."</p>
+  }
 }
 
 view Replaces(latest: Treatment) {
