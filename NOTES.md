@@ -37,4 +37,5 @@ The brief leaves these open. Each has the answer that the app gives today.
 ### The record
 - A patch's area, method and minutes never change, and a patch is never deleted.
 - A patch that was recorded wrongly is struck out: by a head conservator, or by whoever recorded it if nobody has rated it. Its ratings stop counting, but harm that's reported on it always counts.
+- Only whoever added a photograph can remove it.
 - Once a patch has been recorded, its method can't be changed or removed, and its area can't be renamed or removed.

@@ -149,6 +149,15 @@ tr:has(.struck) .badge.success { color: var(--muted-foreground); background: var
 .chips .swatch { width: 2.25rem; height: 1.5rem }
 .chips .finding { border-radius: 3px; outline: 2px solid var(--success-mark); outline-offset: 1px }
 
+/* ## Photographs */
+
+.thumbnails { display: grid; gap: 0.5rem; grid-template-columns: 1fr 1fr }
+.thumbnails button { padding: 0 }
+.thumbnails img { display: block; width: 100%; aspect-ratio: 4 / 3; object-fit: cover; border-radius: 3px }
+.viewer { width: min(60rem, 100%); max-width: 96vw }
+.viewer img { width: 100%; height: 68dvh; object-fit: contain }
+.viewer > .row { margin-top: 0.75rem }
+
 /* ## A conservator's round */
 
 .stop { --gap: 0.5rem; border-inline-start-width: 0.5rem }

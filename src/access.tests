@@ -6,6 +6,7 @@ import ./areas { area_named }
 import ./lab { new_patch }
 import ./main { play }
 import ./methods { method_named }
+import ./photos { picture }
 import ./people { invited }
 import ./patches
 import ./ratings
@@ -24,6 +25,7 @@ test "each route keeps users apart" with scenarios {
     :shared("/_calls/areas/* /_calls/methods/* /_calls/patches/*"),
     :shared("/_calls/ratings/* /_calls/reports/* /_calls/trials/* /_calls/review/*"),
     :shared("/_calls/treatments/* /_calls/overview/* /_calls/queue/*"),
+    :shared("/_calls/photos/add /_calls/photos/of_patch /photos/*"),
   ])
 }
 
@@ -59,6 +61,9 @@ fn set_up_users(name: Str) -> Customer {
   method = restorer.send(Server.methods.add(method_named("{name}")))
   number = restorer.send(Server.patches.record(area, new_patch(method, 10)))
   conservator.send(Server.ratings.rate(area, number, :clean_enough))
+  for _ in 0..2 { conservator.send(Server.photos.add(area, number, picture())) }
+  photo = copy conservator.send(Server.photos.of_patch(area, number))[0]
+  conservator.send(Server.photos.remove(area, number, photo.id))
   harmed = restorer.send(Server.patches.record(area, new_patch(method, 20)))
   for _ in 0..2 {
     conservator.send(Server.reports.add(area, harmed, :salts, ""))

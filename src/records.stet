@@ -1,6 +1,7 @@
 // The rows that the lab saves. A form shows the message that follows each `where`.
 import time
 import unicode
+import server/backend_uploads { SavedFile }
 import server/store
 import ../share/cleanliness { Cleanliness }
 import ../share/harms { Harm }
@@ -114,3 +115,10 @@ pub data SignOff {
   at: Moment,
   revocation: Retraction? = none,
 }
+
+// ## Photographs
+
+// A patch's key, and the photograph's own id.
+pub type PhotoKey = (Text, Int, Text)
+
+pub data Photo { file: SavedFile, added_by: Text, at: Moment }

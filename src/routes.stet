@@ -1,6 +1,7 @@
 // The server's routes.
 import server/backend
 import server/http
+import server/verbs { Verbs }
 import ./account
 import ./account_mail
 import ./areas
@@ -15,6 +16,7 @@ import ./sign_offs
 import ./treatments
 import ./overview
 import ./queue
+import ./photos
 import ./reset
 import ./state { database }
 
@@ -40,7 +42,9 @@ pub fn add(edit router: backend.Router) {
   treatments.add_routes(edit router)
   overview.add_routes(edit router)
   queue.add_routes(edit router)
+  photos.add_routes(edit router)
   reset.add_routes(edit router)
+  router.stream("GET /photos/:area_id/:number/:id", photos.send)
   backend.add_sign_out(edit router, database)
   router.background(() => account_mail.send_codes(database))
   router.background(() => account_mail.send_links(database))

@@ -126,3 +126,10 @@ pub fn sign_offs_are_only_revoked(before: State, after: State, user_id: Str, ran
       and SignOff { ..signed, revocation: none } == was
   })
 }
+
+// ## Photographs
+
+pub fn photos_are_own(before: State, after: State, user_id: Str) -> Bool {
+  after.photos.all_old_rows(before.photos, photo => photo.added_by == user_id)
+    and after.photos.all_new_values(before.photos, photo => photo.added_by, id => id == user_id)
+}

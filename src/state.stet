@@ -4,8 +4,8 @@ import server/members
 import server/saved_state
 import server/store
 import ./records {
-  Area, AreaIndexes, Method, MethodIndexes, Name, Patch, PatchIndexes, PatchKey, Rating, RatingKey,
-  Report, ReportKey, SignOff, SignOffKey,
+  Area, AreaIndexes, Method, MethodIndexes, Name, Patch, PatchIndexes, PatchKey, Photo, PhotoKey,
+  Rating, RatingKey, Report, ReportKey, SignOff, SignOffKey,
 }
 import ./roles { Role }
 import ./rules
@@ -20,6 +20,7 @@ pub type State {
   pub ratings: store.Table<RatingKey, Rating> = store.Table(),
   pub reports: store.Table<ReportKey, Report> = store.Table(),
   pub sign_offs: store.Table<SignOffKey, SignOff> = store.Table(),
+  pub photos: store.Table<PhotoKey, Photo> = store.Table(),
 }
 
 pub State is store.Tables
@@ -39,13 +40,23 @@ pub const store_options: saved_state.Options = saved_state.Options {
 pub State is saved_state.Stored {
   keeps_members = true
   keeps_jobs = true
+  keeps_files = true
   staff_role = Role.head.rank()  // The lowest rank for an export that takes `Staff`.
 
   // This runs after every change, whichever mutation, job or sign-up made it. If a rule is broken,
   // nothing is saved. To add a rule, copy one of these, and test it in state.tests.
   fn rules(before: State, after: State, edit tx: saved_state.Tx) {
     // A new table won't compile until it's listed here. Give it a rule, or write `name: _`.
-    State { names, areas: _, methods: _, patches: _, ratings: _, reports: _, sign_offs: _ } = after
+    State {
+      names,
+      areas: _,
+      methods: _,
+      patches: _,
+      ratings: _,
+      reports: _,
+      sign_offs: _,
+      photos: _,
+    } = after
 
     only_own_name = names.all_changes(before.names, (member_id, _, _) => member_id == tx.user_id)
     tx.guard_rule(
@@ -130,5 +141,11 @@ pub State is saved_state.Stored {
       rules.sign_offs_are_only_revoked(before, after, tx.user_id, tx.role),
     )
     proved require kept_sign_offs
+
+    own_photos = tx.keeps_rule(
+      "only whoever added a photograph can remove it",
+      rules.photos_are_own(before, after, tx.user_id),
+    )
+    proved require own_photos
   }
 }

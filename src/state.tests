@@ -1,6 +1,8 @@
 // These tests break each rule in `State.rules` on purpose. The mutations never do, so nothing else
 // would notice if a rule were weakened or removed.
 import time
+import server/attachments
+import server/backend_uploads { SavedFile }
 import ./areas { area_named }
 import ./assessment
 import ./methods { method_named }
@@ -43,6 +45,7 @@ fn starting_state() -> State {
   db.patches.insert(("mantle", 2), patch_by("rosa", 20))
   db.reports.insert(("mantle", "agar", 1), report_by("anna"))
   db.sign_offs.insert(("mantle", 1), sign_off_by("head"))
+  db.photos.insert(("mantle", 1, "a"), photo_by("rosa"))
   db
 }
 
@@ -178,4 +181,16 @@ test "a sign-off never changes, except that a head may revoke it" {
   longer = each(sign_off_by("head", minutes: 15), SignOff { ..revoked, minutes: 15 })
   expect broken_by("head", db => db.sign_offs.put(("mantle", 1), longer)).contains(rule)
   expect broken_by("head", db => db.sign_offs.remove(("mantle", 1))).contains(rule)
+}
+
+fn photo_by(added_by: Str) -> Photo {
+  file = SavedFile { file: attachments.fake_file(), name: "a.png", media_type: "image/png" }
+  Photo { file, added_by, at: Moment.epoch() }
+}
+
+test "a photograph is added in one's own name, and nobody else can remove it" {
+  rule = "only whoever added a photograph"
+  expect broken_by("rosa", db => db.photos.remove(("mantle", 1, "a"))) == ""
+  expect broken_by("head", db => db.photos.remove(("mantle", 1, "a"))).contains(rule)
+  expect broken_by("head", db => db.photos.put(("mantle", 1, "b"), photo_by("rosa"))).contains(rule)
 }

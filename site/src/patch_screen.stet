@@ -4,10 +4,12 @@ import locale
 import ../../src/account
 import ../../src/areas
 import ../../src/patches { ShownPatch }
+import ../../src/photos
 import ../../src/queue
 import ../../src/ratings
 import ../../src/reports
 import ./layout { Shell, Trail }
+import ./photo_views { PhotoCard }
 import ./rating_views { RatingList, RatingPicker }
 import ./report_views { ReportButton, ReportList }
 import ./retraction_views { ReasonDialog, RetractionNote }
@@ -19,6 +21,7 @@ view PatchScreen(area_id: Text, number: Int) at "/areas/{area_id}/patches/{numbe
   live rated = await Server.ratings.of_patch(area_id, number)
   live filed = await Server.reports.of_patch(area_id, number)
   live may_strike_out = await Server.patches.may_strike_out(area_id, number)
+  live taken = await Server.photos.of_patch(area_id, number)
   live next = await Server.queue.next(area_id, number)
   live may_rate = @me.may_inspect and @patch.struck_out is none
   live pigment = @area.details.pigment
@@ -60,7 +63,10 @@ view PatchScreen(area_id: Text, number: Int) at "/areas/{area_id}/patches/{numbe
       </section>
       if @me.may_inspect { <Onward area_id={area_id} next={@next}/> }
     </div>
-    <aside class="stack"><Facts patch={@patch}/></aside>
+    <aside class="stack">
+      <Facts patch={@patch}/>
+      <PhotoCard patch={@patch} taken={@taken}/>
+    </aside>
   </div>
 }
 

@@ -1,0 +1,52 @@
+import codec
+import test_tabs { css }
+import server/scenarios { anonymous, becomes_true }
+import ./lab { open_lab }
+import ./main { play }
+
+pub fn picture() -> PhotoUpload {
+  one_pixel = "iVBORw0KGgoAAAANSUhEUgAAAAEAAAABCAYAAAAfFcSJAAAADUlEQVR42mNk+M9QDwADhgGAWjR9awAAAABJRU5ErkJggg=="
+  bytes = codec.from_base64(one_pixel) else panic("it's base64")
+  calls.Upload { client_file_name: "after.png", client_content_type: "image/png", bytes }
+}
+
+test "the lab can see a photograph, but only whoever added it can remove it" with scenarios {
+  play(() => {
+    lab = open_lab()
+    (number, other) = (lab.patch(5), lab.patch(10))
+    lab.anna.send(Server.photos.add(lab.mantle, number, picture()))
+    expect lab.head.send(Server.photos.of_patch(lab.mantle, other)).is_empty()
+
+    photo = copy lab.head.send(Server.photos.of_patch(lab.mantle, number))[0]
+    path: Text = "/photos/{lab.mantle}/{number}/{photo.id}"
+    expect lab.rosa.get(path).bytes() == picture().bytes
+    expect anonymous().get(path).status() == 401
+    expect not photo.may_remove
+    expect lab.head.send(Server.photos.remove(lab.mantle, number, photo.id)) fails e
+      and e.message == "Only whoever added a photograph can remove it."
+  })
+}
+
+test "a file that only says it's a picture is refused" with scenarios {
+  play(() => {
+    lab = open_lab()
+    page = calls.Upload { ..picture(), bytes: concat(["<script>alert(1)</script>"]) }
+    expect lab.rosa.send(Server.photos.add(lab.mantle, lab.patch(5), page)) fails e
+      and e.message == "Choose a JPEG, PNG or WebP picture."
+  })
+}
+
+test "a restorer adds a photograph, opens it and removes it" with scenarios, test_tabs {
+  play(() => {
+    lab = open_lab()
+    tab = lab.rosa.open_tab("/areas/{lab.mantle}/patches/{lab.patch(5)}")
+    tab.add_file("after.png", "image/png", picture().bytes)
+    tab.drop_files(css(".photos"), ["after.png"])
+    expect becomes_true(5s, () => tab.is_visible("Open after.png"))
+    tab.click("Open after.png")
+    expect tab.is_visible("1 of 1 · after.png · Rosa, Mar 1, 2027")
+    tab.click("Remove photograph")
+    tab.click("Remove")
+    expect tab.count(css(".thumbnails img, .viewer")) == 0
+  })
+}
