@@ -32,6 +32,7 @@ main > section { border-top: 1px solid var(--border) }
 .who { height: auto; padding-block: 0.25rem; text-align: start }
 .who strong, .who small { display: block; line-height: 1.2 }
 .who small { color: var(--muted-foreground); font-weight: 400 }
+@media (width < 64rem) { .who .wide-only { display: none } }
 .form-dialog { width: 32rem }
 
 /* ## Parts of several screens */
@@ -43,16 +44,6 @@ main > section { border-top: 1px solid var(--border) }
 .pair { display: grid; gap: 1rem; grid-template-columns: 1fr 1fr }
 .trail { display: flex; margin-bottom: 0.4rem; flex-wrap: wrap; gap: 0.4rem; color: var(--muted-foreground) }
 .trail a { color: inherit }
-
-/* A patch's number is its name, so it isn't aligned as a quantity. */
-:is(.patches, .rating-grid) tr > :first-child { text-align: start }
-
-.with-aside { display: grid; gap: 1.5rem; grid-template-columns: minmax(0, 1fr) 22rem; align-items: start }
-@media (width < 60rem) { .with-aside { grid-template-columns: minmax(0, 1fr) } }
-
-.facts { display: grid; align-items: baseline; gap: 0.5rem 1rem; grid-template-columns: auto 1fr; margin: 0 }
-.facts dt { color: var(--muted-foreground); font-weight: 400 }
-.facts dd { margin: 0; overflow-wrap: anywhere }
 
 /* Text that someone has typed keeps its line breaks. */
 .typed { white-space: pre-line; max-width: 46rem }
@@ -73,6 +64,7 @@ main > section { border-top: 1px solid var(--border) }
 .scale button[aria-pressed=true] { border-color: var(--ring); box-shadow: 0 0 0 1px var(--ring); background: var(--selected) }
 .scale .swatch { width: 100%; height: 4rem; margin-bottom: 0.4rem }
 .scale small { color: var(--muted-foreground) }
+.rating-grid :is(th, td) { padding-inline: 0.6rem }
 @media (width < 40rem) { .scale { grid-template-columns: 1fr 1fr } }
 
 /* ## The ladder of durations */
@@ -98,9 +90,10 @@ main > section { border-top: 1px solid var(--border) }
 }
 
 .votes, .dots, .patch-links { display: flex; flex-wrap: wrap; align-items: center; gap: 0 0.4rem }
+.votes { margin-top: auto }
 .dots { gap: 3px }
 .dots:empty { display: none }
-.dots i { width: 0.6rem; height: 0.6rem; border: 1.5px solid var(--input); border-radius: 50% }
+.dots i { width: 10px; height: 10px; border: 1.5px solid var(--input); border-radius: 50% }
 .dots .yes { border-color: var(--success-mark); background: var(--success-mark) }
 @media (width < 40rem) { .ladder { grid-template-columns: 1fr 1fr } }
 
@@ -123,24 +116,37 @@ tr:has(.struck) .badge.success { color: var(--muted-foreground); background: var
 
 .treatment { --tone: var(--muted-foreground); display: grid; gap: 0.4rem; border-color: var(--tone); background: var(--muted) }
 .treatment > footer { justify-content: start }
-.treatment.approved { --tone: var(--success); background: var(--success-soft) }
-.treatment.halted { --tone: var(--destructive); background: var(--destructive-soft) }
-.treatment.lapsed { --tone: var(--warning); background: var(--warning-soft) }
-.treatment:not(.approved) h2 { text-decoration: line-through; text-decoration-thickness: 1px }
+:is(.treatment, .standing).approved { --tone: var(--success); background: var(--success-soft) }
+:is(.treatment, .standing).halted { --tone: var(--destructive); background: var(--destructive-soft) }
+:is(.treatment, .standing).lapsed { --tone: var(--warning); background: var(--warning-soft) }
+.treatment:not(.approved) h2, .crossed-out { text-decoration: line-through; text-decoration-thickness: 1px }
 .standing { display: flex; align-items: center; gap: 0.4rem; color: var(--tone); font-weight: 700 }
 .proposal { font: 600 1.15rem var(--font-heading) }
 .sign-off form { gap: 0.75rem }
 .news { display: grid; gap: 0.6rem; justify-items: start }
 .caution { font-weight: 600 }
 
+.sheet td { vertical-align: baseline }
+.sheet .lines { display: grid; gap: 0.15rem; line-height: 1.4; max-width: 28rem; padding-block: 0.25rem }
+.sheet .lines small { color: var(--muted-foreground) }
+.sheet .lines p { max-width: 15rem; margin: 0; font-size: 0.9em; font-weight: 400 }
+.sheet .standing { width: fit-content; padding: 0.1rem 0.5rem; border-radius: 0.3rem }
+
 /* ## The first screen */
+
+@media (width < 40rem) {
+  .totals { display: grid; gap: 0.5rem; grid-template-columns: repeat(5, 1fr) }
+  .totals > div { display: flex; flex-direction: column; justify-content: space-between }
+  .totals dt { font-size: 0.75rem; white-space: normal }
+}
 
 .area-card { position: relative; border-top-width: 0.5rem }
 .area-card:hover { box-shadow: 0 2px 12px #0002 }
-.area-card > header { display: flex; align-items: start; justify-content: space-between; gap: 0.75rem }
+.area-card > header { display: flex; flex-wrap: nowrap; align-items: start; justify-content: space-between; gap: 0.75rem }
 .area-card h3 { font: 600 1.2rem var(--font-heading) }
 .area-card h3 a { color: inherit; text-decoration: none }
 .area-card h3 a::after { content: ""; position: absolute; inset: 0 }
+.area-card hgroup { flex: 1; min-width: 0 }
 .area-card .badge { flex: none }
 .area-card > .treatment { gap: 0; justify-content: start; margin-top: auto; padding: 0.5rem 0.75rem; border-radius: var(--radius) }
 

@@ -1,7 +1,9 @@
 // What has become of each sign-off. It's worked out from the reports whenever it's asked for, so
 // there's no saved status to fall behind them.
+import fields
 import server/backend { User }
 import ./account
+import ./areas
 import ./assessment { Tally }
 import ./evidence
 import ./methods
@@ -80,4 +82,16 @@ pub fn latest(db: State, area_id: Str) -> Treatment? {
 // Gives the latest first.
 export query in_area(_user: User, db: State, area_id: Text) -> List<Treatment> {
   db.sign_offs.all().under(area_id).reversed().map(row => shown(db, row.key(), row.value()))
+}
+
+pub data SheetRow { painting: Text, area: Text, treatment: Treatment }
+
+pub SheetRow is fields.Fields
+
+// Gives the latest treatment of each area that has had one.
+export query sheet(_user: User, db: State) -> List<SheetRow> {
+  areas.in_order(db).filter_map(area => {
+    treatment = try latest(db, area.id)
+    SheetRow { painting: area.details.painting, area: area.details.name, treatment }
+  })
 }

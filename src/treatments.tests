@@ -4,6 +4,7 @@ import server/scenarios { becomes_true }
 import ./lab { Lab }
 import ./main { play }
 import ./sign_offs { lab_with_finding, open_evidence }
+import ./review
 
 pub fn sign(lab: Lab, method: Str? = none, instructions: records.Note = "") {
   opened = open_evidence(lab, method)
@@ -117,5 +118,30 @@ test "revoking from an old screen doesn't touch a newer sign-off" with scenarios
     expect lab.head.send(Server.sign_offs.revoke(lab.mantle, 1, "Too long")) fails e
       and e.message == "That sign-off has been replaced by a newer one."
     expect standings(lab) == [:approved, :replaced]
+  })
+}
+
+test "the sheet has each area's latest treatment, and crosses out a halted one"
+    with scenarios, test_tabs {
+  play(() => {
+    lab = lab_with_finding()
+    tab = lab.rosa.open_tab("/treatments")
+    expect tab.is_visible("Nothing has been signed off yet")
+
+    sign(lab, instructions: "Rinse once")
+    sign(lab, instructions: "Rinse twice")
+    lab.rate(lab.patch(4, area: lab.sky, method: lab.resin), [:fully_clean], area: lab.sky)
+    opened = copy lab.head.send(Server.review.dossier(lab.sky, lab.resin)).basis
+    lab.head.send(Server.sign_offs.sign(lab.sky, lab.resin, opened, "Stir well"))
+    lab.report(lab.bruno, 1, area: lab.sky)
+
+    expect becomes_true(
+      2s,
+      () => tab.texts(css(".sheet .lines strong")) == ["Approved", "10", "Halted: do not use", "4"],
+    )
+    expect tab.texts(css(".sheet a")) == ["Mantle", "Sky"]
+    expect tab.texts(css(".crossed-out")) == ["Resin", "4"]
+    expect tab.is_visible("Rinse twice") and not tab.is_visible("Rinse once")
+    expect not tab.is_visible("Stir well")
   })
 }

@@ -12,6 +12,7 @@ import ./patch_screen
 import ./people_screen
 import ./queue_screen
 import ./reset_screens
+import ./treatments_screen
 import ./sign_in { SignInForm }
 
 // The page's settings, which an ordinary app leaves as they are.

@@ -93,7 +93,7 @@ fn grid_columns(rated: [RatedPatch]) -> List<data_table.Column> {
   given = rated.flat_map(row => row.given).sorted_by(rating => rating.inspector[..])
   inspectors = Map.of(given, rating => (rating.inspector_id, rating.inspector))
   [
-    data_table.column("patch.number", "Patch", width: 96),
+    data_table.column("patch.number", "Patch", width: 84),
     data_table.column("patch.minutes", "Minutes", width: 96),
     data_table.column("patch.standing_reports", "Harm", width: 100),
   ] + inspectors.map((id, name) => data_table.column(id, name, width: 128, has_data: false))

@@ -60,6 +60,9 @@ pub view Shell(children: view()) in Layout {
             if @waiting > 0 { <span class="badge primary">"{@waiting}"</span> }
           </NavLink>
         }
+        <NavLink to="/treatments" icon={icons.signature} is_current={@section == "treatments"}>
+          "Treatments"
+        </NavLink>
         <NavLink to="/methods" icon={icons.flask_conical} is_current={@section == "methods"}>
           "Methods"
         </NavLink>

@@ -51,7 +51,7 @@ view RevokeButton(treatment: Treatment) {
   }
 }
 
-view Caution(treatment: Treatment) {
+pub view Caution(treatment: Treatment) {
   if treatment.revocation is some(revocation) {
     <RetractionNote done="Revoked" retraction={revocation}/>
   }
