@@ -1,7 +1,7 @@
 @import "stet/look";
 
 /* Sinopia, the red earth in which a fresco is first drawn, is too close to the color of a warning.
-   So the app is in ultramarine, on lime plaster, and red only ever means harm. */
+   So the app is in ultramarine, on lime plaster, and red is kept for harm. */
 @palette { color: #2f4f9e; gray: warm }
 
 :root {
@@ -44,6 +44,13 @@ main > section { border-top: 1px solid var(--border) }
 .pair { display: grid; gap: 1rem; grid-template-columns: 1fr 1fr }
 .trail { display: flex; margin-bottom: 0.4rem; flex-wrap: wrap; gap: 0.4rem; color: var(--muted-foreground) }
 .trail a { color: inherit }
+
+.with-aside { display: grid; gap: 1.25rem; grid-template-columns: minmax(0, 1fr) 22rem; align-items: start }
+@media (width < 60rem) { .with-aside { grid-template-columns: minmax(0, 1fr) } }
+
+.facts { display: grid; align-items: baseline; gap: 0.5rem 1rem; grid-template-columns: auto 1fr; margin: 0 }
+.facts dt { color: var(--muted-foreground); font-weight: 400 }
+.facts dd { margin: 0; overflow-wrap: anywhere }
 
 /* Text that someone has typed keeps its line breaks. */
 .typed { white-space: pre-line; max-width: 46rem }
