@@ -26,8 +26,18 @@ export query me(user: User, db: State) -> Me {
 
 export mutation rename(edit db: State, edit tx: Tx, name: Edit<UserName>) -> UserName {
   new_name = name.over(db.names.get(tx.user_id) else panic("each account is saved with a name"))
+  check_name_is_free(db, tx.user_id, new_name)
   db.names.put(tx.user_id, new_name)
   new_name
+}
+
+// Ratings, reports and sign-offs show only a name, so two people mustn't share one.
+pub fn check_name_is_free(db: State, user_id: Str, name: Str) {
+  for row in db.names.all() {
+    if row.key() != user_id and records.key_of(row.value()) == records.key_of(name) {
+      fail calls.invalid("Someone in the lab already has that name. Add an initial.", field: "name")
+    }
+  }
 }
 
 // The page calls this twice: the first call mails a code, and the second brings it. Without that, a

@@ -79,3 +79,16 @@ test "the first head conservator puts in their own name, and signs out" with sce
     expect tab.is_visible("Sign in") and not tab.is_visible("Elena Ferri")
   })
 }
+
+test "nobody can take a colleague's name" with scenarios, test_tabs {
+  play(() => {
+    (_, tab) = (joined("Anna Ricci"), joined("Rosa").open_tab("/account"))
+    taken = "Someone in the lab already has that name. Add an initial."
+    tab.type("Your name", "anna  ricci")
+    tab.click("Save name")
+    expect tab.has_text(css("main"), taken)
+
+    inviting = Server.people.invite("Anna Ricci", "other@example.com", :restorer)
+    expect signed_in("head").send(inviting) fails e and e.message == taken
+  })
+}

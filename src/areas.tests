@@ -11,9 +11,9 @@ pub fn area_named(name: records.Name, painting: records.Name = "Annunciation") -
 test "an area's name is used once in each painting, however it's typed" with scenarios {
   play(() => {
     rosa = joined("Rosa")
-    id = rosa.send(Server.areas.add(area_named("Mantle")))
-    _ = rosa.send(Server.areas.add(area_named("Mantle", "Nativity")))
-    expect rosa.send(Server.areas.add(area_named(" mantle", "ANNUNCIATION"))) fails e
+    id = rosa.send(Server.areas.add(area_named("Blue mantle")))
+    _ = rosa.send(Server.areas.add(area_named("Blue mantle", "Nativity")))
+    expect rosa.send(Server.areas.add(area_named(" blue  mantle", "ANNUNCIATION"))) fails e
       and e.message == "That painting already has an area with this name."
     expect anonymous().send(Server.areas.one(id)) fails e and e.kind is :signed_out
   })

@@ -1,6 +1,5 @@
 // The lab's cleaning methods. Anyone in the lab may add one, or correct it until it has been tried.
 import calls { Edit, Seen }
-import unicode
 import server/backend { Tx, User }
 import ./account
 import ./records { Method, MethodDetails }
@@ -62,7 +61,7 @@ fn check_is_untried(db: State, id: Str) {
 
 // Two methods with one name would split the evidence, and a report on one would miss the other.
 fn check_name_is_free(db: State, id: Str, details: MethodDetails) {
-  name = unicode.name_key(details.name)
+  name = records.key_of(details.name)
   if db.methods.find(it => it.name, name) is some((other_id, _)) and other_id != id {
     fail calls.invalid("There's already a method with this name.", field: "name")
   }

@@ -11,6 +11,9 @@ import ./assessment { Tally }
 pub type Name = Text
   where not it.is_blank() and it.char_count() <= 100, "Enter a name of up to 100 characters."
 
+// Two names with the same key differ only in case or spacing, so a reader takes them for one.
+pub fn key_of(name: Str) -> Text { unicode.name_key(name).words().list().join(" ") }
+
 pub type Note = Text where it.char_count() <= 2_000, "Keep this to 2,000 characters."
 
 pub type Reason = Text
@@ -26,9 +29,7 @@ pub data Area { details: AreaDetails, added_by: Text }
 pub data AreaDetails { painting: Name, name: Name, pigment: Pigment, notes: Note }
 
 // Two areas with one name would split the evidence, and a report on one would miss the other.
-pub fn AreaDetails.name_key(self) -> (Text, Text) {
-  (unicode.name_key(@painting), unicode.name_key(@name))
-}
+pub fn AreaDetails.name_key(self) -> (Text, Text) { (key_of(@painting), key_of(@name)) }
 
 pub data AreaIndexes { name: store.Index<(Text, Text)> }
 
@@ -46,7 +47,7 @@ pub data MethodIndexes { name: store.Index<Text> }
 
 pub MethodIndexes is store.Indexes<Text, Method> {
   fn add_keys(edit self, _id: Text, method: Method) {
-    @name.add_unique(unicode.name_key(method.details.name))
+    @name.add_unique(key_of(method.details.name))
   }
 }
 
