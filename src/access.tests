@@ -7,16 +7,15 @@ import ./lab { new_patch }
 import ./main { play }
 import ./methods { method_named }
 import ./photos { picture }
-import ./people { invited }
+import ./people { id_of, invited }
 import ./patches
 import ./ratings
 import ./reports
 import ./review
-import ./sign_offs
+import ./sign_offs { lab_with_finding, open_evidence }
 
 // This fails if a user can see or change what's another's, or use what's only for staff. It finds
-// each export by itself, so keep it when you replace the example. If the app is meant to share
-// something, list that here.
+// each export by itself. The lab shares its work, so those routes are listed here.
 test "each route keeps users apart" with scenarios {
   set_time_limit(5m)
   access_test.run(play, set_up_users, [
@@ -30,18 +29,46 @@ test "each route keeps users apart" with scenarios {
 }
 
 // The test above lets a `:shared` route send anything. This one plays a scene twice, changing only
-// a secret, and fails if any route then sends an outsider something different. Copy it for each
-// thing that your app hides, such as a private title or a bid.
+// a secret, and fails if any route then sends an outsider something different.
 test "only the head can tell what a member's email address is" with scenarios {
   set_time_limit(5m)
   two_worlds.run(play, worlds => {
     (head, (bo, _)) = (signed_in("head"), invited("bo"))
     _ = worlds.secretly_either(
       owner: head,
-      outsiders: [bo, anonymous()],
+      outsiders: [copy bo, anonymous()],
       () => head.post_call(Server.people.invite("Ann", "ann@example.com", :restorer)),
       () => head.post_call(Server.people.invite("Ann", "amy@example.com", :restorer)),
     )
+
+    // The test can't make up the arguments of these two by itself.
+    for outsider in [copy bo, anonymous()] {
+      basis = sign_offs.Basis { finding: 5, reports: 0, sign_offs: 0 }
+      _ = outsider.post_call(Server.sign_offs.sign("area", "method", basis, ""))
+      _ = outsider.post_call(Server.photos.add("area", 1, picture()))
+    }
+  })
+}
+
+test "a stranger, or someone who has left, can't read the lab's work or add to it" with scenarios {
+  play(() => {
+    lab = lab_with_finding()
+    opened = open_evidence(lab)
+    lab.head.send(Server.people.set_disabled(id_of(lab.head, "Anna"), true))
+    for outsider in [anonymous(), copy lab.anna] {
+      expect outsider.send(Server.review.dossier(lab.mantle, lab.agar)) fails e
+        and e.kind is :signed_out
+      expect outsider.send(Server.methods.add(method_named("Acid"))) fails e
+        and e.kind is :signed_out
+      expect lab.report(outsider, 1) fails e and e.kind is :signed_out
+      expect outsider.send(Server.sign_offs.sign(lab.mantle, lab.agar, opened, "")) fails e
+        and e.kind is :signed_out
+    }
+
+    expect anonymous()
+        .send(Server.account.join("Eve", "eve@example.com", "a-password", none)) fails e
+      and e.message == "You need an invitation to join."
+    expect open_evidence(lab) == opened
   })
 }
 
@@ -70,6 +97,7 @@ fn set_up_users(name: Str) -> Customer {
   }
 
   conservator.send(Server.reports.withdraw(area, method, 1, "Mistaken"))
+  leaver.send(Server.ratings.rate(area, number, :fully_clean))
   opened = copy head.send(Server.review.dossier(area, method)).basis
   head.send(Server.sign_offs.sign(area, method, opened, ""))
   Customer {

@@ -122,3 +122,19 @@ test "the head is told of thin evidence, and of what they'd replace" with scenar
     ]
   })
 }
+
+test "the head can revoke and sign again without leaving the screen" with scenarios, test_tabs {
+  play(() => {
+    lab = lab_with_finding()
+    tab = evidence_tab(lab, lab.head)
+    tab.click("Sign off 10 min")
+    wait(1s)
+    tab.click("Revoke")
+    tab.type("Your reason", "I left out the instructions")
+    tab.click("Revoke sign-off")
+    expect tab.count(css(".news")) == 0
+    wait(1s)
+    tab.click("Sign off 10 min")
+    expect tab.texts(css(".standing")) == ["Approved"] and open_evidence(lab).sign_offs == 2
+  })
+}
