@@ -100,6 +100,8 @@ fn set_up_users(name: Str) -> Customer {
   leaver.send(Server.ratings.rate(area, number, :fully_clean))
   opened = copy head.send(Server.review.dossier(area, method)).basis
   head.send(Server.sign_offs.sign(area, method, opened, ""))
+  head.send(Server.people.invite("late-{name}", "late-{name}@example.com", :restorer))
+  head.send(Server.people.withdraw(id_of(head, "late-{name}")))
   Customer {
     people: [conservator, copy restorer],
     staff: [copy head],

@@ -54,6 +54,10 @@ pub fn Evidence.is_ruled_out(self, minutes: Int) -> Bool {
 }
 
 fn Evidence.works(self, minutes: Int) -> Bool {
+  claim result
+    == (@satisfied(minutes).size * 2 > @inspectors(minutes).size
+      and every harmed in @harmful { minutes < harmed })
+
   @tally(minutes).is_majority() and not @is_ruled_out(minutes)
 }
 

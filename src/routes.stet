@@ -6,19 +6,19 @@ import ./account
 import ./account_mail
 import ./areas
 import ./methods
+import ./overview
 import ./patches
 import ./people
+import ./photos
+import ./queue
 import ./ratings
 import ./reports
-import ./trials
+import ./reset
 import ./review
 import ./sign_offs
-import ./treatments
-import ./overview
-import ./queue
-import ./photos
-import ./reset
 import ./state { database }
+import ./treatments
+import ./trials
 
 // To keep one user from filling the server, add `calls_per_tenant` (`stet doc OVERLOAD`).
 pub fn config() -> http.Config {
@@ -32,18 +32,18 @@ pub fn add(edit router: backend.Router) {
   account.add_routes(edit router)
   areas.add_routes(edit router)
   methods.add_routes(edit router)
+  overview.add_routes(edit router)
   patches.add_routes(edit router)
   people.add_routes(edit router)
+  photos.add_routes(edit router)
+  queue.add_routes(edit router)
   ratings.add_routes(edit router)
   reports.add_routes(edit router)
-  trials.add_routes(edit router)
+  reset.add_routes(edit router)
   review.add_routes(edit router)
   sign_offs.add_routes(edit router)
   treatments.add_routes(edit router)
-  overview.add_routes(edit router)
-  queue.add_routes(edit router)
-  photos.add_routes(edit router)
-  reset.add_routes(edit router)
+  trials.add_routes(edit router)
   router.stream("GET /photos/:area_id/:number/:id", photos.send)
   backend.add_sign_out(edit router, database)
   router.background(() => account_mail.send_codes(database))

@@ -44,9 +44,9 @@ pub State is saved_state.Stored {
   staff_role = Role.head.rank()  // The lowest rank for an export that takes `Staff`.
 
   // This runs after every change, whichever mutation, job or sign-up made it. If a rule is broken,
-  // nothing is saved. To add a rule, copy one of these, and test it in state.tests.
+  // nothing is saved. Each `proved require` has it proved that no mutation ever gets that far.
   fn rules(before: State, after: State, edit tx: saved_state.Tx) {
-    // A new table won't compile until it's listed here. Give it a rule, or write `name: _`.
+    // A new table won't compile until it's listed here. The rules for these are in rules.stet.
     State {
       names,
       areas: _,
