@@ -39,3 +39,14 @@ The brief leaves these open. Each has the answer that the app gives today.
 - A patch that was recorded wrongly is struck out: by a head conservator, or by whoever recorded it if nobody has rated it. Its ratings stop counting, but harm that's reported on it always counts.
 - Only whoever added a photograph can remove it.
 - Once a patch has been recorded, its method can't be changed or removed, and its area can't be renamed or removed.
+
+## Other rules
+- A patch is rated Unchanged, Partly clean, Clean enough or Fully clean. The last two count as clean enough.
+- Minutes are whole, from 1 to a week's worth. A patch can be dated in the past, but not after today in Italy.
+- A patch can be recorded at a duration that's ruled out, with a warning, since it's evidence either way.
+- A conservator may rate a patch that they recorded. Colleagues' ratings are folded away on a patch's screen until they've given theirs, but aren't secret.
+- An author who has been demoted can still withdraw their report, but can no longer change their ratings.
+- An area has one treatment at a time. A new sign-off replaces the last, which never comes back.
+- A sign-off is also refused if the finding has changed, or the area has had another sign-off, since the screen was opened. After any of these refusals, pressing "I've read what's new" counts as opening the screen again.
+- If the ratings change after a sign-off, the treatment stays approved, with a caution.
+- Names that differ only in case or spacing count as the same. No two people or methods share one, and nor do two areas of a painting.
