@@ -84,6 +84,8 @@ fn set_up_users(name: Str) -> Customer {
   (head, signed_out) = (signed_in("head"), joined("old-{name}"))
   expect signed_out.post("/_calls/sign_out", "").status() == 204
   (leaver, leaver_id) = invited("left-{name}", :conservator)
+  head.send(Server.people.invite("late-{name}", "late-{name}@example.com", :restorer))
+  late_id = id_of(head, "late-{name}")
   area = restorer.send(Server.areas.add(area_named("{name}")))
   method = restorer.send(Server.methods.add(method_named("{name}")))
   number = restorer.send(Server.patches.record(area, new_patch(method, 10)))
@@ -100,8 +102,7 @@ fn set_up_users(name: Str) -> Customer {
   leaver.send(Server.ratings.rate(area, number, :fully_clean))
   opened = copy head.send(Server.review.dossier(area, method)).basis
   head.send(Server.sign_offs.sign(area, method, opened, ""))
-  head.send(Server.people.invite("late-{name}", "late-{name}@example.com", :restorer))
-  head.send(Server.people.withdraw(id_of(head, "late-{name}")))
+  head.send(Server.people.withdraw(late_id))
   Customer {
     people: [conservator, copy restorer],
     staff: [copy head],

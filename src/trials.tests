@@ -27,6 +27,10 @@ test "the ladder gives each duration its verdict, from the shortest up" with sce
     expect tab.texts(css(".rung .votes"))
       == ["No ratings", "1 of 2", "2 of 3", "1 of 1", "No ratings", "3 of 3"]
     expect tab.count(css(".finding .dots i")) == 3 and tab.count(css(".finding .dots .yes")) == 2
+    expect tab.count(css(".swatch.unrated")) == 2
+
+    // The finding's dirt is the mean of 15, 50 and 0.
+    expect tab.attribute(css(".rung.finding .swatch > span"), "style") == "opacity: 21%;"
     expect tab.texts(css(".finding a")) == ["patch 3"]
     expect tab.texts(css(".trial .summary")) == [
       "10 min is the shortest that most inspectors call clean enough. Harm rules out 20 min or longer.",
