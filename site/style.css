@@ -41,6 +41,7 @@ main > section { border-top: 1px solid var(--border) }
 .cards > .card { display: flex; flex-direction: column; gap: 0.6rem }
 .cards > .card > footer { margin-top: auto }
 
+.columns { align-items: start }
 .pair { display: grid; gap: 1rem; grid-template-columns: 1fr 1fr }
 .trail { display: flex; margin-bottom: 0.4rem; flex-wrap: wrap; gap: 0.4rem; color: var(--muted-foreground) }
 .trail a { color: inherit }

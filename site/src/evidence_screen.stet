@@ -73,7 +73,7 @@ view RatingGrid(rated: List<RatedPatch>) {
     is_paged: false,
   )
 
-  <data_table.Table table={@table} label="Every rating" class="rating-grid">
+  <data_table.Table table={@table} label="Every rating" class="rating-grid pin-first" cards={false}>
     view cell(row, field) {
       match field {
         "patch.number" => <PatchLink patch={row.patch}/>

@@ -9,6 +9,6 @@ pub table role_title(role: Role) -> Str {
 
 pub table duties(role: Role) -> Str {
   :restorer    => "A restorer tries methods on patches, and records them."
-  :conservator => "A conservator also rates patches, and reports harm."
-  :head        => "A head conservator also signs off treatments, and manages everyone's accounts."
+  :conservator => "A conservator rates patches and reports harm, and may record them too."
+  :head        => "A head conservator does all of the lab's jobs, signs off treatments and manages accounts."
 }
