@@ -4,6 +4,7 @@
 The brief leaves these open. Each has the answer that the app gives today.
 
 - **Which late reports refuse a sign-off?** Any report of harm for that area and method, even one on a longer application, and even one that has been withdrawn since. The head conservator reads it, and can then sign if the treatment is still allowed.
+- **When is the screen "opened"?** When the head conservator follows a link to it, or first loads it in that tab. Back, Forward, a reload and signing in again after a session has ended all return to the screen that was already open, so a report that has come since is still late.
 - **Who are "most inspectors"?** More than half of the conservators who have rated that duration, so a tie isn't enough. There's no quorum: one of one is most, and the screen warns that it's a single opinion.
 - **What if a duration was tried on several patches?** Each inspector counts once, and calls it clean enough only if they said so of every such patch that they rated.
 - **May the head conservator sign off a longer application than the shortest?** No. They choose the method, and the evidence gives the minutes.

@@ -1,7 +1,9 @@
 import test_tabs { BrowserTab, css }
-import server/scenarios { TestClient, becomes_true, wait }
+import server/scenarios { TestClient, becomes_true, kill, start, wait }
+import ./account { sign_in_by_form }
 import ./lab { Lab, open_lab }
 import ./main { play }
+import ./people { invited }
 import ./sign_offs { lab_with_finding, open_evidence }
 import ./treatments { sign }
 
@@ -136,5 +138,140 @@ test "the head can revoke and sign again without leaving the screen" with scenar
     wait(1s)
     tab.click("Sign off 10 min")
     expect tab.texts(css(".standing")) == ["Approved"] and open_evidence(lab).sign_offs == 2
+  })
+}
+
+// ## Keeping the count from when the screen was opened
+
+// Anna's report on patch 3 is too long to rule out the finding, so only its lateness stops the
+// head.
+fn expect_late_report_stops_signing(lab: Lab, tab: BrowserTab) {
+  expect becomes_true(1m, () => tab.texts(css(".reports h3")) == ["Blanching at 20 min"])
+  wait(5s)
+  expect tab.texts(css(".news p")) == ["Anna: Blanching at 20 min"]
+  expect tab.texts(css(".reports .badge")) == ["New"]
+  expect tab.is_disabled("Sign off 10 min")
+
+  tab.click("I've read what's new")
+  wait(1s)
+  tab.click("Sign off 10 min")
+  expect tab.texts(css(".standing")) == ["Approved"] and open_evidence(lab).sign_offs == 1
+}
+
+test "a report is still late after a lost connection" with scenarios, test_tabs {
+  play(() => {
+    lab = lab_with_finding()
+    tab = evidence_tab(lab, lab.head)
+    tab.set_network(:offline)
+    lab.report(lab.anna, 3)
+    wait(each(5s, 1m))
+    tab.set_network(:ok)
+    expect_late_report_stops_signing(lab, tab)
+  })
+}
+
+test "a report is still late after the server restarts" with scenarios, test_tabs {
+  play(() => {
+    lab = lab_with_finding()
+    tab = evidence_tab(lab, lab.head)
+    kill()
+    wait(2m)
+    start([])
+    lab.report(lab.anna, 3)
+    expect_late_report_stops_signing(lab, tab)
+  })
+}
+
+test "a report is still late after signing in again" with scenarios, test_tabs {
+  play(() => {
+    lab = lab_with_finding()
+    (dario, dario_id) = invited("Dario", :head)
+    tab = evidence_tab(lab, dario)
+    tab.type("Instructions for the restorers", "Rinse twice")
+
+    // This ends his session.
+    for is_disabled in [true, false] {
+      lab.head.send(Server.people.set_disabled(dario_id, is_disabled))
+    }
+
+    lab.report(lab.anna, 3)
+    expect becomes_true(1m, () => tab.is_visible("Your session has ended."))
+
+    // A page that nobody has touched may reload by itself when its session ends.
+    if each(false, true) { tab.reload() }
+    sign_in_by_form(tab, "Dario", "a-password")
+    expect_late_report_stops_signing(lab, tab)
+  })
+}
+
+test "a report is still late after Back has shown the screen without it" with scenarios, test_tabs {
+  play(() => {
+    lab = lab_with_finding()
+    tab = lab.head.open_tab("/areas/{lab.mantle}")
+    tab.set_storage_full(each(false, true))
+    tab.click("See the evidence for Agar")
+    wait(1s)
+    tab.click("Methods")
+    wait(1s)
+    tab.set_network(:offline)
+    tab.back()
+    expect becomes_true(2s, () => tab.is_visible("No harm has been reported."))
+    lab.report(lab.anna, 3)
+    tab.set_network(:ok)
+    expect_late_report_stops_signing(lab, tab)
+  })
+}
+
+test "one method's count isn't carried to another's evidence" with scenarios, test_tabs {
+  play(() => {
+    lab = lab_with_finding()
+    lab.rate(lab.patch(10, method: lab.resin), [:clean_enough])
+    lab.report(lab.bruno, lab.patch(30, method: lab.resin))
+    tab = evidence_tab(lab, lab.head)
+    tab.click("Mantle")
+    tab.click("See the evidence for Resin")
+    expect tab.count(css(".news")) == 0 and tab.is_enabled("Sign off 10 min")
+
+    // What was seen of the resin would now pass for the agar.
+    lab.report(lab.anna, 3)
+    expect open_evidence(lab) == open_evidence(lab, lab.resin)
+
+    // After this long, Back waits for a screen's queries, so the area's is never drawn in between.
+    wait(6m)
+    tab.set_network(:offline)
+    tab.back()
+    expect tab.texts(css("h1")) == ["Resin"]
+    tab.back()
+    tab.set_network(:ok)
+    expect_late_report_stops_signing(lab, tab)
+  })
+}
+
+test "following a link to the evidence opens it afresh" with scenarios, test_tabs {
+  play(() => {
+    lab = lab_with_finding()
+    tab = evidence_tab(lab, lab.head)
+    tab.click("Mantle")
+    lab.report(lab.anna, 3)
+    wait(2s)
+    tab.click("See the evidence for Agar")
+    expect tab.texts(css(".reports h3")) == ["Blanching at 20 min"]
+    expect tab.count(css(".news")) == 0 and tab.is_enabled("Sign off 10 min")
+  })
+}
+
+test "a report that has been read isn't new again after Back or a reload"
+    with scenarios, test_tabs {
+  play(() => {
+    lab = lab_with_finding()
+    tab = evidence_tab(lab, lab.head)
+    lab.report(lab.anna, 3)
+    wait(2s)
+    tab.click("I've read what's new")
+    tab.click("Methods")
+    tab.back()
+    expect tab.count(css(".news")) == 0 and tab.is_enabled("Sign off 10 min")
+    tab.reload()
+    expect tab.count(css(".news")) == 0 and tab.is_enabled("Sign off 10 min")
   })
 }

@@ -1,5 +1,6 @@
 // The head conservator's decision on how an area is to be cleaned.
 import calls
+import json { Json }
 import server/backend { Tx }
 import ./access
 import ./evidence
@@ -9,6 +10,8 @@ import ./state { State }
 // What the screen of evidence had when it was opened. Reports and sign-offs are never deleted, so
 // if their counts are the same, none has arrived since.
 pub data Basis { finding: Int?, reports: Int, sign_offs: Int }
+
+pub Basis is Json
 
 pub fn basis(db: State, area_id: Str, method_id: Str) -> Basis {
   // The finding is shorter than every duration at which a report of harm stands.

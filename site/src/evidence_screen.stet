@@ -4,6 +4,7 @@ import ../../src/account
 import ../../src/review { RatedPatch }
 import ./ladder { Ladder }
 import ./layout { Shell, Trail }
+import ./openings
 import ./patch_table { HarmCount, PatchLink }
 import ./rating_views { RatingBadge }
 import ./report_views { ReportList }
@@ -18,7 +19,13 @@ view EvidenceScreen(
   live dossier = await Server.review.dossier(area_id, method_id)
   live area = @dossier.area
   live trial = @dossier.trial
-  var opened = @dossier.basis
+  var opened = openings.resumed(area_id, method_id) else @dossier.basis
+
+  task remember {
+    restart on @opened
+
+    openings.remember(area_id, method_id, @opened)
+  }
 
   <title>"{@trial.method} · {@area.details.name} · Tassello"</title>
   <header>
