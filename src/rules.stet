@@ -100,9 +100,16 @@ pub fn sign_offs_are_by_a_head(before: State, after: State, user_id: Str, rank: 
 // This reads the reports for itself, so that a mistake in working out the finding can't fool it.
 pub fn sign_offs_are_harmless(before: State, after: State) -> Bool {
   all_new_sign_offs(before, after, (area_id, signed) => {
-    filed = after.reports.all().under((area_id, signed.method_id)).values()
-    filed.all(report => report.withdrawal is not none or report.minutes > signed.minutes)
+    is_harmless(after, area_id, signed.method_id, signed.minutes)
   })
+}
+
+fn is_harmless(db: State, area_id: Str, method_id: Str, minutes: Int) -> Bool {
+  claim result == (not evidence.is_ruled_out(db, area_id, method_id, minutes))
+
+  filed = db.reports.all().under((area_id, method_id)).to_list()
+  prove every (key, report) in filed { db.reports.row((area_id, method_id, key.2)) == report }
+  filed.all(((_, report)) => report.withdrawal is not none or report.minutes > minutes)
 }
 
 pub fn sign_offs_are_up_to_date(before: State, after: State) -> Bool {

@@ -16,9 +16,7 @@ pub Basis is Json
 pub fn basis(db: State, area_id: Str, method_id: Str) -> Basis {
   // The finding is shorter than every duration at which a report of harm stands.
   claim if result.finding is some(found) {
-    every report in db.reports.all().under((area_id, method_id)).values() {
-      report.withdrawal is not none or report.minutes > found
-    }
+    not evidence.is_ruled_out(db, area_id, method_id, found)
   }
 
   Basis {

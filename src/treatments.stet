@@ -31,27 +31,25 @@ pub data Treatment {
   revocation: ShownRetraction?,
 }
 
-// `reports` are those for its area and method, in order of arrival.
-fn standing(signed: SignOff, reports: [Report], is_latest: Bool) -> Standing {
+// `reports` are those for its area and method, each with its number.
+fn standing(signed: SignOff, reports: [(Int, Report)], is_latest: Bool) -> Standing {
   // Nothing stays approved once harm has been reported at its duration or a shorter one.
   claim (result is :approved)
-    == (is_latest and signed.revocation is none and every i in 0..reports.size {
-      reports[i].minutes > signed.minutes or (i < signed.reports_seen and not reports[i].stands())
+    == (is_latest and signed.revocation is none and every (number, report) in reports {
+      report.minutes > signed.minutes or (number <= signed.reports_seen and not report.stands())
     })
 
   if signed.revocation is not none { return :revoked }
   if not is_latest { return :replaced }
-  if reports.any(report => report.stands() and report.minutes <= signed.minutes) { return :halted }
-  last_against = reports.find_last_where(report => report.minutes <= signed.minutes)
-  if last_against is some(i) and i >= signed.reports_seen { :lapsed } else { :approved }
+  against = reports.filter(((_, report)) => report.minutes <= signed.minutes)
+  if against.any(((_, report)) => report.stands()) { return :halted }
+  if against.any(((number, _)) => number > signed.reports_seen) { :lapsed } else { :approved }
 }
 
 fn shown(db: State, key: SignOffKey, signed: SignOff) -> Treatment {
   // A treatment that any report rules out is never sent to a screen as approved.
   claim if result.standing is :approved {
-    every report in db.reports.all().under((result.area_id, result.method_id)).values() {
-      report.withdrawal is not none or report.minutes > result.minutes
-    }
+    not evidence.is_ruled_out(db, result.area_id, result.method_id, result.minutes)
   }
 
   (area_id, number) = key

@@ -2,7 +2,8 @@
 //
 // A screen can start over without anyone opening it. Back shows it as it was left, and starts it
 // over when newer evidence comes, which may be much later. Signing in again may reload the page. If
-// only the view kept its count, a late report would then pass for one that had been there all along.
+// only the view kept its count, a late report would then pass for one that had been there all
+// along.
 import json
 import router
 import ../../src/sign_offs { Basis }
