@@ -82,6 +82,27 @@ pub fn reports_are_only_withdrawn(before: State, after: State, user_id: Str) -> 
   })
 }
 
+// ## Order of arrival
+
+// A new row's number is above the count before it came, and no higher than the count after. So a
+// report is new to a screen exactly if its number is above the count that the screen had.
+pub fn arrivals_take_the_next_number(before: State, after: State) -> Bool {
+  are_patches_next = after.patches.all_changes(before.patches, (key, was, _) => {
+    was is not none or before.patches.count_under(key.0) < key.1 <= after.patches.count_under(key.0)
+  })
+
+  are_reports_next = after.reports.all_changes(before.reports, (key, was, _) => {
+    trial = (key.0, key.1)
+    was is not none or before.reports.count_under(trial) < key.2 <= after.reports.count_under(trial)
+  })
+
+  are_sign_offs_next = after.sign_offs.all_changes(before.sign_offs, (key, was, _) => {
+    was is not none or before.sign_offs.count_under(key.0) < key.1 <= after.sign_offs.count_under(key.0)
+  })
+
+  are_patches_next and are_reports_next and are_sign_offs_next
+}
+
 // ## Sign-offs
 
 // `holds` is given each new sign-off, and its area's id.

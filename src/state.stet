@@ -3,6 +3,7 @@
 import server/members
 import server/saved_state
 import server/store
+import ./invariants
 import ./records {
   Area, AreaIndexes, Method, MethodIndexes, Name, Patch, PatchIndexes, PatchKey, Photo, PhotoKey,
   Rating, RatingKey, Report, ReportKey, SignOff, SignOffKey,
@@ -112,6 +113,12 @@ pub State is saved_state.Stored {
     )
     proved require kept_reports
 
+    in_order = tx.keeps_rule(
+      "a new patch, report or sign-off takes the next number",
+      rules.arrivals_take_the_next_number(before, after),
+    )
+    proved require in_order
+
     by_head = tx.keeps_rule(
       "only a head signs off, and in their own name",
       rules.sign_offs_are_by_a_head(before, after, tx.user_id, tx.role),
@@ -147,5 +154,16 @@ pub State is saved_state.Stored {
       rules.photos_are_own(before, after, tx.user_id),
     )
     proved require own_photos
+  }
+
+  // A release tests these on all the rows that it's given, and doesn't start if one is false.
+  // That's when `before` is empty. It's proved that every change from then on keeps them true.
+  fn invariants(before: State, after: State, edit checks: saved_state.Checks) {
+    numbered = before.patches.size() > 0 or invariants.all_are_numbered(after)
+    checks.guard_rule("patches, reports and sign-offs are numbered 1, 2, 3", numbered)
+
+    proved require if invariants.is_numbered(before) and checks.have_passed() and numbered {
+      invariants.is_numbered(after)
+    }
   }
 }

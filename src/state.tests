@@ -57,7 +57,10 @@ table role_of(user_id: Str) -> Role {
 
 // Returns the name of the rule that this edit breaks, or "" if it's allowed.
 fn broken_by(user_id: Str, make_edit: fn(edit State)) -> Text {
-  before = starting_state()
+  broken_from(starting_state(), user_id, make_edit)
+}
+
+fn broken_from(before: State, user_id: Str, make_edit: fn(edit State)) -> Text {
   var after = copy before
   var tx = saved_state.fake_tx(user_id, Moment.epoch(), role_of(user_id).rank())
   make_edit(edit after)
@@ -181,6 +184,33 @@ test "a sign-off never changes, except that a head may revoke it" {
   longer = each(sign_off_by("head", minutes: 15), SignOff { ..revoked, minutes: 15 })
   expect broken_by("head", db => db.sign_offs.put(("mantle", 1), longer)).contains(rule)
   expect broken_by("head", db => db.sign_offs.remove(("mantle", 1))).contains(rule)
+}
+
+test "a new patch, report or sign-off takes the next number" {
+  rule = "takes the next number"
+  expect broken_by("rosa", db => db.patches.put(("mantle", 3), patch_by("rosa"))) == ""
+  expect broken_by("rosa", db => db.patches.put(("mantle", each(0, 4)), patch_by("rosa")))
+    .contains(rule)
+  expect broken_by("anna", db => db.reports.put(("mantle", "agar", each(0, 3)), report_by("anna")))
+    .contains(rule)
+  expect broken_by("head", db => db.sign_offs.put(("mantle", each(0, 3)), sign_off_by("head")))
+    .contains(rule)
+}
+
+test "a release doesn't start on rows with a gap in their numbers" {
+  var db = starting_state()
+  expect invariants.all_are_numbered(db)
+  each(
+    db.patches.put(("sky", each(0, 2)), patch_by("rosa")),
+    db.reports.put(("mantle", "resin", each(0, 2)), report_by("anna")),
+    db.sign_offs.put(("sky", each(0, 2)), sign_off_by("head")),
+  )
+  expect not invariants.all_are_numbered(db)
+
+  // A start has no patches in `before`.
+  var stored = State {}
+  stored.sign_offs.put(("mantle", 2), sign_off_by("head"))
+  expect broken_from(stored, "head", _ => {}).contains("numbered 1, 2, 3")
 }
 
 fn photo_by(added_by: Str) -> Photo {
