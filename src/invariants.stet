@@ -1,6 +1,9 @@
-// What's true of all the saved rows, however they came to be there.
-import ./records { PatchKey, ReportKey, SignOffKey }
+// What's true of all the saved rows, however they came to be there. Each has a spec function
+// for the proofs, and a test that reads every row, for a start.
+import ./records { PatchKey, RatingKey, ReportKey, SignOffKey }
 import ./state { State }
+
+// ## Numbers
 
 // A group's rows have different numbers, so if each is from 1 to the group's count, they're
 // 1, 2, 3 with no gap.
@@ -14,9 +17,6 @@ pub spec fn is_numbered(db: State) -> Bool {
   }
 }
 
-pub proof fn a_new_lab_is_numbered() { claim is_numbered(State {}) }
-
-// This reads every row, so it's for a start.
 pub fn all_are_numbered(db: State) -> Bool {
   claim if result { is_numbered(db) }
 
@@ -24,3 +24,31 @@ pub fn all_are_numbered(db: State) -> Bool {
     and db.reports.keys_in(:all).all(key => 1 <= key.2 <= db.reports.count_under((key.0, key.1)))
     and db.sign_offs.keys_in(:all).all(key => 1 <= key.1 <= db.sign_offs.count_under(key.0))
 }
+
+// ## Links
+
+// A report has its own copy of its patch's method and minutes, which is what rules a duration out.
+pub spec fn is_linked(db: State) -> Bool {
+  every key: RatingKey {
+    if db.ratings.row(key) is not none { db.patches.row((key.0, key.1)) is not none }
+  } and every key: ReportKey {
+    if db.reports.row(key) is some(report) {
+      db.patches.row((key.0, report.patch)) is some(patch)
+        and patch.method_id == key.1
+        and patch.minutes == report.minutes
+    }
+  }
+}
+
+pub fn all_are_linked(db: State) -> Bool {
+  claim if result { is_linked(db) }
+
+  db.ratings.keys_in(:all).all(key => db.patches.has((key.0, key.1)))
+    and db.reports.all().to_list().all(((key, report)) => {
+      db.patches.get((key.0, report.patch)) is some(patch)
+        and patch.method_id == key.1
+        and patch.minutes == report.minutes
+    })
+}
+
+pub proof fn a_new_lab_keeps_them() { claim is_numbered(State {}) and is_linked(State {}) }

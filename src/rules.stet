@@ -55,6 +55,13 @@ pub fn ratings_are_own(before: State, after: State, user_id: Str, rank: Int) -> 
   })
 }
 
+// A rating that was given before its patch was struck out may stay, or be taken back.
+pub fn ratings_are_of_patches_that_count(before: State, after: State) -> Bool {
+  after.ratings.all_changes(before.ratings, (key, _, rating) => {
+    rating is none or (after.patches.get((key.0, key.1)) is some(patch) and patch.struck_out is none)
+  })
+}
+
 // ## Reports of harm
 
 // The report has to be filed under its patch's own method and minutes, or it would rule out the
@@ -142,6 +149,12 @@ pub fn sign_offs_are_up_to_date(before: State, after: State) -> Bool {
 pub fn sign_offs_are_the_finding(before: State, after: State) -> Bool {
   all_new_sign_offs(before, after, (area_id, signed) => {
     evidence.gather(before, area_id, signed.method_id).finding() == signed.minutes
+  })
+}
+
+pub fn sign_offs_have_the_true_tally(before: State, after: State) -> Bool {
+  all_new_sign_offs(before, after, (area_id, signed) => {
+    evidence.gather(before, area_id, signed.method_id).tally(signed.minutes) == signed.tally
   })
 }
 

@@ -101,6 +101,12 @@ pub State is saved_state.Stored {
     )
     proved require own_ratings
 
+    placed_ratings = tx.keeps_rule(
+      "only a patch that exists and isn't struck out is rated",
+      rules.ratings_are_of_patches_that_count(before, after),
+    )
+    proved require placed_ratings
+
     true_reports = tx.keeps_rule(
       "a conservator reports harm in their own name, on a recorded patch",
       rules.new_reports_are_genuine(before, after, tx.user_id, tx.role),
@@ -143,6 +149,12 @@ pub State is saved_state.Stored {
     )
     proved require shortest
 
+    true_tally = tx.keeps_rule(
+      "a sign-off has the tally that the ratings give",
+      rules.sign_offs_have_the_true_tally(before, after),
+    )
+    proved require true_tally
+
     kept_sign_offs = tx.keeps_rule(
       "a sign-off never changes, except that a head may revoke it",
       rules.sign_offs_are_only_revoked(before, after, tx.user_id, tx.role),
@@ -164,6 +176,13 @@ pub State is saved_state.Stored {
 
     proved require if invariants.is_numbered(before) and checks.have_passed() and numbered {
       invariants.is_numbered(after)
+    }
+
+    linked = before.patches.size() > 0 or invariants.all_are_linked(after)
+    checks.guard_rule("each rating and report is of a patch on record", linked)
+
+    proved require if invariants.is_linked(before) and checks.have_passed() and linked {
+      invariants.is_linked(after)
     }
   }
 }

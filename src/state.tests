@@ -131,6 +131,23 @@ test "only a conservator rates a patch, and only for themselves" {
   expect broken_by("head", db => db.ratings.remove(("mantle", 1, "anna"))).contains(rule)
 }
 
+test "only a patch that exists and isn't struck out is rated" {
+  rule = "only a patch that exists"
+  expect broken_by(
+    "anna",
+    db => db.ratings.put(each(("mantle", 3, "anna"), ("sky", 1, "anna")), clean),
+  ).contains(rule)
+
+  var struck = starting_state()
+  strike_out(edit struck, 1, "head")
+  changed = Rating { ..clean, cleanliness: :unchanged }
+  expect broken_from(struck, "bruno", db => db.ratings.put(("mantle", 1, "bruno"), clean))
+    .contains(rule)
+  expect broken_from(struck, "anna", db => db.ratings.put(("mantle", 1, "anna"), changed))
+    .contains(rule)
+  expect broken_from(struck, "anna", db => db.ratings.remove(("mantle", 1, "anna"))) == ""
+}
+
 test "a conservator reports harm in their own name, on a recorded patch" {
   key: ReportKey = ("mantle", "agar", 2)
   rule = "a conservator reports harm"
@@ -172,6 +189,12 @@ test "only a head signs off, and only a finding that's safe and up to date" {
   expect broken_by_signing("head", sign_off_by("head", reports_seen: 0)).contains("past a report")
 }
 
+test "a sign-off has the tally that the ratings give" {
+  (clean_enough, inspectors) = each((2, 2), (1, 2), (0, 1))
+  padded = SignOff { ..sign_off_by("head"), tally: assessment.Tally { clean_enough, inspectors } }
+  expect broken_by_signing("head", padded).contains("the tally")
+}
+
 test "a sign-off never changes, except that a head may revoke it" {
   rule = "a sign-off never changes"
   revoked = SignOff { ..sign_off_by("head"), revocation: retraction_by("head") }
@@ -211,6 +234,21 @@ test "a release doesn't start on rows with a gap in their numbers" {
   var stored = State {}
   stored.sign_offs.put(("mantle", 2), sign_off_by("head"))
   expect broken_from(stored, "head", _ => {}).contains("numbered 1, 2, 3")
+}
+
+test "a release doesn't start on a rating or a report that doesn't match a patch" {
+  var db = starting_state()
+  expect invariants.all_are_linked(db)
+  each(
+    db.ratings.put(("sky", 1, "anna"), clean),
+    db.reports.put(("mantle", "agar", 1), report_by("anna", patch: each(1, 3))),
+    db.reports.put(("mantle", "resin", 1), report_by("anna")),
+  )
+  expect not invariants.all_are_linked(db)
+
+  var stored = State {}
+  stored.ratings.put(("mantle", 1, "anna"), clean)
+  expect broken_from(stored, "head", _ => {}).contains("a patch on record")
 }
 
 fn photo_by(added_by: Str) -> Photo {
