@@ -10,11 +10,15 @@ import ./state { State }
 pub spec fn is_numbered(db: State) -> Bool {
   every key: PatchKey {
     if db.patches.row(key) is not none { 1 <= key.1 <= db.patches.count_in(:under(key.0)) }
-  } and every key: ReportKey {
-    if db.reports.row(key) is not none { 1 <= key.2 <= db.reports.count_in(:under((key.0, key.1))) }
-  } and every key: SignOffKey {
-    if db.sign_offs.row(key) is not none { 1 <= key.1 <= db.sign_offs.count_in(:under(key.0)) }
   }
+    and every key: ReportKey {
+      if db.reports.row(key) is not none {
+        1 <= key.2 <= db.reports.count_in(:under((key.0, key.1)))
+      }
+    }
+    and every key: SignOffKey {
+      if db.sign_offs.row(key) is not none { 1 <= key.1 <= db.sign_offs.count_in(:under(key.0)) }
+    }
 }
 
 pub fn all_are_numbered(db: State) -> Bool {
@@ -31,13 +35,14 @@ pub fn all_are_numbered(db: State) -> Bool {
 pub spec fn is_linked(db: State) -> Bool {
   every key: RatingKey {
     if db.ratings.row(key) is not none { db.patches.row((key.0, key.1)) is not none }
-  } and every key: ReportKey {
-    if db.reports.row(key) is some(report) {
-      db.patches.row((key.0, report.patch)) is some(patch)
-        and patch.method_id == key.1
-        and patch.minutes == report.minutes
-    }
   }
+    and every key: ReportKey {
+      if db.reports.row(key) is some(report) {
+        db.patches.row((key.0, report.patch)) is some(patch)
+          and patch.method_id == key.1
+          and patch.minutes == report.minutes
+      }
+    }
 }
 
 pub fn all_are_linked(db: State) -> Bool {
@@ -52,3 +57,17 @@ pub fn all_are_linked(db: State) -> Bool {
 }
 
 pub proof fn a_new_lab_keeps_them() { claim is_numbered(State {}) and is_linked(State {}) }
+
+// So the sign-off that `treatments.latest` looks up, by the area's count, is there and is the last.
+pub proof fn the_count_is_the_last_sign_off(db: State, area_id: Text, number: Int) {
+  require is_numbered(db) and db.sign_offs.row((area_id, number)) is not none
+
+  require db.sign_offs.keys_in(:under(area_id)) returns _  // It panics on too many to list.
+
+  spec count = db.sign_offs.count_in(:under(area_id))
+  claim number <= count and db.sign_offs.row((area_id, count)) is not none
+
+  keys = db.sign_offs.keys_in(:under(area_id))
+  prove every i in 0..keys.size { keys[i].0 == area_id and keys[i].1 > i }
+  prove keys[keys.size - 1].1 == count
+}

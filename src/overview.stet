@@ -10,10 +10,25 @@ pub type Stage = untested | testing | ready | approved | halted
 pub data Progress { area: NamedArea, stage: Stage, tried: List<Trial>, treatment: Treatment? }
 pub data Painting { key name: Text, areas: List<Progress> }
 
+// An area is "Approved" or "Halted" exactly when the saved rows say that its treatment is.
+spec fn is_true_to(db: State, it: Progress) -> Bool {
+  (it.stage is :approved) == treatments.is_approved(db, it.area.id)
+    and (it.stage is :halted) == treatments.is_halted(db, it.area.id)
+    and treatments.is_latest_of(db, it.area.id, it.treatment)
+}
+
 export query paintings(_user: User, db: State) -> List<Painting> {
+  claim succeeds and every painting in result {
+    every it in painting.areas { is_true_to(db, it) }
+  }
+
   // A painting's name may have been typed in several ways, and the first is the one that's shown.
   var by_name = Map<Text, Painting>()
   for area in areas.in_order(db) {
+    invariant every _, painting in by_name {
+      every it in painting.areas { is_true_to(db, it) }
+    }
+
     first_seen = Painting { name: area.details.painting, areas: [] }
     by_name.get_or_insert(area.details.name_key().0, first_seen).areas.push(progress(db, area))
   }
@@ -22,6 +37,8 @@ export query paintings(_user: User, db: State) -> List<Painting> {
 }
 
 fn progress(db: State, area: NamedArea) -> Progress {
+  claim is_true_to(db, result)
+
   (tried, treatment) = (trials.all_in(db, area.id), treatments.latest(db, area.id))
   Progress { area, stage: stage(tried, treatment), tried, treatment }
 }

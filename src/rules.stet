@@ -58,7 +58,8 @@ pub fn ratings_are_own(before: State, after: State, user_id: Str, rank: Int) -> 
 // A rating that was given before its patch was struck out may stay, or be taken back.
 pub fn ratings_are_of_patches_that_count(before: State, after: State) -> Bool {
   after.ratings.all_changes(before.ratings, (key, _, rating) => {
-    rating is none or (after.patches.get((key.0, key.1)) is some(patch) and patch.struck_out is none)
+    rating is none
+      or (after.patches.get((key.0, key.1)) is some(patch) and patch.struck_out is none)
   })
 }
 
@@ -104,7 +105,8 @@ pub fn arrivals_take_the_next_number(before: State, after: State) -> Bool {
   })
 
   are_sign_offs_next = after.sign_offs.all_changes(before.sign_offs, (key, was, _) => {
-    was is not none or before.sign_offs.count_under(key.0) < key.1 <= after.sign_offs.count_under(key.0)
+    was is not none
+      or before.sign_offs.count_under(key.0) < key.1 <= after.sign_offs.count_under(key.0)
   })
 
   are_patches_next and are_reports_next and are_sign_offs_next

@@ -31,12 +31,54 @@ pub data Treatment {
   revocation: ShownRetraction?,
 }
 
+// The area's latest sign-off, unless that has been revoked.
+spec fn in_force(db: State, area_id: Str) -> SignOff? {
+  signed = try db.sign_offs.row((area_id, db.sign_offs.count_under(area_id)))
+  if signed.revocation is none { signed } else { none }
+}
+
+// The only reports against it were there when it was signed, and have been withdrawn.
+pub spec fn is_approved(db: State, area_id: Str) -> Bool {
+  in_force(db, area_id) is some(signed) and every number: Int {
+    if db.reports.row((area_id, signed.method_id, number)) is some(report)
+        and report.minutes <= signed.minutes {
+      number <= signed.reports_seen and report.withdrawal is not none
+    }
+  }
+}
+
+pub spec fn is_halted(db: State, area_id: Str) -> Bool {
+  in_force(db, area_id) is some(signed)
+    and evidence.is_ruled_out(db, area_id, signed.method_id, signed.minutes)
+}
+
+// Whether this is a true account of the area's latest sign-off, or none if it has had none.
+pub spec fn is_latest_of(db: State, area_id: Str, treatment: Treatment?) -> Bool {
+  (treatment?.standing == :approved) == is_approved(db, area_id)
+    and (treatment?.standing == :halted) == is_halted(db, area_id)
+    and (treatment?.standing is some(:approved | :halted | :lapsed))
+      == (in_force(db, area_id) is not none)
+    and (if db.sign_offs.row((area_id, db.sign_offs.count_under(area_id))) is some(signed) {
+      treatment is some(it)
+        and it.area_id == area_id
+        and it.method_id == signed.method_id
+        and it.minutes == signed.minutes
+    } else {
+      treatment is none
+    })
+}
+
 // `reports` are those for its area and method, each with its number.
 fn standing(signed: SignOff, reports: [(Int, Report)], is_latest: Bool) -> Standing {
   // Nothing stays approved once harm has been reported at its duration or a shorter one.
   claim (result is :approved)
     == (is_latest and signed.revocation is none and every (number, report) in reports {
       report.minutes > signed.minutes or (number <= signed.reports_seen and not report.stands())
+    })
+
+  claim (result is :halted)
+    == (is_latest and signed.revocation is none and any (_, report) in reports {
+      report.minutes <= signed.minutes and report.withdrawal is none
     })
 
   if signed.revocation is not none { return :revoked }
@@ -50,6 +92,14 @@ fn shown(db: State, key: SignOffKey, signed: SignOff) -> Treatment {
   // A treatment that any report rules out is never sent to a screen as approved.
   claim if result.standing is :approved {
     not evidence.is_ruled_out(db, result.area_id, result.method_id, result.minutes)
+  }
+
+  claim if db.sign_offs.row(key) == signed {
+    if key.1 == db.sign_offs.count_under(key.0) {
+      is_latest_of(db, key.0, result)
+    } else {
+      result.standing is :replaced | :revoked
+    }
   }
 
   (area_id, number) = key
@@ -73,13 +123,23 @@ fn shown(db: State, key: SignOffKey, signed: SignOff) -> Treatment {
 }
 
 pub fn latest(db: State, area_id: Str) -> Treatment? {
+  claim is_latest_of(db, area_id, result)
+
   key: SignOffKey = (area_id, db.sign_offs.count_under(area_id))
   shown(db, key, try db.sign_offs.get(key))
 }
 
 // Gives the latest first.
 export query in_area(_user: User, db: State, area_id: Text) -> List<Treatment> {
-  db.sign_offs.all().under(area_id).reversed().map(row => shown(db, row.key(), row.value()))
+  claim succeeds and every treatment in result {
+    if treatment.standing is :approved { is_latest_of(db, area_id, treatment) }
+  }
+
+  db.sign_offs.all()
+    .under(area_id)
+    .reversed()
+    .to_list()
+    .map(((key, signed)) => shown(db, key, signed))
 }
 
 pub data SheetRow { painting: Text, area: Text, treatment: Treatment }
@@ -88,6 +148,8 @@ pub SheetRow is fields.Fields
 
 // Gives the latest treatment of each area that has had one.
 export query sheet(_user: User, db: State) -> List<SheetRow> {
+  claim succeeds and every row in result { is_latest_of(db, row.treatment.area_id, row.treatment) }
+
   areas.in_order(db).filter_map(area => {
     treatment = try latest(db, area.id)
     SheetRow { painting: area.details.painting, area: area.details.name, treatment }
