@@ -57,7 +57,7 @@ pub fn gather(db: State, area_id: Str, method_id: Str) -> Evidence {
   }
 }
 
-// Gives each report with its number, including any that were withdrawn.
+// Gives each report with its number, in order of arrival, including any that were withdrawn.
 pub fn reports(db: State, area_id: Str, method_id: Str) -> List<(Int, Report)> {
   claim every (number, report) in result { db.reports.row((area_id, method_id, number)) == report }
   claim every number: Int {

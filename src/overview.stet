@@ -10,11 +10,13 @@ pub type Stage = untested | testing | ready | approved | halted
 pub data Progress { area: NamedArea, stage: Stage, tried: List<Trial>, treatment: Treatment? }
 pub data Painting { key name: Text, areas: List<Progress> }
 
-// An area is "Approved" or "Halted" exactly when the saved rows say that its treatment is.
+// An area is "Approved" or "Halted" exactly when the saved rows say that its treatment is. Its
+// ladders are right too.
 spec fn is_true_to(db: State, it: Progress) -> Bool {
   (it.stage is :approved) == treatments.is_approved(db, it.area.id)
     and (it.stage is :halted) == treatments.is_halted(db, it.area.id)
     and treatments.is_latest_of(db, it.area.id, it.treatment)
+    and every trial in it.tried { trials.is_true_to(db, it.area.id, trial) }
 }
 
 export query paintings(_user: User, db: State) -> List<Painting> {

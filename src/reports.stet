@@ -4,6 +4,7 @@ import server/backend { Tx, User }
 import ../share/harms { Harm }
 import ./access { Caller }
 import ./account
+import ./evidence
 import ./patches
 import ./records { Note, Reason, Report, Retraction }
 import ./retractions { ShownRetraction }
@@ -23,14 +24,31 @@ pub data ShownReport {
   may_withdraw: Bool,
 }
 
+// Whether each saved report is in the list, with what it says and whether it has been withdrawn.
+pub spec fn are_all_listed(db: State, area_id: Str, method_id: Str, listed: [ShownReport]) -> Bool {
+  every number: Int {
+    if db.reports.row((area_id, method_id, number)) is some(report) {
+      any it in listed { it.number == number and says_the_same(it, report) }
+    }
+  }
+}
+
+spec fn says_the_same(it: ShownReport, report: Report) -> Bool {
+  it.minutes == report.minutes
+    and it.harm == report.harm
+    and it.description == report.description
+    and (it.withdrawal is none) == (report.withdrawal is none)
+}
+
 // Gives every report for an area and a method, the newest first.
 pub fn shown(db: State, caller: Caller, area_id: Str, method_id: Str) -> List<ShownReport> {
-  db.reports.all().under((area_id, method_id)).reversed().map(row => {
-    report = row.value()
+  claim are_all_listed(db, area_id, method_id, result)
+
+  evidence.reports(db, area_id, method_id).reversed().map(((number, report)) => {
     ShownReport {
       area_id,
       method_id,
-      number: row.key().2,
+      number,
       patch: report.patch,
       minutes: report.minutes,
       harm: report.harm,

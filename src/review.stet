@@ -30,6 +30,20 @@ pub data Dossier {
 }
 
 export query dossier(user: User, db: State, area_id: Text, method_id: Text) -> Dossier {
+  // What's offered for signing is the step that the ladder marks.
+  claim if succeeds {
+    result.trial.method_id == method_id
+      and trials.is_true_to(db, area_id, result.trial)
+      and result.basis.finding == result.trial.finding
+      and treatments.is_latest_of(db, area_id, result.treatment)
+  }
+
+  // Every report that the basis counts as seen is on the screen, under its own number.
+  claim if succeeds {
+    result.basis.reports == db.reports.count_under((area_id, method_id))
+      and reports.are_all_listed(db, area_id, method_id, result.filed)
+  }
+
   tried = evidence.patches(db, area_id, method_id)
   if tried.is_empty() {
     fail calls.not_found("That method hasn't been tried on that area.")
