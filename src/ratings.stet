@@ -6,6 +6,7 @@ import ./access
 import ./account
 import ./patches
 import ./records { PatchKey, Rating }
+import ./roles { Role }
 import ./state { State }
 
 pub data ShownRating {
@@ -46,6 +47,14 @@ export mutation rate(
   number: Int,
   cleanliness: Cleanliness,
 ) {
+  spec counts = old db.patches.row((area_id, number)) is some(patch) and patch.struck_out is none
+  claim succeeds == (old tx.role >= Role.conservator.rank() and counts)
+  claim if succeeds {
+    db.ratings.row((area_id, number, tx.user_id))?.cleanliness == cleanliness
+  }
+
+  claim db.ratings.differs_only_at(old db.ratings, (area_id, number, tx.user_id))
+
   access.writer(tx).check_may_inspect()
   if patches.find(db, (area_id, number)).struck_out is not none {
     fail calls.invalid("That patch has been struck out, so its ratings don't count.")

@@ -8,6 +8,7 @@ import ./evidence
 import ./patches
 import ./records { Note, Reason, Report, Retraction }
 import ./retractions { ShownRetraction }
+import ./roles { Role }
 import ./state { State }
 
 pub data ShownReport {
@@ -75,6 +76,14 @@ export mutation add(
   harm: Harm,
   description: Note,
 ) {
+  spec reported = old db.patches.row((area_id, number))
+  claim succeeds == (old tx.role >= Role.conservator.rank() and reported is not none)
+
+  // One report is enough to rule out its patch's duration, and so every longer one.
+  claim if succeeds and reported is some(patch) {
+    evidence.is_ruled_out(db, area_id, patch.method_id, patch.minutes)
+  }
+
   access.writer(tx).check_may_inspect()
   patch = patches.find(db, (area_id, number))
   report = Report {
@@ -98,6 +107,14 @@ export mutation withdraw(
   number: Int,
   reason: Reason,
 ) {
+  spec named = (area_id, method_id, number)
+  claim succeeds
+    == (old db.reports.row(named) is some(was)
+      and was.author_id == old tx.user_id
+      and was.withdrawal is none)
+  claim if succeeds { db.reports.row(named)?.withdrawal?.reason == reason }
+  claim db.reports.differs_only_at(old db.reports, named)
+
   key = (area_id, method_id, number)
   report = db.reports.get(key) else fail calls.not_found("There's no such report.")
   if not access.writer(tx).may_withdraw(report) {

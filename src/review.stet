@@ -40,7 +40,7 @@ export query dossier(user: User, db: State, area_id: Text, method_id: Text) -> D
 
   // Every report that the basis counts as seen is on the screen, under its own number.
   claim if succeeds {
-    result.basis.reports == db.reports.count_under((area_id, method_id))
+    result.basis.reports == db.reports.count_in(:under((area_id, method_id)))
       and reports.are_all_listed(db, area_id, method_id, result.filed)
   }
 

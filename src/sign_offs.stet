@@ -4,8 +4,11 @@ import json { Json }
 import server/backend { Tx }
 import ./access
 import ./evidence
+import ./invariants
 import ./records { Note, Reason, Retraction, SignOff }
+import ./roles { Role }
 import ./state { State }
+import ./treatments
 
 // What the screen of evidence had when it was opened. Reports and sign-offs are never deleted, so
 // if their counts are the same, none has arrived since.
@@ -34,6 +37,26 @@ export mutation sign(
   opened: Basis,
   instructions: Note,
 ) {
+  spec is_current = opened.finding == evidence.gather(old db, area_id, method_id).finding()
+    and opened.reports == old db.reports.count_in(:under((area_id, method_id)))
+    and opened.sign_offs == old db.sign_offs.count_in(:under(area_id))
+  claim succeeds == (old tx.role >= Role.head.rank() and is_current and opened.finding is not none)
+
+  // What's saved is what the head was looking at.
+  claim if succeeds {
+    db.sign_offs.row((area_id, opened.sign_offs + 1)) is some(signed)
+      and signed.method_id == method_id
+      and signed.minutes == opened.finding
+      and signed.instructions == instructions
+  }
+
+  // No report that came after those on the screen is signed past, and the treatment can be used.
+  claim if succeeds and invariants.is_numbered(old db) {
+    treatments.is_approved(db, area_id) and every number: Int {
+      if number > opened.reports { db.reports.row((area_id, method_id, number)) is none }
+    }
+  }
+
   access.writer(tx).check_is_head()
   current = basis(db, area_id, method_id)
   minutes = minutes_to_sign(opened, current)
@@ -48,6 +71,8 @@ export mutation sign(
   }
 
   db.sign_offs.insert((area_id, current.sign_offs + 1), sign_off)
+  prove db.sign_offs.count_in(:under(area_id)) == current.sign_offs + 1
+  prove not evidence.is_ruled_out(old db, area_id, method_id, minutes)
 }
 
 fn minutes_to_sign(opened: Basis, current: Basis) -> Int {

@@ -31,9 +31,14 @@ pub data Treatment {
   revocation: ShownRetraction?,
 }
 
-// The area's latest sign-off, unless that has been revoked.
+// invariants.stet proves that no sign-off has a higher number than this one.
+spec fn last_signed(db: State, area_id: Str) -> SignOff? {
+  count = db.sign_offs.count_in(:under(area_id))
+  if count <= Int.max_value() { db.sign_offs.row((area_id, count)) } else { none }
+}
+
 spec fn in_force(db: State, area_id: Str) -> SignOff? {
-  signed = try db.sign_offs.row((area_id, db.sign_offs.count_under(area_id)))
+  signed = try last_signed(db, area_id)
   if signed.revocation is none { signed } else { none }
 }
 
@@ -58,7 +63,7 @@ pub spec fn is_latest_of(db: State, area_id: Str, treatment: Treatment?) -> Bool
     and (treatment?.standing == :halted) == is_halted(db, area_id)
     and (treatment?.standing is some(:approved | :halted | :lapsed))
       == (in_force(db, area_id) is not none)
-    and (if db.sign_offs.row((area_id, db.sign_offs.count_under(area_id))) is some(signed) {
+    and (if last_signed(db, area_id) is some(signed) {
       treatment is some(it)
         and it.area_id == area_id
         and it.method_id == signed.method_id
@@ -95,7 +100,7 @@ fn shown(db: State, key: SignOffKey, signed: SignOff) -> Treatment {
   }
 
   claim if db.sign_offs.row(key) == signed {
-    if key.1 == db.sign_offs.count_under(key.0) {
+    if key.1 == db.sign_offs.count_in(:under(key.0)) {
       is_latest_of(db, key.0, result)
     } else {
       result.standing is :replaced | :revoked
