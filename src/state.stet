@@ -60,10 +60,11 @@ pub State is saved_state.Stored {
     } = after
 
     only_own_name = names.all_changes(before.names, (member_id, _, _) => member_id == tx.user_id)
-    tx.guard_rule(
+    own_name = tx.keeps_rule(
       "only the head can set someone else's name",
       only_own_name or tx.role >= Role.head.rank(),
     )
+    proved require own_name
 
     own_patches = tx.keeps_rule(
       "a patch is recorded in one's own name",
