@@ -1,5 +1,6 @@
 // Joining, signing in, and a user's own account.
 import calls { Edit }
+import error
 import server/backend { Password, Session, Tx, User }
 import ../share/joining { anyone_may_join }
 import ./access
@@ -32,11 +33,21 @@ export mutation rename(edit db: State, edit tx: Tx, name: Edit<UserName>) -> Use
 }
 
 // Ratings, reports and sign-offs show only a name, so two people mustn't share one.
-pub fn check_name_is_free(db: State, user_id: Str, name: Str) {
-  for row in db.names.all() {
-    if row.key() != user_id and records.key_of(row.value()) == records.key_of(name) {
-      fail calls.invalid("Someone in the lab already has that name. Add an initial.", field: "name")
+pub fn is_name_free(db: State, user_id: Str, name: Str) -> Bool {
+  claim result == every id: Text {
+    if id != user_id and db.names.row(id) is some(taken) {
+      records.key_of(taken) != records.key_of(name)
     }
+  }
+
+  db.names.all()
+    .to_list()
+    .all(((id, taken)) => id == user_id or records.key_of(taken) != records.key_of(name))
+}
+
+pub fn check_name_is_free(db: State, user_id: Str, name: Str) {
+  if not is_name_free(db, user_id, name) {
+    fail calls.invalid("Someone in the lab already has that name. Add an initial.", field: "name")
   }
 }
 
@@ -56,6 +67,10 @@ export mutation join(
   if not anyone_may_join { fail calls.forbidden("You need an invitation to join.") }
   account_mail.check_can_send()
   backend.sign_up_with_code(edit session, email, password, code, database, (draft, user) => {
+    if not is_name_free(draft.state, user.id, name) {
+      fail error.conflict("Someone in the lab already has that name.")
+    }
+
     draft.state.names.insert(user.id, name)
   })
 }

@@ -22,8 +22,24 @@ pub fn add_first_head() {
     "ADMIN_PASSWORD",
     database,
     Role.head.rank(),
-    (draft, head) => { draft.state.names.insert(head.id, "Head conservator") },
+    (draft, head) => {
+      name = name_for_head(draft.state, head.id)
+      draft.state.names.insert(head.id, name)
+    },
   )
+}
+
+// An earlier head may never have put in their own name.
+fn name_for_head(db: State, id: Str) -> UserName {
+  claim account.is_name_free(db, id, result)
+
+  var name: UserName = "Head conservator", number = 1
+  while not account.is_name_free(db, id, name) {
+    number += 1
+    name = "Head conservator {number}"
+  }
+
+  name
 }
 
 pub data Person {

@@ -1,5 +1,5 @@
 import test_tabs { css }
-import server/scenarios { TestClient, anonymous, checkpoint }
+import server/scenarios { TestClient, anonymous, checkpoint, start }
 import ./account { email_of, mailed_code, signed_in }
 import ./main { play }
 import ./people
@@ -59,5 +59,14 @@ test "one head can disable another, even the first, but not themselves" with sce
     anna.send(Server.people.set_disabled(id_of(anna, "head"), true))
     expect first.send(Server.people.list()) fails e and e.kind is :signed_out
     expect anna.send(Server.people.set_disabled(anna_id, true)) fails e and e.kind is :forbidden
+  })
+}
+
+test "each head that ADMIN_EMAIL adds has a name of their own" with scenarios {
+  play(() => {
+    for name in ["second", "third"] { start(["ADMIN_EMAIL={email_of(name)}"]) }
+    expect ["head", "second", "third"].map(
+      name => copy signed_in(name).send(Server.account.me()).name
+    ) == ["Head conservator", "Head conservator 2", "Head conservator 3"]
   })
 }

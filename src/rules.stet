@@ -1,9 +1,19 @@
 // The tests behind `State.rules`. Each says whether one change, from `before` to `after`, keeps a
 // rule. They look at the rows themselves, and not at what a mutation was asked to do.
+import ./account
 import ./evidence
 import ./records { Patch, Report, SignOff }
 import ./roles { Role }
 import ./state { State }
+
+// ## People
+
+pub fn new_names_are_free(before: State, after: State) -> Bool {
+  after.names.all_changes(before.names, (id, _, new_name) => {
+    name = new_name else return true
+    account.is_name_free(after, id, name)
+  })
+}
 
 // ## The record
 

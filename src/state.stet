@@ -66,6 +66,10 @@ pub State is saved_state.Stored {
     )
     proved require own_name
 
+    free_names =
+      tx.keeps_rule("nobody is given a colleague's name", rules.new_names_are_free(before, after))
+    proved require free_names
+
     own_patches = tx.keeps_rule(
       "a patch is recorded in one's own name",
       rules.patches_are_own(before, after, tx.user_id),

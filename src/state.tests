@@ -73,6 +73,15 @@ test "only the head can set someone else's name" {
   expect broken_by("bruno", db => db.names.put("anna", "Anna")).contains("someone else's name")
 }
 
+test "nobody is given a colleague's name" {
+  var db = starting_state()
+  db.names.put("anna", "Anna Ricci")
+  expect broken_from(db, "anna", it => it.names.put("anna", "ANNA RICCI")) == ""
+  expect broken_from(db, "bruno", it => it.names.put("bruno", "Anna Rizzi")) == ""
+  expect broken_from(db, each("bruno", "head"), it => it.names.put("bruno", " anna  ricci"))
+    .contains("a colleague's name")
+}
+
 test "a patch is recorded in one's own name, with an area and a method that exist" {
   expect broken_by("rosa", db => db.patches.put(("sky", 1), patch_by("rosa"))) == ""
   expect broken_by("head", db => db.patches.put(("sky", 1), patch_by("rosa"))).contains("own name")
