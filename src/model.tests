@@ -1,0 +1,297 @@
+// Plays a random day in the lab on the real server and on a plain model, and compares them after
+// each step. The model is written from NOTES.md, and shares none of the server's code.
+import calls
+import random
+import server/scenarios { TestClient, kill, start }
+import ../share/cleanliness { Cleanliness }
+import ./assessment { Tally }
+import ./lab { Lab, open_lab }
+import ./main { play }
+import ./overview { Stage }
+import ./patches
+import ./ratings
+import ./records { Minutes }
+import ./reports
+import ./review
+import ./sign_offs { Basis }
+import ./treatments { Standing }
+import ./trials { Verdict }
+
+type Person = rosa | anna | bruno | head
+
+const durations: [Minutes] = [5, 10, 20]
+
+// An area and a method, by their ids.
+data Pair { area: Text, method: Text }
+
+data ModelPatch {
+  pair: Pair,
+  number: Int,
+  minutes: Int,
+  is_clean_to: Map<Person, Bool> = Map(),
+  is_struck_out: Bool = false,
+}
+
+data ModelReport { pair: Pair, number: Int, minutes: Int, author: Person, stands: Bool = true }
+
+data ModelTreatment {
+  pair: Pair,
+  number: Int,
+  minutes: Int,
+  tally: Tally,
+  was_halted: Bool = false,
+  is_revoked: Bool = false,
+}
+
+// The head's open screen. `sent` is from the server, and the model only passes it back.
+data Screen { pair: Pair, sent: Basis, finding: Int?, has_missed_something: Bool = false }
+
+data Model {
+  patches: List<ModelPatch> = [],
+  reports: List<ModelReport> = [],
+  treatments: Map<Text, ModelTreatment> = Map(),  // by area
+  screen: Screen? = none,
+}
+
+// ## What the lab should see
+
+fn Model.counted(self, pair: Pair, minutes: Int) -> List<ModelPatch> {
+  @patches.filter(it => it.pair == pair and it.minutes == minutes and not it.is_struck_out)
+}
+
+fn Model.tally(self, pair: Pair, minutes: Int) -> Tally {
+  opinions =
+    Person.all.map(person => @counted(pair, minutes).filter_map(it => it.is_clean_to.get(person)))
+  Tally {
+    clean_enough: opinions.count(given => given.has(true) and not given.has(false)),
+    inspectors: opinions.count(given => not given.is_empty()),
+  }
+}
+
+fn Model.harmful(self, pair: Pair) -> List<Int> {
+  @reports.filter(it => it.pair == pair and it.stands).map(it => it.minutes)
+}
+
+// Goes up the durations, remembering what it has passed.
+fn Model.ladder(self, pair: Pair) -> List<(Int, Tally, Verdict)> {
+  var steps = List<(Int, Tally, Verdict)>(), is_past_harm = false, is_past_finding = false
+  for minutes in durations {
+    is_harmed = @harmful(pair).has(minutes)
+    if @counted(pair, minutes).is_empty() and not is_harmed { continue }
+    tally = @tally(pair, minutes)
+    is_clean = tally.clean_enough > tally.inspectors - tally.clean_enough
+    verdict: Verdict = match tally.inspectors {
+      _ if is_harmed => :harmed
+      _ if is_past_harm => :ruled_out
+      0 => :unrated
+      _ if not is_clean => :not_clean
+      else => if is_past_finding { :longer_than_needed } else { :finding }
+    }
+
+    steps.push((minutes, tally, verdict))
+    is_past_harm = is_past_harm or is_harmed
+    is_past_finding = is_past_finding or is_clean
+  }
+
+  steps
+}
+
+fn Model.finding(self, pair: Pair) -> Int? { @ladder(pair).first_where(it => it.2 is :finding)?.0 }
+
+fn Model.treatment(self, area: Str) -> (Text, Int, Tally, Standing)? {
+  it = try @treatments.get(area)
+  standing: Standing = match it.was_halted {
+    _ if it.is_revoked => :revoked
+    false => :approved
+    true => if @harmful(it.pair).any(minutes => minutes <= it.minutes) { :halted } else { :lapsed }
+  }
+
+  (it.pair.method, it.minutes, it.tally, standing)
+}
+
+fn Model.stage(self, area: Str) -> Stage {
+  tried = @patches.filter(it => it.pair.area == area)
+  match @treatment(area)?.3 {
+    some(:approved) => :approved
+    some(:halted) => :halted
+    _ if tried.is_empty() => :untested
+    else => if tried.any(it => @finding(it.pair) is not none) { :ready } else { :testing }
+  }
+}
+
+fn summary(it: treatments.Treatment) -> (Text, Int, Tally, Standing) {
+  (it.method_id, it.minutes, it.tally, it.standing)
+}
+
+fn Model.compare(self, lab: Lab) {
+  areas = [copy lab.mantle, copy lab.sky]
+  shown = lab.rosa.send(Server.overview.paintings()).flat_map(it => it.areas)
+  expect shown.map(it => it.area.id) == areas
+  for progress in shown {
+    area = progress.area.id
+    expect progress.stage == @stage(area)
+    expect progress.treatment.map(it => summary(it)) == @treatment(area)
+
+    methods = Set.of(@patches.filter(it => it.pair.area == area).map(it => it.pair.method))
+    expect Set.of(progress.tried.map(it => it.method_id)) == methods
+    for trial in progress.tried {
+      pair = Pair { area, method: trial.method_id }
+      expect trial.steps.map(it => (it.minutes, it.tally, it.verdict)) == @ladder(pair)
+      expect trial.finding == @finding(pair) and trial.ruled_out_from == @harmful(pair).min()
+    }
+  }
+
+  expect lab.rosa.send(Server.treatments.sheet()).map(it => summary(it.treatment))
+    == areas.filter_map(area => @treatment(area))
+}
+
+// ## What people do
+// Each step asks the server, expects it to accept just what the model allows, and updates the
+// model.
+
+fn client(lab: Lab, person: Person) -> TestClient {
+  match person {
+    :rosa => copy lab.rosa
+    :anna => copy lab.anna
+    :bruno => copy lab.bruno
+    :head => copy lab.head
+  }
+}
+
+// A crash isn't a refusal.
+fn is_accepted(send: fn() fails calls.CallError) -> Bool {
+  send() catch e {
+    expect e.kind is :invalid | :forbidden
+    return false
+  }
+
+  true
+}
+
+fn Model.record(edit self, lab: Lab, pair: Pair, minutes: Minutes) {
+  number = @patches.count(it => it.pair.area == pair.area) + 1
+  expect lab.patch(minutes, area: pair.area, method: pair.method) == number
+  @patches.push(ModelPatch { pair, number, minutes })
+}
+
+fn Model.rate(edit self, lab: Lab, person: Person, at: Int, grade: Cleanliness) {
+  edit patch = @patches[at]
+  call = Server.ratings.rate(patch.pair.area, patch.number, grade)
+  is_allowed = person is not :rosa and not patch.is_struck_out
+  expect is_accepted(() => client(lab, person).send(call)) == is_allowed
+  if is_allowed {
+    patch.is_clean_to[person] = grade is :clean_enough | :fully_clean
+  }
+}
+
+fn Model.take_back(edit self, lab: Lab, person: Person, at: Int) {
+  edit patch = @patches[at]
+  call = Server.ratings.take_back(patch.pair.area, patch.number)
+  expect is_accepted(() => client(lab, person).send(call)) == (person is not :rosa)
+  _ = patch.is_clean_to.swap_remove(person)
+}
+
+// Rosa recorded every patch.
+fn Model.strike_out(edit self, lab: Lab, person: Person, at: Int) {
+  edit patch = @patches[at]
+  call = Server.patches.strike_out(patch.pair.area, patch.number, "Spoiled")
+  may_strike = person is :head or (person is :rosa and patch.is_clean_to.is_empty())
+  is_allowed = may_strike and not patch.is_struck_out
+  expect is_accepted(() => client(lab, person).send(call)) == is_allowed
+  if is_allowed { patch.is_struck_out = true }
+}
+
+fn Model.report(edit self, lab: Lab, author: Person, at: Int) {
+  ModelPatch { pair, number, minutes, .. } = copy @patches[at]
+  is_allowed = author is not :rosa
+  expect is_accepted(() => lab.report(client(lab, author), number, area: pair.area)) == is_allowed
+  if not is_allowed { return }
+
+  earlier = @reports.count(it => it.pair == pair)
+  @reports.push(ModelReport { pair, number: earlier + 1, minutes, author })
+  if edit @screen is some(screen) and screen.pair == pair { screen.has_missed_something = true }
+  if edit @treatments.get(pair.area) is some(it) and it.pair == pair and minutes <= it.minutes {
+    it.was_halted = true
+  }
+}
+
+fn Model.withdraw(edit self, lab: Lab, person: Person, at: Int) {
+  edit report = @reports[at]
+  call = Server.reports.withdraw(report.pair.area, report.pair.method, report.number, "Mistaken")
+  is_allowed = person == report.author and report.stands
+  expect is_accepted(() => client(lab, person).send(call)) == is_allowed
+  if is_allowed { report.stands = false }
+}
+
+fn Model.open(edit self, lab: Lab, at: Int) {
+  pair = copy @patches[at].pair
+  dossier = lab.head.send(Server.review.dossier(pair.area, pair.method))
+  expect dossier.filed.map(it => (it.number, it.minutes, it.withdrawal is none)).reversed()
+    == @reports.filter(it => it.pair == pair).map(it => (it.number, it.minutes, it.stands))
+  @screen = Screen { pair, sent: dossier.basis, finding: @finding(pair) }
+}
+
+fn Model.sign(edit self, lab: Lab, person: Person) {
+  screen = copy (@screen else return)
+  pair = screen.pair
+  is_allowed = person is :head
+    and not screen.has_missed_something
+    and screen.finding is not none
+    and screen.finding == @finding(pair)
+  call = Server.sign_offs.sign(pair.area, pair.method, screen.sent, "")
+  expect is_accepted(() => client(lab, person).send(call)) == is_allowed
+  if is_allowed and screen.finding is some(minutes) {
+    number = (@treatments.get(pair.area)?.number else 0) + 1
+    @treatments[pair.area] = ModelTreatment { pair, number, minutes, tally: @tally(pair, minutes) }
+    @screen = Screen { ..screen, has_missed_something: true }
+  }
+}
+
+fn Model.revoke(edit self, lab: Lab, person: Person, area: Str) {
+  if edit @treatments.get(area) is some(it) {
+    call = Server.sign_offs.revoke(area, it.number, "Too damp")
+    is_allowed = person is :head and not it.is_revoked
+    expect is_accepted(() => client(lab, person).send(call)) == is_allowed
+    if is_allowed { it.is_revoked = true }
+  }
+}
+
+test "the server agrees with a plain model of the lab" (seed: u32) with scenarios {
+  set_time_limit(2m)
+  play(() => {
+    lab = open_lab()
+    var rng = random.new(seed), model = Model {}
+
+    // Most of the work is on one pair, so that the steps bear on each other.
+    pairs = List.filled(3, Pair { area: lab.mantle, method: lab.agar })
+      + [Pair { area: lab.mantle, method: lab.resin }, Pair { area: lab.sky, method: lab.agar }]
+
+    for step in 0..100 {
+      (pair, person) = (pairs[rng.below(pairs.size)], Person.all[rng.below(4)])
+      patch = rng.below(max(model.patches.size, 1))
+      report = model.reports.find_last_where(it => it.stands)
+      match if step < 4 { 0 } else { rng.below(32) } {
+        0..=1 => model.record(lab, pair, durations[rng.below(3)])
+        2..=7 => model.rate(lab, person, patch, Cleanliness.all[2 + rng.below(2)])
+        8..=9 => model.rate(lab, person, patch, Cleanliness.all[rng.below(2)])
+        10 => model.take_back(lab, person, patch)
+        11 => model.strike_out(lab, person, patch)
+        12..=15 => model.report(lab, person, patch)
+        16..=18 => if report is some(at) { model.withdraw(lab, model.reports[at].author, at) }
+        19 => if not model.reports.is_empty() {
+          model.withdraw(lab, person, rng.below(model.reports.size))
+        }
+        20..=23 => model.open(lab, patch)
+        24..=28 => model.sign(lab, :head)
+        29 => model.sign(lab, person)
+        30 => model.revoke(lab, person, pair.area)
+        else => {
+          kill()
+          start([])
+        }
+      }
+
+      model.compare(lab)
+    }
+  })
+}
