@@ -1,0 +1,63 @@
+// Several calls at once, in a lab that's as small as it can be, so that many orders are tried.
+import tasks
+import server/scenarios { TestClient }
+import ./account { signed_in }
+import ./areas { area_named }
+import ./lab { new_patch }
+import ./main { play }
+import ./methods { method_named }
+import ./patches
+import ./ratings
+import ./reports
+import ./review
+import ./sign_offs { Basis }
+import ./treatments
+
+// The head has tried one patch for 10 minutes, and calls it clean. This gives its area and method.
+fn one_clean_patch(head: TestClient) -> (Text, Text) {
+  area = head.send(Server.areas.add(area_named("Mantle")))
+  method = head.send(Server.methods.add(method_named("Agar")))
+  _ = head.send(Server.patches.record(area, new_patch(method, 10)))
+  head.send(Server.ratings.rate(area, 1, :clean_enough))
+  (area, method)
+}
+
+test "two reports that race a sign-off are both filed, and it's refused or halted" with scenarios {
+  play(() => {
+    head = signed_in("head")
+    (area, method) = one_clean_patch(head)
+    signing =
+      Server.sign_offs.sign(area, method, Basis { finding: 10, reports: 0, sign_offs: 0 }, "")
+    simulate(only: [], () => {
+      (is_refused, _, _) = tasks.all(
+        () => head.send(signing) fails _,
+        () => head.send(Server.reports.add(area, 1, :salts, "")),
+        () => head.send(Server.reports.add(area, 1, :flaking, "")),
+      )
+
+      dossier = head.send(Server.review.dossier(area, method))
+      expect dossier.filed.map(it => it.number) == [2, 1]
+      expect dossier.treatment?.standing == if is_refused { none } else { some(:halted) }
+    })
+  })
+}
+
+test "a sign-off that races a strike-out is refused, or keeps the tally that it rested on"
+    with scenarios {
+  play(() => {
+    head = signed_in("head")
+    (area, method) = one_clean_patch(head)
+    signing =
+      Server.sign_offs.sign(area, method, Basis { finding: 10, reports: 0, sign_offs: 0 }, "")
+    simulate(only: [], () => {
+      (is_refused, _) = tasks.all(
+        () => head.send(signing) fails _,
+        () => head.send(Server.patches.strike_out(area, 1, "Spoiled")),
+      )
+
+      signed = head.send(Server.treatments.in_area(area))
+      expect signed.map(it => (it.tally.clean_enough, it.finding))
+        == if is_refused { [] } else { [(1, none)] }
+    })
+  })
+}
