@@ -28,14 +28,17 @@ The brief leaves these open. Each has the answer that the app gives today.
 ### The finding
 - For each area and method, the app finds the shortest application that most inspectors call clean enough and that isn't ruled out.
 - An inspector has one rating for each patch, and only they can change it.
+- Only a patch that's on record and isn't struck out can be rated.
 
 ### Signing off
 - Only the duration that the app finds can be signed off, so never one that's ruled out.
 - A sign-off is refused if a report of harm for that area and method arrived after the screen was opened.
+- A sign-off records the tally that the ratings gave when it was signed.
 - A treatment that's ruled out is never shown as approved.
 - A sign-off is never reworded or deleted. A head conservator can revoke it, with a reason.
 
 ### The record
+- An area's patches and sign-offs, and the reports for an area and a method, are each numbered 1, 2, 3 in order of arrival.
 - A patch's area, method and minutes never change, and a patch is never deleted.
 - A patch that was recorded wrongly is struck out: by a head conservator, or by whoever recorded it if nobody has rated it. Its ratings stop counting, but harm that's reported on it always counts.
 - Only whoever added a photograph can remove it.
