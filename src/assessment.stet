@@ -34,6 +34,10 @@ fn Evidence.satisfied(self, minutes: Int) -> Set<Text> {
 }
 
 pub fn Evidence.tally(self, minutes: Int) -> Tally {
+  // The rule on a sign-off's tally calls this too, so only this claim would notice a slip in it.
+  claim result.clean_enough == @satisfied(minutes).size
+  claim result.inspectors == @inspectors(minutes).size
+
   Tally { clean_enough: @satisfied(minutes).size, inspectors: @inspectors(minutes).size }
 }
 
