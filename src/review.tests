@@ -222,6 +222,19 @@ test "a report is still late after Back has shown the screen without it" with sc
   })
 }
 
+test "a report is still late after a reload, in a browser that can store nothing"
+    with scenarios, test_tabs {
+  play(() => {
+    lab = lab_with_finding()
+    tab = lab.head.open_tab("/areas/{lab.mantle}")
+    tab.set_storage_full(true)
+    tab.click("See the evidence for Agar")
+    lab.report(lab.anna, 3)
+    tab.reload()
+    expect_late_report_stops_signing(lab, tab)
+  })
+}
+
 test "one method's count isn't carried to another's evidence" with scenarios, test_tabs {
   play(() => {
     lab = lab_with_finding()
