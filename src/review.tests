@@ -235,6 +235,43 @@ test "a report is still late after a reload, in a browser that can store nothing
   })
 }
 
+type Interruption = reload | back | reload_elsewhere | session_end
+
+test "however the head comes back to the evidence, and whatever is stored, a report is still late"
+    with scenarios, test_tabs {
+  set_time_limit(3m)
+  play(() => {
+    lab = lab_with_finding()
+    (dario, dario_id) = invited("Dario", :head)
+    tab = dario.open_tab("/areas/{lab.mantle}")
+    tab.set_storage_full(each(false, true))
+    tab.click("See the evidence for Agar")
+    lab.report(lab.anna, 3)
+    match each(Interruption.all) {
+      :reload => tab.reload()
+      :back => {
+        tab.click("Methods")
+        tab.back()
+      }
+      :reload_elsewhere => {
+        tab.click("Methods")
+        tab.reload()
+        tab.back()
+      }
+      :session_end => {
+        for is_disabled in [true, false] {
+          lab.head.send(Server.people.set_disabled(dario_id, is_disabled))
+        }
+
+        tab.reload()
+        sign_in_by_form(tab, "Dario", "a-password")
+      }
+    }
+
+    expect_late_report_stops_signing(lab, tab)
+  })
+}
+
 test "one method's count isn't carried to another's evidence" with scenarios, test_tabs {
   play(() => {
     lab = lab_with_finding()
