@@ -24,7 +24,7 @@ view EvidenceScreen(
   task remember {
     restart on @opened
 
-    openings.remember(area_id, method_id, @opened)
+    openings.remember(area_id, method_id, edit @opened)
   }
 
   <title>"{@trial.method} · {@area.details.name} · Tassello"</title>

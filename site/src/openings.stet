@@ -13,10 +13,14 @@ var in_memory = Map<Text, Basis>()
 
 fn key_for(area_id: Str, method_id: Str) -> Text { "opened/{area_id}/{method_id}" }
 
-pub fn remember(area_id: Str, method_id: Str, opened: Basis) {
+// A tab that can't store anything can't tell a reload from a first visit, so unless a link led to
+// the screen, this takes none of its reports as seen.
+pub fn remember(area_id: Str, method_id: Str, edit opened: Basis) {
   key = key_for(area_id, method_id)
+  seems_new = router.arrival is not :pushed and resumed(area_id, method_id) is none
+  is_stored = Storage.set(:session, key, json.encode(opened))
+  if seems_new and not is_stored { opened.reports = 0 }
   @in_memory[key] = opened
-  _ = Storage.set(:session, key, json.encode(opened))
 }
 
 // Gives none if the screen is being opened afresh, by a link or for the first time in this tab.
