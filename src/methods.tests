@@ -47,3 +47,14 @@ test "a restorer adds methods, corrects one and removes another" with scenarios,
     expect tab.is_visible("Through Japanese tissue")
   })
 }
+
+test "a name that's pasted, or typed on a phone, doesn't make a second method" with scenarios {
+  play(() => {
+    rosa = joined("Rosa")
+    _ = rosa.send(Server.methods.add(method_named("Gel d'agar 3%")))
+    name: records.Name =
+      each("Gel d'agar\u{a0}3%", "Gel d'agar 3 %", "Gel d'a\u{ad}gar 3%", "Gel d’agar 3%")
+    expect rosa.send(Server.methods.add(method_named(name))) fails e
+      and e.message == "There's already a method with this name."
+  })
+}
