@@ -54,5 +54,5 @@ The brief leaves these open. Each has the answer that the app gives today.
 - A sign-off is also refused if the finding has changed, or the area has had another sign-off, since the screen was opened. After any of these refusals, pressing "I've read what's new" counts as opening the screen again.
 - A browser whose storage is full or turned off can't remember what was seen before a reload. So unless the evidence was reached by a link in the app, it treats every report as late.
 - If the ratings change after a sign-off, the treatment stays approved, with a caution.
-- Names that differ only in case or spacing count as the same. No two people or methods share one, and nor do two areas of a painting.
+- Names that differ only in case, spacing, invisible characters or the shape of an apostrophe count as the same, so "3 %" is "3%". No person or method can take another's name, and nor can an area within its painting. Any that already share one stay as they are.
 - A head conservator whom ADMIN_EMAIL adds is called "Head conservator", with a number if that name is taken.

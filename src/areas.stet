@@ -22,7 +22,7 @@ pub fn in_order(db: State) -> List<NamedArea> {
 
 export mutation add(edit db: State, edit tx: Tx, details: AreaDetails) -> Text {
   id = tx.new_id()
-  check_name_is_free(db, id, details)
+  check_name_is_free(db, details)
   db.areas.insert(id, Area { details, added_by: tx.user_id })
   id
 }
@@ -36,7 +36,7 @@ export mutation update(edit db: State, id: Text, change: Edit<AreaDetails>) -> A
     fail calls.invalid("This area has patches, so it has to keep its name and its painting.")
   }
 
-  check_name_is_free(db, id, details)
+  if details.name_key() != saved.details.name_key() { check_name_is_free(db, details) }
   db.areas.put(id, Area { ..saved, details })
   details
 }
@@ -54,8 +54,8 @@ export mutation remove(edit db: State, seen: Seen<NamedArea>) {
 
 fn removed() -> calls.CallError { calls.not_found("That area has been removed.") }
 
-fn check_name_is_free(db: State, id: Str, details: AreaDetails) {
-  if db.areas.find(it => it.name, details.name_key()) is some((other_id, _)) and other_id != id {
+fn check_name_is_free(db: State, details: AreaDetails) {
+  if db.areas.count_by(it => it.name, details.name_key()) > 0 {
     fail calls.invalid("That painting already has an area with this name.", field: "name")
   }
 }

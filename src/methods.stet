@@ -28,7 +28,7 @@ export query list(_user: User, db: State) -> List<ListedMethod> {
 
 export mutation add(edit db: State, edit tx: Tx, details: MethodDetails) -> Text {
   id = tx.new_id()
-  check_name_is_free(db, id, details)
+  check_name_is_free(db, details)
   db.methods.insert(id, Method { details, added_by: tx.user_id })
   id
 }
@@ -37,7 +37,7 @@ export mutation update(edit db: State, id: Text, change: Edit<MethodDetails>) ->
   saved = find(db, id)
   check_is_untried(db, id)
   details = change.over(saved.details)
-  check_name_is_free(db, id, details)
+  if details.name_key() != saved.details.name_key() { check_name_is_free(db, details) }
   db.methods.put(id, Method { ..saved, details })
   details
 }
@@ -59,10 +59,8 @@ fn check_is_untried(db: State, id: Str) {
   }
 }
 
-// Two methods with one name would split the evidence, and a report on one would miss the other.
-fn check_name_is_free(db: State, id: Str, details: MethodDetails) {
-  name = records.key_of(details.name)
-  if db.methods.find(it => it.name, name) is some((other_id, _)) and other_id != id {
+fn check_name_is_free(db: State, details: MethodDetails) {
+  if db.methods.count_by(it => it.name, details.name_key()) > 0 {
     fail calls.invalid("There's already a method with this name.", field: "name")
   }
 }

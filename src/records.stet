@@ -11,8 +11,17 @@ import ./assessment { Tally }
 pub type Name = Text
   where not it.is_blank() and it.char_count() <= 100, "Enter a name of up to 100 characters."
 
-// Two names with the same key differ only in case or spacing, so a reader takes them for one.
-pub fn key_of(name: Str) -> Text { unicode.name_key(name).words().list().join(" ") }
+// Two names with the same key differ only in case, spacing, invisible characters or the shape of an
+// apostrophe, so a reader takes them for one.
+pub fn key_of(name: Str) -> Text {
+  var visible = ""
+  for char in name.chars {
+    if char.is_space() or unicode.is_default_ignorable(char) { continue }
+    visible.push_char(if char is '‘' | '’' { '\'' } else { char })
+  }
+
+  unicode.name_key(visible)
+}
 
 pub type Note = Text where it.char_count() <= 2_000, "Keep this to 2,000 characters."
 
@@ -31,10 +40,12 @@ pub data AreaDetails { painting: Name, name: Name, pigment: Pigment, notes: Note
 // Two areas with one name would split the evidence, and a report on one would miss the other.
 pub fn AreaDetails.name_key(self) -> (Text, Text) { (key_of(@painting), key_of(@name)) }
 
+// The names of areas and methods are kept apart by a rule in rules.stet, and not by `add_unique`.
+// Saved rows may share a key, and a tested one can't be renamed, so the server would never start.
 pub data AreaIndexes { name: store.Index<(Text, Text)> }
 
 pub AreaIndexes is store.Indexes<Text, Area> {
-  fn add_keys(edit self, _id: Text, area: Area) { @name.add_unique(area.details.name_key()) }
+  fn add_keys(edit self, _id: Text, area: Area) { @name.add(area.details.name_key()) }
 }
 
 // ## Methods
@@ -43,12 +54,13 @@ pub AreaIndexes is store.Indexes<Text, Area> {
 pub data Method { details: MethodDetails, added_by: Text }
 pub data MethodDetails { name: Name, recipe: Note }
 
+// Two methods with one name would split the evidence in the same way.
+pub fn MethodDetails.name_key(self) -> Text { key_of(@name) }
+
 pub data MethodIndexes { name: store.Index<Text> }
 
 pub MethodIndexes is store.Indexes<Text, Method> {
-  fn add_keys(edit self, _id: Text, method: Method) {
-    @name.add_unique(key_of(method.details.name))
-  }
+  fn add_keys(edit self, _id: Text, method: Method) { @name.add(method.details.name_key()) }
 }
 
 // ## Patches

@@ -41,6 +41,22 @@ pub fn patches_have_an_area_and_a_method(before: State, after: State) -> Bool {
   })
 }
 
+pub fn areas_and_methods_take_free_names(before: State, after: State) -> Bool {
+  are_areas_apart = after.areas.all_new_values(
+    before.areas,
+    area => area.details.name_key(),
+    name => after.areas.count_by(it => it.name, name) == 1,
+  )
+
+  are_methods_apart = after.methods.all_new_values(
+    before.methods,
+    method => method.details.name_key(),
+    name => after.methods.count_by(it => it.name, name) == 1,
+  )
+
+  are_areas_apart and are_methods_apart
+}
+
 pub fn tried_methods_are_kept(before: State, after: State) -> Bool {
   after.methods.all_changes(before.methods, (id, old_method, _) => {
     old_method is none or after.patches.count_by(it => it.method, id) == 0

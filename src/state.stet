@@ -88,6 +88,12 @@ pub State is saved_state.Stored {
     )
     proved require placed_patches
 
+    named_apart = tx.keeps_rule(
+      "no area or method is given another's name",
+      rules.areas_and_methods_take_free_names(before, after),
+    )
+    proved require named_apart
+
     kept_methods = tx.keeps_rule(
       "a method that has been tried never changes",
       rules.tried_methods_are_kept(before, after),

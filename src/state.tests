@@ -108,6 +108,23 @@ test "a patch never changes, except that it may be struck out" {
   expect broken_by("head", db => strike_out(edit db, 2, "rosa")).contains(rule)
 }
 
+test "no area or method is given another's name, though saved ones may share one" {
+  rule = "another's name"
+  twin_area = Area { details: area_named("Man tle"), added_by: "rosa" }
+  twin_method = Method { details: method_named("A gar"), added_by: "rosa" }
+  id = each("new", "sky", "resin")
+  expect broken_by("rosa", db => db.areas.put(id, twin_area)).contains(rule)
+  expect broken_by("rosa", db => db.methods.put(id, twin_method)).contains(rule)
+
+  var saved = starting_state()
+  saved.areas.put("twin", twin_area)
+  saved.methods.put("twin", twin_method)
+  expect broken_from(saved, "rosa", db => {
+    _ = db.areas.update("twin", area => { area.details.notes = "A secco" })
+    _ = db.methods.update("twin", method => { method.details.recipe = "3%" })
+  }) == ""
+}
+
 test "what has been tested keeps its meaning" {
   expect broken_by("rosa", db => {
     db.areas.remove("sky")
