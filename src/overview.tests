@@ -1,7 +1,9 @@
 import test_tabs { css }
 import server/scenarios { becomes_true }
 import ./areas { area_named }
+import ./lab { open_lab }
 import ./main { play }
+import ./patches
 import ./sign_offs { lab_with_finding }
 import ./treatments { sign }
 
@@ -35,6 +37,19 @@ test "the first screen follows an area from its finding to its halt" with scenar
 
     lab.withdraw(lab.anna, 1)
     expect becomes_true(2s, () => tab.texts(css(".totals dd")) == ["2", "1", "1", "0", "0"])
+  })
+}
+
+test "the first screen cautions against a treatment whose evidence has gone"
+    with scenarios, test_tabs {
+  play(() => {
+    lab = open_lab()
+    lab.rate(lab.patch(10), [:clean_enough])
+    sign(lab)
+    lab.head.send(Server.patches.strike_out(lab.mantle, 1, "It was on the sky"))
+    tab = lab.rosa.open_tab("/")
+    expect tab.texts(css(".standing")) == ["Approved"]
+    expect tab.texts(css(".caution")) == ["The ratings have changed, and no longer support this."]
   })
 }
 
