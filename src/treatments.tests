@@ -1,6 +1,6 @@
 import tasks
-import test_tabs { css }
-import server/scenarios { becomes_true }
+import test_tabs { BrowserTab, css }
+import server/scenarios { becomes_true, wait }
 import ./lab { Lab }
 import ./main { play }
 import ./sign_offs { lab_with_finding, open_evidence }
@@ -75,6 +75,39 @@ test "a treatment stays approved when the ratings change, with a caution"
     expect tab.texts(css(".standing")) == ["Approved"]
     expect tab.texts(css(".caution")) == ["The ratings have changed, and now point to 5 min."]
   })
+}
+
+test "every screen that shows a treatment gives the same status and caution"
+    with scenarios, test_tabs {
+  set_time_limit(2m)
+  play(() => {
+    lab = lab_with_finding()
+    sign(lab)
+    area: Text = "/areas/{lab.mantle}"
+    tab = lab.rosa.open_tab(each("/", "/treatments", copy area, "{area}/methods/{lab.agar}"))
+    expect_shown(tab, "Approved", [])
+
+    lab.rate(1, [:clean_enough])
+    expect_shown(tab, "Approved", ["The ratings have changed, and now point to 5 min."])
+    for patch in 1..=3 { lab.rate(patch, [:unchanged, :unchanged]) }
+    expect_shown(tab, "Approved", ["The ratings have changed, and no longer support this."])
+
+    lab.report(lab.anna, 2)
+    halted = "Harm has been reported at this duration or a shorter one."
+    expect_shown(tab, "Halted: do not use", [halted])
+    lab.withdraw(lab.anna, 1)
+    lapsed =
+      "A report of harm halted this, and has been withdrawn. Don't use it until it's signed again."
+    expect_shown(tab, "Needs signing again", [lapsed])
+
+    lab.head.send(Server.sign_offs.revoke(lab.mantle, 1, "The wall is damp"))
+    expect_shown(tab, "Revoked", [])
+  })
+}
+
+fn expect_shown(tab: BrowserTab, status: Str, cautions: List<Text>) {
+  wait(2s)
+  expect tab.texts(css(".standing")) == [status] and tab.texts(css(".caution")) == cautions
 }
 
 test "a sign-off that races a report is either refused or halted" with scenarios {
