@@ -157,6 +157,7 @@ tr:has(.struck) .badge.success { color: var(--muted-foreground); background: var
 .area-card hgroup { flex: 1; min-width: 0 }
 .area-card .badge { flex: none }
 .area-card > .treatment { gap: 0; justify-content: start; margin-top: auto; padding: 0.5rem 0.75rem; border-radius: var(--radius) }
+.area-card > .treatment p { margin: 0.25rem 0 0; font-size: 0.9em }
 
 .trial-line { display: grid; gap: 0.35rem 0.75rem; grid-template-columns: 1fr auto; padding-top: 0.6rem; border-top: 1px solid var(--border) }
 .chips { display: flex; flex-wrap: wrap; gap: 0.4rem; grid-column: 1 / -1 }

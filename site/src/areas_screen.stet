@@ -7,7 +7,7 @@ import ./area_forms { NewAreaDialog }
 import ./ladder
 import ./layout { Shell }
 import ./swatch { Swatch }
-import ./treatment_views
+import ./treatment_views { Caution }
 
 table stage_label(stage: Stage) -> Str {
   :untested => "Not tested"
@@ -96,6 +96,7 @@ view AreaCard(progress: Progress) {
       <footer class="treatment {latest.standing.name}">
         <span class="standing">{treatment_views.standing_label(latest.standing)}</span>
         <span>"{latest.method}, for {latest.minutes} min"</span>
+        <Caution treatment={latest}/>
       </footer>
     }
   </article>
