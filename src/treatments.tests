@@ -178,3 +178,22 @@ test "the sheet has each area's latest treatment, and crosses out a halted one"
     expect not tab.is_visible("Stir well")
   })
 }
+
+test "the sheet's search finds a row by the words that it shows" with scenarios, test_tabs {
+  play(() => {
+    lab = lab_with_finding()
+    sign(lab, instructions: "Rinse twice")
+    tab = lab.rosa.open_tab("/treatments")
+    expect areas_found(tab, "rinse twice") == ["Mantle"]
+    lab.report(lab.anna, 2)
+    expect areas_found(tab, "do not use") == ["Mantle"]
+    lab.withdraw(lab.anna, 1)
+    expect areas_found(tab, "needs signing") == ["Mantle"] and areas_found(tab, "approved") == []
+  })
+}
+
+fn areas_found(tab: BrowserTab, words: Str) -> List<Text> {
+  tab.type("Search", words)
+  wait(2s)
+  tab.texts(css(".sheet a"))
+}
