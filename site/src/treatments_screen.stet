@@ -2,7 +2,7 @@
 import icons { Icon }
 import locale
 import extra/data_table
-import ../../src/treatments { SheetRow }
+import ../../src/treatments { SheetRow, Standing }
 import ./layout { Shell }
 import ./treatment_views { Caution }
 
@@ -30,10 +30,17 @@ view TreatmentsScreen() at "/treatments" in Shell {
 }
 
 view Sheet(rows: List<SheetRow>) {
+  live statuses = Standing.all.map(it => data_table.FilterOption {
+    value: it.name,
+    label: treatment_views.standing_label(it),
+  })
+
   live columns = [
     data_table.column("area", "Area", cell_class: "wrap", also_shows: ["painting"]),
-    data_table.column("treatment.standing", "Status", cell_class: "wrap"),
-    data_table.column("treatment.method", "Method", cell_class: "wrap"),
+    data_table.column("treatment.standing", "Status", options: @statuses, cell_class: "wrap"),
+    data_table.column("treatment.method", "Method", cell_class: "wrap", also_shows: [
+      "treatment.recipe", "treatment.instructions",
+    ]),
     data_table.column("treatment.minutes", "Minutes"),
     data_table.column("treatment.at", "Signed", also_shows: ["treatment.signed_by"]),
   ]
