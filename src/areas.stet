@@ -15,7 +15,9 @@ export query one(_user: User, db: State, id: Text) -> NamedArea { find(db, id) }
 
 // Gives the areas in order of painting, and then of name.
 pub fn in_order(db: State) -> List<NamedArea> {
-  var listed = db.areas.all().map(row => NamedArea { id: row.key(), details: row.value().details })
+  claim every area in result { db.areas.row(area.id)?.details == area.details }
+
+  var listed = db.areas.all().to_list().map(((id, area)) => NamedArea { id, details: area.details })
   listed.sort_by(it => it.details.name_key())
   listed
 }

@@ -84,6 +84,14 @@ export mutation add(
     evidence.is_ruled_out(db, area_id, patch.method_id, patch.minutes)
   }
 
+  claim if succeeds and reported is some(patch) {
+    count = db.reports.count_in(:under((area_id, patch.method_id)))
+    db.reports.row((area_id, patch.method_id, count)) is some(saved)
+      and saved.patch == number
+      and saved.harm == harm
+      and saved.description == description
+  }
+
   access.writer(tx).check_may_inspect()
   patch = patches.find(db, (area_id, number))
   report = Report {

@@ -2,7 +2,7 @@
 // rule. They look at the rows themselves, and not at what a mutation was asked to do.
 import ./account
 import ./evidence
-import ./records { Patch, Report, SignOff }
+import ./records { Patch, PatchKey, Report, SignOff }
 import ./roles { Role }
 import ./state { State }
 
@@ -59,8 +59,17 @@ pub fn areas_and_methods_take_free_names(before: State, after: State) -> Bool {
 
 pub fn tried_methods_are_kept(before: State, after: State) -> Bool {
   after.methods.all_changes(before.methods, (id, old_method, _) => {
-    old_method is none or after.patches.count_by(it => it.method, id) == 0
+    old_method is none or is_untried(after, id)
   })
+}
+
+fn is_untried(db: State, method_id: Str) -> Bool {
+  // The mutations go by the same index, so only this claim would notice a patch missing from it.
+  claim if result {
+    every key: PatchKey { db.patches.row(key)?.method_id != method_id }
+  }
+
+  db.patches.count_by(it => it.method, method_id) == 0
 }
 
 pub fn tested_areas_keep_their_names(before: State, after: State) -> Bool {

@@ -68,6 +68,11 @@ pub spec fn is_latest_of(db: State, area_id: Str, treatment: Treatment?) -> Bool
         and it.area_id == area_id
         and it.method_id == signed.method_id
         and it.minutes == signed.minutes
+        and it.instructions == signed.instructions
+        and db.methods.row(signed.method_id) is some(method)
+        and it.method == method.details.name
+        and it.recipe == method.details.recipe
+        and it.finding == evidence.gather(db, area_id, signed.method_id).finding()
     } else {
       treatment is none
     })
@@ -136,15 +141,18 @@ pub fn latest(db: State, area_id: Str) -> Treatment? {
 
 // Gives the latest first.
 export query in_area(_user: User, db: State, area_id: Text) -> List<Treatment> {
+  // The area's screen takes the first for its treatment.
+  claim succeeds and is_latest_of(db, area_id, result.first())
+  claim succeeds and result.size == db.sign_offs.count_in(:under(area_id))
   claim succeeds and every treatment in result {
     if treatment.standing is :approved { is_latest_of(db, area_id, treatment) }
   }
 
-  db.sign_offs.all()
-    .under(area_id)
-    .reversed()
-    .to_list()
-    .map(((key, signed)) => shown(db, key, signed))
+  count = db.sign_offs.count_under(area_id)
+  List.filled_by(count, later => {
+    key: SignOffKey = (area_id, count - later)
+    shown(db, key, db.sign_offs.get(key) else panic("sign-offs are numbered 1, 2, 3"))
+  })
 }
 
 pub data SheetRow { painting: Text, area: Text, treatment: Treatment }
@@ -153,7 +161,12 @@ pub SheetRow is fields.Fields
 
 // Gives the latest treatment of each area that has had one.
 export query sheet(_user: User, db: State) -> List<SheetRow> {
-  claim succeeds and every row in result { is_latest_of(db, row.treatment.area_id, row.treatment) }
+  claim succeeds and every row in result {
+    is_latest_of(db, row.treatment.area_id, row.treatment)
+      and db.areas.row(row.treatment.area_id) is some(area)
+      and row.area == area.details.name
+      and row.painting == area.details.painting
+  }
 
   areas.in_order(db).filter_map(area => {
     treatment = try latest(db, area.id)

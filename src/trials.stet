@@ -28,6 +28,7 @@ pub data Trial {
 // Whether a trial shows the finding, and marks the durations, as this evidence has them.
 spec fn agrees_with(trial: Trial, gathered: Evidence) -> Bool {
   trial.finding == gathered.finding()
+    and trial.ruled_out_from == gathered.harmful.min()
     and (if trial.finding is some(found) {
       any step in trial.steps { step.minutes == found }
     })
