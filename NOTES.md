@@ -9,7 +9,12 @@ The brief leaves these open. Each has the answer that the app gives today.
 - **What if a duration was tried on several patches?** Each inspector counts once, and calls it clean enough only if they said so of every such patch that they rated.
 - **May the head conservator sign off a longer application than the shortest?** No. They choose the method, and the evidence gives the minutes.
 - **What if harm is reported after a sign-off?** If it rules out the signed duration, the treatment is halted at once. Withdrawing the report doesn't bring it back: it has to be signed again.
-- **What if a report's author has left the lab?** The report stands, since nobody else may withdraw it. Their ratings go on counting too.
+- **What if a report's author has left the lab?** The report stands, since nobody else may withdraw it. Their ratings go on counting too. So a leaver's mistaken report rules its durations out for good.
+- **Should a screen that has lost the server go on saying "Approved"?** It does, even if harm has been reported since, under a notice that it couldn't be brought up to date. The notice can be dismissed, and may take 40 seconds to appear. Back can also show an "Approved" from up to five minutes ago, until the server answers. The alternative is to hide every status while out of touch, which leaves a restorer with no signal nothing to work from.
+- **Should each late report be acknowledged by itself?** One press of "I've read what's new" covers all that are drawn, even one that appeared a moment before.
+- **Should a patch be refused if its method was edited while it was being recorded?** It isn't. A method's first patch is saved under the recipe as it then stands, which can never be changed afterwards.
+- **Should a tested area's pigment and notes be fixed, like its name?** Anyone in the lab can change them, even after a sign-off, and no record is kept.
+- **Should a photograph stay once harm has been reported on its patch?** Whoever added it can still remove it, and no record is kept. Photographs also keep their metadata, such as where they were taken, and there's no limit on how many there are.
 
 ## Rules that always hold
 
@@ -34,7 +39,7 @@ The brief leaves these open. Each has the answer that the app gives today.
 - Only the duration that the app finds can be signed off, so never one that's ruled out.
 - A sign-off is refused if a report of harm for that area and method arrived after the screen was opened.
 - A sign-off records the tally that the ratings gave when it was signed.
-- A treatment that's ruled out is never shown as approved.
+- A treatment that's ruled out is never shown as approved, on a screen that's up to date.
 - A sign-off is never reworded or deleted. A head conservator can revoke it, with a reason.
 
 ### The record
