@@ -3,18 +3,9 @@
 ## Open questions
 The brief leaves these open. Each has the answer that the app gives today.
 
-- **Which late reports refuse a sign-off?** Any report of harm for that area and method, even one on a longer application, and even one that has been withdrawn since. The head conservator reads it, and can then sign if the treatment is still allowed.
-- **When is the screen "opened"?** When the head conservator follows a link to it, or first loads it in that tab. Back, Forward, a reload and signing in again after a session has ended all return to the screen that was already open, so a report that has come since is still late.
-- **Who are "most inspectors"?** More than half of the conservators who have rated that duration, so a tie isn't enough. There's no quorum: one of one is most, and the screen warns that it's a single opinion.
-- **What if a duration was tried on several patches?** Each inspector counts once, and calls it clean enough only if they said so of every such patch that they rated.
-- **May the head conservator sign off a longer application than the shortest?** No. They choose the method, and the evidence gives the minutes.
-- **What if harm is reported after a sign-off?** If it rules out the signed duration, the treatment is halted at once. Withdrawing the report doesn't bring it back: it has to be signed again.
-- **What if a report's author has left the lab?** The report stands, since nobody else may withdraw it. Their ratings go on counting too. So a leaver's mistaken report rules its durations out for good.
 - **Should a screen that has lost the server go on saying "Approved"?** It does, even if harm has been reported since, under a notice that it couldn't be brought up to date. The notice can be dismissed, and may take 40 seconds to appear. Back can also show an "Approved" from up to five minutes ago, until the server answers. The alternative is to hide every status while out of touch, which leaves a restorer with no signal nothing to work from.
-- **Should each late report be acknowledged by itself?** One press of "I've read what's new" covers all that are drawn, even one that appeared a moment before.
 - **Should a patch be refused if its method was edited while it was being recorded?** It isn't. A method's first patch is saved under the recipe as it then stands, which can never be changed afterwards.
-- **Should a tested area's pigment and notes be fixed, like its name?** Anyone in the lab can change them, even after a sign-off, and no record is kept.
-- **Should a photograph stay once harm has been reported on its patch?** Whoever added it can still remove it, and no record is kept. Photographs also keep their metadata, such as where they were taken, and there's no limit on how many there are.
+- **Should a photograph stay once harm has been reported on its patch?** Whoever added it can still remove it, and no record is kept.
 
 ## Rules that always hold
 
@@ -28,17 +19,22 @@ The brief leaves these open. Each has the answer that the app gives today.
 ### Harm
 - One report of harm rules out that duration and every longer one, for the same method and area, however many inspectors call it clean.
 - Only its author can withdraw a report. Not even the head conservator can.
+- A leaver's report stands, for good, and their ratings go on counting.
 - A report is never reworded or deleted. A withdrawn one stays on record, with the reason.
 
 ### The finding
 - For each area and method, the app finds the shortest application that most inspectors call clean enough and that isn't ruled out.
+- "Most inspectors" are more than half of the conservators who have rated that duration, so a tie isn't enough. There's no quorum: one of one is most, and the screen warns that it's a single opinion.
+- If a duration was tried on several patches, each inspector counts once, and calls it clean enough only if they said so of every such patch that they rated.
 - An inspector has one rating for each patch, and only they can change it.
 - Only a patch that's on record and isn't struck out can be rated.
 
 ### Signing off
-- Only the duration that the app finds can be signed off, so never one that's ruled out.
-- A sign-off is refused if a report of harm for that area and method arrived after the screen was opened.
+- Only the duration that the app finds can be signed off, so never a longer one, or one that's ruled out.
+- A sign-off is refused if a report of harm for that area and method arrived after the screen was opened, even one on a longer application, or one that has been withdrawn since. The head conservator reads it, and can then sign if the treatment is still allowed.
+- The screen is opened when the head conservator follows a link to it, or first loads it in that tab. Back, Forward, a reload and signing in again after a session has ended all return to the screen that was already open, so a report that has come since is still late.
 - A sign-off records the tally that the ratings gave when it was signed.
+- A later report that rules out the signed duration halts the treatment at once. Withdrawing the report doesn't bring it back: it has to be signed again.
 - A treatment that's ruled out is never shown as approved, on a screen that's up to date.
 - A sign-off is never reworded or deleted. A head conservator can revoke it, with a reason.
 
@@ -56,8 +52,10 @@ The brief leaves these open. Each has the answer that the app gives today.
 - A conservator may rate a patch that they recorded. Colleagues' ratings are folded away on a patch's screen until they've given theirs, but aren't secret.
 - An author who has been demoted can still withdraw their report, but can no longer change their ratings.
 - An area has one treatment at a time. A new sign-off replaces the last, which never comes back.
-- A sign-off is also refused if the finding has changed, or the area has had another sign-off, since the screen was opened. After any of these refusals, pressing "I've read what's new" counts as opening the screen again.
+- A sign-off is also refused if the finding has changed, or the area has had another sign-off, since the screen was opened. After any of these refusals, pressing "I've read what's new" counts as opening the screen again. One press covers all that's drawn, even a report that appeared a moment before.
 - A browser whose storage is full or turned off can't remember what was seen before a reload. So unless the evidence was reached by a link in the app, it treats every report as late.
 - If the ratings change after a sign-off, the treatment stays approved, with a caution.
+- Anyone in the lab can correct an area's pigment and notes, even after a sign-off, and no record is kept.
+- Photographs keep their metadata, such as where they were taken, and there's no limit on how many there are.
 - Names that differ only in case, spacing, invisible characters or the shape of an apostrophe count as the same, so "3 %" is "3%". No person or method can take another's name, and nor can an area within its painting. Any that already share one stay as they are.
 - A head conservator whom ADMIN_EMAIL adds is called "Head conservator", with a number if that name is taken.
