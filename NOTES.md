@@ -3,7 +3,7 @@
 ## Open questions
 The brief leaves these open. Each has the answer that the app gives today.
 
-- **Should a screen that has lost the server go on saying "Approved"?** It does, even if harm has been reported since, under a notice that it couldn't be brought up to date. The notice can be dismissed, and may take 40 seconds to appear. Back can also show an "Approved" from up to five minutes ago, until the server answers. The alternative is to hide every status while out of touch, which leaves a restorer with no signal nothing to work from.
+- **Should the ladder lose its green too, on a screen that's out of touch?** Only the treatment does. The step that's marked "Gentlest that works" is a finding and not an approval, so it stays as the screen last had it.
 - **Should a patch be refused if its method was edited while it was being recorded?** It isn't. A method's first patch is saved under the recipe as it then stands, which can never be changed afterwards.
 - **Should a photograph stay once harm has been reported on its patch?** Whoever added it can still remove it, and no record is kept.
 
@@ -35,7 +35,7 @@ The brief leaves these open. Each has the answer that the app gives today.
 - The screen is opened when the head conservator follows a link to it, or first loads it in that tab. Back, Forward, a reload and signing in again after a session has ended all return to the screen that was already open, so a report that has come since is still late.
 - A sign-off records the tally that the ratings gave when it was signed.
 - A later report that rules out the signed duration halts the treatment at once. Withdrawing the report doesn't bring it back: it has to be signed again.
-- A treatment that's ruled out is never shown as approved, on a screen that's up to date.
+- No screen says "Approved", or counts a treatment as approved, more than a minute after it was halted, revoked or replaced, with or without a connection.
 - A sign-off is never reworded or deleted. A head conservator can revoke it, with a reason.
 
 ### The record
@@ -54,6 +54,8 @@ The brief leaves these open. Each has the answer that the app gives today.
 - An area has one treatment at a time. A new sign-off replaces the last, which never comes back.
 - A sign-off is also refused if the finding has changed, or the area has had another sign-off, since the screen was opened. After any of these refusals, pressing "I've read what's new" counts as opening the screen again. One press covers all that's drawn, even a report that appeared a moment before.
 - A browser whose storage is full or turned off can't remember what was seen before a reload. So unless the evidence was reached by a link in the app, it treats every report as late.
+- An approved treatment that the server hasn't confirmed within the last minute is "Not confirmed". That gives the time of the last confirmation, by the device's clock and as its language writes it, with the date if that isn't today. It can't be dismissed, the method, minutes and instructions stay readable, and the true status returns once the server answers. A screen that stays connected never turns to it.
+- A treatment is also "Not confirmed" until the page's script has started, and if the page has heard that it has ended but not yet how. The first screen has a total for these while there are any.
 - If the ratings change after a sign-off, the treatment stays approved, with a caution.
 - Anyone in the lab can correct an area's pigment and notes, even after a sign-off, and no record is kept.
 - Photographs keep their metadata, such as where they were taken, and there's no limit on how many there are.

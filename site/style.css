@@ -126,13 +126,18 @@ tr:has(.struck) .badge.success { color: var(--muted-foreground); background: var
 .treatment > footer { justify-content: start }
 :is(.treatment, .standing).approved { --tone: var(--success); background: var(--success-soft) }
 :is(.treatment, .standing).halted { --tone: var(--destructive); background: var(--destructive-soft) }
-:is(.treatment, .standing).lapsed { --tone: var(--warning); background: var(--warning-soft) }
-.treatment:not(.approved) h2, .crossed-out { text-decoration: line-through; text-decoration-thickness: 1px }
+:is(.treatment, .standing):is(.lapsed, .unconfirmed) { --tone: var(--warning); background: var(--warning-soft) }
+.crossed-out { text-decoration: line-through; text-decoration-thickness: 1px }
 .standing { display: flex; align-items: center; gap: 0.4rem; color: var(--tone); font-weight: 700 }
 .proposal { font: 600 1.15rem var(--font-heading) }
 .sign-off form { gap: 0.75rem }
 .news { display: grid; gap: 0.6rem; justify-items: start }
 .caution { font-weight: 600 }
+
+/* What the server draws is unconfirmed until the script starts. That's usually at once, and a
+   warning that flashed at every load would soon be ignored. */
+.starting :is(.unconfirmed, .unconfirmed + .caution) { animation: held-back 2s step-end }
+@keyframes held-back { from { opacity: 0 } }
 
 .sheet td { vertical-align: baseline }
 .sheet .lines { display: grid; gap: 0.15rem; line-height: 1.4; max-width: 28rem; padding-block: 0.25rem }
@@ -144,6 +149,7 @@ tr:has(.struck) .badge.success { color: var(--muted-foreground); background: var
 
 @media (width < 40rem) {
   .totals { display: grid; gap: 0.5rem; grid-template-columns: repeat(5, 1fr) }
+  .totals:has(.unconfirmed) { grid-template-columns: repeat(3, 1fr) }
   .totals > div { display: flex; flex-direction: column; justify-content: space-between }
   .totals dt { font-size: 0.75rem; white-space: normal }
 }

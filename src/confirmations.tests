@@ -2,11 +2,12 @@
 import random
 import test_server { every_time }
 import test_tabs { BrowserTab, css }
-import server/scenarios { becomes_true, move_clock, wait }
+import server/scenarios { becomes_true, main_host, move_clock, wait }
 import ./lab { Lab }
 import ./main { play }
+import ./review
 import ./sign_offs { lab_with_finding }
-import ./treatments { sign }
+import ./treatments { areas_found, sign }
 
 // Agar is signed off for 10 minutes on the mantle, which is how long patch 2 had.
 fn signed_lab() -> Lab {
@@ -45,6 +46,172 @@ test "a screen with no signal says \"Not confirmed\" within a minute, and then t
   })
 }
 
+// The sky's treatment is halted.
+fn halt_the_sky(lab: Lab) {
+  lab.rate(lab.patch(4, area: lab.sky, method: lab.resin), [:fully_clean], area: lab.sky)
+  opened = copy lab.head.send(Server.review.dossier(lab.sky, lab.resin)).basis
+  lab.head.send(Server.sign_offs.sign(lab.sky, lab.resin, opened, ""))
+  lab.report(lab.bruno, 1, area: lab.sky)
+}
+
+test "each screen takes back \"Approved\" while it's cut off, and leaves other statuses alone"
+    with scenarios, test_tabs {
+  set_time_limit(2m)
+  play(() => {
+    lab = signed_lab()
+    halt_the_sky(lab)
+    evidence: Text = "/areas/{lab.mantle}/methods/{lab.agar}"
+    address: Text = each("/", "/treatments", copy evidence)
+    others: List<Text> = if address == evidence { [] } else { ["Halted: do not use"] }
+    tab = lab.rosa.open_tab(address)
+    tab.set_network(:offline)
+    wait(1m)
+    expect statuses(tab) == ["Not confirmed"] + others and not says_approved(tab)
+    expect tab.texts(css(".caution"))[0]
+      == "This was approved at 9:00 AM. Harm may have been reported since."
+    if address == "/" {
+      expect tab.texts(css(".area-card .badge")) == ["Not confirmed", "Halted"]
+      expect tab.texts(css(".totals > div"))[3..] == ["Approved 0", "Not confirmed 1", "Halted 1"]
+    } else {
+      expect tab.is_visible("Rinse twice")
+      expect tab.texts(css(".crossed-out")) == if address == evidence { [] } else { ["Resin", "4"] }
+    }
+
+    tab.set_network(:ok)
+    expect becomes_true(5s, () => statuses(tab) == ["Approved"] + others) and says_approved(tab)
+  })
+}
+
+test "the sheet's search doesn't find an unconfirmed treatment as approved"
+    with scenarios, test_tabs {
+  play(() => {
+    tab = signed_lab().rosa.open_tab("/treatments")
+    expect areas_found(tab, "approved") == ["Mantle"]
+    tab.set_network(:offline)
+    wait(1m)
+    expect areas_found(tab, "approved") == [] and areas_found(tab, "not confirmed") == ["Mantle"]
+  })
+}
+
+type Trouble = no_signal | slow_reply | slow_server
+
+test "Back never brings back an \"Approved\" that was halted meanwhile" with scenarios, test_tabs {
+  set_time_limit(2m)
+  play(() => {
+    lab = signed_lab()
+    tab = lab.rosa.open_tab("/areas/{lab.mantle}")
+    tab.click("Methods")
+    if each(false, true) { tab.set_network(:offline) }
+    lab.report(lab.anna, 2)
+    wait(2m)
+    trouble = each(Trouble.all)
+    tab.set_network(:ok)
+    match trouble {
+      :no_signal => tab.set_network(:offline)
+      :slow_reply => tab.set_network(:late_reply(5s), only: "/_calls/treatments/in_area")
+      :slow_server => main_host().pause(5s)
+    }
+
+    always(
+      () => not tab.has_text(css("main"), "Approved"),
+      () => {
+        tab.back()
+
+        // While the server answers nothing at all, the page stays at Methods.
+        if trouble is not :slow_server {
+          expect becomes_true(4s, () => statuses(tab) == ["Not confirmed"])
+          expect tab.has_text(css(".caution"), "approved at 9:00 AM")
+        }
+
+        tab.set_network(:ok)
+        expect becomes_true(10s, () => statuses(tab) == ["Halted: do not use"])
+      },
+    )
+  })
+}
+
+test "a connected screen says \"Approved\" throughout, however quiet the lab is"
+    with scenarios, test_tabs {
+  set_time_limit(2m)
+  play(() => {
+    lab = signed_lab()
+    tab = lab.rosa.open_tab("/areas/{lab.mantle}")
+    tab.click("Methods")
+    wait(2m)
+    tab.back()
+    always(
+      () => statuses(tab) == ["Approved"],
+      () => {
+        wait(10m)
+        tab.hide()
+        wait(2m)
+        tab.show()
+        sign(lab, instructions: "Rinse once")
+        expect becomes_true(2s, () => tab.is_visible("Rinse once"))
+        wait(1m)
+      },
+    )
+  })
+}
+
+test "a phone that wakes with no signal gives the last confirmation, dated if it isn't today's"
+    with scenarios, test_tabs {
+  play(() => {
+    lab = signed_lab()
+    tab = lab.rosa.open_tab("/areas/{lab.mantle}")
+    wait(5m + 30s)
+    tab.set_network(:offline)
+    for (asleep, when) in [(1h, "9:05 AM"), (24h, "9:05 AM on Mar 1, 2027")] {
+      tab.hide()
+      move_clock(asleep)
+      tab.show()
+      expect statuses(tab) == ["Not confirmed"]
+      expect tab.texts(css(".caution"))
+        == ["This was approved at {when}. Harm may have been reported since."]
+    }
+  })
+}
+
+test "the minute isn't stretched by a clock that's set back, or a reply that's held up"
+    with scenarios, test_tabs {
+  play(() => {
+    lab = signed_lab()
+    tab = lab.rosa.open_tab("/areas/{lab.mantle}")
+    tab.set_network(:late_reply(25s), only: "/_calls/treatments/ended")
+    wait(11s)
+    tab.set_network(:offline)
+    lab.report(lab.anna, 2)
+    wait(30s)
+    move_clock(each(0s, -30s))
+    wait(30s)
+    expect statuses(tab) == ["Not confirmed"]
+  })
+}
+
+test "a screen that's waiting for a link to load doesn't keep its \"Approved\""
+    with scenarios, test_tabs {
+  play(() => {
+    lab = signed_lab()
+    tab = lab.rosa.open_tab("/areas/{lab.mantle}")
+    main_host().pause(2m)
+    wait(50s)
+    tab.click("Treatments")
+    wait(10s)
+    expect statuses(tab) == ["Not confirmed"]
+  })
+}
+
+test "a screen that isn't told of changes still learns of a halt" with scenarios, test_tabs {
+  play(() => {
+    lab = signed_lab()
+    tab = lab.rosa.open_tab("/areas/{lab.mantle}")
+    tab.set_network(:lost_reply(every_time), only: "/_calls/live")
+    wait(1m)
+    lab.report(lab.anna, 2)
+    expect becomes_true(12s, () => statuses(tab) == ["Halted: do not use"])
+  })
+}
+
 // ## Whatever happens to the screen
 
 fn says_approved(tab: BrowserTab) -> Bool {
@@ -72,8 +239,11 @@ fn end_treatment(lab: Lab, ending: Ending) -> Text {
   if ending is :revoke { "Revoked" } else { "Halted: do not use" }
 }
 
+// Each run takes over ten seconds, in Chromium.
+type Seed = Int where 0 <= it < 24
+
 test "whatever becomes of the connection, no screen approves a treatment a minute after its end" (
-  seed: u32,
+  seed: Seed,
 ) with scenarios, test_tabs {
   set_time_limit(3m)
   play(() => {

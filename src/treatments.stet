@@ -1,6 +1,5 @@
 // What has become of each sign-off. It's worked out from the reports whenever it's asked for, so
 // there's no saved status to fall behind them.
-import fields
 import server/backend { User }
 import ./account
 import ./areas
@@ -155,9 +154,29 @@ export query in_area(_user: User, db: State, area_id: Text) -> List<Treatment> {
   })
 }
 
-pub data SheetRow { painting: Text, area: Text, treatment: Treatment }
+// Gives the sign-offs that have been halted, revoked or replaced. Every open page keeps asking for
+// these, and takes the answer to confirm all the others.
+export query ended(_user: User, db: State) -> List<SignOffKey> {
+  claim succeeds and every key: SignOffKey {
+    result.has(key)
+      == (db.sign_offs.row(key) is not none
+        and not (key.1 == db.sign_offs.count_in(:under(key.0)) and is_approved(db, key.0)))
+  }
 
-pub SheetRow is fields.Fields
+  db.sign_offs.keys_in(:all).filter(key => has_ended(db, key))
+}
+
+fn has_ended(db: State, key: SignOffKey) -> Bool {
+  claim if db.sign_offs.row(key) is not none {
+    result == not (key.1 == db.sign_offs.count_in(:under(key.0)) and is_approved(db, key.0))
+  }
+
+  if key.1 != db.sign_offs.count_under(key.0) { return true }
+  signed = db.sign_offs.get(key) else panic("the key is a sign-off's")
+  standing(signed, evidence.reports(db, key.0, signed.method_id), true) is not :approved
+}
+
+pub data SheetRow { painting: Text, area: Text, treatment: Treatment }
 
 // Gives the latest treatment of each area that has had one.
 export query sheet(_user: User, db: State) -> List<SheetRow> {

@@ -192,7 +192,7 @@ test "the sheet's search finds a row by the words that it shows" with scenarios,
   })
 }
 
-fn areas_found(tab: BrowserTab, words: Str) -> List<Text> {
+pub fn areas_found(tab: BrowserTab, words: Str) -> List<Text> {
   tab.type("Search", words)
   wait(2s)
   tab.texts(css(".sheet a"))

@@ -1,27 +1,32 @@
 // The first screen, which has every painted area and how far it has come.
 import icons { Icon }
-import ../../src/overview { Painting, Progress, Stage }
+import ../../src/overview { Painting, Progress }
 import ../../src/trials { Trial }
 import ../../share/pigments { Pigment }
 import ./area_forms { NewAreaDialog }
 import ./ladder
 import ./layout { Shell }
 import ./swatch { Swatch }
-import ./treatment_views { Caution }
+import ./treatment_views { Caution, status_of }
 
-table stage_label(stage: Stage) -> Str {
-  :untested => "Not tested"
-  :testing  => "Being tested"
-  :ready    => "Ready to sign"
-  :approved => "Approved"
-  :halted   => "Halted"
+table ShownStage | label: Str      | tone: Literal {
+  untested       | "Not tested"    | "neutral"
+  testing        | "Being tested"  | "neutral"
+  ready          | "Ready to sign" | "primary"
+  approved       | "Approved"      | "success"
+  unconfirmed    | "Not confirmed" | "warning"
+  halted         | "Halted"        | "danger"
 }
 
-table stage_tone(stage: Stage) -> Literal {
-  :untested or :testing => "neutral"
-  :ready                => "primary"
-  :approved             => "success"
-  :halted               => "danger"
+fn stage_of(progress: Progress) -> ShownStage {
+  match progress.stage {
+    :untested => :untested
+    :testing => :testing
+    :ready => :ready
+    :approved if progress.treatment.map(it => status_of(it)) == :approved => :approved
+    :approved => :unconfirmed
+    :halted => :halted
+  }
 }
 
 view AreasScreen() at "/" in Shell {
@@ -60,10 +65,11 @@ view AreasScreen() at "/" in Shell {
 
 view Totals(everything: List<Progress>) {
   <dl class="stats totals">
-    for stage in Stage.all {
-      count = everything.count(progress => progress.stage == stage)
-      <div>
-        <dt>{stage_label(stage)}</dt>
+    for stage in ShownStage.all {
+      count = everything.count(progress => stage_of(progress) == stage)
+      if stage is :unconfirmed and count == 0 { continue }
+      <div class.unconfirmed={stage is :unconfirmed}>
+        <dt>{stage.label}</dt>
         <dd class.danger={stage is :halted and count > 0}>"{count}"</dd>
       </div>
     }
@@ -81,6 +87,7 @@ view PaintingSection(painting: Painting) {
 
 view AreaCard(progress: Progress) {
   live details = progress.area.details
+  live stage = stage_of(progress)
 
   <article class="card area-card" style.border-top-color={@details.pigment.color}>
     <header>
@@ -88,13 +95,16 @@ view AreaCard(progress: Progress) {
         <h3><a href="/areas/{progress.area.id}">{@details.name}</a></h3>
         <p>{@details.pigment.label}</p>
       </hgroup>
-      <span class="badge {stage_tone(progress.stage)}">{stage_label(progress.stage)}</span>
+      <span class="badge {@stage.tone}" class.unconfirmed={@stage is :unconfirmed}>
+        {@stage.label}
+      </span>
     </header>
     if progress.tried.is_empty() { <p class="muted">"No patches yet."</p> }
     for trial in progress.tried { <TrialLine trial={trial} pigment={@details.pigment}/> }
     if progress.treatment is some(latest) {
-      <footer class="treatment {latest.standing.name}">
-        <span class="standing">{treatment_views.standing_label(latest.standing)}</span>
+      status = status_of(latest)
+      <footer class="treatment {status.name}">
+        <span class="standing">{status.label}</span>
         <span>"{latest.method}, for {latest.minutes} min"</span>
         <Caution treatment={latest}/>
       </footer>

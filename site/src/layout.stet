@@ -9,6 +9,7 @@ import widgets/tooltips
 import ../../src/account { Me }
 import ../../src/areas { NamedArea }
 import ../../src/queue
+import ./confirmations { Confirmer }
 import ./sign_in { SignInAgain }
 import ./words
 
@@ -49,7 +50,8 @@ pub view Shell(children: view()) in Layout {
 
   task live { await Server.follow_changes() }
 
-  <div class="shell">
+  <Confirmer/>
+  <div class="shell" class.starting={not confirmations.has_started}>
     <header>
       <Brand/>
       <nav>

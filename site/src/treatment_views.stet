@@ -2,28 +2,50 @@
 import icons { Icon }
 import locale
 import ../../src/sign_offs
-import ../../src/treatments { Standing, Treatment }
+import ../../src/treatments { Treatment }
+import ./confirmations
 import ./retraction_views { ReasonDialog, RetractionNote }
 
-pub table standing_label(standing: Standing) -> Str {
-  :approved => "Approved"
-  :halted   => "Halted: do not use"
-  :lapsed   => "Needs signing again"
-  :revoked  => "Revoked"
-  :replaced => "Replaced"
+// What a screen says of a treatment. Show this, and never its `standing`, which may be out of date.
+// Unless it's readable, its method and minutes are crossed out, and its instructions are hidden.
+pub table Status | label: Str            | is_readable: Bool {
+  approved       | "Approved"            | true
+  unconfirmed    | "Not confirmed"       | true
+  halted         | "Halted: do not use"  | false
+  lapsed         | "Needs signing again" | false
+  revoked        | "Revoked"             | false
+  replaced       | "Replaced"            | false
+}
+
+pub fn status_of(treatment: Treatment) -> Status {
+  match treatment.standing {
+    :approved => if confirmations.is_confirmed(treatment) { :approved } else { :unconfirmed }
+    :halted => :halted
+    :lapsed => :lapsed
+    :revoked => :revoked
+    :replaced => :replaced
+  }
+}
+
+table icon_for(status: Status) -> icons.Drawing {
+  :approved    => icons.badge_check
+  :unconfirmed => icons.cloud_off
+  else         => icons.octagon_x
 }
 
 pub view TreatmentCard(treatment: Treatment, may_revoke: Bool) {
-  live is_approved = treatment.standing is :approved
+  live status = status_of(treatment)
 
-  <article class="card treatment {treatment.standing.name}">
+  <article class="card treatment {@status.name}">
     <p class="standing">
-      <Icon name={if @is_approved { icons.badge_check } else { icons.octagon_x }}/>
-      {standing_label(treatment.standing)}
+      <Icon name={icon_for(@status)}/>
+      {@status.label}
     </p>
-    <h2>"{treatment.method}, for {treatment.minutes} min"</h2>
+    <h2 class.crossed-out={not @status.is_readable}>
+      "{treatment.method}, for {treatment.minutes} min"
+    </h2>
     <Caution treatment={treatment}/>
-    if @is_approved and not treatment.instructions.is_blank() {
+    if @status.is_readable and not treatment.instructions.is_blank() {
       <p class="typed">{treatment.instructions}</p>
     }
     <footer class="row">
@@ -55,6 +77,7 @@ pub view Caution(treatment: Treatment) {
   if treatment.revocation is some(revocation) {
     <RetractionNote done="Revoked" retraction={revocation}/>
   }
+  if status_of(treatment) is :unconfirmed { <LastConfirmed treatment={treatment}/> }
   match treatment.standing {
     :halted => <p class="caution">"Harm has been reported at this duration or a shorter one."</p>
     :lapsed => <p class="caution">
@@ -69,6 +92,19 @@ pub view Caution(treatment: Treatment) {
     </p>
     else => {}
   }
+}
+
+view LastConfirmed(treatment: Treatment) {
+  live at = confirmations.last_confirmed(treatment)
+
+  <p class="caution">
+    "This was approved at "
+    <time>
+      {locale.moment_time(@at)}
+      if locale.local_date(@at) != confirmations.today { " on {locale.moment_date(@at)}" }
+    </time>
+    ". Harm may have been reported since."
+  </p>
 }
 
 fn signature(treatment: Treatment) -> Text {
@@ -87,7 +123,7 @@ pub view EarlierTreatments(earlier: List<Treatment>) {
             <small>{signature(treatment)}</small>
             <Caution treatment={treatment}/>
           </div>
-          <span class="badge">{standing_label(treatment.standing)}</span>
+          <span class="badge">{status_of(treatment).label}</span>
         </li>
       }
     </ul>
