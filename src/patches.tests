@@ -1,9 +1,10 @@
 import tasks
-import test_tabs { css }
-import server/scenarios { kill, move_clock, start }
-import ./lab { new_patch, open_lab }
+import test_tabs { BrowserTab, css }
+import server/scenarios { kill, move_clock, start, wait }
+import ./lab { Lab, new_patch, open_lab }
 import ./main { play }
 import ./methods { NamedMethod, method_named }
+import ./records { MethodDetails }
 import ./trials
 
 test "each area numbers its own patches, even when they come at once" with scenarios {
@@ -122,5 +123,51 @@ test "striking out a patch drops its ratings, but never its harm" with scenarios
 
     lab.report(lab.carla, 1)
     expect lab.rosa.send(Server.trials.in_area(lab.mantle))[0].ruled_out_from == 5
+  })
+}
+
+// ## A method that's changed while a patch is being recorded
+
+const in_water = MethodDetails { name: "Agar", recipe: "3% in water" }
+const with_edta = MethodDetails { name: "Agar", recipe: "5% with EDTA" }
+
+fn change(lab: Lab, method_id: Str, was: MethodDetails, now: MethodDetails) {
+  _ = lab.anna.send(Server.methods.update(method_id, calls.Edit.of(was, now)))
+}
+
+// Rosa has chosen the agar, which is in water, and has yet to save.
+fn begin_patch(lab: Lab) -> BrowserTab {
+  change(lab, lab.agar, method_named("Agar"), in_water)
+  tab = lab.rosa.open_tab("/areas/{lab.mantle}")
+  tab.click("Record a patch")
+  tab.type("Method", "Agar")
+  tab.type("Minutes", "10")
+  tab.type("Where it is, and anything unusual", "By the hem")
+  tab
+}
+
+fn saved_patches(lab: Lab) -> List<(Int, Text, Int, Text)> {
+  lab.rosa.send(Server.patches.in_area(lab.mantle))
+    .map(it => (it.number, it.method, it.minutes, it.note))
+}
+
+test "a patch is refused if its recipe has changed, and can then be saved under the new one"
+    with scenarios, test_tabs {
+  play(() => {
+    lab = open_lab()
+    tab = begin_patch(lab)
+    at_first = tab.texts(css("dialog .recipe p"))
+    change(lab, lab.agar, in_water, with_edta)
+    wait(2s)
+    tab.click("Save patch")
+    expect saved_patches(lab) == []
+    expect tab.has_text(css("dialog"), "Not saved: this method has been changed")
+    expect at_first == ["3% in water"] and tab.texts(css("dialog .recipe p")) == ["5% with EDTA"]
+    expect tab.value("Minutes") == "10"
+      and tab.value("Where it is, and anything unusual") == "By the hem"
+
+    wait(1s)
+    tab.click("Save patch")
+    expect saved_patches(lab) == [(1, "Agar", 10, "By the hem")]
   })
 }
