@@ -34,6 +34,8 @@ main > section { border-top: 1px solid var(--border) }
 .who small { color: var(--muted-foreground); font-weight: 400 }
 @media (width < 64rem) { .who .wide-only { display: none } }
 .form-dialog { width: 32rem }
+.recipe { padding: 0.5rem 0.75rem; border-radius: var(--radius); background: var(--muted); overflow-wrap: anywhere }
+.recipe p { margin: 0 }
 
 /* ## Parts of several screens */
 

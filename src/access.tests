@@ -3,7 +3,7 @@ import server/scenarios { anonymous }
 import server/two_worlds
 import ./account { joined, signed_in }
 import ./areas { area_named }
-import ./lab { new_patch }
+import ./lab { new_patch, seen_as }
 import ./main { play }
 import ./methods { method_named }
 import ./photos { picture }
@@ -88,12 +88,12 @@ fn set_up_users(name: Str) -> Customer {
   late_id = id_of(head, "late-{name}")
   area = restorer.send(Server.areas.add(area_named("{name}")))
   method = restorer.send(Server.methods.add(method_named("{name}")))
-  number = restorer.send(Server.patches.record(area, new_patch(method, 10)))
+  number = restorer.send(Server.patches.record(area, seen_as("{name}"), new_patch(method, 10)))
   conservator.send(Server.ratings.rate(area, number, :clean_enough))
   for _ in 0..2 { conservator.send(Server.photos.add(area, number, picture())) }
   photo = copy conservator.send(Server.photos.of_patch(area, number))[0]
   conservator.send(Server.photos.remove(area, number, photo.id))
-  harmed = restorer.send(Server.patches.record(area, new_patch(method, 20)))
+  harmed = restorer.send(Server.patches.record(area, seen_as("{name}"), new_patch(method, 20)))
   for _ in 0..2 {
     conservator.send(Server.reports.add(area, harmed, :salts, ""))
   }

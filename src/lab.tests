@@ -1,4 +1,5 @@
 // A small lab for the scenes to work in.
+import calls { Seen }
 import time
 import server/scenarios { TestClient }
 import ../share/cleanliness { Cleanliness }
@@ -8,7 +9,7 @@ import ./methods { method_named }
 import ./patches { NewPatch }
 import ./people { invited }
 import ./reports
-import ./records { Minutes }
+import ./records { MethodDetails, Minutes, Name }
 import ./ratings
 
 // Rosa is a restorer, and Anna, Bruno and Carla are conservators. The rest are ids.
@@ -43,9 +44,12 @@ pub fn new_patch(method_id: Str, minutes: Minutes, day: Str = "2027-02-26") -> N
   NewPatch { method_id, minutes, applied_on: time.Date.parse(day) else panic("a date"), note: "" }
 }
 
+pub fn seen_as(name: Name) -> Seen<MethodDetails> { Seen.of(method_named(name)) }
+
 // Rosa records a patch, which is of agar on the mantle unless it says otherwise.
 pub fn Lab.patch(self, minutes: Minutes, area: Str? = none, method: Str? = none) -> Int {
-  @rosa.send(Server.patches.record(area else @mantle, new_patch(method else @agar, minutes)))
+  seen = seen_as(if method == @resin { "Resin" } else { "Agar" })
+  @rosa.send(Server.patches.record(area else @mantle, seen, new_patch(method else @agar, minutes)))
 }
 
 // Anna gives the first of these ratings, Bruno the second and Carla the third.

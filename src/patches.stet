@@ -1,5 +1,5 @@
 // Test patches, each of which is one method tried on one area for a number of minutes.
-import calls
+import calls { Seen }
 import fields
 import time
 import tzdata
@@ -9,7 +9,7 @@ import ./access
 import ./account
 import ./areas
 import ./methods
-import ./records { Minutes, Note, Patch, PatchKey, Reason, Retraction }
+import ./records { MethodDetails, Minutes, Note, Patch, PatchKey, Reason, Retraction }
 import ./retractions { ShownRetraction }
 import ./state { State }
 
@@ -71,8 +71,24 @@ export query in_area(_user: User, db: State, area_id: Text) -> List<ShownPatch> 
   db.patches.all().under(area_id).map(row => shown(db, row.key(), row.value()))
 }
 
-// Returns the patch's number.
-export mutation record(edit db: State, edit tx: Tx, area_id: Text, patch: NewPatch) -> Int {
+// `seen` is the method's name and recipe, as its recorder was shown them. Returns the patch's
+// number.
+export mutation record(
+  edit db: State,
+  edit tx: Tx,
+  area_id: Text,
+  seen: Seen<MethodDetails>,
+  patch: NewPatch,
+) -> Int {
+  // The only patch that's saved is under that name and recipe. `State.rules` then keeps them.
+  claim if succeeds {
+    db.patches.differs_only_at(old db.patches, (area_id, result))
+      and db.patches.row((area_id, result)) is some(saved)
+      and db.methods.row(saved.method_id) is some(method)
+      and method.details.name == seen.value.name
+      and method.details.recipe == seen.value.recipe
+  }
+
   _ = areas.find(db, area_id)
   _ = methods.find(db, patch.method_id)
   if patch.applied_on > day_in_the_lab(tx.now) {

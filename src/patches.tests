@@ -1,10 +1,11 @@
 import tasks
 import test_tabs { BrowserTab, css }
 import server/scenarios { kill, move_clock, start, wait }
-import ./lab { Lab, new_patch, open_lab }
+import ./lab { Lab, new_patch, open_lab, seen_as }
 import ./main { play }
 import ./methods { NamedMethod, method_named }
 import ./records { MethodDetails }
+import ./review
 import ./trials
 
 test "each area numbers its own patches, even when they come at once" with scenarios {
@@ -19,10 +20,14 @@ test "a patch is recorded once, even if it's sent again after a restart" with sc
   play(() => {
     lab = open_lab()
     same_call = lab.rosa.with_header("idempotency-key", "k1")
-    expect same_call.send(Server.patches.record(lab.mantle, new_patch(lab.agar, 5))) == 1
+    expect same_call.send(
+      Server.patches.record(lab.mantle, seen_as("Agar"), new_patch(lab.agar, 5))
+    ) == 1
     kill()
     start([])
-    expect same_call.send(Server.patches.record(lab.mantle, new_patch(lab.agar, 5))) == 1
+    expect same_call.send(
+      Server.patches.record(lab.mantle, seen_as("Agar"), new_patch(lab.agar, 5))
+    ) == 1
     expect lab.rosa.send(Server.patches.in_area(lab.mantle)).size == 1
   })
 }
@@ -30,7 +35,8 @@ test "a patch is recorded once, even if it's sent again after a restart" with sc
 test "a patch can't be dated after today, by the calendar in Italy" with scenarios {
   play(() => {
     lab = open_lab()
-    recording = Server.patches.record(lab.mantle, new_patch(lab.agar, 5, "2027-03-02"))
+    recording =
+      Server.patches.record(lab.mantle, seen_as("Agar"), new_patch(lab.agar, 5, "2027-03-02"))
     move_clock(13h + 30m)  // 23:30 in Rome
     expect lab.rosa.send(recording) fails e and e.message == "That day hasn't come yet."
     move_clock(1h)  // It's still March 1 in UTC.
@@ -170,4 +176,49 @@ test "a patch is refused if its recipe has changed, and can then be saved under 
     tab.click("Save patch")
     expect saved_patches(lab) == [(1, "Agar", 10, "By the hem")]
   })
+}
+
+type MethodChange = recipe | name | spelling | twice | other_method
+
+test "however a method is changed, a patch is only saved under what its dialog has shown"
+    with scenarios, test_tabs {
+  set_time_limit(2m)
+  play(() => {
+    lab = open_lab()
+    tab = begin_patch(lab)
+    is_cut_off = each(false, true)
+    if is_cut_off { tab.set_network(:offline) }
+    edits: List<MethodDetails> = match each(MethodChange.all) {
+      :recipe => [with_edta]
+      :name => [MethodDetails { ..in_water, name: "Gellan" }]
+      :spelling => [MethodDetails { ..in_water, name: "agar" }]
+      :twice => [with_edta, MethodDetails { name: "Gellan", recipe: "2%" }]
+      :other_method => {
+        change(lab, lab.resin, method_named("Resin"), method_named("Paste"))
+        []
+      }
+    }
+
+    // Each edit comes just before a press, and so refuses it.
+    var current = in_water
+    for edited in edits {
+      change(lab, lab.agar, current, edited)
+      current = edited
+      save_patch(tab)
+      expect saved_patches(lab) == []
+      expect tab.texts(css("dialog .recipe > *")) == [current.name, current.recipe]
+      if is_cut_off { tab.set_network(:offline) }
+    }
+
+    save_patch(tab)
+    expect saved_patches(lab) == [(1, current.name, 10, "By the hem")]
+    expect lab.rosa.send(Server.review.dossier(lab.mantle, lab.agar)).recipe == current.recipe
+  })
+}
+
+fn save_patch(tab: BrowserTab) {
+  wait(2s)
+  tab.click("Save patch")
+  tab.set_network(:ok)
+  wait(10s)
 }

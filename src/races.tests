@@ -3,7 +3,7 @@ import tasks
 import server/scenarios { TestClient }
 import ./account { signed_in }
 import ./areas { area_named }
-import ./lab { new_patch }
+import ./lab { new_patch, seen_as }
 import ./main { play }
 import ./methods { method_named }
 import ./patches
@@ -17,7 +17,7 @@ import ./treatments
 fn one_clean_patch(head: TestClient) -> (Text, Text) {
   area = head.send(Server.areas.add(area_named("Mantle")))
   method = head.send(Server.methods.add(method_named("Agar")))
-  _ = head.send(Server.patches.record(area, new_patch(method, 10)))
+  _ = head.send(Server.patches.record(area, seen_as("Agar"), new_patch(method, 10)))
   head.send(Server.ratings.rate(area, 1, :clean_enough))
   (area, method)
 }

@@ -3,7 +3,7 @@
 import http.client, json, os, subprocess, time, uuid
 
 AREAS, METHODS, DURATIONS = 100, 3, [2, 5, 10, 20, 30]
-LARGEST_PHOTO = 20_000_000
+LARGEST_PHOTO, LONGEST_RECIPE = 20_000_000, 2_000
 headers = {}
 
 
@@ -40,22 +40,23 @@ def wait_for_server():
 def add_signed_area(name, methods):
     """Every method cleans from 10 minutes, and harms at 20."""
     area = call("areas/add", details=dict(painting="Cycle", name=name, pigment="azurite", notes=""))
-    for method in methods:
+    for method, details in methods.items():
         for minutes in DURATIONS:
             patch = dict(method_id=method, minutes=minutes, applied_on="2020-01-01", note="")
-            number = call("patches/record", area_id=area, patch=patch)
+            number = call("patches/record", area_id=area, seen=details, patch=patch)
             level = "clean_enough" if minutes >= 10 else "unchanged"
             call("ratings/rate", area_id=area, number=number, cleanliness=level)
             if minutes == 20:
                 call("reports/add", area_id=area, number=number, harm="salts", description="")
-    basis = call("review/dossier", area_id=area, method_id=methods[0])["basis"]
-    call("sign_offs/sign", area_id=area, method_id=methods[0], opened=basis, instructions="")
+    basis = call("review/dossier", area_id=area, method_id=method)["basis"]
+    call("sign_offs/sign", area_id=area, method_id=method, opened=basis, instructions="")
     return area
 
 
 def check_lab():
     call("account/sign_in", email="head@example.com", password="a-long-password")
-    methods = [call("methods/add", details=dict(name=f"Method {n}", recipe="")) for n in range(METHODS)]
+    recipes = [dict(name=f"Method {n}", recipe="é" * LONGEST_RECIPE) for n in range(METHODS)]
+    methods = {call("methods/add", details=details): details for details in recipes}
     areas = [add_signed_area(f"Area {n}", methods) for n in range(AREAS)]
 
     start = time.monotonic()
@@ -63,6 +64,10 @@ def check_lab():
     print(f"The first screen's {AREAS} areas took {time.monotonic() - start:.3f} s.")
     assert [area["stage"] for area in painting["areas"]] == ["approved"] * AREAS
     assert {trial["finding"] for area in painting["areas"] for trial in area["tried"]} == {10}
+
+    start = time.monotonic()
+    assert call("treatments/ended") == []
+    print(f"Confirming their treatments took {time.monotonic() - start:.3f} s.")
     return areas[0]
 
 

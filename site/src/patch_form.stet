@@ -1,35 +1,51 @@
 // The dialog in which a restorer records a patch.
+import calls { Seen }
 import locale
 import widgets/toasts
 import ../../share/italy
-import ../../src/methods { ListedMethod }
-import ../../src/patches
+import ../../src/methods { ListedMethod, NamedMethod }
+import ../../src/patches { NewPatch }
 import ../../src/trials { Trial }
 import ./layout { Field, FormButtons, FormDialog }
 
 pub view NewPatchDialog(area_id: Text, choices: List<ListedMethod>, begun: List<Trial>, on.close) {
   var today = locale.local_date(Clock.now(), italy.time_zone)
-  var chosen = ""
-  live limit = begun.first_where(trial => trial.method_id == @chosen)?.ruled_out_from
+
+  // This is what's shown and what's sent, so it doesn't follow other people's changes.
+  var chosen: NamedMethod? = none
+  live limit = begun.first_where(trial => trial.method_id == @chosen?.id)?.ruled_out_from
+
+  fn choose(listed: [ListedMethod], id: Str) {
+    @chosen = listed.first_where(it => it.method.id == id)?.method
+  }
+
+  fn save(patch: NewPatch) {
+    method = @chosen else fail calls.invalid("Choose a method.", field: "method_id")
+    number = await Server.patches.record(area_id, Seen.of(method.details), patch)
+    toasts.show("Recorded as patch {number}. Label it so on the wall.", kind: :success)
+    await on.close()
+  }
 
   <FormDialog heading="Record a patch" on.close={on.close()}>
     // allow(unchecked-edit): It only adds a patch, and suggests today's date.
-    <form
-      on.submit={
-        number = await Server.patches.record(area_id, form)
-        toasts.show("Recorded as patch {number}. Label it so on the wall.", kind: :success)
-        await on.close()
-      }
-    >
+    <form on.submit={await save(form)}>
       <label>
         "Method"
-        <select name="method_id" required on.input={@chosen = value}>
+        <select name="method_id" required on.input={choose(choices, value)}>
           <option value="">"Choose one"</option>
           for choice in choices key choice.method.id {
             <option value={choice.method.id}>{choice.method.details.name}</option>
           }
         </select>
       </label>
+      if @chosen is some(method) {
+        <div class="recipe" role="status">
+          <strong>{method.details.name}</strong>
+          <p class="typed">
+            if method.details.recipe.is_blank() { "No recipe has been written down." } else { {method.details.recipe} }
+          </p>
+        </div>
+      }
       if choices.is_empty() {
         <p class="alert">
           <span>"The lab has no methods yet. " <a href="/methods">"Add one first."</a></span>
