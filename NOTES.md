@@ -4,7 +4,7 @@
 The brief leaves these open. Each has the answer that the app gives today.
 
 - **Should the ladder lose its green too, on a screen that's out of touch?** Only the treatment does. The step that's marked "Gentlest that works" is a finding and not an approval, so it stays as the screen last had it.
-- **Should a patch be refused if its method was edited while it was being recorded?** It isn't. A method's first patch is saved under the recipe as it then stands, which can never be changed afterwards.
+- **Should a patch be refused if its area was renamed while it was being recorded?** It isn't. An untested area's name can be corrected until its first patch is saved, and only the method is compared with what the restorer saw.
 - **Should a photograph stay once harm has been reported on its patch?** Whoever added it can still remove it, and no record is kept.
 
 ## Rules that always hold
@@ -40,6 +40,7 @@ The brief leaves these open. Each has the answer that the app gives today.
 
 ### The record
 - An area's patches and sign-offs, and the reports for an area and a method, are each numbered 1, 2, 3 in order of arrival.
+- A patch is saved only under the method's name and recipe that its recorder was shown.
 - A patch's area, method and minutes never change, and a patch is never deleted.
 - A patch that was recorded wrongly is struck out: by a head conservator, or by whoever recorded it if nobody has rated it. Its ratings stop counting, but harm that's reported on it always counts.
 - Only whoever added a photograph can remove it.
@@ -48,6 +49,7 @@ The brief leaves these open. Each has the answer that the app gives today.
 ## Other rules
 - A patch is rated Unchanged, Partly clean, Clean enough or Fully clean. The last two count as clean enough.
 - Minutes are whole, from 1 to a week's worth. A patch can be dated in the past, but not after today in Italy.
+- The dialog for a patch shows the method's name and recipe as they were when it was chosen. If either has changed since, saving is refused, what was typed stays, and the dialog shows what the method now says. The restorer can then save again, or choose another.
 - A patch can be recorded at a duration that's ruled out, with a warning, since it's evidence either way.
 - A conservator may rate a patch that they recorded. Colleagues' ratings are folded away on a patch's screen until they've given theirs, but aren't secret.
 - An author who has been demoted can still withdraw their report, but can no longer change their ratings.

@@ -90,7 +90,11 @@ export mutation record(
   }
 
   _ = areas.find(db, area_id)
-  _ = methods.find(db, patch.method_id)
+  seen.check_unchanged(
+    methods.find(db, patch.method_id).details,
+    "Not saved: this method has been changed since you chose it. Read what it now says, and save again or choose another.",
+  )
+
   if patch.applied_on > day_in_the_lab(tx.now) {
     fail calls.invalid("That day hasn't come yet.", field: "applied_on")
   }

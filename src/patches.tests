@@ -222,3 +222,16 @@ fn save_patch(tab: BrowserTab) {
   tab.set_network(:ok)
   wait(10s)
 }
+
+test "after a refusal, the restorer can choose another method" with scenarios, test_tabs {
+  play(() => {
+    lab = open_lab()
+    tab = begin_patch(lab)
+    change(lab, lab.agar, in_water, with_edta)
+    save_patch(tab)
+    tab.type("Method", "Resin")
+    expect tab.texts(css("dialog .recipe > *")) == ["Resin", "No recipe has been written down."]
+    save_patch(tab)
+    expect saved_patches(lab) == [(1, "Resin", 10, "By the hem")]
+  })
+}

@@ -1,4 +1,5 @@
 // Several calls at once, in a lab that's as small as it can be, so that many orders are tried.
+import calls
 import tasks
 import server/scenarios { TestClient }
 import ./account { signed_in }
@@ -58,6 +59,24 @@ test "a sign-off that races a strike-out is refused, or keeps the tally that it 
       signed = head.send(Server.treatments.in_area(area))
       expect signed.map(it => (it.tally.clean_enough, it.finding))
         == if is_refused { [] } else { [(1, none)] }
+    })
+  })
+}
+
+test "of a method's edit and its first patch, only the earlier is saved" with scenarios {
+  play(() => {
+    head = signed_in("head")
+    area = head.send(Server.areas.add(area_named("Mantle")))
+    method = head.send(Server.methods.add(method_named("Agar")))
+    editing =
+      Server.methods.update(method, calls.Edit.of(method_named("Agar"), method_named("Gel")))
+    recording = Server.patches.record(area, seen_as("Agar"), new_patch(method, 10))
+    simulate(only: [], () => {
+      (is_edit_refused, is_patch_refused) =
+        tasks.all(() => head.send(editing) fails _, () => head.send(recording) fails _)
+      expect is_edit_refused != is_patch_refused
+      expect head.send(Server.patches.in_area(area)).map(it => it.method)
+        == if is_patch_refused { [] } else { ["Agar"] }
     })
   })
 }

@@ -21,7 +21,11 @@ pub view NewPatchDialog(area_id: Text, choices: List<ListedMethod>, begun: List<
 
   fn save(patch: NewPatch) {
     method = @chosen else fail calls.invalid("Choose a method.", field: "method_id")
-    number = await Server.patches.record(area_id, Seen.of(method.details), patch)
+    number = await Server.patches.record(area_id, Seen.of(method.details), patch) catch e {
+      if e.code == "changed_elsewhere" { choose(await Server.methods.list(), method.id) }
+      fail e
+    }
+
     toasts.show("Recorded as patch {number}. Label it so on the wall.", kind: :success)
     await on.close()
   }
@@ -41,9 +45,11 @@ pub view NewPatchDialog(area_id: Text, choices: List<ListedMethod>, begun: List<
       if @chosen is some(method) {
         <div class="recipe" role="status">
           <strong>{method.details.name}</strong>
-          <p class="typed">
-            if method.details.recipe.is_blank() { "No recipe has been written down." } else { {method.details.recipe} }
-          </p>
+          if method.details.recipe.is_blank() {
+            <p class="muted">"No recipe has been written down."</p>
+          } else {
+            <p class="typed">{method.details.recipe}</p>
+          }
         </div>
       }
       if choices.is_empty() {
