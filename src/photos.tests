@@ -1,7 +1,7 @@
 import codec
 import test_tabs { css }
 import server/scenarios { anonymous, becomes_true }
-import ./lab { open_lab }
+import ./lab { Lab, open_lab }
 import ./main { play }
 
 pub fn picture() -> PhotoUpload {
@@ -48,5 +48,43 @@ test "a restorer adds a photograph, opens it and removes it" with scenarios, tes
     tab.click("Remove photograph")
     tab.click("Remove")
     expect tab.count(css(".thumbnails img, .viewer")) == 0
+  })
+}
+
+// ## Photographs of harm
+
+const refusal = "A report of harm stands on this patch, so its photographs can't be removed."
+
+// Rosa photographs the patch, and this gives the photograph's id.
+fn photograph(lab: Lab, number: Int) -> Text {
+  lab.rosa.send(Server.photos.add(lab.mantle, number, picture()))
+  copy lab.rosa.send(Server.photos.of_patch(lab.mantle, number))[0].id
+}
+
+fn photo_count(lab: Lab, number: Int) -> Int {
+  lab.head.send(Server.photos.of_patch(lab.mantle, number)).size
+}
+
+test "a patch keeps its photographs until every report on it is withdrawn" with scenarios {
+  play(() => {
+    lab = open_lab()
+    (harmed, other) = (lab.patch(5), lab.patch(10))
+    removing = Server.photos.remove(lab.mantle, harmed, photograph(lab, harmed))
+    other_photo = photograph(lab, other)
+    lab.report(lab.anna, harmed)
+    lab.report(lab.bruno, harmed)
+    if each(false, true) {
+      lab.head.send(Server.patches.strike_out(lab.mantle, harmed, "Spoiled"))
+    }
+
+    lab.rosa.send(Server.photos.remove(lab.mantle, other, other_photo))
+    expect lab.rosa.send(removing) fails e and e.message == refusal
+    lab.withdraw(lab.anna, 1)
+    expect lab.rosa.send(removing) fails e and e.message == refusal
+    lab.withdraw(lab.bruno, 2)
+    expect lab.head.send(removing) fails e and e.kind is :forbidden
+    expect photo_count(lab, harmed) == 1 and photo_count(lab, other) == 0
+    lab.rosa.send(removing)
+    expect photo_count(lab, harmed) == 0
   })
 }
