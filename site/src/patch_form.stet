@@ -21,6 +21,8 @@ pub view NewPatchDialog(area_id: Text, choices: List<ListedMethod>, begun: List<
 
   fn save(patch: NewPatch) {
     method = @chosen else fail calls.invalid("Choose a method.", field: "method_id")
+
+    // allow(unchecked-edit): No refresh changes `chosen`.
     number = await Server.patches.record(area_id, Seen.of(method.details), patch) catch e {
       if e.code == "changed_elsewhere" { choose(await Server.methods.list(), method.id) }
       fail e
