@@ -9,6 +9,7 @@ import ./lab { Lab, open_lab }
 import ./main { play }
 import ./overview { Stage }
 import ./patches
+import ./photos { picture }
 import ./ratings
 import ./records { Minutes }
 import ./reports
@@ -30,9 +31,17 @@ data ModelPatch {
   minutes: Int,
   is_clean_to: Map<Person, Bool> = Map(),
   is_struck_out: Bool = false,
+  photos: List<(Text, Person)> = [],  // Each one's id, and who added it.
 }
 
-data ModelReport { pair: Pair, number: Int, minutes: Int, author: Person, stands: Bool = true }
+data ModelReport {
+  pair: Pair,
+  number: Int,
+  patch: Int,
+  minutes: Int,
+  author: Person,
+  stands: Bool = true,
+}
 
 data ModelTreatment {
   pair: Pair,
@@ -208,7 +217,7 @@ fn Model.report(edit self, lab: Lab, author: Person, at: Int) {
   if not is_allowed { return }
 
   earlier = @reports.count(it => it.pair == pair)
-  @reports.push(ModelReport { pair, number: earlier + 1, minutes, author })
+  @reports.push(ModelReport { pair, number: earlier + 1, patch: number, minutes, author })
   if edit @screen is some(screen) and screen.pair == pair { screen.has_missed_something = true }
   if edit @treatments.get(pair.area) is some(it) and it.pair == pair and minutes <= it.minutes {
     it.was_halted = true
@@ -221,6 +230,29 @@ fn Model.withdraw(edit self, lab: Lab, person: Person, at: Int) {
   is_allowed = person == report.author and report.stands
   expect is_accepted(() => client(lab, person).send(call)) == is_allowed
   if is_allowed { report.stands = false }
+}
+
+fn Model.photograph(edit self, lab: Lab, person: Person, at: Int) {
+  edit patch = @patches[at]
+  client(lab, person).send(Server.photos.add(patch.pair.area, patch.number, picture()))
+  ids = lab.rosa.send(Server.photos.of_patch(patch.pair.area, patch.number)).map(it => it.id)
+  expect ids[..ids.size - 1] == patch.photos.map(it => it.0)
+  patch.photos.push((ids[ids.size - 1], person))
+}
+
+// Everyone tries to remove the patch's oldest photograph, and whoever added it tries last.
+fn Model.remove_photo(edit self, lab: Lab, at: Int) {
+  ModelPatch { pair, number, photos: taken, .. } = copy @patches[at]
+  (id, owner) = taken.first() else return
+  is_kept = @reports.any(it => it.pair == pair and it.patch == number and it.stands)
+  for person in Person.all.sorted_by(it => it == owner) {
+    is_allowed = person == owner and not is_kept
+    asker = client(lab, person)
+    expect asker.send(Server.photos.of_patch(pair.area, number))[0].may_remove == is_allowed
+    expect is_accepted(() => asker.send(Server.photos.remove(pair.area, number, id))) == is_allowed
+  }
+
+  if not is_kept { _ = @patches[at].photos.remove(0) }
 }
 
 fn Model.open(edit self, lab: Lab, at: Int) {
@@ -266,11 +298,11 @@ test "the server agrees with a plain model of the lab" (seed: u32) with scenario
     pairs = List.filled(3, Pair { area: lab.mantle, method: lab.agar })
       + [Pair { area: lab.mantle, method: lab.resin }, Pair { area: lab.sky, method: lab.agar }]
 
-    for step in 0..100 {
+    for step in 0..120 {
       (pair, person) = (pairs[rng.below(pairs.size)], Person.all[rng.below(4)])
       patch = rng.below(max(model.patches.size, 1))
       report = model.reports.find_last_where(it => it.stands)
-      match if step < 4 { 0 } else { rng.below(32) } {
+      match if step < 4 { 0 } else { rng.below(38) } {
         0..=1 => model.record(lab, pair, durations[rng.below(3)])
         2..=7 => model.rate(lab, person, patch, Cleanliness.all[2 + rng.below(2)])
         8..=9 => model.rate(lab, person, patch, Cleanliness.all[rng.below(2)])
@@ -285,6 +317,8 @@ test "the server agrees with a plain model of the lab" (seed: u32) with scenario
         24..=28 => model.sign(lab, :head)
         29 => model.sign(lab, person)
         30 => model.revoke(lab, person, pair.area)
+        31..=33 => model.photograph(lab, person, patch)
+        34..=36 => model.remove_photo(lab, patch)
         else => {
           kill()
           start([])

@@ -6,7 +6,7 @@ import ./access { Caller }
 import ./account
 import ./evidence
 import ./patches
-import ./records { Note, Reason, Report, Retraction }
+import ./records { Note, Reason, Report, ReportKey, Retraction }
 import ./retractions { ShownRetraction }
 import ./roles { Role }
 import ./state { State }
@@ -60,6 +60,21 @@ pub fn shown(db: State, caller: Caller, area_id: Str, method_id: Str) -> List<Sh
       may_withdraw: report.stands() and caller.may_withdraw(report),
     }
   })
+}
+
+pub fn any_stands_on(db: State, area_id: Str, patch: Int) -> Bool {
+  // A rule and the mutation that it judges both go by this.
+  claim result == any key: ReportKey {
+    key.0 == area_id
+      and db.reports.row(key) is some(report)
+      and report.patch == patch
+      and report.withdrawal is none
+  }
+
+  db.reports.all()
+    .under(area_id)
+    .to_list()
+    .any(((_, report)) => report.patch == patch and report.stands())
 }
 
 export query of_patch(user: User, db: State, area_id: Text, number: Int) -> List<ShownReport> {

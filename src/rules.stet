@@ -3,6 +3,7 @@
 import ./account
 import ./evidence
 import ./records { Patch, PatchKey, Report, SignOff }
+import ./reports
 import ./roles { Role }
 import ./state { State }
 
@@ -210,4 +211,11 @@ pub fn sign_offs_are_only_revoked(before: State, after: State, user_id: Str, ran
 pub fn photos_are_own(before: State, after: State, user_id: Str) -> Bool {
   after.photos.all_old_rows(before.photos, photo => photo.added_by == user_id)
     and after.photos.all_new_values(before.photos, photo => photo.added_by, id => id == user_id)
+}
+
+// A photograph that's replaced is lost too.
+pub fn photos_of_harm_are_kept(before: State, after: State) -> Bool {
+  after.photos.all_changes(before.photos, (key, old_photo, _) => {
+    old_photo is none or not reports.any_stands_on(before, key.0, key.1)
+  })
 }

@@ -177,6 +177,12 @@ pub State is saved_state.Stored {
       rules.photos_are_own(before, after, tx.user_id),
     )
     proved require own_photos
+
+    kept_photos = tx.keeps_rule(
+      "no photograph is removed from a patch while a report on it stands",
+      rules.photos_of_harm_are_kept(before, after),
+    )
+    proved require kept_photos
   }
 
   // A release tests these on all the rows that it's given, and doesn't start if one is false.

@@ -288,3 +288,19 @@ test "a photograph is added in one's own name, and nobody else can remove it" {
   expect broken_by("head", db => db.photos.remove(("mantle", 1, "a"))).contains(rule)
   expect broken_by("head", db => db.photos.put(("mantle", 1, "b"), photo_by("rosa"))).contains(rule)
 }
+
+test "a patch's photographs can't be removed or replaced while a report on it stands" {
+  rule = "while a report on it stands"
+  key: PhotoKey = ("mantle", 2, "b")
+  expect broken_by("rosa", db => db.photos.put(key, photo_by("rosa"))) == ""
+
+  var db = starting_state()
+  db.photos.put(key, photo_by("rosa"))
+  later = Photo { ..photo_by("rosa"), at: Moment.epoch() + 1h }
+  expect broken_from(db, "rosa", it => it.photos.remove(key)).contains(rule)
+  expect broken_from(db, "rosa", it => it.photos.put(key, later)).contains(rule)
+
+  withdrawn = Report { ..report_by("anna"), withdrawal: retraction_by("anna") }
+  db.reports.put(("mantle", "agar", 1), withdrawn)
+  expect broken_from(db, "rosa", it => it.photos.remove(key)) == ""
+}
