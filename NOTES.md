@@ -5,7 +5,6 @@ The brief leaves these open. Each has the answer that the app gives today.
 
 - **Should the ladder lose its green too, on a screen that's out of touch?** Only the treatment does. The step that's marked "Gentlest that works" is a finding and not an approval, so it stays as the screen last had it.
 - **Should a patch be refused if its area was renamed while it was being recorded?** It isn't. An untested area's name can be corrected until its first patch is saved, and only the method is compared with what the restorer saw.
-- **Should a photograph stay once harm has been reported on its patch?** Whoever added it can still remove it, and no record is kept.
 
 ## Rules that always hold
 
@@ -44,6 +43,7 @@ The brief leaves these open. Each has the answer that the app gives today.
 - A patch's area, method and minutes never change, and a patch is never deleted.
 - A patch that was recorded wrongly is struck out: by a head conservator, or by whoever recorded it if nobody has rated it. Its ratings stop counting, but harm that's reported on it always counts.
 - Only whoever added a photograph can remove it.
+- No photograph is removed from a patch while a report on that patch stands, even if the patch is struck out.
 - Once a patch has been recorded, its method can't be changed or removed, and its area can't be renamed or removed.
 
 ## Other rules
@@ -60,6 +60,7 @@ The brief leaves these open. Each has the answer that the app gives today.
 - A treatment is also "Not confirmed" until the page's script has started, and if the page has heard that it has ended but not yet how. The first screen has a total for these while there are any.
 - If the ratings change after a sign-off, the treatment stays approved, with a caution.
 - Anyone in the lab can correct an area's pigment and notes, even after a sign-off, and no record is kept.
+- While a report stands on a patch, its screen says that its photographs can't be removed, including any that are about to be added. Once every report on it is withdrawn, they can be, and no record is kept.
 - Photographs keep their metadata, such as where they were taken, and there's no limit on how many there are.
 - Names that differ only in case, spacing, invisible characters or the shape of an apostrophe count as the same, so "3 %" is "3%". No person or method can take another's name, and nor can an area within its painting. Any that already share one stay as they are.
 - A head conservator whom ADMIN_EMAIL adds is called "Head conservator", with a number if that name is taken.

@@ -7,6 +7,7 @@ import ./access
 import ./account
 import ./patches
 import ./records { Photo, PhotoKey }
+import ./reports
 import ./state { database, State }
 
 pub type PhotoUpload = calls.Upload<20_000_000>
@@ -15,6 +16,7 @@ pub data ShownPhoto { key id: Text, name: Text, added_by: Text, at: Moment, may_
 
 // Gives the oldest first.
 export query of_patch(user: User, db: State, area_id: Text, number: Int) -> List<ShownPhoto> {
+  are_kept = reports.any_stands_on(db, area_id, number)
   db.photos.all().under((area_id, number)).map(row => {
     photo = row.value()
     ShownPhoto {
@@ -22,7 +24,7 @@ export query of_patch(user: User, db: State, area_id: Text, number: Int) -> List
       name: photo.file.name,
       added_by: account.name_of(db, photo.added_by),
       at: photo.at,
-      may_remove: access.reader(user).may_remove_photo(photo),
+      may_remove: access.reader(user).may_remove_photo(photo) and not are_kept,
     }
   })
 }
@@ -54,10 +56,25 @@ NewPhoto is backend_uploads.Change {
 }
 
 export mutation remove(edit db: State, edit tx: Tx, area_id: Text, number: Int, id: Text) {
+  // It's refused for no other reason, so withdrawing the last report frees it.
+  spec named = (area_id, number, id)
+  claim if old db.photos.row(named) is some(was) {
+    succeeds
+      == (was.added_by == old tx.user_id and not reports.any_stands_on(old db, area_id, number))
+  }
+
+  claim if succeeds { db.photos.row(named) is none }
+
   key: PhotoKey = (area_id, number, id)
   photo = db.photos.get(key) else return
   if not access.writer(tx).may_remove_photo(photo) {
     fail calls.forbidden("Only whoever added a photograph can remove it.")
+  }
+
+  if reports.any_stands_on(db, area_id, number) {
+    fail calls.invalid(
+      "A report of harm stands on this patch, so its photographs can't be removed."
+    )
   }
 
   db.photos.remove(key)

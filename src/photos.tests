@@ -1,6 +1,6 @@
 import codec
 import test_tabs { css }
-import server/scenarios { anonymous, becomes_true }
+import server/scenarios { anonymous, becomes_true, wait }
 import ./lab { Lab, open_lab }
 import ./main { play }
 
@@ -86,5 +86,44 @@ test "a patch keeps its photographs until every report on it is withdrawn" with 
     expect photo_count(lab, harmed) == 1 and photo_count(lab, other) == 0
     lab.rosa.send(removing)
     expect photo_count(lab, harmed) == 0
+  })
+}
+
+const notice = "While a report of harm stands on this patch, nobody can remove its photographs, including any that you add now."
+
+test "the patch's screen says that its photographs will stay, even before it has any"
+    with scenarios, test_tabs {
+  play(() => {
+    lab = open_lab()
+    (harmed, other) = (lab.patch(5), lab.patch(10))
+    lab.report(lab.anna, harmed)
+    expect not lab.rosa.open_tab("/areas/{lab.mantle}/patches/{other}").is_visible(notice)
+
+    tab = lab.rosa.open_tab("/areas/{lab.mantle}/patches/{harmed}")
+    expect tab.texts(css(".photos .alert")) == [notice]
+    _ = photograph(lab, harmed)
+    wait(2s)
+    tab.click("Open after.png")
+    expect not tab.is_visible("Remove photograph")
+    lab.withdraw(lab.anna, 1)
+    expect becomes_true(2s, () => tab.is_visible("Remove photograph"))
+    expect tab.count(css(".photos .alert")) == 0
+  })
+}
+
+test "a screen that the report never reached can't remove the photograph"
+    with scenarios, test_tabs {
+  play(() => {
+    lab = open_lab()
+    _ = photograph(lab, lab.patch(5))
+    tab = lab.rosa.open_tab("/areas/{lab.mantle}/patches/1")
+    tab.click("Open after.png")
+    tab.set_network(:offline)
+    lab.report(lab.anna, 1)
+    tab.click("Remove photograph")
+    tab.click("Remove")
+    tab.set_network(:ok)
+    expect becomes_true(20s, () => tab.is_visible(refusal))
+    expect photo_count(lab, 1) == 1
   })
 }

@@ -8,6 +8,7 @@ import ./lab { new_patch, seen_as }
 import ./main { play }
 import ./methods { method_named }
 import ./patches
+import ./photos { picture }
 import ./ratings
 import ./reports
 import ./review
@@ -77,6 +78,27 @@ test "of a method's edit and its first patch, only the earlier is saved" with sc
       expect is_edit_refused != is_patch_refused
       expect head.send(Server.patches.in_area(area)).map(it => it.method)
         == if is_patch_refused { [] } else { ["Agar"] }
+    })
+  })
+}
+
+test "a photograph whose removal races a report is kept if the report came first" with scenarios {
+  play(() => {
+    head = signed_in("head")
+    (area, _) = one_clean_patch(head)
+    head.send(Server.photos.add(area, 1, picture()))
+    removing = Server.photos.remove(area, 1, head.send(Server.photos.of_patch(area, 1))[0].id)
+    simulate(only: [], () => {
+      (is_refused, left_at_report) = tasks.all(
+        () => head.send(removing) fails _,
+        () => {
+          head.send(Server.reports.add(area, 1, :salts, ""))
+          head.send(Server.photos.of_patch(area, 1)).size
+        },
+      )
+
+      left = head.send(Server.photos.of_patch(area, 1)).size
+      expect left == left_at_report and is_refused == (left == 1)
     })
   })
 }

@@ -46,6 +46,11 @@ pub view PhotoCard(patch: ShownPatch, taken: List<ShownPhoto>) {
         "Add"
       </uploads.FileButton>
     </div>
+    if patch.standing_reports > 0 {
+      <p class="alert">
+        "While a report of harm stands on this patch, nobody can remove its photographs, including any that you add now."
+      </p>
+    }
     if taken.is_empty() {
       <p class="muted">"None yet. Add the patch before and after, or in raking light."</p>
     } else {
