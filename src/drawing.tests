@@ -1,0 +1,91 @@
+// The server draws each visit's first screen, but in a test it only does so under `--browser`. So
+// these are left out of a plain run, and test/drawing.sh runs them. A panic fails any of them.
+import test_tabs { browser_only }
+import server/scenarios { TestClient, anonymous }
+import ./account { signed_in }
+import ./lab { Lab }
+import ./main { play }
+import ./patches
+import ./photos { picture }
+import ./sign_offs { lab_with_finding }
+import ./treatments { sign }
+
+// Each screen's address and heading. test/drawing.sh looks here for every `at` in site/src, as it's
+// written there.
+fn screens(area_id: Str, method_id: Str, number: Int) -> List<(Text, Text)> {
+  [
+    ("/", "Painted areas"),
+    ("/areas/{area_id}", "Mantle"),
+    ("/areas/{area_id}/methods/{method_id}", "Agar"),
+    ("/areas/{area_id}/patches/{number}", "Patch {number}"),
+    ("/inspect", "To inspect"),
+    ("/treatments", "Treatments"),
+    ("/methods", "Cleaning methods"),
+    ("/people", "People"),
+    ("/account", "Your account"),
+    ("/forgot-password", "Forgot your password?"),
+    ("/reset", "Choose a password"),
+    ("/nowhere", "There&#39;s nothing at this address."),
+  ]
+}
+
+// Gives none if the page was sent undrawn.
+fn heading(client: TestClient, address: Str) -> Text? {
+  document = client.get(address).bytes().utf8_lossy()
+  inside = try (try document.cut_text("<h1").1).cut('>').1
+  Text(inside.cut_text("</h1>").0)
+}
+
+// The head is shown every screen, and the others may be shown a refusal or the sign-in form.
+fn expect_all_drawn(lab: Lab) {
+  for (address, title) in screens(lab.mantle, lab.agar, 2) {
+    expect (address, heading(lab.head, address)) == (address, title)
+    for other in [copy lab.anna, copy lab.rosa, anonymous()] {
+      expect heading(other, address) is not none
+    }
+  }
+}
+
+test "the server draws every screen for everyone, at each stage of a treatment"
+    with scenarios, test_tabs {
+  browser_only()
+  set_time_limit(3m)
+  play(() => {
+    lab = lab_with_finding()
+    expect_all_drawn(lab)
+    sign(lab, instructions: "Rinse twice")
+    lab.rosa.send(Server.photos.add(lab.mantle, 2, picture()))
+    expect_all_drawn(lab)
+    lab.report(lab.anna, 2)
+    expect_all_drawn(lab)
+    lab.withdraw(lab.anna, 1)
+    expect_all_drawn(lab)
+    sign(lab)
+    lab.head.send(Server.sign_offs.revoke(lab.mantle, 2, "The wall is damp"))
+    lab.head.send(Server.patches.strike_out(lab.mantle, 2, "Spoiled"))
+    expect_all_drawn(lab)
+  })
+}
+
+test "the server draws every screen of an empty lab" with scenarios, test_tabs {
+  browser_only()
+  play(() => {
+    head = signed_in("head")
+    for (address, _) in screens("gone", "gone", 1) { expect heading(head, address) is not none }
+  })
+}
+
+test "a page whose script never comes doesn't say \"Approved\"" with scenarios, test_tabs {
+  browser_only()
+  play(() => {
+    lab = lab_with_finding()
+    sign(lab)
+    area: Text = "/areas/{lab.mantle}"
+    page = lab.rosa.get(each("/", "/treatments", copy area, "{area}/methods/{lab.agar}"))
+    expect page.contains("Not confirmed<")
+    expect page.contains("This was approved at") and not page.contains(" approved\"")
+
+    // The page takes all its results to be newer than its request.
+    expect page.header("cache-control").contains("no-store")
+  })
+}
