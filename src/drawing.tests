@@ -36,12 +36,15 @@ fn heading(client: TestClient, address: Str) -> Text? {
   Text(inside.cut_text("</h1>").0)
 }
 
-// The head is shown every screen, and the others may be shown a refusal or the sign-in form.
+// A visitor is mostly shown the sign-in form.
 fn expect_all_drawn(lab: Lab) {
   for (address, title) in screens(lab.mantle, lab.agar, 2) {
     expect (address, heading(lab.head, address)) == (address, title)
-    for other in [copy lab.anna, copy lab.rosa, anonymous()] {
-      expect heading(other, address) is not none
+    expect heading(anonymous(), address) is not none
+
+    // Stet leaves the refusal of a `Staff` query to the browser.
+    for other in [copy lab.anna, copy lab.rosa] {
+      expect heading(other, address) == if address == "/people" { none } else { some(title) }
     }
   }
 }
@@ -87,5 +90,16 @@ test "a page whose script never comes doesn't say \"Approved\"" with scenarios, 
 
     // The page takes all its results to be newer than its request.
     expect page.header("cache-control").contains("no-store")
+  })
+}
+
+test "only the head is drawn people's email addresses" with scenarios, test_tabs {
+  browser_only()
+  play(() => {
+    lab = lab_with_finding()
+    expect lab.head.get("/people").contains("head@example.com")
+    for other in [copy lab.anna, copy lab.rosa, anonymous()] {
+      expect not other.get("/people").contains("head@example.com")
+    }
   })
 }

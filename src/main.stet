@@ -39,7 +39,8 @@ fn main() {
         router => {
           routes.add(edit router)
 
-          router.public_page("GET /*", page)
+          // A query that takes `Staff` is only drawn if it's named, and still only for a head.
+          router.public_page("GET /*", page, drawn_queries: ["/_calls", "/_calls/people/list"])
           router.health("/healthz", () => true)
         },
         order: compression.Gzipped(),
