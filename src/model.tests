@@ -5,13 +5,13 @@ import random
 import server/scenarios { TestClient, kill, start }
 import ../share/cleanliness { Cleanliness }
 import ./assessment { Tally }
-import ./lab { Lab, open_lab }
+import ./lab { Lab, new_patch, open_lab }
 import ./main { play }
 import ./overview { Stage }
 import ./patches
 import ./photos { picture }
 import ./ratings
-import ./records { Minutes }
+import ./records { MethodDetails, Minutes }
 import ./reports
 import ./review
 import ./sign_offs { Basis }
@@ -183,6 +183,14 @@ fn Model.record(edit self, lab: Lab, pair: Pair, minutes: Minutes) {
   @patches.push(ModelPatch { pair, number, minutes })
 }
 
+// Neither method has this recipe, so nothing is recorded.
+fn record_another_recipe(lab: Lab, pair: Pair) {
+  name: records.Name = if pair.method == lab.agar { "Agar" } else { "Resin" }
+  seen = calls.Seen.of(MethodDetails { name, recipe: "3% in water" })
+  call = Server.patches.record(pair.area, seen, new_patch(pair.method, 10))
+  expect not is_accepted(() => { _ = lab.rosa.send(call) })
+}
+
 fn Model.rate(edit self, lab: Lab, person: Person, at: Int, grade: Cleanliness) {
   edit patch = @patches[at]
   call = Server.ratings.rate(patch.pair.area, patch.number, grade)
@@ -302,7 +310,7 @@ test "the server agrees with a plain model of the lab" (seed: u32) with scenario
       (pair, person) = (pairs[rng.below(pairs.size)], Person.all[rng.below(4)])
       patch = rng.below(max(model.patches.size, 1))
       report = model.reports.find_last_where(it => it.stands)
-      match if step < 4 { 0 } else { rng.below(38) } {
+      match if step < 4 { 0 } else { rng.below(39) } {
         0..=1 => model.record(lab, pair, durations[rng.below(3)])
         2..=7 => model.rate(lab, person, patch, Cleanliness.all[2 + rng.below(2)])
         8..=9 => model.rate(lab, person, patch, Cleanliness.all[rng.below(2)])
@@ -319,6 +327,7 @@ test "the server agrees with a plain model of the lab" (seed: u32) with scenario
         30 => model.revoke(lab, person, pair.area)
         31..=33 => model.photograph(lab, person, patch)
         34..=36 => model.remove_photo(lab, patch)
+        37 => record_another_recipe(lab, pair)
         else => {
           kill()
           start([])
