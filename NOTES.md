@@ -56,7 +56,7 @@ The brief leaves these open. Each has the answer that the app gives today.
 - An area has one treatment at a time. A new sign-off replaces the last, which never comes back.
 - A sign-off is also refused if the finding has changed, or the area has had another sign-off, since the screen was opened. After any of these refusals, pressing "I've read what's new" counts as opening the screen again. One press covers all that's drawn, even a report that appeared a moment before.
 - A browser whose storage is full or turned off can't remember what was seen before a reload. So unless the evidence was reached by a link in the app, it treats every report as late.
-- An approved treatment that the server hasn't confirmed within the last minute is "Not confirmed". That gives the time of the last confirmation, by the device's clock and as its language writes it, with the date if that isn't today. It can't be dismissed, the method, minutes and instructions stay readable, and the true status returns once the server answers. A screen that stays connected never turns to it.
+- An approved treatment that the server hasn't confirmed within the last minute is "Not confirmed". That gives the time of the last confirmation, by the device's own clock, in 24 hours, with the date if that isn't today. It can't be dismissed, the method, minutes and instructions stay readable, and the true status returns once the server answers. A screen that stays connected never turns to it.
 - A treatment is also "Not confirmed" until the page's script has started, and if the page has heard that it has ended but not yet how. The first screen has a total for these while there are any.
 - If the ratings change after a sign-off, the treatment stays approved, with a caution.
 - Anyone in the lab can correct an area's pigment and notes, even after a sign-off, and no record is kept.

@@ -1,8 +1,9 @@
 // A screen says "Approved" only while the server keeps confirming it.
 import random
 import test_server { every_time }
-import test_tabs { BrowserTab, css }
+import test_tabs { BrowserTab, css, open_blank_tab }
 import server/scenarios { becomes_true, main_host, move_clock, wait }
+import ./account { sign_in_by_form }
 import ./lab { Lab }
 import ./main { play }
 import ./review
@@ -31,7 +32,7 @@ test "a screen with no signal says \"Not confirmed\" within a minute, and then t
     expect tab.texts(css(".treatment :is(p, h2)")) == [
       "Not confirmed",
       "Agar, for 10 min",
-      "This was approved at 9:00 AM. Harm may have been reported since.",
+      "This was approved at 09:00. Harm may have been reported since.",
       "Rinse twice",
     ]
     expect tab.count(css(".approved, .treatment button")) == 0
@@ -68,7 +69,7 @@ test "each screen takes back \"Approved\" while it's cut off, and leaves other s
     wait(1m)
     expect statuses(tab) == ["Not confirmed"] + others and not says_approved(tab)
     expect tab.texts(css(".caution"))[0]
-      == "This was approved at 9:00 AM. Harm may have been reported since."
+      == "This was approved at 09:00. Harm may have been reported since."
     if address == "/" {
       expect tab.texts(css(".area-card .badge")) == ["Not confirmed", "Halted"]
       expect tab.texts(css(".totals > div"))[3..] == ["Approved 0", "Not confirmed 1", "Halted 1"]
@@ -120,7 +121,7 @@ test "Back never brings back an \"Approved\" that was halted meanwhile" with sce
         // While the server answers nothing at all, the page stays at Methods.
         if trouble is not :slow_server {
           expect becomes_true(4s, () => statuses(tab) == ["Not confirmed"])
-          expect tab.has_text(css(".caution"), "approved at 9:00 AM")
+          expect tab.has_text(css(".caution"), "approved at 09:00")
         }
 
         tab.set_network(:ok)
@@ -161,7 +162,7 @@ test "a phone that wakes with no signal gives the last confirmation, dated if it
     tab = lab.rosa.open_tab("/areas/{lab.mantle}")
     wait(5m + 30s)
     tab.set_network(:offline)
-    for (asleep, when) in [(1h, "9:05 AM"), (24h, "9:05 AM on Mar 1, 2027")] {
+    for (asleep, when) in [(1h, "09:05"), (24h, "09:05 on Mar 1, 2027")] {
       tab.hide()
       move_clock(asleep)
       tab.show()
@@ -172,6 +173,27 @@ test "a phone that wakes with no signal gives the last confirmation, dated if it
   })
 }
 
+test "the time is on a 24-hour clock, in the device's zone" with scenarios, test_tabs {
+  play(() => {
+    lab = signed_lab()
+    move_clock(4h + 5m)
+    tab = open_blank_tab("phone")
+    tab.set_time_zone("Europe/Rome")
+    tab.visit("/areas/{lab.mantle}")
+    sign_in_by_form(tab, "Rosa", "a-password")
+    tab.set_network(:offline)
+    wait(1m)
+    expect tab.texts(css(".caution"))
+      == ["This was approved at 14:05. Harm may have been reported since."]
+  })
+}
+
+// A fault only meets new requests, and a screen always has one that's waiting for changes.
+fn use_up_waiting_request(lab: Lab) {
+  _ = lab.patch(30)
+  wait(2s)
+}
+
 test "the minute isn't stretched by a clock that's set back, or a reply that's held up"
     with scenarios, test_tabs {
   play(() => {
@@ -179,7 +201,8 @@ test "the minute isn't stretched by a clock that's set back, or a reply that's h
     tab = lab.rosa.open_tab("/areas/{lab.mantle}")
     tab.set_network(:late_reply(25s), only: "/_calls/treatments/ended")
     wait(11s)
-    tab.set_network(:offline)
+    tab.set_network(:lost_request(every_time), only: "/_calls/")
+    use_up_waiting_request(lab)
     lab.report(lab.anna, 2)
     wait(30s)
     move_clock(each(0s, -30s))
@@ -205,10 +228,12 @@ test "a screen that isn't told of changes still learns of a halt" with scenarios
   play(() => {
     lab = signed_lab()
     tab = lab.rosa.open_tab("/areas/{lab.mantle}")
-    tab.set_network(:lost_reply(every_time), only: "/_calls/live")
-    wait(1m)
+    tab.set_network(:late_reply(1m), only: "/_calls/live")
+    use_up_waiting_request(lab)
     lab.report(lab.anna, 2)
-    expect becomes_true(12s, () => statuses(tab) == ["Halted: do not use"])
+    wait(2s)
+    expect statuses(tab) == ["Approved"]
+    expect becomes_true(10s, () => statuses(tab) == ["Halted: do not use"])
   })
 }
 

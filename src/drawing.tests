@@ -86,7 +86,7 @@ test "a page whose script never comes doesn't say \"Approved\"" with scenarios, 
     area: Text = "/areas/{lab.mantle}"
     page = lab.rosa.get(each("/", "/treatments", copy area, "{area}/methods/{lab.agar}"))
     expect page.contains("Not confirmed<")
-    expect page.contains("This was approved at") and not page.contains(" approved\"")
+    expect page.contains("09:00") and not page.contains(" approved\"")
 
     // The page takes all its results to be newer than its request.
     expect page.header("cache-control").contains("no-store")
