@@ -63,5 +63,5 @@ The brief leaves these open. Each has the answer that the app gives today.
 - While a report stands on a patch, its screen says that its photographs can't be removed, including any that are about to be added. Once every report on it is withdrawn, they can be, and no record is kept.
 - Photographs keep their metadata, such as where they were taken, and there's no limit on how many there are.
 - Names that differ only in case, spacing, invisible characters or the shape of an apostrophe count as the same, so "3 %" is "3%". No person or method can take another's name, and nor can an area within its painting. Any that already share one stay as they are.
-- The server sends every screen already drawn, and without a panic. Only the refusal of People, to someone who isn't a head conservator, is left to the browser.
+- The server sends every screen already drawn, and without a panic. It leaves to the browser one that would add over 512 KB or whose data takes over 250 ms, as in a very large lab, and the refusal of People to someone who isn't a head conservator.
 - A head conservator whom ADMIN_EMAIL adds is called "Head conservator", with a number if that name is taken.
