@@ -3,20 +3,22 @@
 ## Open questions
 The brief leaves these open. Each has the answer that the app gives today.
 
-- **Should the ladder lose its green too, on a screen that's out of touch?** Only the treatment does. The step that's marked "Gentlest that works" is a finding and not an approval, so it stays as the screen last had it.
-- **Should a patch be refused if its area was renamed while it was being recorded?** It isn't. An untested area's name can be corrected until its first patch is saved, and only the method is compared with what the restorer saw.
+- **Should a cleaning's real minutes be correctable?** They aren't, since it's finished once. So one that's wrongly saved as 0 is never recalled, and can't be reported on.
+- **Should "Take it off now" follow someone to the other screens?** It's only on the first screen and the area's own, with no sound or notification, so a locked phone says nothing.
+- **May a conservator check a cleaning that they did themselves?** They may, as they may rate their own patch.
 
 ## Rules that always hold
 
 ### Who may do what
 - Nobody sees anything until the head conservator has invited them. Everyone in the lab sees all of its work, but only a head conservator sees email addresses.
-- A **restorer** adds areas and methods, records patches and adds photographs.
-- A **conservator** can also rate patches and report harm.
+- A **restorer** adds areas and methods, records patches, adds photographs, and starts and finishes cleanings.
+- A **conservator** can also rate patches, report harm and check cleanings.
 - A **head conservator** can also sign off and revoke treatments, invite people and give roles.
-- Nobody records, rates, reports or signs in someone else's name.
+- Nobody records, rates, reports, signs, starts, finishes or checks in someone else's name.
 
 ### Harm
 - One report of harm rules out that duration and every longer one, for the same method and area, however many inspectors call it clean.
+- A report is on a patch, or on a finished cleaning that was applied, at its real minutes. Both kinds rule out, halt and make a sign-off late in the same way, and are numbered together.
 - Only its author can withdraw a report. Not even the head conservator can.
 - A leaver's report stands, for good, and their ratings go on counting.
 - A report is never reworded or deleted. A withdrawn one stays on record, with the reason.
@@ -37,8 +39,19 @@ The brief leaves these open. Each has the answer that the app gives today.
 - No screen says "Approved", or counts a treatment as approved, more than a minute after it was halted, revoked or replaced, with or without a connection.
 - A sign-off is never reworded or deleted. A head conservator can revoke it, with a reason.
 
+### Cleaning
+- A cleaning starts only under the sign-off that its starter was shown, and only while that's the area's approved treatment.
+- No two cleanings run at once at the same place in an area. Places are limited and compared as names are.
+- A running cleaning is due off at its start, by the server's clock, plus the signed minutes. It says "Take it off now" from then, even with no connection. It also says so, and why, as soon as its sign-off stops being the approved treatment.
+- Anyone can finish a running cleaning, once, whatever has become of its treatment. It never changes otherwise, and is never deleted.
+
+### Recall
+- A cleaning says "Harm reported" while a report on it stands.
+- Any other finished cleaning says "Needs checking" while a standing report for its area and method rules out its real minutes, and no check of it covers that report. Its sign-off makes no difference.
+- A check covers only the reports that its author was shown. It's kept for good, and never weakens a report or lifts a halt.
+
 ### The record
-- An area's patches and sign-offs, and the reports for an area and a method, are each numbered 1, 2, 3 in order of arrival.
+- An area's patches, sign-offs and cleanings, and the reports for an area and a method, are each numbered 1, 2, 3 in order of arrival.
 - A patch is saved only under the method's name and recipe that its recorder was shown.
 - A patch's area, method and minutes never change, and a patch is never deleted.
 - A patch that was recorded wrongly is struck out: by a head conservator, or by whoever recorded it if nobody has rated it. Its ratings stop counting, but harm that's reported on it always counts.
@@ -50,14 +63,25 @@ The brief leaves these open. Each has the answer that the app gives today.
 - A patch is rated Unchanged, Partly clean, Clean enough or Fully clean. The last two count as clean enough.
 - Minutes are whole, from 1 to a week's worth. A patch can be dated in the past, but not after today in Italy.
 - The dialog for a patch shows the method's name and recipe as they were when it was chosen. If either has changed since, saving is refused, what was typed stays, and the dialog shows what the method now says. The restorer can then save again, or choose another.
+- A patch isn't refused because its area was renamed while it was being recorded. Only the method is compared with what the restorer saw.
 - A patch can be recorded at a duration that's ruled out, with a warning, since it's evidence either way.
 - A conservator may rate a patch that they recorded. Colleagues' ratings are folded away on a patch's screen until they've given theirs, but aren't secret.
 - An author who has been demoted can still withdraw their report, but can no longer change their ratings.
 - An area has one treatment at a time. A new sign-off replaces the last, which never comes back.
 - A sign-off is also refused if the finding has changed, or the area has had another sign-off, since the screen was opened. After any of these refusals, pressing "I've read what's new" counts as opening the screen again. One press covers all that's drawn, even a report that appeared a moment before.
 - A browser whose storage is full or turned off can't remember what was seen before a reload. So unless the evidence was reached by a link in the app, it treats every report as late.
-- An approved treatment that the server hasn't confirmed within the last minute is "Not confirmed". That gives the time of the last confirmation, by the device's own clock, in 24 hours, with the date if that isn't today. It can't be dismissed, the method, minutes and instructions stay readable, and the true status returns once the server answers. A screen that stays connected never turns to it.
+- An approved treatment that the server hasn't confirmed within the last minute is "Not confirmed". That gives the time of the last confirmation, by the device's own clock, with the date if that isn't today. It can't be dismissed, the method, minutes and instructions stay readable, and the true status returns once the server answers. A screen that stays connected never turns to it.
 - A treatment is also "Not confirmed" until the page's script has started, and if the page has heard that it has ended but not yet how. The first screen has a total for these while there are any.
+- On a screen that's out of touch, the step that's marked "Gentlest that works" stays as it was, since it's a finding and not an approval.
+- The treatment's card on an area's screen has the recipe whenever it has the instructions.
+- Starting a cleaning is only offered under "Approved". Its dialog keeps to the sign-off that it opened with, and a refusal keeps the place. If another has been signed since, the starter has to ask to be shown it.
+- Running cleanings come first on the first screen and their area's, with any that must come off at the top. While one must, a red bar stays in view however far the screen is scrolled.
+- A page learns the server's time as it starts and every minute, and counts on from that with no connection. Until its first answer, it goes by the device's clock.
+- A cleaning's real minutes are whole, from 0 to 10,080. Finishing offers the time from its start to when the dialog was opened, rounded up, even if that's too long to be accepted. More than the signed minutes is marked "Overran", and 0 reads "Not applied".
+- Cleanings have no ratings or photographs, and add no step to the ladder. A step at just the minutes of a harmed cleaning says "Harm reported", though its patches don't. A report on a cleaning always names the cleaning and its place.
+- Cleanings that need checking come first in every conservator's round and add to its count, and each area's card counts its own.
+- "Checked, no harm" is offered while a cleaning needs checking, beside the reports that recall it. If those change while the screen is open, the next press is stopped, so that they're read. A check from a screen that's out of date is still kept, and covers what that screen showed.
+- Every time of day is in 24 hours, in the device's time zone.
 - If the ratings change after a sign-off, the treatment stays approved, with a caution.
 - Anyone in the lab can correct an area's pigment and notes, even after a sign-off, and no record is kept.
 - While a report stands on a patch, its screen says that its photographs can't be removed, including any that are about to be added. Once every report on it is withdrawn, they can be, and no record is kept.
