@@ -1,5 +1,5 @@
 import test_tabs { css }
-import server/scenarios { power_loss, start, wait }
+import server/scenarios { move_clock, power_loss, start, wait }
 import ./lab { open_lab }
 import ./main { play }
 import ./people { id_of }
@@ -78,5 +78,17 @@ test "a report whose reply is lost is filed once, and stays on record when it's 
     expect tab.is_visible("Blue on the swab")
     expect tab.texts(css(".retraction")) == ["Withdrawn by Anna on Mar 1, 2027: It was overpaint"]
     expect lab.rosa.send(Server.patches.one(lab.mantle, number)).standing_reports == 0
+  })
+}
+
+test "a report and a rating give their times in 24 hours" with scenarios, test_tabs {
+  play(() => {
+    lab = open_lab()
+    lab.rate(lab.patch(10), [:clean_enough])
+    move_clock(5h + 5m)
+    lab.report(lab.anna, 1)
+    tab = lab.rosa.open_tab("/areas/{lab.mantle}/patches/1")
+    expect tab.texts(css(".ratings small")) == ["Mar 1, 2027, 09:00"]
+    expect tab.texts(css(".reports small")) == ["Anna · Mar 1, 2027, 14:05 · patch 1"]
   })
 }

@@ -1,10 +1,10 @@
 // Giving a rating, and reading those of others.
-import locale
 import ../../share/cleanliness { Cleanliness }
 import ../../share/pigments { Pigment }
 import ../../src/patches { ShownPatch }
 import ../../src/ratings { ShownRating }
 import ./swatch { Swatch }
+import ./times
 
 // One press saves a rating, since an inspector is often on the scaffold with one hand free.
 pub view RatingPicker(patch: ShownPatch, pigment: Pigment, mine: Cleanliness?) {
@@ -53,7 +53,7 @@ view Ratings(given: List<ShownRating>, pigment: Pigment) {
     for rating in given {
       <li>
         <Swatch pigment={pigment} dirt_left={rating.cleanliness.dirt_left}/>
-        <div><span>{rating.inspector}</span><small>{locale.date_time(rating.at)}</small></div>
+        <div><span>{rating.inspector}</span><small>{times.dated(rating.at)}</small></div>
         <RatingBadge level={rating.cleanliness}/>
       </li>
     }

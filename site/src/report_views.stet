@@ -1,11 +1,11 @@
 // Reporting harm, reading the reports, and withdrawing one's own.
 import icons { Icon }
-import locale
 import ../../share/harms { Harm }
 import ../../src/patches { ShownPatch }
 import ../../src/reports { ShownReport }
 import ./layout { FormButtons, FormDialog }
 import ./retraction_views { ReasonDialog, RetractionNote }
+import ./times
 
 pub view ReportButton(patch: ShownPatch) {
   var is_open = false
@@ -80,7 +80,7 @@ view ReportItem(report: ShownReport, is_new: Bool) {
     </div>
     if not report.description.is_blank() { <p class="typed">{report.description}</p> }
     <small class="muted">
-      "{report.author} · {locale.date_time(report.at)} · "
+      "{report.author} · {times.dated(report.at)} · "
       <a href="/areas/{report.area_id}/patches/{report.patch}">"patch {report.patch}"</a>
     </small>
     if report.withdrawal is some(withdrawal) {

@@ -5,6 +5,7 @@ import ../../src/sign_offs
 import ../../src/treatments { Treatment }
 import ./confirmations
 import ./retraction_views { ReasonDialog, RetractionNote }
+import ./times
 
 // What a screen says of a treatment. Show this, and never its `standing`, which may be out of date.
 // Unless it's readable, its method and minutes are crossed out, and its instructions are hidden.
@@ -99,19 +100,9 @@ view LastConfirmed(treatment: Treatment) {
 
   <p class="caution">
     "This was approved at "
-    <time>
-      {clock_time(@at)}
-      if locale.local_date(@at) != confirmations.today { " on {locale.moment_date(@at)}" }
-    </time>
+    <time>{times.brief(@at, confirmations.today)}</time>
     ". Harm may have been reported since."
   </p>
-}
-
-// As in "14:05". The page is in English, so `locale` would write "2:05 PM" even in Italy.
-fn clock_time(at: Moment) -> Text {
-  offset = locale.utc_offset(at) else return locale.moment_time(at)
-  minutes = (at + offset).ms().floor_div(60_000).floor_mod(24 * 60)
-  "{(minutes / 60).zero_pad(2)}:{(minutes % 60).zero_pad(2)}"
 }
 
 fn signature(treatment: Treatment) -> Text {
