@@ -9,10 +9,10 @@ import ./methods { method_named }
 import ./patches { NewPatch }
 import ./people { invited }
 import ./reports
-import ./records { MethodDetails, Minutes, Name }
+import ./records { MethodDetails, Minutes, Name, Note }
 import ./ratings
 
-// Rosa is a restorer, and Anna, Bruno and Carla are conservators. The rest are ids.
+// Rosa is a restorer, and Anna, Bruno and Carla are conservators. The areas and methods are ids.
 pub data Lab {
   head: TestClient,
   rosa: TestClient,
@@ -23,9 +23,11 @@ pub data Lab {
   sky: Text,
   agar: Text,
   resin: Text,
+  agar_details: MethodDetails,
 }
 
-pub fn open_lab() -> Lab {
+pub fn open_lab(agar_recipe: Note = "") -> Lab {
+  agar_details = MethodDetails { name: "Agar", recipe: agar_recipe }
   rosa = invited("Rosa").0
   Lab {
     head: signed_in("head"),
@@ -34,9 +36,10 @@ pub fn open_lab() -> Lab {
     carla: invited("Carla", :conservator).0,
     mantle: rosa.send(Server.areas.add(area_named("Mantle"))),
     sky: rosa.send(Server.areas.add(area_named("Sky"))),
-    agar: rosa.send(Server.methods.add(method_named("Agar"))),
+    agar: rosa.send(Server.methods.add(agar_details)),
     resin: rosa.send(Server.methods.add(method_named("Resin"))),
     rosa,
+    agar_details,
   }
 }
 
@@ -48,7 +51,7 @@ pub fn seen_as(name: Name) -> Seen<MethodDetails> { Seen.of(method_named(name)) 
 
 // Rosa records a patch, which is of agar on the mantle unless it says otherwise.
 pub fn Lab.patch(self, minutes: Minutes, area: Str? = none, method: Str? = none) -> Int {
-  seen = seen_as(if method == @resin { "Resin" } else { "Agar" })
+  seen = if method == @resin { seen_as("Resin") } else { Seen.of(@agar_details) }
   @rosa.send(Server.patches.record(area else @mantle, seen, new_patch(method else @agar, minutes)))
 }
 

@@ -6,8 +6,8 @@ import ./people { invited }
 import ./review
 
 // Agar on the mantle: patch 1 (5 min) isn't clean, and patches 2 (10 min) and 3 (20 min) are.
-pub fn lab_with_finding() -> Lab {
-  lab = open_lab()
+pub fn lab_with_finding(agar_recipe: Note = "") -> Lab {
+  lab = open_lab(agar_recipe)
   lab.rate(lab.patch(5), [:partly_clean, :unchanged, :clean_enough])
   lab.rate(lab.patch(10), [:clean_enough, :clean_enough, :partly_clean])
   lab.rate(lab.patch(20), [:fully_clean, :fully_clean, :clean_enough])

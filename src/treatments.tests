@@ -11,6 +11,13 @@ pub fn sign(lab: Lab, method: Str? = none, instructions: records.Note = "") {
   lab.head.send(Server.sign_offs.sign(lab.mantle, method else lab.agar, opened, instructions))
 }
 
+// Agar is signed off for 10 minutes on the mantle.
+pub fn lab_with_treatment() -> Lab {
+  lab = lab_with_finding(agar_recipe: "3% in water")
+  sign(lab, instructions: "Rinse twice")
+  lab
+}
+
 fn standings(lab: Lab) -> List<Standing> {
   lab.rosa.send(Server.treatments.in_area(lab.mantle)).map(it => it.standing)
 }
@@ -196,4 +203,14 @@ pub fn areas_found(tab: BrowserTab, words: Str) -> List<Text> {
   tab.type("Search", words)
   wait(2s)
   tab.texts(css(".sheet a"))
+}
+
+test "an area's screen gives the treatment's recipe, until it's halted" with scenarios, test_tabs {
+  play(() => {
+    lab = lab_with_treatment()
+    tab = lab.rosa.open_tab("/areas/{lab.mantle}")
+    expect tab.texts(css(".treatment .typed")) == ["3% in water", "Rinse twice"]
+    lab.report(lab.anna, 2)
+    expect becomes_true(2s, () => tab.count(css(".treatment .typed")) == 0)
+  })
 }

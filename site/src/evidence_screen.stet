@@ -57,7 +57,7 @@ view EvidenceScreen(
     </div>
     <aside class="stack">
       if @dossier.treatment is some(latest) {
-        <TreatmentCard treatment={latest} may_revoke={@me.is_head}/>
+        <TreatmentCard treatment={latest} may_revoke={@me.is_head} shows_recipe={false}/>
       }
       if @me.is_head {
         <SignOffPanel dossier={@dossier} opened={edit @opened}/>

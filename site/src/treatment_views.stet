@@ -8,7 +8,8 @@ import ./retraction_views { ReasonDialog, RetractionNote }
 import ./times
 
 // What a screen says of a treatment. Show this, and never its `standing`, which may be out of date.
-// Unless it's readable, its method and minutes are crossed out, and its instructions are hidden.
+// Unless it's readable, its method and minutes are crossed out, and its recipe and instructions
+// are hidden.
 pub table Status | label: Str            | is_readable: Bool {
   approved       | "Approved"            | true
   unconfirmed    | "Not confirmed"       | true
@@ -34,7 +35,7 @@ table icon_for(status: Status) -> icons.Drawing {
   else         => icons.octagon_x
 }
 
-pub view TreatmentCard(treatment: Treatment, may_revoke: Bool) {
+pub view TreatmentCard(treatment: Treatment, may_revoke: Bool, shows_recipe: Bool = true) {
   live status = status_of(treatment)
 
   <article class="card treatment {@status.name}">
@@ -46,6 +47,9 @@ pub view TreatmentCard(treatment: Treatment, may_revoke: Bool) {
       "{treatment.method}, for {treatment.minutes} min"
     </h2>
     <Caution treatment={treatment}/>
+    if shows_recipe and @status.is_readable and not treatment.recipe.is_blank() {
+      <p class="typed muted">{treatment.recipe}</p>
+    }
     if @status.is_readable and not treatment.instructions.is_blank() {
       <p class="typed">{treatment.instructions}</p>
     }
