@@ -13,6 +13,7 @@ import ./ratings
 import ./reports
 import ./review
 import ./sign_offs { lab_with_finding, open_evidence }
+import ./cleanings
 
 // This fails if a user can see or change what's another's, or use what's only for staff. It finds
 // each export by itself. The lab shares its work, so those routes are listed here.
@@ -23,7 +24,7 @@ test "each route keeps users apart" with scenarios {
     :shared("/_calls/reset/*"),
     :shared("/_calls/areas/* /_calls/methods/* /_calls/patches/*"),
     :shared("/_calls/ratings/* /_calls/reports/* /_calls/trials/* /_calls/review/*"),
-    :shared("/_calls/treatments/* /_calls/overview/* /_calls/queue/*"),
+    :shared("/_calls/treatments/* /_calls/overview/* /_calls/queue/* /_calls/cleanings/*"),
     :shared("/_calls/photos/add /_calls/photos/of_patch /photos/*"),
   ])
 }
@@ -102,6 +103,11 @@ fn set_up_users(name: Str) -> Customer {
   leaver.send(Server.ratings.rate(area, number, :fully_clean))
   opened = copy head.send(Server.review.dossier(area, method)).basis
   head.send(Server.sign_offs.sign(area, method, opened, ""))
+  for place in ["Hem", "Collar"] {
+    _ = restorer.send(Server.cleanings.start(area, 1, "{place}"))
+  }
+
+  restorer.send(Server.cleanings.finish(area, 1, 25))
   head.send(Server.people.withdraw(late_id))
   Customer {
     people: [conservator, copy restorer],

@@ -1,6 +1,6 @@
 // What's true of all the saved rows, however they came to be there. Each has a spec function
 // for the proofs, and a test that reads every row, for a start.
-import ./records { PatchKey, RatingKey, ReportKey, SignOffKey }
+import ./records { CleaningKey, PatchKey, RatingKey, ReportKey, SignOffKey }
 import ./state { State }
 
 // ## Numbers
@@ -19,6 +19,9 @@ pub spec fn is_numbered(db: State) -> Bool {
     and every key: SignOffKey {
       if db.sign_offs.row(key) is not none { 1 <= key.1 <= db.sign_offs.count_in(:under(key.0)) }
     }
+    and every key: CleaningKey {
+      if db.cleanings.row(key) is not none { 1 <= key.1 <= db.cleanings.count_in(:under(key.0)) }
+    }
 }
 
 pub fn all_are_numbered(db: State) -> Bool {
@@ -27,6 +30,7 @@ pub fn all_are_numbered(db: State) -> Bool {
   db.patches.keys_in(:all).all(key => 1 <= key.1 <= db.patches.count_under(key.0))
     and db.reports.keys_in(:all).all(key => 1 <= key.2 <= db.reports.count_under((key.0, key.1)))
     and db.sign_offs.keys_in(:all).all(key => 1 <= key.1 <= db.sign_offs.count_under(key.0))
+    and db.cleanings.keys_in(:all).all(key => 1 <= key.1 <= db.cleanings.count_under(key.0))
 }
 
 // ## Links

@@ -5,11 +5,12 @@ import server/scenarios { TestClient }
 import ../share/cleanliness { Cleanliness }
 import ./account { signed_in }
 import ./areas { area_named }
+import ./cleanings
 import ./methods { method_named }
 import ./patches { NewPatch }
 import ./people { invited }
 import ./reports
-import ./records { MethodDetails, Minutes, Name, Note }
+import ./records { MethodDetails, Minutes, Name, Note, RealMinutes }
 import ./ratings
 
 // Rosa is a restorer, and Anna, Bruno and Carla are conservators. The areas and methods are ids.
@@ -70,4 +71,13 @@ pub fn Lab.report(self, author: TestClient, patch: Int, area: Str? = none) {
 // Withdraws a report about agar on the mantle.
 pub fn Lab.withdraw(self, author: TestClient, report: Int) {
   author.send(Server.reports.withdraw(@mantle, @agar, report, "It dried out"))
+}
+
+// Rosa starts and finishes cleanings on the mantle.
+pub fn Lab.start(self, place: Name, sign_off: Int = 1) -> Int {
+  @rosa.send(Server.cleanings.start(@mantle, sign_off, place))
+}
+
+pub fn Lab.finish(self, cleaning: Int, minutes: RealMinutes) {
+  @rosa.send(Server.cleanings.finish(@mantle, cleaning, minutes))
 }

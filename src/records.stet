@@ -129,6 +129,29 @@ pub data SignOff {
   revocation: Retraction? = none,
 }
 
+// ## Cleanings
+
+// An area's id and a number. Each area's cleanings are numbered from 1.
+pub type CleaningKey = (Text, Int)
+
+// `sign_off` is the number of the one that it was started under, whose method and minutes it has.
+// It's running until it has a `finish`.
+pub data Cleaning {
+  sign_off: Int,
+  method_id: Text,
+  signed_minutes: Int,
+  place: Name,
+  started_by: Text,
+  started_at: Moment,
+  finish: Finish? = none,
+}
+
+// How long a cleaning really stayed on. 0 is for a mistaken start.
+pub type RealMinutes = Int
+  where 0 <= it <= 10_080, "Enter whole minutes, from 0 to 10,080 (a week)."
+
+pub data Finish { minutes: RealMinutes, by: Text, at: Moment }
+
 // ## Photographs
 
 // A patch's key, and the photograph's own id.

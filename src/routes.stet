@@ -5,6 +5,7 @@ import server/verbs { Verbs }
 import ./account
 import ./account_mail
 import ./areas
+import ./cleanings
 import ./methods
 import ./overview
 import ./patches
@@ -31,6 +32,7 @@ pub fn config() -> http.Config {
 pub fn add(edit router: backend.Router) {
   account.add_routes(edit router)
   areas.add_routes(edit router)
+  cleanings.add_routes(edit router)
   methods.add_routes(edit router)
   overview.add_routes(edit router)
   patches.add_routes(edit router)

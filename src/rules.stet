@@ -1,11 +1,13 @@
 // The tests behind `State.rules`. Each says whether one change, from `before` to `after`, keeps a
 // rule. They look at the rows themselves, and not at what a mutation was asked to do.
 import ./account
+import ./cleanings
 import ./evidence
-import ./records { Patch, PatchKey, Report, SignOff }
+import ./records { Cleaning, CleaningKey, Patch, PatchKey, Report, SignOff }
 import ./reports
 import ./roles { Role }
 import ./state { State }
+import ./treatments
 
 // ## People
 
@@ -145,7 +147,12 @@ pub fn arrivals_take_the_next_number(before: State, after: State) -> Bool {
       or before.sign_offs.count_under(key.0) < key.1 <= after.sign_offs.count_under(key.0)
   })
 
-  are_patches_next and are_reports_next and are_sign_offs_next
+  are_cleanings_next = after.cleanings.all_changes(before.cleanings, (key, was, _) => {
+    was is not none
+      or before.cleanings.count_under(key.0) < key.1 <= after.cleanings.count_under(key.0)
+  })
+
+  are_patches_next and are_reports_next and are_sign_offs_next and are_cleanings_next
 }
 
 // ## Sign-offs
@@ -203,6 +210,51 @@ pub fn sign_offs_are_only_revoked(before: State, after: State, user_id: Str, ran
     rank >= Role.head.rank()
       and signed.revocation?.by == user_id
       and SignOff { ..signed, revocation: none } == was
+  })
+}
+
+// ## Cleanings
+
+inline fn all_new_cleanings(
+  before: State,
+  after: State,
+  holds: fn(CleaningKey, Cleaning) -> Bool,
+) -> Bool {
+  after.cleanings.all_changes(before.cleanings, (key, old_cleaning, new_cleaning) => {
+    if old_cleaning is none and new_cleaning is some(started) { holds(key, started) } else { true }
+  })
+}
+
+pub fn cleanings_are_own(before: State, after: State, user_id: Str, now: Moment) -> Bool {
+  all_new_cleanings(before, after, (_, started) => {
+    started.started_by == user_id and started.started_at == now and started.finish is none
+  })
+}
+
+pub fn cleanings_start_approved(before: State, after: State) -> Bool {
+  all_new_cleanings(before, after, (key, started) => {
+    after.sign_offs.get((key.0, started.sign_off)) is some(signed)
+      and signed.method_id == started.method_id
+      and signed.minutes == started.signed_minutes
+      and not treatments.has_ended(after, (key.0, started.sign_off))
+  })
+}
+
+pub fn cleanings_take_free_places(before: State, after: State) -> Bool {
+  all_new_cleanings(
+    before,
+    after,
+    (key, started) => cleanings.is_place_free(after, key, started.place),
+  )
+}
+
+pub fn cleanings_are_only_finished(before: State, after: State, user_id: Str, now: Moment) -> Bool {
+  after.cleanings.all_changes(before.cleanings, (_, old_cleaning, new_cleaning) => {
+    was = old_cleaning else return true
+    cleaning = new_cleaning else return false
+    cleaning.finish?.by == user_id
+      and cleaning.finish?.at == now
+      and Cleaning { ..cleaning, finish: none } == was
   })
 }
 

@@ -5,8 +5,8 @@ import server/saved_state
 import server/store
 import ./invariants
 import ./records {
-  Area, AreaIndexes, Method, MethodIndexes, Name, Patch, PatchIndexes, PatchKey, Photo, PhotoKey,
-  Rating, RatingKey, Report, ReportKey, SignOff, SignOffKey,
+  Area, AreaIndexes, Cleaning, CleaningKey, Method, MethodIndexes, Name, Patch, PatchIndexes,
+  PatchKey, Photo, PhotoKey, Rating, RatingKey, Report, ReportKey, SignOff, SignOffKey,
 }
 import ./roles { Role }
 import ./rules
@@ -22,6 +22,7 @@ pub type State {
   pub reports: store.Table<ReportKey, Report> = store.Table(),
   pub sign_offs: store.Table<SignOffKey, SignOff> = store.Table(),
   pub photos: store.Table<PhotoKey, Photo> = store.Table(),
+  pub cleanings: store.Table<CleaningKey, Cleaning> = store.Table(),
 }
 
 pub State is store.Tables
@@ -57,6 +58,7 @@ pub State is saved_state.Stored {
       reports: _,
       sign_offs: _,
       photos: _,
+      cleanings: _,
     } = after
 
     only_own_name = names.all_changes(before.names, (member_id, _, _) => member_id == tx.user_id)
@@ -131,7 +133,7 @@ pub State is saved_state.Stored {
     proved require kept_reports
 
     in_order = tx.keeps_rule(
-      "a new patch, report or sign-off takes the next number",
+      "a new patch, report, sign-off or cleaning takes the next number",
       rules.arrivals_take_the_next_number(before, after),
     )
     proved require in_order
@@ -183,13 +185,37 @@ pub State is saved_state.Stored {
       rules.photos_of_harm_are_kept(before, after),
     )
     proved require kept_photos
+
+    own_cleanings = tx.keeps_rule(
+      "a cleaning is started in one's own name, by the server's clock",
+      rules.cleanings_are_own(before, after, tx.user_id, tx.now),
+    )
+    proved require own_cleanings
+
+    approved_cleanings = tx.keeps_rule(
+      "a cleaning only starts under the area's approved treatment",
+      rules.cleanings_start_approved(before, after),
+    )
+    proved require approved_cleanings
+
+    free_places = tx.keeps_rule(
+      "no cleaning starts where another is running",
+      rules.cleanings_take_free_places(before, after),
+    )
+    proved require free_places
+
+    kept_cleanings = tx.keeps_rule(
+      "a cleaning never changes, except that it's finished once",
+      rules.cleanings_are_only_finished(before, after, tx.user_id, tx.now),
+    )
+    proved require kept_cleanings
   }
 
   // A release tests these on all the rows that it's given, and doesn't start if one is false.
   // That's when `before` is empty. It's proved that every change from then on keeps them true.
   fn invariants(before: State, after: State, edit checks: saved_state.Checks) {
     numbered = before.patches.size() > 0 or invariants.all_are_numbered(after)
-    checks.guard_rule("patches, reports and sign-offs are numbered 1, 2, 3", numbered)
+    checks.guard_rule("patches, reports, sign-offs and cleanings are numbered 1, 2, 3", numbered)
 
     proved require if invariants.is_numbered(before) and checks.have_passed() and numbered {
       invariants.is_numbered(after)

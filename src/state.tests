@@ -253,6 +253,7 @@ test "a release doesn't start on rows with a gap in their numbers" {
     db.patches.put(("sky", each(0, 2)), patch_by("rosa")),
     db.reports.put(("mantle", "resin", each(0, 2)), report_by("anna")),
     db.sign_offs.put(("sky", each(0, 2)), sign_off_by("head")),
+    db.cleanings.put(("sky", each(0, 2)), cleaning_by("rosa")),
   )
   expect not invariants.all_are_numbered(db)
 
@@ -303,4 +304,83 @@ test "a patch's photographs can't be removed or replaced while a report on it st
   withdrawn = Report { ..report_by("anna"), withdrawal: retraction_by("anna") }
   db.reports.put(("mantle", "agar", 1), withdrawn)
   expect broken_from(db, "rosa", it => it.photos.remove(key)) == ""
+}
+
+fn cleaning_by(started_by: Str, place: Name = "Left hem") -> Cleaning {
+  started_at = Moment.epoch()
+  Cleaning { sign_off: 1, method_id: "agar", signed_minutes: 10, place, started_by, started_at }
+}
+
+fn finished_by(
+  by: Str,
+  minutes: records.RealMinutes = 25,
+  at: Moment = Moment.epoch(),
+) -> Cleaning {
+  Cleaning { ..cleaning_by("rosa"), finish: records.Finish { minutes, by, at } }
+}
+
+fn state_with(cleaning: Cleaning) -> State {
+  var db = starting_state()
+  db.cleanings.put(("mantle", 1), cleaning)
+  db
+}
+
+fn broken_by_starting(db: State, cleaning: Cleaning, number: Int = 1) -> Text {
+  broken_from(db, "rosa", it => it.cleanings.put(("mantle", number), cleaning))
+}
+
+test "a cleaning is started now, in one's own name, with the next number and at a free place" {
+  own = cleaning_by("rosa")
+  expect broken_by_starting(starting_state(), own) == ""
+  for forged in [
+    cleaning_by("anna"),
+    finished_by("rosa"),
+    Cleaning { ..own, started_at: Moment.epoch() + 1m },
+  ] {
+    expect broken_by_starting(starting_state(), forged).contains("started in one's own name")
+  }
+
+  expect broken_by_starting(starting_state(), own, each(0, 2)).contains("the next number")
+  expect broken_by_starting(state_with(own), cleaning_by("rosa", "left  HEM"), 2)
+    .contains("another is running")
+  expect broken_by_starting(state_with(finished_by("rosa")), own, 2) == ""
+}
+
+test "a cleaning only starts under the area's approved treatment" {
+  var db = starting_state(), cleaning = cleaning_by("rosa")
+  halting = report_by("anna", patch: 1, minutes: 10)
+  match each(0..7) {
+    0 => db.reports.put(("mantle", "agar", 2), halting)
+    1 => db.reports.put(("mantle", "agar", 2), Report {
+      ..halting,
+      withdrawal: retraction_by("anna"),
+    })
+    2 => db.sign_offs.put(("mantle", 1), SignOff {
+      ..sign_off_by("head"),
+      revocation: retraction_by("head"),
+    })
+    3 => db.sign_offs.put(("mantle", 2), sign_off_by("head"))
+    4 => cleaning.sign_off = 2
+    5 => cleaning.method_id = "resin"
+    else => cleaning.signed_minutes = 11
+  }
+
+  expect broken_by_starting(db, cleaning).contains("the area's approved treatment")
+}
+
+test "a cleaning never changes, except that it's finished once" {
+  rule = "a cleaning never changes"
+  key: CleaningKey = ("mantle", 1)
+  (running, finished) = (state_with(cleaning_by("rosa")), state_with(finished_by("anna")))
+  expect broken_from(running, "anna", db => db.cleanings.put(key, finished_by("anna"))) == ""
+  expect broken_from(running, "head", db => db.cleanings.remove(key)).contains(rule)
+  expect broken_from(finished, "anna", db => db.cleanings.put(key, finished_by("anna", 4)))
+    .contains(rule)
+
+  forged = each(finished_by("rosa"), finished_by("anna", at: Moment.epoch() + 1m), Cleaning {
+    ..finished_by("anna"),
+    place: "Collar",
+  })
+
+  expect broken_from(running, "anna", db => db.cleanings.put(key, forged)).contains(rule)
 }

@@ -166,7 +166,7 @@ export query ended(_user: User, db: State) -> List<SignOffKey> {
   db.sign_offs.keys_in(:all).filter(key => has_ended(db, key))
 }
 
-fn has_ended(db: State, key: SignOffKey) -> Bool {
+pub fn has_ended(db: State, key: SignOffKey) -> Bool {
   claim if db.sign_offs.row(key) is not none {
     result == not (key.1 == db.sign_offs.count_in(:under(key.0)) and is_approved(db, key.0))
   }

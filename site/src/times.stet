@@ -16,5 +16,9 @@ pub fn dated(at: Moment) -> Text { "{locale.moment_date(at)}, {of_day(at)}" }
 
 // As in "14:05", or "14:05 on Mar 1, 2027" if that isn't today.
 pub fn brief(at: Moment, today: time.Date?) -> Text {
-  if locale.local_date(at) == today { of_day(at) } else { "{of_day(at)} on {locale.moment_date(at)}" }
+  if locale.local_date(at) == today {
+    of_day(at)
+  } else {
+    "{of_day(at)} on {locale.moment_date(at)}"
+  }
 }
