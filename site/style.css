@@ -147,6 +147,11 @@ tr:has(.struck) .badge.success { color: var(--muted-foreground); background: var
 .sheet .lines p { max-width: 15rem; margin: 0; font-size: 0.9em; font-weight: 400 }
 .sheet .standing { width: fit-content; padding: 0.1rem 0.5rem; border-radius: 0.3rem }
 
+/* ## Cleanings */
+
+.stamp { display: inline-block; line-height: 1.3 }
+.stamp small { display: block }
+
 /* ## The first screen */
 
 @media (width < 40rem) {

@@ -189,7 +189,7 @@ test "the time is on a 24-hour clock, in the device's zone" with scenarios, test
 }
 
 // A fault only meets new requests, and a screen always has one that's waiting for changes.
-fn use_up_waiting_request(lab: Lab) {
+pub fn use_up_waiting_request(lab: Lab) {
   _ = lab.patch(30)
   wait(2s)
 }

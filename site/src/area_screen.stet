@@ -6,16 +6,19 @@ import widgets/dialog
 import widgets/menus
 import ../../src/account
 import ../../src/areas { NamedArea }
+import ../../src/cleanings
 import ../../src/methods
 import ../../src/patches
 import ../../src/treatments
 import ../../src/trials { Trial }
 import ./area_forms { EditAreaDialog }
+import ./cleaning_table { CleaningTable }
 import ./ladder { Ladder }
 import ./layout { Shell }
 import ./patch_form { NewPatchDialog }
 import ./patch_table { PatchTable }
-import ./treatment_views { EarlierTreatments, TreatmentCard }
+import ./start_form { StartDialog }
+import ./treatment_views { EarlierTreatments, TreatmentCard, status_of }
 
 view AreaScreen(area_id: Text) at "/areas/{area_id}" in Shell {
   live me = await Server.account.me()
@@ -23,9 +26,11 @@ view AreaScreen(area_id: Text) at "/areas/{area_id}" in Shell {
   live area_patches = await Server.patches.in_area(area_id)
   live area_trials = await Server.trials.in_area(area_id)
   live signed = await Server.treatments.in_area(area_id)
+  live area_cleanings = await Server.cleanings.in_area(area_id)
   live all_methods = await Server.methods.list()
   live details = @area.details
   var is_recording = false
+  var starting_under: Int? = none
 
   <title>"{@details.name} · Tassello"</title>
   <header>
@@ -45,6 +50,20 @@ view AreaScreen(area_id: Text) at "/areas/{area_id}" in Shell {
   </header>
   if @signed.first() is some(latest) {
     <TreatmentCard treatment={latest} may_revoke={@me.is_head}/>
+    if status_of(latest) is :approved {
+      <div class="row">
+        <button on.click={@starting_under = latest.number}>
+          <Icon name={icons.timer}/>
+          "Start a cleaning"
+        </button>
+      </div>
+    }
+  }
+  if not @area_cleanings.is_empty() {
+    <section>
+      <h2>"Cleanings"</h2>
+      <CleaningTable rows={@area_cleanings}/>
+    </section>
   }
   if @area_patches.is_empty() {
     <div class="empty">
@@ -59,6 +78,14 @@ view AreaScreen(area_id: Text) at "/areas/{area_id}" in Shell {
     </section>
   }
   if @signed.size > 1 { <EarlierTreatments earlier={@signed[1..]}/> }
+  if @starting_under is some(sign_off) {
+    <StartDialog
+      signed={@signed}
+      sign_off={sign_off}
+      on.show={@starting_under = value}
+      on.close={@starting_under = none}
+    />
+  }
   if @is_recording {
     <NewPatchDialog
       area_id={area_id}

@@ -1,0 +1,37 @@
+// The dialog in which someone starts a cleaning.
+import widgets/toasts
+import ../../src/cleanings
+import ../../src/records { Name }
+import ../../src/treatments { Treatment }
+import ./layout { Field, FormDialog }
+import ./treatment_views { TreatmentCard, status_of }
+
+// `signed` has the area's sign-offs, the latest first. `sign_off` is the number of the one that's
+// shown and sent, so a newer one only takes its place when the starter asks.
+pub view StartDialog(signed: List<Treatment>, sign_off: Int, on.show: Int, on.close) {
+  fn start(shown: Treatment, place: Name) {
+    number = await Server.cleanings.start(shown.area_id, shown.number, place)
+    toasts.show("Cleaning {number} has started.", kind: :success)
+    await on.close()
+  }
+
+  shown = signed.first_where(it => it.number == sign_off) else return
+
+  <FormDialog heading="Start a cleaning" on.close={on.close()}>
+    // allow(unchecked-edit): It only adds a cleaning, and its field starts empty.
+    <form on.submit={await start(shown, form)}>
+      <TreatmentCard treatment={shown} may_revoke={false}/>
+      if signed.first() is some(latest) and latest.number != sign_off {
+        <div class="alert warning news" role="alert">
+          <p>"Another treatment has been signed off since you opened this."</p>
+          <button type="button" on.click={on.show(latest.number)}>"Show the new treatment"</button>
+        </div>
+      }
+      <Field label="Place" name="place" placeholder="Such as Left hem" required autocomplete="off"/>
+      <footer>
+        <button type="button" on.click={on.close()}>"Cancel"</button>
+        <button class="primary" disabled={status_of(shown) is :unconfirmed}>"Start now"</button>
+      </footer>
+    </form>
+  </FormDialog>
+}
