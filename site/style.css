@@ -149,6 +149,28 @@ tr:has(.struck) .badge.success { color: var(--muted-foreground); background: var
 
 /* ## Cleanings */
 
+/* The same solid red in light and dark, which nothing else in the app has. */
+.alarm, .running > .urgent { background: #b3200e; color: #fff }
+.alarm {
+  position: sticky; top: 3.5rem; z-index: 5; display: flex; align-items: center; gap: 0.6rem; max-width: none;
+  padding: 0.75rem 1rem; border-radius: var(--radius); box-shadow: 0 0 0 2px var(--background), 0 4px 14px #0005;
+  font-size: 1.15rem; font-weight: 700; line-height: 1.25;
+}
+.alarm > svg { flex: none; width: 1.75rem; height: 1.75rem }
+.alarm > span { display: -webkit-box; -webkit-box-orient: vertical; -webkit-line-clamp: 3; overflow: hidden }
+
+.running { display: grid; gap: 0.75rem; padding: 0; list-style: none }
+.running + header { margin-top: 2rem }
+.running > li {
+  display: flex; flex-wrap: wrap; align-items: center; gap: 0.75rem; margin: 0; padding: 1rem;
+  border-radius: var(--radius); background: var(--selected);
+}
+.running > li > div { flex: 1 1 18rem; min-width: 0 }
+.running :is(h2, p, a) { margin: 0; color: inherit }
+.running strong { font-size: 2rem; font-weight: 800; line-height: 1.15 }
+.running .reason { margin-bottom: 0.6rem }
+.running :is(.reason, .due) { font-weight: 600 }
+
 .stamp { display: inline-block; line-height: 1.3 }
 .stamp small { display: block }
 

@@ -21,9 +21,9 @@ test "a place has one cleaning at a time, however it's typed" with scenarios {
   })
 }
 
-type Ending = halted | withdrawn | revoked | signed_again
+pub type Ending = halted | withdrawn | revoked | signed_again
 
-fn end_treatment(lab: Lab, ending: Ending) {
+pub fn end_treatment(lab: Lab, ending: Ending) {
   if ending is :halted | :withdrawn {
     lab.report(lab.anna, 2)
   } else {

@@ -16,6 +16,7 @@ import ./ratings
 import ./reports
 import ./reset
 import ./review
+import ./running
 import ./sign_offs
 import ./state { database }
 import ./treatments
@@ -43,6 +44,7 @@ pub fn add(edit router: backend.Router) {
   reports.add_routes(edit router)
   reset.add_routes(edit router)
   review.add_routes(edit router)
+  running.add_routes(edit router)
   sign_offs.add_routes(edit router)
   treatments.add_routes(edit router)
   trials.add_routes(edit router)

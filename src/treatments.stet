@@ -171,9 +171,16 @@ pub fn has_ended(db: State, key: SignOffKey) -> Bool {
     result == not (key.1 == db.sign_offs.count_in(:under(key.0)) and is_approved(db, key.0))
   }
 
-  if key.1 != db.sign_offs.count_under(key.0) { return true }
+  key.1 != db.sign_offs.count_under(key.0) or standing_of(db, key) is not :approved
+}
+
+pub fn standing_of(db: State, key: SignOffKey) -> Standing {
+  claim (result is :approved)
+    == (key.1 == db.sign_offs.count_in(:under(key.0)) and is_approved(db, key.0))
+
+  is_latest = key.1 == db.sign_offs.count_under(key.0)
   signed = db.sign_offs.get(key) else panic("the key is a sign-off's")
-  standing(signed, evidence.reports(db, key.0, signed.method_id), true) is not :approved
+  standing(signed, evidence.reports(db, key.0, signed.method_id), is_latest)
 }
 
 pub data SheetRow { painting: Text, area: Text, treatment: Treatment }

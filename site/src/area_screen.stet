@@ -9,6 +9,7 @@ import ../../src/areas { NamedArea }
 import ../../src/cleanings
 import ../../src/methods
 import ../../src/patches
+import ../../src/running
 import ../../src/treatments
 import ../../src/trials { Trial }
 import ./area_forms { EditAreaDialog }
@@ -17,6 +18,7 @@ import ./ladder { Ladder }
 import ./layout { Shell }
 import ./patch_form { NewPatchDialog }
 import ./patch_table { PatchTable }
+import ./running_views { RunningList }
 import ./start_form { StartDialog }
 import ./treatment_views { EarlierTreatments, TreatmentCard, status_of }
 
@@ -27,12 +29,14 @@ view AreaScreen(area_id: Text) at "/areas/{area_id}" in Shell {
   live area_trials = await Server.trials.in_area(area_id)
   live signed = await Server.treatments.in_area(area_id)
   live area_cleanings = await Server.cleanings.in_area(area_id)
+  live on_the_wall = await Server.running.list(area_id)
   live all_methods = await Server.methods.list()
   live details = @area.details
   var is_recording = false
   var starting_under: Int? = none
 
   <title>"{@details.name} · Tassello"</title>
+  <RunningList on_the_wall={@on_the_wall}/>
   <header>
     <hgroup>
       <nav class="trail" aria-label="You are in"><a href="/">{@details.painting}</a></nav>
@@ -59,12 +63,6 @@ view AreaScreen(area_id: Text) at "/areas/{area_id}" in Shell {
       </div>
     }
   }
-  if not @area_cleanings.is_empty() {
-    <section>
-      <h2>"Cleanings"</h2>
-      <CleaningTable rows={@area_cleanings}/>
-    </section>
-  }
   if @area_patches.is_empty() {
     <div class="empty">
       <h2>"Nothing has been tried here yet"</h2>
@@ -72,6 +70,12 @@ view AreaScreen(area_id: Text) at "/areas/{area_id}" in Shell {
     </div>
   } else {
     for trial in @area_trials { <TrialCard area={@area} trial={trial}/> }
+    if not @area_cleanings.is_empty() {
+      <section>
+        <h2>"Cleanings"</h2>
+        <CleaningTable rows={@area_cleanings}/>
+      </section>
+    }
     <section>
       <h2>"Patches"</h2>
       <PatchTable rows={@area_patches}/>

@@ -1,11 +1,13 @@
 // The first screen, which has every painted area and how far it has come.
 import icons { Icon }
 import ../../src/overview { Painting, Progress }
+import ../../src/running
 import ../../src/trials { Trial }
 import ../../share/pigments { Pigment }
 import ./area_forms { NewAreaDialog }
 import ./ladder
 import ./layout { Shell }
+import ./running_views { RunningList }
 import ./swatch { Swatch }
 import ./treatment_views { Caution, status_of }
 
@@ -31,6 +33,7 @@ fn stage_of(progress: Progress) -> ShownStage {
 
 view AreasScreen() at "/" in Shell {
   live paintings = await Server.overview.paintings()
+  live on_the_wall = await Server.running.list(none)
   live everything = @paintings.flat_map(painting => painting.areas)
 
   // A new area is most likely in the same painting as the last. Later ids sort after earlier ones.
@@ -38,6 +41,7 @@ view AreasScreen() at "/" in Shell {
   var is_adding = false
 
   <title>"Areas · Tassello"</title>
+  <RunningList on_the_wall={@on_the_wall}/>
   <header>
     <hgroup>
       <h1>"Painted areas"</h1>

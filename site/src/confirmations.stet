@@ -7,25 +7,18 @@ import browser
 import locale
 import tab
 import ../../src/treatments { Treatment }
+import ./clocks { Reading }
 
-const tick = 1s
 const ask_every = 10s
 const retry_after = 2s
 
 // The lab's limit is a minute, which has to hold between ticks, and if one comes late.
-const trusted_for = 1m - 2 * tick
+const trusted_for = 1m - 2 * clocks.tick
 
-// The wall clock can be set back, and the steady one stops while a phone sleeps. Both are the
-// device's, so it doesn't matter if the server's differs.
-data Reading { wall: Moment, steady: MonotonicTime }
-
-fn read_clocks() -> Reading { Reading { wall: Clock.now(), steady: Clock.monotonic() } }
-
-fn Reading.since(self, earlier: Reading) -> Duration {
-  max(@steady - earlier.steady, (@wall - earlier.wall).abs())
+// Both clocks are the device's, so it doesn't matter if the server's differs.
+fn time_since(earlier: Reading) -> Duration {
+  max(clocks.now.steady - earlier.steady, (clocks.now.wall - earlier.wall).abs())
 }
-
-var now = read_clocks()
 
 // When the last question that got an answer was sent. It's none in what the server draws, which may
 // stay on the screen for good if the page's script never comes.
@@ -34,36 +27,28 @@ var asked: Reading? = none
 // By area and number, with when each was last confirmed.
 var ended = Map<(Text, Int), Moment>()
 
-live age = @asked.map(asked => @now.since(asked))
+live age = @asked.map(asked => time_since(asked))
 live is_recent = @age is some(age) and age < trusted_for
-live last_asked = @asked?.wall else @now.wall
+live last_asked = @asked?.wall else clocks.now.wall
 
 pub live has_started = @asked is not none
-pub live today = locale.local_date(@now.wall)
+pub live today = locale.local_date(clocks.now.wall)
+
+pub fn has_ended(area_id: Str, sign_off: Int) -> Bool { @ended.has((area_id, sign_off)) }
 
 pub fn is_confirmed(treatment: Treatment) -> Bool {
-  @is_recent and not @ended.has((treatment.area_id, treatment.number))
+  @is_recent and not has_ended(treatment.area_id, treatment.number)
 }
 
 pub fn last_confirmed(treatment: Treatment) -> Moment {
   max(@ended.get((treatment.area_id, treatment.number)) else @last_asked, treatment.at)
 }
 
-task keep_time {
-  // A phone that wakes mustn't show its old status until the next tick.
-  restart on tab.visible
-
-  loop {
-    @now = read_clocks()
-    await sleep(tick)
-  }
-}
-
 // The request for the page counts as the first question, since all its results are newer than that.
 task count_the_load {
   origin = window.performance.time_origin.to_int() else return
   began = Moment.checked_from_ms(origin) else return
-  @asked = Reading { wall: began, steady: @now.steady - (@now.wall - began) }
+  @asked = Reading { wall: began, steady: clocks.now.steady - (clocks.now.wall - began) }
 }
 
 // Keeps asking for as long as it's drawn.
@@ -74,7 +59,7 @@ pub view Confirmer() {
 
     loop {
       await until (@age else ask_every) >= ask_every
-      sent = @now
+      sent = clocks.now
       keys = await Server.treatments.ended() catch _ {
         await sleep(retry_after)
         continue

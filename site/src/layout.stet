@@ -9,6 +9,7 @@ import widgets/tooltips
 import ../../src/account { Me }
 import ../../src/areas { NamedArea }
 import ../../src/queue
+import ./clocks { ClockSetter }
 import ./confirmations { Confirmer }
 import ./sign_in { SignInAgain }
 import ./words
@@ -51,6 +52,7 @@ pub view Shell(children: view()) in Layout {
   task live { await Server.follow_changes() }
 
   <Confirmer/>
+  <ClockSetter/>
   <div class="shell" class.starting={not confirmations.has_started}>
     <header>
       <Brand/>

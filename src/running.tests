@@ -1,0 +1,130 @@
+import test_tabs { BrowserTab, css }
+import server/scenarios { becomes_true, kill, main_host, move_clock, start, wait }
+import ./cleanings { Ending, end_treatment, stop_telling }
+import ./lab { Lab }
+import ./main { play }
+import ./treatments { lab_with_treatment }
+
+// Both the first screen and the area's list what's running.
+fn open_either(lab: Lab, is_first: Bool) -> BrowserTab {
+  lab.rosa.open_tab(if is_first { "/" } else { "/areas/{lab.mantle}" })
+}
+
+pub fn reasons(tab: BrowserTab) -> List<Text> { tab.texts(css(".running .reason")) }
+
+test "a running cleaning is listed with who, where and when it's due off, after a restart too"
+    with scenarios, test_tabs {
+  play(() => {
+    lab = lab_with_treatment()
+    _ = lab.start("Left hem")
+    lab.finish(lab.start("Collar"), 0)
+    kill()
+    start([])
+    tab = open_either(lab, each(true, false))
+    expect tab.texts(css(".running :is(strong, h2, p), .alarm")) == [
+      "Cleaning 1: Left hem",
+      "Due off at 09:10",
+      "Mantle, Annunciation · Agar, for 10 min · Started by Rosa",
+    ]
+    tab.visit("/areas/{lab.sky}")
+    expect tab.count(css(".running")) == 0
+  })
+}
+
+test "with no connection, it's still to come off on time, by the server's clock"
+    with scenarios, test_tabs {
+  set_time_limit(3m)
+  play(() => {
+    lab = lab_with_treatment()
+    (is_first, server_ahead) = each((false, 0m), (true, 7m), (true, -7m))
+    main_host().move_clock(server_ahead)
+    _ = lab.start("Left hem")
+    wait(5m)
+    _ = lab.start("Collar")
+    tab = open_either(lab, is_first)
+    tab.set_network(:offline)
+    wait(4m + 57s)
+    expect not tab.has_text(css("main"), "Take it off now")
+    wait(4s)
+    expect tab.texts(css(".urgent :is(strong, .reason, h2)"))
+      == ["Take it off now", "Its time is up.", "Cleaning 1: Left hem"]
+    expect tab.texts(css(".alarm")) == ["Take it off now: Left hem (Mantle)"]
+    expect not tab.is_visible("Start a cleaning")
+  })
+}
+
+test "neither a phone's sleep nor a clock that's set back delays it" with scenarios, test_tabs {
+  set_time_limit(2m)
+  play(() => {
+    lab = lab_with_treatment()
+    _ = lab.start("Left hem")
+    tab = lab.rosa.open_tab("/")
+    tab.set_network(:offline)
+    if each(true, false) {
+      tab.hide()
+      move_clock(10m + 1s)
+      tab.show()
+    } else {
+      move_clock(-1h)
+      wait(9m + 57s)
+      expect reasons(tab).is_empty()
+      wait(4s)
+    }
+
+    expect reasons(tab) == ["Its time is up."]
+  })
+}
+
+table reason_for(ending: Ending) -> Str {
+  :halted                   => "Its treatment is halted: harm has been reported at this duration or a shorter one."
+  :withdrawn                => "A report of harm halted its treatment, which needs signing again."
+  :revoked or :signed_again => "Its sign-off has been revoked."
+}
+
+test "an open screen says to take it off, and why, as soon as its sign-off ends"
+    with scenarios, test_tabs {
+  set_time_limit(2m)
+  play(() => {
+    lab = lab_with_treatment()
+    _ = lab.start("Left hem")
+    wait(3m)
+    tab = open_either(lab, each(true, false))
+    ending = each(Ending.all)
+    end_treatment(lab, ending)
+    expect becomes_true(2s, () => reasons(tab) == [reason_for(ending)])
+    expect tab.is_visible("Take it off now")
+  })
+}
+
+test "a screen that only hears that the sign-off has ended still says to take it off"
+    with scenarios, test_tabs {
+  play(() => {
+    lab = lab_with_treatment()
+    _ = lab.start("Left hem")
+    tab = lab.rosa.open_tab("/")
+    stop_telling(lab, tab)
+    tab.set_network(:late_reply(1m), only: "/_calls/running/list")
+    lab.report(lab.anna, 2)
+    expect becomes_true(
+      10s,
+      () => reasons(tab) == ["Its sign-off is no longer the approved treatment."],
+    )
+  })
+}
+
+test "on a phone, the warning stays in view at the far end of the screen"
+    with scenarios, test_tabs {
+  play(() => {
+    lab = lab_with_treatment()
+    _ = lab.start("Left hem")
+    tab = lab.rosa.open_tab("/areas/{lab.mantle}")
+    tab.resize(390, 700)
+    tab.focus("Patch 1")
+    lab.report(lab.anna, 2)
+    wait(2s)
+    expect tab.bounding_box(css("h1")).y < 0.0
+    expect tab.bounding_box(css(".shell > header")).height
+      <= tab.bounding_box(css(".alarm")).y
+      < 100.0
+  })
+}
