@@ -166,6 +166,7 @@ tr:has(.struck) .badge.success { color: var(--muted-foreground); background: var
   border-radius: var(--radius); background: var(--selected);
 }
 .running > li > div { flex: 1 1 18rem; min-width: 0 }
+.running button { min-width: 8rem; min-height: 2.75rem; background: var(--card); color: var(--foreground) }
 .running :is(h2, p, a) { margin: 0; color: inherit }
 .running strong { font-size: 2rem; font-weight: 800; line-height: 1.15 }
 .running .reason { margin-bottom: 0.6rem }

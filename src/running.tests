@@ -3,6 +3,7 @@ import server/scenarios { becomes_true, kill, main_host, move_clock, start, wait
 import ./cleanings { Ending, end_treatment, stop_telling }
 import ./lab { Lab }
 import ./main { play }
+import ./people { invited }
 import ./treatments { lab_with_treatment }
 
 // Both the first screen and the area's list what's running.
@@ -126,5 +127,63 @@ test "on a phone, the warning stays in view at the far end of the screen"
     expect tab.bounding_box(css(".shell > header")).height
       <= tab.bounding_box(css(".alarm")).y
       < 100.0
+  })
+}
+
+// ## Finishing
+
+test "finishing offers the time since the start, rounded up, and marks an overrun"
+    with scenarios, test_tabs {
+  play(() => {
+    lab = lab_with_treatment()
+    main_host().move_clock(each(0m, 7m))
+    _ = lab.start("Left hem")
+    tab = lab.rosa.open_tab("/areas/{lab.mantle}")
+    tab.set_network(:offline)
+    move_clock(11m + 15s)
+    tab.set_network(:ok)
+    wait(5s)
+    tab.click("Finish cleaning 1 of Mantle")
+    expect tab.value("Minutes it stayed on") == "12"
+    tab.click("Save cleaning")
+    expect tab.texts(css(".left-on")) == ["12 min Overran"]
+    expect tab.count(css(".running, .alarm")) == 0
+  })
+}
+
+test "a colleague finishes a halted cleaning, in whole minutes up to a week's worth"
+    with scenarios, test_tabs {
+  play(() => {
+    lab = lab_with_treatment()
+    _ = lab.start("Left hem")
+    lab.report(lab.anna, 2)
+    tab = invited("Remo").0.open_tab("/")
+    tab.click("Finish cleaning 1 of Mantle")
+    for unfit in ["-1", "1.5", "10081", "10,081"] {
+      tab.type("Minutes it stayed on", unfit)
+      tab.click("Save cleaning")
+      expect tab.attribute("Minutes it stayed on", "aria-invalid") == "true"
+    }
+
+    minutes = each(0, 4, 10_080)
+    tab.type("Minutes it stayed on", "{minutes}")
+    tab.click("Save cleaning")
+    expect lab.rosa.send(Server.cleanings.in_area(lab.mantle))
+        .map(it => (it.finish?.by, it.finish?.minutes))
+      == [("Remo", minutes)]
+  })
+}
+
+test "whoever is second to finish a cleaning is told that theirs wasn't saved"
+    with scenarios, test_tabs {
+  play(() => {
+    lab = lab_with_treatment()
+    _ = lab.start("Left hem")
+    tab = lab.bruno.open_tab("/")
+    tab.click("Finish cleaning 1 of Mantle")
+    lab.finish(1, 9)
+    wait(2s)
+    tab.click("Save cleaning")
+    expect tab.is_visible("Not saved: Rosa has already finished this cleaning, at 9 min.")
   })
 }

@@ -32,7 +32,14 @@ fn Setting.time_at(self, later: Reading) -> Moment {
 
 var setting: Setting? = none
 
-pub live server_now = @setting.map(it => it.time_at(@now)) else @now.wall
+fn server_time_at(reading: Reading) -> Moment {
+  @setting.map(it => it.time_at(reading)) else reading.wall
+}
+
+pub live server_now = server_time_at(@now)
+
+// `server_now` may be a tick old.
+pub fn read_server_clock() -> Moment { server_time_at(read_clocks()) }
 
 // Keeps `server_now` right for as long as it's drawn.
 pub view ClockSetter() {
