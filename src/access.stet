@@ -15,9 +15,9 @@ pub fn writer(tx: Tx) -> Caller { Caller { id: tx.user_id, rank: tx.role } }
 pub fn Caller.may_inspect(self) -> Bool { @rank >= Role.conservator.rank() }
 pub fn Caller.is_head(self) -> Bool { @rank >= Role.head.rank() }
 
-pub fn Caller.check_may_inspect(self) {
+pub fn Caller.check_may_inspect(self, what: Str = "a patch") {
   if not @may_inspect() {
-    fail calls.forbidden("Only a conservator can inspect a patch.")
+    fail calls.forbidden("Only a conservator can inspect {what}.")
   }
 }
 

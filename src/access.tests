@@ -109,6 +109,7 @@ fn set_up_users(name: Str) -> Customer {
   }
 
   restorer.send(Server.cleanings.finish(area, 1, 25))
+  conservator.send(Server.reports.add_on_cleaning(area, 1, :salts, ""))
   head.send(Server.people.withdraw(late_id))
   Customer {
     people: [conservator, copy restorer],

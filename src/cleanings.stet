@@ -2,8 +2,8 @@
 import calls
 import server/backend { Tx, User }
 import ./account
-import ./records { Cleaning, CleaningKey, Finish, Name, RealMinutes }
 import ./methods
+import ./records { Cleaning, CleaningKey, Finish, Minutes, Name, RealMinutes }
 import ./state { State }
 import ./treatments
 
@@ -41,6 +41,12 @@ pub fn shown(db: State, key: CleaningKey, cleaning: Cleaning) -> ShownCleaning {
 
 pub fn find(db: State, key: CleaningKey) -> Cleaning {
   db.cleanings.get(key) else fail calls.not_found("There's no such cleaning.")
+}
+
+// Refuses a cleaning that has left nothing to inspect.
+pub fn minutes_applied(cleaning: Cleaning) -> Minutes {
+  done = cleaning.finish else fail calls.invalid("That cleaning is still running. Finish it first.")
+  Minutes.of(done.minutes) else fail calls.invalid("That cleaning wasn't applied.")
 }
 
 // Gives each of an area's cleanings with its number, in the order in which they were started.

@@ -1,6 +1,6 @@
 // What's true of all the saved rows, however they came to be there. Each has a spec function
 // for the proofs, and a test that reads every row, for a start.
-import ./records { CleaningKey, PatchKey, RatingKey, ReportKey, SignOffKey }
+import ./records { CleaningKey, PatchKey, RatingKey, Report, ReportKey, SignOffKey }
 import ./state { State }
 
 // ## Numbers
@@ -35,17 +35,26 @@ pub fn all_are_numbered(db: State) -> Bool {
 
 // ## Links
 
-// A report has its own copy of its patch's method and minutes, which is what rules a duration out.
+// A report has its own copy of its subject's method and minutes, which is what rules a duration
+// out. Those are never 0, so a cleaning that matches was applied.
+pub fn matches_its_subject(db: State, key: ReportKey, report: Report) -> Bool {
+  match report.subject {
+    :patch(number) => db.patches.get((key.0, number)) is some(patch)
+      and patch.method_id == key.1
+      and patch.minutes == report.minutes
+    :cleaning(number) => db.cleanings.get((key.0, number)) is some(cleaning)
+      and cleaning.method_id == key.1
+      and cleaning.finish is some(finish)
+      and finish.minutes == report.minutes
+  }
+}
+
 pub spec fn is_linked(db: State) -> Bool {
   every key: RatingKey {
     if db.ratings.row(key) is not none { db.patches.row((key.0, key.1)) is not none }
   }
     and every key: ReportKey {
-      if db.reports.row(key) is some(report) {
-        db.patches.row((key.0, report.patch)) is some(patch)
-          and patch.method_id == key.1
-          and patch.minutes == report.minutes
-      }
+      if db.reports.row(key) is some(report) { matches_its_subject(db, key, report) }
     }
 }
 
@@ -53,11 +62,7 @@ pub fn all_are_linked(db: State) -> Bool {
   claim if result { is_linked(db) }
 
   db.ratings.keys_in(:all).all(key => db.patches.has((key.0, key.1)))
-    and db.reports.all().to_list().all(((key, report)) => {
-      db.patches.get((key.0, report.patch)) is some(patch)
-        and patch.method_id == key.1
-        and patch.minutes == report.minutes
-    })
+    and db.reports.all().to_list().all(((key, report)) => matches_its_subject(db, key, report))
 }
 
 pub proof fn a_new_lab_keeps_them() { claim is_numbered(State {}) and is_linked(State {}) }

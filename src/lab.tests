@@ -81,3 +81,11 @@ pub fn Lab.start(self, place: Name, sign_off: Int = 1) -> Int {
 pub fn Lab.finish(self, cleaning: Int, minutes: RealMinutes) {
   @rosa.send(Server.cleanings.finish(@mantle, cleaning, minutes))
 }
+
+pub fn Lab.clean(self, minutes: RealMinutes, place: Name = "Left hem") {
+  @finish(@start(place), minutes)
+}
+
+pub fn Lab.report_cleaning(self, author: TestClient, cleaning: Int) {
+  author.send(Server.reports.add_on_cleaning(@mantle, cleaning, :blanching, ""))
+}

@@ -46,7 +46,7 @@ pub fn shown(db: State, key: PatchKey, patch: Patch) -> ShownPatch {
     recorded_by: account.name_of(db, patch.recorded_by),
     ratings: given.size,
     clean_ratings: given.count(rating => rating.cleanliness.is_clean_enough),
-    standing_reports: filed.count(report => report.patch == key.1 and report.stands()),
+    standing_reports: filed.count(report => report.subject == :patch(key.1) and report.stands()),
     struck_out: retractions.shown(db, patch.struck_out),
   }
 }

@@ -98,9 +98,12 @@ pub data Rating { cleanliness: Cleanliness, at: Moment }
 // An area's id, a method's id and a number, which counts their reports in order of arrival.
 pub type ReportKey = (Text, Text, Int)
 
-// `patch` is the patch's number, and `minutes` is how long that was treated.
+// Where harm was seen, by its number in the area.
+pub type Subject = patch(Int) | cleaning(Int)
+
+// `minutes` is how long its subject was really treated.
 pub data Report {
-  patch: Int,
+  subject: Subject,
   minutes: Minutes,
   harm: Harm,
   description: Note,
@@ -110,6 +113,35 @@ pub data Report {
 }
 
 pub fn Report.stands(self) -> Bool { @withdrawal is none }
+
+pub Report is store.Row {
+  version = 2
+
+  fn upgrade(take old: ReportV1) -> Report {
+    Report {
+      subject: :patch(old.patch),
+      minutes: old.minutes,
+      harm: old.harm,
+      description: old.description,
+      author_id: old.author_id,
+      at: old.at,
+      withdrawal: old.withdrawal,
+    }
+  }
+}
+
+// A report as it was saved when it could only be on a patch.
+data ReportV1 {
+  patch: Int,
+  minutes: Minutes,
+  harm: Harm,
+  description: Note,
+  author_id: Text,
+  at: Moment,
+  withdrawal: Retraction? = none,
+}
+
+pub ReportV1 is store.Row
 
 // ## Sign-offs
 

@@ -4,18 +4,21 @@ import server/backend { Tx, User }
 import ../share/harms { Harm }
 import ./access { Caller }
 import ./account
+import ./cleanings
 import ./evidence
 import ./patches
-import ./records { Note, Reason, Report, ReportKey, Retraction }
+import ./records { Minutes, Note, Reason, Report, ReportKey, Retraction, Subject }
 import ./retractions { ShownRetraction }
 import ./roles { Role }
 import ./state { State }
+
+pub type ShownSubject = patch(number: Int) | cleaning(number: Int, place: Text)
 
 pub data ShownReport {
   area_id: Text,
   method_id: Text,
   key number: Int,
-  patch: Int,
+  subject: ShownSubject,
   minutes: Int,
   harm: Harm,
   description: Text,
@@ -50,7 +53,7 @@ pub fn shown(db: State, caller: Caller, area_id: Str, method_id: Str) -> List<Sh
       area_id,
       method_id,
       number,
-      patch: report.patch,
+      subject: shown_subject(db, area_id, report.subject),
       minutes: report.minutes,
       harm: report.harm,
       description: report.description,
@@ -62,24 +65,35 @@ pub fn shown(db: State, caller: Caller, area_id: Str, method_id: Str) -> List<Sh
   })
 }
 
+fn shown_subject(db: State, area_id: Str, subject: Subject) -> ShownSubject {
+  match subject {
+    :patch(number) => :patch(number)
+    :cleaning(number) => {
+      cleaning = db.cleanings.get((area_id, number)) else panic("a cleaning is never deleted")
+      :cleaning(number, cleaning.place)
+    }
+  }
+}
+
 pub fn any_stands_on(db: State, area_id: Str, patch: Int) -> Bool {
   // A rule and the mutation that it judges both go by this.
   claim result == any key: ReportKey {
     key.0 == area_id
       and db.reports.row(key) is some(report)
-      and report.patch == patch
+      and report.subject == :patch(patch)
       and report.withdrawal is none
   }
 
   db.reports.all()
     .under(area_id)
     .to_list()
-    .any(((_, report)) => report.patch == patch and report.stands())
+    .any(((_, report)) => report.subject == :patch(patch) and report.stands())
 }
 
 export query of_patch(user: User, db: State, area_id: Text, number: Int) -> List<ShownReport> {
   patch = patches.find(db, (area_id, number))
-  shown(db, access.reader(user), area_id, patch.method_id).filter(report => report.patch == number)
+  shown(db, access.reader(user), area_id, patch.method_id)
+    .filter(report => report.subject == :patch(number))
 }
 
 // Nothing about the patch or its area ever stops a conservator from reporting harm.
@@ -102,24 +116,61 @@ export mutation add(
   claim if succeeds and reported is some(patch) {
     count = db.reports.count_in(:under((area_id, patch.method_id)))
     db.reports.row((area_id, patch.method_id, count)) is some(saved)
-      and saved.patch == number
+      and saved.subject == :patch(number)
       and saved.harm == harm
       and saved.description == description
   }
 
   access.writer(tx).check_may_inspect()
   patch = patches.find(db, (area_id, number))
-  report = Report {
-    patch: number,
+  file(edit db, area_id, patch.method_id, Report {
+    subject: :patch(number),
     minutes: patch.minutes,
     harm,
     description,
     author_id: tx.user_id,
     at: tx.now,
+  })
+}
+
+export mutation add_on_cleaning(
+  edit db: State,
+  edit tx: Tx,
+  area_id: Text,
+  number: Int,
+  harm: Harm,
+  description: Note,
+) {
+  spec reported = old db.cleanings.row((area_id, number))
+  claim succeeds
+    == (old tx.role >= Role.conservator.rank()
+      and reported?.finish is some(done)
+      and done.minutes > 0)
+
+  claim if succeeds and reported is some(cleaning) and cleaning.finish is some(done) {
+    count = db.reports.count_in(:under((area_id, cleaning.method_id)))
+    evidence.is_ruled_out(db, area_id, cleaning.method_id, done.minutes)
+      and db.reports.row((area_id, cleaning.method_id, count)) is some(saved)
+      and saved.subject == :cleaning(number)
+      and saved.harm == harm
+      and saved.description == description
   }
 
-  earlier = db.reports.count_under((area_id, patch.method_id))
-  db.reports.insert((area_id, patch.method_id, earlier + 1), report)
+  access.writer(tx).check_may_inspect("a cleaning")
+  cleaning = cleanings.find(db, (area_id, number))
+  file(edit db, area_id, cleaning.method_id, Report {
+    subject: :cleaning(number),
+    minutes: cleanings.minutes_applied(cleaning),
+    harm,
+    description,
+    author_id: tx.user_id,
+    at: tx.now,
+  })
+}
+
+fn file(edit db: State, area_id: Str, method_id: Str, take report: Report) {
+  earlier = db.reports.count_under((area_id, method_id))
+  db.reports.insert((area_id, method_id, earlier + 1), report)
 }
 
 export mutation withdraw(

@@ -3,6 +3,10 @@ import server/scenarios { move_clock, power_loss, start, wait }
 import ./lab { open_lab }
 import ./main { play }
 import ./people { id_of }
+import ./photos { picture }
+import ./review
+import ./sign_offs { open_evidence }
+import ./treatments { lab_with_treatment }
 
 test "a restorer can't report harm" with scenarios, test_tabs {
   play(() => {
@@ -90,5 +94,69 @@ test "a report and a rating give their times in 24 hours" with scenarios, test_t
     tab = lab.rosa.open_tab("/areas/{lab.mantle}/patches/1")
     expect tab.texts(css(".ratings small")) == ["Mar 1, 2027, 09:00"]
     expect tab.texts(css(".reports small")) == ["Anna · Mar 1, 2027, 14:05 · patch 1"]
+  })
+}
+
+// ## On a cleaning
+
+test "only a conservator reports on a cleaning, and only on one that was applied and finished"
+    with scenarios {
+  play(() => {
+    lab = lab_with_treatment()
+    lab.clean(10)
+    expect lab.report_cleaning(lab.rosa, 1) fails e
+      and e.message == "Only a conservator can inspect a cleaning."
+    expect lab.report_cleaning(lab.anna, 2) fails e and e.kind is :not_found
+    expect lab.report_cleaning(lab.anna, lab.start("Collar")) fails e
+      and e.message == "That cleaning is still running. Finish it first."
+    lab.finish(2, 0)
+    expect lab.report_cleaning(lab.anna, 2) fails e and e.message == "That cleaning wasn't applied."
+    expect open_evidence(lab).reports == 0
+  })
+}
+
+test "a report on a cleaning is numbered with the others and rules out, but adds no step"
+    with scenarios {
+  play(() => {
+    lab = lab_with_treatment()
+    lab.clean(14)
+    lab.report(lab.bruno, 3)
+    lab.withdraw(lab.bruno, 1)
+    lab.report_cleaning(lab.anna, 1)
+    dossier = lab.rosa.send(Server.review.dossier(lab.mantle, lab.agar))
+    expect dossier.filed.map(it => (it.number, it.minutes, it.subject))
+      == [(2, 14, :cleaning(1, "Left hem")), (1, 20, :patch(3))]
+    expect dossier.trial.steps.map(it => (it.minutes, it.verdict))
+      == [(5, :not_clean), (10, :finding), (20, :ruled_out)]
+    expect dossier.trial.ruled_out_from == 14 and dossier.treatment?.standing == :approved
+  })
+}
+
+test "a report on a cleaning makes a sign-off late, and leaves the patch with its number alone"
+    with scenarios, test_tabs {
+  play(() => {
+    lab = lab_with_treatment()
+    lab.rosa.send(Server.photos.add(lab.mantle, 1, picture()))
+    lab.clean(25)
+    lab.head.send(Server.sign_offs.revoke(lab.mantle, 1, "The wall is damp"))
+    (tab, opened) =
+      (lab.head.open_tab("/areas/{lab.mantle}/methods/{lab.agar}"), open_evidence(lab))
+    lab.report_cleaning(lab.anna, 1)
+    wait(2s)
+    expect lab.head.send(Server.sign_offs.sign(lab.mantle, lab.agar, opened, "")) fails e
+      and e.message.starts_with("Not signed: harm was reported")
+    expect tab.is_disabled("Sign off 10 min")
+    expect tab.texts(css(".reports :is(.badge, small)"))
+      == ["New", "Anna · Mar 1, 2027, 09:00 · cleaning 1, Left hem"]
+    expect tab.texts(css(".news p")) == ["Anna: Blanching at 25 min on cleaning 1, Left hem"]
+    tab.click("I've read what's new")
+    tab.click("Sign off 10 min")
+    expect tab.texts(css(".standing")) == ["Approved"]
+
+    expect lab.rosa.send(Server.patches.one(lab.mantle, 1)).standing_reports == 0
+    expect lab.rosa.send(Server.reports.of_patch(lab.mantle, 1)).is_empty()
+    photo = copy lab.rosa.send(Server.photos.of_patch(lab.mantle, 1))[0]
+    expect photo.may_remove
+    lab.rosa.send(Server.photos.remove(lab.mantle, 1, photo.id))
   })
 }

@@ -3,6 +3,7 @@
 import ./account
 import ./cleanings
 import ./evidence
+import ./invariants
 import ./records { Cleaning, CleaningKey, Patch, PatchKey, Report, SignOff }
 import ./reports
 import ./roles { Role }
@@ -103,18 +104,16 @@ pub fn ratings_are_of_patches_that_count(before: State, after: State) -> Bool {
 
 // ## Reports of harm
 
-// The report has to be filed under its patch's own method and minutes, or it would rule out the
+// The report has to be filed under its subject's own method and minutes, or it would rule out the
 // wrong treatment.
 pub fn new_reports_are_genuine(before: State, after: State, user_id: Str, rank: Int) -> Bool {
   after.reports.all_changes(before.reports, (key, old_report, new_report) => {
     if old_report is not none { return true }
     report = new_report else return true
-    patch = after.patches.get((key.0, report.patch)) else return false
     rank >= Role.conservator.rank()
       and report.author_id == user_id
       and report.withdrawal is none
-      and patch.method_id == key.1
-      and patch.minutes == report.minutes
+      and invariants.matches_its_subject(after, key, report)
   })
 }
 

@@ -121,7 +121,7 @@ pub State is saved_state.Stored {
     proved require placed_ratings
 
     true_reports = tx.keeps_rule(
-      "a conservator reports harm in their own name, on a recorded patch",
+      "a conservator reports harm in their own name, on a recorded patch or a finished cleaning",
       rules.new_reports_are_genuine(before, after, tx.user_id, tx.role),
     )
     proved require true_reports
@@ -222,7 +222,10 @@ pub State is saved_state.Stored {
     }
 
     linked = before.patches.size() > 0 or invariants.all_are_linked(after)
-    checks.guard_rule("each rating and report is of a patch on record", linked)
+    checks.guard_rule(
+      "each rating and report is of a patch on record, or the report of a cleaning",
+      linked,
+    )
 
     proved require if invariants.is_linked(before) and checks.have_passed() and linked {
       invariants.is_linked(after)

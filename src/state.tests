@@ -12,7 +12,14 @@ fn patch_by(recorded_by: Str, minutes: records.Minutes = 10) -> Patch {
 }
 
 fn report_by(author_id: Str, patch: Int = 2, minutes: records.Minutes = 20) -> Report {
-  Report { patch, minutes, harm: :salts, description: "", author_id, at: Moment.epoch() }
+  Report {
+    subject: :patch(patch),
+    minutes,
+    harm: :salts,
+    description: "",
+    author_id,
+    at: Moment.epoch(),
+  }
 }
 
 fn retraction_by(by: Str) -> records.Retraction {
@@ -383,4 +390,23 @@ test "a cleaning never changes, except that it's finished once" {
   })
 
   expect broken_from(running, "anna", db => db.cleanings.put(key, forged)).contains(rule)
+}
+
+test "a report on a cleaning has that cleaning's method and real minutes" {
+  rule = "a conservator reports harm"
+  key: ReportKey = ("mantle", "agar", 2)
+  report = Report { ..report_by("anna", minutes: 25), subject: :cleaning(1) }
+  finished = state_with(finished_by("rosa", 25))
+  expect broken_from(finished, "anna", db => db.reports.put(key, report)) == ""
+  expect broken_from(finished, "anna", db => db.reports.put(("mantle", "resin", 1), report))
+    .contains(rule)
+
+  var unfit = each(
+    starting_state(),
+    state_with(cleaning_by("rosa")),
+    state_with(finished_by("rosa", each(0, 10))),
+  )
+  expect broken_from(unfit, "anna", db => db.reports.put(key, report)).contains(rule)
+  unfit.reports.put(key, report)
+  expect not invariants.all_are_linked(unfit)
 }

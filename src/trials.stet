@@ -68,7 +68,10 @@ pub fn assess(db: State, area_id: Str, method_id: Str) -> Trial {
 
   gathered = evidence.gather(db, area_id, method_id)
   finding = gathered.finding()
-  numbers_by_minutes = durations(evidence.patches(db, area_id, method_id), gathered.harmful)
+  harmed_patches = evidence.reports(db, area_id, method_id)
+    .filter(((_, report)) => report.stands() and report.subject is :patch(_))
+    .map(((_, report)) => Int(report.minutes))
+  numbers_by_minutes = durations(evidence.patches(db, area_id, method_id), harmed_patches)
   prove every vote in gathered.votes { numbers_by_minutes.has(vote.minutes) }
   steps = numbers_by_minutes.map((minutes, numbers) => Step {
     minutes,
@@ -88,7 +91,8 @@ pub fn assess(db: State, area_id: Str, method_id: Str) -> Trial {
   }
 }
 
-// Gives each duration that has a step, with the numbers of its patches.
+// Gives each duration that has a step, with the numbers of its patches. A cleaning adds none, so
+// `harmful` only has the minutes of patches.
 fn durations(patches: [(Int, Patch)], harmful: [Int]) -> Map<Int, List<Int>> {
   claim every (_, patch) in patches { patch.struck_out is not none or result.has(patch.minutes) }
   claim every minutes in harmful { result.has(minutes) }

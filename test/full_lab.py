@@ -1,40 +1,10 @@
 #!/usr/bin/env python3
 """Runs the built server with a large lab's worth of patches, and the largest photograph allowed."""
-import http.client, json, os, subprocess, time, uuid
+import json, time
+from helpers.server import call, call_headers, request, running_server
 
 AREAS, METHODS, DURATIONS = 100, 3, [2, 5, 10, 20, 30]
 LARGEST_PHOTO, LONGEST_RECIPE = 20_000_000, 2_000
-headers = {}
-
-
-def request(method, path, body=None, more_headers={}):
-    connection = http.client.HTTPConnection("127.0.0.1", int(os.environ["PORT"]), timeout=60)
-    connection.request(method, path, body, {**headers, **more_headers})
-    reply = connection.getresponse()
-    data = reply.read()
-    assert reply.status < 300, (path, reply.status, data[:300])
-    if cookie := reply.getheader("set-cookie"):
-        headers["Cookie"] = cookie.split(";")[0]
-    return data
-
-
-def call_headers(content_type):
-    return {"Content-Type": content_type, "Idempotency-Key": str(uuid.uuid4())}
-
-
-def call(export, **arguments):
-    body = json.dumps(arguments)
-    reply = request("POST", "/_calls/" + export, body, call_headers("application/json"))
-    return json.loads(reply or "null")
-
-
-def wait_for_server():
-    for _ in range(300):
-        try:
-            return request("GET", "/healthz")
-        except ConnectionError:
-            time.sleep(0.1)
-    raise TimeoutError("the server didn't start")
 
 
 def add_signed_area(name, methods):
@@ -54,7 +24,6 @@ def add_signed_area(name, methods):
 
 
 def check_lab():
-    call("account/sign_in", email="head@example.com", password="a-long-password")
     recipes = [dict(name=f"Method {n}", recipe="é" * LONGEST_RECIPE) for n in range(METHODS)]
     methods = {call("methods/add", details=details): details for details in recipes}
     areas = [add_signed_area(f"Area {n}", methods) for n in range(AREAS)]
@@ -84,12 +53,5 @@ def check_largest_photo(area):
     assert request("GET", f"/photos/{area}/1/{saved['id']}") == photo
 
 
-settings = dict(ADMIN_EMAIL="head@example.com", ADMIN_PASSWORD="a-long-password", DATA="data")
-with open("server.log", "w") as log:
-    server = subprocess.Popen([os.environ["PROGRAM"]], env={**os.environ, **settings}, stderr=log)
-try:
-    wait_for_server()
+with running_server():
     check_largest_photo(check_lab())
-finally:
-    server.terminate()
-    server.wait()

@@ -61,6 +61,14 @@ pub view ReportList(filed: List<ShownReport>, new_after: Int? = none) {
   }
 }
 
+pub fn summary(report: ShownReport) -> Text {
+  seen = "{report.harm.label} at {report.minutes} min"
+  match report.subject {
+    :patch(_) => seen
+    :cleaning(number, place) => "{seen} on cleaning {number}, {place}"
+  }
+}
+
 view ReportItem(report: ShownReport, is_new: Bool) {
   var is_withdrawing = false
 
@@ -71,7 +79,7 @@ view ReportItem(report: ShownReport, is_new: Bool) {
       if report.may_withdraw {
         <button
           class="small end"
-          aria-label="Withdraw {report.harm.label} at {report.minutes} min"
+          aria-label="Withdraw {summary(report)}"
           on.click={@is_withdrawing = true}
         >
           "Withdraw"
@@ -81,7 +89,10 @@ view ReportItem(report: ShownReport, is_new: Bool) {
     if not report.description.is_blank() { <p class="typed">{report.description}</p> }
     <small class="muted">
       "{report.author} · {times.dated(report.at)} · "
-      <a href="/areas/{report.area_id}/patches/{report.patch}">"patch {report.patch}"</a>
+      match report.subject {
+        :patch(number) => <a href="/areas/{report.area_id}/patches/{number}">"patch {number}"</a>
+        :cleaning(number, place) => "cleaning {number}, {place}"
+      }
     </small>
     if report.withdrawal is some(withdrawal) {
       <RetractionNote done="Withdrawn" retraction={withdrawal}/>

@@ -7,6 +7,7 @@ import ../../src/review { Dossier }
 import ../../src/sign_offs { Basis }
 import ../../src/treatments { Treatment }
 import ../../src/trials { Step }
+import ./report_views
 
 // `opened` is the evidence as it was when the screen was opened, and is what the server is sent.
 // The screen follows other people's changes, but a report that has appeared hasn't always been
@@ -46,7 +47,7 @@ view News(late: List<ShownReport>, on.review) {
     }
     for report in late {
       <p class="typed">
-        "{report.author}: {report.harm.label} at {report.minutes} min"
+        "{report.author}: {report_views.summary(report)}"
         if report.withdrawal is not none { " (since withdrawn)" }
         if not report.description.is_blank() { ". {report.description}" }
       </p>
