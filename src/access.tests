@@ -1,3 +1,4 @@
+import calls
 import server/access_test { Customer }
 import server/scenarios { anonymous }
 import server/two_worlds
@@ -14,6 +15,7 @@ import ./reports
 import ./review
 import ./sign_offs { lab_with_finding, open_evidence }
 import ./cleanings
+import ./recalls
 
 // This fails if a user can see or change what's another's, or use what's only for staff. It finds
 // each export by itself. The lab shares its work, so those routes are listed here.
@@ -25,7 +27,7 @@ test "each route keeps users apart" with scenarios {
     :shared("/_calls/areas/* /_calls/methods/* /_calls/patches/*"),
     :shared("/_calls/ratings/* /_calls/reports/* /_calls/trials/* /_calls/review/*"),
     :shared("/_calls/treatments/* /_calls/overview/* /_calls/queue/*"),
-    :shared("/_calls/cleanings/* /_calls/running/*"),
+    :shared("/_calls/cleanings/* /_calls/running/* /_calls/recalls/*"),
     :shared("/_calls/photos/add /_calls/photos/of_patch /photos/*"),
   ])
 }
@@ -76,7 +78,8 @@ test "a stranger, or someone who has left, can't read the lab's work or add to i
 
 // List what a restorer may use after `except`, so that a route that's added later is refused too.
 const only_for_conservators = """
-  /_calls/ratings/* /_calls/reports/* except /_calls/ratings/of_patch /_calls/reports/of_patch
+  /_calls/ratings/* /_calls/reports/* /_calls/recalls/*
+  except /_calls/ratings/of_patch /_calls/reports/of_patch
   """
 
 // This is called for each of two users, on one server. If the test can't make an export work, it
@@ -109,6 +112,7 @@ fn set_up_users(name: Str) -> Customer {
   }
 
   restorer.send(Server.cleanings.finish(area, 1, 25))
+  conservator.send(Server.recalls.check(area, 1, calls.Seen.of([2])))
   conservator.send(Server.reports.add_on_cleaning(area, 1, :salts, ""))
   head.send(Server.people.withdraw(late_id))
   Customer {

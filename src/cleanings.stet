@@ -3,6 +3,7 @@ import calls
 import server/backend { Tx, User }
 import ./account
 import ./methods
+import ./recalls { Doubt }
 import ./records { Cleaning, CleaningKey, Finish, Minutes, Name, RealMinutes }
 import ./state { State }
 import ./treatments
@@ -19,6 +20,7 @@ pub data ShownCleaning {
   started_by: Text,
   started_at: Moment,
   finish: ShownFinish?,
+  doubt: Doubt?,
 }
 
 pub fn shown(db: State, key: CleaningKey, cleaning: Cleaning) -> ShownCleaning {
@@ -36,6 +38,7 @@ pub fn shown(db: State, key: CleaningKey, cleaning: Cleaning) -> ShownCleaning {
       by: account.name_of(db, it.by),
       at: it.at,
     }),
+    doubt: recalls.doubt(db, key, cleaning),
   }
 }
 

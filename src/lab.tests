@@ -9,6 +9,7 @@ import ./cleanings
 import ./methods { method_named }
 import ./patches { NewPatch }
 import ./people { invited }
+import ./recalls
 import ./reports
 import ./records { MethodDetails, Minutes, Name, Note, RealMinutes }
 import ./ratings
@@ -88,4 +89,9 @@ pub fn Lab.clean(self, minutes: RealMinutes, place: Name = "Left hem") {
 
 pub fn Lab.report_cleaning(self, author: TestClient, cleaning: Int) {
   author.send(Server.reports.add_on_cleaning(@mantle, cleaning, :blanching, ""))
+}
+
+// `shown` has the numbers of the reports that its author was shown.
+pub fn Lab.check(self, author: TestClient, cleaning: Int, shown: List<Int>) {
+  author.send(Server.recalls.check(@mantle, cleaning, Seen.of(shown)))
 }

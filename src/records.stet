@@ -184,6 +184,15 @@ pub type RealMinutes = Int
 
 pub data Finish { minutes: RealMinutes, by: Text, at: Moment }
 
+// ## Checks
+
+// A cleaning's key, and the check's own id.
+pub type CheckKey = (Text, Int, Text)
+
+// A conservator has looked at a cleaning, and found no harm. `covers` has the numbers of the
+// reports that they were shown, among those for its area and method.
+pub data Check { covers: List<Int>, by: Text, at: Moment }
+
 // ## Photographs
 
 // A patch's key, and the photograph's own id.

@@ -13,6 +13,7 @@ import ./people
 import ./photos
 import ./queue
 import ./ratings
+import ./recalls
 import ./reports
 import ./reset
 import ./review
@@ -41,6 +42,7 @@ pub fn add(edit router: backend.Router) {
   photos.add_routes(edit router)
   queue.add_routes(edit router)
   ratings.add_routes(edit router)
+  recalls.add_routes(edit router)
   reports.add_routes(edit router)
   reset.add_routes(edit router)
   review.add_routes(edit router)

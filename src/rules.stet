@@ -257,6 +257,20 @@ pub fn cleanings_are_only_finished(before: State, after: State, user_id: Str, no
   })
 }
 
+// ## Checks
+
+pub fn checks_are_genuine_and_kept(before: State, after: State, user_id: Str, rank: Int) -> Bool {
+  after.checks.all_changes(before.checks, (key, old_check, new_check) => {
+    made = new_check else return false
+    cleaning = before.cleanings.get((key.0, key.1)) else return false
+    old_check is none
+      and rank >= Role.conservator.rank()
+      and made.by == user_id
+      and cleaning.finish is not none
+      and made.covers.all(number => before.reports.has((key.0, cleaning.method_id, number)))
+  })
+}
+
 // ## Photographs
 
 pub fn photos_are_own(before: State, after: State, user_id: Str) -> Bool {

@@ -5,8 +5,9 @@ import server/saved_state
 import server/store
 import ./invariants
 import ./records {
-  Area, AreaIndexes, Cleaning, CleaningKey, Method, MethodIndexes, Name, Patch, PatchIndexes,
-  PatchKey, Photo, PhotoKey, Rating, RatingKey, Report, ReportKey, SignOff, SignOffKey,
+  Area, AreaIndexes, Check, CheckKey, Cleaning, CleaningKey, Method, MethodIndexes, Name, Patch,
+  PatchIndexes, PatchKey, Photo, PhotoKey, Rating, RatingKey, Report, ReportKey, SignOff,
+  SignOffKey,
 }
 import ./roles { Role }
 import ./rules
@@ -23,6 +24,7 @@ pub type State {
   pub sign_offs: store.Table<SignOffKey, SignOff> = store.Table(),
   pub photos: store.Table<PhotoKey, Photo> = store.Table(),
   pub cleanings: store.Table<CleaningKey, Cleaning> = store.Table(),
+  pub checks: store.Table<CheckKey, Check> = store.Table(),
 }
 
 pub State is store.Tables
@@ -59,6 +61,7 @@ pub State is saved_state.Stored {
       sign_offs: _,
       photos: _,
       cleanings: _,
+      checks: _,
     } = after
 
     only_own_name = names.all_changes(before.names, (member_id, _, _) => member_id == tx.user_id)
@@ -209,6 +212,12 @@ pub State is saved_state.Stored {
       rules.cleanings_are_only_finished(before, after, tx.user_id, tx.now),
     )
     proved require kept_cleanings
+
+    true_checks = tx.keeps_rule(
+      "a conservator checks a finished cleaning in their own name, for good, and for no later report",
+      rules.checks_are_genuine_and_kept(before, after, tx.user_id, tx.role),
+    )
+    proved require true_checks
   }
 
   // A release tests these on all the rows that it's given, and doesn't start if one is false.

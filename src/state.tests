@@ -410,3 +410,24 @@ test "a report on a cleaning has that cleaning's method and real minutes" {
   unfit.reports.put(key, report)
   expect not invariants.all_are_linked(unfit)
 }
+
+test "a check is a conservator's own, of a finished cleaning and reports on record, and is kept" {
+  rule = "a conservator checks"
+  key: CheckKey = ("mantle", 1, "a")
+  made = Check { covers: [1], by: "anna", at: Moment.epoch() }
+  var finished = state_with(finished_by("rosa"))
+  expect broken_from(finished, "anna", db => db.checks.put(key, made)) == ""
+  expect broken_from(finished, "head", db => db.checks.put(key, made)).contains(rule)
+  expect broken_from(finished, "rosa", db => db.checks.put(key, Check { ..made, by: "rosa" }))
+    .contains(rule)
+  expect broken_from(finished, "anna", db => db.checks.put(key, Check { ..made, covers: [1, 2] }))
+    .contains(rule)
+  for unfit in [starting_state(), state_with(cleaning_by("rosa"))] {
+    expect broken_from(unfit, "anna", db => db.checks.put(key, made)).contains(rule)
+  }
+
+  finished.checks.put(key, made)
+  expect broken_from(finished, "anna", db => db.checks.remove(key)).contains(rule)
+  expect broken_from(finished, "anna", db => db.checks.put(key, Check { ..made, covers: [] }))
+    .contains(rule)
+}
