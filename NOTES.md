@@ -4,7 +4,7 @@
 The brief leaves these open. Each has the answer that the app gives today.
 
 - **Should a cleaning's real minutes be correctable?** They aren't, since it's finished once. So one that's wrongly saved as 0 is never recalled, and can't be reported on.
-- **Should "Take it off now" follow someone to the other screens?** It's only on the first screen and the area's own, with no sound or notification, so a locked phone says nothing.
+- **Should "Take it off now" follow someone to the other screens?** It's only on the first screen, the area's and the cleaning's own, with no sound or notification, so a locked phone says nothing.
 - **May a conservator check a cleaning that they did themselves?** They may, as they may rate their own patch.
 
 ## Rules that always hold

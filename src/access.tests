@@ -27,7 +27,7 @@ test "each route keeps users apart" with scenarios {
     :shared("/_calls/areas/* /_calls/methods/* /_calls/patches/*"),
     :shared("/_calls/ratings/* /_calls/reports/* /_calls/trials/* /_calls/review/*"),
     :shared("/_calls/treatments/* /_calls/overview/* /_calls/queue/*"),
-    :shared("/_calls/cleanings/* /_calls/running/* /_calls/recalls/*"),
+    :shared("/_calls/cleanings/* /_calls/running/* /_calls/inspections/* /_calls/recalls/*"),
     :shared("/_calls/photos/add /_calls/photos/of_patch /photos/*"),
   ])
 }

@@ -23,7 +23,22 @@ pub data ShownCleaning {
   doubt: Doubt?,
 }
 
+// Whether this has a saved cleaning's place, method and minutes, and any doubt that it's in.
+pub spec fn is_true_to(db: State, key: CleaningKey, it: ShownCleaning) -> Bool {
+  db.cleanings.row(key) is some(saved)
+    and it.area_id == key.0
+    and it.number == key.1
+    and it.place == saved.place
+    and it.method_id == saved.method_id
+    and it.signed_minutes == saved.signed_minutes
+    and it.finish?.minutes == saved.finish?.minutes
+    and (it.doubt == :harm_reported) == recalls.has_harm_reported(db, key)
+    and (it.doubt == :needs_checking) == recalls.needs_checking(db, key)
+}
+
 pub fn shown(db: State, key: CleaningKey, cleaning: Cleaning) -> ShownCleaning {
+  claim if db.cleanings.row(key) == cleaning { is_true_to(db, key, result) }
+
   ShownCleaning {
     area_id: key.0,
     number: key.1,
@@ -63,6 +78,13 @@ pub fn all_in(db: State, area_id: Str) -> List<(Int, Cleaning)> {
 }
 
 export query in_area(_user: User, db: State, area_id: Text) -> List<ShownCleaning> {
+  claim succeeds and every it in result { is_true_to(db, (area_id, it.number), it) }
+  claim succeeds and every number: Int {
+    if db.cleanings.row((area_id, number)) is not none {
+      any it in result { it.number == number }
+    }
+  }
+
   all_in(db, area_id).map(((number, cleaning)) => shown(db, (area_id, number), cleaning))
 }
 

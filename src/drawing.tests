@@ -10,14 +10,22 @@ import ./photos { picture }
 import ./sign_offs { lab_with_finding }
 import ./treatments { sign }
 
+const no_cleaning = "There&#39;s no such cleaning."
+
 // Each screen's address and heading. test/drawing.sh looks here for every `at` in site/src, as it's
 // written there.
-fn screens(area_id: Str, method_id: Str, number: Int) -> List<(Text, Text)> {
+fn screens(
+  area_id: Str,
+  method_id: Str,
+  number: Int,
+  cleaning: Str = no_cleaning,
+) -> List<(Text, Text)> {
   [
     ("/", "Painted areas"),
     ("/areas/{area_id}", "Mantle"),
     ("/areas/{area_id}/methods/{method_id}", "Agar"),
     ("/areas/{area_id}/patches/{number}", "Patch {number}"),
+    ("/areas/{area_id}/cleanings/{number}", cleaning),
     ("/inspect", "To inspect"),
     ("/treatments", "Treatments"),
     ("/methods", "Cleaning methods"),
@@ -37,8 +45,8 @@ fn heading(client: TestClient, address: Str) -> Text? {
 }
 
 // A visitor is mostly shown the sign-in form.
-fn expect_all_drawn(lab: Lab) {
-  for (address, title) in screens(lab.mantle, lab.agar, 2) {
+fn expect_all_drawn(lab: Lab, cleaning: Str = "Cleaning 2") {
+  for (address, title) in screens(lab.mantle, lab.agar, 2, cleaning) {
     expect (address, heading(lab.head, address)) == (address, title)
     expect heading(anonymous(), address) is not none
 
@@ -55,12 +63,16 @@ test "the server draws every screen for everyone, at each stage of a treatment"
   set_time_limit(3m)
   play(() => {
     lab = lab_with_finding()
-    expect_all_drawn(lab)
+    expect_all_drawn(lab, no_cleaning)
     sign(lab, instructions: "Rinse twice")
+    _ = (lab.start("Left hem"), lab.start("Collar"))
     lab.rosa.send(Server.photos.add(lab.mantle, 2, picture()))
     expect_all_drawn(lab)
     lab.report(lab.anna, 2)
+    lab.finish(2, 25)
     expect_all_drawn(lab)
+    lab.check(lab.anna, 2, [1])
+    lab.report_cleaning(lab.anna, 2)
     lab.withdraw(lab.anna, 1)
     expect_all_drawn(lab)
     sign(lab)

@@ -6,6 +6,7 @@ import ./layout { Entrance, Layout }
 import ./account_screen
 import ./area_screen
 import ./areas_screen
+import ./cleaning_screen
 import ./evidence_screen
 import ./methods_screen
 import ./patch_screen

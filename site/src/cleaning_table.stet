@@ -2,6 +2,7 @@
 import fields
 import extra/data_table
 import ../../src/cleanings { ShownCleaning }
+import ../../src/recalls { Doubt }
 import ./times
 
 // The table sorts by these fields.
@@ -36,7 +37,13 @@ pub view CleaningTable(rows: List<ShownCleaning>) {
     view cell(line, field) {
       cleaning = line.cleaning
       match field {
-        "cleaning.number" => "Cleaning {cleaning.number}"
+        "cleaning.number" => <a
+          class="row-link"
+          href="/areas/{cleaning.area_id}/cleanings/{cleaning.number}"
+        >
+          "Cleaning {cleaning.number}"
+        </a>
+        "cleaning.place" => <span>"{cleaning.place} " <DoubtBadge doubt={cleaning.doubt}/></span>
         "cleaning.signed_minutes" => "{cleaning.signed_minutes} min"
         "minutes" => <TimeLeftOn cleaning={cleaning}/>
         "cleaning.started_at" => <Stamp by={cleaning.started_by} at={cleaning.started_at}/>
@@ -61,6 +68,14 @@ pub view TimeLeftOn(cleaning: ShownCleaning) {
       }
     }
   </span>
+}
+
+pub view DoubtBadge(doubt: Doubt?) {
+  match doubt {
+    some(:harm_reported) => <span class="badge danger doubt">"Harm reported"</span>
+    some(:needs_checking) => <span class="badge warning doubt">"Needs checking"</span>
+    none => {}
+  }
 }
 
 pub view Stamp(by: Str, at: Moment) {

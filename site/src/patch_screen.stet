@@ -57,7 +57,14 @@ view PatchScreen(area_id: Text, number: Int) at "/areas/{area_id}/patches/{numbe
       <section class="card stack">
         <div class="row">
           <h2>"Harm to the paint"</h2>
-          if @me.may_inspect { <ReportButton patch={@patch}/> }
+          if @me.may_inspect {
+            <ReportButton
+              area_id={area_id}
+              subject={:patch(number)}
+              method={@patch.method}
+              minutes={@patch.minutes}
+            />
+          }
         </div>
         <ReportList filed={@filed}/>
       </section>

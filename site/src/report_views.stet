@@ -1,13 +1,20 @@
 // Reporting harm, reading the reports, and withdrawing one's own.
 import icons { Icon }
 import ../../share/harms { Harm }
-import ../../src/patches { ShownPatch }
-import ../../src/reports { ShownReport }
+import ../../src/records { Note }
+import ../../src/reports { ShownReport, ShownSubject }
 import ./layout { FormButtons, FormDialog }
 import ./retraction_views { ReasonDialog, RetractionNote }
 import ./times
 
-pub view ReportButton(patch: ShownPatch) {
+fn name_of(subject: ShownSubject) -> Text {
+  match subject {
+    :patch(number) => "patch {number}"
+    :cleaning(number, place) => "cleaning {number}, {place}"
+  }
+}
+
+pub view ReportButton(area_id: Text, subject: ShownSubject, method: Text, minutes: Int) {
   var is_open = false
 
   <button class="end" on.click={@is_open = true}>
@@ -15,21 +22,26 @@ pub view ReportButton(patch: ShownPatch) {
     "Report harm"
   </button>
   if @is_open {
-    <ReportDialog patch={patch} on.close={@is_open = false}/>
+    <ReportDialog area_id={area_id} subject={subject} on.close={@is_open = false}>
+      "This rules out {method} on this area for {minutes} min or longer. Only you will be able to withdraw it."
+    </ReportDialog>
   }
 }
 
-view ReportDialog(patch: ShownPatch, on.close) {
-  <FormDialog heading="Report harm on patch {patch.number}" on.close={on.close()}>
-    <form
-      on.submit={
-        await Server.reports.add(patch.area_id, patch.number, form)
-        await on.close()
-      }
-    >
-      <p>
-        "This rules out {patch.method} on this area for {patch.minutes} min or longer. Only you will be able to withdraw it."
-      </p>
+view ReportDialog(area_id: Text, subject: ShownSubject, children: view(), on.close) {
+  fn send(harm: Harm, description: Note) {
+    match subject {
+      :patch(number) => await Server.reports.add(area_id, number, harm, description)
+      :cleaning(number, _) =>
+        await Server.reports.add_on_cleaning(area_id, number, harm, description)
+    }
+
+    await on.close()
+  }
+
+  <FormDialog heading="Report harm on {name_of(subject)}" on.close={on.close()}>
+    <form on.submit={await send(form)}>
+      <p>children()</p>
       <label>
         "What do you see?"
         <select name="harm" required>
@@ -63,10 +75,7 @@ pub view ReportList(filed: List<ShownReport>, new_after: Int? = none) {
 
 pub fn summary(report: ShownReport) -> Text {
   seen = "{report.harm.label} at {report.minutes} min"
-  match report.subject {
-    :patch(_) => seen
-    :cleaning(number, place) => "{seen} on cleaning {number}, {place}"
-  }
+  if report.subject is :patch(_) { seen } else { "{seen} on {name_of(report.subject)}" }
 }
 
 view ReportItem(report: ShownReport, is_new: Bool) {
@@ -90,8 +99,12 @@ view ReportItem(report: ShownReport, is_new: Bool) {
     <small class="muted">
       "{report.author} · {times.dated(report.at)} · "
       match report.subject {
-        :patch(number) => <a href="/areas/{report.area_id}/patches/{number}">"patch {number}"</a>
-        :cleaning(number, place) => "cleaning {number}, {place}"
+        :patch(number) => <a href="/areas/{report.area_id}/patches/{number}">
+          {name_of(report.subject)}
+        </a>
+        :cleaning(number, _) => <a href="/areas/{report.area_id}/cleanings/{number}">
+          {name_of(report.subject)}
+        </a>
       }
     </small>
     if report.withdrawal is some(withdrawal) {

@@ -1,0 +1,112 @@
+// One cleaning, where a conservator reports harm on it, or records that there's none.
+import calls
+import icons { Icon }
+import ../../src/account
+import ../../src/areas
+import ../../src/cleanings { ShownCleaning }
+import ../../src/inspections { Inspection }
+import ../../src/recalls
+import ../../src/running
+import ./cleaning_table { DoubtBadge, Stamp, TimeLeftOn }
+import ./layout { Shell, Trail }
+import ./report_views { ReportButton, ReportList }
+import ./running_views { RunningList }
+import ./times
+
+view CleaningScreen(area_id: Text, number: Int) at "/areas/{area_id}/cleanings/{number}" in Shell {
+  live me = await Server.account.me()
+  live area = await Server.areas.one(area_id)
+  live inspection = await Server.inspections.of_cleaning(area_id, number)
+  live on_the_wall = await Server.running.list(area_id)
+  live cleaning = @inspection.cleaning
+
+  <title>"Cleaning {number} · {@area.details.name} · Tassello"</title>
+  <RunningList on_the_wall={@on_the_wall.filter(it => it.cleaning.number == number)}/>
+  <header>
+    <hgroup>
+      <Trail area={@area}/>
+      <h1>"Cleaning {number}"</h1>
+      <p>"{@cleaning.place} " <DoubtBadge doubt={@cleaning.doubt}/></p>
+    </hgroup>
+  </header>
+  <div class="with-aside">
+    <div class="stack">
+      if @cleaning.doubt == :needs_checking {
+        <Recall inspection={@inspection} may_check={@me.may_inspect}/>
+      }
+      <section class="card stack harm">
+        <div class="row">
+          <h2>"Harm to the paint"</h2>
+          if @me.may_inspect and @cleaning.finish is some(finish) and finish.minutes > 0 {
+            <ReportButton
+              area_id={area_id}
+              subject={:cleaning(number, @cleaning.place)}
+              method={@cleaning.method}
+              minutes={finish.minutes}
+            />
+          }
+        </div>
+        <ReportList filed={@inspection.filed}/>
+        if not @inspection.checks.is_empty() {
+          <ul class="list checks">
+            for made in @inspection.checks {
+              <li>
+                <div>
+                  <span>"Checked, no harm"</span><small>"{made.by} · {times.dated(made.at)}"</small>
+                </div>
+              </li>
+            }
+          </ul>
+        }
+      </section>
+      if @me.may_inspect {
+        <div class="row"><a class="button end" href="/inspect">"Back to my round"</a></div>
+      }
+    </div>
+    <aside><Facts cleaning={@cleaning}/></aside>
+  </div>
+}
+
+// A check covers the reports that are drawn here. One that appears while its author is looking at
+// the wall stops their next press.
+view Recall(inspection: Inspection, may_check: Bool) {
+  live cleaning = inspection.cleaning
+  live decision = calls.deciding_on(inspection.recalled_by.map(report => report.number))
+
+  <section class="card stack recall">
+    <h2>"Why it needs checking"</h2>
+    <p>
+      "{@cleaning.method} has been reported to harm this area in no more time than it had here."
+    </p>
+    <ReportList filed={inspection.recalled_by}/>
+    if may_check {
+      <div class="row">
+        <span class="muted">"If you see harm here too, report it below."</span>
+        <button
+          class="end"
+          on.click={await Server.recalls.check(@cleaning.area_id, @cleaning.number, @decision.seen)}
+        >
+          <Icon name={icons.check}/>
+          "Checked, no harm"
+        </button>
+      </div>
+    }
+  </section>
+}
+
+view Facts(cleaning: ShownCleaning) {
+  <dl class="card facts">
+    <dt>"Method"</dt>
+    <dd><a href="/areas/{cleaning.area_id}/methods/{cleaning.method_id}">{cleaning.method}</a></dd>
+    <dt>"Signed for"</dt>
+    <dd>"{cleaning.signed_minutes} min"</dd>
+    <dt>"Left on for"</dt>
+    <dd><TimeLeftOn cleaning={cleaning}/></dd>
+    <dt>"Started"</dt>
+    <dd><Stamp by={cleaning.started_by} at={cleaning.started_at}/></dd>
+    if cleaning.finish is some(finish) {
+      <dt>"Finished"</dt>
+      <dd><Stamp by={finish.by} at={finish.at}/></dd>
+    }
+  </dl>
+}

@@ -1,0 +1,39 @@
+// All that's known of one cleaning, for a conservator who goes to look at it.
+import server/backend { User }
+import ./access
+import ./account
+import ./cleanings { ShownCleaning }
+import ./recalls
+import ./records { CleaningKey }
+import ./reports { ShownReport }
+import ./state { State }
+
+pub data ShownCheck { key id: Text, by: Text, at: Moment }
+
+// `filed` has the reports on the cleaning itself. One query gives all of this, so that no part of
+// the screen is newer than another.
+pub data Inspection {
+  cleaning: ShownCleaning,
+  recalled_by: List<ShownReport>,
+  filed: List<ShownReport>,
+  checks: List<ShownCheck>,
+}
+
+export query of_cleaning(user: User, db: State, area_id: Text, number: Int) -> Inspection {
+  claim if succeeds { cleanings.is_true_to(db, (area_id, number), result.cleaning) }
+
+  key: CleaningKey = (area_id, number)
+  cleaning = cleanings.find(db, key)
+  filed = reports.shown(db, access.reader(user), area_id, cleaning.method_id)
+  recalling = recalls.recalled_by(db, key, cleaning)
+  Inspection {
+    cleaning: cleanings.shown(db, key, cleaning),
+    recalled_by: filed.filter(report => recalling.has(report.number)),
+    filed: filed.filter(report => report.subject is :cleaning(harmed, _) and harmed == number),
+    checks: db.checks.all().under(key).map(row => ShownCheck {
+      id: row.key().2,
+      by: account.name_of(db, row.value().by),
+      at: row.value().at,
+    }),
+  }
+}

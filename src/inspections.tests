@@ -1,0 +1,103 @@
+import test_tabs { BrowserTab, css, role }
+import server/scenarios { TestClient, move_clock, wait }
+import ./cleanings { stop_telling }
+import ./lab { Lab }
+import ./main { play }
+import ./recalls { to_check }
+import ./treatments { lab_with_treatment }
+
+fn open_cleaning(lab: Lab, person: TestClient, number: Int = 1) -> BrowserTab {
+  person.open_tab("/areas/{lab.mantle}/cleanings/{number}")
+}
+
+fn says(tab: BrowserTab) -> List<Text> { tab.texts(css(".doubt")) }
+
+fn check_button() -> Text { role(:button, "Checked, no harm") }
+
+// Cleanings 1 and 2 had 10 minutes, and Anna has reported harm on patch 2.
+pub fn lab_with_recall() -> Lab {
+  lab = lab_with_treatment()
+  lab.clean(10, "Left hem")
+  lab.clean(10, "Collar")
+  lab.report(lab.anna, 2)
+  lab
+}
+
+test "a conservator reports harm on a cleaning, and the area's screen shows what follows"
+    with scenarios, test_tabs {
+  play(() => {
+    lab = lab_with_treatment()
+    for minutes in [8, 10, 14, 25] { lab.clean(minutes) }
+    tab = lab.anna.open_tab("/areas/{lab.mantle}")
+    tab.click("Cleaning 3")
+    tab.click("Report harm")
+    expect tab.is_visible("Report harm on cleaning 3, Left hem")
+    expect tab.has_text(css("dialog"), "This rules out Agar on this area for 14 min or longer.")
+    tab.type("What do you see?", "pigment_loss")
+    tab.click("Send report")
+    expect says(tab) == ["Harm reported"]
+    expect tab.texts(css(".harm .reports :is(h3, a)"))
+      == ["Pigment lifted at 14 min", "cleaning 3, Left hem"]
+
+    tab.click("Mantle")
+    expect tab.has_text(css(".summary"), "Harm rules out 14 min or longer.")
+    expect tab.texts(css(".verdict")) == ["Not clean enough", "Gentlest that works", "Ruled out"]
+    expect tab.texts(css(".cleanings :is(a, .doubt)"))
+      == ["Cleaning 4", "Needs checking", "Cleaning 3", "Harm reported", "Cleaning 2", "Cleaning 1"]
+
+    tab.click("Cleaning 4")
+    expect tab.texts(css(".recall a")) == ["cleaning 3, Left hem"]
+      and tab.is_visible("No harm has been reported.")
+  })
+}
+
+test "nothing is offered to a restorer, or on a cleaning that's running or wasn't applied"
+    with scenarios, test_tabs {
+  play(() => {
+    lab = lab_with_treatment()
+    for minutes in [10, 0] { lab.clean(minutes) }
+    _ = lab.start("Collar")
+    lab.report(lab.anna, 2)
+    number = each(1, 2, 3)
+    tab = open_cleaning(lab, if number == 1 { lab.rosa } else { lab.anna }, number)
+    expect not tab.is_visible("Report harm") and not tab.is_visible(check_button())
+    expect tab.is_visible(["Needs checking", "Not applied", "Take it off now"][number - 1])
+  })
+}
+
+test "a check covers only the reports that its author was shown" with scenarios, test_tabs {
+  play(() => {
+    lab = lab_with_recall()
+    move_clock(5h)
+    (tab, behind) = (open_cleaning(lab, lab.carla), open_cleaning(lab, lab.bruno))
+    stop_telling(lab, behind)
+    tab.click(check_button())
+    expect says(tab).is_empty() and to_check(lab) == [2]
+
+    lab.report(lab.anna, 1)
+    expect to_check(lab) == [1, 2] and behind.texts(css(".recall h3")) == ["Blanching at 10 min"]
+    behind.click(check_button())
+    expect says(behind) == ["Needs checking"]
+      and behind.texts(css(".recall h3")) == ["Blanching at 5 min"]
+    expect behind.texts(css(".checks small"))
+      == ["Carla · Mar 1, 2027, 14:00", "Bruno · Mar 1, 2027, 14:00"]
+
+    lab.withdraw(lab.anna, 2)
+    expect to_check(lab) == [2]
+  })
+}
+
+test "a report that appears while the screen is open stops the next press"
+    with scenarios, test_tabs {
+  play(() => {
+    lab = lab_with_recall()
+    tab = open_cleaning(lab, lab.bruno)
+    lab.report(lab.anna, 1)
+    wait(2s)
+    tab.click(check_button())
+    expect to_check(lab) == [1, 2] and tab.count(css(".checks")) == 0
+    wait(2s)
+    tab.click(check_button())
+    expect to_check(lab) == [2]
+  })
+}
