@@ -77,6 +77,7 @@ test "a check covers only the reports that its author was shown" with scenarios,
     lab.report(lab.anna, 1)
     expect to_check(lab) == [1, 2] and behind.texts(css(".recall h3")) == ["Blanching at 10 min"]
     behind.click(check_button())
+    expect behind.has_text(css(".recall .alert"), "Your check is saved, but more harm")
     expect says(behind) == ["Needs checking"]
       and behind.texts(css(".recall h3")) == ["Blanching at 5 min"]
     expect behind.texts(css(".checks small"))

@@ -72,20 +72,29 @@ view CleaningScreen(area_id: Text, number: Int) at "/areas/{area_id}/cleanings/{
 view Recall(inspection: Inspection, may_check: Bool) {
   live cleaning = inspection.cleaning
   live decision = calls.deciding_on(inspection.recalled_by.map(report => report.number))
+  var covered: List<Int>? = none
+
+  fn check() {
+    shown = copy @decision.seen.value
+    await Server.recalls.check(@cleaning.area_id, @cleaning.number, @decision.seen)
+    @covered = shown
+  }
 
   <section class="card stack recall">
     <h2>"Why it needs checking"</h2>
     <p>
       "{@cleaning.method} has been reported to harm this area in no more time than it had here."
     </p>
+    if @covered is some(covered) and inspection.recalled_by.any(it => not covered.has(it.number)) {
+      <p class="alert warning" role="alert">
+        "Your check is saved, but more harm has been reported, which it doesn't cover."
+      </p>
+    }
     <ReportList filed={inspection.recalled_by}/>
     if may_check {
       <div class="row">
         <span class="muted">"If you see harm here too, report it below."</span>
-        <button
-          class="end"
-          on.click={await Server.recalls.check(@cleaning.area_id, @cleaning.number, @decision.seen)}
-        >
+        <button class="end" on.click={await check()}>
           <Icon name={icons.check}/>
           "Checked, no harm"
         </button>
