@@ -1,22 +1,34 @@
 // How far each area has come, for the first screen.
 import server/backend { User }
 import ./areas { NamedArea }
+import ./recalls
 import ./state { State }
 import ./treatments { Treatment }
 import ./trials { Trial }
 
 pub type Stage = untested | testing | ready | approved | halted
 
-pub data Progress { area: NamedArea, stage: Stage, tried: List<Trial>, treatment: Treatment? }
+// `to_check` has the numbers of the cleanings that need checking.
+pub data Progress {
+  area: NamedArea,
+  stage: Stage,
+  tried: List<Trial>,
+  treatment: Treatment?,
+  to_check: List<Int>,
+}
+
 pub data Painting { key name: Text, areas: List<Progress> }
 
 // An area is "Approved" or "Halted" exactly when the saved rows say that its treatment is. Its
-// ladders are right too.
+// ladders and its cleanings to check are right too.
 spec fn is_true_to(db: State, it: Progress) -> Bool {
   (it.stage is :approved) == treatments.is_approved(db, it.area.id)
     and (it.stage is :halted) == treatments.is_halted(db, it.area.id)
     and treatments.is_latest_of(db, it.area.id, it.treatment)
     and every trial in it.tried { trials.is_true_to(db, it.area.id, trial) }
+    and every number: Int {
+      it.to_check.has(number) == recalls.needs_checking(db, (it.area.id, number))
+    }
 }
 
 export query paintings(_user: User, db: State) -> List<Painting> {
@@ -42,7 +54,8 @@ fn progress(db: State, area: NamedArea) -> Progress {
   claim is_true_to(db, result)
 
   (tried, treatment) = (trials.all_in(db, area.id), treatments.latest(db, area.id))
-  Progress { area, stage: stage(tried, treatment), tried, treatment }
+  to_check = recalls.in_area(db, area.id).map(((number, _)) => number)
+  Progress { area, stage: stage(tried, treatment), tried, treatment, to_check }
 }
 
 fn stage(tried: [Trial], treatment: Treatment?) -> Stage {

@@ -1,12 +1,25 @@
-// The patches that are waiting for a conservator's rating.
+// A conservator's round: the cleanings that need checking, and the patches that they haven't rated.
 import server/backend { User }
 import ./access
 import ./areas { NamedArea }
+import ./cleanings { ShownCleaning }
 import ./patches { ShownPatch }
-import ./records { Patch, PatchKey }
+import ./recalls
+import ./records { Cleaning, Patch, PatchKey }
 import ./state { State }
 
 pub data Stop { area: NamedArea, patches: List<ShownPatch> }
+pub data Recall { area: NamedArea, cleanings: List<ShownCleaning> }
+
+// These are the same for every conservator.
+export query recalled(user: User, db: State) -> List<Recall> {
+  found = areas.in_order(db).map(area => Recall {
+    area,
+    cleanings: recalled_in(db, user, area.id).map(it => cleanings.shown(db, (area.id, it.0), it.1)),
+  })
+
+  found.filter(recall => not recall.cleanings.is_empty())
+}
 
 // They're grouped by area, since an inspector does one part of the wall at a time.
 export query mine(user: User, db: State) -> List<Stop> {
@@ -19,7 +32,9 @@ export query mine(user: User, db: State) -> List<Stop> {
 }
 
 export query count(user: User, db: State) -> Int {
-  db.areas.all().keys().sum(area_id => waiting_in(db, user, area_id).size)
+  db.areas.all()
+    .keys()
+    .sum(area_id => recalled_in(db, user, area_id).size + waiting_in(db, user, area_id).size)
 }
 
 // The number of a patch to go on to, in the same area.
@@ -33,4 +48,8 @@ fn waiting_in(db: State, user: User, area_id: Str) -> List<(PatchKey, Patch)> {
   db.patches.all().under(area_id).to_list().filter(((key, patch)) => {
     patch.struck_out is none and not db.ratings.has((key.0, key.1, user.id))
   })
+}
+
+fn recalled_in(db: State, user: User, area_id: Str) -> List<(Int, Cleaning)> {
+  if access.reader(user).may_inspect() { recalls.in_area(db, area_id) } else { [] }
 }

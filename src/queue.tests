@@ -1,5 +1,6 @@
 import test_tabs { css }
-import server/scenarios
+import server/scenarios { wait }
+import ./inspections { lab_with_recall }
 import ./lab { open_lab }
 import ./main { play }
 import ./ratings
@@ -42,5 +43,40 @@ test "nothing waits for a restorer" with scenarios, test_tabs {
     tab = lab.rosa.open_tab("/inspect")
     expect tab.is_visible("Nothing is waiting for you")
     expect tab.count(css("nav a[href='/inspect']")) == 0
+  })
+}
+
+test "cleanings that need checking lead every conservator's round, and their area counts them"
+    with scenarios, test_tabs {
+  play(() => {
+    lab = lab_with_recall()
+
+    // The angel would come first, by its name.
+    _ = lab.patch(5, area: lab.rosa.send(Server.areas.add(areas.area_named("Angel"))))
+    rounds = [lab.anna.open_tab("/inspect"), lab.bruno.open_tab("/inspect")]
+    (first, second) = ("Cleaning 1: Left hem Needs checking", "Cleaning 2: Collar Needs checking")
+    patch = "Patch 1: Agar, for 5 min"
+    for tab in rounds {
+      expect tab.texts(css(".stop div > span")) == [first, second, patch]
+      expect tab.texts(css("nav .badge")) == ["3"]
+    }
+
+    cards = lab.rosa.open_tab("/")
+    expect cards.texts(css(".area-card :is(h3, .to-check)"))
+      == ["Angel", "Mantle", "2 cleanings need checking", "Sky"]
+    expect lab.rosa.send(Server.queue.recalled()).is_empty()
+
+    for target in ["Check cleaning 1 of Mantle", "Checked, no harm", "Back to my round"] {
+      rounds[1].click(target)
+    }
+
+    wait(2s)
+    for tab in rounds {
+      expect tab.texts(css(".stop div > span")) == [second, patch]
+      expect tab.texts(css("nav .badge")) == ["2"]
+    }
+
+    expect cards.texts(css(".to-check, .standing"))
+      == ["1 cleaning needs checking", "Halted: do not use"]
   })
 }

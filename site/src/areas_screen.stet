@@ -103,6 +103,11 @@ view AreaCard(progress: Progress) {
         {@stage.label}
       </span>
     </header>
+    if not progress.to_check.is_empty() {
+      <p class="alert warning to-check">
+        "{progress.to_check.size.with_noun("cleaning needs", "cleanings need")} checking"
+      </p>
+    }
     if progress.tried.is_empty() { <p class="muted">"No patches yet."</p> }
     for trial in progress.tried { <TrialLine trial={trial} pigment={@details.pigment}/> }
     if progress.treatment is some(latest) {
