@@ -5,15 +5,20 @@ import random
 import server/scenarios { TestClient, kill, start }
 import ../share/cleanliness { Cleanliness }
 import ./assessment { Tally }
+import ./cleanings
+import ./inspections
 import ./lab { Lab, new_patch, open_lab }
 import ./main { play }
 import ./overview { Stage }
 import ./patches
 import ./photos { picture }
+import ./queue
 import ./ratings
-import ./records { MethodDetails, Minutes }
+import ./recalls { Doubt }
+import ./records { MethodDetails, Minutes, Name, RealMinutes }
 import ./reports
 import ./review
+import ./running
 import ./sign_offs { Basis }
 import ./treatments { Standing }
 import ./trials { Verdict }
@@ -21,6 +26,8 @@ import ./trials { Verdict }
 type Person = rosa | anna | bruno | head
 
 const durations: [Minutes] = [5, 10, 20]
+const real_minutes: [RealMinutes] = [0, 4, 10, 10, 14, 25]
+const places: [Name] = ["Hem", "HEM", "Collar", "Cuff"]
 
 // An area and a method, by their ids.
 data Pair { area: Text, method: Text }
@@ -37,7 +44,8 @@ data ModelPatch {
 data ModelReport {
   pair: Pair,
   number: Int,
-  patch: Int,
+  patch: Int? = none,
+  cleaning: Int? = none,
   minutes: Int,
   author: Person,
   stands: Bool = true,
@@ -52,6 +60,17 @@ data ModelTreatment {
   is_revoked: Bool = false,
 }
 
+// `shown` has the reports on its open screen, and `covered` those that its checks have covered.
+data ModelCleaning {
+  pair: Pair,
+  number: Int,
+  sign_off: Int,
+  place: Text,
+  minutes: Int? = none,
+  shown: List<Int> = [],
+  covered: List<Int> = [],
+}
+
 // The head's open screen. `sent` is from the server, and the model only passes it back.
 data Screen { pair: Pair, sent: Basis, finding: Int?, has_missed_something: Bool = false }
 
@@ -60,6 +79,7 @@ data Model {
   reports: List<ModelReport> = [],
   treatments: Map<Text, ModelTreatment> = Map(),  // by area
   screen: Screen? = none,
+  cleanings: List<ModelCleaning> = [],
 }
 
 // ## What the lab should see
@@ -83,7 +103,7 @@ fn Model.harmful(self, pair: Pair) -> List<Int> {
 
 // Goes up the durations, remembering what it has passed.
 fn Model.ladder(self, pair: Pair) -> List<(Int, Tally, Verdict)> {
-  var steps = List<(Int, Tally, Verdict)>(), is_past_harm = false, is_past_finding = false
+  var steps = List<(Int, Tally, Verdict)>(), is_past_finding = false
   for minutes in durations {
     is_harmed = @harmful(pair).has(minutes)
     if @counted(pair, minutes).is_empty() and not is_harmed { continue }
@@ -91,14 +111,13 @@ fn Model.ladder(self, pair: Pair) -> List<(Int, Tally, Verdict)> {
     is_clean = tally.clean_enough > tally.inspectors - tally.clean_enough
     verdict: Verdict = match tally.inspectors {
       _ if is_harmed => :harmed
-      _ if is_past_harm => :ruled_out
+      _ if @harmful(pair).any(harmed => harmed < minutes) => :ruled_out
       0 => :unrated
       _ if not is_clean => :not_clean
       else => if is_past_finding { :longer_than_needed } else { :finding }
     }
 
     steps.push((minutes, tally, verdict))
-    is_past_harm = is_past_harm or is_harmed
     is_past_finding = is_past_finding or is_clean
   }
 
@@ -128,6 +147,22 @@ fn Model.stage(self, area: Str) -> Stage {
   }
 }
 
+fn Model.is_approved(self, area: Str, sign_off: Int) -> Bool {
+  @treatments.get(area)?.number == sign_off and @treatment(area)?.3 == :approved
+}
+
+fn Model.recalling(self, cleaning: ModelCleaning) -> List<Int> {
+  minutes = cleaning.minutes else return []
+  against = @reports.filter(it => it.pair == cleaning.pair and it.stands and it.minutes <= minutes)
+  against.map(it => it.number).filter(number => not cleaning.covered.has(number))
+}
+
+fn Model.doubt(self, cleaning: ModelCleaning) -> Doubt? {
+  on_it = @reports.filter(it => it.pair == cleaning.pair and it.cleaning == cleaning.number)
+  if on_it.any(it => it.stands) { return :harm_reported }
+  if @recalling(cleaning).is_empty() { none } else { :needs_checking }
+}
+
 fn summary(it: treatments.Treatment) -> (Text, Int, Tally, Standing) {
   (it.method_id, it.minutes, it.tally, it.standing)
 }
@@ -141,6 +176,10 @@ fn Model.compare(self, lab: Lab) {
     expect progress.stage == @stage(area)
     expect progress.treatment.map(it => summary(it)) == @treatment(area)
 
+    here = @cleanings.filter(it => it.pair.area == area)
+    expect progress.to_check
+      == here.filter(it => @doubt(it) == :needs_checking).map(it => it.number)
+
     methods = Set.of(@patches.filter(it => it.pair.area == area).map(it => it.pair.method))
     expect Set.of(progress.tried.map(it => it.method_id)) == methods
     for trial in progress.tried {
@@ -152,6 +191,26 @@ fn Model.compare(self, lab: Lab) {
 
   expect lab.rosa.send(Server.treatments.sheet()).map(it => summary(it.treatment))
     == areas.filter_map(area => @treatment(area))
+}
+
+fn Model.compare_cleanings(self, lab: Lab) {
+  for area in [copy lab.mantle, copy lab.sky] {
+    here = @cleanings.filter(it => it.pair.area == area)
+    listed = lab.rosa.send(Server.cleanings.in_area(area))
+    expect listed.map(it => (it.number, it.place, it.method_id, it.finish?.minutes, it.doubt))
+      == here.map(it => (it.number, it.place, it.pair.method, it.minutes, @doubt(it)))
+
+    on_the_wall = lab.rosa.send(Server.running.list(area))
+    expect on_the_wall.map(it => (it.cleaning.number, it.standing is :approved))
+      == here
+        .filter(it => it.minutes is none)
+        .map(it => (it.number, @is_approved(area, it.sign_off)))
+  }
+
+  round = lab.bruno.send(Server.queue.recalled()).flat_map(it => it.cleanings)
+  recalled = @cleanings.filter(it => @doubt(it) == :needs_checking)
+  expect round.map(it => (it.area_id, it.number)).sorted()
+    == recalled.map(it => (it.pair.area, it.number)).sorted()
 }
 
 // ## What people do
@@ -224,8 +283,27 @@ fn Model.report(edit self, lab: Lab, author: Person, at: Int) {
   expect is_accepted(() => lab.report(client(lab, author), number, area: pair.area)) == is_allowed
   if not is_allowed { return }
 
+  @file(pair, minutes, author, patch: number)
+}
+
+fn Model.report_cleaning(edit self, lab: Lab, author: Person, at: Int) {
+  ModelCleaning { pair, number, minutes: real, .. } = copy @cleanings[at]
+  call = Server.reports.add_on_cleaning(pair.area, number, :salts, "")
+  is_allowed = author is not :rosa and real is some(1..=10_080)
+  expect is_accepted(() => client(lab, author).send(call)) == is_allowed
+  if is_allowed and real is some(minutes) { @file(pair, minutes, author, cleaning: number) }
+}
+
+fn Model.file(
+  edit self,
+  pair: Pair,
+  minutes: Int,
+  author: Person,
+  patch: Int? = none,
+  cleaning: Int? = none,
+) {
   earlier = @reports.count(it => it.pair == pair)
-  @reports.push(ModelReport { pair, number: earlier + 1, patch: number, minutes, author })
+  @reports.push(ModelReport { pair, number: earlier + 1, patch, cleaning, minutes, author })
   if edit @screen is some(screen) and screen.pair == pair { screen.has_missed_something = true }
   if edit @treatments.get(pair.area) is some(it) and it.pair == pair and minutes <= it.minutes {
     it.was_halted = true
@@ -296,45 +374,126 @@ fn Model.revoke(edit self, lab: Lab, person: Person, area: Str) {
   }
 }
 
+// A screen that's behind has the sign-off before the latest.
+fn Model.start(edit self, lab: Lab, person: Person, area: Str, place: Name, is_behind: Bool) {
+  latest = copy (@treatments.get(area) else return)
+  sign_off = if is_behind and latest.number > 1 { latest.number - 1 } else { latest.number }
+  here = @cleanings.filter(it => it.pair.area == area)
+  is_taken = here.any(it => it.minutes is none and it.place.equals_no_case_ascii(place))
+  is_allowed = @is_approved(area, sign_off) and not is_taken
+  call = Server.cleanings.start(area, sign_off, place)
+  expect is_accepted(() => { _ = client(lab, person).send(call) }) == is_allowed
+  if is_allowed {
+    @cleanings.push(ModelCleaning { pair: latest.pair, number: here.size + 1, sign_off, place })
+  }
+}
+
+fn Model.finish(edit self, lab: Lab, person: Person, at: Int, minutes: RealMinutes) {
+  edit cleaning = @cleanings[at]
+  call = Server.cleanings.finish(cleaning.pair.area, cleaning.number, minutes)
+  expect is_accepted(() => client(lab, person).send(call)) == (cleaning.minutes is none)
+  if cleaning.minutes is none { cleaning.minutes = minutes }
+}
+
+fn Model.look(edit self, lab: Lab, at: Int) {
+  cleaning = copy @cleanings[at]
+  shown = lab.anna.send(Server.inspections.of_cleaning(cleaning.pair.area, cleaning.number))
+  expect shown.recalled_by.map(it => it.number).reversed() == @recalling(cleaning)
+  @cleanings[at].shown = @recalling(cleaning)
+}
+
+fn Model.check(edit self, lab: Lab, person: Person, at: Int) {
+  edit cleaning = @cleanings[at]
+  call = Server.recalls.check(cleaning.pair.area, cleaning.number, calls.Seen.of(cleaning.shown))
+  is_allowed = person is not :rosa and cleaning.minutes is some(1..=10_080)
+  expect is_accepted(() => client(lab, person).send(call)) == is_allowed
+  if is_allowed { cleaning.covered.extend(cleaning.shown) }
+}
+
+// ## A day
+
+// `kind` is below 39, and 0 records a patch.
+fn Model.do_testing(edit self, lab: Lab, edit rng: random.Rng, kind: Int) {
+  // Most of the work is on one pair, so that the steps bear on each other.
+  pairs = List.filled(3, Pair { area: lab.mantle, method: lab.agar })
+    + [Pair { area: lab.mantle, method: lab.resin }, Pair { area: lab.sky, method: lab.agar }]
+
+  (pair, person) = (pairs[rng.below(pairs.size)], Person.all[rng.below(4)])
+  patch = rng.below(max(@patches.size, 1))
+  report = @reports.find_last_where(it => it.stands)
+  match kind {
+    0..=1 => @record(lab, pair, durations[rng.below(3)])
+    2..=7 => @rate(lab, person, patch, Cleanliness.all[2 + rng.below(2)])
+    8..=9 => @rate(lab, person, patch, Cleanliness.all[rng.below(2)])
+    10 => @take_back(lab, person, patch)
+    11 => @strike_out(lab, person, patch)
+    12..=15 => @report(lab, person, patch)
+    16..=18 => if report is some(at) { @withdraw(lab, @reports[at].author, at) }
+    19 => if not @reports.is_empty() { @withdraw(lab, person, rng.below(@reports.size)) }
+    20..=23 => @open(lab, patch)
+    24..=28 => @sign(lab, :head)
+    29 => @sign(lab, person)
+    30 => @revoke(lab, person, pair.area)
+    31..=33 => @photograph(lab, person, patch)
+    34..=36 => @remove_photo(lab, patch)
+    37 => record_another_recipe(lab, pair)
+    else => {
+      kill()
+      start([])
+    }
+  }
+}
+
+fn Model.do_cleaning(edit self, lab: Lab, edit rng: random.Rng) {
+  (person, place) = (Person.all[rng.below(4)], places[rng.below(places.size)])
+  minutes = real_minutes[rng.below(real_minutes.size)]
+  at = rng.below(max(@cleanings.size, 1))
+  match if @cleanings.is_empty() { 0 } else { rng.below(16) } {
+    0..=3 => @start(lab, person, lab.mantle, place, rng.below(4) == 0)
+    4 => @start(lab, person, lab.sky, place, false)
+    5..=8 => @finish(lab, person, at, minutes)
+    9 => @report_cleaning(lab, person, at)
+    10..=12 => @look(lab, at)
+    else => @check(lab, person, at)
+  }
+}
+
 test "the server agrees with a plain model of the lab" (seed: u32) with scenarios {
   set_time_limit(2m)
   play(() => {
     lab = open_lab()
     var rng = random.new(seed), model = Model {}
+    for step in 0..120 {
+      kind = if step < 4 { 0 } else { rng.below(39) }
+      model.do_testing(lab, edit rng, kind)
+      model.compare(lab)
+    }
+  })
+}
 
-    // Most of the work is on one pair, so that the steps bear on each other.
-    pairs = List.filled(3, Pair { area: lab.mantle, method: lab.agar })
-      + [Pair { area: lab.mantle, method: lab.resin }, Pair { area: lab.sky, method: lab.agar }]
+test "the server agrees with the model on a day of cleaning" (seed: u32) with scenarios {
+  set_time_limit(2m)
+  play(() => {
+    lab = open_lab()
+    var rng = random.new(seed), model = Model {}
+    for area in [copy lab.mantle, copy lab.sky] {
+      for minutes in durations { model.record(lab, Pair { area, method: lab.agar }, minutes) }
+      ten_minutes = model.patches.size - 2
+      model.rate(lab, :anna, ten_minutes, :clean_enough)
+      model.open(lab, ten_minutes)
+      model.sign(lab, :head)
+    }
 
     for step in 0..120 {
-      (pair, person) = (pairs[rng.below(pairs.size)], Person.all[rng.below(4)])
-      patch = rng.below(max(model.patches.size, 1))
-      report = model.reports.find_last_where(it => it.stands)
-      match if step < 4 { 0 } else { rng.below(39) } {
-        0..=1 => model.record(lab, pair, durations[rng.below(3)])
-        2..=7 => model.rate(lab, person, patch, Cleanliness.all[2 + rng.below(2)])
-        8..=9 => model.rate(lab, person, patch, Cleanliness.all[rng.below(2)])
-        10 => model.take_back(lab, person, patch)
-        11 => model.strike_out(lab, person, patch)
-        12..=15 => model.report(lab, person, patch)
-        16..=18 => if report is some(at) { model.withdraw(lab, model.reports[at].author, at) }
-        19 => if not model.reports.is_empty() {
-          model.withdraw(lab, person, rng.below(model.reports.size))
-        }
-        20..=23 => model.open(lab, patch)
-        24..=28 => model.sign(lab, :head)
-        29 => model.sign(lab, person)
-        30 => model.revoke(lab, person, pair.area)
-        31..=33 => model.photograph(lab, person, patch)
-        34..=36 => model.remove_photo(lab, patch)
-        37 => record_another_recipe(lab, pair)
-        else => {
-          kill()
-          start([])
-        }
+      kind = rng.below(2 * 39)
+      if step > 15 and kind < 39 {
+        model.do_testing(lab, edit rng, kind)
+      } else {
+        model.do_cleaning(lab, edit rng)
       }
 
       model.compare(lab)
+      model.compare_cleanings(lab)
     }
   })
 }

@@ -4,14 +4,17 @@ import tasks
 import server/scenarios { TestClient }
 import ./account { signed_in }
 import ./areas { area_named }
+import ./cleanings
 import ./lab { new_patch, seen_as }
 import ./main { play }
 import ./methods { method_named }
 import ./patches
 import ./photos { picture }
 import ./ratings
+import ./recalls
 import ./reports
 import ./review
+import ./running
 import ./sign_offs { Basis }
 import ./treatments
 
@@ -99,6 +102,64 @@ test "a photograph whose removal races a report is kept if the report came first
 
       left = head.send(Server.photos.of_patch(area, 1)).size
       expect left == left_at_report and is_refused == (left == 1)
+    })
+  })
+}
+
+fn one_signed_area(head: TestClient) -> Text {
+  (area, method) = one_clean_patch(head)
+  head.send(
+    Server.sign_offs.sign(area, method, Basis { finding: 10, reports: 0, sign_offs: 0 }, "")
+  )
+  area
+}
+
+test "of two starts at one place, or two finishes of one cleaning, only one is saved"
+    with scenarios {
+  play(() => {
+    head = signed_in("head")
+    area = one_signed_area(head)
+    _ = head.send(Server.cleanings.start(area, 1, "Collar"))
+    simulate(only: [], () => {
+      starts = tasks.all(
+        () => head.send(Server.cleanings.start(area, 1, "Left hem")) fails _,
+        () => head.send(Server.cleanings.start(area, 1, "left  HEM")) fails _,
+      )
+
+      finishes = tasks.all(
+        () => head.send(Server.cleanings.finish(area, 1, 4)) fails _,
+        () => head.send(Server.cleanings.finish(area, 1, 12)) fails _,
+      )
+
+      expect starts.0 != starts.1 and finishes.0 != finishes.1
+      expect head.send(Server.cleanings.in_area(area)).map(it => it.finish?.minutes)
+        == [some(if finishes.0 { 12 } else { 4 }), none]
+    })
+  })
+}
+
+test "a start that races a report is refused or told to come off, and a check doesn't cover it"
+    with scenarios {
+  play(() => {
+    head = signed_in("head")
+    area = one_signed_area(head)
+    for minutes in [30, 20] {
+      head.send(
+        Server.cleanings.finish(area, head.send(Server.cleanings.start(area, 1, "Hem")), minutes)
+      )
+    }
+
+    head.send(Server.reports.add_on_cleaning(area, 2, :salts, ""))
+    simulate(only: [], () => {
+      (is_refused, _, _) = tasks.all(
+        () => head.send(Server.cleanings.start(area, 1, "Collar")) fails _,
+        () => head.send(Server.recalls.check(area, 1, calls.Seen.of([1]))),
+        () => head.send(Server.reports.add(area, 1, :salts, "")),
+      )
+
+      expect head.send(Server.running.list(none)).map(it => it.standing)
+        == if is_refused { [] } else { [:halted] }
+      expect head.send(Server.cleanings.in_area(area))[0].doubt == :needs_checking
     })
   })
 }

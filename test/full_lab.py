@@ -1,10 +1,11 @@
 #!/usr/bin/env python3
-"""Runs the built server with a large lab's worth of patches, and the largest photograph allowed."""
+"""Runs the built server with a large lab's worth of patches and cleanings, and the largest photograph allowed."""
 import json, time
 from helpers.server import call, call_headers, request, running_server
 
 AREAS, METHODS, DURATIONS = 100, 3, [2, 5, 10, 20, 30]
-LARGEST_PHOTO, LONGEST_RECIPE = 20_000_000, 2_000
+CLEANINGS_PER_AREA = 50
+LARGEST_PHOTO, LONGEST_RECIPE, LONGEST_PLACE, MOST_MINUTES = 20_000_000, 2_000, 100, 10_080
 
 
 def add_signed_area(name, methods):
@@ -37,7 +38,38 @@ def check_lab():
     start = time.monotonic()
     assert call("treatments/ended") == []
     print(f"Confirming their treatments took {time.monotonic() - start:.3f} s.")
-    return areas[0]
+    return areas
+
+
+def timed(export, **arguments):
+    start = time.monotonic()
+    result = call(export, **arguments)
+    print(f"{export} took {time.monotonic() - start:.3f} s.")
+    return result
+
+
+def check_cleanings(areas):
+    """In each area the last is left running, and every tenth stays on long enough to be recalled."""
+    for area in areas:
+        for n in range(1, CLEANINGS_PER_AREA + 1):
+            place = str(n).rjust(LONGEST_PLACE, "é")
+            assert call("cleanings/start", area_id=area, sign_off=1, place=place) == n
+            if n < CLEANINGS_PER_AREA:
+                minutes = MOST_MINUTES if n % 10 == 1 else 10
+                call("cleanings/finish", area_id=area, number=n, minutes=minutes)
+
+    timed("recalls/check", area_id=area, number=1, seen=[1])
+    timed("reports/add_on_cleaning", area_id=area, number=11, harm="salts", description="")
+    inspection = timed("inspections/of_cleaning", area_id=area, number=1)
+    assert [report["number"] for report in inspection["recalled_by"]] == [2]
+
+    recalled = AREAS * CLEANINGS_PER_AREA // 10 - 1
+    [painting] = timed("overview/paintings")
+    assert sum(len(it["to_check"]) for it in painting["areas"]) == recalled
+    assert sum(len(it["cleanings"]) for it in timed("queue/recalled")) == recalled
+    assert timed("queue/count") == recalled
+    assert len(timed("running/list", area_id=None)) == AREAS
+    assert len(timed("cleanings/in_area", area_id=area)) == CLEANINGS_PER_AREA
 
 
 def check_largest_photo(area):
@@ -54,4 +86,6 @@ def check_largest_photo(area):
 
 
 with running_server():
-    check_largest_photo(check_lab())
+    areas = check_lab()
+    check_cleanings(areas)
+    check_largest_photo(areas[0])
