@@ -85,6 +85,22 @@ export query in_area(_user: User, db: State, area_id: Text) -> List<ShownCleanin
     }
   }
 
+  // No paint that has had as long as was seen to do harm passes for sound, unless someone has
+  // looked at it with that report in mind.
+  claim succeeds and every it in result {
+    every number: Int {
+      if it.doubt is none
+          and it.finish is some(done)
+          and db.reports.row((area_id, it.method_id, number)) is some(report)
+          and report.withdrawal is none
+          and done.minutes >= report.minutes {
+        any id: Text {
+          db.checks.row((area_id, it.number, id)) is some(made) and made.covers.has(number)
+        }
+      }
+    }
+  }
+
   all_in(db, area_id).map(((number, cleaning)) => shown(db, (area_id, number), cleaning))
 }
 

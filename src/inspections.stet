@@ -21,6 +21,12 @@ pub data Inspection {
 
 export query of_cleaning(user: User, db: State, area_id: Text, number: Int) -> Inspection {
   claim if succeeds { cleanings.is_true_to(db, (area_id, number), result.cleaning) }
+  claim if succeeds {
+    every report: Int {
+      (any it in result.recalled_by { it.number == report })
+        == recalls.is_recalled_by(db, (area_id, number), report)
+    }
+  }
 
   key: CleaningKey = (area_id, number)
   cleaning = cleanings.find(db, key)

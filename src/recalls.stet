@@ -71,7 +71,9 @@ pub fn recalled_by(db: State, key: CleaningKey, cleaning: Cleaning) -> List<Int>
 fn was_checked_for(db: State, key: CleaningKey, report: Int) -> Bool {
   claim result == is_covered(db, key, report)
 
-  db.checks.all().under(key).to_list().any(((_, made)) => made.covers.has(report))
+  checks = db.checks.all().under(key).to_list()
+  prove every (at, made) in checks { db.checks.row((key.0, key.1, at.2)) == made }
+  checks.any(((_, made)) => made.covers.has(report))
 }
 
 // Gives each of an area's cleanings that needs checking, with its number.
