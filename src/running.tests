@@ -76,6 +76,20 @@ test "neither a phone's sleep nor a clock that's set back delays it" with scenar
   })
 }
 
+test "a slow answer about the server's time doesn't move it" with scenarios, test_tabs {
+  play(() => {
+    lab = lab_with_treatment()
+    _ = lab.start("Left hem")
+    move_clock(8m)
+    tab = lab.rosa.open_tab("/")
+    tab.set_network(each(:late_request(20s), :late_reply(20s)), only: "/_calls/running/server_time")
+    wait(1m + 57s)
+    expect reasons(tab).is_empty()
+    wait(4s)
+    expect reasons(tab) == ["Its time is up."]
+  })
+}
+
 table reason_for(ending: Ending) -> Str {
   :halted                   => "Its treatment is halted: harm has been reported at this duration or a shorter one."
   :withdrawn                => "A report of harm halted its treatment, which needs signing again."
