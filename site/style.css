@@ -172,8 +172,7 @@ tr:has(.struck) .badge.success { color: var(--muted-foreground); background: var
 .running .reason { margin-bottom: 0.6rem }
 .running :is(.reason, .due) { font-weight: 600 }
 
-.stamp { display: inline-block; line-height: 1.3 }
-.stamp small { display: block }
+.stamp { display: inline-grid; line-height: 1.3 }
 
 /* ## The first screen */
 

@@ -231,10 +231,7 @@ pub State is saved_state.Stored {
     }
 
     linked = before.patches.size() > 0 or invariants.all_are_linked(after)
-    checks.guard_rule(
-      "each rating and report is of a patch on record, or the report of a cleaning",
-      linked,
-    )
+    checks.guard_rule("each rating and report is of a cleaning or a patch on record", linked)
 
     proved require if invariants.is_linked(before) and checks.have_passed() and linked {
       invariants.is_linked(after)
