@@ -5,6 +5,7 @@ The brief leaves these open. Each has the answer that the app gives today.
 
 - **Should a cleaning's real minutes be correctable?** They aren't, since it's finished once. So one that's wrongly saved as 0 is never recalled, and can't be reported on.
 - **Should "Take it off now" follow someone to the other screens?** It's only on the first screen, the area's and the cleaning's own, with no sound or notification, so a locked phone says nothing.
+- **Should a running cleaning come off early if its screen is out of touch?** It isn't told to. Its treatment says "Not confirmed", and it keeps its due time, though a halt can't reach it.
 - **May a conservator check a cleaning that they did themselves?** They may, as they may rate their own patch.
 
 ## Rules that always hold
@@ -61,7 +62,7 @@ The brief leaves these open. Each has the answer that the app gives today.
 
 ## Other rules
 - A patch is rated Unchanged, Partly clean, Clean enough or Fully clean. The last two count as clean enough.
-- Minutes are whole, from 1 to a week's worth. A patch can be dated in the past, but not after today in Italy.
+- A patch's minutes are whole, from 1 to a week's worth. A patch can be dated in the past, but not after today in Italy.
 - The dialog for a patch shows the method's name and recipe as they were when it was chosen. If either has changed since, saving is refused, what was typed stays, and the dialog shows what the method now says. The restorer can then save again, or choose another.
 - A patch isn't refused because its area was renamed while it was being recorded. Only the method is compared with what the restorer saw.
 - A patch can be recorded at a duration that's ruled out, with a warning, since it's evidence either way.
