@@ -106,7 +106,9 @@ fn Model.ladder(self, pair: Pair) -> List<(Int, Tally, Verdict)> {
   var steps = List<(Int, Tally, Verdict)>(), is_past_finding = false
   for minutes in durations {
     is_harmed = @harmful(pair).has(minutes)
-    if @counted(pair, minutes).is_empty() and not is_harmed { continue }
+    on_patches = @reports.filter(it => it.pair == pair and it.stands and it.patch is not none)
+    has_harmed_patch = on_patches.any(it => it.minutes == minutes)
+    if @counted(pair, minutes).is_empty() and not has_harmed_patch { continue }
     tally = @tally(pair, minutes)
     is_clean = tally.clean_enough > tally.inspectors - tally.clean_enough
     verdict: Verdict = match tally.inspectors {

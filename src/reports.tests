@@ -7,6 +7,7 @@ import ./photos { picture }
 import ./review
 import ./sign_offs { open_evidence }
 import ./treatments { lab_with_treatment }
+import ./trials
 
 test "a restorer can't report harm" with scenarios, test_tabs {
   play(() => {
@@ -129,6 +130,20 @@ test "a report on a cleaning is numbered with the others and rules out, but adds
     expect dossier.trial.steps.map(it => (it.minutes, it.verdict))
       == [(5, :not_clean), (10, :finding), (20, :ruled_out)]
     expect dossier.trial.ruled_out_from == 14 and dossier.treatment?.standing == :approved
+  })
+}
+
+test "harm on a cleaning marks a step at its minutes, but doesn't keep one that's struck out"
+    with scenarios {
+  play(() => {
+    lab = lab_with_treatment()
+    lab.clean(10)
+    lab.report_cleaning(lab.anna, 1)
+    expect lab.rosa.send(Server.trials.in_area(lab.mantle))[0].steps[1].verdict == :harmed
+    lab.head.send(Server.patches.strike_out(lab.mantle, 2, "Spoiled"))
+    expect lab.rosa.send(Server.trials.in_area(lab.mantle))[0].steps
+        .map(it => (it.minutes, it.verdict))
+      == [(5, :not_clean), (20, :ruled_out)]
   })
 }
 
