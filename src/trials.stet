@@ -68,9 +68,7 @@ pub fn assess(db: State, area_id: Str, method_id: Str) -> Trial {
 
   gathered = evidence.gather(db, area_id, method_id)
   finding = gathered.finding()
-  harmed_patches = evidence.reports(db, area_id, method_id)
-    .filter(((_, report)) => report.stands() and report.subject is :patch(_))
-    .map(((_, report)) => Int(report.minutes))
+  harmed_patches = minutes_of_harmed_patches(db, area_id, method_id)
   numbers_by_minutes = durations(evidence.patches(db, area_id, method_id), harmed_patches)
   prove every vote in gathered.votes { numbers_by_minutes.has(vote.minutes) }
   steps = numbers_by_minutes.map((minutes, numbers) => Step {
@@ -82,6 +80,10 @@ pub fn assess(db: State, area_id: Str, method_id: Str) -> Trial {
   })
 
   prove every step in steps { is_marked_right(step, gathered) }
+  prove if finding is some(found) {
+    any step in steps { step.minutes == found }
+  }
+
   Trial {
     method_id,
     method: methods.tried(db, method_id).name,
@@ -89,6 +91,14 @@ pub fn assess(db: State, area_id: Str, method_id: Str) -> Trial {
     finding,
     ruled_out_from: gathered.ruled_out_from(),
   }
+}
+
+fn minutes_of_harmed_patches(db: State, area_id: Str, method_id: Str) -> List<Int> {
+  db.reports.all()
+    .under((area_id, method_id))
+    .values()
+    .filter(report => report.stands() and report.subject is :patch(_))
+    .map(report => Int(report.minutes))
 }
 
 // Gives each duration that has a step, with the numbers of its patches. A cleaning adds none, so
