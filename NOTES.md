@@ -1,12 +1,9 @@
 # Notes
 
 ## Open questions
-The brief leaves these open. Each has the answer that the app gives today.
+This has the answer that the app gives today.
 
-- **Should a cleaning's real minutes be correctable?** They aren't, since it's finished once. So one that's wrongly saved as 0 is never recalled, and can't be reported on.
-- **Should "Take it off now" follow someone to the other screens?** It's only on the first screen, the area's and the cleaning's own, with no sound or notification, so a locked phone says nothing.
-- **Should a running cleaning come off early if its screen is out of touch?** It isn't told to. Its treatment says "Not confirmed", and it keeps its due time, though a halt can't reach it.
-- **May a conservator check a cleaning that they did themselves?** They may, as they may rate their own patch.
+- **Should a cleaning's minutes be correctable while a report of harm on it stands?** They aren't, though the ticket for corrections makes no exception. A report is at its cleaning's real minutes, is never reworded, and only its author can withdraw it, so a correction would break one of those. The author withdraws it, and reports again once the minutes are right. Until then, harm on a cleaning that was saved as 45 min and really had 10 only rules out 45 min or longer. A leaver's report fixes the minutes for good.
 
 ## Rules that always hold
 
@@ -15,11 +12,13 @@ The brief leaves these open. Each has the answer that the app gives today.
 - A **restorer** adds areas and methods, records patches, adds photographs, and starts and finishes cleanings.
 - A **conservator** can also rate patches, report harm and check cleanings.
 - A **head conservator** can also sign off and revoke treatments, invite people and give roles.
-- Nobody records, rates, reports, signs, starts, finishes or checks in someone else's name.
+- Only whoever finished a cleaning, or a head conservator, corrects its minutes.
+- Nobody records, rates, reports, signs, starts, finishes, corrects or checks in someone else's name.
 
 ### Harm
 - One report of harm rules out that duration and every longer one, for the same method and area, however many inspectors call it clean.
 - A report is on a patch, or on a finished cleaning that was applied, at its real minutes. Both kinds rule out, halt and make a sign-off late in the same way, and are numbered together.
+- So a cleaning's minutes can't be corrected while a report on it stands. Once that's withdrawn they can, and it keeps the minutes at which it was made.
 - Only its author can withdraw a report. Not even the head conservator can.
 - A leaver's report stands, for good, and their ratings go on counting.
 - A report is never reworded or deleted. A withdrawn one stays on record, with the reason.
@@ -44,7 +43,12 @@ The brief leaves these open. Each has the answer that the app gives today.
 - A cleaning starts only under the sign-off that its starter was shown, and only while that's the area's approved treatment.
 - No two cleanings run at once at the same place in an area. Places are limited and compared as names are.
 - A running cleaning is due off at its start, by the server's clock, plus the signed minutes. It says "Take it off now" from then, even with no connection. It also says so, and why, as soon as its sign-off stops being the approved treatment.
-- Anyone can finish a running cleaning, once, whatever has become of its treatment. It never changes otherwise, and is never deleted.
+- Anyone can finish a running cleaning, once, whatever has become of its treatment. It's never deleted, and nothing else about it changes but its real minutes, by a correction.
+
+### Correcting
+- A finished cleaning's real minutes are those of its latest correction, or else those that it was finished with. "Overran", "Not applied", "Needs checking" and any new report go by them.
+- No figure is ever lost: the first one and every correction stay on record as they were given.
+- Nobody's correction replaces one that they weren't shown. One is refused if another has been saved since its dialog was opened, even if the figure has come back to what it was.
 
 ### Recall
 - A cleaning says "Harm reported" while a report on it stands.
@@ -52,7 +56,7 @@ The brief leaves these open. Each has the answer that the app gives today.
 - A check covers only the reports that its author was shown. It's kept for good, and never weakens a report or lifts a halt.
 
 ### The record
-- An area's patches, sign-offs and cleanings, and the reports for an area and a method, are each numbered 1, 2, 3 in order of arrival.
+- An area's patches, sign-offs and cleanings, a cleaning's corrections, and the reports for an area and a method, are each numbered 1, 2, 3 in order of arrival.
 - A patch is saved only under the method's name and recipe that its recorder was shown.
 - A patch's area, method and minutes never change, and a patch is never deleted.
 - A patch that was recorded wrongly is struck out: by a head conservator, or by whoever recorded it if nobody has rated it. Its ratings stop counting, but harm that's reported on it always counts.
@@ -66,7 +70,7 @@ The brief leaves these open. Each has the answer that the app gives today.
 - The dialog for a patch shows the method's name and recipe as they were when it was chosen. If either has changed since, saving is refused, what was typed stays, and the dialog shows what the method now says. The restorer can then save again, or choose another.
 - A patch isn't refused because its area was renamed while it was being recorded. Only the method is compared with what the restorer saw.
 - A patch can be recorded at a duration that's ruled out, with a warning, since it's evidence either way.
-- A conservator may rate a patch that they recorded. Colleagues' ratings are folded away on a patch's screen until they've given theirs, but aren't secret.
+- A conservator may rate a patch that they recorded, and check a cleaning that they did. Colleagues' ratings are folded away on a patch's screen until they've given theirs, but aren't secret.
 - An author who has been demoted can still withdraw their report, but can no longer change their ratings.
 - An area has one treatment at a time. A new sign-off replaces the last, which never comes back.
 - A sign-off is also refused if the finding has changed, or the area has had another sign-off, since the screen was opened. After any of these refusals, pressing "I've read what's new" counts as opening the screen again. One press covers all that's drawn, even a report that appeared a moment before.
@@ -77,8 +81,14 @@ The brief leaves these open. Each has the answer that the app gives today.
 - The treatment's card on an area's screen has the recipe whenever it has the instructions.
 - Starting a cleaning is only offered under "Approved". Its dialog keeps to the sign-off that it opened with, and a refusal keeps the place. If another has been signed since, the starter has to ask to be shown it.
 - Running cleanings come first on the first screen and their area's, with any that must come off at the top. While one must, a red bar stays in view however far the screen is scrolled.
+- "Take it off now" is only on the first screen, the area's and the cleaning's own, with no sound or notification, so a locked phone says nothing.
+- A running cleaning isn't told to come off early because its screen is out of touch. Its treatment says "Not confirmed", and it keeps its due time, though a halt can't reach it.
 - A page learns the server's time as it starts and every minute, and counts on from that with no connection. Until its first answer, it goes by the device's clock.
 - A cleaning's real minutes are whole, from 0 to 10,080. Finishing offers the time from its start to when the dialog was opened, rounded up, even if that's too long to be accepted. More than the signed minutes is marked "Overran", and 0 reads "Not applied".
+- A correction has minutes in the same range, other than those that the cleaning has now, and a reason of up to 2,000 characters. There's no limit on how many there are.
+- A cleaning is marked "Corrected" wherever its minutes are listed, even if they've come back to the first figure. A report's own minutes aren't marked. The cleaning's screen has the first figure and then each correction, with who made it, when and why.
+- The dialog for a correction keeps to the figure that it opened with. If another has been saved since, even by the same person in another tab, saving is refused, what was typed stays, and the dialog shows the new figure. It can then be saved again.
+- A correction leaves a cleaning's checks as they are, so a check still covers its reports if the minutes go up. A report or a check that arrives after a correction to 0 is refused, and what was typed stays.
 - Cleanings have no ratings or photographs, and add no step to the ladder. A step at just the minutes of a harmed cleaning says "Harm reported", though its patches don't. A report on a cleaning always names the cleaning and its place.
 - Cleanings that need checking come first in every conservator's round and add to its count, and each area's card counts its own.
 - "Checked, no harm" is offered while a cleaning needs checking, beside the reports that recall it. If those change while the screen is open, the next press is stopped, so that they're read. A check from a screen that's out of date is still kept, and covers what that screen showed.
