@@ -2,7 +2,7 @@
 // these are all about changing it. The queries ask too, so the page offers only what's allowed.
 import calls
 import server/backend { Tx, User }
-import ./records { Patch, Photo, Report }
+import ./records { Finish, Patch, Photo, Report }
 import ./roles { Role }
 
 pub type Caller { pub readonly id: Text, rank: Int }
@@ -32,6 +32,8 @@ pub fn Caller.check_is_head(self) {
 pub fn Caller.may_strike_out(self, patch: Patch, is_rated: Bool) -> Bool {
   @is_head() or (patch.recorded_by == @id and not is_rated)
 }
+
+pub fn Caller.may_correct(self, finish: Finish) -> Bool { @is_head() or finish.by == @id }
 
 // A photograph may be the evidence for a report, so nobody else can take it away.
 pub fn Caller.may_remove_photo(self, photo: Photo) -> Bool { photo.added_by == @id }

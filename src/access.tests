@@ -15,6 +15,7 @@ import ./reports
 import ./review
 import ./sign_offs { lab_with_finding, open_evidence }
 import ./cleanings
+import ./corrections
 import ./recalls
 
 // This fails if a user can see or change what's another's, or use what's only for staff. It finds
@@ -112,6 +113,7 @@ fn set_up_users(name: Str) -> Customer {
   }
 
   restorer.send(Server.cleanings.finish(area, 1, 25))
+  restorer.send(Server.corrections.add(area, 1, calls.Seen.of(0), 30, "Misread"))
   conservator.send(Server.recalls.check(area, 1, calls.Seen.of([2])))
   conservator.send(Server.reports.add_on_cleaning(area, 1, :salts, ""))
   head.send(Server.people.withdraw(late_id))

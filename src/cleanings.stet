@@ -2,12 +2,14 @@
 import calls
 import server/backend { Tx, User }
 import ./account
+import ./corrections
 import ./methods
 import ./recalls { Doubt }
 import ./records { Cleaning, CleaningKey, Finish, Minutes, Name, RealMinutes }
 import ./state { State }
 import ./treatments
 
+// `minutes` are the real ones, after any corrections.
 pub data ShownFinish { minutes: Int, by: Text, at: Moment }
 
 pub data ShownCleaning {
@@ -31,7 +33,8 @@ pub spec fn is_true_to(db: State, key: CleaningKey, it: ShownCleaning) -> Bool {
     and it.place == saved.place
     and it.method_id == saved.method_id
     and it.signed_minutes == saved.signed_minutes
-    and it.finish?.minutes == saved.finish?.minutes
+    and it.finish?.minutes
+      == saved.finish.map(finish => Int(corrections.real_minutes(db, key, finish)))
     and (it.doubt == :harm_reported) == recalls.has_harm_reported(db, key)
     and (it.doubt == :needs_checking) == recalls.needs_checking(db, key)
 }
@@ -49,7 +52,7 @@ pub fn shown(db: State, key: CleaningKey, cleaning: Cleaning) -> ShownCleaning {
     started_by: account.name_of(db, cleaning.started_by),
     started_at: cleaning.started_at,
     finish: cleaning.finish.map(it => ShownFinish {
-      minutes: it.minutes,
+      minutes: corrections.real_minutes(db, key, it),
       by: account.name_of(db, it.by),
       at: it.at,
     }),
@@ -61,10 +64,14 @@ pub fn find(db: State, key: CleaningKey) -> Cleaning {
   db.cleanings.get(key) else fail calls.not_found("There's no such cleaning.")
 }
 
+pub fn finish_of(cleaning: Cleaning) -> Finish {
+  cleaning.finish else fail calls.invalid("That cleaning is still running. Finish it first.")
+}
+
 // Refuses a cleaning that has left nothing to inspect.
-pub fn minutes_applied(cleaning: Cleaning) -> Minutes {
-  done = cleaning.finish else fail calls.invalid("That cleaning is still running. Finish it first.")
-  Minutes.of(done.minutes) else fail calls.invalid("That cleaning wasn't applied.")
+pub fn minutes_applied(db: State, key: CleaningKey, cleaning: Cleaning) -> Minutes {
+  minutes = corrections.real_minutes(db, key, finish_of(cleaning))
+  Minutes.of(minutes) else fail calls.invalid("That cleaning wasn't applied.")
 }
 
 // Gives each of an area's cleanings with its number, in the order in which they were started.
@@ -185,14 +192,17 @@ export mutation finish(
   claim if succeeds { db.cleanings.row(named)?.finish?.minutes == minutes }
   claim db.cleanings.differs_only_at(old db.cleanings, named)
 
-  cleaning = find(db, (area_id, number))
+  key: CleaningKey = (area_id, number)
+  cleaning = find(db, key)
   if cleaning.finish is some(earlier) {
+    real = corrections.real_minutes(db, key, earlier)
+    mark = if corrections.count(db, key) > 0 { " (corrected)" } else { "" }
     fail calls.invalid(
-      "Not saved: {account.name_of(db, earlier.by)} has already finished this cleaning, at {earlier.minutes} min."
+      "Not saved: {account.name_of(db, earlier.by)} has already finished this cleaning, at {real} min{mark}."
     )
   }
 
-  db.cleanings.put((area_id, number), Cleaning {
+  db.cleanings.put(key, Cleaning {
     ..cleaning,
     finish: Finish { minutes, by: tx.user_id, at: tx.now },
   })

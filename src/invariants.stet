@@ -1,6 +1,7 @@
 // What's true of all the saved rows, however they came to be there. Each has a spec function
 // for the proofs, and a test that reads every row, for a start.
-import ./records { CleaningKey, PatchKey, RatingKey, Report, ReportKey, SignOffKey }
+import ./corrections
+import ./records { CleaningKey, CorrectionKey, PatchKey, RatingKey, Report, ReportKey, SignOffKey }
 import ./state { State }
 
 // ## Numbers
@@ -22,6 +23,11 @@ pub spec fn is_numbered(db: State) -> Bool {
     and every key: CleaningKey {
       if db.cleanings.row(key) is not none { 1 <= key.1 <= db.cleanings.count_in(:under(key.0)) }
     }
+    and every key: CorrectionKey {
+      if db.corrections.row(key) is not none {
+        1 <= key.2 <= db.corrections.count_in(:under((key.0, key.1)))
+      }
+    }
 }
 
 pub fn all_are_numbered(db: State) -> Bool {
@@ -31,12 +37,14 @@ pub fn all_are_numbered(db: State) -> Bool {
     and db.reports.keys_in(:all).all(key => 1 <= key.2 <= db.reports.count_under((key.0, key.1)))
     and db.sign_offs.keys_in(:all).all(key => 1 <= key.1 <= db.sign_offs.count_under(key.0))
     and db.cleanings.keys_in(:all).all(key => 1 <= key.1 <= db.cleanings.count_under(key.0))
+    and db.corrections.keys_in(:all).all(key => 1 <= key.2 <= db.corrections.count_under((key.0, key.1)))
 }
 
 // ## Links
 
 // A report has its own copy of its subject's method and minutes, which is what rules a duration
-// out. Those are never 0, so a cleaning that matches was applied.
+// out. Those are never 0, so a cleaning that matches was applied. Once a report is withdrawn, its
+// cleaning may be corrected, and the report keeps the figure that the cleaning had then.
 pub fn matches_its_subject(db: State, key: ReportKey, report: Report) -> Bool {
   match report.subject {
     :patch(number) => db.patches.get((key.0, number)) is some(patch)
@@ -45,7 +53,11 @@ pub fn matches_its_subject(db: State, key: ReportKey, report: Report) -> Bool {
     :cleaning(number) => db.cleanings.get((key.0, number)) is some(cleaning)
       and cleaning.method_id == key.1
       and cleaning.finish is some(finish)
-      and finish.minutes == report.minutes
+      and if report.stands() {
+        corrections.real_minutes(db, (key.0, number), finish) == report.minutes
+      } else {
+        finish.minutes == report.minutes or corrections.any_gave(db, (key.0, number), report.minutes)
+      }
   }
 }
 

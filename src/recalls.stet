@@ -4,6 +4,7 @@ import calls { Seen }
 import server/backend { Tx }
 import ./access
 import ./cleanings
+import ./corrections
 import ./evidence
 import ./records { Check, Cleaning, CleaningKey }
 import ./roles { Role }
@@ -30,7 +31,7 @@ pub spec fn is_recalled_by(db: State, key: CleaningKey, number: Int) -> Bool {
     and cleaning.finish is some(finish)
     and db.reports.row((key.0, cleaning.method_id, number)) is some(report)
     and report.withdrawal is none
-    and report.minutes <= finish.minutes
+    and report.minutes <= corrections.real_minutes(db, key, finish)
     and not is_covered(db, key, number)
 }
 
@@ -59,10 +60,11 @@ pub fn recalled_by(db: State, key: CleaningKey, cleaning: Cleaning) -> List<Int>
   }
 
   finish = cleaning.finish else return []
+  minutes = corrections.real_minutes(db, key, finish)
   evidence.reports(db, key.0, cleaning.method_id)
     .filter(
       ((number, report)) => report.stands()
-        and report.minutes <= finish.minutes
+        and report.minutes <= minutes
         and not was_checked_for(db, key, number)
     )
     .map(((number, _)) => number)
@@ -106,7 +108,7 @@ export mutation check(
     == (old tx.role >= Role.conservator.rank()
       and old db.cleanings.row((area_id, number)) is some(checked)
       and checked.finish is some(finish)
-      and finish.minutes > 0
+      and corrections.real_minutes(old db, (area_id, number), finish) > 0
       and every report in seen.value {
         old db.reports.row((area_id, checked.method_id, report)) is not none
       })
@@ -127,7 +129,7 @@ export mutation check(
 
   access.writer(tx).check_may_inspect("a cleaning")
   cleaning = cleanings.find(db, (area_id, number))
-  _ = cleanings.minutes_applied(cleaning)
+  _ = cleanings.minutes_applied(db, (area_id, number), cleaning)
   if not seen.value.all(report => db.reports.has((area_id, cleaning.method_id, report))) {
     fail calls.not_found("There's no such report.")
   }

@@ -14,7 +14,7 @@ fn with_doubt(lab: Lab, wanted: Doubt) -> List<Int> {
 
 pub fn to_check(lab: Lab) -> List<Int> { with_doubt(lab, :needs_checking) }
 
-fn standing(lab: Lab) -> treatments.Standing {
+pub fn standing(lab: Lab) -> treatments.Standing {
   lab.rosa.send(Server.treatments.in_area(lab.mantle))[0].standing
 }
 

@@ -182,7 +182,15 @@ pub data Cleaning {
 pub type RealMinutes = Int
   where 0 <= it <= 10_080, "Enter whole minutes, from 0 to 10,080 (a week)."
 
+// `minutes` is the first figure. `corrections.real_minutes` gives the one to go by.
 pub data Finish { minutes: RealMinutes, by: Text, at: Moment }
+
+// ## Corrections
+
+// A cleaning's key and a number. Each cleaning's corrections are numbered from 1.
+pub type CorrectionKey = (Text, Int, Int)
+
+pub data Correction { minutes: RealMinutes, reason: Reason, by: Text, at: Moment }
 
 // ## Checks
 

@@ -5,6 +5,7 @@ import ../share/harms { Harm }
 import ./access { Caller }
 import ./account
 import ./cleanings
+import ./corrections
 import ./evidence
 import ./patches
 import ./records { Minutes, Note, Reason, Report, ReportKey, Retraction, Subject }
@@ -145,11 +146,12 @@ export mutation add_on_cleaning(
   claim succeeds
     == (old tx.role >= Role.conservator.rank()
       and reported?.finish is some(done)
-      and done.minutes > 0)
+      and corrections.real_minutes(old db, (area_id, number), done) > 0)
 
   claim if succeeds and reported is some(cleaning) and cleaning.finish is some(done) {
     count = db.reports.count_in(:under((area_id, cleaning.method_id)))
-    evidence.is_ruled_out(db, area_id, cleaning.method_id, done.minutes)
+    minutes = corrections.real_minutes(old db, (area_id, number), done)
+    evidence.is_ruled_out(db, area_id, cleaning.method_id, minutes)
       and db.reports.row((area_id, cleaning.method_id, count)) is some(saved)
       and saved.subject == :cleaning(number)
       and saved.harm == harm
@@ -160,7 +162,7 @@ export mutation add_on_cleaning(
   cleaning = cleanings.find(db, (area_id, number))
   file(edit db, area_id, cleaning.method_id, Report {
     subject: :cleaning(number),
-    minutes: cleanings.minutes_applied(cleaning),
+    minutes: cleanings.minutes_applied(db, (area_id, number), cleaning),
     harm,
     description,
     author_id: tx.user_id,

@@ -6,6 +6,7 @@ import ./account
 import ./account_mail
 import ./areas
 import ./cleanings
+import ./corrections
 import ./inspections
 import ./methods
 import ./overview
@@ -36,6 +37,7 @@ pub fn add(edit router: backend.Router) {
   account.add_routes(edit router)
   areas.add_routes(edit router)
   cleanings.add_routes(edit router)
+  corrections.add_routes(edit router)
   inspections.add_routes(edit router)
   methods.add_routes(edit router)
   overview.add_routes(edit router)

@@ -4,6 +4,7 @@ import ./account
 import ./cleanings
 import ./evidence
 import ./invariants
+import ./recalls
 import ./records { Cleaning, CleaningKey, Patch, PatchKey, Report, SignOff }
 import ./reports
 import ./roles { Role }
@@ -151,7 +152,13 @@ pub fn arrivals_take_the_next_number(before: State, after: State) -> Bool {
       or before.cleanings.count_under(key.0) < key.1 <= after.cleanings.count_under(key.0)
   })
 
-  are_patches_next and are_reports_next and are_sign_offs_next and are_cleanings_next
+  are_corrections_next = after.corrections.all_changes(before.corrections, (key, was, _) => {
+    cleaning = (key.0, key.1)
+    was is not none
+      or before.corrections.count_under(cleaning) < key.2 <= after.corrections.count_under(cleaning)
+  })
+
+  are_patches_next and are_reports_next and are_sign_offs_next and are_cleanings_next and are_corrections_next
 }
 
 // ## Sign-offs
@@ -254,6 +261,28 @@ pub fn cleanings_are_only_finished(before: State, after: State, user_id: Str, no
     cleaning.finish?.by == user_id
       and cleaning.finish?.at == now
       and Cleaning { ..cleaning, finish: none } == was
+  })
+}
+
+// ## Corrections
+
+pub fn corrections_are_own(before: State, after: State, user_id: Str, rank: Int, now: Moment) -> Bool {
+  after.corrections.all_changes(before.corrections, (key, _, new_correction) => {
+    made = new_correction else return true
+    finish = before.cleanings.get((key.0, key.1))?.finish else return false
+    (finish.by == user_id or rank >= Role.head.rank()) and made.by == user_id and made.at == now
+  })
+}
+
+// The first figure is in the cleaning's own row, which `cleanings_are_only_finished` keeps.
+pub fn corrections_are_kept(before: State, after: State) -> Bool {
+  after.corrections.all_old_rows(before.corrections, _ => false)
+}
+
+pub fn harmed_cleanings_keep_their_minutes(before: State, after: State) -> Bool {
+  after.corrections.all_changes(before.corrections, (key, _, _) => {
+    cleaning = before.cleanings.get((key.0, key.1)) else return true
+    recalls.doubt(before, (key.0, key.1), cleaning) != :harm_reported
   })
 }
 

@@ -5,9 +5,9 @@ import server/saved_state
 import server/store
 import ./invariants
 import ./records {
-  Area, AreaIndexes, Check, CheckKey, Cleaning, CleaningKey, Method, MethodIndexes, Name, Patch,
-  PatchIndexes, PatchKey, Photo, PhotoKey, Rating, RatingKey, Report, ReportKey, SignOff,
-  SignOffKey,
+  Area, AreaIndexes, Check, CheckKey, Cleaning, CleaningKey, Correction, CorrectionKey, Method,
+  MethodIndexes, Name, Patch, PatchIndexes, PatchKey, Photo, PhotoKey, Rating, RatingKey, Report,
+  ReportKey, SignOff, SignOffKey,
 }
 import ./roles { Role }
 import ./rules
@@ -25,6 +25,7 @@ pub type State {
   pub photos: store.Table<PhotoKey, Photo> = store.Table(),
   pub cleanings: store.Table<CleaningKey, Cleaning> = store.Table(),
   pub checks: store.Table<CheckKey, Check> = store.Table(),
+  pub corrections: store.Table<CorrectionKey, Correction> = store.Table(),
 }
 
 pub State is store.Tables
@@ -62,6 +63,7 @@ pub State is saved_state.Stored {
       photos: _,
       cleanings: _,
       checks: _,
+      corrections: _,
     } = after
 
     only_own_name = names.all_changes(before.names, (member_id, _, _) => member_id == tx.user_id)
@@ -136,7 +138,7 @@ pub State is saved_state.Stored {
     proved require kept_reports
 
     in_order = tx.keeps_rule(
-      "a new patch, report, sign-off or cleaning takes the next number",
+      "a new patch, report, sign-off, cleaning or correction takes the next number",
       rules.arrivals_take_the_next_number(before, after),
     )
     proved require in_order
@@ -213,6 +215,22 @@ pub State is saved_state.Stored {
     )
     proved require kept_cleanings
 
+    own_corrections = tx.keeps_rule(
+      "only whoever finished a cleaning, or a head, corrects it, in their own name and by the server's clock",
+      rules.corrections_are_own(before, after, tx.user_id, tx.role, tx.now),
+    )
+    proved require own_corrections
+
+    kept_corrections =
+      tx.keeps_rule("a correction never changes", rules.corrections_are_kept(before, after))
+    proved require kept_corrections
+
+    kept_minutes = tx.keeps_rule(
+      "no cleaning is corrected while a report on it stands",
+      rules.harmed_cleanings_keep_their_minutes(before, after),
+    )
+    proved require kept_minutes
+
     true_checks = tx.keeps_rule(
       "a conservator checks a finished cleaning in their own name, for good, and for no later report",
       rules.checks_are_genuine_and_kept(before, after, tx.user_id, tx.role),
@@ -224,7 +242,10 @@ pub State is saved_state.Stored {
   // That's when `before` is empty. It's proved that every change from then on keeps them true.
   fn invariants(before: State, after: State, edit checks: saved_state.Checks) {
     numbered = before.patches.size() > 0 or invariants.all_are_numbered(after)
-    checks.guard_rule("patches, reports, sign-offs and cleanings are numbered 1, 2, 3", numbered)
+    checks.guard_rule(
+      "patches, reports, sign-offs, cleanings and corrections are numbered 1, 2, 3",
+      numbered,
+    )
 
     proved require if invariants.is_numbered(before) and checks.have_passed() and numbered {
       invariants.is_numbered(after)

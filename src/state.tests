@@ -261,6 +261,7 @@ test "a release doesn't start on rows with a gap in their numbers" {
     db.reports.put(("mantle", "resin", each(0, 2)), report_by("anna")),
     db.sign_offs.put(("sky", each(0, 2)), sign_off_by("head")),
     db.cleanings.put(("sky", each(0, 2)), cleaning_by("rosa")),
+    db.corrections.put(("sky", 1, each(0, 2)), correction_by("rosa")),
   )
   expect not invariants.all_are_numbered(db)
 
@@ -430,4 +431,65 @@ test "a check is a conservator's own, of a finished cleaning and reports on reco
   expect broken_from(finished, "anna", db => db.checks.remove(key)).contains(rule)
   expect broken_from(finished, "anna", db => db.checks.put(key, Check { ..made, covers: [] }))
     .contains(rule)
+}
+
+fn correction_by(by: Str, at: Moment = Moment.epoch()) -> Correction {
+  Correction { minutes: 12, reason: "Misread", by, at }
+}
+
+fn broken_by_correcting(db: State, user_id: Str, made: Correction, number: Int = 1) -> Text {
+  broken_from(db, user_id, it => it.corrections.put(("mantle", 1, number), made))
+}
+
+test "a correction is made now, by whoever finished the cleaning or a head, in their own name" {
+  rule = "only whoever finished a cleaning"
+  finished = state_with(finished_by("anna"))
+  for (user_id, is_allowed) in [("anna", true), ("head", true), ("rosa", false), ("bruno", false)] {
+    broken = broken_by_correcting(finished, user_id, correction_by(user_id))
+    expect if is_allowed { broken == "" } else { broken.contains(rule) }
+  }
+
+  for forged in [correction_by("anna"), correction_by("head", Moment.epoch() + 1m)] {
+    expect broken_by_correcting(finished, "head", forged).contains(rule)
+  }
+
+  for unfit in [starting_state(), state_with(cleaning_by("rosa"))] {
+    expect broken_by_correcting(unfit, "head", correction_by("head")).contains(rule)
+  }
+}
+
+test "a correction takes the next number, and never changes" {
+  var db = state_with(finished_by("anna"))
+  db.corrections.put(("mantle", 1, 1), correction_by("anna"))
+  later = correction_by("head")
+  expect broken_by_correcting(db, "head", later, 2) == ""
+  expect broken_by_correcting(db, "head", later, each(0, 3)).contains("the next number")
+  expect broken_by_correcting(db, "head", later, 1).contains("a correction never changes")
+  expect broken_from(db, "head", it => it.corrections.remove(("mantle", 1, 1)))
+    .contains("a correction never changes")
+}
+
+test "a standing report has its cleaning's real minutes, and a withdrawn one has a figure it had" {
+  key: ReportKey = ("mantle", "agar", 2)
+  report = Report { ..report_by("anna", minutes: 25), subject: :cleaning(1) }
+  withdrawn = Report { ..report, withdrawal: retraction_by("anna") }
+  var db = state_with(finished_by("rosa", 25))
+  db.reports.put(key, report)
+  expect broken_by_correcting(db, "rosa", correction_by("rosa")).contains("a report on it stands")
+  db.reports.put(key, withdrawn)
+  expect broken_by_correcting(db, "rosa", correction_by("rosa")) == ""
+
+  // It's corrected from 25 minutes to 12, and then to 14.
+  db.corrections.put(("mantle", 1, 1), correction_by("rosa"))
+  db.corrections.put(("mantle", 1, 2), Correction { ..correction_by("rosa"), minutes: 14 })
+  minutes: records.Minutes = each(12, 13, 14, 25)
+  expect (broken_from(db, "anna", it => it.reports.put(("mantle", "agar", 3), Report {
+    ..report,
+    minutes,
+  })) == "") == (minutes == 14)
+
+  db.reports.put(key, Report { ..report, minutes })
+  expect invariants.all_are_linked(db) == (minutes == 14)
+  db.reports.put(key, Report { ..withdrawn, minutes })
+  expect invariants.all_are_linked(db) == (minutes != 13)
 }
