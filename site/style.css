@@ -174,6 +174,11 @@ tr:has(.struck) .badge.success { color: var(--muted-foreground); background: var
 
 .stamp { display: inline-grid; line-height: 1.3 }
 
+.figures { display: grid; gap: 0.75rem; margin: 0; padding: 0; list-style: none }
+.figures > li { display: grid; margin: 0; padding-inline-start: 0.75rem; border-inline-start: 3px solid var(--border); overflow-wrap: anywhere }
+.figures > li:last-child { border-color: var(--ring) }
+.figures p { margin: 0 }
+
 /* ## The first screen */
 
 @media (width < 40rem) {

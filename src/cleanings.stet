@@ -10,7 +10,7 @@ import ./state { State }
 import ./treatments
 
 // `minutes` are the real ones, after any corrections.
-pub data ShownFinish { minutes: Int, by: Text, at: Moment }
+pub data ShownFinish { minutes: Int, is_corrected: Bool, by: Text, at: Moment }
 
 pub data ShownCleaning {
   area_id: Text,
@@ -53,6 +53,7 @@ pub fn shown(db: State, key: CleaningKey, cleaning: Cleaning) -> ShownCleaning {
     started_at: cleaning.started_at,
     finish: cleaning.finish.map(it => ShownFinish {
       minutes: corrections.real_minutes(db, key, it),
+      is_corrected: corrections.count(db, key) > 0,
       by: account.name_of(db, it.by),
       at: it.at,
     }),

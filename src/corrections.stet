@@ -3,6 +3,7 @@
 import calls { Seen }
 import server/backend { Tx }
 import ./access
+import ./account
 import ./cleanings
 import ./recalls
 import ./records { CleaningKey, Correction, Finish, RealMinutes, Reason }
@@ -16,6 +17,23 @@ pub fn real_minutes(db: State, key: CleaningKey, finish: Finish) -> RealMinutes 
 
 pub fn any_gave(db: State, key: CleaningKey, minutes: Int) -> Bool {
   db.corrections.all().under(key).to_list().any(((_, made)) => made.minutes == minutes)
+}
+
+// The first figure, which a cleaning was finished with, has the number 0 and no reason.
+pub data Figure { key number: Int, minutes: Int, reason: Text?, by: Text, at: Moment }
+
+// Gives the first figure and then each correction, in order.
+pub fn figures(db: State, key: CleaningKey, finish: Finish) -> List<Figure> {
+  List.filled_by(count(db, key) + 1, number => {
+    if number == 0 {
+      by = account.name_of(db, finish.by)
+      return Figure { number, minutes: finish.minutes, reason: none, by, at: finish.at }
+    }
+
+    made = db.corrections.get((key.0, key.1, number)) else panic("corrections are numbered 1, 2, 3")
+    by = account.name_of(db, made.by)
+    Figure { number, minutes: made.minutes, reason: made.reason, by, at: made.at }
+  })
 }
 
 // `seen` is how many corrections its author was shown. The figure wouldn't do, since it may have

@@ -1,5 +1,6 @@
-import server/scenarios { TestClient }
-import ./inspections
+import test_tabs { BrowserTab, css }
+import server/scenarios { TestClient, kill, move_clock, start, wait }
+import ./inspections { open_cleaning }
 import ./lab { Lab }
 import ./main { play }
 import ./people { invited }
@@ -95,5 +96,103 @@ test "a cleaning keeps its minutes while a report on it stands, and a new report
     expect inspect(lab).filed.map(it => (it.minutes, it.withdrawal is none))
       == [(10, true), (45, false)]
     expect standing(lab) == :halted
+  })
+}
+
+// ## On the screens
+
+fn left_on(tab: BrowserTab) -> List<Text> { tab.texts(css(".left-on")) }
+
+fn figures_on(tab: BrowserTab) -> List<Text> { tab.texts(css("aside .figures strong")) }
+
+test "open screens follow a correction, and still have it after a restart"
+    with scenarios, test_tabs {
+  play(() => {
+    lab = lab_with_treatment()
+    _ = lab.start("Left hem")
+    move_clock(45m)
+    lab.finish(1, 45)
+    move_clock(5m)
+    (area, own) = (lab.bruno.open_tab("/areas/{lab.mantle}"), open_cleaning(lab, lab.carla))
+    expect left_on(area) == ["45 min Overran"] and figures_on(own).is_empty()
+
+    lab.rosa.send(Server.corrections.add(lab.mantle, 1, Seen.of(0), 10, "Saved late"))
+    wait(2s)
+    if each(false, true) {
+      kill()
+      start([])
+      area.reload()
+      own.reload()
+    }
+
+    expect area.texts(css(".cleanings tbody td")).join("|")
+      == "Cleaning 1|Left hem|Agar|10 min|10 min Corrected|Rosa Mar 1, 2027, 09:00|Rosa Mar 1, 2027, 09:45"
+    expect left_on(own) == ["10 min Corrected"]
+    expect own.texts(css(".figures li > *")) == [
+      "45 min",
+      "First saved by Rosa · Mar 1, 2027, 09:45",
+      "10 min",
+      "Corrected by Rosa · Mar 1, 2027, 09:50",
+      "Saved late",
+    ]
+  })
+}
+
+test "\"Overran\" and \"Not applied\" go by the latest figure, which is marked even if it's the first again"
+    with scenarios, test_tabs {
+  play(() => {
+    lab = lab_with_treatment()
+    for minutes in [10, 0, 10, 10] { lab.clean(minutes) }
+    correct(lab, lab.rosa, 0)
+    correct(lab, lab.rosa, 14, cleaning: 2)
+    for seen, minutes in [12, 9, 10] { correct(lab, lab.rosa, minutes, seen: seen, cleaning: 3) }
+    tab = lab.bruno.open_tab("/areas/{lab.mantle}")
+    expect left_on(tab)
+      == ["10 min", "10 min Corrected", "14 min Overran Corrected", "Not applied Corrected"]
+    tab.click("Cleaning 3")
+    expect figures_on(tab) == ["10 min", "12 min", "9 min", "10 min"]
+  })
+}
+
+test "a correction puts a cleaning in every round or takes it out, and lifts no halt"
+    with scenarios, test_tabs {
+  play(() => {
+    lab = lab_with_treatment()
+    for minutes in [1, 10] { lab.clean(minutes) }
+    lab.report(lab.anna, 2)
+    rounds = [lab.anna.open_tab("/inspect"), lab.bruno.open_tab("/inspect")]
+    cards = lab.rosa.open_tab("/")
+    expect to_check(lab) == [2]
+
+    correct(lab, lab.rosa, 10)
+    wait(2s)
+    for tab in rounds { expect left_on(tab) == ["10 min Corrected", "10 min"] }
+    expect cards.texts(css(".to-check, .standing"))
+      == ["2 cleanings need checking", "Halted: do not use"]
+
+    correct(lab, lab.rosa, 4, cleaning: 2)
+    wait(2s)
+    for tab in rounds { expect left_on(tab) == ["10 min Corrected"] }
+    expect to_check(lab) == [1]
+    expect cards.texts(css(".to-check, .standing"))
+      == ["1 cleaning needs checking", "Halted: do not use"]
+  })
+}
+
+test "a cleaning that's corrected upwards keeps its check, and is recalled by what that didn't cover"
+    with scenarios, test_tabs {
+  play(() => {
+    lab = lab_with_treatment()
+    lab.clean(10)
+    for patch in [2, 3] { lab.report(lab.anna, patch) }
+    tab = open_cleaning(lab, lab.bruno)
+    expect tab.texts(css(".recall a")) == ["patch 2"]
+    tab.click("Checked, no harm")
+    expect to_check(lab).is_empty()
+
+    correct(lab, lab.rosa, 25)
+    wait(2s)
+    expect tab.texts(css(".doubt, .recall a")) == ["Needs checking", "patch 3"]
+    expect tab.texts(css(".checks small")) == ["Bruno · Mar 1, 2027, 09:00"]
   })
 }

@@ -3,6 +3,7 @@ import server/backend { User }
 import ./access
 import ./account
 import ./cleanings { ShownCleaning }
+import ./corrections { Figure }
 import ./recalls
 import ./records { CleaningKey }
 import ./reports { ShownReport }
@@ -14,6 +15,7 @@ pub data ShownCheck { key id: Text, by: Text, at: Moment }
 // the screen is newer than another.
 pub data Inspection {
   cleaning: ShownCleaning,
+  figures: List<Figure>,
   recalled_by: List<ShownReport>,
   filed: List<ShownReport>,
   checks: List<ShownCheck>,
@@ -34,6 +36,11 @@ export query of_cleaning(user: User, db: State, area_id: Text, number: Int) -> I
   recalling = recalls.recalled_by(db, key, cleaning)
   Inspection {
     cleaning: cleanings.shown(db, key, cleaning),
+    figures: if cleaning.finish is some(finish) {
+      corrections.figures(db, key, finish)
+    } else {
+      []
+    },
     recalled_by: filed.filter(report => recalling.has(report.number)),
     filed: filed.filter(report => report.subject is :cleaning(harmed, _) and harmed == number),
     checks: db.checks.all().under(key).map(row => ShownCheck {

@@ -6,7 +6,7 @@ import ./main { play }
 import ./recalls { to_check }
 import ./treatments { lab_with_treatment }
 
-fn open_cleaning(lab: Lab, person: TestClient, number: Int = 1) -> BrowserTab {
+pub fn open_cleaning(lab: Lab, person: TestClient, number: Int = 1) -> BrowserTab {
   person.open_tab("/areas/{lab.mantle}/cleanings/{number}")
 }
 

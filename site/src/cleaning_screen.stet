@@ -8,6 +8,7 @@ import ../../src/inspections { Inspection }
 import ../../src/recalls
 import ../../src/running
 import ./cleaning_table { DoubtBadge, Stamp, TimeLeftOn }
+import ./correction_views { FigureList }
 import ./layout { Shell, Trail }
 import ./report_views { ReportButton, ReportList }
 import ./running_views { RunningList }
@@ -63,7 +64,15 @@ view CleaningScreen(area_id: Text, number: Int) at "/areas/{area_id}/cleanings/{
         <div class="row"><a class="button end" href="/inspect">"Back to my round"</a></div>
       }
     </div>
-    <aside><Facts cleaning={@cleaning}/></aside>
+    <aside class="stack">
+      <Facts cleaning={@cleaning}/>
+      if @inspection.figures.size > 1 {
+        <section class="card stack">
+          <h2>"Corrections"</h2>
+          <FigureList figures={@inspection.figures}/>
+        </section>
+      }
+    </aside>
   </div>
 }
 

@@ -67,6 +67,7 @@ pub view TimeLeftOn(cleaning: ShownCleaning) {
         if minutes > cleaning.signed_minutes { " " <span class="badge warning">"Overran"</span> }
       }
     }
+    if cleaning.finish?.is_corrected == true { " " <span class="badge">"Corrected"</span> }
   </span>
 }
 
