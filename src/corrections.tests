@@ -1,5 +1,6 @@
 import test_tabs { BrowserTab, css }
-import server/scenarios { TestClient, kill, move_clock, start, wait }
+import server/scenarios { TestClient, becomes_true, kill, move_clock, start, wait }
+import ./cleanings { stop_telling }
 import ./inspections { open_cleaning }
 import ./lab { Lab }
 import ./main { play }
@@ -194,5 +195,149 @@ test "a cleaning that's corrected upwards keeps its check, and is recalled by wh
     wait(2s)
     expect tab.texts(css(".doubt, .recall a")) == ["Needs checking", "patch 3"]
     expect tab.texts(css(".checks small")) == ["Bruno · Mar 1, 2027, 09:00"]
+  })
+}
+
+// ## In the dialog
+
+fn about_to_correct(
+  lab: Lab,
+  author: TestClient,
+  minutes: Str,
+  reason: Str = "Saved late",
+) -> BrowserTab {
+  tab = open_cleaning(lab, author)
+  tab.click("Correct the minutes")
+  tab.type("Minutes it stayed on", minutes)
+  tab.type("Your reason", reason)
+  tab
+}
+
+fn typed_in(tab: BrowserTab) -> (Text, Text) {
+  (tab.value("Minutes it stayed on"), tab.value("Your reason"))
+}
+
+fn to_replace(tab: BrowserTab) -> List<Text> { tab.texts(css("dialog .figures strong")) }
+
+const is_stale = "Not saved: the minutes have been corrected since you opened this. Read the new figure, and save again if it's still wrong."
+
+test "a correction is only offered to whoever finished the cleaning, and to the head"
+    with scenarios, test_tabs {
+  play(() => {
+    (lab, remo) = (lab_with_treatment(), invited("Remo").0)
+    _ = lab.start("Left hem")
+    tabs =
+      [copy lab.rosa, copy lab.anna, copy remo, copy lab.head].map(it => open_cleaning(lab, it))
+    expect not tabs.any(tab => tab.is_visible("Correct the minutes"))
+    remo.send(Server.cleanings.finish(lab.mantle, 1, 10))
+    wait(2s)
+    expect tabs.map(tab => tab.is_visible("Correct the minutes")) == [false, false, true, true]
+
+    for (author, minutes) in [(copy remo, "12"), (copy lab.head, "9"), (copy remo, "11")] {
+      about_to_correct(lab, author, minutes).click("Save correction")
+    }
+
+    wait(2s)
+    expect figures_on(tabs[0]) == ["10 min", "12 min", "9 min", "11 min"]
+    expect left_on(tabs[0]) == ["11 min Overran Corrected"]
+    expect tabs[0].texts(css(".figures small")).map(it => Text(it.cut_text(" · ").0)) == [
+      "First saved by Remo",
+      "Corrected by Remo",
+      "Corrected by Head conservator",
+      "Corrected by Remo",
+    ]
+  })
+}
+
+test "a correction takes other whole minutes, up to a week's worth, and a reason"
+    with scenarios, test_tabs {
+  play(() => {
+    lab = lab_with_treatment()
+    lab.clean(10)
+    tab = about_to_correct(lab, lab.rosa, "10")
+    tab.click("Save correction")
+    expect tab.is_visible("It's already on record as 10 min.")
+    for unfit in ["-1", "1.5", "10081"] {
+      tab.type("Minutes it stayed on", unfit)
+      tab.click("Save correction")
+      expect tab.attribute("Minutes it stayed on", "aria-invalid") == "true"
+    }
+
+    tab.type("Minutes it stayed on", "12")
+    for unfit in [" ".repeat(2), "x".repeat(2_001)] {
+      tab.type("Your reason", unfit)
+      tab.click("Save correction")
+      expect tab.is_visible("Give a reason, in up to 2,000 characters.")
+    }
+
+    expect left_on(tab) == ["10 min"] and inspect(lab).figures.size == 1
+
+    // A lost reply doesn't save it twice, or have it refused for following itself.
+    tab.type("Minutes it stayed on", "10080")
+    tab.type("Your reason", "é".repeat(2_000))
+    tab.set_network(:lost_reply(1), only: "/_calls/corrections/add")
+    tab.click("Save correction")
+    expect becomes_true(10s, () => tab.is_visible("Cleaning 1 is corrected to 10080 min."))
+    expect inspect(lab).figures.map(it => (it.minutes, it.reason))
+      == [(10, none), (10_080, some("é".repeat(2_000)))]
+  })
+}
+
+test "a correction is refused at first, and keeps what was typed, if another came in between"
+    with scenarios, test_tabs {
+  play(() => {
+    lab = lab_with_treatment()
+    lab.clean(45)
+    tab = about_to_correct(lab, lab.rosa, "10")
+    if each(false, true) { stop_telling(lab, tab) }
+    between: List<RealMinutes> = each([12], [12, 45])
+    for seen, minutes in between { correct(lab, lab.head, minutes, seen: seen) }
+    wait(2s)
+    expect tab.has_text(css("dialog .figures"), "First saved by Rosa")
+
+    tab.click("Save correction")
+    expect becomes_true(40s, () => tab.is_visible(is_stale))
+    expect typed_in(tab) == ("10", "Saved late")
+      and to_replace(tab) == ["{between[between.size - 1]} min"]
+      and tab.has_text(css("dialog .figures"), "Corrected by Head conservator")
+
+    tab.click("Save correction")
+    expect figures_on(tab) == ["45 min"] + between.map(it => "{it} min") + ["10 min"]
+  })
+}
+
+test "a correction that comes after a refusal refuses the next save too" with scenarios, test_tabs {
+  play(() => {
+    lab = lab_with_treatment()
+    lab.clean(45)
+    tab = about_to_correct(lab, lab.rosa, "10")
+    for seen, minutes in [12, 14] {
+      correct(lab, lab.head, minutes, seen: seen)
+      wait(2s)
+      tab.click("Save correction")
+      expect tab.is_visible(is_stale) and to_replace(tab) == ["{minutes} min"]
+    }
+
+    expect minutes_now(lab) == 14
+  })
+}
+
+test "a report on the cleaning takes the button away, and refuses a dialog that's open"
+    with scenarios, test_tabs {
+  play(() => {
+    lab = lab_with_treatment()
+    lab.clean(45)
+    tab = about_to_correct(lab, lab.rosa, "10")
+    lab.report_cleaning(lab.anna, 1)
+    wait(2s)
+    tab.click("Save correction")
+    expect tab.has_text(css("dialog"), "Not saved: a report of harm stands on this cleaning.")
+    expect typed_in(tab) == ("10", "Saved late")
+
+    tab.click("Cancel")
+    expect not tab.is_visible("Correct the minutes")
+      and tab.has_text(css("aside .alert"), "ask its author to withdraw it")
+    lab.withdraw(lab.anna, 1)
+    expect becomes_true(2s, () => tab.is_visible("Correct the minutes"))
   })
 }

@@ -16,6 +16,7 @@ pub data ShownCheck { key id: Text, by: Text, at: Moment }
 pub data Inspection {
   cleaning: ShownCleaning,
   figures: List<Figure>,
+  may_correct: Bool,
   recalled_by: List<ShownReport>,
   filed: List<ShownReport>,
   checks: List<ShownCheck>,
@@ -32,7 +33,8 @@ export query of_cleaning(user: User, db: State, area_id: Text, number: Int) -> I
 
   key: CleaningKey = (area_id, number)
   cleaning = cleanings.find(db, key)
-  filed = reports.shown(db, access.reader(user), area_id, cleaning.method_id)
+  caller = access.reader(user)
+  filed = reports.shown(db, caller, area_id, cleaning.method_id)
   recalling = recalls.recalled_by(db, key, cleaning)
   Inspection {
     cleaning: cleanings.shown(db, key, cleaning),
@@ -41,6 +43,7 @@ export query of_cleaning(user: User, db: State, area_id: Text, number: Int) -> I
     } else {
       []
     },
+    may_correct: cleaning.finish is some(finish) and caller.may_correct(finish),
     recalled_by: filed.filter(report => recalling.has(report.number)),
     filed: filed.filter(report => report.subject is :cleaning(harmed, _) and harmed == number),
     checks: db.checks.all().under(key).map(row => ShownCheck {

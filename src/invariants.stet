@@ -37,7 +37,8 @@ pub fn all_are_numbered(db: State) -> Bool {
     and db.reports.keys_in(:all).all(key => 1 <= key.2 <= db.reports.count_under((key.0, key.1)))
     and db.sign_offs.keys_in(:all).all(key => 1 <= key.1 <= db.sign_offs.count_under(key.0))
     and db.cleanings.keys_in(:all).all(key => 1 <= key.1 <= db.cleanings.count_under(key.0))
-    and db.corrections.keys_in(:all).all(key => 1 <= key.2 <= db.corrections.count_under((key.0, key.1)))
+    and db.corrections.keys_in(:all)
+      .all(key => 1 <= key.2 <= db.corrections.count_under((key.0, key.1)))
 }
 
 // ## Links
@@ -56,7 +57,8 @@ pub fn matches_its_subject(db: State, key: ReportKey, report: Report) -> Bool {
       and if report.stands() {
         corrections.real_minutes(db, (key.0, number), finish) == report.minutes
       } else {
-        finish.minutes == report.minutes or corrections.any_gave(db, (key.0, number), report.minutes)
+        finish.minutes == report.minutes
+          or corrections.any_gave(db, (key.0, number), report.minutes)
       }
   }
 }

@@ -158,7 +158,11 @@ pub fn arrivals_take_the_next_number(before: State, after: State) -> Bool {
       or before.corrections.count_under(cleaning) < key.2 <= after.corrections.count_under(cleaning)
   })
 
-  are_patches_next and are_reports_next and are_sign_offs_next and are_cleanings_next and are_corrections_next
+  are_patches_next
+    and are_reports_next
+    and are_sign_offs_next
+    and are_cleanings_next
+    and are_corrections_next
 }
 
 // ## Sign-offs
@@ -266,7 +270,13 @@ pub fn cleanings_are_only_finished(before: State, after: State, user_id: Str, no
 
 // ## Corrections
 
-pub fn corrections_are_own(before: State, after: State, user_id: Str, rank: Int, now: Moment) -> Bool {
+pub fn corrections_are_own(
+  before: State,
+  after: State,
+  user_id: Str,
+  rank: Int,
+  now: Moment,
+) -> Bool {
   after.corrections.all_changes(before.corrections, (key, _, new_correction) => {
     made = new_correction else return true
     finish = before.cleanings.get((key.0, key.1))?.finish else return false

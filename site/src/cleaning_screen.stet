@@ -8,7 +8,7 @@ import ../../src/inspections { Inspection }
 import ../../src/recalls
 import ../../src/running
 import ./cleaning_table { DoubtBadge, Stamp, TimeLeftOn }
-import ./correction_views { FigureList }
+import ./correction_views { CorrectButton, FigureList }
 import ./layout { Shell, Trail }
 import ./report_views { ReportButton, ReportList }
 import ./running_views { RunningList }
@@ -66,6 +66,7 @@ view CleaningScreen(area_id: Text, number: Int) at "/areas/{area_id}/cleanings/{
     </div>
     <aside class="stack">
       <Facts cleaning={@cleaning}/>
+      <CorrectButton inspection={@inspection}/>
       if @inspection.figures.size > 1 {
         <section class="card stack">
           <h2>"Corrections"</h2>

@@ -18,7 +18,7 @@ pub view FinishDialog(cleaning: ShownCleaning, on.close) {
       }
     >
       <p>
-        "{cleaning.method} was signed off for {cleaning.signed_minutes} min. Give the time that it really stayed on, or 0 if it was started by mistake. This can't be changed later."
+        "{cleaning.method} was signed off for {cleaning.signed_minutes} min. Give the time that it really stayed on, or 0 if it was started by mistake. You can correct this later, on the cleaning's screen."
       </p>
       <Field
         label="Minutes it stayed on"
