@@ -88,7 +88,7 @@ This has the answer that the app gives today.
 - A correction has minutes in the same range, other than those that the cleaning has now, and a reason of up to 2,000 characters. There's no limit on how many there are.
 - A cleaning is marked "Corrected" wherever its minutes are listed, even if they've come back to the first figure. A report's own minutes aren't marked. The cleaning's screen has the first figure and then each correction, with who made it, when and why.
 - The dialog for a correction keeps to the figure that it opened with. If another has been saved since, even by the same person in another tab, saving is refused, what was typed stays, and the dialog shows the new figure. It can then be saved again.
-- A correction leaves a cleaning's checks as they are, so a check still covers its reports if the minutes go up. A report or a check that arrives after a correction to 0 is refused, and what was typed stays.
+- A correction leaves a cleaning's checks as they are, so a check still covers its reports if the minutes go up. A report or a check that arrives after a correction to 0 is refused, and a report's dialog keeps what was typed.
 - Cleanings have no ratings or photographs, and add no step to the ladder. A step at just the minutes of a harmed cleaning says "Harm reported", though its patches don't. A report on a cleaning always names the cleaning and its place.
 - Cleanings that need checking come first in every conservator's round and add to its count, and each area's card counts its own.
 - "Checked, no harm" is offered while a cleaning needs checking, beside the reports that recall it. If those change while the screen is open, the next press is stopped, so that they're read. A check from a screen that's out of date is still kept, and covers what that screen showed.

@@ -341,3 +341,25 @@ test "a report on the cleaning takes the button away, and refuses a dialog that'
     expect becomes_true(2s, () => tab.is_visible("Correct the minutes"))
   })
 }
+
+test "a report that's being typed follows a correction, and outlasts one to 0"
+    with scenarios, test_tabs {
+  play(() => {
+    lab = lab_with_treatment()
+    lab.clean(45)
+    tab = open_cleaning(lab, lab.anna)
+    tab.click("Report harm")
+    tab.type("What do you see?", "salts")
+    tab.type("Details", "Along the fold")
+    correct(lab, lab.rosa, 0)
+    wait(2s)
+    tab.click("Send report")
+    expect tab.is_visible("That cleaning wasn't applied.")
+
+    correct(lab, lab.rosa, 10, seen: 1)
+    wait(2s)
+    expect tab.has_text(css("dialog"), "This rules out Agar on this area for 10 min or longer.")
+    tab.click("Send report")
+    expect inspect(lab).filed.map(it => (it.minutes, it.description)) == [(10, "Along the fold")]
+  })
+}

@@ -38,7 +38,7 @@ view CleaningScreen(area_id: Text, number: Int) at "/areas/{area_id}/cleanings/{
       <section class="card stack harm">
         <div class="row">
           <h2>"Harm to the paint"</h2>
-          if @me.may_inspect and @cleaning.finish is some(finish) and finish.minutes > 0 {
+          if @me.may_inspect and @cleaning.finish is some(finish) {
             <ReportButton
               area_id={area_id}
               subject={:cleaning(number, @cleaning.place)}

@@ -14,16 +14,23 @@ fn name_of(subject: ShownSubject) -> Text {
   }
 }
 
+// The dialog outlasts the button, so a correction to 0 minutes doesn't take away what was typed.
 pub view ReportButton(area_id: Text, subject: ShownSubject, method: Text, minutes: Int) {
   var is_open = false
 
-  <button class="end" on.click={@is_open = true}>
-    <Icon name={icons.triangle_alert} class="danger"/>
-    "Report harm"
-  </button>
+  if minutes > 0 {
+    <button class="end" on.click={@is_open = true}>
+      <Icon name={icons.triangle_alert} class="danger"/>
+      "Report harm"
+    </button>
+  }
   if @is_open {
     <ReportDialog area_id={area_id} subject={subject} on.close={@is_open = false}>
-      "This rules out {method} on this area for {minutes} min or longer. Only you will be able to withdraw it."
+      if minutes > 0 {
+        "This rules out {method} on this area for {minutes} min or longer. Only you will be able to withdraw it."
+      } else {
+        "This cleaning is now on record as not applied. If it was applied, have its minutes corrected, and then send this."
+      }
     </ReportDialog>
   }
 }
