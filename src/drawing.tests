@@ -3,6 +3,7 @@
 import test_tabs { browser_only }
 import server/scenarios { TestClient, anonymous }
 import ./account { signed_in }
+import ./corrections { correct }
 import ./lab { Lab }
 import ./main { play }
 import ./patches
@@ -70,6 +71,7 @@ test "the server draws every screen for everyone, at each stage of a treatment"
     expect_all_drawn(lab)
     lab.report(lab.anna, 2)
     lab.finish(2, 25)
+    correct(lab, lab.rosa, 20, cleaning: 2)
     expect_all_drawn(lab)
     lab.check(lab.anna, 2, [1])
     lab.report_cleaning(lab.anna, 2)

@@ -6,6 +6,7 @@ import server/scenarios { TestClient, kill, start }
 import ../share/cleanliness { Cleanliness }
 import ./assessment { Tally }
 import ./cleanings
+import ./corrections
 import ./inspections
 import ./lab { Lab, new_patch, open_lab }
 import ./main { play }
@@ -61,12 +62,16 @@ data ModelTreatment {
 }
 
 // `shown` has the reports on its open screen, and `covered` those that its checks have covered.
+// `figures` has every figure that it has been given, and `figures_shown` those on that screen.
 data ModelCleaning {
   pair: Pair,
   number: Int,
   sign_off: Int,
   place: Text,
   minutes: Int? = none,
+  finished_by: Person? = none,
+  figures: List<Int> = [],
+  figures_shown: List<Int> = [],
   shown: List<Int> = [],
   covered: List<Int> = [],
 }
@@ -201,6 +206,7 @@ fn Model.compare_cleanings(self, lab: Lab) {
     listed = lab.rosa.send(Server.cleanings.in_area(area))
     expect listed.map(it => (it.number, it.place, it.method_id, it.finish?.minutes, it.doubt))
       == here.map(it => (it.number, it.place, it.pair.method, it.minutes, @doubt(it)))
+    expect listed.map(it => it.finish?.is_corrected == true) == here.map(it => it.figures.size > 1)
 
     on_the_wall = lab.rosa.send(Server.running.list(area))
     expect on_the_wall.map(it => (it.cleaning.number, it.standing is :approved))
@@ -394,14 +400,37 @@ fn Model.finish(edit self, lab: Lab, person: Person, at: Int, minutes: RealMinut
   edit cleaning = @cleanings[at]
   call = Server.cleanings.finish(cleaning.pair.area, cleaning.number, minutes)
   expect is_accepted(() => client(lab, person).send(call)) == (cleaning.minutes is none)
-  if cleaning.minutes is none { cleaning.minutes = minutes }
+  if cleaning.minutes is none {
+    cleaning.minutes = minutes
+    cleaning.finished_by = person
+    cleaning.figures = [minutes]
+    cleaning.figures_shown = [minutes]
+  }
+}
+
+fn Model.correct(edit self, lab: Lab, person: Person, at: Int, minutes: RealMinutes) {
+  cleaning = copy @cleanings[at]
+  is_allowed = cleaning.minutes is not none
+    and (person == cleaning.finished_by or person is :head)
+    and cleaning.figures_shown == cleaning.figures
+    and cleaning.minutes != Int(minutes)
+    and @doubt(cleaning) != :harm_reported
+  seen = calls.Seen.of(max(cleaning.figures_shown.size - 1, 0))
+  call = Server.corrections.add(cleaning.pair.area, cleaning.number, seen, minutes, "Misread")
+  expect is_accepted(() => client(lab, person).send(call)) == is_allowed
+  if is_allowed {
+    @cleanings[at].minutes = minutes
+    @cleanings[at].figures.push(minutes)
+  }
 }
 
 fn Model.look(edit self, lab: Lab, at: Int) {
   cleaning = copy @cleanings[at]
   shown = lab.anna.send(Server.inspections.of_cleaning(cleaning.pair.area, cleaning.number))
   expect shown.recalled_by.map(it => it.number).reversed() == @recalling(cleaning)
+  expect shown.figures.map(it => it.minutes) == cleaning.figures
   @cleanings[at].shown = @recalling(cleaning)
+  @cleanings[at].figures_shown = cleaning.figures
 }
 
 fn Model.check(edit self, lab: Lab, person: Person, at: Int) {
@@ -450,13 +479,18 @@ fn Model.do_cleaning(edit self, lab: Lab, edit rng: random.Rng) {
   (person, place) = (Person.all[rng.below(4)], places[rng.below(places.size)])
   minutes = real_minutes[rng.below(real_minutes.size)]
   at = rng.below(max(@cleanings.size, 1))
-  match if @cleanings.is_empty() { 0 } else { rng.below(16) } {
+  match if @cleanings.is_empty() { 0 } else { rng.below(20) } {
     0..=3 => @start(lab, person, lab.mantle, place, rng.below(4) == 0)
     4 => @start(lab, person, lab.sky, place, false)
     5..=8 => @finish(lab, person, at, minutes)
     9 => @report_cleaning(lab, person, at)
     10..=12 => @look(lab, at)
-    else => @check(lab, person, at)
+    13..=15 => @check(lab, person, at)
+    16..=17 => @correct(lab, person, at, minutes)
+    else => {
+      @look(lab, at)
+      @correct(lab, @cleanings[at].finished_by else :head, at, minutes)
+    }
   }
 }
 

@@ -5,6 +5,8 @@ import server/scenarios { TestClient }
 import ./account { signed_in }
 import ./areas { area_named }
 import ./cleanings
+import ./corrections
+import ./inspections
 import ./lab { new_patch, seen_as }
 import ./main { play }
 import ./methods { method_named }
@@ -160,6 +162,33 @@ test "a start that races a report is refused or told to come off, and a check do
       expect head.send(Server.running.list(none)).map(it => it.standing)
         == if is_refused { [] } else { [:halted] }
       expect head.send(Server.cleanings.in_area(area))[0].doubt == :needs_checking
+    })
+  })
+}
+
+test "of two corrections at once only one is saved, and a racing report has the real minutes"
+    with scenarios {
+  play(() => {
+    head = signed_in("head")
+    area = one_signed_area(head)
+    head.send(Server.cleanings.finish(area, head.send(Server.cleanings.start(area, 1, "Hem")), 45))
+    simulate(only: [], () => {
+      (is_10_refused, is_12_refused, _) = tasks.all(
+        () => head.send(Server.corrections.add(area, 1, calls.Seen.of(0), 10, "Late")) fails _,
+        () => head.send(Server.corrections.add(area, 1, calls.Seen.of(0), 12, "Late")) fails _,
+        () => head.send(Server.reports.add_on_cleaning(area, 1, :salts, "")),
+      )
+
+      expected: List<Int> = match (is_10_refused, is_12_refused) {
+        (true, true) => [45]
+        (false, true) => [45, 10]
+        (true, false) => [45, 12]
+        (false, false) => panic("one replaced the other unseen")
+      }
+
+      found = head.send(Server.inspections.of_cleaning(area, 1))
+      expect found.figures.map(it => it.minutes) == expected
+      expect found.filed.map(it => it.minutes) == [expected[expected.size - 1]]
     })
   })
 }
