@@ -1,10 +1,10 @@
 #!/usr/bin/env python3
-"""Runs the built server with a large lab's worth of patches and cleanings, and the largest photograph allowed."""
+"""Runs the built server with a large lab's worth of patches, cleanings and corrections, and the largest photograph allowed."""
 import json, time
 from helpers.server import call, call_headers, request, running_server
 
 AREAS, METHODS, DURATIONS = 100, 3, [2, 5, 10, 20, 30]
-CLEANINGS_PER_AREA = 50
+CLEANINGS_PER_AREA, CORRECTIONS_OF_ONE, LONGEST_REASON = 50, 500, 2_000
 LARGEST_PHOTO, LONGEST_RECIPE, LONGEST_PLACE, MOST_MINUTES = 20_000_000, 2_000, 100, 10_080
 
 
@@ -72,6 +72,22 @@ def check_cleanings(areas):
     assert len(timed("cleanings/in_area", area_id=area)) == CLEANINGS_PER_AREA
 
 
+def check_corrections(areas):
+    """Each area's second cleaning is corrected upwards, and the last area's over and over."""
+    recalled = call("queue/count")
+    correction = dict(number=2, reason="é" * LONGEST_REASON)
+    for area in areas:
+        call("corrections/add", area_id=area, seen=0, minutes=MOST_MINUTES, **correction)
+    for seen in range(1, CORRECTIONS_OF_ONE - 1):
+        call("corrections/add", area_id=area, seen=seen, minutes=seen, **correction)
+
+    timed("corrections/add", area_id=area, seen=CORRECTIONS_OF_ONE - 1, minutes=0, **correction)
+    figures = timed("inspections/of_cleaning", area_id=area, number=2)["figures"]
+    assert [it["minutes"] for it in figures] == [10, MOST_MINUTES, *range(1, CORRECTIONS_OF_ONE - 1), 0]
+    assert timed("queue/count") == recalled + AREAS - 1
+    assert timed("cleanings/in_area", area_id=area)[1]["finish"]["minutes"] == 0
+
+
 def check_largest_photo(area):
     photo = b"\xff\xd8\xff\xe0".ljust(LARGEST_PHOTO, b"\0")
     arguments = json.dumps(dict(area_id=area, number=1, upload=1)).encode()
@@ -88,4 +104,5 @@ def check_largest_photo(area):
 with running_server():
     areas = check_lab()
     check_cleanings(areas)
+    check_corrections(areas)
     check_largest_photo(areas[0])
