@@ -33,8 +33,8 @@ pub spec fn is_true_to(db: State, key: CleaningKey, it: ShownCleaning) -> Bool {
     and it.place == saved.place
     and it.method_id == saved.method_id
     and it.signed_minutes == saved.signed_minutes
-    and it.finish?.minutes
-      == saved.finish.map(finish => Int(corrections.real_minutes(db, key, finish)))
+    and it.finish?.minutes == saved.finish.map(finish => corrections.latest_figure(db, key, finish))
+    and it.finish?.is_corrected == saved.finish.map(_ => db.corrections.count_in(:under(key)) > 0)
     and (it.doubt == :harm_reported) == recalls.has_harm_reported(db, key)
     and (it.doubt == :needs_checking) == recalls.needs_checking(db, key)
 }

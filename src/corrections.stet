@@ -5,25 +5,64 @@ import server/backend { Tx }
 import ./access
 import ./account
 import ./cleanings
+import ./invariants
 import ./recalls
 import ./records { CleaningKey, Correction, Finish, RealMinutes, Reason }
+import ./roles { Role }
 import ./state { State }
 
 pub fn count(db: State, key: CleaningKey) -> Int { db.corrections.count_under(key) }
 
+// invariants.stet proves that the count is the latest correction's number.
+pub spec fn latest_figure(db: State, key: CleaningKey, finish: Finish) -> Int {
+  last = db.corrections.count_in(:under(key))
+  if last <= Int.max_value() and db.corrections.row((key.0, key.1, last)) is some(made) {
+    made.minutes
+  } else {
+    finish.minutes
+  }
+}
+
 pub fn real_minutes(db: State, key: CleaningKey, finish: Finish) -> RealMinutes {
+  claim result == latest_figure(db, key, finish)
+
   db.corrections.get((key.0, key.1, count(db, key)))?.minutes else finish.minutes
 }
 
-pub fn any_gave(db: State, key: CleaningKey, minutes: Int) -> Bool {
-  db.corrections.all().under(key).to_list().any(((_, made)) => made.minutes == minutes)
+pub spec fn is_a_figure(db: State, key: CleaningKey, finish: Finish, minutes: Int) -> Bool {
+  finish.minutes == minutes or any number: Int {
+    db.corrections.row((key.0, key.1, number)) is some(made) and made.minutes == minutes
+  }
+}
+
+pub fn has_had(db: State, key: CleaningKey, finish: Finish, minutes: Int) -> Bool {
+  claim result == is_a_figure(db, key, finish, minutes)
+
+  given = db.corrections.all().under(key).to_list()
+  prove every (at, made) in given { db.corrections.row((key.0, key.1, at.2)) == made }
+  finish.minutes == minutes or given.any(((_, made)) => made.minutes == minutes)
 }
 
 // The first figure, which a cleaning was finished with, has the number 0 and no reason.
 pub data Figure { key number: Int, minutes: Int, reason: Text?, by: Text, at: Moment }
 
-// Gives the first figure and then each correction, in order.
+// Whether these are the first figure and then every correction, in order and as they were given.
+pub spec fn are_on_record(db: State, key: CleaningKey, finish: Finish, listed: [Figure]) -> Bool {
+  listed.size == db.corrections.count_in(:under(key)) + 1
+    and listed[0].number == 0
+    and listed[0].minutes == finish.minutes
+    and every number in 1..listed.size {
+      db.corrections.row((key.0, key.1, number)) is some(made)
+        and listed[number].number == number
+        and listed[number].minutes == made.minutes
+        and listed[number].reason == some(Text(made.reason))
+        and listed[number].at == made.at
+    }
+}
+
 pub fn figures(db: State, key: CleaningKey, finish: Finish) -> List<Figure> {
+  claim are_on_record(db, key, finish, result)
+
   List.filled_by(count(db, key) + 1, number => {
     if number == 0 {
       by = account.name_of(db, finish.by)
@@ -47,6 +86,32 @@ export mutation add(
   minutes: RealMinutes,
   reason: Reason,
 ) {
+  spec named = (area_id, number)
+  spec finished = old db.cleanings.row(named)?.finish
+  claim succeeds
+    == (finished is some(done)
+      and (done.by == old tx.user_id or old tx.role >= Role.head.rank())
+      and not recalls.has_harm_reported(old db, named)
+      and seen.value == old db.corrections.count_in(:under(named))
+      and minutes != latest_figure(old db, named, done))
+
+  claim if succeeds and finished is some(done) {
+    latest_figure(db, named, done) == minutes
+      and db.corrections.row((area_id, number, seen.value + 1))?.reason == reason
+      and db.corrections.differs_only_at(old db.corrections, (area_id, number, seen.value + 1))
+  }
+
+  // It replaces none that came after the last that its author was shown.
+  claim if succeeds and invariants.is_numbered(old db) {
+    every later: Int {
+      if later > seen.value { old db.corrections.row((area_id, number, later)) is none }
+    }
+  }
+
+  // It never rewrites a cleaning, undoes a check, weakens a report or lifts a halt.
+  claim identical(db.cleanings, old db.cleanings) and identical(db.checks, old db.checks)
+  claim identical(db.reports, old db.reports) and identical(db.sign_offs, old db.sign_offs)
+
   key: CleaningKey = (area_id, number)
   cleaning = cleanings.find(db, key)
   finish = cleanings.finish_of(cleaning)

@@ -31,6 +31,10 @@ export query of_cleaning(user: User, db: State, area_id: Text, number: Int) -> I
     }
   }
 
+  claim if succeeds and db.cleanings.row((area_id, number))?.finish is some(finish) {
+    corrections.are_on_record(db, (area_id, number), finish, result.figures)
+  }
+
   key: CleaningKey = (area_id, number)
   cleaning = cleanings.find(db, key)
   caller = access.reader(user)

@@ -46,7 +46,23 @@ pub fn all_are_numbered(db: State) -> Bool {
 // A report has its own copy of its subject's method and minutes, which is what rules a duration
 // out. Those are never 0, so a cleaning that matches was applied. Once a report is withdrawn, its
 // cleaning may be corrected, and the report keeps the figure that the cleaning had then.
+spec fn is_true_to_its_subject(db: State, key: ReportKey, report: Report) -> Bool {
+  match report.subject {
+    :patch(number) => db.patches.row((key.0, number)) is some(patch)
+      and patch.method_id == key.1
+      and patch.minutes == report.minutes
+    :cleaning(number) => db.cleanings.row((key.0, number)) is some(cleaning)
+      and cleaning.method_id == key.1
+      and cleaning.finish is some(finish)
+      and corrections.is_a_figure(db, (key.0, number), finish, report.minutes)
+      and (report.withdrawal is not none
+        or corrections.latest_figure(db, (key.0, number), finish) == report.minutes)
+  }
+}
+
 pub fn matches_its_subject(db: State, key: ReportKey, report: Report) -> Bool {
+  claim result == is_true_to_its_subject(db, key, report)
+
   match report.subject {
     :patch(number) => db.patches.get((key.0, number)) is some(patch)
       and patch.method_id == key.1
@@ -57,8 +73,7 @@ pub fn matches_its_subject(db: State, key: ReportKey, report: Report) -> Bool {
       and if report.stands() {
         corrections.real_minutes(db, (key.0, number), finish) == report.minutes
       } else {
-        finish.minutes == report.minutes
-          or corrections.any_gave(db, (key.0, number), report.minutes)
+        corrections.has_had(db, (key.0, number), finish, report.minutes)
       }
   }
 }
@@ -68,7 +83,7 @@ pub spec fn is_linked(db: State) -> Bool {
     if db.ratings.row(key) is not none { db.patches.row((key.0, key.1)) is not none }
   }
     and every key: ReportKey {
-      if db.reports.row(key) is some(report) { matches_its_subject(db, key, report) }
+      if db.reports.row(key) is some(report) { is_true_to_its_subject(db, key, report) }
     }
 }
 
@@ -93,4 +108,26 @@ pub proof fn the_count_is_the_last_sign_off(db: State, area_id: Text, number: In
   keys = db.sign_offs.keys_in(:under(area_id))
   prove every i in 0..keys.size { keys[i].0 == area_id and keys[i].1 > i }
   prove keys[keys.size - 1].1 == count
+}
+
+// The same goes for the correction that `corrections.real_minutes` looks up.
+pub proof fn the_count_is_the_last_correction(
+  db: State,
+  area_id: Text,
+  cleaning: Int,
+  number: Int,
+) {
+  require is_numbered(db) and db.corrections.row((area_id, cleaning, number)) is not none
+
+  require db.corrections.keys_in(:under((area_id, cleaning))) returns _
+
+  spec count = db.corrections.count_in(:under((area_id, cleaning)))
+  claim number <= count and db.corrections.row((area_id, cleaning, count)) is not none
+
+  keys = db.corrections.keys_in(:under((area_id, cleaning)))
+  prove every i in 0..keys.size {
+    keys[i].0 == area_id and keys[i].1 == cleaning and keys[i].2 > i
+  }
+
+  prove keys[keys.size - 1].2 == count
 }

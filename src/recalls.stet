@@ -31,7 +31,7 @@ pub spec fn is_recalled_by(db: State, key: CleaningKey, number: Int) -> Bool {
     and cleaning.finish is some(finish)
     and db.reports.row((key.0, cleaning.method_id, number)) is some(report)
     and report.withdrawal is none
-    and report.minutes <= corrections.real_minutes(db, key, finish)
+    and report.minutes <= corrections.latest_figure(db, key, finish)
     and not is_covered(db, key, number)
 }
 
@@ -108,7 +108,7 @@ export mutation check(
     == (old tx.role >= Role.conservator.rank()
       and old db.cleanings.row((area_id, number)) is some(checked)
       and checked.finish is some(finish)
-      and corrections.real_minutes(old db, (area_id, number), finish) > 0
+      and corrections.latest_figure(old db, (area_id, number), finish) > 0
       and every report in seen.value {
         old db.reports.row((area_id, checked.method_id, report)) is not none
       })

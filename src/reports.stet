@@ -146,11 +146,11 @@ export mutation add_on_cleaning(
   claim succeeds
     == (old tx.role >= Role.conservator.rank()
       and reported?.finish is some(done)
-      and corrections.real_minutes(old db, (area_id, number), done) > 0)
+      and corrections.latest_figure(old db, (area_id, number), done) > 0)
 
   claim if succeeds and reported is some(cleaning) and cleaning.finish is some(done) {
     count = db.reports.count_in(:under((area_id, cleaning.method_id)))
-    minutes = corrections.real_minutes(old db, (area_id, number), done)
+    minutes = corrections.latest_figure(old db, (area_id, number), done)
     evidence.is_ruled_out(db, area_id, cleaning.method_id, minutes)
       and db.reports.row((area_id, cleaning.method_id, count)) is some(saved)
       and saved.subject == :cleaning(number)
