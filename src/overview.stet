@@ -22,7 +22,7 @@ pub data Painting { key name: Text, areas: List<Progress> }
 // An area is "Approved" or "Halted" exactly when the saved rows say that its treatment is. Its
 // ladders and its cleanings to check are right too.
 spec fn is_true_to(db: State, it: Progress) -> Bool {
-  opaque
+  opaque  // The loop in `paintings` only passes this on, so its proof needn't look inside.
 
   (it.stage is :approved) == treatments.is_approved(db, it.area.id)
     and (it.stage is :halted) == treatments.is_halted(db, it.area.id)
