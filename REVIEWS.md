@@ -47,3 +47,50 @@ README.md or NOTES.md names or allows each of these, and each could hurt. The wo
 - **Size:** with 300 patches, 6 inspectors, 42 reports and 1,200 cleanings in one area, no query that was timed took over 0.1 s.
 
 A real phone, a real mail relay and a restored backup weren't tried.
+
+## 2027-01-09, of 5c0ae84
+
+This looked where the review above didn't. The code is the same, so its two bugs are still open, and the numbers here go on from its own. The cases use its lab, and each was seen against the built server, with Chromium for the page.
+
+### Bug 3: while a patch's photographs load, a report of harm isn't saved, and a halt doesn't arrive
+**Input.** The server is reached over HTTP/1.1, as in README.md's setup for a local network with no proxy. Patch 2 has six photographs of 5 MB each, a quarter of the limit. The connection is a steady 2 Mbit/s, and this browser hasn't shown them before.
+- Anna follows the link from Mantle to patch 2, presses "Report harm", fills it in, and presses "Send report".
+- Or Rosa, who has a cleaning running on Mantle, follows the link to patch 2 and presses Back. Three seconds later Anna reports harm on patch 2, from another device.
+
+**Right answer.** The report is saved, and halts the treatment, in a second or so. NOTES.md says that a running cleaning says "Take it off now" "as soon as its sign-off stops being the approved treatment", and that "a screen that stays connected never turns to" "Not confirmed". README.md mentions that there are no thumbnails, but not that a photograph can hold up anything else.
+
+**What it did.**
+- Anna's dialog waited for 118 seconds, saying from the 30th that the server wasn't answering. It then said "That didn't get through, and wasn't saved." So no harm was on record, and nothing was halted.
+- Rosa's screen of Mantle said "Approved" for 49 seconds after the halt, with a notice that it couldn't be brought up to date, and then "Not confirmed". **"Take it off now" came 119 seconds after the halt.** With no photographs it came at once.
+
+Anna's report was held up for 24 seconds by five photographs, and for 45 by twelve at 10 Mbit/s. It was saved in a second with four photographs, or with six through a proxy that speaks HTTP/2. The results for six were the same at a phone's width. For Anna, Chromium's own throttle slowed the connection, and for Rosa a relay did.
+
+### Bug 4: "Edit area" locks in a name that it then refuses
+**Input.** The area "Skye" has no patches. Anna opens "Edit area", changes its name to "Sky", and types a note under "Technique and condition". Rosa records the area's first patch. Anna presses "Save area".
+
+**Right answer.** The name has to stay "Skye", but Anna can still save her note, since "anyone in the lab can correct an area's pigment and notes".
+
+**What it did.** The name's field became read-only with "Sky" in it, above "This area has patches, so it keeps its name." Every save was refused for changing the name, and she couldn't change it back. She had to cancel, which dropped her note. Nothing wrong was saved.
+
+### Bug 2 also closes a report of harm
+Anna opens patch 2, follows a link, loses her signal, and presses Back. She presses "Report harm", and fills it in. Bruno rates that patch, and her signal returns. The dialog closed with no report sent, and a notice quoted her details.
+
+### For the owner to decide
+NOTES.md allows each of these, and each could hurt. The worst are first.
+
+9. **A report can rule out less than its author was told.** Cleaning 1 has 10 minutes, and Anna's dialog says "This rules out Agar on this area for 10 min or longer". She sends it with no signal, Rosa corrects the cleaning to 12, and the signal returns. The report is saved at 12 min with no warning, and Agar for 10 min stays "Approved". Unlike a patch or a correction, a report isn't refused when what was shown has changed.
+10. **Harm doesn't follow a recipe to a second name.** "Agar 3.5%" and "Agar 3,5%" are accepted as two methods, with the same recipe. Harm stands on the first at 10 min. The second's evidence for that area says "No harm has been reported", and it's signed off for 10 min. The app itself says "Add a new one instead" to whoever tries to correct a method that has been tried.
+11. **A patch can be filed for good under an area that its recorder didn't choose.** Rosa is recording the first patch on "Veil" when Anna renames that area "Sky". The patch is saved under "Sky" with no warning, and the name can then never be changed.
+12. **One opinion blocks the duration that everyone agrees on.** Both inspectors call 5 min unchanged and 10 min clean enough. Bruno alone calls a patch of 2 min clean enough. The finding becomes 2 min, and the head conservator's sign-off of 10 min is refused.
+13. **On a phone, a dialog can cover "Take it off now".** At 390 by 700, Rosa had "Record a patch" open, with Agar chosen, when harm halted her running cleaning. Only the red bar's edge showed. The bar could be read when a due time passed, since the dialog was shorter then.
+14. **A restorer can pass for a colleague.** Once the first head conservator has put in their own name, Rosa can call herself "Head conservator". She can also be "Аnna", with a Cyrillic А. Screens show only a person's present name, even on their old records.
+15. **Withdrawing a report to reword it frees the photographs of the harm.** In between, whoever added one can remove it, and no record is kept.
+
+### What else was tried, with no bug found
+- **Late reports, on evidence that was reached by a link:** 200 generated runs of links, Back, Forward, reloads, hidden tabs and lost or slow connections. Also a session's end with no reload, and a proxy that answered 200, 401, 403, 404, 429, 502 or 503 in the server's place. The report stayed late every time.
+- **Accounts:** two heads who demoted each other at once, 40 times, always left one. An invitation's link stopped working once it was sent again, and a leaver's reset link did too. A new password ended the other session, and a leaver's open screen was hidden within 3 seconds. ADMIN_EMAIL neither brought back a disabled head nor promoted a restorer.
+- **Mail,** through a stand-in relay: an invitation that was made while the relay was down went out after a restart. Its link was right with or without a final slash in SITE_URL.
+- **Uploads:** a report was saved at once while seven photographs were being sent. A HEIC file's refusal, and uploads that a killed server cut off, were reported even after leaving the patch's screen.
+- **Screens:** from 320 to 1,280 pixels wide, the red bar cleared the header, and no cell of the cleanings' table was cut off. The grid of ratings drew all of 63 patches. Markup in names, dates as old as the year 1, and a method that was removed and added again under an open dialog did no harm. A name with 60 letters and no space makes a phone scroll sideways.
+
+A real phone and a real mail relay weren't tried. Nor was a backup, since this copy of Stet lacks the part that `stet deploy docker` needs to write out/backup.
