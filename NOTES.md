@@ -1,9 +1,7 @@
 # Notes
 
 ## Open questions
-This has the answer that the app gives today.
-
-- **Should a cleaning's minutes be correctable while a report of harm on it stands?** They aren't, though the ticket for corrections makes no exception. A report is at its cleaning's real minutes, is never reworded, and only its author can withdraw it, so a correction would break one of those. The author withdraws it, and reports again once the minutes are right. Until then, harm on a cleaning that was saved as 45 min and really had 10 only rules out 45 min or longer. A leaver's report fixes the minutes for good.
+There are none.
 
 ## Rules that always hold
 
@@ -18,7 +16,6 @@ This has the answer that the app gives today.
 ### Harm
 - One report of harm rules out that duration and every longer one, for the same method and area, however many inspectors call it clean.
 - A report is on a patch, or on a finished cleaning that was applied, at its real minutes. Both kinds rule out, halt and make a sign-off late in the same way, and are numbered together.
-- So a cleaning's minutes can't be corrected while a report on it stands. Once that's withdrawn they can, and it keeps the minutes at which it was made.
 - Only its author can withdraw a report. Not even the head conservator can.
 - A leaver's report stands, for good, and their ratings go on counting.
 - A report is never reworded or deleted. A withdrawn one stays on record, with the reason.
@@ -47,6 +44,7 @@ This has the answer that the app gives today.
 
 ### Correcting
 - A finished cleaning's real minutes are those of its latest correction, or else those that it was finished with. "Overran", "Not applied", "Needs checking" and any new report go by them.
+- A cleaning can't be corrected while a report on it stands, not even by a head conservator. Once that's withdrawn it can, and the report keeps the minutes at which it was made.
 - No figure is ever lost: the first one and every correction stay on record as they were given.
 - Nobody's correction replaces one that they weren't shown. One is refused if another has been saved since its dialog was opened, even if the figure has come back to what it was.
 
