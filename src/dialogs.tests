@@ -1,12 +1,20 @@
 // What holds of every dialog.
+import calls { Seen }
 import test_tabs { BrowserTab, css }
 import server/scenarios { becomes_true, wait }
+import ./areas
+import ./methods
+import ./people { invited }
 import ./corrections { correct }
 import ./inspections { open_cleaning }
+import ./lab { Lab }
 import ./main { play }
+import ./photos { picture }
 import ./treatments { lab_with_treatment }
 import ./ratings
 import ./reports
+import ./sign_offs
+import ./patches
 
 // This leaves the tab with no signal, on its first screen as that was left.
 pub fn go_back_with_no_signal(tab: BrowserTab, link: Str = "Mantle") {
@@ -64,5 +72,113 @@ test "a correction that's typed after Back with no signal outlasts a colleague's
     wait(1s)
     tab.click("Save correction")
     expect tab.texts(css("aside .figures strong")) == ["45 min", "12 min", "10 min"]
+  })
+}
+
+// ## Every dialog
+
+// `field` is one to type in, if it has any.
+pub table Kind    | button: Str                    | field: Str {
+  new_area        | "Add an area"                  | "Name of the area"
+  edit_area       | "Edit area"                    | "Technique and condition"
+  remove_area     | "Remove area"                  | ""
+  new_patch       | "Record a patch"               | "Minutes"
+  start           | "Start a cleaning"             | "Place"
+  finish          | "Finish cleaning 2 of Mantle"  | "Minutes it stayed on"
+  revoke          | "Revoke"                       | "Your reason"
+  report_patch    | "Report harm"                  | "Details"
+  strike_out      | "Strike out"                   | "Your reason"
+  photographs     | "Open after.png"               | ""
+  remove_photo    | "Remove photograph"            | ""
+  report_cleaning | "Report harm"                  | "Details"
+  withdraw        | "Withdraw Blanching at 20 min" | "Your reason"
+  correct         | "Correct the minutes"          | "Your reason"
+  new_method      | "Add a method"                 | "Recipe"
+  edit_method     | "Edit Resin"                   | "Recipe"
+  remove_method   | "Remove Resin"                 | ""
+  invite          | "Invite someone"               | "Their name"
+}
+
+// The head has something to open each dialog on. Cleaning 1 needs checking, and 2 is running.
+pub fn busy_lab() -> Lab {
+  lab = lab_with_treatment()
+  lab.clean(25, "Collar")
+  _ = lab.start("Left hem")
+  lab.report(lab.head, 3)
+  lab.head.send(Server.photos.add(lab.mantle, 1, picture()))
+  lab
+}
+
+pub fn address_of(lab: Lab, kind: Kind) -> Text {
+  match kind {
+    :new_area => "/"
+    :edit_area | :remove_area => "/areas/{lab.sky}"
+    :new_patch | :start | :finish | :revoke => "/areas/{lab.mantle}"
+    :report_patch | :strike_out | :photographs | :remove_photo => "/areas/{lab.mantle}/patches/1"
+    :report_cleaning | :withdraw | :correct => "/areas/{lab.mantle}/cleanings/1"
+    :new_method | :edit_method | :remove_method => "/methods"
+    :invite => "/people"
+  }
+}
+
+pub fn open_and_type(tab: BrowserTab, kind: Kind) {
+  if kind is :edit_area | :remove_area { tab.click("Change this area") }
+  if kind is :remove_photo { tab.click("Open after.png") }
+  tab.click(kind.button)
+  if kind.field != "" { tab.type(kind.field, "7") }
+}
+
+// Changes the dialog's screen, and where it can, takes away the dialog's button or its record.
+fn change_behind(lab: Lab, kind: Kind) {
+  other_head = invited("Dario", :head).0
+  match kind {
+    :new_area | :new_patch | :start => lab.report(lab.anna, 2)
+    :edit_area | :remove_area =>
+      lab.rosa.send(Server.areas.remove(Seen.of(lab.rosa.send(Server.areas.one(lab.sky)))))
+    :finish => lab.finish(2, 9)
+    :revoke => other_head.send(Server.sign_offs.revoke(lab.mantle, 1, "The wall is damp"))
+    :report_patch | :strike_out => other_head.send(Server.patches.strike_out(lab.mantle, 1, "Torn"))
+    :photographs | :remove_photo => {
+      id = copy lab.head.send(Server.photos.of_patch(lab.mantle, 1))[0].id
+      lab.head.send(Server.photos.remove(lab.mantle, 1, id))
+    }
+    :report_cleaning | :correct => correct(lab, lab.rosa, 0)
+    :withdraw => lab.check(lab.anna, 1, [1])
+    :new_method | :edit_method | :remove_method => {
+      resin = copy lab.rosa.send(Server.methods.list())[1].method
+      lab.rosa.send(Server.methods.remove(Seen.of(resin)))
+    }
+    :invite => {}
+  }
+}
+
+test "every dialog stays, with what was typed, whatever its screen catches up with"
+    with scenarios, test_tabs {
+  set_time_limit(5m)
+  play(() => {
+    (lab, kind) = (busy_lab(), each(Kind.all))
+    tab = lab.head.open_tab(address_of(lab, kind))
+    if each(false, true) { go_back_with_no_signal(tab, "Treatments") }
+    open_and_type(tab, kind)
+    open_before = tab.count(css("dialog"))
+    change_behind(lab, kind)
+    tab.set_network(:ok)
+    wait(10s)
+    expect tab.count(css("dialog")) == open_before > 0
+    if kind.field != "" { expect tab.value(kind.field) == "7" }
+  })
+}
+
+test "a dialog goes when its screen is left, and doesn't come back with it"
+    with scenarios, test_tabs {
+  play(() => {
+    lab = lab_with_treatment()
+    tab = lab.anna.open_tab("/areas/{lab.mantle}")
+    tab.click("Patch 2")
+    open_and_type(tab, :report_patch)
+    tab.back()
+    expect tab.count(css("dialog")) == 0
+    tab.forward()
+    expect tab.count(css("dialog")) == 0 and tab.has_text(css("body"), "You had typed: “7”")
   })
 }

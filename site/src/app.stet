@@ -2,6 +2,7 @@
 // import that file here.
 import calls { CallError }
 import site
+import widgets/dialog
 import ./layout { Entrance, Layout }
 import ./account_screen
 import ./area_screen
@@ -15,6 +16,12 @@ import ./queue_screen
 import ./reset_screens
 import ./treatments_screen
 import ./sign_in { SignInForm }
+
+// A screen can start over or lose a row whenever it catches up, so it never holds a dialog. Only the
+// outermost layout does, which lasts as long as the page. A question from `dialog.confirm` would go
+// with the screen that asked it.
+claim never uses dialog.Dialog except [Layout]
+claim never uses dialog.confirm
 
 // The page's settings, which an ordinary app leaves as they are.
 const config = site.Config {}
