@@ -53,6 +53,9 @@ There are none.
 - Any other finished cleaning says "Needs checking" while a standing report for its area and method rules out its real minutes, and no check of it covers that report. Its sign-off makes no difference.
 - A check covers only the reports that its author was shown. It's kept for good, and never weakens a report or lifts a halt.
 
+### Dialogs
+- No dialog closes, or loses what was typed, because its screen catches up, even if its button or its record has gone. It closes when its screen is left.
+
 ### The record
 - An area's patches, sign-offs and cleanings, a cleaning's corrections, and the reports for an area and a method, are each numbered 1, 2, 3 in order of arrival.
 - A patch is saved only under the method's name and recipe that its recorder was shown.

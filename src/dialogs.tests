@@ -2,7 +2,8 @@
 import calls { Seen }
 import test_tabs { BrowserTab, css }
 import server/scenarios { becomes_true, wait }
-import ./areas
+import ./account { sign_in_by_form }
+import ./areas { area_named }
 import ./methods
 import ./people { invited }
 import ./corrections { correct }
@@ -72,6 +73,45 @@ test "a correction that's typed after Back with no signal outlasts a colleague's
     wait(1s)
     tab.click("Save correction")
     expect tab.texts(css("aside .figures strong")) == ["45 min", "12 min", "10 min"]
+  })
+}
+
+test "a patch can be filled in with no signal, and is saved once that returns"
+    with scenarios, test_tabs {
+  play(() => {
+    lab = lab_with_treatment()
+    tab = lab.rosa.open_tab("/areas/{lab.mantle}")
+    go_back_with_no_signal(tab, "Treatments")
+    open_and_type(tab, :new_patch)
+    tab.type("Method", lab.agar)
+    lab.report(lab.anna, 3)
+    tab.set_network(:ok)
+    expect becomes_true(20s, () => tab.has_text(css("dialog"), "here for 20 min or longer."))
+    wait(1s)
+    tab.click("Save patch")
+    expect lab.rosa.send(Server.patches.one(lab.mantle, 4)).minutes == 7
+  })
+}
+
+test "an area that has changed on the screen isn't removed at the first asking"
+    with scenarios, test_tabs {
+  play(() => {
+    lab = lab_with_treatment()
+    tab = lab.rosa.open_tab("/areas/{lab.sky}")
+    is_asking_already = each(false, true)
+    if is_asking_already { open_and_type(tab, :remove_area) }
+    _ = lab.anna.send(
+      Server.areas.update(lab.sky, calls.Edit.of(area_named("Sky"), area_named("Sea")))
+    )
+    wait(2s)
+    if not is_asking_already { open_and_type(tab, :remove_area) }
+    tab.click("Remove")
+    expect tab.texts(css("h1")) == ["Sea"] and tab.has_text(css("#notices"), "changed")
+
+    wait(1s)
+    open_and_type(tab, :remove_area)
+    tab.click("Remove")
+    expect tab.texts(css(".area-card h3")) == ["Mantle"]
   })
 }
 
@@ -169,16 +209,55 @@ test "every dialog stays, with what was typed, whatever its screen catches up wi
   })
 }
 
+test "every dialog is as it was after signing in again" with scenarios, test_tabs {
+  set_time_limit(5m)
+  play(() => {
+    (lab, kind) = (busy_lab(), each(Kind.all.filter(it => it.field != "")))
+    (dario, dario_id) = invited("Dario", :head)
+    lab.report(dario, 3)
+    lab.withdraw(lab.head, 1)
+    tab = dario.open_tab(address_of(lab, kind))
+    open_and_type(tab, kind)
+    before = tab.texts(css("dialog"))
+    for is_disabled in [true, false] {
+      lab.head.send(Server.people.set_disabled(dario_id, is_disabled))
+    }
+
+    expect becomes_true(1m, () => tab.is_visible("Your session has ended."))
+    sign_in_by_form(tab, "Dario", "a-password")
+    wait(2s)
+    expect tab.texts(css("dialog")) == before and tab.value(kind.field) == "7"
+  })
+}
+
 test "a dialog goes when its screen is left, and doesn't come back with it"
     with scenarios, test_tabs {
   play(() => {
     lab = lab_with_treatment()
     tab = lab.anna.open_tab("/areas/{lab.mantle}")
     tab.click("Patch 2")
+
+    // After a save, Back waits for the other screen.
+    if each(false, true) { tab.click("Fully clean") }
+    wait(1s)
     open_and_type(tab, :report_patch)
     tab.back()
     expect tab.count(css("dialog")) == 0
     tab.forward()
     expect tab.count(css("dialog")) == 0 and tab.has_text(css("body"), "You had typed: “7”")
+  })
+}
+
+test "a dialog that's opened while a link is held up stays when the next screen comes"
+    with scenarios, test_tabs {
+  play(() => {
+    lab = lab_with_treatment()
+    tab = lab.anna.open_tab("/areas/{lab.mantle}/patches/2")
+    tab.set_network(:offline)
+    tab.click("Mantle")
+    open_and_type(tab, :report_patch)
+    tab.set_network(:ok)
+    expect becomes_true(20s, () => tab.texts(css("h1")) == ["Mantle"])
+    expect tab.value("Details") == "7"
   })
 }

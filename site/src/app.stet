@@ -17,9 +17,9 @@ import ./reset_screens
 import ./treatments_screen
 import ./sign_in { SignInForm }
 
-// A screen can start over or lose a row whenever it catches up, so it never holds a dialog. Only the
-// outermost layout does, which lasts as long as the page. A question from `dialog.confirm` would go
-// with the screen that asked it.
+// A screen can start over or lose a row whenever it catches up, so it never holds a dialog. Only
+// the outermost layout does, which lasts as long as the page. A question from `dialog.confirm`
+// would go with the screen that asked it.
 claim never uses dialog.Dialog except [Layout]
 claim never uses dialog.confirm
 

@@ -1,9 +1,12 @@
-// The dialogs that add an area and correct one.
+// The dialogs that add an area, correct one and remove one.
+import calls { Seen }
 import editing { Draft }
+import router
 import ../../share/pigments { Pigment }
 import ../../src/areas { NamedArea }
+import ../../src/patches
 import ../../src/records { AreaDetails, Name }
-import ./layout { Field, FormButtons, FormDialog }
+import ./layout { Field, FormButtons, FormDialog, RemoveDialog }
 
 pub view NewAreaDialog(painting: Name?, on.close) {
   var draft = Draft<AreaDetails>.blank()
@@ -24,22 +27,37 @@ pub view NewAreaDialog(painting: Name?, on.close) {
   </FormDialog>
 }
 
-pub view EditAreaDialog(area: NamedArea, has_patches: Bool, on.close) {
-  var draft = Draft.of(area.details)
+pub view EditAreaDialog(opened: NamedArea, on.close) {
+  live latest = Server.areas.one(opened.id)
+  live area_patches = Server.patches.in_area(opened.id)
+  live area = @latest else opened
+  live has_patches = @area_patches?.is_empty() == false
+  var draft = Draft.of(@area.details)
 
   <FormDialog heading="Edit area" on.close={on.close()}>
     <form
       edits={edit @draft}
-      key={area.id}
+      key={opened.id}
       on.submit={
-        await Server.areas.update(area.id, form)
+        await Server.areas.update(opened.id, form)
         await on.close()
       }
     >
-      <AreaFields area={edit @draft} is_name_fixed={has_patches}/>
+      <AreaFields area={edit @draft} is_name_fixed={@has_patches}/>
       <FormButtons label="Save area" on.cancel={on.close()}/>
     </form>
   </FormDialog>
+}
+
+pub view RemoveAreaDialog(seen: Seen<NamedArea>, on.close) {
+  <RemoveDialog
+    name={seen.value.details.name}
+    on.confirm={
+      await Server.areas.remove(seen)
+      router.replace("/")
+    }
+    on.close={on.close()}
+  />
 }
 
 view AreaFields(edit area: Draft<AreaDetails>, is_name_fixed: Bool = false) {

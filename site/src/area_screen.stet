@@ -1,8 +1,6 @@
 // One painted area, with all that has been tried on it.
 import calls
 import icons { Icon }
-import router
-import widgets/dialog
 import widgets/menus
 import ../../src/account
 import ../../src/areas { NamedArea }
@@ -12,14 +10,12 @@ import ../../src/patches
 import ../../src/running
 import ../../src/treatments
 import ../../src/trials { Trial }
-import ./area_forms { EditAreaDialog }
 import ./cleaning_table { CleaningTable }
+import ./dialogs
 import ./ladder { Ladder }
 import ./layout { Shell }
-import ./patch_form { NewPatchDialog }
 import ./patch_table { PatchTable }
 import ./running_views { RunningList }
-import ./start_form { StartDialog }
 import ./treatment_views { EarlierTreatments, TreatmentCard, status_of }
 
 view AreaScreen(area_id: Text) at "/areas/{area_id}" in Shell {
@@ -30,10 +26,10 @@ view AreaScreen(area_id: Text) at "/areas/{area_id}" in Shell {
   live signed = await Server.treatments.in_area(area_id)
   live area_cleanings = await Server.cleanings.in_area(area_id)
   live on_the_wall = await Server.running.list(area_id)
-  live all_methods = await Server.methods.list()
+
+  // This is for the dialog that records a patch, which has to open with no connection too.
+  live _methods = await Server.methods.list()
   live details = @area.details
-  var is_recording = false
-  var starting_under: Int? = none
 
   <title>"{@details.name} · Tassello"</title>
   <RunningList on_the_wall={@on_the_wall}/>
@@ -47,7 +43,7 @@ view AreaScreen(area_id: Text) at "/areas/{area_id}" in Shell {
       </p>
     </hgroup>
     <AreaMenu area={@area} has_patches={not @area_patches.is_empty()}/>
-    <button class="primary" on.click={@is_recording = true}>
+    <button class="primary" on.click={dialogs.open(:new_patch(area_id))}>
       <Icon name={icons.plus}/>
       "Record a patch"
     </button>
@@ -56,7 +52,7 @@ view AreaScreen(area_id: Text) at "/areas/{area_id}" in Shell {
     <TreatmentCard treatment={latest} may_revoke={@me.is_head}/>
     if status_of(latest) is :approved {
       <div class="row">
-        <button on.click={@starting_under = latest.number}>
+        <button on.click={dialogs.open(:start(latest))}>
           <Icon name={icons.timer}/>
           "Start a cleaning"
         </button>
@@ -82,22 +78,6 @@ view AreaScreen(area_id: Text) at "/areas/{area_id}" in Shell {
     </section>
   }
   if @signed.size > 1 { <EarlierTreatments earlier={@signed[1..]}/> }
-  if @starting_under is some(sign_off) {
-    <StartDialog
-      signed={@signed}
-      sign_off={sign_off}
-      on.show={@starting_under = value}
-      on.close={@starting_under = none}
-    />
-  }
-  if @is_recording {
-    <NewPatchDialog
-      area_id={area_id}
-      choices={@all_methods}
-      begun={@area_trials}
-      on.close={@is_recording = false}
-    />
-  }
 }
 
 view TrialCard(area: NamedArea, trial: Trial) {
@@ -121,23 +101,14 @@ view TrialCard(area: NamedArea, trial: Trial) {
 
 view AreaMenu(area: NamedArea, has_patches: Bool) {
   live decision = calls.deciding_on(area)
-  var is_editing = false
-
-  fn remove() {
-    if await dialog.confirm("Remove {area.details.name}?", accept: "Remove", is_destructive: true) {
-      await Server.areas.remove(@decision.seen)
-      router.replace("/")
-    }
-  }
 
   <menus.Menu class="ghost icon" aria-label="Change this area">
     view label() { <Icon name={icons.ellipsis}/> }
-    <menus.MenuItem on.click={@is_editing = true}>"Edit area"</menus.MenuItem>
+    <menus.MenuItem on.click={dialogs.open(:edit_area(area))}>"Edit area"</menus.MenuItem>
     if not has_patches {
-      <menus.MenuItem on.click={await remove()}>"Remove area"</menus.MenuItem>
+      <menus.MenuItem on.click={dialogs.open(:remove_area(@decision.seen))}>
+        "Remove area"
+      </menus.MenuItem>
     }
   </menus.Menu>
-  if @is_editing {
-    <EditAreaDialog area={area} has_patches={has_patches} on.close={@is_editing = false}/>
-  }
 }

@@ -4,7 +4,7 @@ import ../../src/overview { Painting, Progress }
 import ../../src/running
 import ../../src/trials { Trial }
 import ../../share/pigments { Pigment }
-import ./area_forms { NewAreaDialog }
+import ./dialogs
 import ./ladder
 import ./layout { Shell }
 import ./running_views { RunningList }
@@ -38,7 +38,6 @@ view AreasScreen() at "/" in Shell {
 
   // A new area is most likely in the same painting as the last. Later ids sort after earlier ones.
   live latest_painting = @everything.max_by(it => it.area.id[..])?.area.details.painting
-  var is_adding = false
 
   <title>"Areas · Tassello"</title>
   <RunningList on_the_wall={@on_the_wall}/>
@@ -47,7 +46,7 @@ view AreasScreen() at "/" in Shell {
       <h1>"Painted areas"</h1>
       <p>"For each one, the shortest cleaning that works and does no harm."</p>
     </hgroup>
-    <button class="primary" on.click={@is_adding = true}>
+    <button class="primary" on.click={dialogs.open(:new_area(@latest_painting))}>
       <Icon name={icons.plus}/>
       "Add an area"
     </button>
@@ -62,9 +61,6 @@ view AreasScreen() at "/" in Shell {
     <Totals everything={@everything}/>
   }
   for painting in @paintings { <PaintingSection painting={painting}/> }
-  if @is_adding {
-    <NewAreaDialog painting={@latest_painting} on.close={@is_adding = false}/>
-  }
 }
 
 view Totals(everything: List<Progress>) {

@@ -9,6 +9,7 @@ import ../../src/recalls
 import ../../src/running
 import ./cleaning_table { DoubtBadge, Stamp, TimeLeftOn }
 import ./correction_views { CorrectButton, FigureList }
+import ./dialogs
 import ./layout { Shell, Trail }
 import ./report_views { ReportButton, ReportList }
 import ./running_views { RunningList }
@@ -38,13 +39,8 @@ view CleaningScreen(area_id: Text, number: Int) at "/areas/{area_id}/cleanings/{
       <section class="card stack harm">
         <div class="row">
           <h2>"Harm to the paint"</h2>
-          if @me.may_inspect and @cleaning.finish is some(finish) {
-            <ReportButton
-              area_id={area_id}
-              subject={:cleaning(number, @cleaning.place)}
-              method={@cleaning.method}
-              minutes={finish.minutes}
-            />
+          if @me.may_inspect and @cleaning.finish is some(finish) and finish.minutes > 0 {
+            <ReportButton on.click={dialogs.open(:report_cleaning(@cleaning, finish.minutes))}/>
           }
         </div>
         <ReportList filed={@inspection.filed}/>

@@ -6,12 +6,11 @@ import ../../src/cleanings { ShownCleaning }
 import ../../src/corrections { Figure }
 import ../../src/inspections { Inspection }
 import ../../src/records { RealMinutes, Reason }
+import ./dialogs
 import ./layout { Field, FormButtons, FormDialog }
 import ./times
 
 pub view CorrectButton(inspection: Inspection) {
-  var is_open = false
-
   latest = inspection.figures.last() else return
 
   if inspection.may_correct {
@@ -20,22 +19,14 @@ pub view CorrectButton(inspection: Inspection) {
         "The minutes can't be corrected while a report of harm stands on this cleaning. If they're wrong, ask its author to withdraw it, and to report again once they're right."
       </p>
     } else {
-      <button on.click={@is_open = true}><Icon name={icons.pencil}/>"Correct the minutes"</button>
+      <button on.click={dialogs.open(:correct(inspection.cleaning, latest))}>
+        <Icon name={icons.pencil}/>"Correct the minutes"
+      </button>
     }
-  }
-
-  // The dialog outlasts its button, so a report that arrives doesn't take away what was typed.
-  if @is_open {
-    <CorrectDialog
-      key={(inspection.cleaning.area_id, inspection.cleaning.number)}
-      cleaning={inspection.cleaning}
-      latest={latest}
-      on.close={@is_open = false}
-    />
   }
 }
 
-view CorrectDialog(cleaning: ShownCleaning, latest: Figure, on.close) {
+pub view CorrectDialog(cleaning: ShownCleaning, latest: Figure, on.close) {
   // This is what's shown and what's sent, so it doesn't follow other people's changes.
   var shown = latest
 

@@ -11,6 +11,7 @@ import ../../src/areas { NamedArea }
 import ../../src/queue
 import ./clocks { ClockSetter }
 import ./confirmations { Confirmer }
+import ./dialogs { OpenDialog }
 import ./sign_in { SignInAgain }
 import ./words
 
@@ -20,7 +21,7 @@ pub view Layout(children: view()) {
   if Server.session_ended { <SignInAgain/> }
 
   // An invisible screen keeps its typing and its scroll position.
-  <div class.signed-out={Server.session_ended}>children()</div>
+  <div class.signed-out={Server.session_ended}>children() <OpenDialog/></div>
 
   // The last title wins, and the screen's may be private.
   if Server.session_ended { <title>"Sign in again"</title> }
@@ -80,7 +81,6 @@ pub view Shell(children: view()) in Layout {
     </header>
     <main class="flow">children()</main>
   </div>
-  <dialog.ConfirmDialog/>
   <toasts.ToastList/>
   <tooltips.Tooltips/>
 }
@@ -139,4 +139,18 @@ pub view FormButtons(label: Str, is_destructive: Bool = false, on.cancel) {
       {label}
     </button>
   </footer>
+}
+
+// Asks before something is removed. It closes at once, so any refusal is shown on the screen.
+pub view RemoveDialog(name: Str, on.confirm, on.close) {
+  <FormDialog heading="Remove {name}?" on.close={on.close()}>
+    <form
+      on.submit={
+        on.close()
+        await on.confirm()
+      }
+    >
+      <FormButtons label="Remove" is_destructive={true} on.cancel={on.close()}/>
+    </form>
+  </FormDialog>
 }

@@ -1,19 +1,24 @@
-// The dialog in which a restorer records a patch.
+// The dialogs in which a patch is recorded, and struck out.
 import calls { Seen }
 import locale
 import widgets/toasts
 import ../../share/italy
 import ../../src/methods { ListedMethod, NamedMethod }
-import ../../src/patches { NewPatch }
-import ../../src/trials { Trial }
+import ../../src/patches { NewPatch, ShownPatch }
+import ../../src/trials
 import ./layout { Field, FormButtons, FormDialog }
+import ./retraction_views { ReasonDialog }
 
-pub view NewPatchDialog(area_id: Text, choices: List<ListedMethod>, begun: List<Trial>, on.close) {
+pub view NewPatchDialog(area_id: Text, on.close) {
+  live all_methods = Server.methods.list()
+  live kept_methods = calls.keep_previous(@all_methods)
+  live choices = @kept_methods.value else []
+  live begun = Server.trials.in_area(area_id)
   var today = locale.local_date(Clock.now(), italy.time_zone)
 
   // This is what's shown and what's sent, so it doesn't follow other people's changes.
   var chosen: NamedMethod? = none
-  live limit = begun.first_where(trial => trial.method_id == @chosen?.id)?.ruled_out_from
+  live limit = @begun?.first_where(trial => trial.method_id == @chosen?.id)?.ruled_out_from
 
   fn choose(listed: [ListedMethod], id: Str) {
     @chosen = listed.first_where(it => it.method.id == id)?.method
@@ -37,9 +42,9 @@ pub view NewPatchDialog(area_id: Text, choices: List<ListedMethod>, begun: List<
     <form on.submit={await save(form)}>
       <label>
         "Method"
-        <select name="method_id" required on.input={choose(choices, value)}>
+        <select name="method_id" required on.input={choose(@choices, value)}>
           <option value="">"Choose one"</option>
-          for choice in choices key choice.method.id {
+          for choice in @choices key choice.method.id {
             <option value={choice.method.id}>{choice.method.details.name}</option>
           }
         </select>
@@ -54,7 +59,7 @@ pub view NewPatchDialog(area_id: Text, choices: List<ListedMethod>, begun: List<
           }
         </div>
       }
-      if choices.is_empty() {
+      if @choices.is_empty() {
         <p class="alert">
           <span>"The lab has no methods yet. " <a href="/methods">"Add one first."</a></span>
         </p>
@@ -74,4 +79,15 @@ pub view NewPatchDialog(area_id: Text, choices: List<ListedMethod>, begun: List<
       <FormButtons label="Save patch" on.cancel={on.close()}/>
     </form>
   </FormDialog>
+}
+
+pub view StrikeOutDialog(patch: ShownPatch, on.close) {
+  <ReasonDialog
+    heading="Strike out patch {patch.number}?"
+    verb="Strike out patch"
+    on.confirm={await Server.patches.strike_out(patch.area_id, patch.number, value)}
+    on.close={on.close()}
+  >
+    "Do this if it was recorded wrongly, or spoiled. Its ratings will stop counting for good, but any report of harm will stand."
+  </ReasonDialog>
 }

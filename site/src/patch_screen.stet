@@ -8,11 +8,12 @@ import ../../src/photos
 import ../../src/queue
 import ../../src/ratings
 import ../../src/reports
+import ./dialogs
 import ./layout { Shell, Trail }
 import ./photo_views { PhotoCard }
 import ./rating_views { RatingList, RatingPicker }
 import ./report_views { ReportButton, ReportList }
-import ./retraction_views { ReasonDialog, RetractionNote }
+import ./retraction_views { RetractionNote }
 
 view PatchScreen(area_id: Text, number: Int) at "/areas/{area_id}/patches/{number}" in Shell {
   live me = await Server.account.me()
@@ -33,7 +34,9 @@ view PatchScreen(area_id: Text, number: Int) at "/areas/{area_id}/patches/{numbe
       <h1>"Patch {number}"</h1>
       <p>"{@patch.method}, for {@patch.minutes} min"</p>
     </hgroup>
-    if @may_strike_out { <StrikeOutButton patch={@patch}/> }
+    if @may_strike_out {
+      <button class="ghost" on.click={dialogs.open(:strike_out(@patch))}>"Strike out"</button>
+    }
   </header>
   if @patch.struck_out is some(struck_out) {
     <div class="alert warning struck-out">
@@ -58,12 +61,7 @@ view PatchScreen(area_id: Text, number: Int) at "/areas/{area_id}/patches/{numbe
         <div class="row">
           <h2>"Harm to the paint"</h2>
           if @me.may_inspect {
-            <ReportButton
-              area_id={area_id}
-              subject={:patch(number)}
-              method={@patch.method}
-              minutes={@patch.minutes}
-            />
+            <ReportButton on.click={dialogs.open(:report_patch(@patch))}/>
           }
         </div>
         <ReportList filed={@filed}/>
@@ -87,22 +85,6 @@ view Onward(area_id: Text, next: Int?) {
       <a class="button end" href="/inspect">"Back to my round"</a>
     }
   </div>
-}
-
-view StrikeOutButton(patch: ShownPatch) {
-  var is_asking = false
-
-  <button class="ghost" on.click={@is_asking = true}>"Strike out"</button>
-  if @is_asking {
-    <ReasonDialog
-      heading="Strike out patch {patch.number}?"
-      verb="Strike out patch"
-      on.confirm={await Server.patches.strike_out(patch.area_id, patch.number, value)}
-      on.close={@is_asking = false}
-    >
-      "Do this if it was recorded wrongly, or spoiled. Its ratings will stop counting for good, but any report of harm will stand."
-    </ReasonDialog>
-  }
 }
 
 view Facts(patch: ShownPatch) {

@@ -4,6 +4,7 @@ import extra/data_table
 import widgets/menus
 import ../../src/people { Person }
 import ../../src/roles { Role }
+import ./dialogs
 import ./layout { Field, FormButtons, FormDialog, Shell }
 import ./words
 
@@ -22,12 +23,11 @@ view PeopleScreen() at "/people" in Shell {
     default_sort: "name",
     is_paged: false,
   )
-  var is_inviting = false
 
   <title>"People · Tassello"</title>
   <header>
     <hgroup><h1>"People"</h1><p>"Only those you invite can see the lab's work."</p></hgroup>
-    <button class="primary" on.click={@is_inviting = true}>
+    <button class="primary" on.click={dialogs.open(:invite)}>
       <Icon name={icons.user_plus}/>
       "Invite someone"
     </button>
@@ -42,7 +42,6 @@ view PeopleScreen() at "/people" in Shell {
       }
     }
   </data_table.Table>
-  if @is_inviting { <InviteDialog on.close={@is_inviting = false}/> }
 }
 
 view PersonName(person: Person) {
@@ -70,7 +69,7 @@ view PersonMenu(person: Person) {
   </menus.Menu>
 }
 
-view InviteDialog(on.close) {
+pub view InviteDialog(on.close) {
   <FormDialog heading="Invite someone to the lab" on.close={on.close()}>
     <form
       on.submit={

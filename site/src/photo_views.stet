@@ -6,6 +6,8 @@ import extra/zoomable { Zoomable }
 import widgets/dialog
 import ../../src/patches { ShownPatch }
 import ../../src/photos { ShownPhoto }
+import ./dialogs
+import ./layout { RemoveDialog }
 
 view Picture(patch: ShownPatch, photo: ShownPhoto) {
   <img
@@ -27,8 +29,6 @@ action attach(file: File, area_id: Text, number: Int) {
 }
 
 pub view PhotoCard(patch: ShownPatch, taken: List<ShownPhoto>) {
-  var open_id: Text? = none
-
   fn attach_all(files: [File]) {
     for file in files { attach(file, patch.area_id, patch.number) }
   }
@@ -56,7 +56,11 @@ pub view PhotoCard(patch: ShownPatch, taken: List<ShownPhoto>) {
     } else {
       <div class="thumbnails">
         for photo in taken {
-          <button class="plain" aria-label="Open {photo.name}" on.click={@open_id = photo.id}>
+          <button
+            class="plain"
+            aria-label="Open {photo.name}"
+            on.click={dialogs.open(:photographs(patch, photo.id))}
+          >
             <Picture patch={patch} photo={photo}/>
           </button>
         }
@@ -64,44 +68,53 @@ pub view PhotoCard(patch: ShownPatch, taken: List<ShownPhoto>) {
     }
     <uploads.UploadList group="{patch.area_id}/{patch.number}"/>
   </uploads.DropZone>
-  if taken.find_where(photo => @open_id == photo.id) is some(index) {
-    <Viewer
-      patch={patch}
-      taken={taken}
-      index={index}
-      on.show={@open_id = taken.get(value)?.id}
-      on.close={@open_id = none}
-    />
-  }
 }
 
-view Viewer(patch: ShownPatch, taken: List<ShownPhoto>, index: Size, on.show: Size, on.close) {
-  fn remove(photo: ShownPhoto) {
-    if await dialog.confirm("Remove {photo.name}?", accept: "Remove", is_destructive: true) {
-      await Server.photos.remove(patch.area_id, patch.number, photo.id)
-    }
-  }
+pub view Viewer(patch: ShownPatch, first_id: Text, on.close) {
+  live listed = Server.photos.of_patch(patch.area_id, patch.number)
+  live taken = @listed else []
+  var shown_id = first_id
+  var removing: ShownPhoto? = none
 
-  photo = taken.get(index) else return
+  fn remove(photo: ShownPhoto) {
+    await Server.photos.remove(patch.area_id, patch.number, photo.id)
+    await on.close()
+  }
 
   <dialog.Dialog
     class="viewer"
     aria-label="Photographs of patch {patch.number}"
     on.close={on.close()}
   >
-    <Zoomable label="Photographs" index={index} count={taken.size} on.swipe={on.show(value)}>
-      <Picture patch={patch} photo={photo}/>
-    </Zoomable>
-    <div class="row">
-      <small class="muted">
-        "{index + 1} of {taken.size} · {photo.name} · {photo.added_by}, {locale.moment_date(photo.at)}"
-      </small>
-      <div class="row end">
-        if photo.may_remove {
-          <button class="ghost" on.click={await remove(photo)}>"Remove photograph"</button>
-        }
-        <button on.click={on.close()}>"Close"</button>
+    if @taken.find_where(it => it.id == @shown_id) is some(index) {
+      photo = @taken[index]
+      <Zoomable
+        label="Photographs"
+        index={index}
+        count={@taken.size}
+        on.swipe={if @taken.get(value) is some(next) { @shown_id = next.id }}
+      >
+        <Picture patch={patch} photo={photo}/>
+      </Zoomable>
+      <div class="row">
+        <small class="muted">
+          "{index + 1} of {@taken.size} · {photo.name} · {photo.added_by}, {locale.moment_date(photo.at)}"
+        </small>
+        <div class="row end">
+          if photo.may_remove {
+            <button class="ghost" on.click={@removing = photo}>"Remove photograph"</button>
+          }
+          <button on.click={on.close()}>"Close"</button>
+        </div>
       </div>
-    </div>
+    } else {
+      <div class="row">
+        <span>"This photograph has been removed."</span>
+        <button class="end" on.click={on.close()}>"Close"</button>
+      </div>
+    }
   </dialog.Dialog>
+  if @removing is some(photo) {
+    <RemoveDialog name={photo.name} on.confirm={await remove(photo)} on.close={@removing = none}/>
+  }
 }

@@ -1,11 +1,18 @@
 // Reporting harm, reading the reports, and withdrawing one's own.
 import icons { Icon }
 import ../../share/harms { Harm }
+import ../../src/cleanings { ShownCleaning }
+import ../../src/inspections
+import ../../src/patches { ShownPatch }
 import ../../src/records { Note }
 import ../../src/reports { ShownReport, ShownSubject }
+import ./dialogs
 import ./layout { FormButtons, FormDialog }
 import ./retraction_views { ReasonDialog, RetractionNote }
 import ./times
+
+// What the form for a report asks.
+data Sighting { harm: Harm, description: Note }
 
 fn name_of(subject: ShownSubject) -> Text {
   match subject {
@@ -14,35 +21,53 @@ fn name_of(subject: ShownSubject) -> Text {
   }
 }
 
-// The dialog outlasts the button, so a correction to 0 minutes doesn't take away what was typed.
-pub view ReportButton(area_id: Text, subject: ShownSubject, method: Text, minutes: Int) {
-  var is_open = false
-
-  if minutes > 0 {
-    <button class="end" on.click={@is_open = true}>
-      <Icon name={icons.triangle_alert} class="danger"/>
-      "Report harm"
-    </button>
-  }
-  if @is_open {
-    <ReportDialog area_id={area_id} subject={subject} on.close={@is_open = false}>
-      if minutes > 0 {
-        "This rules out {method} on this area for {minutes} min or longer. Only you will be able to withdraw it."
-      } else {
-        "This cleaning is now on record as not applied. If it was applied, have its minutes corrected, and then send this."
-      }
-    </ReportDialog>
-  }
+pub view ReportButton(on.click) {
+  <button class="end" on.click={on.click()}>
+    <Icon name={icons.triangle_alert} class="danger"/>
+    "Report harm"
+  </button>
 }
 
-view ReportDialog(area_id: Text, subject: ShownSubject, children: view(), on.close) {
-  fn send(harm: Harm, description: Note) {
-    match subject {
-      :patch(number) => await Server.reports.add(area_id, number, harm, description)
-      :cleaning(number, _) =>
-        await Server.reports.add_on_cleaning(area_id, number, harm, description)
-    }
+pub view PatchReportDialog(patch: ShownPatch, on.close) {
+  <ReportDialog
+    subject={:patch(patch.number)}
+    on.send={await Server.reports.add(patch.area_id, patch.number, value.harm, value.description)}
+    on.close={on.close()}
+  >
+    {consequence(patch.method, patch.minutes)}
+  </ReportDialog>
+}
 
+pub view CleaningReportDialog(cleaning: ShownCleaning, opened_with: Int, on.close) {
+  live inspection = Server.inspections.of_cleaning(cleaning.area_id, cleaning.number)
+  live minutes = @inspection?.cleaning.finish?.minutes else opened_with
+
+  fn send(sighting: Sighting) {
+    await Server.reports.add_on_cleaning(
+      cleaning.area_id, cleaning.number, sighting.harm, sighting.description,
+    )
+  }
+
+  <ReportDialog
+    subject={:cleaning(cleaning.number, cleaning.place)}
+    on.send={await send(value)}
+    on.close={on.close()}
+  >
+    if @minutes > 0 {
+      {consequence(cleaning.method, @minutes)}
+    } else {
+      "This cleaning is now on record as not applied. If it was applied, have its minutes corrected, and then send this."
+    }
+  </ReportDialog>
+}
+
+fn consequence(method: Str, minutes: Int) -> Text {
+  "This rules out {method} on this area for {minutes} min or longer. Only you will be able to withdraw it."
+}
+
+view ReportDialog(subject: ShownSubject, children: view(), on.send: Sighting, on.close) {
+  fn send(sighting: Sighting) {
+    await on.send(sighting)
     await on.close()
   }
 
@@ -86,8 +111,6 @@ pub fn summary(report: ShownReport) -> Text {
 }
 
 view ReportItem(report: ShownReport, is_new: Bool) {
-  var is_withdrawing = false
-
   <li class.withdrawn={report.withdrawal is not none} tabindex="-1">
     <div class="row">
       <h3>"{report.harm.label} at {report.minutes} min"</h3>
@@ -96,7 +119,7 @@ view ReportItem(report: ShownReport, is_new: Bool) {
         <button
           class="small end"
           aria-label="Withdraw {summary(report)}"
-          on.click={@is_withdrawing = true}
+          on.click={dialogs.open(:withdraw(report))}
         >
           "Withdraw"
         </button>
@@ -117,17 +140,18 @@ view ReportItem(report: ShownReport, is_new: Bool) {
     if report.withdrawal is some(withdrawal) {
       <RetractionNote done="Withdrawn" retraction={withdrawal}/>
     }
-    if @is_withdrawing {
-      <ReasonDialog
-        heading="Withdraw your report?"
-        verb="Withdraw report"
-        on.confirm={
-          await Server.reports.withdraw(report.area_id, report.method_id, report.number, value)
-        }
-        on.close={@is_withdrawing = false}
-      >
-        "It will stay on record, but will no longer rule out {report.minutes} min or longer."
-      </ReasonDialog>
-    }
   </li>
+}
+
+pub view WithdrawDialog(report: ShownReport, on.close) {
+  <ReasonDialog
+    heading="Withdraw your report?"
+    verb="Withdraw report"
+    on.confirm={
+      await Server.reports.withdraw(report.area_id, report.method_id, report.number, value)
+    }
+    on.close={on.close()}
+  >
+    "It will stay on record, but will no longer rule out {report.minutes} min or longer."
+  </ReasonDialog>
 }

@@ -1,11 +1,10 @@
 // The cleanings that are still on the wall, and when to take them off.
 import icons { Icon }
 import locale
-import ../../src/cleanings { ShownCleaning }
 import ../../src/running { Running }
 import ./clocks
 import ./confirmations
-import ./finish_form { FinishDialog }
+import ./dialogs
 import ./times
 
 // Gives none while it may stay on.
@@ -26,9 +25,6 @@ pub view RunningList(on_the_wall: List<Running>) {
   live in_order = on_the_wall.sorted_by(it => (reason_to_stop(it) is none, it.due_at))
   live urgent = @in_order.filter(it => reason_to_stop(it) is not none)
 
-  // The dialog outlasts its row, so whoever is second to finish a cleaning is told so.
-  var finishing: ShownCleaning? = none
-
   if not @urgent.is_empty() {
     <p class="alarm" role="alert">
       <Icon name={icons.alarm_clock}/>
@@ -40,20 +36,13 @@ pub view RunningList(on_the_wall: List<Running>) {
   if not on_the_wall.is_empty() {
     <ul class="running" aria-label="Running cleanings">
       for it in @in_order key (it.cleaning.area_id, it.cleaning.number) {
-        <RunningItem it={it} on.finish={@finishing = it.cleaning}/>
+        <RunningItem it={it}/>
       }
     </ul>
   }
-  if @finishing is some(cleaning) {
-    <FinishDialog
-      key={(cleaning.area_id, cleaning.number)}
-      cleaning={cleaning}
-      on.close={@finishing = none}
-    />
-  }
 }
 
-view RunningItem(it: Running, on.finish) {
+view RunningItem(it: Running) {
   live cleaning = it.cleaning
   live reason = reason_to_stop(it)
   live today = locale.local_date(clocks.server_now)
@@ -71,7 +60,10 @@ view RunningItem(it: Running, on.finish) {
         " · {@cleaning.method}, for {@cleaning.signed_minutes} min · Started by {@cleaning.started_by}"
       </p>
     </div>
-    <button aria-label="Finish cleaning {@cleaning.number} of {it.area}" on.click={on.finish()}>
+    <button
+      aria-label="Finish cleaning {@cleaning.number} of {it.area}"
+      on.click={dialogs.open(:finish(@cleaning))}
+    >
       "Finish"
     </button>
   </li>

@@ -1,4 +1,5 @@
 // The dialog in which someone starts a cleaning.
+import calls
 import widgets/toasts
 import ../../src/cleanings
 import ../../src/records { Name }
@@ -6,25 +7,32 @@ import ../../src/treatments { Treatment }
 import ./layout { Field, FormDialog }
 import ./treatment_views { TreatmentCard, status_of }
 
-// `signed` has the area's sign-offs, the latest first. `sign_off` is the number of the one that's
-// shown and sent, so a newer one only takes its place when the starter asks.
-pub view StartDialog(signed: List<Treatment>, sign_off: Int, on.show: Int, on.close) {
+pub view StartDialog(opened: Treatment, on.close) {
+  live in_area = Server.treatments.in_area(opened.area_id)
+  live kept = calls.keep_previous(@in_area)
+  live signed = @kept.value else [opened]
+
+  // This one is shown and sent, so a newer one only takes its place when the starter asks.
+  var sign_off = opened.number
+
   fn start(shown: Treatment, place: Name) {
     number = await Server.cleanings.start(shown.area_id, shown.number, place)
     toasts.show("Cleaning {number} has started.", kind: :success)
     await on.close()
   }
 
-  shown = signed.first_where(it => it.number == sign_off) else return
+  shown = @signed.first_where(it => it.number == @sign_off) else return
 
   <FormDialog heading="Start a cleaning" on.close={on.close()}>
     // allow(unchecked-edit): It only adds a cleaning, and its field starts empty.
     <form on.submit={await start(shown, form)}>
       <TreatmentCard treatment={shown} may_revoke={false}/>
-      if signed.first() is some(latest) and latest.number != sign_off {
+      if @signed.first() is some(latest) and latest.number != @sign_off {
         <div class="alert warning news" role="alert">
           <p>"Another treatment has been signed off since you opened this."</p>
-          <button type="button" on.click={on.show(latest.number)}>"Show the new treatment"</button>
+          <button type="button" on.click={@sign_off = latest.number}>
+            "Show the new treatment"
+          </button>
         </div>
       }
       <Field label="Place" name="place" placeholder="Such as Left hem" required autocomplete="off"/>

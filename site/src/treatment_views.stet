@@ -4,6 +4,7 @@ import locale
 import ../../src/sign_offs
 import ../../src/treatments { Treatment }
 import ./confirmations
+import ./dialogs
 import ./retraction_views { ReasonDialog, RetractionNote }
 import ./times
 
@@ -56,26 +57,23 @@ pub view TreatmentCard(treatment: Treatment, may_revoke: Bool, shows_recipe: Boo
     <footer class="row">
       <small class="muted">{signature(treatment)}</small>
       if may_revoke and treatment.revocation is none {
-        <RevokeButton key={treatment.number} treatment={treatment}/>
+        <button class="ghost small end" on.click={dialogs.open(:revoke(treatment))}>
+          "Revoke"
+        </button>
       }
     </footer>
   </article>
 }
 
-view RevokeButton(treatment: Treatment) {
-  var is_asking = false
-
-  <button class="ghost small end" on.click={@is_asking = true}>"Revoke"</button>
-  if @is_asking {
-    <ReasonDialog
-      heading="Revoke this sign-off?"
-      verb="Revoke sign-off"
-      on.confirm={await Server.sign_offs.revoke(treatment.area_id, treatment.number, value)}
-      on.close={@is_asking = false}
-    >
-      "{treatment.method}, for {treatment.minutes} min, will be withdrawn from use, and this area will have no treatment."
-    </ReasonDialog>
-  }
+pub view RevokeDialog(treatment: Treatment, on.close) {
+  <ReasonDialog
+    heading="Revoke this sign-off?"
+    verb="Revoke sign-off"
+    on.confirm={await Server.sign_offs.revoke(treatment.area_id, treatment.number, value)}
+    on.close={on.close()}
+  >
+    "{treatment.method}, for {treatment.minutes} min, will be withdrawn from use, and this area will have no treatment."
+  </ReasonDialog>
 }
 
 pub view Caution(treatment: Treatment) {
