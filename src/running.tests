@@ -5,6 +5,7 @@ import ./lab { Lab }
 import ./main { play }
 import ./people { invited }
 import ./treatments { lab_with_treatment }
+import ./patches
 
 // Both the first screen and the area's list what's running.
 fn open_either(lab: Lab, is_first: Bool) -> BrowserTab {
@@ -141,6 +142,41 @@ test "on a phone, the warning stays in view at the far end of the screen"
     expect tab.bounding_box(css(".shell > header")).height
       <= tab.bounding_box(css(".alarm")).y
       < 100.0
+  })
+}
+
+// Pointing fails if anything else is at that point.
+pub fn expect_alarm_readable(tab: BrowserTab, window_height: Int) {
+  words = css(".alarm > span", showing: "Left hem")
+  box = tab.bounding_box(words)
+  expect tab.has_text(words, "Take it off now") and not tab.overflows_horizontally(words)
+  expect box.y >= 0.0 and box.y + box.height <= F64(window_height)
+  for x in [1.0, box.width - 1.0] {
+    for y in [1.0, box.height - 1.0] { tab.point_at(words, x, y) }
+  }
+}
+
+test "on a phone, the warning can be read over a patch that's being recorded"
+    with scenarios, test_tabs {
+  play(() => {
+    lab = lab_with_treatment()
+    _ = lab.start("Left hem")
+    tab = lab.rosa.open_tab("/areas/{lab.mantle}")
+    (width, height) = each((390, 700), (320, 568))
+    tab.resize(width, height)
+    tab.click("Record a patch")
+    tab.type("Method", lab.agar)
+    tab.type("Minutes", "7")
+    lab.report(lab.anna, 2)
+    wait(2s)
+    for distance in [0.0, -2_000.0, 60.0, 2_000.0] {
+      tab.scroll_by(css("dialog"), 0.0, distance)
+      expect_alarm_readable(tab, height)
+    }
+
+    tab.click("Save patch")
+    expect lab.rosa.send(Server.patches.one(lab.mantle, 4)).minutes == 7
+    expect_alarm_readable(tab, height)
   })
 }
 
