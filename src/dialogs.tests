@@ -11,6 +11,7 @@ import ./inspections { open_cleaning }
 import ./lab { Lab }
 import ./main { play }
 import ./photos { picture }
+import ./running { expect_alarm_readable }
 import ./treatments { lab_with_treatment }
 import ./ratings
 import ./reports
@@ -227,6 +228,32 @@ test "every dialog is as it was after signing in again" with scenarios, test_tab
     sign_in_by_form(tab, "Dario", "a-password")
     wait(2s)
     expect tab.texts(css("dialog")) == before and tab.value(kind.field) == "7"
+  })
+}
+
+test "no dialog hides the warning to take a cleaning off, on the smallest phone"
+    with scenarios, test_tabs {
+  set_time_limit(5m)
+  play(() => {
+    (lab, kind) = (busy_lab(), each(Kind.all))
+    address = address_of(lab, kind)
+    tab = lab.head.open_tab(address)
+    tab.resize(320, 568)
+
+    // A dialog that's opened while a link is held up stays, so any can be over the first screen.
+    if address != "/" and address != "/areas/{lab.mantle}" {
+      tab.set_network(:offline)
+      tab.click("Areas")
+    }
+
+    open_and_type(tab, kind)
+    lab.report(lab.anna, 2)
+    tab.set_network(:ok)
+    expect becomes_true(20s, () => tab.count(css(".alarm")) > 0)
+    for distance in [-2_000.0, 2_000.0] {
+      tab.scroll_by(css("dialog:last-of-type"), 0.0, distance)
+      expect_alarm_readable(tab, 568)
+    }
   })
 }
 

@@ -145,9 +145,9 @@ test "on a phone, the warning stays in view at the far end of the screen"
   })
 }
 
-// Pointing fails if anything else is at that point.
+// Pointing fails if anything else is at that point. A dialog that's under another doesn't count.
 pub fn expect_alarm_readable(tab: BrowserTab, window_height: Int) {
-  words = css(".alarm > span", showing: "Left hem")
+  words = css(".alarm:not(dialog:has(~ dialog) *) > span", showing: "Left hem")
   box = tab.bounding_box(words)
   expect tab.has_text(words, "Take it off now") and not tab.overflows_horizontally(words)
   expect box.y >= 0.0 and box.y + box.height <= F64(window_height)
