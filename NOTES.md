@@ -55,6 +55,7 @@ There are none.
 
 ### Dialogs
 - No dialog closes, or loses what was typed, because its screen catches up, even if its button or its record has gone. It closes when its screen is left.
+- No dialog hides "Take it off now". While one is open, the red bar is at its top, and stays there however far it's scrolled, from 320 pixels wide. But a session that has ended hides all of the lab's work, including the bar, until its owner signs in again.
 
 ### The record
 - An area's patches, sign-offs and cleanings, a cleaning's corrections, and the reports for an area and a method, are each numbered 1, 2, 3 in order of arrival.

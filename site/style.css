@@ -159,6 +159,11 @@ tr:has(.struck) .badge.success { color: var(--muted-foreground); background: var
 .alarm > svg { flex: none; width: 1.75rem; height: 1.75rem }
 .alarm > span { display: -webkit-box; -webkit-box-orient: vertical; -webkit-line-clamp: 3; overflow: hidden }
 
+/* A dialog hides the list of running cleanings, so its bar scrolls if it has too many places. */
+dialog > .alarm { top: -1.5rem; margin: 0 0 1rem }
+dialog > .alarm > span { display: block; max-height: 30dvh; overflow-y: auto }
+dialog:has(> .alarm) { scroll-padding-top: 7rem }
+
 .running { display: grid; gap: 0.75rem; padding: 0; list-style: none }
 .running + header { margin-top: 2rem }
 .running > li {

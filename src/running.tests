@@ -1,6 +1,7 @@
 import test_tabs { BrowserTab, css }
 import server/scenarios { becomes_true, kill, main_host, move_clock, start, wait }
 import ./cleanings { Ending, end_treatment, stop_telling }
+import ./dialogs { go_back_with_no_signal }
 import ./lab { Lab }
 import ./main { play }
 import ./people { invited }
@@ -158,16 +159,19 @@ pub fn expect_alarm_readable(tab: BrowserTab, window_height: Int) {
 
 test "on a phone, the warning can be read over a patch that's being recorded"
     with scenarios, test_tabs {
+  set_time_limit(3m)
   play(() => {
     lab = lab_with_treatment()
     _ = lab.start("Left hem")
     tab = lab.rosa.open_tab("/areas/{lab.mantle}")
     (width, height) = each((390, 700), (320, 568))
     tab.resize(width, height)
+    if each(false, true) { go_back_with_no_signal(tab, "Treatments") }
     tab.click("Record a patch")
     tab.type("Method", lab.agar)
     tab.type("Minutes", "7")
     lab.report(lab.anna, 2)
+    tab.set_network(:ok)
     wait(2s)
     for distance in [0.0, -2_000.0, 60.0, 2_000.0] {
       tab.scroll_by(css("dialog"), 0.0, distance)

@@ -23,6 +23,9 @@ import ./sign_in { SignInForm }
 claim never uses dialog.Dialog except [Layout]
 claim never uses dialog.confirm
 
+// Each dialog has room for "Take it off now".
+claim never uses dialog.Dialog except [layout.Modal]
+
 // The page's settings, which an ordinary app leaves as they are.
 const config = site.Config {}
 

@@ -51,6 +51,8 @@ data Opening { number: Int, addresses: List<Text>, wanted: Wanted }
 var opened_so_far = 0
 var current: Opening? = none
 
+pub live is_open = @current is not none
+
 pub fn open(wanted: Wanted) {
   @opened_so_far += 1
   @current = Opening { number: @opened_so_far, addresses: [router.shown_url(), router.url], wanted }

@@ -12,6 +12,7 @@ import ../../src/queue
 import ./clocks { ClockSetter }
 import ./confirmations { Confirmer }
 import ./dialogs { OpenDialog }
+import ./running_views { AlarmInDialog }
 import ./sign_in { SignInAgain }
 import ./words
 
@@ -124,12 +125,19 @@ pub view Trail(area: NamedArea) {
 // the div.
 pub view Field(label: Str, ...input) {<div><label>{label} <input .../></label></div>}
 
-// A dialog with a heading, which holds a form.
-pub view FormDialog(heading: Str, on.close, children: view()) {
-  <dialog.Dialog class="form-dialog" aria-label={heading} on.close={on.close()}>
-    <h2>{heading}</h2>
+pub view Modal(label: Str, on.close, children: view(), ...dialog) {
+  <dialog.Dialog aria-label={label} on.close={on.close()} ...>
+    <AlarmInDialog/>
     children()
   </dialog.Dialog>
+}
+
+// A dialog with a heading, which holds a form.
+pub view FormDialog(heading: Str, on.close, children: view()) {
+  <Modal class="form-dialog" label={heading} on.close={on.close()}>
+    <h2>{heading}</h2>
+    children()
+  </Modal>
 }
 
 pub view FormButtons(label: Str, is_destructive: Bool = false, on.cancel) {

@@ -3,11 +3,10 @@ import icons { Icon }
 import locale
 import uploads
 import extra/zoomable { Zoomable }
-import widgets/dialog
 import ../../src/patches { ShownPatch }
 import ../../src/photos { ShownPhoto }
 import ./dialogs
-import ./layout { RemoveDialog }
+import ./layout { Modal, RemoveDialog }
 
 view Picture(patch: ShownPatch, photo: ShownPhoto) {
   <img
@@ -81,9 +80,9 @@ pub view Viewer(patch: ShownPatch, first_id: Text, on.close) {
     await on.close()
   }
 
-  <dialog.Dialog
+  <Modal
     class="viewer"
-    aria-label="Photographs of patch {patch.number}"
+    label="Photographs of patch {patch.number}"
     on.close={on.close()}
   >
     if @taken.find_where(it => it.id == @shown_id) is some(index) {
@@ -113,7 +112,7 @@ pub view Viewer(patch: ShownPatch, first_id: Text, on.close) {
         <button class="end" on.click={on.close()}>"Close"</button>
       </div>
     }
-  </dialog.Dialog>
+  </Modal>
   if @removing is some(photo) {
     <RemoveDialog name={photo.name} on.confirm={await remove(photo)} on.close={@removing = none}/>
   }

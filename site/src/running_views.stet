@@ -21,9 +21,35 @@ fn reason_to_stop(it: Running) -> Text? {
   }
 }
 
+// What the screen's list has, for a dialog that covers it.
+var listed: List<Running> = []
+
 pub view RunningList(on_the_wall: List<Running>) {
   live in_order = on_the_wall.sorted_by(it => (reason_to_stop(it) is none, it.due_at))
-  live urgent = @in_order.filter(it => reason_to_stop(it) is not none)
+
+  task share {
+    restart on on_the_wall
+
+    @listed = on_the_wall
+    on_exit(() => @listed = [])
+    await until false
+  }
+
+  if not dialogs.is_open { <Alarm on_the_wall={on_the_wall}/> }
+  if not on_the_wall.is_empty() {
+    <ul class="running" aria-label="Running cleanings">
+      for it in @in_order key (it.cleaning.area_id, it.cleaning.number) {
+        <RunningItem it={it}/>
+      }
+    </ul>
+  }
+}
+
+// The red bar moves into a dialog, since all else is behind that, for a screen reader too.
+pub view AlarmInDialog() { <Alarm on_the_wall={@listed}/> }
+
+view Alarm(on_the_wall: List<Running>) {
+  live urgent = on_the_wall.filter(it => reason_to_stop(it) is not none).sorted_by(it => it.due_at)
 
   if not @urgent.is_empty() {
     <p class="alarm" role="alert">
@@ -32,13 +58,6 @@ pub view RunningList(on_the_wall: List<Running>) {
         "Take it off now: {@urgent.map(it => "{it.cleaning.place} ({it.area})").join(", ")}"
       </span>
     </p>
-  }
-  if not on_the_wall.is_empty() {
-    <ul class="running" aria-label="Running cleanings">
-      for it in @in_order key (it.cleaning.area_id, it.cleaning.number) {
-        <RunningItem it={it}/>
-      }
-    </ul>
   }
 }
 
