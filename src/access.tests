@@ -115,7 +115,7 @@ fn set_up_users(name: Str) -> Customer {
   restorer.send(Server.cleanings.finish(area, 1, 25))
   restorer.send(Server.corrections.add(area, 1, calls.Seen.of(0), 30, "Misread"))
   conservator.send(Server.recalls.check(area, 1, calls.Seen.of([2])))
-  conservator.send(Server.reports.add_on_cleaning(area, 1, :salts, ""))
+  conservator.send(Server.reports.add_on_cleaning(area, 1, 30, :salts, ""))
   head.send(Server.people.withdraw(late_id))
   Customer {
     people: [conservator, copy restorer],

@@ -87,8 +87,11 @@ pub fn Lab.clean(self, minutes: RealMinutes, place: Name = "Left hem") {
   @finish(@start(place), minutes)
 }
 
+// Its author has been shown the minutes that the cleaning has now.
 pub fn Lab.report_cleaning(self, author: TestClient, cleaning: Int) {
-  author.send(Server.reports.add_on_cleaning(@mantle, cleaning, :blanching, ""))
+  listed = @rosa.send(Server.cleanings.in_area(@mantle))
+  minutes = listed.first_where(it => it.number == cleaning)?.finish?.minutes else 0
+  author.send(Server.reports.add_on_cleaning(@mantle, cleaning, minutes, :blanching, ""))
 }
 
 // `shown` has the numbers of the reports that its author was shown.

@@ -295,9 +295,10 @@ fn Model.report(edit self, lab: Lab, author: Person, at: Int) {
 }
 
 fn Model.report_cleaning(edit self, lab: Lab, author: Person, at: Int) {
-  ModelCleaning { pair, number, minutes: real, .. } = copy @cleanings[at]
-  call = Server.reports.add_on_cleaning(pair.area, number, :salts, "")
-  is_allowed = author is not :rosa and real is some(1..=10_080)
+  ModelCleaning { pair, number, minutes: real, figures_shown, .. } = copy @cleanings[at]
+  shown = figures_shown.last() else 0
+  call = Server.reports.add_on_cleaning(pair.area, number, shown, :salts, "")
+  is_allowed = author is not :rosa and real is some(1..=10_080) and real == shown
   expect is_accepted(() => client(lab, author).send(call)) == is_allowed
   if is_allowed and real is some(minutes) { @file(pair, minutes, author, cleaning: number) }
 }
@@ -490,6 +491,7 @@ fn Model.do_cleaning(edit self, lab: Lab, edit rng: random.Rng) {
     else => {
       @look(lab, at)
       @correct(lab, @cleanings[at].finished_by else :head, at, minutes)
+      if rng.below(3) == 0 { @report_cleaning(lab, person, at) }
     }
   }
 }

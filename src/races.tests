@@ -151,7 +151,7 @@ test "a start that races a report is refused or told to come off, and a check do
       )
     }
 
-    head.send(Server.reports.add_on_cleaning(area, 2, :salts, ""))
+    head.send(Server.reports.add_on_cleaning(area, 2, 20, :salts, ""))
     simulate(only: [], () => {
       (is_refused, _, _) = tasks.all(
         () => head.send(Server.cleanings.start(area, 1, "Collar")) fails _,
@@ -166,17 +166,17 @@ test "a start that races a report is refused or told to come off, and a check do
   })
 }
 
-test "of two corrections at once only one is saved, and a racing report has the real minutes"
+test "of two corrections at once only one is saved, and a racing report only if neither is"
     with scenarios {
   play(() => {
     head = signed_in("head")
     area = one_signed_area(head)
     head.send(Server.cleanings.finish(area, head.send(Server.cleanings.start(area, 1, "Hem")), 45))
     simulate(only: [], () => {
-      (is_10_refused, is_12_refused, _) = tasks.all(
+      (is_10_refused, is_12_refused, is_report_refused) = tasks.all(
         () => head.send(Server.corrections.add(area, 1, calls.Seen.of(0), 10, "Late")) fails _,
         () => head.send(Server.corrections.add(area, 1, calls.Seen.of(0), 12, "Late")) fails _,
-        () => head.send(Server.reports.add_on_cleaning(area, 1, :salts, "")),
+        () => head.send(Server.reports.add_on_cleaning(area, 1, 45, :salts, "")) fails _,
       )
 
       expected: List<Int> = match (is_10_refused, is_12_refused) {
@@ -188,7 +188,8 @@ test "of two corrections at once only one is saved, and a racing report has the 
 
       found = head.send(Server.inspections.of_cleaning(area, 1))
       expect found.figures.map(it => it.minutes) == expected
-      expect found.filed.map(it => it.minutes) == [expected[expected.size - 1]]
+      expect is_report_refused == (expected != [45])
+      expect found.filed.map(it => it.minutes) == if is_report_refused { [] } else { [45] }
     })
   })
 }

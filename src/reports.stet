@@ -134,11 +134,13 @@ export mutation add(
   })
 }
 
+// `shown_minutes` is the figure from which its author was told that it would rule out.
 export mutation add_on_cleaning(
   edit db: State,
   edit tx: Tx,
   area_id: Text,
   number: Int,
+  shown_minutes: Int,
   harm: Harm,
   description: Note,
 ) {
@@ -146,7 +148,17 @@ export mutation add_on_cleaning(
   claim succeeds
     == (old tx.role >= Role.conservator.rank()
       and reported?.finish is some(done)
-      and corrections.latest_figure(old db, (area_id, number), done) > 0)
+      and corrections.latest_figure(old db, (area_id, number), done) == shown_minutes
+      and shown_minutes > 0)
+
+  // It never rules out less than its author was told, or more.
+  claim if succeeds {
+    every key: ReportKey {
+      if db.reports.row(key) is some(saved) and old db.reports.row(key) is none {
+        saved.minutes == shown_minutes
+      }
+    }
+  }
 
   claim if succeeds and reported is some(cleaning) and cleaning.finish is some(done) {
     count = db.reports.count_in(:under((area_id, cleaning.method_id)))

@@ -59,7 +59,7 @@ def check_cleanings(areas):
                 call("cleanings/finish", area_id=area, number=n, minutes=minutes)
 
     timed("recalls/check", area_id=area, number=1, seen=[1])
-    timed("reports/add_on_cleaning", area_id=area, number=11, harm="salts", description="")
+    timed("reports/add_on_cleaning", area_id=area, number=11, shown_minutes=MOST_MINUTES, harm="salts", description="")
     inspection = timed("inspections/of_cleaning", area_id=area, number=1)
     assert [report["number"] for report in inspection["recalled_by"]] == [2]
 

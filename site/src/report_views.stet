@@ -44,7 +44,7 @@ pub view CleaningReportDialog(cleaning: ShownCleaning, opened_with: Int, on.clos
 
   fn send(sighting: Sighting) {
     await Server.reports.add_on_cleaning(
-      cleaning.area_id, cleaning.number, sighting.harm, sighting.description,
+      cleaning.area_id, cleaning.number, opened_with, sighting.harm, sighting.description,
     )
   }
 
