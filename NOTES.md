@@ -16,6 +16,7 @@ There are none.
 ### Harm
 - One report of harm rules out that duration and every longer one, for the same method and area, however many inspectors call it clean.
 - A report is on a patch, or on a finished cleaning that was applied, at its real minutes. Both kinds rule out, halt and make a sign-off late in the same way, and are numbered together.
+- A report is only saved at the minutes that its author was shown. One on a cleaning is refused if its real minutes aren't those that its dialog opened with, connected or not.
 - Only its author can withdraw a report. Not even the head conservator can.
 - A leaver's report stands, for good, and their ratings go on counting.
 - A report is never reworded or deleted. A withdrawn one stays on record, with the reason.
@@ -90,7 +91,8 @@ There are none.
 - A correction has minutes in the same range, other than those that the cleaning has now, and a reason of up to 2,000 characters. There's no limit on how many there are.
 - A cleaning is marked "Corrected" wherever its minutes are listed, even if they've come back to the first figure. A report's own minutes aren't marked. The cleaning's screen has the first figure and then each correction, with who made it, when and why.
 - The dialog for a correction keeps to the figure that it opened with. If another has been saved since, even by the same person in another tab, saving is refused, what was typed stays, and the dialog shows the new figure. It can then be saved again.
-- A correction leaves a cleaning's checks as they are, so a check still covers its reports if the minutes go up. A report or a check that arrives after a correction to 0 is refused, and a report's dialog keeps what was typed.
+- A correction leaves a cleaning's checks as they are, so a check still covers its reports if the minutes go up. A report or a check that arrives after a correction to 0 is refused with "That cleaning wasn't applied", and a report's dialog keeps what was typed.
+- The dialog for a report on a cleaning keeps to the minutes that it opened with, so it's saved if they've been corrected and corrected back. If they differ, the refusal keeps what was typed, says that no harm is on record yet, and shows the new figure, which counts as opening the dialog again. At 0 the dialog says that the cleaning wasn't applied, and a refusal leaves its figure as it was.
 - Cleanings have no ratings or photographs, and add no step to the ladder. A step at just the minutes of a harmed cleaning says "Harm reported", though its patches don't. A report on a cleaning always names the cleaning and its place.
 - Cleanings that need checking come first in every conservator's round and add to its count, and each area's card counts its own.
 - "Checked, no harm" is offered while a cleaning needs checking, beside the reports that recall it. If those change while the screen is open, the next press is stopped, so that they're read. A check from a screen that's out of date is still kept, and covers what that screen showed.

@@ -391,6 +391,24 @@ test "a report is refused at first if its cleaning has been corrected, connected
   })
 }
 
+test "a refusal shows the new figure by itself, and a later correction refuses the report again"
+    with scenarios, test_tabs {
+  play(() => {
+    lab = lab_with_treatment()
+    lab.clean(10)
+    tab = about_to_report(lab)
+    stop_telling(lab, tab)
+    for seen, minutes in [12, 14] {
+      correct(lab, lab.rosa, minutes, seen: seen)
+      tab.click("Send report")
+      wait(20s)
+      expect tab.has_text(css("dialog"), not_on_record) and rules_out(tab, minutes)
+    }
+
+    expect on_record(lab).is_empty()
+  })
+}
+
 test "a report is saved at once if its cleaning's minutes have come back"
     with scenarios, test_tabs {
   play(() => {

@@ -172,9 +172,19 @@ export mutation add_on_cleaning(
 
   access.writer(tx).check_may_inspect("a cleaning")
   cleaning = cleanings.find(db, (area_id, number))
+  minutes = cleanings.minutes_applied(db, (area_id, number), cleaning)
+
+  // The code has the new figure, so the dialog can show it even if the signal is lost again.
+  if minutes != shown_minutes {
+    refusal = calls.invalid(
+      "Not saved: no harm is on record yet from this report. The cleaning has been corrected to {minutes} min. Read what the report now rules out, and send it again."
+    )
+    fail refusal.with_code("corrected_to_{minutes}")
+  }
+
   file(edit db, area_id, cleaning.method_id, Report {
     subject: :cleaning(number),
-    minutes: cleanings.minutes_applied(db, (area_id, number), cleaning),
+    minutes,
     harm,
     description,
     author_id: tx.user_id,

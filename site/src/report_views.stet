@@ -40,12 +40,17 @@ pub view PatchReportDialog(patch: ShownPatch, on.close) {
 
 pub view CleaningReportDialog(cleaning: ShownCleaning, opened_with: Int, on.close) {
   live inspection = Server.inspections.of_cleaning(cleaning.area_id, cleaning.number)
-  live minutes = @inspection?.cleaning.finish?.minutes else opened_with
+
+  // This is what's shown and what's sent, so it only follows a correction by way of a refusal.
+  var minutes = opened_with
 
   fn send(sighting: Sighting) {
-    await Server.reports.add_on_cleaning(
-      cleaning.area_id, cleaning.number, opened_with, sighting.harm, sighting.description,
-    )
+    (area_id, number) = (cleaning.area_id, cleaning.number)
+    Sighting { harm, description } = sighting
+    await Server.reports.add_on_cleaning(area_id, number, @minutes, harm, description) catch e {
+      if e.code?.strip_prefix("corrected_to_")?.to_int() is some(real) { @minutes = real }
+      fail e
+    }
   }
 
   <ReportDialog
@@ -53,10 +58,10 @@ pub view CleaningReportDialog(cleaning: ShownCleaning, opened_with: Int, on.clos
     on.send={await send(value)}
     on.close={on.close()}
   >
-    if @minutes > 0 {
-      {consequence(cleaning.method, @minutes)}
-    } else {
+    if @inspection?.cleaning.finish?.minutes == 0 {
       "This cleaning is now on record as not applied. If it was applied, have its minutes corrected, and then send this."
+    } else {
+      {consequence(cleaning.method, @minutes)}
     }
   </ReportDialog>
 }
