@@ -1,6 +1,7 @@
 import test_tabs { BrowserTab, css, role }
 import server/scenarios { TestClient, move_clock, wait }
 import ./cleanings { stop_telling }
+import ./dialogs { go_back_with_no_signal }
 import ./lab { Lab }
 import ./main { play }
 import ./recalls { to_check }
@@ -100,5 +101,77 @@ test "a report that appears while the screen is open stops the next press"
     wait(2s)
     tab.click(check_button())
     expect to_check(lab) == [2]
+  })
+}
+
+// ## Reports that come after the screen was opened
+
+const is_unread = "Not saved: there's a new report to read."
+
+// Bruno's report on patch 2 recalls cleaning 1, and this tab has opened that from the round.
+fn opened_from_round(lab: Lab, conservator: TestClient) -> BrowserTab {
+  lab.clean(10)
+  lab.report(lab.bruno, 2)
+  tab = conservator.open_tab("/inspect")
+  tab.click("Check cleaning 1 of Mantle")
+  tab
+}
+
+fn checks_saved(lab: Lab) -> Int {
+  lab.rosa.send(Server.inspections.of_cleaning(lab.mantle, 1)).checks.size
+}
+
+fn expect_only_second_press_saved(lab: Lab, tab: BrowserTab) {
+  wait(5s)
+  before = checks_saved(lab)
+  tab.click(check_button())
+  wait(1s)
+  expect checks_saved(lab) == before and to_check(lab) == [1]
+  expect tab.has_text(css(".recall"), is_unread)
+  expect tab.texts(css(".recall li:has(.badge) a")) == ["patch 1"]
+  tab.click(check_button())
+  expect checks_saved(lab) == before + 1 and to_check(lab).is_empty()
+}
+
+test "a new report stops the next press, though the cleaning needed no check for a while"
+    with scenarios, test_tabs {
+  play(() => {
+    lab = lab_with_treatment()
+    tab = opened_from_round(lab, lab.anna)
+    if each(true, false) { lab.withdraw(lab.bruno, 1) } else { lab.check(lab.carla, 1, [1]) }
+    wait(2s)
+    expect says(tab).is_empty()
+    lab.report(lab.bruno, 1)
+    expect_only_second_press_saved(lab, tab)
+  })
+}
+
+test "after Back or a reload, the first press is stopped just if a report has come"
+    with scenarios, test_tabs {
+  play(() => {
+    lab = lab_with_treatment()
+    tab = opened_from_round(lab, lab.anna)
+    (is_back, has_come) = (each(true, false), each(true, false))
+    if is_back { go_back_with_no_signal(tab) }
+    if has_come { lab.report(lab.bruno, 1) }
+    if is_back { tab.set_network(:ok) } else { tab.reload() }
+    if has_come { return expect_only_second_press_saved(lab, tab) }
+
+    wait(5s)
+    tab.click(check_button())
+    expect to_check(lab).is_empty()
+  })
+}
+
+test "following a link to the cleaning opens it afresh" with scenarios, test_tabs {
+  play(() => {
+    lab = lab_with_treatment()
+    tab = opened_from_round(lab, lab.anna)
+    tab.click("Mantle")
+    lab.report(lab.bruno, 1)
+    wait(2s)
+    tab.click("Cleaning 1")
+    tab.click(check_button())
+    expect to_check(lab).is_empty()
   })
 }
