@@ -53,6 +53,7 @@ There are none.
 - A cleaning says "Harm reported" while a report on it stands.
 - Any other finished cleaning says "Needs checking" while a standing report for its area and method rules out its real minutes, and no check of it covers that report. Its sign-off makes no difference.
 - A check covers only the reports that its author was shown. It's kept for good, and never weakens a report or lifts a halt.
+- No check covers a report that came to recall the cleaning after its screen was opened, unless a press was first stopped for it to be read. That holds even if the cleaning needed no check for a while. The screen is opened just as it is for a sign-off, so not by Back, Forward, a reload or signing in again.
 
 ### Dialogs
 - No dialog closes, or loses what was typed, because its screen catches up, even if its button or its record has gone. It closes when its screen is left.
@@ -77,7 +78,7 @@ There are none.
 - An author who has been demoted can still withdraw their report, but can no longer change their ratings.
 - An area has one treatment at a time. A new sign-off replaces the last, which never comes back.
 - A sign-off is also refused if the finding has changed, or the area has had another sign-off, since the screen was opened. After any of these refusals, pressing "I've read what's new" counts as opening the screen again. One press covers all that's drawn, even a report that appeared a moment before.
-- A browser whose storage is full or turned off can't remember what was seen before a reload. So unless the evidence was reached by a link in the app, it treats every report as late.
+- A browser whose storage is full or turned off can't remember what was seen before a reload. So unless the evidence or a cleaning was reached by a link in the app, it treats every report as late.
 - An approved treatment that the server hasn't confirmed within the last minute is "Not confirmed". That gives the time of the last confirmation, by the device's own clock, with the date if that isn't today. It can't be dismissed, the method, minutes and instructions stay readable, and the true status returns once the server answers. A screen that stays connected never turns to it.
 - A treatment is also "Not confirmed" until the page's script has started, and if the page has heard that it has ended but not yet how. The first screen has a total for these while there are any.
 - On a screen that's out of touch, the step that's marked "Gentlest that works" stays as it was, since it's a finding and not an approval.
@@ -95,7 +96,7 @@ There are none.
 - The dialog for a report on a cleaning keeps to the minutes that it opened with, so it's saved if they've been corrected and corrected back. If they differ, the refusal keeps what was typed, says that no harm is on record yet, and shows the new figure, which counts as opening the dialog again. At 0 the dialog says that the cleaning wasn't applied, and a refusal leaves its figure as it was.
 - Cleanings have no ratings or photographs, and add no step to the ladder. A step at just the minutes of a harmed cleaning says "Harm reported", though its patches don't. A report on a cleaning always names the cleaning and its place.
 - Cleanings that need checking come first in every conservator's round and add to its count, and each area's card counts its own.
-- "Checked, no harm" is offered while a cleaning needs checking, beside the reports that recall it. If those change while the screen is open, the next press is stopped, so that they're read. A check from a screen that's out of date is still kept, and covers what that screen showed.
+- "Checked, no harm" is offered while a cleaning needs checking, beside the reports that recall it. A press that's stopped for a new report saves nothing, and marks it "New". A report is also new if it's a correction that makes it recall the cleaning, or if the screen opened with "Harm reported", and so didn't list it. Any other change to that list while it's drawn, such as a withdrawal, stops the next press too. A check from a screen that's out of date is still kept, and covers what that screen showed.
 - Every time of day is in 24 hours, in the device's time zone.
 - If the ratings change after a sign-off, the treatment stays approved, with a caution.
 - Anyone in the lab can correct an area's pigment and notes, even after a sign-off, and no record is kept.

@@ -167,6 +167,46 @@ test "after Back or a reload, the first press is stopped just if a report has co
   })
 }
 
+test "the second half of a double press doesn't get past a new report" with scenarios, test_tabs {
+  play(() => {
+    lab = lab_with_treatment()
+    tab = opened_from_round(lab, lab.anna)
+    lab.report(lab.bruno, 1)
+    wait(2s)
+    if each(true, false) {
+      tab.double_click(check_button())
+    } else {
+      tab.press_in(check_button(), "enter")
+      tab.press("enter")
+    }
+
+    wait(2s)
+    expect tab.has_text(css(".recall"), is_unread) and checks_saved(lab) == 0
+  })
+}
+
+test "a withdrawal from the reports on an open screen stops the next press too"
+    with scenarios, test_tabs {
+  play(() => {
+    lab = lab_with_treatment()
+    tab = opened_from_round(lab, lab.anna)
+    lab.report(lab.bruno, 1)
+    wait(2s)
+    if each(false, true) {
+      tab.click("Mantle")
+      tab.click("Cleaning 1")
+    }
+
+    lab.withdraw(lab.bruno, 2)
+    wait(2s)
+    tab.click(check_button())
+    expect tab.has_text(css(".recall"), "Not saved: the reports have changed.")
+    wait(1s)
+    tab.click(check_button())
+    expect checks_saved(lab) == 1
+  })
+}
+
 test "following a link to the cleaning opens it afresh" with scenarios, test_tabs {
   play(() => {
     lab = lab_with_treatment()

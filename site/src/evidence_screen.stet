@@ -2,6 +2,7 @@
 import extra/data_table
 import ../../src/account
 import ../../src/review { RatedPatch }
+import ../../src/sign_offs { Basis }
 import ./ladder { Ladder }
 import ./layout { Shell, Trail }
 import ./openings
@@ -19,12 +20,14 @@ view EvidenceScreen(
   live dossier = await Server.review.dossier(area_id, method_id)
   live area = @dossier.area
   live trial = @dossier.trial
-  var opened = openings.resumed(area_id, method_id) else @dossier.basis
+  var opened = openings.resumed<Basis>("{area_id}/{method_id}") else @dossier.basis
+  live late = @dossier.filed.map(it => it.number).filter(it => @me.is_head and it > @opened.reports)
 
   task remember {
     restart on @opened
 
-    openings.remember(area_id, method_id, edit @opened)
+    none_seen = Basis { ..@opened, reports: 0 }
+    openings.remember("{area_id}/{method_id}", edit @opened, none_seen)
   }
 
   <title>"{@trial.method} · {@area.details.name} · Tassello"</title>
@@ -45,10 +48,7 @@ view EvidenceScreen(
       </section>
       <section class="card stack">
         <h2>"Reports of harm"</h2>
-        <ReportList
-          filed={@dossier.filed}
-          new_after={if @me.is_head { @opened.reports } else { none }}
-        />
+        <ReportList filed={@dossier.filed} new={@late}/>
       </section>
       <section class="card stack">
         <h2>"Every rating"</h2>

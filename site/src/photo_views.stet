@@ -80,11 +80,7 @@ pub view Viewer(patch: ShownPatch, first_id: Text, on.close) {
     await on.close()
   }
 
-  <Modal
-    class="viewer"
-    label="Photographs of patch {patch.number}"
-    on.close={on.close()}
-  >
+  <Modal class="viewer" label="Photographs of patch {patch.number}" on.close={on.close()}>
     if @taken.find_where(it => it.id == @shown_id) is some(index) {
       photo = @taken[index]
       <Zoomable

@@ -97,14 +97,14 @@ view ReportDialog(subject: ShownSubject, children: view(), on.send: Sighting, on
   </FormDialog>
 }
 
-// The reports whose numbers are above `new_after` are marked as new.
-pub view ReportList(filed: List<ShownReport>, new_after: Int? = none) {
+// `new` has the numbers of those to mark.
+pub view ReportList(filed: List<ShownReport>, new: List<Int> = []) {
   if filed.is_empty() {
     <p class="muted">"No harm has been reported."</p>
   } else {
     <ul class="reports">
       for report in filed {
-        <ReportItem report={report} is_new={new_after is some(seen) and report.number > seen}/>
+        <ReportItem report={report} is_new={new.has(report.number)}/>
       }
     </ul>
   }
