@@ -44,6 +44,43 @@ test "a patch can't be dated after today, by the calendar in Italy" with scenari
   })
 }
 
+const too_early = "Enter a day in 1900 or later."
+
+test "the server refuses a patch that's dated before 1900" with scenarios {
+  play(() => {
+    lab = open_lab()
+    early = new_patch(lab.agar, 5, each("0026-05-01", "1899-12-31"))
+    expect lab.rosa.send(Server.patches.record(lab.mantle, seen_as("Agar"), early)) fails e
+      and e.message == too_early
+      and e.field == "applied_on"
+  })
+}
+
+test "a patch can't be dated before 1900, which is said at its field" with scenarios, test_tabs {
+  play(() => {
+    lab = open_lab()
+    tab = lab.rosa.open_tab("/areas/{lab.mantle}")
+    tab.click("Record a patch")
+    tab.type("Method", lab.agar)
+    tab.type("Minutes", "7")
+
+    // Stet's own field catches the first of these, before the server does.
+    refusals = [("0026-05-01", "Enter the year in full."), ("1899-12-31", too_early)]
+    for (day, refusal) in refusals {
+      tab.type("Applied on", day)
+      tab.click("Save patch")
+      expect lab.rosa.send(Server.patches.in_area(lab.mantle)).is_empty()
+      expect tab.texts(css(".field-error")) == [refusal]
+      expect tab.attribute("Applied on", "aria-invalid") == "true"
+      expect tab.value("Applied on") == day and tab.value("Minutes") == "7"
+    }
+
+    tab.type("Applied on", "1900-01-01")
+    tab.click("Save patch")
+    expect "{lab.rosa.send(Server.patches.one(lab.mantle, 1)).applied_on}" == "1900-01-01"
+  })
+}
+
 test "a patch needs an area and a method that exist" with scenarios {
   play(() => {
     lab = open_lab()
