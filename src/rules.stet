@@ -26,6 +26,13 @@ pub fn patches_are_own(before: State, after: State, user_id: Str) -> Bool {
   after.patches.all_new_values(before.patches, patch => patch.recorded_by, id => id == user_id)
 }
 
+// A patch that's already on record keeps whatever date it has.
+pub fn new_patches_are_from_1900_on(before: State, after: State) -> Bool {
+  after.patches.all_changes(before.patches, (_, old_patch, new_patch) => {
+    old_patch is not none or (new_patch is some(patch) and patch.applied_on.year >= 1900)
+  })
+}
+
 pub fn patches_are_only_struck_out(before: State, after: State, user_id: Str, rank: Int) -> Bool {
   after.patches.all_changes(before.patches, (key, old_patch, new_patch) => {
     was = old_patch else return true

@@ -83,6 +83,12 @@ pub State is saved_state.Stored {
     )
     proved require own_patches
 
+    dated_patches = tx.keeps_rule(
+      "no new patch is dated before 1900",
+      rules.new_patches_are_from_1900_on(before, after),
+    )
+    proved require dated_patches
+
     kept_patches = tx.keeps_rule(
       "a patch never changes, except that it may be struck out",
       rules.patches_are_only_struck_out(before, after, tx.user_id, tx.role),

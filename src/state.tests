@@ -102,6 +102,16 @@ fn strike_out(edit db: State, number: Int, by: Str) {
   _ = db.patches.update(("mantle", number), patch => { patch.struck_out = retraction_by(by) })
 }
 
+test "no new patch is dated before 1900, though one on record may be" {
+  day = time.Date.of(1899, 12, 31) else panic("it's a date")
+  early = Patch { ..patch_by("rosa"), applied_on: day }
+  expect broken_by("rosa", db => db.patches.put(("sky", 1), early)).contains("before 1900")
+
+  var saved = starting_state()
+  saved.patches.put(("mantle", 2), early)
+  expect broken_from(saved, "head", db => strike_out(edit db, 2, "head")) == ""
+}
+
 test "a patch never changes, except that it may be struck out" {
   rule = "a patch never changes"
   expect broken_by("rosa", db => db.patches.put(("mantle", 1), patch_by("rosa", 5))).contains(rule)
