@@ -70,7 +70,7 @@ There are none.
 
 ## Other rules
 - A patch is rated Unchanged, Partly clean, Clean enough or Fully clean. The last two count as clean enough.
-- A patch's minutes are whole, from 1 to a week's worth. A patch can be dated in the past, but not after today in Italy.
+- A patch's minutes are whole, from 1 to a week's worth. A patch can be dated from 1900-01-01 to today in Italy, and any other day is refused at its field. One that's already on record keeps its date.
 - The dialog for a patch shows the method's name and recipe as they were when it was chosen. If either has changed since, saving is refused, what was typed stays, and the dialog shows what the method now says. The restorer can then save again, or choose another.
 - A patch isn't refused because its area was renamed while it was being recorded. Only the method is compared with what the restorer saw.
 - A patch can be recorded at a duration that's ruled out, with a warning, since it's evidence either way.

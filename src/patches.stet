@@ -95,6 +95,10 @@ export mutation record(
     "Not saved: this method has been changed since you chose it. Read what it now says, and save again or choose another.",
   )
 
+  if patch.applied_on.year < 1900 {
+    fail calls.invalid("Enter a day in 1900 or later.", field: "applied_on")
+  }
+
   if patch.applied_on > day_in_the_lab(tx.now) {
     fail calls.invalid("That day hasn't come yet.", field: "applied_on")
   }
