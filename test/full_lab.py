@@ -1,7 +1,7 @@
 #!/usr/bin/env python3
 """Runs the built server with a large lab's worth of patches, cleanings and corrections, and the largest photograph allowed."""
-import json, time
-from helpers.server import call, call_headers, request, running_server
+import time
+from helpers.server import add_photo, call, request, running_server
 
 AREAS, METHODS, DURATIONS = 100, 3, [2, 5, 10, 20, 30]
 CLEANINGS_PER_AREA, CORRECTIONS_OF_ONE, LONGEST_REASON = 50, 500, 2_000
@@ -90,13 +90,7 @@ def check_corrections(areas):
 
 def check_largest_photo(area):
     photo = b"\xff\xd8\xff\xe0".ljust(LARGEST_PHOTO, b"\0")
-    arguments = json.dumps(dict(area_id=area, number=1, upload=1)).encode()
-    form = b"\r\n".join([
-        b"--part", b'Content-Disposition: form-data; name="arguments"', b"", arguments,
-        b"--part", b'Content-Disposition: form-data; name="upload"; filename="a.jpg"', b"", photo,
-        b"--part--", b"",
-    ])
-    request("POST", "/_calls/photos/add", form, call_headers("multipart/form-data; boundary=part"))
+    add_photo(area, 1, "a.jpg", photo)
     [saved] = call("photos/of_patch", area_id=area, number=1)
     assert request("GET", f"/photos/{area}/1/{saved['id']}") == photo
 

@@ -25,6 +25,16 @@ def call(export, **arguments):
     return json.loads(reply or "null")
 
 
+def add_photo(area, patch, name, photo):
+    arguments = json.dumps(dict(area_id=area, number=patch, upload=1)).encode()
+    form = b"\r\n".join([
+        b"--part", b'Content-Disposition: form-data; name="arguments"', b"", arguments,
+        b"--part", f'Content-Disposition: form-data; name="upload"; filename="{name}"'.encode(), b"", photo,
+        b"--part--", b"",
+    ])
+    request("POST", "/_calls/photos/add", form, call_headers("multipart/form-data; boundary=part"))
+
+
 def wait_for_server():
     for _ in range(300):
         try:
