@@ -1,7 +1,7 @@
 #!/usr/bin/env python3
 """Reports harm, and waits for a halt, while photographs of 5 MB load at 2 Mbit/s over HTTP/1.1."""
 import os, pathlib, random, struct, time, zlib
-from helpers.browser import CHROMIUM, open_tab
+from helpers.browser import CHROMIUM, becomes_true, open_tab
 from helpers.server import add_photo, call, running_server
 
 SLOW, LONGEST_WAIT, WIDTH = 2_000_000, 5, 1_291
@@ -76,16 +76,57 @@ def check_halt(tab, area):
     tab.wait_for("document.querySelector('.alarm')", LONGEST_WAIT)
 
 
+def being_fetched(tab):
+    """Gives the address of each request that's open, apart from the page's calls."""
+    open_requests = {}
+    for event in list(tab.events):
+        if event["method"] == "Network.requestWillBeSent":
+            open_requests[event["params"]["requestId"]] = event["params"]["request"]["url"]
+        elif event["method"] in ["Network.loadingFinished", "Network.loadingFailed"]:
+            open_requests.pop(event["params"]["requestId"], None)
+    return [url for url in open_requests.values() if url.startswith("http") and "/_calls/" not in url]
+
+
+def check_any_walk(tab, area):
+    """Wherever someone goes, one connection at most is taken, for the patch that's on the screen."""
+    tab.visit(f"/areas/{area}")
+    time.sleep(2)  # The page fetches the rest of its code first.
+    tab.set_speed(SLOW)
+    seed = random.randrange(1 << 32)
+    rng, patch = random.Random(seed), None
+    for _ in range(16):
+        is_viewing = tab.run("Boolean(document.querySelector('.viewer'))")
+        if patch is None:
+            patch = rng.choice([1, 2, 3])
+            look_at_patch(tab, patch)
+        elif rng.random() < 0.3:
+            go_back(tab)
+            patch = None
+        elif not is_viewing:
+            tab.click(f"Open {rng.randrange(6)}.png")
+        elif rng.random() < 0.5:
+            tab.click("Close")
+        else:
+            tab.run("document.querySelector('.zoomable-frame').focus()")
+            tab.press(rng.choice(["ArrowLeft", "ArrowRight"]))
+
+        time.sleep(0.3)
+        expected = [] if patch is None else [f"{area}/{patch}"]
+        is_right = lambda: [url.split("/photos/")[-1].rsplit("/", 1)[0] for url in being_fetched(tab)] == expected
+        assert becomes_true(2, is_right), (seed, patch, being_fetched(tab))
+
+
 if not CHROMIUM:
     pathlib.Path(os.environ["SKIP_FILE"]).write_text("There's no Chromium.")
     raise SystemExit
 
 with running_server():
     method = call("methods/add", details=AGAR)
+    mantle = signed_area("Mantle", method, [6, 6, 6])
+    for check in [check_any_walk, check_halt]:
+        with open_tab() as tab:
+            check(tab, mantle)
+
     for count in [6, 12]:
         with open_tab() as tab:
             check_report(tab, signed_area(f"Robe {count}", method, [0, count, 0]), count)
-
-    mantle = signed_area("Mantle", method, [6, 6, 6])
-    with open_tab() as tab:
-        check_halt(tab, mantle)

@@ -5,6 +5,15 @@ from . import server
 CHROMIUM = os.environ.get("CHROME_PATH") or shutil.which("chromium") or shutil.which("google-chrome")
 
 
+def becomes_true(seconds, condition):
+    end = time.monotonic() + seconds
+    while not condition():
+        if time.monotonic() > end:
+            return False
+        time.sleep(0.05)
+    return True
+
+
 class Tab:
     """`events` has all that the browser has told of, in order."""
 
@@ -35,10 +44,8 @@ class Tab:
         return answer["result"].get("value")
 
     def wait_for(self, script, seconds=30):
-        end = time.monotonic() + seconds
-        while not self.run(f"Boolean({script})"):
-            assert time.monotonic() < end, f"not within {seconds} s: {script}\n{self.text()}"
-            time.sleep(0.05)
+        is_in_time = becomes_true(seconds, lambda: self.run(f"Boolean({script})"))
+        assert is_in_time, f"not within {seconds} s: {script}\n{self.text()}"
 
     def text(self):
         return self.run("document.body.innerText")
@@ -56,6 +63,10 @@ class Tab:
             .find(it => (it.ariaLabel ?? it.innerText.trim()) == {json.dumps(label)})"""
         self.wait_for(found)
         self.run(f"{found}.click()")
+
+    def press(self, key):
+        for kind in ["keyDown", "keyUp"]:
+            self.send("Input.dispatchKeyEvent", type=kind, key=key, code=key)
 
     def set_speed(self, bits_a_second):
         """None takes the limit off."""
