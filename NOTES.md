@@ -19,6 +19,7 @@ There are none.
 - A report is only saved at the minutes that its author was shown. One on a cleaning is refused if its real minutes aren't those that its dialog opened with, connected or not.
 - Only its author can withdraw a report. Not even the head conservator can.
 - A leaver's report stands, for good, and their ratings go on counting.
+- Photographs never hold up a report of harm or a halt. At 2 Mbit/s, with no proxy, a report is saved and a halt is shown within five seconds, however many the tab has come across.
 - A report is never reworded or deleted. A withdrawn one stays on record, with the reason.
 
 ### The finding
@@ -101,6 +102,7 @@ There are none.
 - If the ratings change after a sign-off, the treatment stays approved, with a caution.
 - Anyone in the lab can correct an area's pigment and notes, even after a sign-off, and no record is kept.
 - While a report stands on a patch, its screen says that its photographs can't be removed, including any that are about to be added. Once every report on it is withdrawn, they can be, and no record is kept.
+- A patch's photographs are fetched one at a time, oldest first, and only while its screen is showing. One that's open in the viewer goes first. Each says "Loading…" until all of it has come, and one that fails is tried again after the others. The viewer says so if someone else removes the one that it's showing.
 - Photographs keep their metadata, such as where they were taken, and there's no limit on how many there are.
 - Names that differ only in case, spacing, invisible characters or the shape of an apostrophe count as the same, so "3 %" is "3%". No person or method can take another's name, and nor can an area within its painting. Any that already share one stay as they are.
 - The server sends every screen already drawn, and without a panic. It leaves to the browser one that would add over 512 KB or whose data takes over 250 ms, as in a very large lab, and the refusal of People to someone who isn't a head conservator.

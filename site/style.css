@@ -213,9 +213,12 @@ dialog:has(> .alarm) { scroll-padding-top: 7rem }
 
 .thumbnails { display: grid; gap: 0.5rem; grid-template-columns: 1fr 1fr }
 .thumbnails button { padding: 0 }
-.thumbnails img { display: block; width: 100%; aspect-ratio: 4 / 3; object-fit: cover; border-radius: 3px }
+.thumbnails img { display: block }
+.thumbnails :is(img, .awaited) { width: 100%; aspect-ratio: 4 / 3; object-fit: cover; border-radius: 3px }
+.awaited { display: grid; place-items: center; color: var(--muted-foreground) }
+.thumbnails .awaited { background: var(--muted) }
 .viewer { width: min(60rem, 100%); max-width: 96vw }
-.viewer img { width: 100%; height: 68dvh; object-fit: contain }
+.viewer :is(img, .awaited) { width: 100%; height: 68dvh; object-fit: contain }
 .viewer > .row { margin-top: 0.75rem }
 
 /* ## A conservator's round */

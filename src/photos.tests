@@ -1,4 +1,5 @@
 import codec
+import test_server { every_time }
 import test_tabs { css }
 import server/scenarios { anonymous, becomes_true, wait }
 import ./lab { Lab, open_lab }
@@ -44,10 +45,42 @@ test "a restorer adds a photograph, opens it and removes it" with scenarios, tes
     tab.drop_files(css(".photos"), ["after.png"])
     expect becomes_true(5s, () => tab.is_visible("Open after.png"))
     tab.click("Open after.png")
+    expect tab.count(css(".thumbnails img, .viewer img")) == 2
     expect tab.is_visible("1 of 1 · after.png · Rosa, Mar 1, 2027")
     tab.click("Remove photograph")
     tab.click("Remove")
     expect tab.count(css(".thumbnails img, .viewer")) == 0
+  })
+}
+
+test "a photograph that doesn't come is tried again, and holds up no other"
+    with scenarios, test_tabs {
+  play(() => {
+    lab = open_lab()
+    first = photograph(lab, lab.patch(5))
+    lab.rosa.send(Server.photos.add(lab.mantle, 1, picture()))
+    tab = lab.rosa.open_tab("/areas/{lab.mantle}")
+    tab.set_network(:lost_request(every_time), only: "GET /photos/{lab.mantle}/1/{first}")
+    tab.click("Patch 1")
+    wait(10s)
+    expect tab.texts(css(".thumbnails button")) == ["Loading…", ""]
+    tab.set_network(:ok)
+    expect becomes_true(5s, () => tab.count(css(".thumbnails img")) == 2)
+  })
+}
+
+test "a hidden tab leaves the browser's connections to the others" with scenarios, test_tabs {
+  play(() => {
+    lab = open_lab()
+    _ = photograph(lab, lab.patch(5))
+    tab = lab.rosa.open_tab("/areas/{lab.mantle}")
+    tab.set_network(:late_reply(5s), only: "GET /photos/")
+    tab.click("Patch 1")
+    tab.hide()
+    wait(10s)
+    expect tab.count(css(".thumbnails img")) == 0
+    tab.show()
+    expect becomes_true(2s, () => tab.count(css(".thumbnails img")) == 1)
   })
 }
 

@@ -90,7 +90,6 @@ def being_fetched(tab):
 def check_any_walk(tab, area):
     """Wherever someone goes, one connection at most is taken, for the patch that's on the screen."""
     tab.visit(f"/areas/{area}")
-    time.sleep(2)  # The page fetches the rest of its code first.
     tab.set_speed(SLOW)
     seed = random.randrange(1 << 32)
     rng, patch = random.Random(seed), None
@@ -110,10 +109,11 @@ def check_any_walk(tab, area):
             tab.run("document.querySelector('.zoomable-frame').focus()")
             tab.press(rng.choice(["ArrowLeft", "ArrowRight"]))
 
+        # The page's own code is soon fetched, but a photograph takes 20 seconds.
         time.sleep(0.3)
         expected = [] if patch is None else [f"{area}/{patch}"]
         is_right = lambda: [url.split("/photos/")[-1].rsplit("/", 1)[0] for url in being_fetched(tab)] == expected
-        assert becomes_true(2, is_right), (seed, patch, being_fetched(tab))
+        assert becomes_true(LONGEST_WAIT, is_right), (seed, patch, being_fetched(tab))
 
 
 if not CHROMIUM:

@@ -7,13 +7,14 @@ import ../../src/patches { ShownPatch }
 import ../../src/photos { ShownPhoto }
 import ./dialogs
 import ./layout { Modal, RemoveDialog }
+import ./photo_files { PhotoFetcher }
 
 view Picture(patch: ShownPatch, photo: ShownPhoto) {
-  <img
-    src="/photos/{patch.area_id}/{patch.number}/{photo.id}"
-    alt="Patch {patch.number}: {photo.name}"
-    loading="lazy"
-  />
+  if photo_files.file_of(photo) is some(file) {
+    <img file={file} alt="Patch {patch.number}: {photo.name}"/>
+  } else {
+    <span class="awaited">"Loading…"</span>
+  }
 }
 
 // This isn't part of the view, so that an upload goes on when the person moves to the next patch.
@@ -32,6 +33,7 @@ pub view PhotoCard(patch: ShownPatch, taken: List<ShownPhoto>) {
     for file in files { attach(file, patch.area_id, patch.number) }
   }
 
+  <PhotoFetcher key={patch.number} patch={patch} taken={taken}/>
   <uploads.DropZone class="card stack photos" on.files={attach_all(value)}>
     <div class="row">
       <h2>"Photographs"</h2>
@@ -74,6 +76,14 @@ pub view Viewer(patch: ShownPatch, first_id: Text, on.close) {
   live taken = @listed else []
   var shown_id = first_id
   var removing: ShownPhoto? = none
+
+  task put_first {
+    restart on @shown_id
+
+    photo_files.put_first(@shown_id)
+    on_exit(() => photo_files.put_first(none))
+    await until false
+  }
 
   fn remove(photo: ShownPhoto) {
     await Server.photos.remove(patch.area_id, patch.number, photo.id)
