@@ -1,5 +1,7 @@
 # Reviews
 
+Bugs 1, 2 and 3 have since been fixed, and so have gaps 9 and 13. The owner has decided that the rest stay as they are, including bug 4.
+
 ## 2027-01-09, of a7a9426
 
 Two bugs, both in the page. Each was seen in a scene, and in Chromium against the built server.
