@@ -8,7 +8,7 @@ import ./methods
 import ./people { invited }
 import ./corrections { correct }
 import ./inspections { open_cleaning }
-import ./lab { Lab }
+import ./lab { Lab, go_back_with_no_signal }
 import ./main { play }
 import ./photos { picture }
 import ./running { expect_alarm_readable }
@@ -17,15 +17,6 @@ import ./ratings
 import ./reports
 import ./sign_offs
 import ./patches
-
-// This leaves the tab with no signal, on its first screen as that was left.
-pub fn go_back_with_no_signal(tab: BrowserTab, link: Str = "Mantle") {
-  tab.click(link)
-  wait(1s)
-  tab.set_network(:offline)
-  tab.back()
-  wait(1s)
-}
 
 test "a report that's typed after Back with no signal outlasts a colleague's rating"
     with scenarios, test_tabs {

@@ -1,13 +1,8 @@
-import random
 import test_tabs { BrowserTab, css, role }
-import server/scenarios { TestClient, becomes_true, move_clock, wait }
-import ./account { sign_in_by_form }
+import server/scenarios { TestClient, move_clock, wait }
 import ./cleanings { stop_telling }
-import ./corrections { correct }
-import ./dialogs { go_back_with_no_signal }
-import ./lab { Lab }
+import ./lab { Lab, go_back_with_no_signal }
 import ./main { play }
-import ./people { invited }
 import ./recalls { to_check }
 import ./treatments { lab_with_treatment }
 
@@ -17,7 +12,7 @@ pub fn open_cleaning(lab: Lab, person: TestClient, number: Int = 1) -> BrowserTa
 
 fn says(tab: BrowserTab) -> List<Text> { tab.texts(css(".doubt")) }
 
-fn check_button() -> Text { role(:button, "Checked, no harm") }
+pub fn check_button() -> Text { role(:button, "Checked, no harm") }
 
 // Cleanings 1 and 2 had 10 minutes, and Anna has reported harm on patch 2.
 pub fn lab_with_recall() -> Lab {
@@ -113,7 +108,7 @@ test "a report that appears while the screen is open stops the next press"
 const is_unread = "Not saved: there's a new report to read."
 
 // Bruno's report on patch 2 recalls cleaning 1, and this tab has opened that from the round.
-fn opened_from_round(lab: Lab, conservator: TestClient) -> BrowserTab {
+pub fn opened_from_round(lab: Lab, conservator: TestClient) -> BrowserTab {
   lab.clean(10)
   lab.report(lab.bruno, 2)
   tab = conservator.open_tab("/inspect")
@@ -216,100 +211,6 @@ test "following a link to the cleaning opens it afresh" with scenarios, test_tab
     wait(2s)
     tab.click("Cleaning 1")
     tab.click(check_button())
-    expect to_check(lab).is_empty()
-  })
-}
-
-// ## Any history of an open screen
-
-type Event =
-  | report
-  | withdrawal
-  | colleagues_check
-  | correction
-  | reload
-  | away_and_back
-  | back_with_no_signal
-  | link_with_no_signal
-  | session_end
-  | link_to_it
-  | press
-
-// The reports that a press would cover now.
-fn to_cover(lab: Lab) -> List<Int> {
-  lab.rosa.send(Server.inspections.of_cleaning(lab.mantle, 1)).recalled_by.map(it => it.number)
-}
-
-test "a press covers only reports that were there at the opening, or that stopped an earlier press" (
-  seed: u32,
-) with scenarios, test_tabs {
-  set_time_limit(3m)
-  play(() => {
-    var rng = random.new(seed)
-    (lab, (dario, dario_id)) = (lab_with_treatment(), invited("Dario", :conservator))
-    tab = opened_from_round(lab, dario)
-    tab.set_storage_full(rng.below(4) == 0)
-    var read = to_cover(lab), corrected = 0
-    for _ in 0..14 {
-      recalling = to_cover(lab)
-      event = Event.all[rng.below(Event.all.size)]
-      match event {
-        :report => {}
-        :withdrawal => if recalling.last() is some(oldest) { lab.withdraw(lab.bruno, oldest) }
-        :colleagues_check => lab.check(lab.carla, 1, recalling)
-        :correction => {
-          correct(lab, lab.rosa, if corrected % 2 == 0 { 25 } else { 10 }, seen: corrected)
-          corrected += 1
-        }
-        :reload => tab.reload()
-        :away_and_back => {
-          tab.click("Mantle")
-          tab.back()
-        }
-        :back_with_no_signal => go_back_with_no_signal(tab)
-        :link_with_no_signal => {
-          go_back_with_no_signal(tab)
-          tab.click("Mantle")
-        }
-        :session_end => {
-          for is_disabled in [true, false] {
-            lab.head.send(Server.people.set_disabled(dario_id, is_disabled))
-          }
-
-          expect becomes_true(1m, () => tab.is_visible("Your session has ended."))
-          if rng.below(2) == 0 { tab.reload() }
-          sign_in_by_form(tab, "Dario", "a-password")
-        }
-        :link_to_it => {
-          tab.click("Mantle")
-          tab.click("Cleaning 1")
-          read = recalling
-        }
-        :press => {}
-      }
-
-      if event is :report or rng.below(3) == 0 { lab.report(lab.bruno, 1 + rng.below(3)) }
-      tab.set_network(:ok)
-      wait(3s)
-      if event is :link_with_no_signal {
-        tab.back()
-        wait(3s)
-      }
-
-      shown = to_cover(lab)
-      if shown.is_empty() or not (event is :press or rng.below(3) == 0) { continue }
-      tab.click(check_button())
-      wait(1s)
-      if not shown.all(number => read.has(number)) { expect to_cover(lab) == shown }
-      read.extend(shown)
-    }
-
-    // One press at most is stopped.
-    for _ in 0..2 {
-      if not to_cover(lab).is_empty() { tab.click(check_button()) }
-      wait(1s)
-    }
-
     expect to_check(lab).is_empty()
   })
 }

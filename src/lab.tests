@@ -1,7 +1,8 @@
 // A small lab for the scenes to work in.
 import calls { Seen }
 import time
-import server/scenarios { TestClient }
+import test_tabs { BrowserTab }
+import server/scenarios { TestClient, wait }
 import ../share/cleanliness { Cleanliness }
 import ./account { signed_in }
 import ./areas { area_named }
@@ -97,4 +98,13 @@ pub fn Lab.report_cleaning(self, author: TestClient, cleaning: Int) {
 // `shown` has the numbers of the reports that its author was shown.
 pub fn Lab.check(self, author: TestClient, cleaning: Int, shown: List<Int>) {
   author.send(Server.recalls.check(@mantle, cleaning, Seen.of(shown)))
+}
+
+// This leaves the tab with no signal, on its first screen as that was left.
+pub fn go_back_with_no_signal(tab: BrowserTab, link: Str = "Mantle") {
+  tab.click(link)
+  wait(1s)
+  tab.set_network(:offline)
+  tab.back()
+  wait(1s)
 }

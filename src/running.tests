@@ -1,8 +1,7 @@
 import test_tabs { BrowserTab, css }
 import server/scenarios { becomes_true, kill, main_host, move_clock, start, wait }
 import ./cleanings { Ending, end_treatment, stop_telling }
-import ./dialogs { go_back_with_no_signal }
-import ./lab { Lab }
+import ./lab { Lab, go_back_with_no_signal }
 import ./main { play }
 import ./people { invited }
 import ./treatments { lab_with_treatment }
