@@ -2,21 +2,21 @@ import calls
 import server/access_test { Customer }
 import server/scenarios { anonymous }
 import server/two_worlds
-import ./account { joined, signed_in }
+import ./account
 import ./areas { area_named }
-import ./lab { new_patch, seen_as }
+import ./cleanings
+import ./corrections
+import ./lab { id_of, invited, new_patch, seen_as, signed_in }
 import ./main { play }
 import ./methods { method_named }
-import ./photos { picture }
-import ./people { id_of, invited }
 import ./patches
+import ./people
+import ./photos { picture }
 import ./ratings
+import ./recalls
 import ./reports
 import ./review
 import ./sign_offs { lab_with_finding, open_evidence }
-import ./cleanings
-import ./corrections
-import ./recalls
 
 // This fails if a user can see or change what's another's, or use what's only for staff. It finds
 // each export by itself. The lab shares its work, so those routes are listed here.
@@ -38,7 +38,7 @@ test "each route keeps users apart" with scenarios {
 test "only the head can tell what a member's email address is" with scenarios {
   set_time_limit(5m)
   two_worlds.run(play, worlds => {
-    (head, (bo, _)) = (signed_in("head"), invited("bo"))
+    (head, bo) = (signed_in("head"), invited("bo"))
     _ = worlds.secretly_either(
       owner: head,
       outsiders: [copy bo, anonymous()],
@@ -86,10 +86,11 @@ const only_for_conservators = """
 // This is called for each of two users, on one server. If the test can't make an export work, it
 // prints a line to add here, and a release waits for that.
 fn set_up_users(name: Str) -> Customer {
-  (conservator, restorer) = (invited(name, :conservator).0, joined("restorer-{name}"))
-  (head, signed_out) = (signed_in("head"), joined("old-{name}"))
+  (conservator, restorer) = (invited(name, :conservator), invited("restorer-{name}"))
+  (head, signed_out) = (signed_in("head"), invited("old-{name}"))
   expect signed_out.post("/_calls/sign_out", "").status() == 204
-  (leaver, leaver_id) = invited("left-{name}", :conservator)
+  leaver = invited("left-{name}", :conservator)
+  leaver_id = id_of(head, "left-{name}")
   head.send(Server.people.invite("late-{name}", "late-{name}@example.com", :restorer))
   late_id = id_of(head, "late-{name}")
   area = restorer.send(Server.areas.add(area_named("{name}")))

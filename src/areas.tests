@@ -1,7 +1,6 @@
 import test_tabs { css }
 import server/scenarios { anonymous }
-import ./account { joined }
-import ./lab { open_lab }
+import ./lab { invited, open_lab }
 import ./main { play }
 
 pub fn area_named(name: records.Name, painting: records.Name = "Annunciation") -> AreaDetails {
@@ -10,7 +9,7 @@ pub fn area_named(name: records.Name, painting: records.Name = "Annunciation") -
 
 test "an area's name is used once in each painting, however it's typed" with scenarios {
   play(() => {
-    rosa = joined("Rosa")
+    rosa = invited("Rosa")
     id = rosa.send(Server.areas.add(area_named("Blue mantle")))
     _ = rosa.send(Server.areas.add(area_named("Blue mantle", "Nativity")))
     expect rosa.send(Server.areas.add(area_named(" blue  mantle", "ANNUNCIATION"))) fails e
@@ -21,7 +20,7 @@ test "an area's name is used once in each painting, however it's typed" with sce
 
 test "a restorer adds areas, and they're listed by name" with scenarios, test_tabs {
   play(() => {
-    tab = joined("Rosa").open_tab("/")
+    tab = invited("Rosa").open_tab("/")
     expect tab.is_visible("No areas yet")
     for name in ["Sky", "Mantle"] {
       tab.click("Add an area")

@@ -5,9 +5,8 @@ import server/scenarios { becomes_true, wait }
 import ./account { sign_in_by_form }
 import ./corrections { correct }
 import ./inspections { check_button, opened_from_round }
-import ./lab { Lab, go_back_with_no_signal }
+import ./lab { Lab, go_back_with_no_signal, invited }
 import ./main { play }
-import ./people { invited }
 import ./recalls { to_check }
 import ./treatments { lab_with_treatment }
 
@@ -35,7 +34,7 @@ test "a press covers only reports that were there at the opening, or that stoppe
   set_time_limit(3m)
   play(() => {
     var rng = random.new(seed)
-    (lab, (dario, dario_id)) = (lab_with_treatment(), invited("Dario", :conservator))
+    (lab, dario) = (lab_with_treatment(), invited("Dario", :conservator))
     tab = opened_from_round(lab, dario)
     tab.set_storage_full(rng.below(4) == 0)
     var read = to_cover(lab), corrected = 0
@@ -61,10 +60,7 @@ test "a press covers only reports that were there at the opening, or that stoppe
           tab.click("Mantle")
         }
         :session_end => {
-          for is_disabled in [true, false] {
-            lab.head.send(Server.people.set_disabled(dario_id, is_disabled))
-          }
-
+          lab.end_session("Dario")
           expect becomes_true(1m, () => tab.is_visible("Your session has ended."))
           if rng.below(2) == 0 { tab.reload() }
           sign_in_by_form(tab, "Dario", "a-password")

@@ -2,9 +2,8 @@ import test_tabs { BrowserTab, css }
 import server/scenarios { TestClient, becomes_true, kill, move_clock, start, wait }
 import ./cleanings { stop_telling }
 import ./inspections { open_cleaning }
-import ./lab { Lab }
+import ./lab { Lab, invited }
 import ./main { play }
-import ./people { invited }
 import ./recalls { standing, to_check }
 import ./treatments { lab_with_treatment }
 
@@ -28,7 +27,7 @@ fn minutes_now(lab: Lab) -> Int? { inspect(lab).cleaning.finish?.minutes }
 test "only whoever finished a cleaning, or the head, corrects it, and not while it's running"
     with scenarios {
   play(() => {
-    (lab, remo) = (lab_with_treatment(), invited("Remo").0)
+    (lab, remo) = (lab_with_treatment(), invited("Remo"))
     _ = lab.start("Left hem")
     expect correct(lab, lab.head, 12) fails e
       and e.message == "That cleaning is still running. Finish it first."
@@ -224,7 +223,7 @@ const is_stale = "Not saved: the minutes have been corrected since you opened th
 test "a correction is only offered to whoever finished the cleaning, and to the head"
     with scenarios, test_tabs {
   play(() => {
-    (lab, remo) = (lab_with_treatment(), invited("Remo").0)
+    (lab, remo) = (lab_with_treatment(), invited("Remo"))
     _ = lab.start("Left hem")
     tabs =
       [copy lab.rosa, copy lab.anna, copy remo, copy lab.head].map(it => open_cleaning(lab, it))

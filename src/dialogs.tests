@@ -4,19 +4,18 @@ import test_tabs { BrowserTab, css }
 import server/scenarios { becomes_true, wait }
 import ./account { sign_in_by_form }
 import ./areas { area_named }
-import ./methods
-import ./people { invited }
 import ./corrections { correct }
 import ./inspections { open_cleaning }
-import ./lab { Lab, go_back_with_no_signal }
+import ./lab { Lab, go_back_with_no_signal, invited }
 import ./main { play }
+import ./methods
+import ./patches
 import ./photos { picture }
-import ./running { expect_alarm_readable }
-import ./treatments { lab_with_treatment }
 import ./ratings
 import ./reports
+import ./running { expect_alarm_readable }
 import ./sign_offs
-import ./patches
+import ./treatments { lab_with_treatment }
 
 test "a report that's typed after Back with no signal outlasts a colleague's rating"
     with scenarios, test_tabs {
@@ -162,7 +161,7 @@ pub fn open_and_type(tab: BrowserTab, kind: Kind) {
 
 // Changes the dialog's screen, and where it can, takes away the dialog's button or its record.
 fn change_behind(lab: Lab, kind: Kind) {
-  other_head = invited("Dario", :head).0
+  other_head = invited("Dario", :head)
   match kind {
     :new_area | :new_patch | :start => lab.report(lab.anna, 2)
     :edit_area | :remove_area =>
@@ -205,16 +204,13 @@ test "every dialog is as it was after signing in again" with scenarios, test_tab
   set_time_limit(5m)
   play(() => {
     (lab, kind) = (busy_lab(), each(Kind.all.filter(it => it.field != "")))
-    (dario, dario_id) = invited("Dario", :head)
+    dario = invited("Dario", :head)
     lab.report(dario, 3)
     lab.withdraw(lab.head, 1)
     tab = dario.open_tab(address_of(lab, kind))
     open_and_type(tab, kind)
     before = tab.texts(css("dialog"))
-    for is_disabled in [true, false] {
-      lab.head.send(Server.people.set_disabled(dario_id, is_disabled))
-    }
-
+    lab.end_session("Dario")
     expect becomes_true(1m, () => tab.is_visible("Your session has ended."))
     sign_in_by_form(tab, "Dario", "a-password")
     wait(2s)

@@ -2,9 +2,8 @@
 // these are left out of a plain run, and test/drawing.sh runs them. A panic fails any of them.
 import test_tabs { browser_only }
 import server/scenarios { TestClient, anonymous }
-import ./account { signed_in }
 import ./corrections { correct }
-import ./lab { Lab }
+import ./lab { Lab, signed_in }
 import ./main { play }
 import ./patches
 import ./photos { picture }

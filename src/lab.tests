@@ -1,19 +1,62 @@
 // A small lab for the scenes to work in.
 import calls { Seen }
-import time
 import test_tabs { BrowserTab }
-import server/scenarios { TestClient, wait }
+import time
+import server/scenarios {
+  Checkpoint, TestClient, anonymous, as_user, becomes_true, checkpoint, last_as_reply, wait,
+}
 import ../share/cleanliness { Cleanliness }
-import ./account { signed_in }
+import ./account
 import ./areas { area_named }
 import ./cleanings
 import ./methods { method_named }
 import ./patches { NewPatch }
-import ./people { invited }
-import ./recalls
-import ./reports
-import ./records { MethodDetails, Minutes, Name, Note, RealMinutes }
+import ./people
 import ./ratings
+import ./recalls
+import ./records { MethodDetails, Minutes, Name, Note, RealMinutes }
+import ./reports
+import ./reset
+import ./roles { Role }
+
+// ## People
+
+pub fn email_of(name: Str) -> Text { "{name.cut(' ').0.lower_ascii()}@example.com" }
+
+// The settings in `play` add a head conservator, who is `signed_in("head")`.
+pub fn signed_in(name: Str) -> TestClient {
+  signing_in = Server.account.sign_in(email_of(name), "a-password")
+  as_user(name).with_login(anonymous().post_call(signing_in))
+}
+
+// Gives someone whom the head conservator has invited, and who has chosen a password.
+pub fn invited(name: Str, role: Role = :restorer) -> TestClient {
+  (head, since) = (signed_in("head"), checkpoint())
+  head.send(Server.people.invite(name, email_of(name), role))
+  anonymous().send(Server.reset.set_password(mailed_code(name, since), "a-password"))
+  signed_in(name)
+}
+
+// Gives the code from the link in the newest mail to them.
+pub fn mailed_code(name: Str, since: Checkpoint) -> Text {
+  to_them: Text = "MAIL {email_of(name)}"
+  expect becomes_true(20s, () => not since.outgoing_calls(to_them).is_empty())
+  link = copy last_as_reply(since.outgoing_calls(to_them)).body.lines()[0]
+  Text(link.cut('#').1 else panic("the mail starts with a link"))
+}
+
+pub fn id_of(head: TestClient, name: Str) -> Text {
+  everyone = head.send(Server.people.list())
+  copy (everyone.first_where(it => it.email == email_of(name)) else panic("not listed")).id
+}
+
+// They're disabled and then enabled, so they can sign in again.
+pub fn Lab.end_session(self, name: Str) {
+  id = id_of(@head, name)
+  for is_disabled in [true, false] { @head.send(Server.people.set_disabled(id, is_disabled)) }
+}
+
+// ## The lab
 
 // Rosa is a restorer, and Anna, Bruno and Carla are conservators. The areas and methods are ids.
 pub data Lab {
@@ -31,12 +74,12 @@ pub data Lab {
 
 pub fn open_lab(agar_recipe: Note = "") -> Lab {
   agar_details = MethodDetails { name: "Agar", recipe: agar_recipe }
-  rosa = invited("Rosa").0
+  rosa = invited("Rosa")
   Lab {
     head: signed_in("head"),
-    anna: invited("Anna", :conservator).0,
-    bruno: invited("Bruno", :conservator).0,
-    carla: invited("Carla", :conservator).0,
+    anna: invited("Anna", :conservator),
+    bruno: invited("Bruno", :conservator),
+    carla: invited("Carla", :conservator),
     mantle: rosa.send(Server.areas.add(area_named("Mantle"))),
     sky: rosa.send(Server.areas.add(area_named("Sky"))),
     agar: rosa.send(Server.methods.add(agar_details)),

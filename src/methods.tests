@@ -1,13 +1,13 @@
 import test_tabs { css }
 import server/scenarios
-import ./account { joined }
+import ./lab { invited }
 import ./main { play }
 
 pub fn method_named(name: records.Name) -> MethodDetails { MethodDetails { name, recipe: "" } }
 
 test "a method's name is used once, however it's typed" with scenarios {
   play(() => {
-    rosa = joined("Rosa")
+    rosa = invited("Rosa")
     _ = rosa.send(Server.methods.add(method_named("Agar")))
     resin = rosa.send(Server.methods.add(method_named("Resin")))
     taken = "There's already a method with this name."
@@ -20,7 +20,7 @@ test "a method's name is used once, however it's typed" with scenarios {
 
 test "a method isn't removed if it has changed since it was seen" with scenarios {
   play(() => {
-    rosa = joined("Rosa")
+    rosa = invited("Rosa")
     id = rosa.send(Server.methods.add(method_named("Agar")))
     _ = rosa.send(Server.methods.update(id, Edit.of(method_named("Agar"), method_named("Gel"))))
     seen = Seen.of(NamedMethod { id, details: method_named("Agar") })
@@ -30,7 +30,7 @@ test "a method isn't removed if it has changed since it was seen" with scenarios
 
 test "a restorer adds methods, corrects one and removes another" with scenarios, test_tabs {
   play(() => {
-    tab = joined("Rosa").open_tab("/methods")
+    tab = invited("Rosa").open_tab("/methods")
     expect tab.is_visible("No methods yet")
     for name in ["Water", "agar", "Resin"] {
       tab.click("Add a method")
@@ -50,7 +50,7 @@ test "a restorer adds methods, corrects one and removes another" with scenarios,
 
 test "a name that's pasted, or typed on a phone, doesn't make a second method" with scenarios {
   play(() => {
-    rosa = joined("Rosa")
+    rosa = invited("Rosa")
     _ = rosa.send(Server.methods.add(method_named("Gel d'agar 3%")))
     name: records.Name =
       each("Gel d'agar\u{a0}3%", "Gel d'agar 3 %", "Gel d'a\u{ad}gar 3%", "Gel d’agar 3%")

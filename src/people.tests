@@ -1,23 +1,11 @@
 import test_tabs { css }
-import server/scenarios { TestClient, anonymous, checkpoint, start }
-import ./account { email_of, mailed_code, signed_in }
+import server/scenarios { anonymous, checkpoint, start }
+import ./account
+import ./lab { email_of, id_of, invited, mailed_code, signed_in }
 import ./main { play }
 import ./people
 import ./reset
 import ./roles { Role }
-
-// Returns someone whom the head conservator has invited, and their account's id.
-pub fn invited(name: Str, role: Role = :restorer) -> (TestClient, Text) {
-  (head, since) = (signed_in("head"), checkpoint())
-  head.send(Server.people.invite(name, email_of(name), role))
-  anonymous().send(Server.reset.set_password(mailed_code(name, since), "a-password"))
-  (signed_in(name), id_of(head, name))
-}
-
-pub fn id_of(head: TestClient, name: Str) -> Text {
-  everyone = head.send(Server.people.list())
-  copy (everyone.first_where(it => it.email == email_of(name)) else panic("not listed")).id
-}
 
 test "the head invites a conservator, demotes them, and disables them" with scenarios, test_tabs {
   play(() => {
@@ -44,7 +32,8 @@ test "the head invites a conservator, demotes them, and disables them" with scen
 
 test "nobody but the head can list people, invite them or give a role" with scenarios, test_tabs {
   play(() => {
-    (anna, anna_id) = invited("anna", each(Role.restorer, Role.conservator))
+    anna = invited("anna", each(Role.restorer, Role.conservator))
+    anna_id = id_of(signed_in("head"), "anna")
     expect not anna.open_tab("/").is_visible("People")
     expect anna.send(Server.people.list()) fails e and e.kind is :forbidden
     expect anna.send(Server.people.set_role(anna_id, :head)) fails e and e.kind is :forbidden
@@ -55,10 +44,11 @@ test "nobody but the head can list people, invite them or give a role" with scen
 
 test "one head can disable another, even the first, but not themselves" with scenarios {
   play(() => {
-    ((anna, anna_id), first) = (invited("anna", :head), signed_in("head"))
+    (anna, first) = (invited("anna", :head), signed_in("head"))
     anna.send(Server.people.set_disabled(id_of(anna, "head"), true))
     expect first.send(Server.people.list()) fails e and e.kind is :signed_out
-    expect anna.send(Server.people.set_disabled(anna_id, true)) fails e and e.kind is :forbidden
+    expect anna.send(Server.people.set_disabled(id_of(anna, "anna"), true)) fails e
+      and e.kind is :forbidden
   })
 }
 

@@ -2,12 +2,11 @@
 import calls
 import tasks
 import server/scenarios { TestClient }
-import ./account { signed_in }
 import ./areas { area_named }
 import ./cleanings
 import ./corrections
 import ./inspections
-import ./lab { new_patch, seen_as }
+import ./lab { new_patch, seen_as, signed_in }
 import ./main { play }
 import ./methods { method_named }
 import ./patches

@@ -1,8 +1,8 @@
 import test_tabs { css }
 import server/scenarios { move_clock, power_loss, start, wait }
-import ./lab { open_lab }
+import ./lab { id_of, open_lab }
 import ./main { play }
-import ./people { id_of }
+import ./people
 import ./photos { picture }
 import ./review
 import ./sign_offs { open_evidence }

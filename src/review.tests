@@ -1,9 +1,8 @@
 import test_tabs { BrowserTab, css }
 import server/scenarios { TestClient, becomes_true, kill, start, wait }
 import ./account { sign_in_by_form }
-import ./lab { Lab, open_lab }
+import ./lab { Lab, invited, open_lab }
 import ./main { play }
-import ./people { invited }
 import ./sign_offs { lab_with_finding, open_evidence }
 import ./treatments { sign }
 
@@ -185,15 +184,11 @@ test "a report is still late after the server restarts" with scenarios, test_tab
 test "a report is still late after signing in again" with scenarios, test_tabs {
   play(() => {
     lab = lab_with_finding()
-    (dario, dario_id) = invited("Dario", :head)
+    dario = invited("Dario", :head)
     tab = evidence_tab(lab, dario)
     tab.type("Instructions for the restorers", "Rinse twice")
 
-    // This ends his session.
-    for is_disabled in [true, false] {
-      lab.head.send(Server.people.set_disabled(dario_id, is_disabled))
-    }
-
+    lab.end_session("Dario")
     lab.report(lab.anna, 3)
     expect becomes_true(1m, () => tab.is_visible("Your session has ended."))
 
@@ -242,7 +237,7 @@ test "however the head comes back to the evidence, and whatever is stored, a rep
   set_time_limit(3m)
   play(() => {
     lab = lab_with_finding()
-    (dario, dario_id) = invited("Dario", :head)
+    dario = invited("Dario", :head)
     tab = dario.open_tab("/areas/{lab.mantle}")
     tab.set_storage_full(each(false, true))
     tab.click("See the evidence for Agar")
@@ -259,10 +254,7 @@ test "however the head comes back to the evidence, and whatever is stored, a rep
         tab.back()
       }
       :session_end => {
-        for is_disabled in [true, false] {
-          lab.head.send(Server.people.set_disabled(dario_id, is_disabled))
-        }
-
+        lab.end_session("Dario")
         tab.reload()
         sign_in_by_form(tab, "Dario", "a-password")
       }

@@ -1,11 +1,10 @@
 import test_tabs { BrowserTab, css }
 import server/scenarios { becomes_true, kill, main_host, move_clock, start, wait }
 import ./cleanings { Ending, end_treatment, stop_telling }
-import ./lab { Lab, go_back_with_no_signal }
+import ./lab { Lab, go_back_with_no_signal, invited }
 import ./main { play }
-import ./people { invited }
-import ./treatments { lab_with_treatment }
 import ./patches
+import ./treatments { lab_with_treatment }
 
 // Both the first screen and the area's list what's running.
 fn open_either(lab: Lab, is_first: Bool) -> BrowserTab {
@@ -210,7 +209,7 @@ test "a colleague finishes a halted cleaning, in whole minutes up to a week's wo
     lab = lab_with_treatment()
     _ = lab.start("Left hem")
     lab.report(lab.anna, 2)
-    tab = invited("Remo").0.open_tab("/")
+    tab = invited("Remo").open_tab("/")
     tab.click("Finish cleaning 1 of Mantle")
     for unfit in ["-1", "1.5", "10081", "10,081"] {
       tab.type("Minutes it stayed on", unfit)

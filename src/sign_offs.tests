@@ -1,8 +1,7 @@
 import tasks
 import server/scenarios { TestClient, kill, start }
-import ./lab { Lab, open_lab }
+import ./lab { Lab, invited, open_lab }
 import ./main { play }
-import ./people { invited }
 import ./review
 
 // Agar on the mantle: patch 1 (5 min) isn't clean, and patches 2 (10 min) and 3 (20 min) are.
@@ -102,7 +101,7 @@ test "a head who calls the server directly can't sign off anything but the findi
 test "when two heads sign at once, one of them is told" with scenarios {
   play(() => {
     lab = lab_with_finding()
-    (heads, opened) = ([copy lab.head, invited("Dario", :head).0], open_evidence(lab))
+    (heads, opened) = ([copy lab.head, invited("Dario", :head)], open_evidence(lab))
     simulate(only: [], () => {
       signed = tasks.map_index(2, i => not (sign_as(heads[i], lab, opened) fails _))
       expect signed.count(it => it) == 1 and open_evidence(lab).sign_offs == 1

@@ -3,8 +3,8 @@ import test_tabs { BrowserTab, css }
 import server/scenarios { becomes_true, wait }
 import ./lab { Lab }
 import ./main { play }
-import ./sign_offs { lab_with_finding, open_evidence }
 import ./review
+import ./sign_offs { lab_with_finding, open_evidence }
 
 pub fn sign(lab: Lab, method: Str? = none, instructions: records.Note = "") {
   opened = open_evidence(lab, method)
