@@ -3,20 +3,23 @@ import server/access_test { Customer }
 import server/scenarios { anonymous }
 import server/two_worlds
 import ./account
-import ./areas { area_named }
+import ./areas
 import ./cleanings
 import ./corrections
-import ./lab { id_of, invited, new_patch, seen_as, signed_in }
+import ./lab {
+  area_named, id_of, invited, lab_with_finding, method_named, new_patch, picture, seen_as,
+  signed_in,
+}
 import ./main { play }
-import ./methods { method_named }
+import ./methods
 import ./patches
 import ./people
-import ./photos { picture }
+import ./photos
 import ./ratings
 import ./recalls
 import ./reports
 import ./review
-import ./sign_offs { lab_with_finding, open_evidence }
+import ./sign_offs
 
 // This fails if a user can see or change what's another's, or use what's only for staff. It finds
 // each export by itself. The lab shares its work, so those routes are listed here.
@@ -58,7 +61,7 @@ test "only the head can tell what a member's email address is" with scenarios {
 test "a stranger, or someone who has left, can't read the lab's work or add to it" with scenarios {
   play(() => {
     lab = lab_with_finding()
-    opened = open_evidence(lab)
+    opened = lab.open_evidence()
     lab.head.send(Server.people.set_disabled(id_of(lab.head, "Anna"), true))
     for outsider in [anonymous(), copy lab.anna] {
       expect outsider.send(Server.review.dossier(lab.mantle, lab.agar)) fails e
@@ -73,7 +76,7 @@ test "a stranger, or someone who has left, can't read the lab's work or add to i
     expect anonymous()
         .send(Server.account.join("Eve", "eve@example.com", "a-password", none)) fails e
       and e.message == "You need an invitation to join."
-    expect open_evidence(lab) == opened
+    expect lab.open_evidence() == opened
   })
 }
 

@@ -1,11 +1,7 @@
 import test_tabs { css }
 import server/scenarios { anonymous }
-import ./lab { invited, open_lab }
+import ./lab { area_named, invited, open_lab }
 import ./main { play }
-
-pub fn area_named(name: records.Name, painting: records.Name = "Annunciation") -> AreaDetails {
-  AreaDetails { painting, name, pigment: :azurite, notes: "" }
-}
 
 test "an area's name is used once in each painting, however it's typed" with scenarios {
   play(() => {

@@ -3,12 +3,9 @@ import random
 import test_tabs
 import server/scenarios { becomes_true, wait }
 import ./account { sign_in_by_form }
-import ./corrections { correct }
 import ./inspections { check_button, opened_from_round }
-import ./lab { Lab, go_back_with_no_signal, invited }
+import ./lab { Lab, go_back_with_no_signal, invited, lab_with_treatment }
 import ./main { play }
-import ./recalls { to_check }
-import ./treatments { lab_with_treatment }
 
 type Event =
   | report
@@ -24,9 +21,7 @@ type Event =
   | press
 
 // The reports that a press would cover now.
-fn to_cover(lab: Lab) -> List<Int> {
-  lab.rosa.send(Server.inspections.of_cleaning(lab.mantle, 1)).recalled_by.map(it => it.number)
-}
+fn to_cover(lab: Lab) -> List<Int> { lab.inspect().recalled_by.map(it => it.number) }
 
 test "a press covers only reports that were there at the opening, or that stopped an earlier press" (
   seed: u32,
@@ -46,7 +41,7 @@ test "a press covers only reports that were there at the opening, or that stoppe
         :withdrawal => if recalling.last() is some(oldest) { lab.withdraw(lab.bruno, oldest) }
         :colleagues_check => lab.check(lab.carla, 1, recalling)
         :correction => {
-          correct(lab, lab.rosa, if corrected % 2 == 0 { 25 } else { 10 }, seen: corrected)
+          lab.correct(lab.rosa, if corrected % 2 == 0 { 25 } else { 10 }, seen: corrected)
           corrected += 1
         }
         :reload => tab.reload()
@@ -95,6 +90,6 @@ test "a press covers only reports that were there at the opening, or that stoppe
       wait(1s)
     }
 
-    expect to_check(lab).is_empty()
+    expect lab.to_check().is_empty()
   })
 }

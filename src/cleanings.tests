@@ -1,12 +1,8 @@
 import test_tabs { BrowserTab, css }
 import server/scenarios { becomes_true, move_clock, wait }
 import ./confirmations { use_up_waiting_request }
-import ./lab { Lab }
+import ./lab { Ending, Lab, lab_with_treatment }
 import ./main { play }
-import ./sign_offs
-import ./treatments { lab_with_treatment, sign }
-
-fn listed(lab: Lab) -> List<ShownCleaning> { lab.rosa.send(Server.cleanings.in_area(lab.mantle)) }
 
 test "a place has one cleaning at a time, however it's typed" with scenarios {
   play(() => {
@@ -17,21 +13,8 @@ test "a place has one cleaning at a time, however it's typed" with scenarios {
     expect lab.start("Collar") == 2
     lab.finish(1, 12)
     expect lab.start("Left hem") == 3
-    expect listed(lab).map(it => it.place) == ["Left hem", "Collar", "Left hem"]
+    expect lab.cleanings().map(it => it.place) == ["Left hem", "Collar", "Left hem"]
   })
-}
-
-pub type Ending = halted | withdrawn | revoked | signed_again
-
-pub fn end_treatment(lab: Lab, ending: Ending) {
-  if ending is :halted | :withdrawn {
-    lab.report(lab.anna, 2)
-  } else {
-    lab.head.send(Server.sign_offs.revoke(lab.mantle, 1, "The wall is damp"))
-  }
-
-  if ending is :withdrawn { lab.withdraw(lab.anna, 1) }
-  if ending is :signed_again { sign(lab, instructions: "Rinse once") }
 }
 
 const has_ended =
@@ -42,14 +25,14 @@ test "once a sign-off has ended, nothing starts under it, but anyone can finish,
   play(() => {
     lab = lab_with_treatment()
     _ = lab.start("Left hem")
-    end_treatment(lab, each(Ending.all))
+    lab.end_treatment(each(Ending.all))
     expect lab.start("Collar") fails e and e.message == has_ended
     expect lab.start("Collar", sign_off: 3) fails e and e.kind is :not_found
 
     lab.bruno.send(Server.cleanings.finish(lab.mantle, 1, 4))
     expect lab.finish(1, 5) fails e
       and e.message == "Not saved: Bruno has already finished this cleaning, at 4 min."
-    expect listed(lab).map(it => (it.started_by, it.finish?.by, it.finish?.minutes))
+    expect lab.cleanings().map(it => (it.started_by, it.finish?.by, it.finish?.minutes))
       == [("Rosa", "Bruno", 4)]
   })
 }
@@ -96,7 +79,7 @@ test "a restorer is shown the treatment, and names a place that's free" with sce
 
     tab.type("Place", "Collar")
     tab.click("Start now")
-    expect listed(lab).map(it => (it.number, it.place)) == [(1, "Left hem"), (2, "Collar")]
+    expect lab.cleanings().map(it => (it.number, it.place)) == [(1, "Left hem"), (2, "Collar")]
   })
 }
 
@@ -109,12 +92,12 @@ test "a start is refused, and keeps its place, if the sign-off that was shown ha
     is_told = each(true, false)
     if not is_told { stop_telling(lab, tab) }
 
-    end_treatment(lab, each(Ending.all))
+    lab.end_treatment(each(Ending.all))
     wait(2s)
     expect (tab.texts(css("dialog .standing")) == ["Approved"]) == not is_told
     tab.click("Start now")
     expect becomes_true(40s, () => tab.is_visible(has_ended))
-    expect tab.value("Place") == "Left hem" and listed(lab).is_empty()
+    expect tab.value("Place") == "Left hem" and lab.cleanings().is_empty()
   })
 }
 
@@ -122,13 +105,13 @@ test "a newer sign-off is only started under once it has been shown" with scenar
   play(() => {
     lab = lab_with_treatment()
     tab = about_to_start(lab, "Left hem")
-    end_treatment(lab, :signed_again)
+    lab.end_treatment(:revoked_and_signed_again)
     wait(2s)
     expect not offered(tab).has("Rinse once")
     tab.click("Show the new treatment")
     expect offered(tab) == ["Agar, for 10 min", "3% in water", "Rinse once"]
     tab.click("Start now")
-    expect listed(lab).map(it => it.place) == ["Left hem"]
+    expect lab.cleanings().map(it => it.place) == ["Left hem"]
   })
 }
 

@@ -4,25 +4,18 @@ import test_server { every_time }
 import test_tabs { BrowserTab, css, open_blank_tab }
 import server/scenarios { becomes_true, main_host, move_clock, wait }
 import ./account { sign_in_by_form }
-import ./lab { Lab }
+import ./lab { Ending, Lab, lab_with_treatment }
 import ./main { play }
 import ./review
-import ./sign_offs { lab_with_finding }
-import ./treatments { areas_found, sign }
-
-// Agar is signed off for 10 minutes on the mantle, which is how long patch 2 had.
-fn signed_lab() -> Lab {
-  lab = lab_with_finding()
-  sign(lab, instructions: "Rinse twice")
-  lab
-}
+import ./sign_offs
+import ./treatments { areas_found }
 
 fn statuses(tab: BrowserTab) -> List<Text> { tab.texts(css(".standing")) }
 
 test "a screen with no signal says \"Not confirmed\" within a minute, and then the truth"
     with scenarios, test_tabs {
   play(() => {
-    lab = signed_lab()
+    lab = lab_with_treatment()
     tab = lab.rosa.open_tab("/areas/{lab.mantle}")
     expect statuses(tab) == ["Approved"]
     tab.set_network(:offline)
@@ -33,6 +26,7 @@ test "a screen with no signal says \"Not confirmed\" within a minute, and then t
       "Not confirmed",
       "Agar, for 10 min",
       "This was approved at 09:00. Harm may have been reported since.",
+      "3% in water",
       "Rinse twice",
     ]
     expect tab.count(css(".approved, .treatment button")) == 0
@@ -59,7 +53,7 @@ test "each screen takes back \"Approved\" while it's cut off, and leaves other s
     with scenarios, test_tabs {
   set_time_limit(2m)
   play(() => {
-    lab = signed_lab()
+    lab = lab_with_treatment()
     halt_the_sky(lab)
     evidence: Text = "/areas/{lab.mantle}/methods/{lab.agar}"
     address: Text = each("/", "/treatments", copy evidence)
@@ -86,7 +80,7 @@ test "each screen takes back \"Approved\" while it's cut off, and leaves other s
 test "the sheet's search doesn't find an unconfirmed treatment as approved"
     with scenarios, test_tabs {
   play(() => {
-    tab = signed_lab().rosa.open_tab("/treatments")
+    tab = lab_with_treatment().rosa.open_tab("/treatments")
     expect areas_found(tab, "approved") == ["Mantle"]
     tab.set_network(:offline)
     wait(1m)
@@ -99,7 +93,7 @@ type Trouble = no_signal | slow_reply | slow_server
 test "Back never brings back an \"Approved\" that was halted meanwhile" with scenarios, test_tabs {
   set_time_limit(2m)
   play(() => {
-    lab = signed_lab()
+    lab = lab_with_treatment()
     tab = lab.rosa.open_tab("/areas/{lab.mantle}")
     tab.click("Methods")
     if each(false, true) { tab.set_network(:offline) }
@@ -135,7 +129,7 @@ test "a connected screen says \"Approved\" throughout, however quiet the lab is"
     with scenarios, test_tabs {
   set_time_limit(2m)
   play(() => {
-    lab = signed_lab()
+    lab = lab_with_treatment()
     tab = lab.rosa.open_tab("/areas/{lab.mantle}")
     tab.click("Methods")
     wait(2m)
@@ -147,7 +141,7 @@ test "a connected screen says \"Approved\" throughout, however quiet the lab is"
         tab.hide()
         wait(2m)
         tab.show()
-        sign(lab, instructions: "Rinse once")
+        lab.sign(instructions: "Rinse once")
         expect becomes_true(2s, () => tab.is_visible("Rinse once"))
         wait(1m)
       },
@@ -158,7 +152,7 @@ test "a connected screen says \"Approved\" throughout, however quiet the lab is"
 test "a phone that wakes with no signal gives the last confirmation, dated if it isn't today's"
     with scenarios, test_tabs {
   play(() => {
-    lab = signed_lab()
+    lab = lab_with_treatment()
     tab = lab.rosa.open_tab("/areas/{lab.mantle}")
     wait(5m + 30s)
     tab.set_network(:offline)
@@ -175,7 +169,7 @@ test "a phone that wakes with no signal gives the last confirmation, dated if it
 
 test "the time is on a 24-hour clock, in the device's zone" with scenarios, test_tabs {
   play(() => {
-    lab = signed_lab()
+    lab = lab_with_treatment()
     move_clock(4h + 5m)
     tab = open_blank_tab("phone")
     tab.set_time_zone("Europe/Rome")
@@ -197,7 +191,7 @@ pub fn use_up_waiting_request(lab: Lab) {
 test "the minute isn't stretched by a clock that's set back, or a reply that's held up"
     with scenarios, test_tabs {
   play(() => {
-    lab = signed_lab()
+    lab = lab_with_treatment()
     tab = lab.rosa.open_tab("/areas/{lab.mantle}")
     tab.set_network(:late_reply(25s), only: "/_calls/treatments/ended")
     wait(11s)
@@ -214,7 +208,7 @@ test "the minute isn't stretched by a clock that's set back, or a reply that's h
 test "a screen that's waiting for a link to load doesn't keep its \"Approved\""
     with scenarios, test_tabs {
   play(() => {
-    lab = signed_lab()
+    lab = lab_with_treatment()
     tab = lab.rosa.open_tab("/areas/{lab.mantle}")
     main_host().pause(2m)
     wait(50s)
@@ -226,7 +220,7 @@ test "a screen that's waiting for a link to load doesn't keep its \"Approved\""
 
 test "a screen that isn't told of changes still learns of a halt" with scenarios, test_tabs {
   play(() => {
-    lab = signed_lab()
+    lab = lab_with_treatment()
     tab = lab.rosa.open_tab("/areas/{lab.mantle}")
     tab.set_network(:late_reply(1m), only: "/_calls/live")
     use_up_waiting_request(lab)
@@ -245,23 +239,14 @@ fn says_approved(tab: BrowserTab) -> Bool {
     or tab.count(css(".approved")) > 0
 }
 
-type Ending = halt | revoke | replace
+const endings: [Ending] = [:halted, :revoked, :replaced]
 
-// Gives what the mantle's status then is. The sign-off that replaces it is halted in its turn, so
-// that nothing is left to approve.
-fn end_treatment(lab: Lab, ending: Ending) -> Text {
-  match ending {
-    :halt => lab.report(lab.anna, 2)
-    :revoke => lab.head.send(Server.sign_offs.revoke(lab.mantle, 1, "The wall is damp"))
-    :replace => {
-      number = lab.patch(3, method: lab.resin)
-      lab.rate(number, [:clean_enough])
-      sign(lab, lab.resin)
-      lab.report(lab.anna, number)
-    }
-  }
-
-  if ending is :revoke { "Revoked" } else { "Halted: do not use" }
+// Gives what the mantle's status then is. A sign-off that replaces the first is halted in its turn,
+// by a report on the patch that it rests on.
+fn leave_nothing_approved(lab: Lab, ending: Ending) -> Text {
+  lab.end_treatment(ending)
+  if ending is :replaced { lab.report(lab.anna, 4) }
+  if ending is :revoked { "Revoked" } else { "Halted: do not use" }
 }
 
 // Each run takes over ten seconds, in Chromium.
@@ -272,7 +257,7 @@ test "whatever becomes of the connection, no screen approves a treatment a minut
 ) with scenarios, test_tabs {
   set_time_limit(3m)
   play(() => {
-    lab = signed_lab()
+    lab = lab_with_treatment()
     var rng = random.new(seed)
 
     // Back and Forward then pass through each screen that shows the treatment.
@@ -283,7 +268,7 @@ test "whatever becomes of the connection, no screen approves a treatment a minut
       var passed = 0s
       match rng.below(13) {
         _ if step == 6 => {
-          truth = end_treatment(lab, Ending.all[rng.below(3)])
+          truth = leave_nothing_approved(lab, endings[rng.below(3)])
           since_end = 0s
         }
         0..=1 => tab.set_network(:offline)

@@ -2,46 +2,29 @@ import test_tabs { BrowserTab, css }
 import server/scenarios { TestClient, becomes_true, kill, move_clock, start, wait }
 import ./cleanings { stop_telling }
 import ./inspections { open_cleaning }
-import ./lab { Lab, invited }
+import ./lab { Lab, invited, lab_with_treatment }
 import ./main { play }
-import ./recalls { standing, to_check }
-import ./treatments { lab_with_treatment }
 
-// Corrects a cleaning on the mantle, for someone who has been shown `seen` corrections of it.
-pub fn correct(
-  lab: Lab,
-  author: TestClient,
-  minutes: RealMinutes,
-  seen: Int = 0,
-  cleaning: Int = 1,
-) {
-  author.send(Server.corrections.add(lab.mantle, cleaning, Seen.of(seen), minutes, "Misread"))
-}
-
-fn inspect(lab: Lab) -> inspections.Inspection {
-  lab.rosa.send(Server.inspections.of_cleaning(lab.mantle, 1))
-}
-
-fn minutes_now(lab: Lab) -> Int? { inspect(lab).cleaning.finish?.minutes }
+fn minutes_now(lab: Lab) -> Int? { lab.inspect().cleaning.finish?.minutes }
 
 test "only whoever finished a cleaning, or the head, corrects it, and not while it's running"
     with scenarios {
   play(() => {
     (lab, remo) = (lab_with_treatment(), invited("Remo"))
     _ = lab.start("Left hem")
-    expect correct(lab, lab.head, 12) fails e
+    expect lab.correct(lab.head, 12) fails e
       and e.message == "That cleaning is still running. Finish it first."
-    expect correct(lab, lab.head, 12, cleaning: 2) fails e and e.kind is :not_found
+    expect lab.correct(lab.head, 12, cleaning: 2) fails e and e.kind is :not_found
 
     remo.send(Server.cleanings.finish(lab.mantle, 1, 10))
     for other in [copy lab.rosa, copy lab.anna] {
-      expect correct(lab, other, 12) fails e and e.kind is :forbidden
+      expect lab.correct(other, 12) fails e and e.kind is :forbidden
     }
 
-    correct(lab, remo, 12)
-    correct(lab, lab.head, 9, seen: 1)
-    correct(lab, remo, 11, seen: 2)
-    expect minutes_now(lab) == 11 and inspect(lab).cleaning.finish?.by == "Remo"
+    lab.correct(remo, 12)
+    lab.correct(lab.head, 9, seen: 1)
+    lab.correct(remo, 11, seen: 2)
+    expect minutes_now(lab) == 11 and lab.inspect().cleaning.finish?.by == "Remo"
     expect lab.finish(1, 5) fails e
       and e.message == "Not saved: Remo has already finished this cleaning, at 11 min (corrected)."
   })
@@ -51,12 +34,12 @@ test "a correction has to change the figure, and follow all the others" with sce
   play(() => {
     lab = lab_with_treatment()
     lab.clean(45)
-    expect correct(lab, lab.rosa, 45) fails e and e.message == "It's already on record as 45 min."
-    correct(lab, lab.head, 12)
-    expect correct(lab, lab.rosa, 12, seen: 1) fails e and e.kind is :invalid
-    correct(lab, lab.head, 45, seen: 1)
+    expect lab.correct(lab.rosa, 45) fails e and e.message == "It's already on record as 45 min."
+    lab.correct(lab.head, 12)
+    expect lab.correct(lab.rosa, 12, seen: 1) fails e and e.kind is :invalid
+    lab.correct(lab.head, 45, seen: 1)
     for seen in [-1, 0, 1, 3] {
-      expect correct(lab, lab.rosa, 10, seen: seen) fails e and e.code == "changed_elsewhere"
+      expect lab.correct(lab.rosa, 10, seen: seen) fails e and e.code == "changed_elsewhere"
     }
 
     expect minutes_now(lab) == 45
@@ -68,14 +51,14 @@ test "a cleaning that's corrected to 0 wasn't applied, and one that's corrected 
   play(() => {
     lab = lab_with_treatment()
     for minutes in [10, 0] { lab.clean(minutes) }
-    correct(lab, lab.rosa, 0)
-    correct(lab, lab.rosa, 14, cleaning: 2)
+    lab.correct(lab.rosa, 0)
+    lab.correct(lab.rosa, 14, cleaning: 2)
     lab.report(lab.anna, 1)
-    expect to_check(lab) == [2]
+    expect lab.to_check() == [2]
     expect lab.check(lab.anna, 1, [1]) fails e and e.message == "That cleaning wasn't applied."
     expect lab.report_cleaning(lab.anna, 1) fails e and e.message == "That cleaning wasn't applied."
     lab.check(lab.anna, 2, [1])
-    expect to_check(lab).is_empty()
+    expect lab.to_check().is_empty()
   })
 }
 
@@ -86,16 +69,16 @@ test "a cleaning keeps its minutes while a report on it stands, and a new report
     lab.clean(45)
     lab.report_cleaning(lab.anna, 1)
     for minutes in [0, 10, 60] {
-      expect correct(lab, lab.head, minutes) fails e and e.message.contains("a report of harm")
+      expect lab.correct(lab.head, minutes) fails e and e.message.contains("a report of harm")
     }
 
     lab.withdraw(lab.anna, 1)
-    correct(lab, lab.rosa, 10)
-    expect standing(lab) == :approved
+    lab.correct(lab.rosa, 10)
+    expect lab.standings() == [:approved]
     lab.report_cleaning(lab.anna, 1)
-    expect inspect(lab).filed.map(it => (it.minutes, it.withdrawal is none))
+    expect lab.inspect().filed.map(it => (it.minutes, it.withdrawal is none))
       == [(10, true), (45, false)]
-    expect standing(lab) == :halted
+    expect lab.standings() == [:halted]
   })
 }
 
@@ -143,9 +126,9 @@ test "\"Overran\" and \"Not applied\" go by the latest figure, which is marked e
   play(() => {
     lab = lab_with_treatment()
     for minutes in [10, 0, 10, 10] { lab.clean(minutes) }
-    correct(lab, lab.rosa, 0)
-    correct(lab, lab.rosa, 14, cleaning: 2)
-    for seen, minutes in [12, 9, 10] { correct(lab, lab.rosa, minutes, seen: seen, cleaning: 3) }
+    lab.correct(lab.rosa, 0)
+    lab.correct(lab.rosa, 14, cleaning: 2)
+    for seen, minutes in [12, 9, 10] { lab.correct(lab.rosa, minutes, seen: seen, cleaning: 3) }
     tab = lab.bruno.open_tab("/areas/{lab.mantle}")
     expect left_on(tab)
       == ["10 min", "10 min Corrected", "14 min Overran Corrected", "Not applied Corrected"]
@@ -162,18 +145,18 @@ test "a correction puts a cleaning in every round or takes it out, and lifts no 
     lab.report(lab.anna, 2)
     rounds = [lab.anna.open_tab("/inspect"), lab.bruno.open_tab("/inspect")]
     cards = lab.rosa.open_tab("/")
-    expect to_check(lab) == [2]
+    expect lab.to_check() == [2]
 
-    correct(lab, lab.rosa, 10)
+    lab.correct(lab.rosa, 10)
     wait(2s)
     for tab in rounds { expect left_on(tab) == ["10 min Corrected", "10 min"] }
     expect cards.texts(css(".to-check, .standing"))
       == ["2 cleanings need checking", "Halted: do not use"]
 
-    correct(lab, lab.rosa, 4, cleaning: 2)
+    lab.correct(lab.rosa, 4, cleaning: 2)
     wait(2s)
     for tab in rounds { expect left_on(tab) == ["10 min Corrected"] }
-    expect to_check(lab) == [1]
+    expect lab.to_check() == [1]
     expect cards.texts(css(".to-check, .standing"))
       == ["1 cleaning needs checking", "Halted: do not use"]
   })
@@ -188,9 +171,9 @@ test "a cleaning that's corrected upwards keeps its check, and is recalled by wh
     tab = open_cleaning(lab, lab.bruno)
     expect tab.texts(css(".recall a")) == ["patch 2"]
     tab.click("Checked, no harm")
-    expect to_check(lab).is_empty()
+    expect lab.to_check().is_empty()
 
-    correct(lab, lab.rosa, 25)
+    lab.correct(lab.rosa, 25)
     wait(2s)
     expect tab.texts(css(".doubt, .recall a")) == ["Needs checking", "patch 3"]
     expect tab.texts(css(".checks small")) == ["Bruno · Mar 1, 2027, 09:00"]
@@ -269,7 +252,7 @@ test "a correction takes other whole minutes, up to a week's worth, and a reason
       expect tab.is_visible("Give a reason, in up to 2,000 characters.")
     }
 
-    expect left_on(tab) == ["10 min"] and inspect(lab).figures.size == 1
+    expect left_on(tab) == ["10 min"] and lab.inspect().figures.size == 1
 
     // A lost reply doesn't save it twice, or have it refused for following itself.
     tab.type("Minutes it stayed on", "10080")
@@ -277,7 +260,7 @@ test "a correction takes other whole minutes, up to a week's worth, and a reason
     tab.set_network(:lost_reply(1), only: "/_calls/corrections/add")
     tab.click("Save correction")
     expect becomes_true(10s, () => tab.is_visible("Cleaning 1 is corrected to 10080 min."))
-    expect inspect(lab).figures.map(it => (it.minutes, it.reason))
+    expect lab.inspect().figures.map(it => (it.minutes, it.reason))
       == [(10, none), (10_080, some("é".repeat(2_000)))]
   })
 }
@@ -290,7 +273,7 @@ test "a correction is refused at first, and keeps what was typed, if another cam
     tab = about_to_correct(lab, lab.rosa, "10")
     if each(false, true) { stop_telling(lab, tab) }
     between: List<RealMinutes> = each([12], [12, 45])
-    for seen, minutes in between { correct(lab, lab.head, minutes, seen: seen) }
+    for seen, minutes in between { lab.correct(lab.head, minutes, seen: seen) }
     wait(2s)
     expect tab.has_text(css("dialog .figures"), "First saved by Rosa")
 
@@ -311,7 +294,7 @@ test "a correction that comes after a refusal refuses the next save too" with sc
     lab.clean(45)
     tab = about_to_correct(lab, lab.rosa, "10")
     for seen, minutes in [12, 14] {
-      correct(lab, lab.head, minutes, seen: seen)
+      lab.correct(lab.head, minutes, seen: seen)
       wait(2s)
       tab.click("Save correction")
       expect tab.is_visible(is_stale) and to_replace(tab) == ["{minutes} min"]
@@ -352,7 +335,7 @@ fn about_to_report(lab: Lab) -> BrowserTab {
 }
 
 fn on_record(lab: Lab) -> List<(Int, Text)> {
-  inspect(lab).filed.map(it => (it.minutes, it.description))
+  lab.inspect().filed.map(it => (it.minutes, it.description))
 }
 
 fn rules_out(tab: BrowserTab, minutes: Int) -> Bool {
@@ -371,22 +354,22 @@ test "a report is refused at first if its cleaning has been corrected, connected
     if each(false, true) {
       tab.set_network(:offline)
       tab.click("Send report")
-      correct(lab, lab.rosa, minutes)
+      lab.correct(lab.rosa, minutes)
       tab.set_network(:ok)
     } else {
-      correct(lab, lab.rosa, minutes)
+      lab.correct(lab.rosa, minutes)
       wait(2s)
       tab.click("Send report")
     }
 
     wait(10s)
-    expect on_record(lab).is_empty() and standing(lab) == :approved
+    expect on_record(lab).is_empty() and lab.standings() == [:approved]
     expect tab.has_text(css("dialog"), not_on_record) and rules_out(tab, minutes)
     expect tab.value("What do you see?") == "salts" and tab.value("Details") == "Along the fold"
 
     tab.click("Send report")
     expect on_record(lab) == [(minutes, "Along the fold")]
-    expect standing(lab) == if minutes == 8 { :halted } else { :approved }
+    expect lab.standings() == [if minutes == 8 { :halted } else { :approved }]
   })
 }
 
@@ -398,7 +381,7 @@ test "a refusal shows the new figure by itself, and a later correction refuses t
     tab = about_to_report(lab)
     stop_telling(lab, tab)
     for seen, minutes in [12, 14] {
-      correct(lab, lab.rosa, minutes, seen: seen)
+      lab.correct(lab.rosa, minutes, seen: seen)
       tab.click("Send report")
       wait(20s)
       expect tab.has_text(css("dialog"), not_on_record) and rules_out(tab, minutes)
@@ -415,7 +398,7 @@ test "a report is saved at once if its cleaning's minutes have come back"
     lab.clean(10)
     tab = about_to_report(lab)
     for seen, minutes in [12, 10] {
-      correct(lab, lab.rosa, minutes, seen: seen)
+      lab.correct(lab.rosa, minutes, seen: seen)
       wait(2s)
     }
 
@@ -429,13 +412,13 @@ test "a report that's being typed outlasts a correction to 0" with scenarios, te
     lab = lab_with_treatment()
     lab.clean(45)
     tab = about_to_report(lab)
-    correct(lab, lab.rosa, 0)
+    lab.correct(lab.rosa, 0)
     wait(2s)
     tab.click("Send report")
     expect tab.is_visible("That cleaning wasn't applied.")
     expect tab.has_text(css("dialog"), "This cleaning is now on record as not applied.")
 
-    correct(lab, lab.rosa, 10, seen: 1)
+    lab.correct(lab.rosa, 10, seen: 1)
     wait(2s)
     tab.click("Send report")
     expect on_record(lab).is_empty() and rules_out(tab, 10)

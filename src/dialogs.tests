@@ -3,19 +3,17 @@ import calls { Seen }
 import test_tabs { BrowserTab, css }
 import server/scenarios { becomes_true, wait }
 import ./account { sign_in_by_form }
-import ./areas { area_named }
-import ./corrections { correct }
+import ./areas
 import ./inspections { open_cleaning }
-import ./lab { Lab, go_back_with_no_signal, invited }
+import ./lab { Lab, area_named, go_back_with_no_signal, invited, lab_with_treatment, picture }
 import ./main { play }
 import ./methods
 import ./patches
-import ./photos { picture }
+import ./photos
 import ./ratings
 import ./reports
 import ./running { expect_alarm_readable }
 import ./sign_offs
-import ./treatments { lab_with_treatment }
 
 test "a report that's typed after Back with no signal outlasts a colleague's rating"
     with scenarios, test_tabs {
@@ -50,7 +48,7 @@ test "a correction that's typed after Back with no signal outlasts a colleague's
     tab.click("Correct the minutes")
     tab.type("Minutes it stayed on", "10")
     tab.type("Your reason", "Saved late")
-    correct(lab, lab.head, 12)
+    lab.correct(lab.head, 12)
     is_saved_with_no_signal = each(false, true)
     if is_saved_with_no_signal { tab.click("Save correction") }
     tab.set_network(:ok)
@@ -109,7 +107,7 @@ test "an area that has changed on the screen isn't removed at the first asking"
 // ## Every dialog
 
 // `field` is one to type in, if it has any.
-pub table Kind    | button: Str                    | field: Str {
+table Kind        | button: Str                    | field: Str {
   new_area        | "Add an area"                  | "Name of the area"
   edit_area       | "Edit area"                    | "Technique and condition"
   remove_area     | "Remove area"                  | ""
@@ -131,7 +129,7 @@ pub table Kind    | button: Str                    | field: Str {
 }
 
 // The head has something to open each dialog on. Cleaning 1 needs checking, and 2 is running.
-pub fn busy_lab() -> Lab {
+fn busy_lab() -> Lab {
   lab = lab_with_treatment()
   lab.clean(25, "Collar")
   _ = lab.start("Left hem")
@@ -140,7 +138,7 @@ pub fn busy_lab() -> Lab {
   lab
 }
 
-pub fn address_of(lab: Lab, kind: Kind) -> Text {
+fn address_of(lab: Lab, kind: Kind) -> Text {
   match kind {
     :new_area => "/"
     :edit_area | :remove_area => "/areas/{lab.sky}"
@@ -152,7 +150,7 @@ pub fn address_of(lab: Lab, kind: Kind) -> Text {
   }
 }
 
-pub fn open_and_type(tab: BrowserTab, kind: Kind) {
+fn open_and_type(tab: BrowserTab, kind: Kind) {
   if kind is :edit_area | :remove_area { tab.click("Change this area") }
   if kind is :remove_photo { tab.click("Open after.png") }
   tab.click(kind.button)
@@ -173,7 +171,7 @@ fn change_behind(lab: Lab, kind: Kind) {
       id = copy lab.head.send(Server.photos.of_patch(lab.mantle, 1))[0].id
       lab.head.send(Server.photos.remove(lab.mantle, 1, id))
     }
-    :report_cleaning | :correct => correct(lab, lab.rosa, 0)
+    :report_cleaning | :correct => lab.correct(lab.rosa, 0)
     :withdraw => lab.check(lab.anna, 1, [1])
     :new_method | :edit_method | :remove_method => {
       resin = copy lab.rosa.send(Server.methods.list())[1].method

@@ -2,13 +2,10 @@
 // these are left out of a plain run, and test/drawing.sh runs them. A panic fails any of them.
 import test_tabs { browser_only }
 import server/scenarios { TestClient, anonymous }
-import ./corrections { correct }
-import ./lab { Lab, signed_in }
+import ./lab { Lab, lab_with_finding, picture, signed_in }
 import ./main { play }
 import ./patches
-import ./photos { picture }
-import ./sign_offs { lab_with_finding }
-import ./treatments { sign }
+import ./photos
 
 const no_cleaning = "There&#39;s no such cleaning."
 
@@ -64,20 +61,20 @@ test "the server draws every screen for everyone, at each stage of a treatment"
   play(() => {
     lab = lab_with_finding()
     expect_all_drawn(lab, no_cleaning)
-    sign(lab, instructions: "Rinse twice")
+    lab.sign(instructions: "Rinse twice")
     _ = (lab.start("Left hem"), lab.start("Collar"))
     lab.rosa.send(Server.photos.add(lab.mantle, 2, picture()))
     expect_all_drawn(lab)
     lab.report(lab.anna, 2)
     lab.finish(2, 25)
-    correct(lab, lab.rosa, 20, cleaning: 2)
+    lab.correct(lab.rosa, 20, cleaning: 2)
     expect_all_drawn(lab)
     lab.check(lab.anna, 2, [1])
     lab.report_cleaning(lab.anna, 2)
     lab.withdraw(lab.anna, 1)
     expect_all_drawn(lab)
-    sign(lab)
-    lab.head.send(Server.sign_offs.revoke(lab.mantle, 2, "The wall is damp"))
+    lab.sign()
+    lab.revoke(2)
     lab.head.send(Server.patches.strike_out(lab.mantle, 2, "Spoiled"))
     expect_all_drawn(lab)
   })
@@ -95,7 +92,7 @@ test "a page whose script never comes doesn't say \"Approved\"" with scenarios, 
   browser_only()
   play(() => {
     lab = lab_with_finding()
-    sign(lab)
+    lab.sign()
     area: Text = "/areas/{lab.mantle}"
     page = lab.rosa.get(each("/", "/treatments", copy area, "{area}/methods/{lab.agar}"))
     expect page.contains("Not confirmed<")

@@ -1,10 +1,8 @@
 import test_tabs { BrowserTab, css, role }
 import server/scenarios { TestClient, move_clock, wait }
 import ./cleanings { stop_telling }
-import ./lab { Lab, go_back_with_no_signal }
+import ./lab { Lab, go_back_with_no_signal, lab_with_recall, lab_with_treatment }
 import ./main { play }
-import ./recalls { to_check }
-import ./treatments { lab_with_treatment }
 
 pub fn open_cleaning(lab: Lab, person: TestClient, number: Int = 1) -> BrowserTab {
   person.open_tab("/areas/{lab.mantle}/cleanings/{number}")
@@ -13,15 +11,6 @@ pub fn open_cleaning(lab: Lab, person: TestClient, number: Int = 1) -> BrowserTa
 fn says(tab: BrowserTab) -> List<Text> { tab.texts(css(".doubt")) }
 
 pub fn check_button() -> Text { role(:button, "Checked, no harm") }
-
-// Cleanings 1 and 2 had 10 minutes, and Anna has reported harm on patch 2.
-pub fn lab_with_recall() -> Lab {
-  lab = lab_with_treatment()
-  lab.clean(10, "Left hem")
-  lab.clean(10, "Collar")
-  lab.report(lab.anna, 2)
-  lab
-}
 
 test "a conservator reports harm on a cleaning, and the area's screen shows what follows"
     with scenarios, test_tabs {
@@ -72,10 +61,10 @@ test "a check covers only the reports that its author was shown" with scenarios,
     (tab, behind) = (open_cleaning(lab, lab.carla), open_cleaning(lab, lab.bruno))
     stop_telling(lab, behind)
     tab.click(check_button())
-    expect says(tab).is_empty() and to_check(lab) == [2]
+    expect says(tab).is_empty() and lab.to_check() == [2]
 
     lab.report(lab.anna, 1)
-    expect to_check(lab) == [1, 2] and behind.texts(css(".recall h3")) == ["Blanching at 10 min"]
+    expect lab.to_check() == [1, 2] and behind.texts(css(".recall h3")) == ["Blanching at 10 min"]
     behind.click(check_button())
     expect behind.has_text(css(".recall .alert"), "Your check is saved, but more harm")
     expect says(behind) == ["Needs checking"]
@@ -84,7 +73,7 @@ test "a check covers only the reports that its author was shown" with scenarios,
       == ["Carla · Mar 1, 2027, 14:00", "Bruno · Mar 1, 2027, 14:00"]
 
     lab.withdraw(lab.anna, 2)
-    expect to_check(lab) == [2]
+    expect lab.to_check() == [2]
   })
 }
 
@@ -96,10 +85,10 @@ test "a report that appears while the screen is open stops the next press"
     lab.report(lab.anna, 1)
     wait(2s)
     tab.click(check_button())
-    expect to_check(lab) == [1, 2] and tab.count(css(".checks")) == 0
+    expect lab.to_check() == [1, 2] and tab.count(css(".checks")) == 0
     wait(2s)
     tab.click(check_button())
-    expect to_check(lab) == [2]
+    expect lab.to_check() == [2]
   })
 }
 
@@ -116,20 +105,18 @@ pub fn opened_from_round(lab: Lab, conservator: TestClient) -> BrowserTab {
   tab
 }
 
-fn checks_saved(lab: Lab) -> Int {
-  lab.rosa.send(Server.inspections.of_cleaning(lab.mantle, 1)).checks.size
-}
+fn checks_saved(lab: Lab) -> Int { lab.inspect().checks.size }
 
 fn expect_only_second_press_saved(lab: Lab, tab: BrowserTab) {
   wait(5s)
   before = checks_saved(lab)
   tab.click(check_button())
   wait(1s)
-  expect checks_saved(lab) == before and to_check(lab) == [1]
+  expect checks_saved(lab) == before and lab.to_check() == [1]
   expect tab.has_text(css(".recall"), is_unread)
   expect tab.texts(css(".recall li:has(.badge) a")) == ["patch 1"]
   tab.click(check_button())
-  expect checks_saved(lab) == before + 1 and to_check(lab).is_empty()
+  expect checks_saved(lab) == before + 1 and lab.to_check().is_empty()
 }
 
 test "a new report stops the next press, though the cleaning needed no check for a while"
@@ -158,7 +145,7 @@ test "after Back or a reload, the first press is stopped just if a report has co
 
     wait(5s)
     tab.click(check_button())
-    expect to_check(lab).is_empty()
+    expect lab.to_check().is_empty()
   })
 }
 
@@ -211,6 +198,6 @@ test "following a link to the cleaning opens it afresh" with scenarios, test_tab
     wait(2s)
     tab.click("Cleaning 1")
     tab.click(check_button())
-    expect to_check(lab).is_empty()
+    expect lab.to_check().is_empty()
   })
 }

@@ -1,5 +1,6 @@
 // A small lab for the scenes to work in.
 import calls { Seen }
+import codec
 import test_tabs { BrowserTab }
 import time
 import server/scenarios {
@@ -7,17 +8,23 @@ import server/scenarios {
 }
 import ../share/cleanliness { Cleanliness }
 import ./account
-import ./areas { area_named }
-import ./cleanings
-import ./methods { method_named }
+import ./areas
+import ./cleanings { ShownCleaning }
+import ./corrections
+import ./inspections { Inspection }
+import ./methods
 import ./patches { NewPatch }
 import ./people
+import ./photos { PhotoUpload }
 import ./ratings
-import ./recalls
-import ./records { MethodDetails, Minutes, Name, Note, RealMinutes }
+import ./recalls { Doubt }
+import ./records { AreaDetails, MethodDetails, Minutes, Name, Note, RealMinutes }
 import ./reports
 import ./reset
+import ./review
 import ./roles { Role }
+import ./sign_offs { Basis }
+import ./treatments { Standing }
 
 // ## People
 
@@ -56,7 +63,27 @@ pub fn Lab.end_session(self, name: Str) {
   for is_disabled in [true, false] { @head.send(Server.people.set_disabled(id, is_disabled)) }
 }
 
-// ## The lab
+// ## What people enter
+
+pub fn area_named(name: Name, painting: Name = "Annunciation") -> AreaDetails {
+  AreaDetails { painting, name, pigment: :azurite, notes: "" }
+}
+
+pub fn method_named(name: Name) -> MethodDetails { MethodDetails { name, recipe: "" } }
+
+pub fn new_patch(method_id: Str, minutes: Minutes, day: Str = "2027-02-26") -> NewPatch {
+  NewPatch { method_id, minutes, applied_on: time.Date.parse(day) else panic("a date"), note: "" }
+}
+
+pub fn seen_as(name: Name) -> Seen<MethodDetails> { Seen.of(method_named(name)) }
+
+pub fn picture() -> PhotoUpload {
+  one_pixel = "iVBORw0KGgoAAAANSUhEUgAAAAEAAAABCAYAAAAfFcSJAAAADUlEQVR42mNk+M9QDwADhgGAWjR9awAAAABJRU5ErkJggg=="
+  bytes = codec.from_base64(one_pixel) else panic("it's base64")
+  calls.Upload { client_file_name: "after.png", client_content_type: "image/png", bytes }
+}
+
+// ## The lab, at each stage
 
 // Rosa is a restorer, and Anna, Bruno and Carla are conservators. The areas and methods are ids.
 pub data Lab {
@@ -89,11 +116,32 @@ pub fn open_lab(agar_recipe: Note = "") -> Lab {
   }
 }
 
-pub fn new_patch(method_id: Str, minutes: Minutes, day: Str = "2027-02-26") -> NewPatch {
-  NewPatch { method_id, minutes, applied_on: time.Date.parse(day) else panic("a date"), note: "" }
+// Agar on the mantle: patch 1 (5 min) isn't clean, and patches 2 (10 min) and 3 (20 min) are.
+pub fn lab_with_finding(agar_recipe: Note = "") -> Lab {
+  lab = open_lab(agar_recipe)
+  lab.rate(lab.patch(5), [:partly_clean, :unchanged, :clean_enough])
+  lab.rate(lab.patch(10), [:clean_enough, :clean_enough, :partly_clean])
+  lab.rate(lab.patch(20), [:fully_clean, :fully_clean, :clean_enough])
+  lab
 }
 
-pub fn seen_as(name: Name) -> Seen<MethodDetails> { Seen.of(method_named(name)) }
+// Agar is signed off for 10 minutes on the mantle, which is how long patch 2 had.
+pub fn lab_with_treatment() -> Lab {
+  lab = lab_with_finding(agar_recipe: "3% in water")
+  lab.sign(instructions: "Rinse twice")
+  lab
+}
+
+// Cleanings 1 and 2 had 10 minutes, and Anna has reported harm on patch 2.
+pub fn lab_with_recall() -> Lab {
+  lab = lab_with_treatment()
+  lab.clean(10, "Left hem")
+  lab.clean(10, "Collar")
+  lab.report(lab.anna, 2)
+  lab
+}
+
+// ## Testing and signing off
 
 // Rosa records a patch, which is of agar on the mantle unless it says otherwise.
 pub fn Lab.patch(self, minutes: Minutes, area: Str? = none, method: Str? = none) -> Int {
@@ -118,6 +166,49 @@ pub fn Lab.withdraw(self, author: TestClient, report: Int) {
   author.send(Server.reports.withdraw(@mantle, @agar, report, "It dried out"))
 }
 
+// Gives what the head's screen of evidence for the mantle would open with.
+pub fn Lab.open_evidence(self, method: Str? = none) -> Basis {
+  copy @head.send(Server.review.dossier(@mantle, method else @agar)).basis
+}
+
+pub fn Lab.sign(self, method: Str? = none, instructions: Note = "") {
+  opened = @open_evidence(method)
+  @head.send(Server.sign_offs.sign(@mantle, method else @agar, opened, instructions))
+}
+
+pub fn Lab.revoke(self, sign_off: Int = 1) {
+  @head.send(Server.sign_offs.revoke(@mantle, sign_off, "The wall is damp"))
+}
+
+// Gives what has become of each of the mantle's sign-offs, the latest first.
+pub fn Lab.standings(self) -> List<Standing> {
+  @rosa.send(Server.treatments.in_area(@mantle)).map(it => it.standing)
+}
+
+// The ways in which the sign-off of `lab_with_treatment` can stop being the approved treatment.
+pub type Ending = halted | lapsed | revoked | revoked_and_signed_again | replaced
+
+pub fn Lab.end_treatment(self, ending: Ending) {
+  match ending {
+    :halted => @report(@anna, 2)
+    :lapsed => {
+      @report(@anna, 2)
+      @withdraw(@anna, 1)
+    }
+    :revoked => @revoke()
+    :revoked_and_signed_again => {
+      @revoke()
+      @sign(instructions: "Rinse once")
+    }
+    :replaced => {
+      @rate(@patch(3, method: @resin), [:clean_enough])
+      @sign(@resin)
+    }
+  }
+}
+
+// ## Cleaning
+
 // Rosa starts and finishes cleanings on the mantle.
 pub fn Lab.start(self, place: Name, sign_off: Int = 1) -> Int {
   @rosa.send(Server.cleanings.start(@mantle, sign_off, place))
@@ -131,10 +222,20 @@ pub fn Lab.clean(self, minutes: RealMinutes, place: Name = "Left hem") {
   @finish(@start(place), minutes)
 }
 
+// `seen` is how many corrections of the cleaning its author has been shown.
+pub fn Lab.correct(
+  self,
+  author: TestClient,
+  minutes: RealMinutes,
+  seen: Int = 0,
+  cleaning: Int = 1,
+) {
+  author.send(Server.corrections.add(@mantle, cleaning, Seen.of(seen), minutes, "Misread"))
+}
+
 // Its author has been shown the minutes that the cleaning has now.
 pub fn Lab.report_cleaning(self, author: TestClient, cleaning: Int) {
-  listed = @rosa.send(Server.cleanings.in_area(@mantle))
-  minutes = listed.first_where(it => it.number == cleaning)?.finish?.minutes else 0
+  minutes = @cleanings().first_where(it => it.number == cleaning)?.finish?.minutes else 0
   author.send(Server.reports.add_on_cleaning(@mantle, cleaning, minutes, :blanching, ""))
 }
 
@@ -142,6 +243,19 @@ pub fn Lab.report_cleaning(self, author: TestClient, cleaning: Int) {
 pub fn Lab.check(self, author: TestClient, cleaning: Int, shown: List<Int>) {
   author.send(Server.recalls.check(@mantle, cleaning, Seen.of(shown)))
 }
+
+pub fn Lab.cleanings(self) -> List<ShownCleaning> { @rosa.send(Server.cleanings.in_area(@mantle)) }
+
+pub fn Lab.inspect(self, cleaning: Int = 1) -> Inspection {
+  @rosa.send(Server.inspections.of_cleaning(@mantle, cleaning))
+}
+
+// Gives the numbers of the cleanings that are in this doubt.
+pub fn Lab.with_doubt(self, doubt: Doubt) -> List<Int> {
+  @cleanings().filter(it => it.doubt == doubt).map(it => it.number)
+}
+
+pub fn Lab.to_check(self) -> List<Int> { @with_doubt(:needs_checking) }
 
 // This leaves the tab with no signal, on its first screen as that was left.
 pub fn go_back_with_no_signal(tab: BrowserTab, link: Str = "Mantle") {

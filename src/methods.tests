@@ -1,9 +1,7 @@
 import test_tabs { css }
 import server/scenarios
-import ./lab { invited }
+import ./lab { invited, method_named }
 import ./main { play }
-
-pub fn method_named(name: records.Name) -> MethodDetails { MethodDetails { name, recipe: "" } }
 
 test "a method's name is used once, however it's typed" with scenarios {
   play(() => {

@@ -8,11 +8,11 @@ import ./assessment { Tally }
 import ./cleanings
 import ./corrections
 import ./inspections
-import ./lab { Lab, new_patch, open_lab }
+import ./lab { Lab, new_patch, open_lab, picture }
 import ./main { play }
 import ./overview { Stage }
 import ./patches
-import ./photos { picture }
+import ./photos
 import ./queue
 import ./ratings
 import ./recalls { Doubt }

@@ -1,11 +1,9 @@
 import test_tabs { css }
 import server/scenarios { becomes_true }
-import ./areas { area_named }
-import ./lab { open_lab }
+import ./areas
+import ./lab { area_named, lab_with_finding, open_lab }
 import ./main { play }
 import ./patches
-import ./sign_offs { lab_with_finding }
-import ./treatments { sign }
 
 test "the first screen follows an area from its finding to its halt" with scenarios, test_tabs {
   play(() => {
@@ -25,7 +23,7 @@ test "the first screen follows an area from its finding to its halt" with scenar
     expect tab.texts(css(".trial-line > :is(span, strong)"))
       == ["Agar", "10 min", "Agar", "No finding yet"]
 
-    sign(lab)
+    lab.sign()
     expect becomes_true(2s, () => tab.texts(css(".totals dd")) == ["2", "1", "0", "1", "0"])
     expect tab.texts(css(".treatment span")) == ["Approved", "Agar, for 10 min"]
 
@@ -45,7 +43,7 @@ test "the first screen cautions against a treatment whose evidence has gone"
   play(() => {
     lab = open_lab()
     lab.rate(lab.patch(10), [:clean_enough])
-    sign(lab)
+    lab.sign()
     lab.head.send(Server.patches.strike_out(lab.mantle, 1, "It was on the sky"))
     tab = lab.rosa.open_tab("/")
     expect tab.texts(css(".standing")) == ["Approved"]

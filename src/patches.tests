@@ -1,9 +1,9 @@
 import tasks
 import test_tabs { BrowserTab, css }
 import server/scenarios { kill, move_clock, start, wait }
-import ./lab { Lab, new_patch, open_lab, seen_as }
+import ./lab { Lab, method_named, new_patch, open_lab, seen_as }
 import ./main { play }
-import ./methods { NamedMethod, method_named }
+import ./methods { NamedMethod }
 import ./records { MethodDetails }
 import ./review
 import ./trials

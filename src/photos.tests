@@ -1,15 +1,8 @@
-import codec
 import test_server { every_time }
 import test_tabs { css }
 import server/scenarios { anonymous, becomes_true, wait }
-import ./lab { Lab, open_lab }
+import ./lab { Lab, open_lab, picture }
 import ./main { play }
-
-pub fn picture() -> PhotoUpload {
-  one_pixel = "iVBORw0KGgoAAAANSUhEUgAAAAEAAAABCAYAAAAfFcSJAAAADUlEQVR42mNk+M9QDwADhgGAWjR9awAAAABJRU5ErkJggg=="
-  bytes = codec.from_base64(one_pixel) else panic("it's base64")
-  calls.Upload { client_file_name: "after.png", client_content_type: "image/png", bytes }
-}
 
 test "the lab can see a photograph, but only whoever added it can remove it" with scenarios {
   play(() => {

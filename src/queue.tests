@@ -1,7 +1,6 @@
 import test_tabs { css }
 import server/scenarios { wait }
-import ./inspections { lab_with_recall }
-import ./lab { open_lab }
+import ./lab { area_named, lab_with_recall, open_lab }
 import ./main { play }
 import ./ratings
 
@@ -52,7 +51,7 @@ test "cleanings that need checking lead every conservator's round, and their are
     lab = lab_with_recall()
 
     // The angel would come first, by its name.
-    _ = lab.patch(5, area: lab.rosa.send(Server.areas.add(areas.area_named("Angel"))))
+    _ = lab.patch(5, area: lab.rosa.send(Server.areas.add(area_named("Angel"))))
     rounds = [lab.anna.open_tab("/inspect"), lab.bruno.open_tab("/inspect")]
     (first, second) = ("Cleaning 1: Left hem Needs checking", "Cleaning 2: Collar Needs checking")
     patch = "Patch 1: Agar, for 5 min"

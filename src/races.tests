@@ -2,15 +2,15 @@
 import calls
 import tasks
 import server/scenarios { TestClient }
-import ./areas { area_named }
+import ./areas
 import ./cleanings
 import ./corrections
 import ./inspections
-import ./lab { new_patch, seen_as, signed_in }
+import ./lab { area_named, method_named, new_patch, picture, seen_as, signed_in }
 import ./main { play }
-import ./methods { method_named }
+import ./methods
 import ./patches
-import ./photos { picture }
+import ./photos
 import ./ratings
 import ./recalls
 import ./reports

@@ -1,12 +1,11 @@
 import test_tabs { css }
 import server/scenarios { move_clock, power_loss, start, wait }
-import ./lab { id_of, open_lab }
+import ./lab { id_of, lab_with_treatment, open_lab, picture }
 import ./main { play }
 import ./people
-import ./photos { picture }
+import ./photos
 import ./review
-import ./sign_offs { open_evidence }
-import ./treatments { lab_with_treatment }
+import ./sign_offs
 import ./trials
 
 test "a restorer can't report harm" with scenarios, test_tabs {
@@ -112,7 +111,7 @@ test "only a conservator reports on a cleaning, and only on one that was applied
       and e.message == "That cleaning is still running. Finish it first."
     lab.finish(2, 0)
     expect lab.report_cleaning(lab.anna, 2) fails e and e.message == "That cleaning wasn't applied."
-    expect open_evidence(lab).reports == 0
+    expect lab.open_evidence().reports == 0
   })
 }
 
@@ -153,9 +152,9 @@ test "a report on a cleaning makes a sign-off late, and leaves the patch with it
     lab = lab_with_treatment()
     lab.rosa.send(Server.photos.add(lab.mantle, 1, picture()))
     lab.clean(25)
-    lab.head.send(Server.sign_offs.revoke(lab.mantle, 1, "The wall is damp"))
+    lab.revoke()
     (tab, opened) =
-      (lab.head.open_tab("/areas/{lab.mantle}/methods/{lab.agar}"), open_evidence(lab))
+      (lab.head.open_tab("/areas/{lab.mantle}/methods/{lab.agar}"), lab.open_evidence())
     lab.report_cleaning(lab.anna, 1)
     wait(2s)
     expect lab.head.send(Server.sign_offs.sign(lab.mantle, lab.agar, opened, "")) fails e

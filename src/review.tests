@@ -1,10 +1,8 @@
 import test_tabs { BrowserTab, css }
 import server/scenarios { TestClient, becomes_true, kill, start, wait }
 import ./account { sign_in_by_form }
-import ./lab { Lab, invited, open_lab }
+import ./lab { Lab, invited, lab_with_finding, open_lab }
 import ./main { play }
-import ./sign_offs { lab_with_finding, open_evidence }
-import ./treatments { sign }
 
 test "the evidence has each inspector's rating of each patch, and every report"
     with scenarios, test_tabs {
@@ -50,7 +48,7 @@ test "the head signs off the finding once, even if the reply is lost" with scena
     tab.click("Sign off 10 min")
     wait(10s)
     expect tab.texts(css(".standing")) == ["Approved"] and tab.is_visible("Rinse twice")
-    expect tab.count(css(".sign-off")) == 0 and open_evidence(lab).sign_offs == 1
+    expect tab.count(css(".sign-off")) == 0 and lab.open_evidence().sign_offs == 1
   })
 }
 
@@ -89,7 +87,7 @@ test "the server refuses a sign-off from a screen that the report never reached"
     tab.set_network(:ok)
     refusal = "Not signed: harm was reported after you opened this screen."
     expect becomes_true(20s, () => tab.has_text(css(".sign-off"), refusal))
-    expect open_evidence(lab).sign_offs == 0
+    expect lab.open_evidence().sign_offs == 0
 
     wait(1s)
     tab.click("I've read what's new")
@@ -112,7 +110,7 @@ test "the button never changes to another duration by itself" with scenarios, te
 test "the head is told of thin evidence, and of what they'd replace" with scenarios, test_tabs {
   play(() => {
     lab = lab_with_finding()
-    sign(lab)
+    lab.sign()
     lab.rate(lab.patch(3, method: lab.resin), [:clean_enough])
     for minutes in [2, 8] { _ = lab.patch(minutes, method: lab.resin) }
     tab = lab.head.open_tab("/areas/{lab.mantle}/methods/{lab.resin}")
@@ -136,7 +134,7 @@ test "the head can revoke and sign again without leaving the screen" with scenar
     expect tab.count(css(".news")) == 0
     wait(1s)
     tab.click("Sign off 10 min")
-    expect tab.texts(css(".standing")) == ["Approved"] and open_evidence(lab).sign_offs == 2
+    expect tab.texts(css(".standing")) == ["Approved"] and lab.open_evidence().sign_offs == 2
   })
 }
 
@@ -154,7 +152,7 @@ fn expect_late_report_stops_signing(lab: Lab, tab: BrowserTab) {
   tab.click("I've read what's new")
   wait(1s)
   tab.click("Sign off 10 min")
-  expect tab.texts(css(".standing")) == ["Approved"] and open_evidence(lab).sign_offs == 1
+  expect tab.texts(css(".standing")) == ["Approved"] and lab.open_evidence().sign_offs == 1
 }
 
 test "a report is still late after a lost connection" with scenarios, test_tabs {
@@ -276,7 +274,7 @@ test "one method's count isn't carried to another's evidence" with scenarios, te
 
     // What was seen of the resin would now pass for the agar.
     lab.report(lab.anna, 3)
-    expect open_evidence(lab) == open_evidence(lab, lab.resin)
+    expect lab.open_evidence() == lab.open_evidence(lab.resin)
 
     // After this long, Back waits for a screen's queries, so the area's is never drawn in between.
     wait(6m)

@@ -1,10 +1,9 @@
 import test_tabs { BrowserTab, css }
 import server/scenarios { becomes_true, kill, main_host, move_clock, start, wait }
-import ./cleanings { Ending, end_treatment, stop_telling }
-import ./lab { Lab, go_back_with_no_signal, invited }
+import ./cleanings { stop_telling }
+import ./lab { Ending, Lab, go_back_with_no_signal, invited, lab_with_treatment }
 import ./main { play }
 import ./patches
-import ./treatments { lab_with_treatment }
 
 // Both the first screen and the area's list what's running.
 fn open_either(lab: Lab, is_first: Bool) -> BrowserTab {
@@ -91,9 +90,10 @@ test "a slow answer about the server's time doesn't move it" with scenarios, tes
 }
 
 table reason_for(ending: Ending) -> Str {
-  :halted                   => "Its treatment is halted: harm has been reported at this duration or a shorter one."
-  :withdrawn                => "A report of harm halted its treatment, which needs signing again."
-  :revoked or :signed_again => "Its sign-off has been revoked."
+  :halted                               => "Its treatment is halted: harm has been reported at this duration or a shorter one."
+  :lapsed                               => "A report of harm halted its treatment, which needs signing again."
+  :revoked or :revoked_and_signed_again => "Its sign-off has been revoked."
+  :replaced                             => "Its sign-off has been replaced by a newer one."
 }
 
 test "an open screen says to take it off, and why, as soon as its sign-off ends"
@@ -105,7 +105,7 @@ test "an open screen says to take it off, and why, as soon as its sign-off ends"
     wait(3m)
     tab = open_either(lab, each(true, false))
     ending = each(Ending.all)
-    end_treatment(lab, ending)
+    lab.end_treatment(ending)
     expect becomes_true(2s, () => reasons(tab) == [reason_for(ending)])
     expect tab.is_visible("Take it off now")
   })
@@ -220,9 +220,7 @@ test "a colleague finishes a halted cleaning, in whole minutes up to a week's wo
     minutes = each(0, 4, 10_080)
     tab.type("Minutes it stayed on", "{minutes}")
     tab.click("Save cleaning")
-    expect lab.rosa.send(Server.cleanings.in_area(lab.mantle))
-        .map(it => (it.finish?.by, it.finish?.minutes))
-      == [("Remo", minutes)]
+    expect lab.cleanings().map(it => (it.finish?.by, it.finish?.minutes)) == [("Remo", minutes)]
   })
 }
 

@@ -1,21 +1,7 @@
 import tasks
 import server/scenarios { TestClient, kill, start }
-import ./lab { Lab, invited, open_lab }
+import ./lab { Lab, invited, lab_with_finding }
 import ./main { play }
-import ./review
-
-// Agar on the mantle: patch 1 (5 min) isn't clean, and patches 2 (10 min) and 3 (20 min) are.
-pub fn lab_with_finding(agar_recipe: Note = "") -> Lab {
-  lab = open_lab(agar_recipe)
-  lab.rate(lab.patch(5), [:partly_clean, :unchanged, :clean_enough])
-  lab.rate(lab.patch(10), [:clean_enough, :clean_enough, :partly_clean])
-  lab.rate(lab.patch(20), [:fully_clean, :fully_clean, :clean_enough])
-  lab
-}
-
-pub fn open_evidence(lab: Lab, method: Str? = none) -> Basis {
-  copy lab.head.send(Server.review.dossier(lab.mantle, method else lab.agar)).basis
-}
 
 fn sign_as(signer: TestClient, lab: Lab, opened: Basis) {
   signer.send(Server.sign_offs.sign(lab.mantle, lab.agar, opened, ""))
@@ -27,14 +13,14 @@ const late_report =
 test "only the head can sign off" with scenarios {
   play(() => {
     lab = lab_with_finding()
-    opened = open_evidence(lab)
+    opened = lab.open_evidence()
     for other in [copy lab.anna, copy lab.rosa] {
       expect sign_as(other, lab, opened) fails e
         and e.message == "Only a head conservator can do that."
     }
 
     sign_as(lab.head, lab, opened)
-    expect open_evidence(lab) == Basis { finding: 10, reports: 0, sign_offs: 1 }
+    expect lab.open_evidence() == Basis { finding: 10, reports: 0, sign_offs: 1 }
   })
 }
 
@@ -42,14 +28,14 @@ test "a late report refuses the sign-off, at any duration, and even once it's wi
     with scenarios {
   play(() => {
     lab = lab_with_finding()
-    opened = open_evidence(lab)
+    opened = lab.open_evidence()
     lab.report(lab.anna, each(1, 2, 3))
     expect sign_as(lab.head, lab, opened) fails e and e.message == late_report
     lab.withdraw(lab.anna, 1)
     kill()
     start([])
     expect sign_as(lab.head, lab, opened) fails e and e.message == late_report
-    sign_as(lab.head, lab, open_evidence(lab))
+    sign_as(lab.head, lab, lab.open_evidence())
   })
 }
 
@@ -57,7 +43,7 @@ test "a late report is noticed even if an earlier one was withdrawn meanwhile" w
   play(() => {
     lab = lab_with_finding()
     lab.report(lab.anna, 3)
-    opened = open_evidence(lab)
+    opened = lab.open_evidence()
     lab.withdraw(lab.anna, 1)
     lab.report(lab.bruno, 3)
     expect sign_as(lab.head, lab, opened) fails e and e.message == late_report
@@ -67,7 +53,7 @@ test "a late report is noticed even if an earlier one was withdrawn meanwhile" w
 test "news that doesn't bear on the treatment doesn't refuse it" with scenarios {
   play(() => {
     lab = lab_with_finding()
-    opened = open_evidence(lab)
+    opened = lab.open_evidence()
     lab.report(lab.anna, lab.patch(5, method: lab.resin))
     lab.report(lab.anna, lab.patch(5, area: lab.sky), area: lab.sky)
     lab.rate(2, [:fully_clean, :fully_clean, :fully_clean])
@@ -78,7 +64,7 @@ test "news that doesn't bear on the treatment doesn't refuse it" with scenarios 
 test "a sign-off is refused if the ratings now point to another duration" with scenarios {
   play(() => {
     lab = lab_with_finding()
-    opened = open_evidence(lab)
+    opened = lab.open_evidence()
     if each(true, false) { lab.rate(1, [:clean_enough]) } else { lab.rate(2, [:partly_clean]) }
     expect sign_as(lab.head, lab, opened) fails e
       and e.message.contains("10 min isn't the shortest")
@@ -90,21 +76,21 @@ test "a head who calls the server directly can't sign off anything but the findi
     lab = lab_with_finding()
     lab.report(lab.anna, 3)
     for finding in [none, some(-1), some(5), some(9), some(15), some(20)] {
-      expect sign_as(lab.head, lab, Basis { ..open_evidence(lab), finding }) fails e
+      expect sign_as(lab.head, lab, Basis { ..lab.open_evidence(), finding }) fails e
         and e.kind is :invalid
     }
 
-    expect open_evidence(lab).sign_offs == 0
+    expect lab.open_evidence().sign_offs == 0
   })
 }
 
 test "when two heads sign at once, one of them is told" with scenarios {
   play(() => {
     lab = lab_with_finding()
-    (heads, opened) = ([copy lab.head, invited("Dario", :head)], open_evidence(lab))
+    (heads, opened) = ([copy lab.head, invited("Dario", :head)], lab.open_evidence())
     simulate(only: [], () => {
       signed = tasks.map_index(2, i => not (sign_as(heads[i], lab, opened) fails _))
-      expect signed.count(it => it) == 1 and open_evidence(lab).sign_offs == 1
+      expect signed.count(it => it) == 1 and lab.open_evidence().sign_offs == 1
     })
   })
 }

@@ -3,9 +3,8 @@
 import time
 import server/attachments
 import server/backend_uploads { SavedFile }
-import ./areas { area_named }
 import ./assessment
-import ./methods { method_named }
+import ./lab { area_named, method_named }
 
 fn patch_by(recorded_by: Str, minutes: records.Minutes = 10) -> Patch {
   Patch { method_id: "agar", minutes, applied_on: time.date(Moment.epoch()), note: "", recorded_by }

@@ -1,32 +1,16 @@
 import tasks
 import test_tabs { BrowserTab, css }
 import server/scenarios { becomes_true, wait }
-import ./lab { Lab }
+import ./lab { lab_with_finding, lab_with_treatment }
 import ./main { play }
 import ./review
-import ./sign_offs { lab_with_finding, open_evidence }
-
-pub fn sign(lab: Lab, method: Str? = none, instructions: records.Note = "") {
-  opened = open_evidence(lab, method)
-  lab.head.send(Server.sign_offs.sign(lab.mantle, method else lab.agar, opened, instructions))
-}
-
-// Agar is signed off for 10 minutes on the mantle.
-pub fn lab_with_treatment() -> Lab {
-  lab = lab_with_finding(agar_recipe: "3% in water")
-  sign(lab, instructions: "Rinse twice")
-  lab
-}
-
-fn standings(lab: Lab) -> List<Standing> {
-  lab.rosa.send(Server.treatments.in_area(lab.mantle)).map(it => it.standing)
-}
+import ./sign_offs
 
 test "a report halts a treatment on a restorer's open screen, until it's signed again"
     with scenarios, test_tabs {
   play(() => {
     lab = lab_with_finding()
-    sign(lab, instructions: "Rinse twice")
+    lab.sign(instructions: "Rinse twice")
     tab = lab.rosa.open_tab("/areas/{lab.mantle}")
     expect tab.texts(css(".treatment :is(p, h2, small)")) == [
       "Approved",
@@ -40,31 +24,31 @@ test "a report halts a treatment on a restorer's open screen, until it's signed 
     expect not tab.is_visible("Rinse twice")
     lab.withdraw(lab.carla, 1)
     expect becomes_true(2s, () => tab.texts(css(".standing")) == ["Needs signing again"])
-    sign(lab)
-    expect standings(lab) == [:approved, :replaced]
+    lab.sign()
+    expect lab.standings() == [:approved, :replaced]
   })
 }
 
 test "harm from a longer application, another method or another area halts nothing" with scenarios {
   play(() => {
     lab = lab_with_finding()
-    sign(lab)
+    lab.sign()
     lab.report(lab.anna, lab.patch(11))
     lab.report(lab.anna, lab.patch(5, method: lab.resin))
     lab.report(lab.anna, lab.patch(5, area: lab.sky), area: lab.sky)
-    expect standings(lab) == [:approved]
+    expect lab.standings() == [:approved]
   })
 }
 
 test "a new sign-off replaces the last, which doesn't come back" with scenarios, test_tabs {
   play(() => {
     lab = lab_with_finding()
-    sign(lab)
+    lab.sign()
     number = lab.patch(3, method: lab.resin)
     lab.rate(number, [:clean_enough])
-    sign(lab, lab.resin)
+    lab.sign(lab.resin)
     lab.report(lab.anna, number)
-    expect standings(lab) == [:halted, :replaced]
+    expect lab.standings() == [:halted, :replaced]
 
     tab = lab.rosa.open_tab("/areas/{lab.mantle}")
     expect tab.texts(css(".treatment h2")) == ["Resin, for 3 min"]
@@ -76,7 +60,7 @@ test "a treatment stays approved when the ratings change, with a caution"
     with scenarios, test_tabs {
   play(() => {
     lab = lab_with_finding()
-    sign(lab)
+    lab.sign()
     lab.rate(1, [:clean_enough])
     tab = lab.rosa.open_tab("/areas/{lab.mantle}")
     expect tab.texts(css(".standing")) == ["Approved"]
@@ -89,7 +73,7 @@ test "every screen that shows a treatment gives the same status and caution"
   set_time_limit(2m)
   play(() => {
     lab = lab_with_finding()
-    sign(lab)
+    lab.sign()
     area: Text = "/areas/{lab.mantle}"
     tab = lab.rosa.open_tab(each("/", "/treatments", copy area, "{area}/methods/{lab.agar}"))
     expect_shown(tab, "Approved", [])
@@ -107,7 +91,7 @@ test "every screen that shows a treatment gives the same status and caution"
       "A report of harm halted this, and has been withdrawn. Don't use it until it's signed again."
     expect_shown(tab, "Needs signing again", [lapsed])
 
-    lab.head.send(Server.sign_offs.revoke(lab.mantle, 1, "The wall is damp"))
+    lab.revoke()
     expect_shown(tab, "Revoked", [])
   })
 }
@@ -120,12 +104,12 @@ fn expect_shown(tab: BrowserTab, status: Str, cautions: List<Text>) {
 test "a sign-off that races a report is either refused or halted" with scenarios {
   play(() => {
     lab = lab_with_finding()
-    opened = open_evidence(lab)
+    opened = lab.open_evidence()
     simulate(only: [], () => {
       signing = Server.sign_offs.sign(lab.mantle, lab.agar, opened, "")
       (is_refused, _) =
         tasks.all(() => lab.head.send(signing) fails _, () => lab.report(lab.anna, 2))
-      expect standings(lab) == if is_refused { [] } else { [:halted] }
+      expect lab.standings() == if is_refused { [] } else { [:halted] }
     })
   })
 }
@@ -133,7 +117,7 @@ test "a sign-off that races a report is either refused or halted" with scenarios
 test "the head revokes a sign-off, and nobody else can" with scenarios, test_tabs {
   play(() => {
     lab = lab_with_finding()
-    sign(lab)
+    lab.sign()
     revoking = Server.sign_offs.revoke(lab.mantle, 1, "Again")
     expect not lab.anna.open_tab("/areas/{lab.mantle}").is_visible("Revoke")
     expect lab.anna.send(revoking) fails e and e.kind is :forbidden
@@ -153,11 +137,11 @@ test "the head revokes a sign-off, and nobody else can" with scenarios, test_tab
 test "revoking from an old screen doesn't touch a newer sign-off" with scenarios {
   play(() => {
     lab = lab_with_finding()
-    sign(lab)
-    sign(lab)
+    lab.sign()
+    lab.sign()
     expect lab.head.send(Server.sign_offs.revoke(lab.mantle, 1, "Too long")) fails e
       and e.message == "That sign-off has been replaced by a newer one."
-    expect standings(lab) == [:approved, :replaced]
+    expect lab.standings() == [:approved, :replaced]
   })
 }
 
@@ -168,8 +152,8 @@ test "the sheet has each area's latest treatment, and crosses out a halted one"
     tab = lab.rosa.open_tab("/treatments")
     expect tab.is_visible("Nothing has been signed off yet")
 
-    sign(lab, instructions: "Rinse once")
-    sign(lab, instructions: "Rinse twice")
+    lab.sign(instructions: "Rinse once")
+    lab.sign(instructions: "Rinse twice")
     lab.rate(lab.patch(4, area: lab.sky, method: lab.resin), [:fully_clean], area: lab.sky)
     opened = copy lab.head.send(Server.review.dossier(lab.sky, lab.resin)).basis
     lab.head.send(Server.sign_offs.sign(lab.sky, lab.resin, opened, "Stir well"))
@@ -189,7 +173,7 @@ test "the sheet has each area's latest treatment, and crosses out a halted one"
 test "the sheet's search finds a row by the words that it shows" with scenarios, test_tabs {
   play(() => {
     lab = lab_with_finding()
-    sign(lab, instructions: "Rinse twice")
+    lab.sign(instructions: "Rinse twice")
     tab = lab.rosa.open_tab("/treatments")
     expect areas_found(tab, "rinse twice") == ["Mantle"]
     lab.report(lab.anna, 2)
