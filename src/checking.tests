@@ -2,10 +2,10 @@
 import random
 import test_tabs
 import server/scenarios { becomes_true, wait }
-import ./account { sign_in_by_form }
-import ./inspections { check_button, opened_from_round }
-import ./lab { Lab, go_back_with_no_signal, invited, lab_with_treatment }
+import ./inspections { opened_from_round }
+import ./lab { Lab, invited, lab_with_treatment }
 import ./main { play }
+import ./tabs { check_button, go_back_with_no_signal, sign_in_by_form }
 
 type Event =
   | report

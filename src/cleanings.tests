@@ -1,8 +1,8 @@
 import test_tabs { BrowserTab, css }
 import server/scenarios { becomes_true, move_clock, wait }
-import ./confirmations { use_up_waiting_request }
 import ./lab { Ending, Lab, lab_with_treatment }
 import ./main { play }
+import ./tabs { stop_telling }
 
 test "a place has one cleaning at a time, however it's typed" with scenarios {
   play(() => {
@@ -44,12 +44,6 @@ fn about_to_start(lab: Lab, place: Str) -> BrowserTab {
   tab.click("Start a cleaning")
   tab.type("Place", place)
   tab
-}
-
-// For a while the screen hears of no changes, though its own calls get through.
-pub fn stop_telling(lab: Lab, tab: BrowserTab) {
-  tab.set_network(:late_reply(1m), only: "/_calls/live")
-  use_up_waiting_request(lab)
 }
 
 fn offered(tab: BrowserTab) -> List<Text> { tab.texts(css("dialog .treatment :is(h2, .typed)")) }

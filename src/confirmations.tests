@@ -3,12 +3,11 @@ import random
 import test_server { every_time }
 import test_tabs { BrowserTab, css, open_blank_tab }
 import server/scenarios { becomes_true, main_host, move_clock, wait }
-import ./account { sign_in_by_form }
 import ./lab { Ending, Lab, lab_with_treatment }
 import ./main { play }
 import ./review
 import ./sign_offs
-import ./treatments { areas_found }
+import ./tabs { areas_found, sign_in_by_form, use_up_waiting_request }
 
 fn statuses(tab: BrowserTab) -> List<Text> { tab.texts(css(".standing")) }
 
@@ -180,12 +179,6 @@ test "the time is on a 24-hour clock, in the device's zone" with scenarios, test
     expect tab.texts(css(".caution"))
       == ["This was approved at 14:05. Harm may have been reported since."]
   })
-}
-
-// A fault only meets new requests, and a screen always has one that's waiting for changes.
-pub fn use_up_waiting_request(lab: Lab) {
-  _ = lab.patch(30)
-  wait(2s)
 }
 
 test "the minute isn't stretched by a clock that's set back, or a reply that's held up"

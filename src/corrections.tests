@@ -1,9 +1,9 @@
 import test_tabs { BrowserTab, css }
 import server/scenarios { TestClient, becomes_true, kill, move_clock, start, wait }
-import ./cleanings { stop_telling }
-import ./inspections { open_cleaning }
+import ./cleanings
 import ./lab { Lab, invited, lab_with_treatment }
 import ./main { play }
+import ./tabs { open_cleaning, stop_telling }
 
 fn minutes_now(lab: Lab) -> Int? { lab.inspect().cleaning.finish?.minutes }
 

@@ -2,18 +2,16 @@
 import calls { Seen }
 import test_tabs { BrowserTab, css }
 import server/scenarios { becomes_true, wait }
-import ./account { sign_in_by_form }
 import ./areas
-import ./inspections { open_cleaning }
-import ./lab { Lab, area_named, go_back_with_no_signal, invited, lab_with_treatment, picture }
+import ./lab { Lab, area_named, invited, lab_with_treatment, picture }
 import ./main { play }
 import ./methods
 import ./patches
 import ./photos
 import ./ratings
 import ./reports
-import ./running { expect_alarm_readable }
 import ./sign_offs
+import ./tabs { expect_alarm_readable, go_back_with_no_signal, open_cleaning, sign_in_by_form }
 
 test "a report that's typed after Back with no signal outlasts a colleague's rating"
     with scenarios, test_tabs {

@@ -1,16 +1,8 @@
-import test_tabs { BrowserTab, css, role }
+import test_tabs { BrowserTab, css }
 import server/scenarios { TestClient, move_clock, wait }
-import ./cleanings { stop_telling }
-import ./lab { Lab, go_back_with_no_signal, lab_with_recall, lab_with_treatment }
+import ./lab { Lab, lab_with_recall, lab_with_treatment }
 import ./main { play }
-
-pub fn open_cleaning(lab: Lab, person: TestClient, number: Int = 1) -> BrowserTab {
-  person.open_tab("/areas/{lab.mantle}/cleanings/{number}")
-}
-
-fn says(tab: BrowserTab) -> List<Text> { tab.texts(css(".doubt")) }
-
-pub fn check_button() -> Text { role(:button, "Checked, no harm") }
+import ./tabs { check_button, doubts, go_back_with_no_signal, open_cleaning, stop_telling }
 
 test "a conservator reports harm on a cleaning, and the area's screen shows what follows"
     with scenarios, test_tabs {
@@ -24,7 +16,7 @@ test "a conservator reports harm on a cleaning, and the area's screen shows what
     expect tab.has_text(css("dialog"), "This rules out Agar on this area for 14 min or longer.")
     tab.type("What do you see?", "pigment_loss")
     tab.click("Send report")
-    expect says(tab) == ["Harm reported"]
+    expect doubts(tab) == ["Harm reported"]
     expect tab.texts(css(".harm .reports :is(h3, a)"))
       == ["Pigment lifted at 14 min", "cleaning 3, Left hem"]
 
@@ -61,13 +53,13 @@ test "a check covers only the reports that its author was shown" with scenarios,
     (tab, behind) = (open_cleaning(lab, lab.carla), open_cleaning(lab, lab.bruno))
     stop_telling(lab, behind)
     tab.click(check_button())
-    expect says(tab).is_empty() and lab.to_check() == [2]
+    expect doubts(tab).is_empty() and lab.to_check() == [2]
 
     lab.report(lab.anna, 1)
     expect lab.to_check() == [1, 2] and behind.texts(css(".recall h3")) == ["Blanching at 10 min"]
     behind.click(check_button())
     expect behind.has_text(css(".recall .alert"), "Your check is saved, but more harm")
-    expect says(behind) == ["Needs checking"]
+    expect doubts(behind) == ["Needs checking"]
       and behind.texts(css(".recall h3")) == ["Blanching at 5 min"]
     expect behind.texts(css(".checks small"))
       == ["Carla · Mar 1, 2027, 14:00", "Bruno · Mar 1, 2027, 14:00"]
@@ -126,7 +118,7 @@ test "a new report stops the next press, though the cleaning needed no check for
     tab = opened_from_round(lab, lab.anna)
     if each(true, false) { lab.withdraw(lab.bruno, 1) } else { lab.check(lab.carla, 1, [1]) }
     wait(2s)
-    expect says(tab).is_empty()
+    expect doubts(tab).is_empty()
     lab.report(lab.bruno, 1)
     expect_only_second_press_saved(lab, tab)
   })

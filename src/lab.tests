@@ -1,10 +1,10 @@
-// A small lab for the scenes to work in.
+// A small lab for the scenes to work in, and the calls that its people make. tabs.tests has the
+// helpers for their screens.
 import calls { Seen }
 import codec
-import test_tabs { BrowserTab }
 import time
 import server/scenarios {
-  Checkpoint, TestClient, anonymous, as_user, becomes_true, checkpoint, last_as_reply, wait,
+  Checkpoint, TestClient, anonymous, as_user, becomes_true, checkpoint, last_as_reply,
 }
 import ../share/cleanliness { Cleanliness }
 import ./account
@@ -256,12 +256,3 @@ pub fn Lab.with_doubt(self, doubt: Doubt) -> List<Int> {
 }
 
 pub fn Lab.to_check(self) -> List<Int> { @with_doubt(:needs_checking) }
-
-// This leaves the tab with no signal, on its first screen as that was left.
-pub fn go_back_with_no_signal(tab: BrowserTab, link: Str = "Mantle") {
-  tab.click(link)
-  wait(1s)
-  tab.set_network(:offline)
-  tab.back()
-  wait(1s)
-}

@@ -2,7 +2,7 @@ import test_tabs
 import server/scenarios
 import ./lab { lab_with_treatment }
 import ./main { play }
-import ./running
+import ./tabs { reasons_to_stop }
 
 test "a halted cleaning needs checking as soon as it's finished, unless it came off in time"
     with scenarios {
@@ -45,7 +45,7 @@ test "harm recalls its own method's cleanings, even under an earlier sign-off"
     _ = lab.start("Collar")
     lab.rate(lab.patch(4, method: lab.resin), [:clean_enough])
     lab.sign(lab.resin)
-    expect running.reasons(lab.rosa.open_tab("/"))
+    expect reasons_to_stop(lab.rosa.open_tab("/"))
       == ["Its sign-off has been replaced by a newer one."]
     lab.finish(2, 0)
     lab.finish(lab.start("Collar", sign_off: 2), 12)

@@ -1,8 +1,8 @@
 import test_tabs { BrowserTab, css }
 import server/scenarios { TestClient, becomes_true, kill, start, wait }
-import ./account { sign_in_by_form }
 import ./lab { Lab, invited, lab_with_finding, open_lab }
 import ./main { play }
+import ./tabs { sign_in_by_form }
 
 test "the evidence has each inspector's rating of each patch, and every report"
     with scenarios, test_tabs {

@@ -1,16 +1,14 @@
 import test_tabs { BrowserTab, css }
 import server/scenarios { becomes_true, kill, main_host, move_clock, start, wait }
-import ./cleanings { stop_telling }
-import ./lab { Ending, Lab, go_back_with_no_signal, invited, lab_with_treatment }
+import ./lab { Ending, Lab, invited, lab_with_treatment }
 import ./main { play }
 import ./patches
+import ./tabs { expect_alarm_readable, go_back_with_no_signal, reasons_to_stop, stop_telling }
 
 // Both the first screen and the area's list what's running.
 fn open_either(lab: Lab, is_first: Bool) -> BrowserTab {
   lab.rosa.open_tab(if is_first { "/" } else { "/areas/{lab.mantle}" })
 }
-
-pub fn reasons(tab: BrowserTab) -> List<Text> { tab.texts(css(".running .reason")) }
 
 test "a running cleaning is listed with who, where and when it's due off, after a restart too"
     with scenarios, test_tabs {
@@ -67,11 +65,11 @@ test "neither a phone's sleep nor a clock that's set back delays it" with scenar
     } else {
       move_clock(-1h)
       wait(9m + 57s)
-      expect reasons(tab).is_empty()
+      expect reasons_to_stop(tab).is_empty()
       wait(4s)
     }
 
-    expect reasons(tab) == ["Its time is up."]
+    expect reasons_to_stop(tab) == ["Its time is up."]
   })
 }
 
@@ -83,9 +81,9 @@ test "a slow answer about the server's time doesn't move it" with scenarios, tes
     tab = lab.rosa.open_tab("/")
     tab.set_network(each(:late_request(20s), :late_reply(20s)), only: "/_calls/running/server_time")
     wait(1m + 57s)
-    expect reasons(tab).is_empty()
+    expect reasons_to_stop(tab).is_empty()
     wait(4s)
-    expect reasons(tab) == ["Its time is up."]
+    expect reasons_to_stop(tab) == ["Its time is up."]
   })
 }
 
@@ -106,7 +104,7 @@ test "an open screen says to take it off, and why, as soon as its sign-off ends"
     tab = open_either(lab, each(true, false))
     ending = each(Ending.all)
     lab.end_treatment(ending)
-    expect becomes_true(2s, () => reasons(tab) == [reason_for(ending)])
+    expect becomes_true(2s, () => reasons_to_stop(tab) == [reason_for(ending)])
     expect tab.is_visible("Take it off now")
   })
 }
@@ -122,7 +120,7 @@ test "a screen that only hears that the sign-off has ended still says to take it
     lab.report(lab.anna, 2)
     expect becomes_true(
       10s,
-      () => reasons(tab) == ["Its sign-off is no longer the approved treatment."],
+      () => reasons_to_stop(tab) == ["Its sign-off is no longer the approved treatment."],
     )
   })
 }
@@ -142,17 +140,6 @@ test "on a phone, the warning stays in view at the far end of the screen"
       <= tab.bounding_box(css(".alarm")).y
       < 100.0
   })
-}
-
-// Pointing fails if anything else is at that point. A dialog that's under another doesn't count.
-pub fn expect_alarm_readable(tab: BrowserTab, window_height: Int) {
-  words = css(".alarm:not(dialog:has(~ dialog) *) > span", showing: "Left hem")
-  box = tab.bounding_box(words)
-  expect tab.has_text(words, "Take it off now") and not tab.overflows_horizontally(words)
-  expect box.y >= 0.0 and box.y + box.height <= F64(window_height)
-  for x in [1.0, box.width - 1.0] {
-    for y in [1.0, box.height - 1.0] { tab.point_at(words, x, y) }
-  }
 }
 
 test "on a phone, the warning can be read over a patch that's being recorded"

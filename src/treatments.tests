@@ -5,6 +5,7 @@ import ./lab { lab_with_finding, lab_with_treatment }
 import ./main { play }
 import ./review
 import ./sign_offs
+import ./tabs { areas_found }
 
 test "a report halts a treatment on a restorer's open screen, until it's signed again"
     with scenarios, test_tabs {
@@ -181,12 +182,6 @@ test "the sheet's search finds a row by the words that it shows" with scenarios,
     lab.withdraw(lab.anna, 1)
     expect areas_found(tab, "needs signing") == ["Mantle"] and areas_found(tab, "approved") == []
   })
-}
-
-pub fn areas_found(tab: BrowserTab, words: Str) -> List<Text> {
-  tab.type("Search", words)
-  wait(2s)
-  tab.texts(css(".sheet a"))
 }
 
 test "an area's screen gives the treatment's recipe, until it's halted" with scenarios, test_tabs {
