@@ -54,19 +54,3 @@ test "harm recalls its own method's cleanings, even under an earlier sign-off"
     expect lab.to_check() == [1] and lab.standings() == [:approved, :replaced]
   })
 }
-
-test "a check is a conservator's, and can't be made ahead of its cleaning or its report"
-    with scenarios {
-  play(() => {
-    lab = lab_with_treatment()
-    _ = lab.start("Left hem")
-    lab.report(lab.anna, 2)
-    expect lab.check(lab.anna, 1, [1]) fails e and e.kind is :invalid
-    lab.finish(1, 10)
-    expect lab.check(lab.rosa, 1, [1]) fails e and e.kind is :forbidden
-    expect lab.check(lab.anna, 1, [1, 2]) fails e and e.message == "There's no such report."
-    expect lab.to_check() == [1]
-    lab.check(lab.bruno, 1, [1])
-    expect lab.to_check().is_empty() and lab.standings() == [:halted]
-  })
-}

@@ -1,11 +1,13 @@
-import test_tabs { css }
+import test_tabs { BrowserTab, css }
 import server/scenarios { move_clock, power_loss, start, wait }
-import ./lab { id_of, lab_with_treatment, open_lab, picture }
+import ./lab { Lab, id_of, lab_with_treatment, open_lab, picture }
 import ./main { play }
 import ./people
 import ./photos
+import ./records { RealMinutes }
 import ./review
 import ./sign_offs
+import ./tabs { open_cleaning, stop_telling }
 import ./trials
 
 test "a restorer can't report harm" with scenarios, test_tabs {
@@ -172,5 +174,109 @@ test "a report on a cleaning makes a sign-off late, and leaves the patch with it
     photo = copy lab.rosa.send(Server.photos.of_patch(lab.mantle, 1))[0]
     expect photo.may_remove
     lab.rosa.send(Server.photos.remove(lab.mantle, 1, photo.id))
+  })
+}
+
+// ## On a cleaning that a correction overtakes
+
+fn about_to_report(lab: Lab) -> BrowserTab {
+  tab = open_cleaning(lab, lab.anna)
+  tab.click("Report harm")
+  tab.type("What do you see?", "salts")
+  tab.type("Details", "Along the fold")
+  tab
+}
+
+fn on_record(lab: Lab) -> List<(Int, Text)> {
+  lab.inspect().filed.map(it => (it.minutes, it.description))
+}
+
+fn rules_out(tab: BrowserTab, minutes: Int) -> Bool {
+  tab.has_text(css("dialog"), "This rules out Agar on this area for {minutes} min or longer.")
+}
+
+const not_on_record = "Not saved: no harm is on record yet"
+
+test "a report is refused at first if its cleaning has been corrected, connected or not"
+    with scenarios, test_tabs {
+  play(() => {
+    lab = lab_with_treatment()
+    lab.clean(10)
+    tab = about_to_report(lab)
+    minutes: RealMinutes = each(12, 8)
+    if each(false, true) {
+      tab.set_network(:offline)
+      tab.click("Send report")
+      lab.correct(lab.rosa, minutes)
+      tab.set_network(:ok)
+    } else {
+      lab.correct(lab.rosa, minutes)
+      wait(2s)
+      tab.click("Send report")
+    }
+
+    wait(10s)
+    expect on_record(lab).is_empty() and lab.standings() == [:approved]
+    expect tab.has_text(css("dialog"), not_on_record) and rules_out(tab, minutes)
+    expect tab.value("What do you see?") == "salts" and tab.value("Details") == "Along the fold"
+
+    tab.click("Send report")
+    expect on_record(lab) == [(minutes, "Along the fold")]
+    expect lab.standings() == [if minutes == 8 { :halted } else { :approved }]
+  })
+}
+
+test "a refusal shows the new figure by itself, and a later correction refuses the report again"
+    with scenarios, test_tabs {
+  play(() => {
+    lab = lab_with_treatment()
+    lab.clean(10)
+    tab = about_to_report(lab)
+    stop_telling(lab, tab)
+    for seen, minutes in [12, 14] {
+      lab.correct(lab.rosa, minutes, seen: seen)
+      tab.click("Send report")
+      wait(20s)
+      expect tab.has_text(css("dialog"), not_on_record) and rules_out(tab, minutes)
+    }
+
+    expect on_record(lab).is_empty()
+  })
+}
+
+test "a report is saved at once if its cleaning's minutes have come back"
+    with scenarios, test_tabs {
+  play(() => {
+    lab = lab_with_treatment()
+    lab.clean(10)
+    tab = about_to_report(lab)
+    for seen, minutes in [12, 10] {
+      lab.correct(lab.rosa, minutes, seen: seen)
+      wait(2s)
+    }
+
+    tab.click("Send report")
+    expect on_record(lab) == [(10, "Along the fold")]
+  })
+}
+
+test "a report that's being typed outlasts a correction to 0" with scenarios, test_tabs {
+  play(() => {
+    lab = lab_with_treatment()
+    lab.clean(45)
+    tab = about_to_report(lab)
+    lab.correct(lab.rosa, 0)
+    wait(2s)
+    tab.click("Send report")
+    expect tab.is_visible("That cleaning wasn't applied.")
+    expect tab.has_text(css("dialog"), "This cleaning is now on record as not applied.")
+
+    lab.correct(lab.rosa, 10, seen: 1)
+    wait(2s)
+    tab.click("Send report")
+    expect on_record(lab).is_empty() and rules_out(tab, 10)
+    wait(1s)
+    tab.click("Send report")
+    expect on_record(lab) == [(10, "Along the fold")]
   })
 }
