@@ -23,6 +23,15 @@ test "signing in takes the right password, which its owner can change" with scen
   })
 }
 
+test "the sign-in screen says to ask for an invitation, and offers no account"
+    with scenarios, test_tabs {
+  play(() => {
+    tab = open_tab("/")
+    expect tab.is_visible("New to the lab? Ask the head conservator to invite you.")
+    expect tab.texts(css(".sign-in :is(button, a)")) == ["Sign in", "Forgot your password?"]
+  })
+}
+
 test "nobody joins without the code that was mailed to their address" with scenarios {
   play(() => {
     since = checkpoint()

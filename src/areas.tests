@@ -1,6 +1,6 @@
 import test_tabs { css }
-import server/scenarios { anonymous }
-import ./lab { area_named, invited, open_lab }
+import server/scenarios { anonymous, wait }
+import ./lab { area_named, invited, lab_with_treatment, open_lab }
 import ./main { play }
 
 test "an area's name is used once in each painting, however it's typed" with scenarios {
@@ -70,5 +70,28 @@ test "an untested area can be renamed and removed" with scenarios, test_tabs {
     tab.click("Remove area")
     tab.click("Remove")
     expect tab.texts(css(".area-card h3")) == ["Mantle"]
+  })
+}
+
+test "an edit is refused at first if a colleague's came in between, and then keeps both"
+    with scenarios, test_tabs {
+  play(() => {
+    lab = lab_with_treatment()
+    tab = lab.rosa.open_tab("/areas/{lab.sky}")
+    tab.click("Change this area")
+    tab.click("Edit area")
+    tab.type("Technique and condition", "A secco")
+    in_smalt = AreaDetails { ..area_named("Sky"), pigment: :smalt }
+    _ = lab.anna.send(Server.areas.update(lab.sky, calls.Edit.of(area_named("Sky"), in_smalt)))
+    wait(2s)
+    tab.click("Save area")
+    expect lab.rosa.send(Server.areas.one(lab.sky)).details == in_smalt
+    expect tab.has_text(css("dialog"), "This changed while you were editing.")
+    expect tab.value("Main pigment") == "smalt"
+      and tab.value("Technique and condition") == "A secco"
+
+    wait(1s)
+    tab.click("Save area")
+    expect tab.is_visible("Smalt · A secco")
   })
 }

@@ -77,14 +77,14 @@ fn opened_from_round(lab: Lab, conservator: TestClient) -> BrowserTab {
 
 fn checks_saved(lab: Lab) -> Int { lab.inspect().checks.size }
 
-fn expect_only_second_press_saved(lab: Lab, tab: BrowserTab) {
+fn expect_only_second_press_saved(lab: Lab, tab: BrowserTab, new: Str = "patch 1") {
   wait(5s)
   before = checks_saved(lab)
   tab.click(check_button())
   wait(1s)
   expect checks_saved(lab) == before and lab.to_check() == [1]
   expect tab.has_text(css(".recall"), is_unread)
-  expect tab.texts(css(".recall li:has(.badge) a")) == ["patch 1"]
+  expect tab.texts(css(".recall li:has(.badge) a")) == [new]
   tab.click(check_button())
   expect checks_saved(lab) == before + 1 and lab.to_check().is_empty()
 }
@@ -169,6 +169,60 @@ test "following a link to the cleaning opens it afresh" with scenarios, test_tab
     tab.click("Cleaning 1")
     tab.click(check_button())
     expect lab.to_check().is_empty()
+  })
+}
+
+test "each cleaning's screen keeps to its own opening" with scenarios, test_tabs {
+  play(() => {
+    lab = lab_with_recall()
+    tab = lab.bruno.open_tab("/inspect")
+    tab.click("Check cleaning 1 of Mantle")
+    tab.click("Back to my round")
+    lab.report(lab.anna, 1)
+    wait(2s)
+    tab.click("Check cleaning 2 of Mantle")
+    tab.click(check_button())
+    expect lab.to_check() == [1]
+
+    for _ in 0..2 { tab.back() }
+    expect_only_second_press_saved(lab, tab)
+  })
+}
+
+test "a report is new if the screen opened with \"Harm reported\", and so didn't list it"
+    with scenarios, test_tabs {
+  play(() => {
+    lab = lab_with_treatment()
+    lab.clean(10)
+    lab.report(lab.bruno, 2)
+    lab.report_cleaning(lab.bruno, 1)
+    tab = lab.anna.open_tab("/areas/{lab.mantle}")
+    tab.click("Cleaning 1")
+    expect doubts(tab) == ["Harm reported"]
+
+    lab.withdraw(lab.bruno, 2)
+    wait(2s)
+    expect doubts(tab) == ["Needs checking"]
+    expect tab.texts(css(".recall li:has(.badge) :is(.badge, a)")) == ["New", "patch 2"]
+    expect_only_second_press_saved(lab, tab, new: "patch 2")
+  })
+}
+
+test "a report that comes and is withdrawn stops a press only if it was drawn"
+    with scenarios, test_tabs {
+  play(() => {
+    lab = lab_with_treatment()
+    tab = opened_from_round(lab, lab.anna)
+    is_drawn = each(false, true)
+    if not is_drawn { tab.set_network(:offline) }
+    lab.report(lab.bruno, 1)
+    wait(2s)
+    lab.withdraw(lab.bruno, 2)
+    tab.set_network(:ok)
+    wait(10s)
+    tab.click(check_button())
+    wait(1s)
+    expect checks_saved(lab) == if is_drawn { 0 } else { 1 }
   })
 }
 

@@ -240,6 +240,31 @@ test "no dialog hides the warning to take a cleaning off, on the smallest phone"
   })
 }
 
+test "there's one red bar, which is in any open dialog and has just its screen's cleanings"
+    with scenarios, test_tabs {
+  play(() => {
+    lab = lab_with_treatment()
+    _ = lab.start("Left hem")
+    wait(1m)
+    _ = lab.start("Collar")
+    tab = lab.rosa.open_tab("/")
+    tab.click("Mantle")
+    tab.click("Record a patch")
+    lab.report(lab.anna, 2)
+    wait(2s)
+    both = "Take it off now: Left hem (Mantle), Collar (Mantle)"
+    expect tab.texts(css(".alarm")) == [both] and tab.texts(css("dialog .alarm")) == [both]
+    tab.click("Cancel")
+    expect tab.texts(css(".alarm")) == [both]
+
+    tab.click("Cleaning 2")
+    tab.click("Finish cleaning 2 of Mantle")
+    expect tab.texts(css("dialog .alarm")) == ["Take it off now: Collar (Mantle)"]
+    for target in ["Cancel", "Methods", "Add a method"] { tab.click(target) }
+    expect tab.count(css("dialog")) == 1 and tab.count(css(".alarm")) == 0
+  })
+}
+
 test "a dialog goes when its screen is left, and doesn't come back with it"
     with scenarios, test_tabs {
   play(() => {

@@ -1,6 +1,6 @@
 import test_tabs { css }
-import server/scenarios
-import ./lab { invited, method_named }
+import server/scenarios { wait }
+import ./lab { Lab, invited, lab_with_treatment, method_named }
 import ./main { play }
 
 test "a method's name is used once, however it's typed" with scenarios {
@@ -54,5 +54,30 @@ test "a name that's pasted, or typed on a phone, doesn't make a second method" w
       each("Gel d'agar\u{a0}3%", "Gel d'agar 3 %", "Gel d'a\u{ad}gar 3%", "Gel d’agar 3%")
     expect rosa.send(Server.methods.add(method_named(name))) fails e
       and e.message == "There's already a method with this name."
+  })
+}
+
+fn resin_as_saved(lab: Lab) -> MethodDetails {
+  copy lab.rosa.send(Server.methods.list())[1].method.details
+}
+
+test "a recipe is refused at first if a colleague has renamed its method, and then keeps both"
+    with scenarios, test_tabs {
+  play(() => {
+    lab = lab_with_treatment()
+    tab = lab.rosa.open_tab("/methods")
+    tab.click("Edit Resin")
+    tab.type("Recipe", "In water")
+    renaming = Edit.of(method_named("Resin"), method_named("Paste"))
+    _ = lab.anna.send(Server.methods.update(lab.resin, renaming))
+    wait(2s)
+    tab.click("Save method")
+    expect resin_as_saved(lab) == method_named("Paste")
+    expect tab.has_text(css("dialog"), "This changed while you were editing.")
+    expect tab.value("Name of the method") == "Paste" and tab.value("Recipe") == "In water"
+
+    wait(1s)
+    tab.click("Save method")
+    expect resin_as_saved(lab) == MethodDetails { name: "Paste", recipe: "In water" }
   })
 }

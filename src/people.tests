@@ -30,6 +30,22 @@ test "the head invites a conservator, demotes them, and disables them" with scen
   })
 }
 
+test "a withdrawn invitation ends its link, and frees its name and address"
+    with scenarios, test_tabs {
+  play(() => {
+    (head, since) = (signed_in("head"), checkpoint())
+    head.send(Server.people.invite("Anna", "anna@example.com", :restorer))
+    code = mailed_code("Anna", since)
+    office = head.open_tab("/people")
+    office.click("Change anna@example.com")
+    office.click("Withdraw the invitation")
+    expect office.count(css("tbody tr")) == 1 and not office.has_text(css("tbody"), "Anna")
+    expect anonymous().send(Server.reset.set_password(code, "a-password")) fails _
+    expect anonymous().send(Server.account.sign_in("anna@example.com", "a-password")) fails _
+    expect invited("Anna").send(Server.account.me()).name == "Anna"
+  })
+}
+
 test "nobody but the head can list people, invite them or give a role" with scenarios, test_tabs {
   play(() => {
     anna = invited("anna", each(Role.restorer, Role.conservator))

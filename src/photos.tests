@@ -1,7 +1,7 @@
 import test_server { every_time }
-import test_tabs { css }
+import test_tabs { BrowserTab, css }
 import server/scenarios { anonymous, becomes_true, wait }
-import ./lab { Lab, open_lab, picture }
+import ./lab { Lab, lab_with_treatment, open_lab, picture }
 import ./main { play }
 
 test "the lab can see a photograph, but only whoever added it can remove it" with scenarios {
@@ -74,6 +74,36 @@ test "a hidden tab leaves the browser's connections to the others" with scenario
     expect tab.count(css(".thumbnails img")) == 0
     tab.show()
     expect becomes_true(2s, () => tab.count(css(".thumbnails img")) == 1)
+  })
+}
+
+fn slow_next_photograph(tab: BrowserTab) { tab.set_network(:late_reply(10s), only: "GET /photos/") }
+
+test "the photograph in the viewer goes first, and the viewer stays if it's removed"
+    with scenarios, test_tabs {
+  play(() => {
+    lab = lab_with_treatment()
+    for name in ["a.png", "b.png", "c.png"] {
+      upload = calls.Upload { ..picture(), client_file_name: name }
+      lab.rosa.send(Server.photos.add(lab.mantle, 2, upload))
+    }
+
+    tab = lab.anna.open_tab("/areas/{lab.mantle}")
+    slow_next_photograph(tab)
+    tab.click("Patch 2")
+    expect tab.texts(css(".thumbnails button")) == ["Loading…", "Loading…", "Loading…"]
+    slow_next_photograph(tab)
+    tab.click("Open c.png")
+    slow_next_photograph(tab)
+    expect becomes_true(12s, () => tab.count(css(".viewer img")) == 1)
+    expect tab.texts(css(".thumbnails button")) == ["Loading…", "Loading…", ""]
+
+    third = copy lab.rosa.send(Server.photos.of_patch(lab.mantle, 2))[2]
+    lab.rosa.send(Server.photos.remove(lab.mantle, 2, third.id))
+    wait(2s)
+    expect tab.has_text(css(".viewer"), "This photograph has been removed.")
+    tab.click("Close")
+    expect becomes_true(25s, () => tab.count(css(".thumbnails img")) == 2)
   })
 }
 

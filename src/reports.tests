@@ -280,3 +280,22 @@ test "a report that's being typed outlasts a correction to 0" with scenarios, te
     expect on_record(lab) == [(10, "Along the fold")]
   })
 }
+
+test "a refusal at 0 leaves a report's figure alone, so it's saved once that has come back"
+    with scenarios, test_tabs {
+  play(() => {
+    lab = lab_with_treatment()
+    lab.clean(10)
+    tab = about_to_report(lab)
+    lab.correct(lab.rosa, 0)
+    wait(2s)
+    tab.click("Send report")
+    expect tab.is_visible("That cleaning wasn't applied.")
+
+    lab.correct(lab.rosa, 10, seen: 1)
+    wait(2s)
+    expect rules_out(tab, 10)
+    tab.click("Send report")
+    expect on_record(lab) == [(10, "Along the fold")] and lab.standings() == [:halted]
+  })
+}
