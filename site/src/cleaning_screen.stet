@@ -1,23 +1,18 @@
 // One cleaning, where a conservator reports harm on it, or records that there's none.
-import calls { Seen }
-import icons { Icon }
 import ../../src/account
 import ../../src/areas
 import ../../src/cleanings { ShownCleaning }
-import ../../src/inspections { Inspection }
-import ../../src/recalls
+import ../../src/inspections
 import ../../src/running
 import ./cleaning_table { DoubtBadge, Stamp, TimeLeftOn }
 import ./correction_views { CorrectButton, FigureList }
 import ./dialogs
 import ./layout { Shell, Trail }
 import ./openings
+import ./recall_panel { RecallPanel }
 import ./report_views { ReportButton, ReportList }
 import ./running_views { RunningList }
 import ./times
-
-// The button stays busy this long after a stopped press, so that a double one doesn't get through.
-const double_press = 500ms
 
 view CleaningScreen(area_id: Text, number: Int) at "/areas/{area_id}/cleanings/{number}" in Shell {
   live me = await Server.account.me()
@@ -26,14 +21,9 @@ view CleaningScreen(area_id: Text, number: Int) at "/areas/{area_id}/cleanings/{
   live on_the_wall = await Server.running.list(area_id)
   live cleaning = @inspection.cleaning
 
-  // The reports that were drawn when the screen was opened, and any that have stopped a press.
-  var read = openings.resumed<List<Int>>("{area_id}/cleanings/{number}") else to_check(@inspection)
-
-  task remember {
-    restart on @read
-
-    openings.remember("{area_id}/cleanings/{number}", edit @read, [])
-  }
+  // This is here, and not in the panel, since it has to last while the cleaning needs no check.
+  live opened =
+    openings.opening("{area_id}/cleanings/{number}", recall_panel.listed(@inspection), _ => [])
 
   <title>"Cleaning {number} · {@area.details.name} · Tassello"</title>
   <RunningList on_the_wall={@on_the_wall.filter(it => it.cleaning.number == number)}/>
@@ -47,7 +37,7 @@ view CleaningScreen(area_id: Text, number: Int) at "/areas/{area_id}/cleanings/{
   <div class="with-aside">
     <div class="stack">
       if @cleaning.doubt == :needs_checking {
-        <Recall inspection={@inspection} may_check={@me.may_inspect} read={edit @read}/>
+        <RecallPanel inspection={@inspection} may_check={@me.may_inspect} opened={@opened}/>
       }
       <section class="card stack harm">
         <div class="row">
@@ -84,82 +74,6 @@ view CleaningScreen(area_id: Text, number: Int) at "/areas/{area_id}/cleanings/{
       }
     </aside>
   </div>
-}
-
-// Gives the numbers of the reports that are drawn as recalling the cleaning.
-fn to_check(inspection: Inspection) -> List<Int> {
-  if inspection.cleaning.doubt != :needs_checking { return [] }
-  inspection.recalled_by.map(report => report.number)
-}
-
-// A check covers the reports that are drawn here, which may have changed while its author was
-// looking at the wall. If so, their next press is stopped.
-view Recall(inspection: Inspection, may_check: Bool, edit read: List<Int>) {
-  live cleaning = inspection.cleaning
-  live drawn = to_check(inspection)
-  live unread = @drawn.filter(number => not @read.has(number))
-  var at_last_stop = @drawn
-  var has_changed = false
-  var stopped_for: List<Int>? = none
-  var covered: List<Int>? = none
-
-  task notice_changes {
-    run while @drawn != @at_last_stop
-
-    @has_changed = true
-  }
-
-  fn check() {
-    (shown, new) = (copy @drawn, copy @unread)
-    if @has_changed or not new.is_empty() {
-      @at_last_stop = shown
-      @has_changed = false
-      @read.extend(new)
-      @stopped_for = new
-      await sleep(double_press)
-      return
-    }
-
-    @stopped_for = none
-
-    // allow(unchecked-edit): Any change has stopped a press above.
-    await Server.recalls.check(@cleaning.area_id, @cleaning.number, Seen.of(shown))
-    @covered = shown
-  }
-
-  <section class="card stack recall">
-    <h2>"Why it needs checking"</h2>
-    <p>
-      "{@cleaning.method} has been reported to harm this area in no more time than it had here."
-    </p>
-    if @covered is some(covered) and inspection.recalled_by.any(it => not covered.has(it.number)) {
-      <p class="alert warning" role="alert">
-        "Your check is saved, but more harm has been reported, which it doesn't cover."
-      </p>
-    }
-    <ReportList
-      filed={inspection.recalled_by}
-      new={if may_check { @unread + (@stopped_for else []) } else { [] }}
-    />
-    if @stopped_for is some(new) {
-      <p class="alert warning" role="alert">
-        if new.is_empty() {
-          "Not saved: the reports have changed. Read them, and press again if you still see no harm."
-        } else {
-          "Not saved: there's a new report to read. Press again if you still see no harm."
-        }
-      </p>
-    }
-    if may_check {
-      <div class="row">
-        <span class="muted">"If you see harm here too, report it below."</span>
-        <button class="end" on.click={await check()}>
-          <Icon name={icons.check}/>
-          "Checked, no harm"
-        </button>
-      </div>
-    }
-  </section>
 }
 
 view Facts(cleaning: ShownCleaning) {

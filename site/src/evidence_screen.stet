@@ -20,15 +20,13 @@ view EvidenceScreen(
   live dossier = await Server.review.dossier(area_id, method_id)
   live area = @dossier.area
   live trial = @dossier.trial
-  var opened = openings.resumed<Basis>("{area_id}/{method_id}") else @dossier.basis
-  live late = @dossier.filed.map(it => it.number).filter(it => @me.is_head and it > @opened.reports)
+  live opened = openings.opening("{area_id}/{method_id}", @dossier.basis, basis => Basis {
+    ..basis,
+    reports: 0,
+  })
 
-  task remember {
-    restart on @opened
-
-    none_seen = Basis { ..@opened, reports: 0 }
-    openings.remember("{area_id}/{method_id}", edit @opened, none_seen)
-  }
+  // Only a sign-off can be too late for a report, so nobody else is told of these.
+  live late = @dossier.filed.filter(report => @me.is_head and report.number > @opened.seen.reports)
 
   <title>"{@trial.method} · {@area.details.name} · Tassello"</title>
   <header>
@@ -48,7 +46,7 @@ view EvidenceScreen(
       </section>
       <section class="card stack">
         <h2>"Reports of harm"</h2>
-        <ReportList filed={@dossier.filed} new={@late}/>
+        <ReportList filed={@dossier.filed} new={@late.map(report => report.number)}/>
       </section>
       <section class="card stack">
         <h2>"Every rating"</h2>
@@ -60,7 +58,7 @@ view EvidenceScreen(
         <TreatmentCard treatment={latest} may_revoke={@me.is_head} shows_recipe={false}/>
       }
       if @me.is_head {
-        <SignOffPanel dossier={@dossier} opened={edit @opened}/>
+        <SignOffPanel dossier={@dossier} opened={@opened} late={@late}/>
       } else if @dossier.treatment is none {
         <p class="card muted">
           "The head conservator hasn't signed off a treatment for this area yet."

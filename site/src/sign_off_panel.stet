@@ -7,12 +7,13 @@ import ../../src/review { Dossier }
 import ../../src/sign_offs { Basis }
 import ../../src/treatments { Treatment }
 import ../../src/trials { Step }
+import ./openings { opening }
 import ./report_views
 
-// `opened` is the evidence as it was when the screen was opened, and is what the server is sent.
-// The screen follows other people's changes, but a report that has appeared hasn't always been
-// read, so `opened` only moves on when the head says that they've looked.
-pub view SignOffPanel(dossier: Dossier, edit opened: Basis) {
+// `opened.seen` is the evidence as it was when the screen was opened, and is what the server is
+// sent. The screen follows other people's changes, but a report that has appeared hasn't always
+// been read, so that only moves on when the head says that they've looked.
+pub view SignOffPanel(dossier: Dossier, opened: opening<Basis>, late: List<ShownReport>) {
   live is_signed = dossier.treatment is some(latest)
     and latest.standing is :approved
     and latest.method_id == dossier.trial.method_id
@@ -21,15 +22,12 @@ pub view SignOffPanel(dossier: Dossier, edit opened: Basis) {
   if not @is_signed {
     <section class="card stack sign-off">
       <h2>"Sign off"</h2>
-      if @opened != dossier.basis {
-        <News
-          late={dossier.filed.filter(report => report.number > @opened.reports)}
-          on.review={@opened = dossier.basis}
-        />
+      if opened.seen != dossier.basis {
+        <News late={late} on.review={opened.mark_seen(dossier.basis)}/>
       }
-      if @opened.finding is some(minutes) {
-        <SignOffForm dossier={dossier} minutes={minutes} opened={edit @opened}/>
-      } else if @opened == dossier.basis {
+      if opened.seen.finding is some(minutes) {
+        <SignOffForm dossier={dossier} minutes={minutes} opened={opened}/>
+      } else if opened.seen == dossier.basis {
         <p class="muted">"There's nothing to sign until a safe duration is found clean enough."</p>
       }
     </section>
@@ -56,14 +54,14 @@ view News(late: List<ShownReport>, on.review) {
   </div>
 }
 
-view SignOffForm(dossier: Dossier, minutes: Int, edit opened: Basis) {
+view SignOffForm(dossier: Dossier, minutes: Int, opened: opening<Basis>) {
   live trial = dossier.trial
   live tally = @trial.steps.first_where(step => step.minutes == minutes)?.tally
-  live is_stale = @opened != dossier.basis
+  live is_stale = opened.seen != dossier.basis
 
   fn sign(instructions: Note) {
-    await Server.sign_offs.sign(dossier.area.id, @trial.method_id, @opened, instructions)
-    @opened.sign_offs += 1
+    await Server.sign_offs.sign(dossier.area.id, @trial.method_id, opened.seen, instructions)
+    opened.mark_seen(Basis { ..opened.seen, sign_offs: opened.seen.sign_offs + 1 })
     toasts.show("The treatment is signed off.", kind: :success)
   }
 
