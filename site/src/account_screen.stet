@@ -2,7 +2,8 @@
 import editing { Draft }
 import widgets/toasts
 import ../../src/account
-import ./layout { Field, Shell }
+import ./field { Field }
+import ./layout { Shell }
 import ./words
 
 view AccountScreen() at "/account" in Shell {

@@ -3,19 +3,20 @@
 import calls { CallError }
 import site
 import widgets/dialog
-import ./layout { Entrance, Layout }
 import ./account_screen
 import ./area_screen
 import ./areas_screen
 import ./cleaning_screen
+import ./dialogs/shells
 import ./evidence_screen
+import ./layout { Entrance, Layout }
 import ./methods_screen
 import ./patch_screen
 import ./people_screen
 import ./queue_screen
 import ./reset_screens
-import ./treatments_screen
 import ./sign_in { SignInForm }
+import ./treatments_screen
 
 // A screen can start over or lose a row whenever it catches up, so it never holds a dialog. Only
 // the outermost layout does, which lasts as long as the page. A question from `dialog.confirm`
@@ -24,7 +25,7 @@ claim never uses dialog.Dialog except [Layout]
 claim never uses dialog.confirm
 
 // Each dialog has room for "Take it off now".
-claim never uses dialog.Dialog except [layout.Modal]
+claim never uses dialog.Dialog except [shells.Modal]
 
 // The page's settings, which an ordinary app leaves as they are.
 const config = site.Config {}

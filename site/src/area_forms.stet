@@ -6,7 +6,8 @@ import ../../share/pigments { Pigment }
 import ../../src/areas { NamedArea }
 import ../../src/patches
 import ../../src/records { AreaDetails, Name }
-import ./layout { Field, FormButtons, FormDialog, RemoveDialog }
+import ./dialogs/shells { FormButtons, FormDialog, RemoveDialog }
+import ./field { Field }
 
 pub view NewAreaDialog(painting: Name?, on.close) {
   var draft = Draft<AreaDetails>.blank()

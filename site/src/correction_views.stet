@@ -7,7 +7,8 @@ import ../../src/corrections { Figure }
 import ../../src/inspections { Inspection }
 import ../../src/records { RealMinutes, Reason }
 import ./dialogs
-import ./layout { Field, FormButtons, FormDialog }
+import ./dialogs/shells { FormButtons, FormDialog }
+import ./field { Field }
 import ./times
 
 pub view CorrectButton(inspection: Inspection) {

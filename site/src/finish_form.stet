@@ -2,7 +2,8 @@
 import widgets/toasts
 import ../../src/cleanings { ShownCleaning }
 import ./clocks
-import ./layout { Field, FormButtons, FormDialog }
+import ./dialogs/shells { FormButtons, FormDialog }
+import ./field { Field }
 
 pub view FinishDialog(cleaning: ShownCleaning, on.close) {
   // Some time has passed, whatever a clock says, and 0 would mean that it was never applied.

@@ -2,7 +2,6 @@
 import avatar { Avatar }
 import icons { Icon }
 import router
-import widgets/dialog
 import widgets/menus
 import widgets/toasts
 import widgets/tooltips
@@ -12,7 +11,6 @@ import ../../src/queue
 import ./clocks { ClockSetter }
 import ./confirmations { Confirmer }
 import ./dialogs { OpenDialog }
-import ./running_views { AlarmInDialog }
 import ./sign_in { SignInAgain }
 import ./words
 
@@ -119,46 +117,4 @@ pub view Trail(area: NamedArea) {
     <span aria-hidden="true">"›"</span>
     <a href="/areas/{area.id}">{area.details.name}</a>
   </nav>
-}
-
-// An input and its label. If what's typed is refused, Stet puts the reason after the label, inside
-// the div.
-pub view Field(label: Str, ...input) {<div><label>{label} <input .../></label></div>}
-
-pub view Modal(label: Str, on.close, children: view(), ...dialog) {
-  <dialog.Dialog aria-label={label} on.close={on.close()} ...>
-    <AlarmInDialog/>
-    children()
-  </dialog.Dialog>
-}
-
-// A dialog with a heading, which holds a form.
-pub view FormDialog(heading: Str, on.close, children: view()) {
-  <Modal class="form-dialog" label={heading} on.close={on.close()}>
-    <h2>{heading}</h2>
-    children()
-  </Modal>
-}
-
-pub view FormButtons(label: Str, is_destructive: Bool = false, on.cancel) {
-  <footer>
-    <button type="button" on.click={on.cancel()}>"Cancel"</button>
-    <button class={if is_destructive { "danger" } else { "primary" }}>
-      {label}
-    </button>
-  </footer>
-}
-
-// Asks before something is removed. It closes at once, so any refusal is shown on the screen.
-pub view RemoveDialog(name: Str, on.confirm, on.close) {
-  <FormDialog heading="Remove {name}?" on.close={on.close()}>
-    <form
-      on.submit={
-        on.close()
-        await on.confirm()
-      }
-    >
-      <FormButtons label="Remove" is_destructive={true} on.cancel={on.close()}/>
-    </form>
-  </FormDialog>
 }

@@ -3,7 +3,8 @@ import calls { Seen }
 import editing { Draft }
 import ../../src/methods { NamedMethod }
 import ../../src/records { MethodDetails }
-import ./layout { Field, FormButtons, FormDialog, RemoveDialog }
+import ./dialogs/shells { FormButtons, FormDialog, RemoveDialog }
+import ./field { Field }
 
 pub view NewMethodDialog(on.close) {
   var draft = Draft<MethodDetails>.blank()

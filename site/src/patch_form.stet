@@ -6,8 +6,8 @@ import ../../share/italy
 import ../../src/methods { ListedMethod, NamedMethod }
 import ../../src/patches { NewPatch, ShownPatch }
 import ../../src/trials
-import ./layout { Field, FormButtons, FormDialog }
-import ./retraction_views { ReasonDialog }
+import ./dialogs/shells { FormButtons, FormDialog, ReasonDialog }
+import ./field { Field }
 
 pub view NewPatchDialog(area_id: Text, on.close) {
   live all_methods = Server.methods.list()

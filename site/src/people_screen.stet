@@ -5,7 +5,9 @@ import widgets/menus
 import ../../src/people { Person }
 import ../../src/roles { Role }
 import ./dialogs
-import ./layout { Field, FormButtons, FormDialog, Shell }
+import ./dialogs/shells { FormButtons, FormDialog }
+import ./field { Field }
+import ./layout { Shell }
 import ./words
 
 view PeopleScreen() at "/people" in Shell {

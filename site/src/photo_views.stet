@@ -6,7 +6,7 @@ import extra/zoomable { Zoomable }
 import ../../src/patches { ShownPatch }
 import ../../src/photos { ShownPhoto }
 import ./dialogs
-import ./layout { Modal, RemoveDialog }
+import ./dialogs/shells { Modal, RemoveDialog }
 import ./photo_files { PhotoFetcher }
 
 view Picture(patch: ShownPatch, photo: ShownPhoto) {

@@ -7,8 +7,8 @@ import ../../src/patches { ShownPatch }
 import ../../src/records { Note }
 import ../../src/reports { ShownReport, ShownSubject }
 import ./dialogs
-import ./layout { FormButtons, FormDialog }
-import ./retraction_views { ReasonDialog, RetractionNote }
+import ./dialogs/shells { FormButtons, FormDialog, ReasonDialog }
+import ./retraction_views { RetractionNote }
 import ./times
 
 // What the form for a report asks.

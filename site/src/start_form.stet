@@ -4,7 +4,8 @@ import widgets/toasts
 import ../../src/cleanings
 import ../../src/records { Name }
 import ../../src/treatments { Treatment }
-import ./layout { Field, FormDialog }
+import ./dialogs/shells { FormButtons, FormDialog }
+import ./field { Field }
 import ./treatment_views { TreatmentCard, status_of }
 
 pub view StartDialog(opened: Treatment, on.close) {
@@ -36,10 +37,11 @@ pub view StartDialog(opened: Treatment, on.close) {
         </div>
       }
       <Field label="Place" name="place" placeholder="Such as Left hem" required autocomplete="off"/>
-      <footer>
-        <button type="button" on.click={on.close()}>"Cancel"</button>
-        <button class="primary" disabled={status_of(shown) is :unconfirmed}>"Start now"</button>
-      </footer>
+      <FormButtons
+        label="Start now"
+        is_disabled={status_of(shown) is :unconfirmed}
+        on.cancel={on.close()}
+      />
     </form>
   </FormDialog>
 }

@@ -5,7 +5,8 @@ import ../../src/sign_offs
 import ../../src/treatments { Treatment }
 import ./confirmations
 import ./dialogs
-import ./retraction_views { ReasonDialog, RetractionNote }
+import ./dialogs/shells { ReasonDialog }
+import ./retraction_views { RetractionNote }
 import ./times
 
 // What a screen says of a treatment. Show this, and never its `standing`, which may be out of date.
