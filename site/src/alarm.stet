@@ -4,7 +4,7 @@ import icons { Icon }
 import ../../src/running { Running }
 import ./clocks
 import ./confirmations
-import ./dialogs
+import ./dialogs/dialogs
 
 // Gives none while a cleaning may stay on.
 pub fn reason_to_stop(it: Running) -> Text? {

@@ -11,7 +11,7 @@ import ../../src/running
 import ../../src/treatments
 import ../../src/trials { Trial }
 import ./cleaning_table { CleaningTable }
-import ./dialogs
+import ./dialogs/dialogs
 import ./ladder { Ladder }
 import ./layout { Shell }
 import ./patch_table { PatchTable }

@@ -1,10 +1,10 @@
 // The first screen, which has every painted area and how far it has come.
 import icons { Icon }
+import ../../share/pigments { Pigment }
 import ../../src/overview { Painting, Progress }
 import ../../src/running
 import ../../src/trials { Trial }
-import ../../share/pigments { Pigment }
-import ./dialogs
+import ./dialogs/dialogs
 import ./ladder
 import ./layout { Shell }
 import ./running_views { RunningList }

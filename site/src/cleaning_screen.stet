@@ -6,7 +6,7 @@ import ../../src/inspections
 import ../../src/running
 import ./cleaning_table { DoubtBadge, Stamp, TimeLeftOn }
 import ./correction_views { CorrectButton, FigureList }
-import ./dialogs
+import ./dialogs/dialogs
 import ./layout { Shell, Trail }
 import ./openings
 import ./recall_panel { RecallPanel }

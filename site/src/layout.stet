@@ -10,7 +10,7 @@ import ../../src/areas { NamedArea }
 import ../../src/queue
 import ./clocks { ClockSetter }
 import ./confirmations { Confirmer }
-import ./dialogs { OpenDialog }
+import ./dialogs/open_dialog { OpenDialog }
 import ./sign_in { SignInAgain }
 import ./words
 

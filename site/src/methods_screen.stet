@@ -2,7 +2,7 @@
 import calls
 import icons { Icon }
 import ../../src/methods { ListedMethod }
-import ./dialogs
+import ./dialogs/dialogs
 import ./layout { Shell }
 
 view MethodsScreen() at "/methods" in Shell {

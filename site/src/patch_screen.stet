@@ -8,7 +8,7 @@ import ../../src/photos
 import ../../src/queue
 import ../../src/ratings
 import ../../src/reports
-import ./dialogs
+import ./dialogs/dialogs
 import ./layout { Shell, Trail }
 import ./photo_views { PhotoCard }
 import ./rating_views { RatingList, RatingPicker }

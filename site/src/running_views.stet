@@ -3,7 +3,7 @@ import locale
 import ../../src/running { Running }
 import ./alarm { AlarmOnScreen, reason_to_stop }
 import ./clocks
-import ./dialogs
+import ./dialogs/dialogs
 import ./times
 
 pub view RunningList(on_the_wall: List<Running>) {

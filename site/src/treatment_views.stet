@@ -1,11 +1,9 @@
 // A treatment that was signed off, and whether it may still be used.
 import icons { Icon }
 import locale
-import ../../src/sign_offs
 import ../../src/treatments { Treatment }
 import ./confirmations
-import ./dialogs
-import ./dialogs/shells { ReasonDialog }
+import ./dialogs/dialogs
 import ./retraction_views { RetractionNote }
 import ./times
 
@@ -64,17 +62,6 @@ pub view TreatmentCard(treatment: Treatment, may_revoke: Bool, shows_recipe: Boo
       }
     </footer>
   </article>
-}
-
-pub view RevokeDialog(treatment: Treatment, on.close) {
-  <ReasonDialog
-    heading="Revoke this sign-off?"
-    verb="Revoke sign-off"
-    on.confirm={await Server.sign_offs.revoke(treatment.area_id, treatment.number, value)}
-    on.close={on.close()}
-  >
-    "{treatment.method}, for {treatment.minutes} min, will be withdrawn from use, and this area will have no treatment."
-  </ReasonDialog>
 }
 
 pub view Caution(treatment: Treatment) {

@@ -1,10 +1,10 @@
 // The dialogs that add a method, correct one and remove one.
 import calls { Seen }
 import editing { Draft }
-import ../../src/methods { NamedMethod }
-import ../../src/records { MethodDetails }
-import ./dialogs/shells { FormButtons, FormDialog, RemoveDialog }
-import ./field { Field }
+import ../../../src/methods { NamedMethod }
+import ../../../src/records { MethodDetails }
+import ../field { Field }
+import ./shells { FormButtons, FormDialog, RemoveDialog }
 
 pub view NewMethodDialog(on.close) {
   var draft = Draft<MethodDetails>.blank()

@@ -2,12 +2,12 @@
 import calls { Seen }
 import locale
 import widgets/toasts
-import ../../share/italy
-import ../../src/methods { ListedMethod, NamedMethod }
-import ../../src/patches { NewPatch, ShownPatch }
-import ../../src/trials
-import ./dialogs/shells { FormButtons, FormDialog, ReasonDialog }
-import ./field { Field }
+import ../../../share/italy
+import ../../../src/methods { ListedMethod, NamedMethod }
+import ../../../src/patches { NewPatch, ShownPatch }
+import ../../../src/trials
+import ../field { Field }
+import ./shells { FormButtons, FormDialog, ReasonDialog }
 
 pub view NewPatchDialog(area_id: Text, on.close) {
   live all_methods = Server.methods.list()

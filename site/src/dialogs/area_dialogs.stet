@@ -2,12 +2,12 @@
 import calls { Seen }
 import editing { Draft }
 import router
-import ../../share/pigments { Pigment }
-import ../../src/areas { NamedArea }
-import ../../src/patches
-import ../../src/records { AreaDetails, Name }
-import ./dialogs/shells { FormButtons, FormDialog, RemoveDialog }
-import ./field { Field }
+import ../../../share/pigments { Pigment }
+import ../../../src/areas { NamedArea }
+import ../../../src/patches
+import ../../../src/records { AreaDetails, Name }
+import ../field { Field }
+import ./shells { FormButtons, FormDialog, RemoveDialog }
 
 pub view NewAreaDialog(painting: Name?, on.close) {
   var draft = Draft<AreaDetails>.blank()
