@@ -139,8 +139,7 @@ export mutation start(
   sign_off: Int,
   place: Name,
 ) -> Int {
-  spec is_treatment = sign_off == old db.sign_offs.count_in(:under(area_id))
-    and treatments.is_approved(old db, area_id)
+  spec is_treatment = treatments.is_approved_sign_off(old db, (area_id, sign_off))
   spec is_free = every number: Int {
     if old db.cleanings.row((area_id, number)) is some(other) and other.finish is none {
       records.key_of(other.place) != records.key_of(place)

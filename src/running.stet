@@ -22,9 +22,7 @@ spec fn is_true_to(db: State, key: CleaningKey, it: Running) -> Bool {
     and saved.finish is none
     and it.sign_off == saved.sign_off
     and it.due_at == saved.started_at + 1m * saved.signed_minutes
-    and (it.standing is :approved)
-      == (saved.sign_off == db.sign_offs.count_in(:under(key.0))
-        and treatments.is_approved(db, key.0))
+    and (it.standing is :approved) == treatments.is_approved_sign_off(db, (key.0, saved.sign_off))
 }
 
 // Gives one area's, or the whole lab's.

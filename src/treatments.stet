@@ -51,6 +51,11 @@ pub spec fn is_approved(db: State, area_id: Str) -> Bool {
   }
 }
 
+// Whether this sign-off is its area's approved treatment: it's the latest, and that's approved.
+pub spec fn is_approved_sign_off(db: State, key: SignOffKey) -> Bool {
+  key.1 == db.sign_offs.count_in(:under(key.0)) and is_approved(db, key.0)
+}
+
 pub spec fn is_halted(db: State, area_id: Str) -> Bool {
   in_force(db, area_id) is some(signed)
     and evidence.is_ruled_out(db, area_id, signed.method_id, signed.minutes)
@@ -158,25 +163,20 @@ export query in_area(_user: User, db: State, area_id: Text) -> List<Treatment> {
 // these, and takes the answer to confirm all the others.
 export query ended(_user: User, db: State) -> List<SignOffKey> {
   claim succeeds and every key: SignOffKey {
-    result.has(key)
-      == (db.sign_offs.row(key) is not none
-        and not (key.1 == db.sign_offs.count_in(:under(key.0)) and is_approved(db, key.0)))
+    result.has(key) == (db.sign_offs.row(key) is not none and not is_approved_sign_off(db, key))
   }
 
   db.sign_offs.keys_in(:all).filter(key => has_ended(db, key))
 }
 
 pub fn has_ended(db: State, key: SignOffKey) -> Bool {
-  claim if db.sign_offs.row(key) is not none {
-    result == not (key.1 == db.sign_offs.count_in(:under(key.0)) and is_approved(db, key.0))
-  }
+  claim if db.sign_offs.row(key) is not none { result == not is_approved_sign_off(db, key) }
 
   key.1 != db.sign_offs.count_under(key.0) or standing_of(db, key) is not :approved
 }
 
 pub fn standing_of(db: State, key: SignOffKey) -> Standing {
-  claim (result is :approved)
-    == (key.1 == db.sign_offs.count_in(:under(key.0)) and is_approved(db, key.0))
+  claim (result is :approved) == is_approved_sign_off(db, key)
 
   is_latest = key.1 == db.sign_offs.count_under(key.0)
   signed = db.sign_offs.get(key) else panic("the key is a sign-off's")
