@@ -8,6 +8,7 @@ import ./cleanings
 import ./invariants
 import ./recalls
 import ./records { CleaningKey, Correction, Finish, RealMinutes, Reason }
+import ./reports
 import ./roles { Role }
 import ./state { State }
 
@@ -120,7 +121,7 @@ export mutation add(
   }
 
   // The report would have to be reworded, or else be left at minutes that the cleaning never had.
-  if recalls.doubt(db, key, cleaning) == :harm_reported {
+  if reports.any_stands_on_cleaning(db, key, cleaning) {
     fail calls.invalid(
       "Not saved: a report of harm stands on this cleaning. Its author has to withdraw it first."
     )

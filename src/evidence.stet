@@ -1,6 +1,6 @@
 // Gathers the saved rows about one area and one method, for assessment.stet to judge.
 import ./assessment { Evidence, Vote }
-import ./records { Patch, Report }
+import ./records { Patch, Report, ReportKey }
 import ./state { State }
 
 // Whether this vote is what its inspector has saved about this patch, and the patch counts.
@@ -50,10 +50,9 @@ pub fn gather(db: State, area_id: Str, method_id: Str) -> Evidence {
     }
   }
 
-  standing = reports(db, area_id, method_id).filter(((_, report)) => report.stands())
   Evidence {
     votes: votes(db, area_id, method_id),
-    harmful: standing.map(((_, report)) => Int(report.minutes)),
+    harmful: standing_reports(db, area_id, method_id).map(report => Int(report.minutes)),
   }
 }
 
@@ -65,6 +64,29 @@ pub fn reports(db: State, area_id: Str, method_id: Str) -> List<(Int, Report)> {
   }
 
   db.reports.all().under((area_id, method_id)).to_list().map(((key, report)) => (key.2, report))
+}
+
+// Gives those that haven't been withdrawn.
+pub fn standing_reports(db: State, area_id: Str, method_id: Str) -> List<Report> {
+  claim every report in result {
+    report.withdrawal is none
+      and any number: Int { db.reports.row((area_id, method_id, number)) == report }
+  }
+
+  claim every number: Int {
+    if db.reports.row((area_id, method_id, number)) is some(report) and report.withdrawal is none {
+      result.has(report)
+    }
+  }
+
+  filed = db.reports.all().under((area_id, method_id)).values()
+  prove every report in filed {
+    any key: ReportKey {
+      key.0 == area_id and key.1 == method_id and db.reports.row(key) == report
+    }
+  }
+
+  filed.into_filtered(report => report.stands())
 }
 
 // Gives each patch with its number.

@@ -8,6 +8,7 @@ import ../share/italy
 import ./access
 import ./account
 import ./areas
+import ./evidence
 import ./methods
 import ./records { MethodDetails, Minutes, Note, Patch, PatchKey, Reason, Retraction }
 import ./retractions { ShownRetraction }
@@ -34,7 +35,7 @@ pub ShownPatch is fields.Fields
 
 pub fn shown(db: State, key: PatchKey, patch: Patch) -> ShownPatch {
   given = db.ratings.all().under(key).values()
-  filed = db.reports.all().under((key.0, patch.method_id)).values()
+  standing = evidence.standing_reports(db, key.0, patch.method_id)
   ShownPatch {
     area_id: key.0,
     number: key.1,
@@ -46,7 +47,7 @@ pub fn shown(db: State, key: PatchKey, patch: Patch) -> ShownPatch {
     recorded_by: account.name_of(db, patch.recorded_by),
     ratings: given.size,
     clean_ratings: given.count(rating => rating.cleanliness.is_clean_enough),
-    standing_reports: filed.count(report => report.subject == :patch(key.1) and report.stands()),
+    standing_reports: standing.count(report => report.subject == :patch(key.1)),
     struck_out: retractions.shown(db, patch.struck_out),
   }
 }

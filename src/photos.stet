@@ -16,7 +16,7 @@ pub data ShownPhoto { key id: Text, name: Text, added_by: Text, at: Moment, may_
 
 // Gives the oldest first.
 export query of_patch(user: User, db: State, area_id: Text, number: Int) -> List<ShownPhoto> {
-  are_kept = reports.any_stands_on(db, area_id, number)
+  are_kept = reports.any_stands_on_patch(db, area_id, number)
   db.photos.all().under((area_id, number)).map(row => {
     photo = row.value()
     ShownPhoto {
@@ -60,7 +60,8 @@ export mutation remove(edit db: State, edit tx: Tx, area_id: Text, number: Int, 
   spec named = (area_id, number, id)
   claim if old db.photos.row(named) is some(was) {
     succeeds
-      == (was.added_by == old tx.user_id and not reports.any_stands_on(old db, area_id, number))
+      == (was.added_by == old tx.user_id
+        and not reports.any_stands_on_patch(old db, area_id, number))
   }
 
   claim if succeeds { db.photos.row(named) is none }
@@ -71,7 +72,7 @@ export mutation remove(edit db: State, edit tx: Tx, area_id: Text, number: Int, 
     fail calls.forbidden("Only whoever added a photograph can remove it.")
   }
 
-  if reports.any_stands_on(db, area_id, number) {
+  if reports.any_stands_on_patch(db, area_id, number) {
     fail calls.invalid(
       "A report of harm stands on this patch, so its photographs can't be removed."
     )

@@ -7,6 +7,7 @@ import ./cleanings
 import ./corrections
 import ./evidence
 import ./records { Check, Cleaning, CleaningKey }
+import ./reports
 import ./roles { Role }
 import ./state { State }
 
@@ -45,11 +46,7 @@ pub fn doubt(db: State, key: CleaningKey, cleaning: Cleaning) -> Doubt? {
       and (result == :needs_checking) == needs_checking(db, key)
   }
 
-  filed = evidence.reports(db, key.0, cleaning.method_id)
-  if filed.any(((_, report)) => report.stands() and report.subject == :cleaning(key.1)) {
-    return :harm_reported
-  }
-
+  if reports.any_stands_on_cleaning(db, key, cleaning) { return :harm_reported }
   if recalled_by(db, key, cleaning).is_empty() { none } else { :needs_checking }
 }
 

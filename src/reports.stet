@@ -8,7 +8,8 @@ import ./cleanings
 import ./corrections
 import ./evidence
 import ./patches
-import ./records { Minutes, Note, Reason, Report, ReportKey, Retraction, Subject }
+import ./recalls
+import ./records { Cleaning, CleaningKey, Note, Reason, Report, ReportKey, Retraction, Subject }
 import ./retractions { ShownRetraction }
 import ./roles { Role }
 import ./state { State }
@@ -76,7 +77,7 @@ fn shown_subject(db: State, area_id: Str, subject: Subject) -> ShownSubject {
   }
 }
 
-pub fn any_stands_on(db: State, area_id: Str, patch: Int) -> Bool {
+pub fn any_stands_on_patch(db: State, area_id: Str, patch: Int) -> Bool {
   // A rule and the mutation that it judges both go by this.
   claim result == any key: ReportKey {
     key.0 == area_id
@@ -89,6 +90,14 @@ pub fn any_stands_on(db: State, area_id: Str, patch: Int) -> Bool {
     .under(area_id)
     .to_list()
     .any(((_, report)) => report.subject == :patch(patch) and report.stands())
+}
+
+pub fn any_stands_on_cleaning(db: State, key: CleaningKey, cleaning: Cleaning) -> Bool {
+  // A rule and the mutation that it judges both go by this too.
+  claim if db.cleanings.row(key) == cleaning { result == recalls.has_harm_reported(db, key) }
+
+  evidence.standing_reports(db, key.0, cleaning.method_id)
+    .any(report => report.subject == :cleaning(key.1))
 }
 
 export query of_patch(user: User, db: State, area_id: Text, number: Int) -> List<ShownReport> {

@@ -4,7 +4,6 @@ import ./account
 import ./cleanings
 import ./evidence
 import ./invariants
-import ./recalls
 import ./records { Cleaning, CleaningKey, Patch, PatchKey, Report, SignOff }
 import ./reports
 import ./roles { Role }
@@ -299,7 +298,7 @@ pub fn corrections_are_kept(before: State, after: State) -> Bool {
 pub fn harmed_cleanings_keep_their_minutes(before: State, after: State) -> Bool {
   after.corrections.all_changes(before.corrections, (key, _, _) => {
     cleaning = before.cleanings.get((key.0, key.1)) else return true
-    recalls.doubt(before, (key.0, key.1), cleaning) != :harm_reported
+    not reports.any_stands_on_cleaning(before, (key.0, key.1), cleaning)
   })
 }
 
@@ -327,6 +326,6 @@ pub fn photos_are_own(before: State, after: State, user_id: Str) -> Bool {
 // A photograph that's replaced is lost too.
 pub fn photos_of_harm_are_kept(before: State, after: State) -> Bool {
   after.photos.all_changes(before.photos, (key, old_photo, _) => {
-    old_photo is none or not reports.any_stands_on(before, key.0, key.1)
+    old_photo is none or not reports.any_stands_on_patch(before, key.0, key.1)
   })
 }

@@ -94,10 +94,8 @@ pub fn assess(db: State, area_id: Str, method_id: Str) -> Trial {
 }
 
 fn minutes_of_harmed_patches(db: State, area_id: Str, method_id: Str) -> List<Int> {
-  db.reports.all()
-    .under((area_id, method_id))
-    .values()
-    .filter(report => report.stands() and report.subject is :patch(_))
+  evidence.standing_reports(db, area_id, method_id)
+    .filter(report => report.subject is :patch(_))
     .map(report => Int(report.minutes))
 }
 
