@@ -69,10 +69,15 @@ pub fn finish_of(cleaning: Cleaning) -> Finish {
   cleaning.finish else fail calls.invalid("That cleaning is still running. Finish it first.")
 }
 
-// Refuses a cleaning that has left nothing to inspect.
-pub fn minutes_applied(db: State, key: CleaningKey, cleaning: Cleaning) -> Minutes {
-  minutes = corrections.real_minutes(db, key, finish_of(cleaning))
-  Minutes.of(minutes) else fail calls.invalid("That cleaning wasn't applied.")
+// A cleaning that has left something to inspect. `minutes` are its real ones.
+pub data Applied { method_id: Text, minutes: Minutes }
+
+// Refuses one that's still running, or was never applied.
+pub fn find_applied(db: State, key: CleaningKey) -> Applied {
+  cleaning = find(db, key)
+  real = corrections.real_minutes(db, key, finish_of(cleaning))
+  minutes = Minutes.of(real) else fail calls.invalid("That cleaning wasn't applied.")
+  Applied { method_id: cleaning.method_id, minutes }
 }
 
 // Gives each of an area's cleanings with its number, in the order in which they were started.

@@ -125,8 +125,7 @@ export mutation check(
   claim identical(db.reports, old db.reports) and identical(db.sign_offs, old db.sign_offs)
 
   access.writer(tx).check_may_inspect("a cleaning")
-  cleaning = cleanings.find(db, (area_id, number))
-  _ = cleanings.minutes_applied(db, (area_id, number), cleaning)
+  cleaning = cleanings.find_applied(db, (area_id, number))
   if not seen.value.all(report => db.reports.has((area_id, cleaning.method_id, report))) {
     fail calls.not_found("There's no such report.")
   }

@@ -4,7 +4,7 @@ import server/backend { Tx, User }
 import ../share/harms { Harm }
 import ./access { Caller }
 import ./account
-import ./cleanings
+import ./cleanings { Applied }
 import ./corrections
 import ./evidence
 import ./patches
@@ -169,10 +169,9 @@ export mutation add_on_cleaning(
     }
   }
 
-  claim if succeeds and reported is some(cleaning) and cleaning.finish is some(done) {
+  claim if succeeds and reported is some(cleaning) {
     count = db.reports.count_in(:under((area_id, cleaning.method_id)))
-    minutes = corrections.latest_figure(old db, (area_id, number), done)
-    evidence.is_ruled_out(db, area_id, cleaning.method_id, minutes)
+    evidence.is_ruled_out(db, area_id, cleaning.method_id, shown_minutes)
       and db.reports.row((area_id, cleaning.method_id, count)) is some(saved)
       and saved.subject == :cleaning(number)
       and saved.harm == harm
@@ -180,8 +179,7 @@ export mutation add_on_cleaning(
   }
 
   access.writer(tx).check_may_inspect("a cleaning")
-  cleaning = cleanings.find(db, (area_id, number))
-  minutes = cleanings.minutes_applied(db, (area_id, number), cleaning)
+  Applied { method_id, minutes } = cleanings.find_applied(db, (area_id, number))
 
   // The code has the new figure, so the dialog can show it even if the signal is lost again.
   if minutes != shown_minutes {
@@ -191,7 +189,7 @@ export mutation add_on_cleaning(
     fail refusal.with_code("corrected_to_{minutes}")
   }
 
-  file(edit db, area_id, cleaning.method_id, Report {
+  file(edit db, area_id, method_id, Report {
     subject: :cleaning(number),
     minutes,
     harm,
