@@ -19,7 +19,7 @@ pub fn new_names_are_free(before: State, after: State) -> Bool {
   })
 }
 
-// ## The record
+// ## Patches, areas and methods
 
 pub fn patches_are_own(before: State, after: State, user_id: Str) -> Bool {
   after.patches.all_new_values(before.patches, patch => patch.recorded_by, id => id == user_id)
@@ -229,6 +229,20 @@ pub fn sign_offs_are_only_revoked(before: State, after: State, user_id: Str, ran
   })
 }
 
+// ## Photographs
+
+pub fn photos_are_own(before: State, after: State, user_id: Str) -> Bool {
+  after.photos.all_old_rows(before.photos, photo => photo.added_by == user_id)
+    and after.photos.all_new_values(before.photos, photo => photo.added_by, id => id == user_id)
+}
+
+// A photograph that's replaced is lost too.
+pub fn photos_of_harm_are_kept(before: State, after: State) -> Bool {
+  after.photos.all_changes(before.photos, (key, old_photo, _) => {
+    old_photo is none or not reports.any_stands_on_patch(before, key.0, key.1)
+  })
+}
+
 // ## Cleanings
 
 inline fn all_new_cleanings(
@@ -313,19 +327,5 @@ pub fn checks_are_genuine_and_kept(before: State, after: State, user_id: Str, ra
       and made.by == user_id
       and cleaning.finish is not none
       and made.covers.all(number => before.reports.has((key.0, cleaning.method_id, number)))
-  })
-}
-
-// ## Photographs
-
-pub fn photos_are_own(before: State, after: State, user_id: Str) -> Bool {
-  after.photos.all_old_rows(before.photos, photo => photo.added_by == user_id)
-    and after.photos.all_new_values(before.photos, photo => photo.added_by, id => id == user_id)
-}
-
-// A photograph that's replaced is lost too.
-pub fn photos_of_harm_are_kept(before: State, after: State) -> Bool {
-  after.photos.all_changes(before.photos, (key, old_photo, _) => {
-    old_photo is none or not reports.any_stands_on_patch(before, key.0, key.1)
   })
 }

@@ -51,7 +51,8 @@ pub State is saved_state.Stored {
   // This runs after every change, whichever mutation, job or sign-up made it. If a rule is broken,
   // nothing is saved. Each `proved require` has it proved that no mutation ever gets that far.
   fn rules(before: State, after: State, edit tx: saved_state.Tx) {
-    // A new table won't compile until it's listed here. The rules for these are in rules.stet.
+    // A new table won't compile until it's listed here. The rules' tests are in rules.stet,
+    // under the same headings.
     State {
       names,
       areas: _,
@@ -66,6 +67,8 @@ pub State is saved_state.Stored {
       corrections: _,
     } = after
 
+    // ## People
+
     only_own_name = names.all_changes(before.names, (member_id, _, _) => member_id == tx.user_id)
     own_name = tx.keeps_rule(
       "only the head can set someone else's name",
@@ -76,6 +79,8 @@ pub State is saved_state.Stored {
     free_names =
       tx.keeps_rule("nobody is given a colleague's name", rules.new_names_are_free(before, after))
     proved require free_names
+
+    // ## Patches, areas and methods
 
     own_patches = tx.keeps_rule(
       "a patch is recorded in one's own name",
@@ -119,6 +124,8 @@ pub State is saved_state.Stored {
     )
     proved require kept_areas
 
+    // ## Ratings
+
     own_ratings = tx.keeps_rule(
       "only a conservator rates a patch, and only for themselves",
       rules.ratings_are_own(before, after, tx.user_id, tx.role),
@@ -130,6 +137,8 @@ pub State is saved_state.Stored {
       rules.ratings_are_of_patches_that_count(before, after),
     )
     proved require placed_ratings
+
+    // ## Reports of harm
 
     true_reports = tx.keeps_rule(
       "a conservator reports harm in their own name, on a recorded patch or a finished cleaning",
@@ -143,11 +152,15 @@ pub State is saved_state.Stored {
     )
     proved require kept_reports
 
+    // ## Order of arrival
+
     in_order = tx.keeps_rule(
       "a new patch, report, sign-off, cleaning or correction takes the next number",
       rules.arrivals_take_the_next_number(before, after),
     )
     proved require in_order
+
+    // ## Sign-offs
 
     by_head = tx.keeps_rule(
       "only a head signs off, and in their own name",
@@ -185,6 +198,8 @@ pub State is saved_state.Stored {
     )
     proved require kept_sign_offs
 
+    // ## Photographs
+
     own_photos = tx.keeps_rule(
       "only whoever added a photograph can remove it",
       rules.photos_are_own(before, after, tx.user_id),
@@ -196,6 +211,8 @@ pub State is saved_state.Stored {
       rules.photos_of_harm_are_kept(before, after),
     )
     proved require kept_photos
+
+    // ## Cleanings
 
     own_cleanings = tx.keeps_rule(
       "a cleaning is started in one's own name, by the server's clock",
@@ -221,6 +238,8 @@ pub State is saved_state.Stored {
     )
     proved require kept_cleanings
 
+    // ## Corrections
+
     own_corrections = tx.keeps_rule(
       "only whoever finished a cleaning, or a head, corrects it, in their own name and by the server's clock",
       rules.corrections_are_own(before, after, tx.user_id, tx.role, tx.now),
@@ -236,6 +255,8 @@ pub State is saved_state.Stored {
       rules.harmed_cleanings_keep_their_minutes(before, after),
     )
     proved require kept_minutes
+
+    // ## Checks
 
     true_checks = tx.keeps_rule(
       "a conservator checks a finished cleaning in their own name, for good, and for no later report",
