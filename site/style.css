@@ -255,4 +255,3 @@ dialog:has(> .alarm) { scroll-padding-top: 7rem }
 .sign-in-again[open] { display: grid; gap: 1rem }
 .sign-in-again > .row { order: -1 }
 .sign-in-again::backdrop { background: var(--background) }
-fieldset[name=code] { display: contents }

@@ -1,13 +1,9 @@
 import test_tabs { css, open_tab }
-import server/scenarios { Reply, anonymous, checkpoint }
-import ./lab { email_of, invited, mailed_code, signed_in }
+import server/scenarios { anonymous, checkpoint, wait }
+import ./lab { invited, signed_in }
 import ./main { play }
 import ./people
 import ./tabs { sign_in_by_form }
-
-fn post_join(name: Str, code: Text?) -> Reply {
-  anonymous().post_call(Server.account.join(name, email_of(name), "a-password", code))
-}
 
 test "signing in takes the right password, which its owner can change" with scenarios, test_tabs {
   play(() => {
@@ -32,13 +28,17 @@ test "the sign-in screen says to ask for an invitation, and offers no account"
   })
 }
 
-test "nobody joins without the code that was mailed to their address" with scenarios {
+test "a call to join is refused, with or without a code, and sends no mail" with scenarios {
   play(() => {
-    since = checkpoint()
-    _ = post_join("ann", none)
-    code = if anyone_may_join { mailed_code("ann", since) } else { "" }
-    refusal = if anyone_may_join { "That code is wrong" } else { "You need an invitation" }
-    expect post_join("bo", code).contains(refusal)
+    (since, code) = (checkpoint(), each("null", `""`, `"k7qm-2x9d-ht4b"`))
+
+    // The call is spelled out, since `Server.account.join` would follow a change to its names.
+    who = `"name":"Bo","email":"bo@example.com","password":"a-password"`
+    reply = anonymous().post("/_calls/account/join", "\{{who},\"code\":{code}}")
+    expect reply.status() == 403 and reply.text_at("message") == "You need an invitation to join."
+
+    wait(20s)
+    expect since.outgoing_calls("MAIL bo@example.com").is_empty()
     expect anonymous().send(Server.account.sign_in("bo@example.com", "a-password")) fails _
   })
 }

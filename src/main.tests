@@ -2,7 +2,7 @@
 import server/scenarios
 import ./lab { invited }  // so that stet eval has it
 
-// Starts the server and runs a scene. Put any settings that the server needs here, as in "LIMIT=5".
+// Starts the server and runs a scene, in a lab that has only its head conservator.
 pub fn play(scene: fn()) {
   settings: [Str] = [
     "ADMIN_EMAIL=head@example.com",

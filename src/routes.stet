@@ -25,10 +25,9 @@ import ./state { database }
 import ./treatments
 import ./trials
 
-// To keep one user from filling the server, add `calls_per_tenant` (`stet doc OVERLOAD`).
 pub fn config() -> http.Config {
   http.Config {
-    logged_params: ["id"],  // The log shows each mutation's id, so it mustn't be a secret.
+    logged_params: ["id"],  // No id in the lab is a secret, so the log may show them.
   }
 }
 
@@ -56,7 +55,6 @@ pub fn add(edit router: backend.Router) {
   trials.add_routes(edit router)
   router.stream("GET /photos/:area_id/:number/:id", photos.send)
   backend.add_sign_out(edit router, database)
-  router.background(() => account_mail.send_codes(database))
   router.background(() => account_mail.send_links(database))
 }
 
