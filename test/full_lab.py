@@ -1,6 +1,7 @@
 #!/usr/bin/env python3
 """Runs the built server with a large lab's worth of patches, cleanings and corrections, and the largest photograph allowed."""
 import time
+from helpers.labs import add_methods, add_signed_area
 from helpers.server import add_photo, call, request, running_server
 
 AREAS, METHODS, DURATIONS = 100, 3, [2, 5, 10, 20, 30]
@@ -8,26 +9,9 @@ CLEANINGS_PER_AREA, CORRECTIONS_OF_ONE, LONGEST_REASON = 50, 500, 2_000
 LARGEST_PHOTO, LONGEST_RECIPE, LONGEST_PLACE, MOST_MINUTES = 20_000_000, 2_000, 100, 10_080
 
 
-def add_signed_area(name, methods):
-    """Every method cleans from 10 minutes, and harms at 20."""
-    area = call("areas/add", details=dict(painting="Cycle", name=name, pigment="azurite", notes=""))
-    for method, details in methods.items():
-        for minutes in DURATIONS:
-            patch = dict(method_id=method, minutes=minutes, applied_on="2020-01-01", note="")
-            number = call("patches/record", area_id=area, seen=details, patch=patch)
-            level = "clean_enough" if minutes >= 10 else "unchanged"
-            call("ratings/rate", area_id=area, number=number, cleanliness=level)
-            if minutes == 20:
-                call("reports/add", area_id=area, number=number, harm="salts", description="")
-    basis = call("review/dossier", area_id=area, method_id=method)["basis"]
-    call("sign_offs/sign", area_id=area, method_id=method, opened=basis, instructions="")
-    return area
-
-
 def check_lab():
-    recipes = [dict(name=f"Method {n}", recipe="é" * LONGEST_RECIPE) for n in range(METHODS)]
-    methods = {call("methods/add", details=details): details for details in recipes}
-    areas = [add_signed_area(f"Area {n}", methods) for n in range(AREAS)]
+    methods = add_methods(dict(name=f"Method {n}", recipe="é" * LONGEST_RECIPE) for n in range(METHODS))
+    areas = [add_signed_area(f"Area {n}", methods, DURATIONS, harmful=20) for n in range(AREAS)]
 
     start = time.monotonic()
     [painting] = call("overview/paintings")

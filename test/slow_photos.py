@@ -2,10 +2,10 @@
 """Reports harm, and waits for a halt, while photographs of 5 MB load at 2 Mbit/s over HTTP/1.1."""
 import os, pathlib, random, struct, time, zlib
 from helpers.browser import CHROMIUM, becomes_true, open_tab
+from helpers.labs import add_methods, add_signed_area
 from helpers.server import add_photo, call, running_server
 
 SLOW, LONGEST_WAIT, WIDTH = 2_000_000, 5, 1_291
-AGAR = dict(name="Agar", recipe="")
 
 
 def png_of_5_mb():
@@ -17,18 +17,12 @@ def png_of_5_mb():
     return b"\x89PNG\r\n\x1a\n" + header + chunk(b"IDAT", zlib.compress(rows, 0)) + chunk(b"IEND", b"")
 
 
-def signed_area(name, method, photos):
-    """It's signed off for patch 2's 10 minutes. `photos` says how many each patch has."""
-    area = call("areas/add", details=dict(painting="Cycle", name=name, pigment="azurite", notes=""))
-    photo = png_of_5_mb()
-    for minutes, count in zip([5, 10, 20], photos):
-        patch = dict(method_id=method, minutes=minutes, applied_on="2020-01-01", note="")
-        number = call("patches/record", area_id=area, seen=AGAR, patch=patch)
+def add_photographed_area(name, methods, photos):
+    """It's signed off for patch 2's 10 minutes. `photos` says how many each of its three patches has."""
+    area, photo = add_signed_area(name, methods, [5, 10, 20]), png_of_5_mb()
+    for number, count in enumerate(photos, 1):
         for n in range(count):
             add_photo(area, number, f"{n}.png", photo)
-    call("ratings/rate", area_id=area, number=2, cleanliness="clean_enough")
-    basis = call("review/dossier", area_id=area, method_id=method)["basis"]
-    call("sign_offs/sign", area_id=area, method_id=method, opened=basis, instructions="")
     return area
 
 
@@ -121,12 +115,12 @@ if not CHROMIUM:
     raise SystemExit
 
 with running_server():
-    method = call("methods/add", details=AGAR)
-    mantle = signed_area("Mantle", method, [6, 6, 6])
+    methods = add_methods([dict(name="Agar", recipe="")])
+    mantle = add_photographed_area("Mantle", methods, [6, 6, 6])
     for check in [check_any_walk, check_halt]:
         with open_tab() as tab:
             check(tab, mantle)
 
     for count in [6, 12]:
         with open_tab() as tab:
-            check_report(tab, signed_area(f"Robe {count}", method, [0, count, 0]), count)
+            check_report(tab, add_photographed_area(f"Robe {count}", methods, [0, count, 0]), count)

@@ -1,9 +1,9 @@
 #!/usr/bin/env python3
 """Opens a lab that was saved when a patch could be dated before 1900, and has one from the year 26."""
-import pathlib, zipfile
+from helpers.labs import unpack_old_lab
 from helpers.server import call, running_server
 
-zipfile.ZipFile(pathlib.Path(__file__).parent / "helpers/lab_with_early_patch.zip").extractall("data")
+unpack_old_lab("lab_with_early_patch")
 with running_server():
     [painting] = call("overview/paintings")
     area = painting["areas"][0]["area"]["id"]

@@ -4,7 +4,7 @@
 Rosa, a restorer, started five cleanings and finished four. Harm was then reported on the third, and
 the fourth was checked.
 """
-import pathlib, zipfile
+from helpers.labs import unpack_old_lab
 from helpers.server import call, running_server
 
 # What that build gave for each cleaning's place, minutes and doubt, with none marked as corrected.
@@ -26,7 +26,7 @@ def listed(area):
     return [summary(cleaning) for cleaning in call("cleanings/in_area", area_id=area)]
 
 
-zipfile.ZipFile(pathlib.Path(__file__).parent / "helpers/lab_before_corrections.zip").extractall("data")
+unpack_old_lab("lab_before_corrections")
 with running_server():
     call("account/sign_in", email="rosa@example.com", password="a-long-password")
     [painting] = call("overview/paintings")

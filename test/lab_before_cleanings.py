@@ -4,7 +4,7 @@
 Each area has patches 1, 2 and 3 of Agar, at 5, 10 and 20 min, and was signed off for 10 min. Harm
 was then reported, with a description that names its patch. The sky's report was withdrawn.
 """
-import pathlib, zipfile
+from helpers.labs import unpack_old_lab
 from helpers.server import call, running_server
 
 # What that build gave for each area's finding, its treatment, and the patches that have a report.
@@ -14,7 +14,7 @@ AS_IT_WAS = {
     "Sky": (10, "lapsed", [1]),
 }
 
-zipfile.ZipFile(pathlib.Path(__file__).parent / "helpers/lab_before_cleanings.zip").extractall("data")
+unpack_old_lab("lab_before_cleanings")
 with running_server():
     [painting] = call("overview/paintings")
     assert [it["area"]["details"]["name"] for it in painting["areas"]] == list(AS_IT_WAS)
