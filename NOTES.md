@@ -46,7 +46,7 @@
 - No check covers a report that came to recall the cleaning after its screen was opened, unless a press was first stopped for it to be read. That holds even if the cleaning needed no check for a while.
 
 ### Dialogs
-- A dialog keeps to what it opened with. If that has changed, saving is refused, connected or not, and what was typed stays. The dialog then shows what's new, which counts as opening it again.
+- Each of these dialogs keeps to what it opened with. If that has changed, saving is refused, connected or not, and what was typed stays. The dialog then shows what's new, which counts as opening it again.
   - A patch keeps to its method's name and recipe, as they were when it was chosen.
   - A start keeps to its sign-off. The starter has to ask to be shown a newer one.
   - A correction keeps to the cleaning's corrections, so it's refused after anyone's, even if the figure has come back.
